@@ -1,0 +1,44 @@
+// A residue's label is its number, in four columns, and an optional insertion letter in a fifth.
+
+pub const number_width = 4
+pub const highest_number = 9999
+
+// The numbers that four columns can hold.
+pub type Number = Int where -999 <= it <= highest_number
+pub type NewNumber = Int where 1 <= it <= highest_number
+
+pub data Label { number: Number, letter: u8? = none }
+
+pub Label is Shown {
+  fn text(self) -> Text {
+    if @letter is some(letter) { "{@number}{Char(letter)}" } else { "{@number}" }
+  }
+}
+
+// Reads the label whose number starts at `at`. It's none unless all four columns are there.
+pub fn read(line: [u8], at: Size) -> Label? {
+  digits = try line.slice(at, at + number_width)
+  number = try Number.of(try digits.trim().to_int())
+  Label { number, letter: letter_at(line, at + number_width) }
+}
+
+fn letter_at(line: [u8], at: Int) -> u8? {
+  byte = try line.get(at)
+  if byte.is_letter() { byte } else { none }
+}
+
+// Replaces the label at `at` with a number that has no insertion letter.
+pub fn write(edit line: [u8], at: Size, number: NewNumber) {
+  require at + number_width <= line.size
+
+  line[at] = digit(number, 1000)
+  line[at + 1] = digit(number, 100)
+  line[at + 2] = digit(number, 10)
+  line[at + 3] = digit(number, 1)
+  if letter_at(line, at + number_width) is not none { line[at + number_width] = ' ' }
+}
+
+// The digit in the given decimal place, or a blank in place of a leading zero.
+fn digit(number: NewNumber, place: NewNumber) -> u8 {
+  if number < place { ' ' } else { '0' + u8(number / place % 10) }
+}
