@@ -1,0 +1,111 @@
+// Where each kind of record refers to residues. Columns count from 1, as in the PDB format's guide.
+import ./labels { Label, number_width }
+
+// What a record says about its residue, apart from the chain and the label.
+pub type Target =
+  | named(Text)
+  | link      // It gives no name, but means a residue of the sequence.
+  | anything  // It gives no name, and may mean a ligand too.
+
+pub data Reference { chain: u8, target: Target, label: Label }
+
+pub Reference is Shown {
+  fn text(self) -> Text {
+    name = if @target is :named(given) { given } else { "residue" }
+    "{name} {chain_name(@chain)} {@label}"
+  }
+}
+
+// A reference in a line. Its number starts at the index `at`.
+pub data Mention { at: Size, reference: Reference }
+
+pub type BadNumber { pub column: Int }
+
+type Column = Int where 1 <= it <= 80
+type NameField = at(Column) | link | anything
+data Field { name: NameField, chain: Column, number: Column }
+
+fn field(name: Column, chain: Column, number: Column) -> Field {
+  Field { name: :at(name), chain, number }
+}
+
+// A coordinate record is known by its first four letters, as a long serial number may follow them.
+pub fn is_atom(line: [u8]) -> Bool { line.starts_with("ATOM") or line.starts_with("HETATM") }
+
+pub fn record_name(line: [u8]) -> Text { text_at(line, 1, 6) }
+
+fn fields_of(line: [u8]) -> List<Field> {
+  if is_atom(line) { return [field(18, 22, 23)] }
+  match record_name(line) {
+    "ANISOU" | "SIGATM" | "SIGUIJ" | "TER" => [field(18, 22, 23)]
+    "HELIX" => [field(16, 20, 22), field(28, 32, 34)]
+    "SHEET" => [field(18, 22, 23), field(29, 33, 34), field(46, 50, 51), field(61, 65, 66)]
+    "TURN" => [field(16, 20, 21), field(27, 31, 32)]
+    "SSBOND" | "CISPEP" => [field(12, 16, 18), field(26, 30, 32)]
+    "LINK" | "LINKR" | "SLTBRG" => [field(18, 22, 23), field(48, 52, 53)]
+    "HYDBND" => [
+      field(18, 22, 24),
+      Field { name: :anything, chain: 36, number: 38 },
+      field(49, 53, 55),
+    ]
+    "SITE" => [field(19, 23, 24), field(30, 34, 35), field(41, 45, 46), field(52, 56, 57)]
+    "MODRES" | "SEQADV" => [field(13, 17, 19)]
+    "HET" => [field(8, 13, 14)]
+    "DBREF" | "DBREF1" => [
+      Field { name: :link, chain: 13, number: 15 },
+      Field { name: :link, chain: 13, number: 21 },
+    ]
+    else => []
+  }
+}
+
+// Returns a line's references, from left to right.
+pub fn mentions(line: [u8]) -> List<Mention> {
+  var found = List<Mention>()
+  for each_field in fields_of(line) {
+    if read_field(line, each_field) is some(mention) { found.push(mention) }
+  }
+
+  found
+}
+
+// Many fields are optional, such as a first strand's registration, so a blank one is no reference.
+fn read_field(line: [u8], place: Field) -> Mention? {
+  is_blank = columns(line, place.number, number_width + 1).trim().is_empty()
+  if is_blank and not is_atom(line) { return none }
+
+  at = place.number - 1
+  label = labels.read(line, at) else fail BadNumber { column: place.number }
+  is_spilled = label.letter is none and byte_at(line, place.number + number_width) != ' '
+  if is_spilled { fail BadNumber { column: place.number } }
+
+  target: Target = match place.name {
+    :at(column) => named_or_anything(text_at(line, column, 3))
+    :link => :link
+    :anything => :anything
+  }
+
+  Mention { at, reference: Reference { chain: byte_at(line, place.chain), target, label } }
+}
+
+fn named_or_anything(take name: Text) -> Target {
+  if name.is_empty() { :anything } else { :named(name) }
+}
+
+// A line may leave out its trailing blanks, so these three accept columns that are past its end.
+pub fn columns(line: [u8], first: Column, width: Column) -> [u8] {
+  line[min(first - 1, line.size)..].first_items(width)
+}
+
+pub fn text_at(line: [u8], first: Column, width: Column) -> Text {
+  columns(line, first, width).trim().utf8_lossy()
+}
+
+pub fn byte_at(line: [u8], column: Column) -> u8 {
+  if column <= line.size { line[column - 1] } else { ' ' }
+}
+
+// A blank chain identifier is shown as an underscore.
+pub fn chain_name(chain: u8) -> Text {
+  if chain == ' ' { "_" } else { "{Char(chain)}" }
+}
