@@ -109,3 +109,10 @@ pub fn byte_at(line: [u8], column: Column) -> u8 {
 pub fn chain_name(chain: u8) -> Text {
   if chain == ' ' { "_" } else { "{Char(chain)}" }
 }
+
+pub fn without_ending(line: [u8]) -> [u8] {
+  var size = line.size
+  if size > 0 and line[size - 1] == '\n' { size -= 1 }
+  if size > 0 and line[size - 1] == '\r' { size -= 1 }
+  line[..size]
+}
