@@ -1,0 +1,30 @@
+// Builds small PDB files for the tests.
+
+// One atom on the x axis. `residue` is columns 17 to 27, as in "AGLY A  12B".
+pub fn atom(name: Str, residue: Str, x: F64, record: Str = "ATOM") -> Text {
+  place = "{x.to_fixed(3).pad_start(8)}   0.000   0.000"
+  "{record.pad_end(6)}    1  {name.pad_end(3)}{residue.pad_end(11)}   {place}  1.00 20.00\n"
+}
+
+// A residue's backbone. Those in consecutive slots are bonded.
+pub fn amino(residue: Str, slot: Int, record: Str = "ATOM") -> Text {
+  x = 3.8 * F64(slot)
+  atom("N", residue, x, record)
+    + atom("CA", residue, x + 1.2, record)
+    + atom("C", residue, x + 2.47, record)
+}
+
+pub fn water(chain_and_label: Str) -> Text { atom("O", " HOH {chain_and_label}", -50.0, "HETATM") }
+
+pub fn seqres(chain: Str, sequence: Str) -> Text {
+  names = sequence.words().map(name => name.pad_start(3))
+  var text = "", serial = 0
+  for row in names.chunks(13) {
+    serial += 1
+    text.add(
+      "SEQRES {"{serial}".pad_start(3)} {chain} {"{names.size}".pad_start(4)}  {row.join(" ")}\n"
+    )
+  }
+
+  text
+}

@@ -1,0 +1,171 @@
+// Reads a file's chains: what each declares, what was seen of it, and what refers to it.
+import ./labels { Label }
+import ./records { Reference, byte_at, text_at }
+
+pub data Point { x: F64, y: F64, z: F64 }
+
+// The atoms that show whether two residues are bonded. Nucleic acids have the last two.
+pub table Role | atom_name: Str {
+  nitrogen     | "N"
+  alpha_carbon | "CA"
+  carbon       | "C"
+  phosphorus   | "P"
+  oxygen_3     | "O3'"
+}
+
+pub data BackboneAtom { role: Role, alternative: u8, point: Point }
+
+pub data Residue {
+  label: Label,
+  names: List<Text>,  // There are several if its alternative positions are different compounds.
+  is_hetero: Bool,
+  has_alternatives: Bool = false,
+  backbone: List<BackboneAtom> = [],
+  is_repeated: Bool = false,  // Two residues have this name and label, and can't be told apart.
+  follows_ter: Bool = false,  // A TER record lies between this residue and the one before it.
+}
+
+// A chain's residues in one model, in the file's order.
+pub type Model = List<Residue>
+
+pub data Chain {
+  sequence: List<Text> = [],
+  declared_size: Int? = none,
+  models: List<Model> = [],
+  references: Map<Reference, Int> = Map(),  // Each has the number of the first line that makes it.
+}
+
+pub data Structure {
+  chains: Map<u8, Chain> = Map(),
+  parents: Map<Text, Text> = Map(),  // The standard residue that each modified one comes from.
+}
+
+pub type Unreadable =
+  | byte_order_mark
+  | no_atoms
+  | bad_number(line: Int, column: Int)
+  | bad_coordinates(line: Int)
+
+pub Unreadable is Shown {
+  fn text(self) -> Text {
+    match self {
+      :byte_order_mark => "line 1: a byte-order mark shifts the columns"
+      :no_atoms => "there are no ATOM or HETATM records"
+      :bad_number(line, column) => "line {line}: expected a residue number in columns {column}-{column + 3}, and then a blank or a letter"
+      :bad_coordinates(line) => "line {line}: expected three coordinates in columns 31-54"
+    }
+  }
+}
+
+// What's been read of a chain in the current model.
+data OpenChain {
+  residues: Model = [],
+  indexes: Map<(Text, Label), Size> = Map(),
+  is_terminated: Bool = false,
+}
+
+data Reader { structure: Structure, open: Map<u8, OpenChain> = Map(), last_chain: u8? = none }
+
+pub fn read(input: [u8]) -> Structure {
+  if input.starts_with([0xEF, 0xBB, 0xBF]) { fail Unreadable.byte_order_mark }
+
+  var reader = Reader { structure: Structure {} }
+  for index, line in input.split_inclusive('\n') {
+    reader.read_line(records.without_ending(line), index + 1)
+  }
+
+  if reader.last_chain is none { fail Unreadable.no_atoms }
+  reader.end_model()
+  take reader.structure
+}
+
+fn Structure.chain(edit self, id: u8) -> edit Chain { @chains.get_or_insert(id, Chain {}) }
+
+fn Reader.read_line(edit self, line: [u8], line_number: Int) {
+  mentions = records.mentions(line) catch e { fail Unreadable.bad_number(line_number, e.column) }
+  for mention in mentions {
+    edit chain = @structure.chain(mention.reference.chain)
+    _ = chain.references.get_or_insert(mention.reference, line_number)
+  }
+
+  if records.is_atom(line) {
+    point = read_point(line) else fail Unreadable.bad_coordinates(line_number)
+    @add_atom(line, mentions[0].reference, point)
+    return
+  }
+
+  match records.record_name(line) {
+    "SEQRES" => @structure.chain(byte_at(line, 12)).add_sequence(line)
+    "MODRES" => @structure.parents[text_at(line, 13, 3)] = text_at(line, 25, 3)
+    "MODEL" | "ENDMDL" => @end_model()
+    "TER" => @terminate_chain()
+    else => {}
+  }
+}
+
+fn Chain.add_sequence(edit self, line: [u8]) {
+  @declared_size = text_at(line, 14, 4).to_int()
+  for name in records.columns(line, 20, 51).words() { @sequence.push(name.utf8_lossy()) }
+}
+
+fn Reader.end_model(edit self) {
+  for id, open in replace(edit @open, Map()) { @structure.chain(id).models.push(open.residues) }
+}
+
+// A TER record is often blank, so it ends whichever chain came last.
+fn Reader.terminate_chain(edit self) {
+  id = @last_chain else return
+  if edit @open.get(id) is some(open) { open.is_terminated = true }
+}
+
+fn Reader.add_atom(edit self, line: [u8], reference: Reference, point: Point) {
+  @last_chain = reference.chain
+  edit open = @open.get_or_insert(reference.chain, OpenChain {})
+  alternative = byte_at(line, 17)
+  index = open.find_or_add(line, reference.label, is_alternative: alternative != ' ')
+
+  edit residue = open.residues[index]
+  if alternative != ' ' { residue.has_alternatives = true }
+  role = role_of(line) else return
+  if residue.backbone.any(atom => atom.role == role and atom.alternative == alternative) {
+    residue.is_repeated = true
+  } else {
+    residue.backbone.push(BackboneAtom { role, alternative, point })
+  }
+}
+
+// A residue's atoms needn't be together: some programs list each alternative position in a block.
+fn OpenChain.find_or_add(edit self, line: [u8], label: Label, is_alternative: Bool) -> Size {
+  name = text_at(line, 18, 3)
+  if @indexes.get((name, label)) is some(index) { return index }
+
+  if is_alternative
+      and @residues.last() is some(last)
+      and last.label == label
+      and last.has_alternatives {
+    @residues[@residues.size - 1].names.push(name)
+  } else {
+    is_hetero = line.starts_with("HETATM")
+    @residues.push(Residue { label, names: [name], is_hetero, follows_ter: @is_terminated })
+    @is_terminated = false
+  }
+
+  @indexes[(name, label)] = @residues.size - 1
+  @residues.size - 1
+}
+
+fn role_of(line: [u8]) -> Role? {
+  name = text_at(line, 13, 4)
+  if name == text_at(line, 18, 3) { return none }  // This is an ion, such as calcium.
+  if name == "O3*" { return :oxygen_3 }            // This is its name in older files.
+  try Role.all.first_where(role => role.atom_name == name)
+}
+
+fn read_point(line: [u8]) -> Point? {
+  fields = try line.slice(30, 54)
+  Point {
+    x: try fields[..8].trim().to_float(),
+    y: try fields[8..16].trim().to_float(),
+    z: try fields[16..].trim().to_float(),
+  }
+}
