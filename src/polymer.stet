@@ -1,0 +1,109 @@
+// Tells a chain's links from its ligands and waters, and finds where its backbone is broken.
+import ./structure { Point, Residue, Role }
+
+const standard_names: Set<Text> = Set.of(
+  `ALA ARG ASN ASP CYS GLN GLU GLY HIS ILE LEU LYS MET PHE PRO SER THR TRP TYR VAL UNK`.words()
+      .map(name => "{name}")
+    + "A C G U I N DA DC DG DT DU DI DN".words().map(name => "{name}")
+)
+
+pub fn is_standard(name: Str) -> Bool { standard_names.has(name) }
+
+// The names that a residue answers to: its own, and those that it's a modified form of.
+pub fn known_names(residue: Residue, parents: Map<Text, Text>) -> List<Text> {
+  var names = copy residue.names
+  for name in residue.names {
+    if parents.get(name) is some(parent) { names.push_unique(parent) }
+    if name == "MSE" { names.push_unique("MET") }  // Selenomethionine often has no MODRES record.
+  }
+
+  names
+}
+
+// Says which of a model's residues belong to the sequence. The kind of record isn't enough to go
+// by, since modified residues are HETATM records, and some programs write water as ATOM records.
+pub fn find_links(model: [Residue], sequence: [Text], parents: Map<Text, Text>) -> List<Bool> {
+  declared = Set.of(sequence)
+  is_declared = model.map(residue => known_names(residue, parents).any(name => declared.has(name)))
+  var is_link = List.filled_by(model.size, i => {
+    not model[i].is_hetero and (is_declared[i] or has_standard_name(model[i]))
+  })
+
+  first = is_link.find(true) else model.size
+  last = is_link.find_last_where(it_is => it_is) else 0
+  for i, residue in model {
+    if i > last and residue.follows_ter { break }
+
+    // A standard amino acid in HETATM records is usually a free one, such as a substrate.
+    is_modified = is_declared[i] and not has_standard_name(residue)
+    is_in_line = has_atom(residue, :alpha_carbon) and (not residue.is_hetero or first < i < last)
+    if is_modified or is_in_line { is_link[i] = true }
+  }
+
+  add_bonded(model, is_declared, edit is_link)
+  is_link
+}
+
+// Whatever continues the backbone is a link too, wherever the file lists it.
+fn add_bonded(model: [Residue], is_declared: [Bool], edit is_link: [Bool]) {
+  var to_visit = List<Size>(), candidates = List<Size>()
+  for i, residue in model {
+    if is_link[i] {
+      to_visit.push(i)
+    } else if is_declared[i] or has_atom(residue, :alpha_carbon) {
+      candidates.push(i)
+    }
+  }
+
+  while to_visit.pop() is some(link) {
+    for i in candidates {
+      if not is_link[i] and has_peptide_bond(model[link], model[i]) {
+        is_link[i] = true
+        to_visit.push(i)
+      }
+    }
+  }
+}
+
+fn has_standard_name(residue: Residue) -> Bool { residue.names.any(name => is_standard(name)) }
+
+fn has_atom(residue: Residue, role: Role) -> Bool {
+  residue.backbone.any(atom => atom.role == role)
+}
+
+// Ways to test whether one residue is bonded to the next, best first. The reach is in angstroms.
+table Probe     | from: Role    | to: Role      | reach: F64 {
+  peptide_bond  | :carbon       | :nitrogen     | 2.0
+  ester_bond    | :oxygen_3     | :phosphorus   | 2.0
+  alpha_carbons | :alpha_carbon | :alpha_carbon | 4.3
+  phosphates    | :phosphorus   | :phosphorus   | 8.0
+}
+
+// Residues that lack the atoms to tell by are taken to be bonded.
+pub fn is_break(before: Residue, after: Residue) -> Bool {
+  for probe in Probe.all {
+    if has_atom(before, probe.from) and has_atom(after, probe.to) {
+      return not reaches(probe, before, after)
+    }
+  }
+
+  false
+}
+
+fn has_peptide_bond(a: Residue, b: Residue) -> Bool {
+  reaches(:peptide_bond, a, b) or reaches(:peptide_bond, b, a)
+}
+
+// Any pair of alternative positions will do.
+fn reaches(probe: Probe, before: Residue, after: Residue) -> Bool {
+  before.backbone.any(from => {
+    from.role == probe.from
+      and after.backbone.any(
+        to => to.role == probe.to and distance(from.point, to.point) <= probe.reach
+      )
+  })
+}
+
+fn distance(a: Point, b: Point) -> F64 {
+  ((a.x - b.x).powi(2) + (a.y - b.y).powi(2) + (a.z - b.z).powi(2)).sqrt()
+}

@@ -1,0 +1,60 @@
+import ./samples { amino, atom, seqres, water }
+
+// The first names of the links, in a chain that declares `sequence`.
+fn links_in(sequence: Str, lines: Str) -> Text {
+  file = structure.read(seqres("A", sequence) + lines)
+  chain = file.chains.values()[0]
+  var names = List<Text>()
+  for i, is_link in find_links(chain.models[0], chain.sequence, file.parents) {
+    if is_link { names.push(chain.models[0][i].names[0]) }
+  }
+
+  names.join(" ")
+}
+
+const glycine = amino(" GLY A   1", 0)
+
+test "water and ions are never links" {
+  ions = atom("O", " HOH A   2", 9.0) + atom("CA", "  CA A   3", 20.0) + water("A   4")
+  expect links_in("GLY", glycine + ions) == "GLY"
+}
+
+test "a modified residue is a link, up to the chain's TER" {
+  far = amino(" SEP A   9", 5, "HETATM")
+  expect links_in("GLY ALA SEP", glycine + far) == "GLY SEP"
+  expect links_in("GLY ALA SEP", glycine + "TER\n" + far) == "GLY"
+  expect links_in("GLY ALA SER", "MODRES 1ABC SEP A    9  SER\n" + glycine + far) == "GLY SEP"
+  expect links_in("GLY ALA MET", glycine + amino(" MSE A   9", 5, "HETATM")) == "GLY MSE"
+}
+
+test "a free amino acid is a ligand, and a bonded one is a link" {
+  expect links_in("GLY GLU", glycine + amino(" GLU A   2", 5, "HETATM")) == "GLY"
+  expect links_in("GLY GLU", glycine + "TER\n" + amino(" SAM A   2", 5)) == "GLY"
+  bonded = amino(" GLU A   3", 2, "HETATM") + amino(" XYZ A   2", 1, "HETATM")
+  expect links_in("GLY GLU", glycine + "TER\n" + bonded) == "GLY GLU XYZ"
+}
+
+test "an undeclared residue in the chain isn't mistaken for a ligand" {
+  serine = amino(" SER A   3", 9)
+  expect links_in("GLY SER", glycine + amino(" CSO A   2", 5, "HETATM") + serine) == "GLY CSO SER"
+  expect links_in("GLY SER", glycine + serine + amino(" HIE A   4", 15)) == "GLY SER HIE"
+  expect links_in("GLY", glycine + "TER\n" + serine) == "GLY SER"
+}
+
+fn breaks(lines: Str) -> Bool {
+  model = structure.read(lines).chains.values()[0].models[0]
+  is_break(model[0], model[1])
+}
+
+test "the best atoms that there are say whether the backbone is broken" {
+  expect not breaks(glycine + amino(" ALA A   2", 1))
+  expect breaks(glycine + amino(" ALA A   2", 2))
+  expect not breaks(glycine + amino("AALA A   2", 2) + amino("BALA A   2", 1))
+  expect not breaks(glycine + atom("CA", " ALA A   2", 5.0))
+  expect breaks(glycine + atom("CA", " ALA A   2", 6.0))
+  expect not breaks(glycine + atom("CB", " ALA A   2", 60.0))
+  expect not breaks(atom("O3'", "  DA A   1", 0.0) + atom("P", "  DT A   2", 1.6))
+  expect breaks(atom("O3*", "  DA A   1", 0.0) + atom("P", "  DT A   2", 5.0))
+  expect not breaks(atom("P", "  DA A   1", 0.0) + atom("P", "  DT A   2", 7.0))
+  expect breaks(atom("P", "  DA A   1", 0.0) + atom("P", "  DT A   2", 12.0))
+}
