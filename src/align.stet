@@ -1,81 +1,88 @@
 // Finds where the residues that were seen lie in a chain's declared sequence.
 //
-// A placement gives each residue a place in the sequence that has its name, in order. Its cost is
-// the number of neighbors for which it contradicts the coordinates: either it skips places between
-// two residues that are bonded, or it skips none across a break. The cheapest placement wins.
+// A placement gives each residue a place in the sequence, in order. It pays for each residue that
+// has the wrong name for its place, and for each pair of neighbors where it contradicts the
+// coordinates, by skipping places between bonded residues or skipping none across a break. The
+// cheapest placement wins, but only if no other is as cheap and all its names are right.
+//
+// Wrong names are priced, and not just ruled out, so that a mutated residue is reported. Otherwise
+// it could be matched with the same name further on, and scatter the residues that follow it.
+import ./labels { highest_number }
+
+const contradiction_cost = 2
+const wrong_name_cost = 3
 
 // A residue that was seen. It has several names if it's modified, or was modeled in several ways.
 pub data Link { names: List<Text>, follows_break: Bool = false }
 
 // Places count from 0.
 pub type NoAlignment =
-  | misfit(link: Size)  // This is the first link for which no place is left.
+  | too_many_links
+  | wrong_name(link: Size, place: Size)
   | tie(link: Size, place: Size, other_place: Size)
 
-// The cheapest way to place a link and all those before it, for each count of places skipped so
-// far.
+// The least cost of placing a link and those before it, for each count of places skipped so far.
+// Costs fit in 16 bits, which keeps the longest chain's 25 million of them small.
 type Row = List<u16>
-
-// A cost is less than the number of links, so this is above any of them.
-const impossible: u16 = 65_535
 
 // Returns each link's place in the sequence.
 pub fn align(sequence: [Text], links: [Link]) -> List<Size> {
-  require sequence.size < impossible
+  require sequence.size <= highest_number
 
-  if first_misfit(sequence, links) is some(link) { fail NoAlignment.misfit(link) }
+  if links.size > sequence.size { fail NoAlignment.too_many_links }
   rows = cost_rows(sequence, links)
 
   var places = List<Size>.filled(links.size, 0)
-  var later_skips: Size? = none
+  var later_skips: Size? = none, tie: NoAlignment? = none
   for link, row in reverse rows {
     follows_break = link + 1 < links.size and links[link + 1].follows_break
     (skips, rival) = cheapest(row, later_skips, follows_break)
-    if rival is some(other) { fail NoAlignment.tie(link, link + skips, link + other) }
+    if rival is some(other) { tie = :tie(link, link + skips, link + other) }
     places[link] = link + skips
     later_skips = skips
   }
 
+  for link, place in places {
+    if not links[link].names.has(sequence[place]) { fail NoAlignment.wrong_name(link, place) }
+  }
+
+  if tie is some(reason) { fail reason }
   places
 }
 
-// Taking the earliest place each time leaves the most room, so if that fails, everything does.
-fn first_misfit(sequence: [Text], links: [Link]) -> Size? {
-  var next = 0
-  for index, link in links {
-    skipped = sequence[next..].find_where(name => link.names.has(name)) else return index
-    next += skipped + 1
-  }
-
-  none
+fn join_cost(skips_places: Bool, follows_break: Bool) -> Int {
+  if skips_places == follows_break { 0 } else { contradiction_cost }
 }
 
-fn join_cost(skips_places: Bool, follows_break: Bool) -> Int {
-  if skips_places == follows_break { 0 } else { 1 }
+fn name_cost(link: Link, name: Str) -> Int {
+  if link.names.has(name) { 0 } else { wrong_name_cost }
 }
 
 fn cost_rows(sequence: [Text], links: [Link]) -> List<Row> {
   width = sequence.size - links.size + 1
   var rows = List<Row>()
   for index, link in links {
-    var row = if index == 0 { List.filled(width, u16(0)) } else { next_row(rows[index - 1], link) }
-    for skips in 0..width {
-      if not link.names.has(sequence[index + skips]) { row[skips] = impossible }
-    }
-
-    rows.push(row)
+    names = sequence[index..index + width]
+    rows.push(
+      if index == 0 { first_row(link, names) } else { next_row(rows[index - 1], link, names) }
+    )
   }
 
   rows
 }
 
-fn next_row(previous: [u16], link: Link) -> Row {
-  var row = List<u16>(), cheapest_earlier = impossible
-  for cost in previous {
-    adjacent = Int(cost) + join_cost(false, link.follows_break)
-    after_gap = Int(cheapest_earlier) + join_cost(true, link.follows_break)
-    row.push(u16(min(min(adjacent, after_gap), Int(impossible))))
-    cheapest_earlier = min(cheapest_earlier, cost)
+fn first_row(link: Link, names: [Text]) -> Row { names.map(name => u16(name_cost(link, name))) }
+
+fn next_row(previous: [u16], link: Link, names: [Text]) -> Row {
+  var row = List<u16>(), cheapest_earlier = previous[0]
+  for skips, name in names {
+    var cost = Int(previous[skips]) + join_cost(false, link.follows_break)
+    if skips > 0 {
+      cost = min(cost, Int(cheapest_earlier) + join_cost(true, link.follows_break))
+    }
+
+    row.push(u16(cost + name_cost(link, name)))
+    cheapest_earlier = min(cheapest_earlier, previous[skips])
   }
 
   row

@@ -36,10 +36,14 @@ test "two placements that are as good as each other are a tie" {
   expect aligned("AKGGKS", "A/G/S") fails :tie(1, 2, 3)
 }
 
-test "a residue with no place left is named" {
-  expect aligned("MAGS", "MWGS") fails :misfit(1)
-  expect aligned("MAGS", "MGA") fails :misfit(2)
-  expect aligned("", "M") fails :misfit(0)
+test "a residue with the wrong name is reported" {
+  expect aligned("MAGS", "MWGS") fails :wrong_name(1, 1)
+  expect aligned("MAGS", "MGA") fails :wrong_name(2, 3)
+  expect aligned("", "M") fails :too_many_links
+}
+
+test "a mutation doesn't scatter the residues after it" {
+  expect aligned("MKLGSTAEGESET", "MKAGST") fails :wrong_name(2, 2)
 }
 
 test "any of a link's names will do" {
@@ -57,13 +61,13 @@ fn best_by_brute_force(sequence: [Text], links: [Link]) -> List<List<Size>> {
 
     if places.size != links.size { continue }
 
-    var fits = true, cost = 0
+    var cost = 0
     for i, link in links {
-      if not link.names.has(sequence[places[i]]) { fits = false }
-      if i > 0 and link.follows_break == (places[i] == places[i - 1] + 1) { cost += 1 }
+      if not link.names.has(sequence[places[i]]) { cost += 3 }
+      if i > 0 and link.follows_break == (places[i] == places[i - 1] + 1) { cost += 2 }
     }
 
-    if not fits or cost > lowest { continue }
+    if cost > lowest { continue }
     if cost < lowest { best.clear() }
     lowest = cost
     best.push(places)
@@ -91,7 +95,11 @@ test "agrees with brute force on every small chain" {
       best = best_by_brute_force(names_of(sequence), links_of(seen))
       places = aligned(sequence, seen) catch e {
         match e {
-          :misfit(_) => expect best.is_empty()
+          :too_many_links => expect best.is_empty()
+          :wrong_name(link, place) => {
+            expect best.any(way => way[link] == place)
+            expect sequence[place] != seen.replace("/", "")[link]
+          }
           :tie(link, place, other) => {
             expect place < other
             expect best.any(way => way[link] == place) and best.any(way => way[link] == other)
@@ -102,6 +110,7 @@ test "agrees with brute force on every small chain" {
       }
 
       expect best == [places]
+      expect places.map(place => sequence[place]) == seen.replace("/", "").bytes
     }
   }
 }
