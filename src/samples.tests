@@ -28,3 +28,16 @@ pub fn seqres(chain: Str, sequence: Str) -> Text {
 
   text
 }
+
+// Residues such as "ALA 52, GLY 52A, /SER -3", where a slash is a break in the backbone.
+pub fn chain_of(residues: Str, chain: Str = "A") -> Text {
+  var text = "", slot = 0
+  for residue in residues.split_text(", ") {
+    slot += if residue.starts_with("/") { 3 } else { 1 }
+    (name, some(label)) = residue.trim_prefix("/").cut(' ') else panic("a residue needs a label")
+    width = if label[label.size - 1].is_letter() { 5 } else { 4 }
+    text.add(amino(" {name} {chain}{label.pad_start(width)}", slot))
+  }
+
+  text
+}

@@ -25,6 +25,10 @@ pub data Residue {
   follows_ter: Bool = false,  // A TER record lies between this residue and the one before it.
 }
 
+pub fn Residue.reference(self, chain: u8) -> Reference {
+  Reference { chain, target: :named(@names[0]), label: @label }
+}
+
 // A chain's residues in one model, in the file's order.
 pub type Model = List<Residue>
 

@@ -1,0 +1,59 @@
+import ./samples { amino, chain_of, seqres }
+
+// Chain A's entries, as in "GLY 52A>3".
+fn planned(input: Str) -> Text {
+  file = structure.read(input)
+  chain = file.chains.get('A') else panic("there's no chain A")
+  plan = plan_chain('A', chain, file.parents) else return "nothing to do"
+  plan.entries.map(entry => "{entry.names[0]} {entry.label}>{entry.number else 0}").join(", ")
+}
+
+fn problem(input: Str) -> Text {
+  _ = planned(input) catch Problem(reason) { return "{reason}" }
+  "no problem"
+}
+
+const declared = seqres("A", "MET ALA GLY GLY SER LYS")
+
+test "the author's numbers don't matter" {
+  expect planned(declared + chain_of("ALA 52, GLY 52A, /SER -3, LYS 9999"))
+    == "ALA 52>2, GLY 52A>3, SER -3>5, LYS 9999>6"
+  expect planned(declared + chain_of("ALA 2, /GLY 3, SER 5")) == "ALA 2>2, GLY 3>4, SER 5>5"
+  expect planned(declared + chain_of("MET 7, ALA 7")) == "MET 7>1, ALA 7>2"
+}
+
+test "alternative compounds share a number, whichever of them is declared" {
+  expect planned(declared + amino("APRO A   9", 0) + amino("BSER A   9", 0)) == "PRO 9>5"
+}
+
+fn models(first: Str, second: Str) -> Text {
+  "{declared}MODEL\n{chain_of(first)}ENDMDL\nMODEL\n{chain_of(second)}ENDMDL\n"
+}
+
+test "models share one numbering" {
+  expect planned(models("GLY 11", "ALA 10, GLY 11")) == "ALA 10>2, GLY 11>3"
+  expect planned(models("MET 9, ALA 10", "ALA 10, GLY 11")) == "MET 9>1, ALA 10>2, GLY 11>3"
+  expect problem(models("ALA 10, GLY 11", "GLY 11, SER 12")) == "its models disagree about GLY A 11"
+  expect problem(models("ALA 10", "ALA 20")) == "its models disagree about ALA A 20"
+}
+
+test "a chain that can't be aligned says why" {
+  expect problem(chain_of("ALA 1")) == "it has no SEQRES records"
+  expect problem(declared.replace(" LYS", "") + chain_of("ALA 1"))
+    == "its SEQRES records list 5 residues, and declare another count"
+  expect problem(declared + amino(" ALA B   1", 0)) == "none of its sequence has coordinates"
+  expect problem(seqres("A", "ALA") + chain_of("ALA 1, ALA 2"))
+    == "it has 2 residues, and its sequence only 1"
+  expect problem(declared + chain_of("ALA 1, GLY 2, GLY 2")) == "two residues are both GLY A 2"
+  expect problem(declared + chain_of("MET 11, TRP 12, GLY 13"))
+    == "TRP A 12 aligns with number 2, where the sequence has ALA"
+  expect problem(declared + chain_of("GLY 3, /LYS 6"))
+    == "it aligns equally well in two ways, with GLY A 3 as number 3 or 4"
+}
+
+test "a reference that doesn't mean exactly one residue stops the chain" {
+  expect problem(declared + "SSBOND   1 CYS A    1    CYS B    1\n" + chain_of("ALA 1"))
+    == "line 2 refers to CYS A 1, which can't be found"
+  expect problem(declared + "DBREF  1ABC A    7     7\n" + chain_of("MET 7, ALA 7"))
+    == "line 2 refers to residue A 7, which could be either of two residues"
+}

@@ -1,0 +1,36 @@
+// The reasons for which a chain is left unchanged. Places count from 1 here.
+import ./records { Reference }
+
+pub type Problem =
+  | no_sequence
+  | wrong_size(listed: Int)
+  | nothing_seen
+  | too_many_links(seen: Int, declared: Int)
+  | repeated(Reference)
+  | wrong_name(Reference, place: Int, declared: Text)
+  | tie(Reference, place: Int, other_place: Int)
+  | models_disagree(Reference)
+  | unknown_reference(Reference, line: Int)
+  | ambiguous_reference(Reference, line: Int)
+
+pub Problem is Shown {
+  fn text(self) -> Text {
+    match self {
+      :no_sequence => "it has no SEQRES records"
+      :wrong_size(listed) => "its SEQRES records list {residues(listed)}, and declare another count"
+      :nothing_seen => "none of its sequence has coordinates"
+      :too_many_links(seen, declared) => "it has {residues(seen)}, and its sequence only {declared}"
+      :repeated(residue) => "two residues are both {residue}"
+      :wrong_name(residue, place, declared) =>
+        "{residue} aligns with number {place}, where the sequence has {declared}"
+      :tie(residue, place, other_place) =>
+        "it aligns equally well in two ways, with {residue} as number {place} or {other_place}"
+      :models_disagree(residue) => "its models disagree about {residue}"
+      :unknown_reference(residue, line) => "line {line} refers to {residue}, which can't be found"
+      :ambiguous_reference(residue, line) =>
+        "line {line} refers to {residue}, which could be either of two residues"
+    }
+  }
+}
+
+fn residues(count: Int) -> Text { count.with_noun("residue", "residues") }
