@@ -1,0 +1,58 @@
+// Renumbers a whole file, and words what the curator is told about it.
+import unicode
+import ./plan { Plan }
+import ./problems { Problem }
+import ./records { chain_name }
+import ./rewrite { NewNumbers }
+import ./structure
+
+pub data Renumbered {
+  output: List<u8>,
+  table_text: Text,
+  unchanged: List<Text>,  // Why each chain that was left unchanged was.
+  warnings: List<Text>,
+}
+
+pub fn renumber(input: [u8]) -> Renumbered {
+  file = structure.read(input)
+  var numbers = NewNumbers(), unchanged = List<Text>(), warnings = List<Text>()
+  var rows: List<List<Text>> = [["chain", "residue", "old", "new", "note"]]
+  for id, chain in file.chains {
+    planned = plan.plan_chain(id, chain, file.parents) catch Problem(problem) {
+      unchanged.push("chain {chain_name(id)} is left unchanged: {problem}")
+      continue
+    }
+
+    chain_plan = planned else continue
+    for reference, number in chain_plan.numbers { numbers[reference] = number }
+    rows.append(table_rows(id, chain_plan))
+    warnings.append(warnings_of(chain_plan))
+  }
+
+  output = rewrite.rewrite(input, numbers) catch _ {
+    panic("every line has been read once already")
+  }
+
+  Renumbered {
+    output,
+    table_text: unicode.format_table(rows, [:left, :left, :right, :right]),
+    unchanged,
+    warnings,
+  }
+}
+
+fn table_rows(id: u8, chain_plan: Plan) -> List<List<Text>> {
+  var rows = List<List<Text>>()
+  for entry in chain_plan.entries {
+    number = entry.number else continue
+    rows.push([chain_name(id), entry.names[0], "{entry.label}", "{number}", entry.kind.note])
+  }
+
+  rows
+}
+
+fn warnings_of(chain_plan: Plan) -> List<Text> {
+  first = chain_plan.contradictions.first() else return []
+  places = chain_plan.contradictions.size.with_noun("place", "places")
+  ["the backbone's breaks and the sequence's gaps differ in {places}, first before {first}"]
+}
