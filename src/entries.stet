@@ -4,6 +4,7 @@ import ./records { Reference }
 
 pub table Kind | note: Str {
   seen         | ""
+  ligand       | "not in the sequence"
 }
 
 // A residue that has no new number keeps its label.
@@ -23,6 +24,7 @@ pub fn Entries.matching(self, reference: Reference) -> List<Entry> {
   indexes = @by_label.get(reference.label) else return []
   indexes.map(index => @all[index]).filter(entry => match reference.target {
     :named(name) => entry.names.has(name)
-    :link | :anything => true
+    :link => entry.kind != :ligand
+    :anything => true
   })
 }

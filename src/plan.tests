@@ -1,4 +1,4 @@
-import ./samples { amino, chain_of, seqres }
+import ./samples { amino, chain_of, seqres, water }
 
 // Chain A's entries, as in "GLY 52A>3".
 fn planned(input: Str) -> Text {
@@ -56,4 +56,29 @@ test "a reference that doesn't mean exactly one residue stops the chain" {
     == "line 2 refers to CYS A 1, which can't be found"
   expect problem(declared + "DBREF  1ABC A    7     7\n" + chain_of("MET 7, ALA 7"))
     == "line 2 refers to residue A 7, which could be either of two residues"
+}
+
+test "a ligand moves only if the sequence needs its number" {
+  waters = ["0", "1", "6", "7", "9"].map(number => water("A   {number}")).join("")
+  expect planned(declared + chain_of("ALA 1") + waters + water("A   6A"))
+    == "ALA 1>2, HOH 1>8, HOH 6>10, HOH 6A>11"
+  expect planned(waters) == "nothing to do"
+}
+
+test "a ligand has the same number in every model" {
+  model = "MODEL\n" + chain_of("ALA 1") + water("A   2") + "ENDMDL\n"
+  expect planned(declared + model + model) == "ALA 1>2, HOH 2>7"
+}
+
+test "a database range means links, even where a water has the same number" {
+  expect planned(declared + "DBREF  1ABC A    1     1\n" + chain_of("ALA 1") + water("A   1"))
+    == "ALA 1>2, HOH 1>7"
+}
+
+test "a ligand never gets a fifth digit" {
+  var input = declared + chain_of("ALA 1") + water("A   2")
+  for number in 7..9999 { input.add(water("A{"{number}".pad_start(4)}")) }
+  expect planned(input) == "ALA 1>2, HOH 2>9999"
+  expect problem(input + water("A9999"))
+    == "HOH A 2 has to move, and no number that fits its columns is free"
 }

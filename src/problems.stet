@@ -10,6 +10,7 @@ pub type Problem =
   | wrong_name(Reference, place: Int, declared: Text)
   | tie(Reference, place: Int, other_place: Int)
   | models_disagree(Reference)
+  | no_free_number(Reference)
   | unknown_reference(Reference, line: Int)
   | ambiguous_reference(Reference, line: Int)
 
@@ -26,6 +27,8 @@ pub Problem is Shown {
       :tie(residue, place, other_place) =>
         "it aligns equally well in two ways, with {residue} as number {place} or {other_place}"
       :models_disagree(residue) => "its models disagree about {residue}"
+      :no_free_number(residue) =>
+        "{residue} has to move, and no number that fits its columns is free"
       :unknown_reference(residue, line) => "line {line} refers to {residue}, which can't be found"
       :ambiguous_reference(residue, line) =>
         "line {line} refers to {residue}, which could be either of two residues"

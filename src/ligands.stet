@@ -1,0 +1,29 @@
+// Ligands and waters keep their numbers, unless the sequence needs them.
+import ./entries { Entries, Entry }
+import ./labels { Label, NewNumber, Number }
+import ./problems { Problem }
+import ./structure { Residue }
+
+// Those that move take the lowest free numbers past the sequence's end. The numbers of links that
+// weren't seen aren't free, since records can refer to those links too.
+pub fn add(edit entries: Entries, id: u8, ligands: [Residue], sequence_size: Size) {
+  in_use = Set.of(ligands.map(ligand => ligand.label.number))
+  var moved = Map<Label, NewNumber>(), next = sequence_size + 1
+  for ligand in ligands {
+    reference = ligand.reference(id)
+    if not entries.matching(reference).is_empty() { continue }  // An earlier model had it.
+
+    if 1 <= ligand.label.number <= sequence_size and not moved.has(ligand.label) {
+      while Number.of(next) is some(number) and in_use.has(number) { next += 1 }
+      moved[ligand.label] = NewNumber.of(next) else fail Problem.no_free_number(reference)
+      next += 1
+    }
+
+    entries.add(Entry {
+      kind: :ligand,
+      names: ligand.names,
+      label: ligand.label,
+      number: moved.get(ligand.label),
+    })
+  }
+}
