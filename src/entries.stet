@@ -4,6 +4,7 @@ import ./records { Reference }
 
 pub table Kind | note: Str {
   seen         | ""
+  counted      | "not seen, counted from its neighbors"
   ligand       | "not in the sequence"
 }
 

@@ -1,6 +1,6 @@
 // Decides a chain's new numbers. Either every reference to the chain is accounted for, or none of
 // it changes.
-import ./entries { Entry }
+import ./entries { Entries, Entry }
 import ./ligands
 import ./links
 import ./polymer
@@ -8,6 +8,7 @@ import ./problems { Problem }
 import ./records { Reference }
 import ./rewrite { NewNumbers }
 import ./structure { Chain, Residue }
+import ./unseen
 
 pub data Plan { entries: List<Entry>, numbers: NewNumbers, contradictions: List<Reference> }
 
@@ -25,24 +26,35 @@ pub fn plan_chain(id: u8, chain: Chain, parents: Map<Text, Text>) -> Plan? {
 
   if chain.sequence.is_empty() and models.all(model => model.is_empty()) { return none }
   numbered = links.number(id, chain, models, parents)
-  var entries = take numbered.entries
-  ligands.add(edit entries, id, others, chain.sequence.size)
+  unseen_links = unseen.find(chain.sequence, numbered.entries.all)
+  var residues = Residues { seen: take numbered.entries, unseen: unseen_links }
+  ligands.add(edit residues.seen, id, others, chain.sequence.size)
 
-  var numbers = NewNumbers()
+  var numbers = NewNumbers(), mentioned = Set<Entry>()
   for reference, line in chain.references {
-    meanings = entries.matching(reference)
-    meaning = meanings.first() else fail Problem.unknown_reference(reference, line)
-    if meanings.any(other => other.number != meaning.number) {
-      fail Problem.ambiguous_reference(reference, line)
-    }
-
-    if meaning.number is some(number) { numbers[reference] = number }
+    entry = residues.meaning_of(reference, line)
+    number = entry.number else continue
+    numbers[reference] = number
+    mentioned.add(entry)
   }
 
-  renumbered = entries.all.filter(entry => entry.number is not none)
   Plan {
-    entries: renumbered.sorted_by(entry => entry.number else 0),
+    entries: mentioned.keys().sorted_by(entry => entry.number else 0),
     numbers,
     contradictions: numbered.contradictions,
   }
+}
+
+data Residues { seen: Entries, unseen: Entries }
+
+fn Residues.meaning_of(self, reference: Reference, line: Int) -> Entry {
+  var meanings = @seen.matching(reference)
+  if meanings.is_empty() { meanings = @unseen.matching(reference) }
+
+  meaning = meanings.first() else fail Problem.unknown_reference(reference, line)
+  if meanings.any(other => other.number != meaning.number) {
+    fail Problem.ambiguous_reference(reference, line)
+  }
+
+  meaning
 }

@@ -82,3 +82,24 @@ test "a ligand never gets a fifth digit" {
   expect problem(input + water("A9999"))
     == "HOH A 2 has to move, and no number that fits its columns is free"
 }
+
+fn range(first: Str, last: Str) -> Text {
+  "DBREF  1ABC A {first.pad_start(4)}  {last.pad_start(4)}\n"
+}
+
+test "a link that wasn't seen is counted from its neighbors" {
+  expect planned(declared + range("20", "25") + chain_of("ALA 21, GLY 22"))
+    == "MET 20>1, ALA 21>2, GLY 22>3, LYS 25>6"
+  expect planned(declared + range("1", "2") + chain_of("ALA -1, /SER 2"))
+    == "ALA -1>2, GLY 1>4, SER 2>5"
+}
+
+test "a count that's in doubt isn't used" {
+  cant_find = "line 2 refers to residue A -1, which can't be found"
+  expect problem(declared + range("-1", "") + chain_of("ALA -2, /SER 2")) == cant_find
+  expect problem(declared + range("-1", "") + chain_of("SER 2")) == cant_find
+  expect problem(declared + range("-1", "") + chain_of("SER -2A")) == cant_find
+  expect problem(declared + range("-1", "") + chain_of("LYS -2")) == cant_find
+  expect problem(declared + "SEQADV 1ABC HIS A   20\n" + chain_of("ALA 21"))
+    == "line 2 refers to HIS A 20, which can't be found"
+}

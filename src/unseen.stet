@@ -1,0 +1,67 @@
+// Works out what the author called the links that have no coordinates, since records such as DBREF
+// and SEQADV refer to them too.
+import ./entries { Entries, Entry }
+import ./labels { Label, NewNumber, Number }
+
+// Places that weren't seen, from `start` up to `end`, and the labels of the links beside them.
+data Gap { start: Size, end: Size, before: Label?, after: Label? }
+
+// Leaves out the links whose old labels can't be known.
+pub fn find(sequence: [Text], seen: [Entry]) -> Entries {
+  var found = Entries()
+  for gap in gaps(sequence.size, seen) {
+    for place in gap.start..gap.end {
+      number = counted_number(gap, place) else continue
+      found.add(Entry {
+        kind: :counted,
+        names: [sequence[place]],
+        label: Label { number },
+        number: NewNumber(place + 1),
+      })
+    }
+  }
+
+  found
+}
+
+fn gaps(sequence_size: Size, seen: [Entry]) -> List<Gap> {
+  var seen_labels = List<Label?>.filled(sequence_size, none)
+  for entry in seen {
+    if entry.number is some(number) { seen_labels[number - 1] = entry.label }
+  }
+
+  var found = List<Gap>(), start: Size = 0, before: Label? = none
+  for place, label in seen_labels {
+    if label is none { continue }
+    found.push(Gap { start, end: place, before, after: label })
+    start = place + 1
+    before = label
+  }
+
+  found + [Gap { start, end: sequence_size, before, after: none }]
+}
+
+// Counts on from the gap's neighbors. If it has two, they must agree.
+fn counted_number(gap: Gap, place: Size) -> Number? {
+  forward = place - gap.start + 1
+  backward = place - gap.end
+  match (gap.before, gap.after) {
+    (some(before), some(after)) => {
+      number = try count_from(before, forward)
+      if count_from(after, backward) == number { number } else { none }
+    }
+    (some(before), none) => count_on_one_side_of_zero(before, forward)
+    (none, some(after)) => count_on_one_side_of_zero(after, backward)
+    (none, none) => none
+  }
+}
+
+// Some authors skip zero and others don't, and one neighbor can't tell which this one did.
+fn count_on_one_side_of_zero(label: Label, steps: Int) -> Number? {
+  number = try count_from(label, steps)
+  if number * label.number < 0 { none } else { number }
+}
+
+fn count_from(label: Label, steps: Int) -> Number? {
+  if label.letter is none { Number.of(label.number + steps) } else { none }
+}
