@@ -4,12 +4,15 @@ import ./records { Reference }
 
 pub table Kind | note: Str {
   seen         | ""
+  listed       | "not seen"
   counted      | "not seen, counted from its neighbors"
   ligand       | "not in the sequence"
 }
 
 // A residue that has no new number keeps its label.
 pub data Entry { kind: Kind, names: List<Text>, label: Label, number: NewNumber? }
+
+pub fn Entry.is_changed(self) -> Bool { @number is some(number) and @label != Label { number } }
 
 pub type Entries { pub readonly all: List<Entry> = [], by_label: Map<Label, List<Size>> = Map() }
 

@@ -22,7 +22,7 @@ pub fn read(line: [u8], at: Size) -> Label? {
   Label { number, letter: letter_at(line, at + number_width) }
 }
 
-fn letter_at(line: [u8], at: Int) -> u8? {
+pub fn letter_at(line: [u8], at: Int) -> u8? {
   byte = try line.get(at)
   if byte.is_letter() { byte } else { none }
 }

@@ -67,3 +67,22 @@ test "whatever fails, the output is the old file or the whole new one" with scen
     check_all_or_nothing("in -o out")
   })
 }
+
+test "remarks are updated where they have columns, and get a warning elsewhere" with scenarios {
+  in_prose = """
+    REMARK   3    SELECTION: CHAIN A AND RESID 52:53
+    REMARK 999 NEAR ALA A 52
+    REMARK 999 NEAR GLY B 1 AND FOR A  100 DAYS
+    REMARK 500    TRP A  77
+
+    """
+  seen = chain_of("GLY 1, GLY 2", "B")
+  before = "REMARK   3    RESIDUE RANGE :   A    52        A    53\nREMARK 470     GLY A  53    O\n"
+  after = "REMARK   3    RESIDUE RANGE :   A     2        A     3\nREMARK 470     GLY A   3    O\n"
+  with_input(in_prose + before + header + chain_of("ALA 52, GLY 53") + seen, () => {
+    expect run_command("in -o out").stderr
+      == "renumber: warning: remarks may still have old numbers, on lines 1, 2, 4\n"
+    expect read_file("out") == in_prose + after + header + chain_of("ALA 2, GLY 3") + seen
+    expect run_command("out").stderr == ""
+  })
+}

@@ -1,5 +1,5 @@
-// Decides a chain's new numbers. Either every reference to the chain is accounted for, or none of
-// it changes.
+// Decides a chain's new numbers. Either every record that refers to the chain is accounted for, or
+// none of it changes.
 import ./entries { Entries, Entry }
 import ./ligands
 import ./links
@@ -7,13 +7,42 @@ import ./polymer
 import ./problems { Problem }
 import ./records { Reference }
 import ./rewrite { NewNumbers }
-import ./structure { Chain, Residue }
+import ./structure { Chain, Remarked, Residue }
 import ./unseen
 
-pub data Plan { entries: List<Entry>, numbers: NewNumbers, contradictions: List<Reference> }
+pub data Plan {
+  entries: Set<Entry> = Set(),  // These get a new number, and the file refers to them.
+  numbers: NewNumbers = Map(),
+  contradictions: List<Reference>,
+  stale_lines: List<Int> = [],  // These remarks may still have old numbers afterward.
+}
+
+data Residues { seen: Entries, unseen: Entries }
 
 // Returns none for a chain that has only ligands and waters, which needs no new numbers.
 pub fn plan_chain(id: u8, chain: Chain, parents: Map<Text, Text>) -> Plan? {
+  (models, others) = links_and_ligands(chain, parents)
+  if chain.sequence.is_empty() and models.all(model => model.is_empty()) { return none }
+
+  numbered = links.number(id, chain, models, parents)
+  unseen_links = unseen.find(chain.sequence, numbered.entries, chain.missing.keys())
+  var residues = Residues { seen: take numbered.entries, unseen: unseen_links }
+  ligands.add(edit residues.seen, id, others, chain.sequence.size)
+
+  var plan = Plan { contradictions: numbered.contradictions }
+  for reference, line in chain.references {
+    plan.add(reference, residues.meaning_of(reference, line))
+  }
+
+  for remarked in chain.remarked { plan.add_remarked(remarked, residues) }
+  plan
+}
+
+// Returns the links of each model, and the ligands of them all.
+fn links_and_ligands(
+  chain: Chain,
+  parents: Map<Text, Text>,
+) -> (List<List<Residue>>, List<Residue>) {
   var models = List<List<Residue>>(), others = List<Residue>()
   for model in chain.models {
     var model_links = List<Residue>()
@@ -24,28 +53,40 @@ pub fn plan_chain(id: u8, chain: Chain, parents: Map<Text, Text>) -> Plan? {
     models.push(model_links)
   }
 
-  if chain.sequence.is_empty() and models.all(model => model.is_empty()) { return none }
-  numbered = links.number(id, chain, models, parents)
-  unseen_links = unseen.find(chain.sequence, numbered.entries.all)
-  var residues = Residues { seen: take numbered.entries, unseen: unseen_links }
-  ligands.add(edit residues.seen, id, others, chain.sequence.size)
-
-  var numbers = NewNumbers(), mentioned = Set<Entry>()
-  for reference, line in chain.references {
-    entry = residues.meaning_of(reference, line)
-    number = entry.number else continue
-    numbers[reference] = number
-    mentioned.add(entry)
-  }
-
-  Plan {
-    entries: mentioned.keys().sorted_by(entry => entry.number else 0),
-    numbers,
-    contradictions: numbered.contradictions,
-  }
+  (models, others)
 }
 
-data Residues { seen: Entries, unseen: Entries }
+pub fn Plan.in_order(self) -> List<Entry> {
+  @entries.keys().sorted_by(entry => entry.number else 0)
+}
+
+pub fn Plan.changes_anything(self) -> Bool { @entries.any(entry => entry.is_changed()) }
+
+fn Plan.add(edit self, reference: Reference, entry: Entry) {
+  number = entry.number else return
+  @numbers[reference] = number
+  @entries.add(entry)
+}
+
+// A remark never stops a chain, since what looks like a reference there may be something else.
+fn Plan.add_remarked(edit self, remarked: Remarked, residues: Residues) {
+  entry = residues.meaning_of(remarked.reference, remarked.line) catch problem {
+    is_residue = if remarked.reference.target is :named(name) {
+      polymer.is_standard(name)
+    } else {
+      true
+    }
+
+    if is_residue or problem is :ambiguous_reference(..) { @stale_lines.push(remarked.line) }
+    return
+  }
+
+  if remarked.has_columns {
+    @add(remarked.reference, entry)
+  } else if entry.is_changed() {
+    @stale_lines.push(remarked.line)
+  }
+}
 
 fn Residues.meaning_of(self, reference: Reference, line: Int) -> Entry {
   var meanings = @seen.matching(reference)

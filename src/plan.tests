@@ -5,7 +5,7 @@ fn planned(input: Str) -> Text {
   file = structure.read(input)
   chain = file.chains.get('A') else panic("there's no chain A")
   plan = plan_chain('A', chain, file.parents) else return "nothing to do"
-  plan.entries.map(entry => "{entry.names[0]} {entry.label}>{entry.number else 0}").join(", ")
+  plan.in_order().map(entry => "{entry.names[0]} {entry.label}>{entry.number else 0}").join(", ")
 }
 
 fn problem(input: Str) -> Text {
@@ -102,4 +102,26 @@ test "a count that's in doubt isn't used" {
   expect problem(declared + range("-1", "") + chain_of("LYS -2")) == cant_find
   expect problem(declared + "SEQADV 1ABC HIS A   20\n" + chain_of("ALA 21"))
     == "line 2 refers to HIS A 20, which can't be found"
+}
+
+fn missing(rows: [Str]) -> Text { rows.map(row => "REMARK 465     {row}\n").join("") }
+
+test "REMARK 465 says what the links that weren't seen are called" {
+  listed = missing(["MET A    -7", "GLY A    52A", "LYS A   900"])
+  expect planned(listed + declared + chain_of("ALA 1, GLY 52, /SER 53"))
+    == "MET -7>1, ALA 1>2, GLY 52>3, GLY 52A>4, SER 53>5, LYS 900>6"
+}
+
+test "a list of missing links that doesn't match the gaps isn't trusted" {
+  seen = declared + chain_of("ALA 11, GLY 12, GLY 13, SER 14")
+  expect planned(missing(["LYS A    15"]) + seen).ends_with("LYS 15>6")
+  for rows in [["MET A     1", "TRP A    15"], ["MET A     1", "MET A     1"]] {
+    expect problem(missing(rows) + seen) == "line 1 refers to MET A 1, which can't be found"
+  }
+}
+
+test "a link that only one model lacks may be listed as missing" {
+  listed = missing(["MET A    -5", "ALA A    10", "LYS A    90"])
+  rest = "GLY 11, GLY 12, SER 13"
+  expect planned(listed + models(rest, "ALA 10, {rest}")).starts_with("MET -5>1, ALA 10>2")
 }

@@ -1,5 +1,6 @@
 // Where each kind of record refers to residues. Columns count from 1, as in the PDB format's guide.
 import ./labels { Label, number_width }
+import ./remarks
 
 // What a record says about its residue, apart from the chain and the label.
 pub type Target =
@@ -61,6 +62,8 @@ fn fields_of(line: [u8]) -> List<Field> {
 
 // Returns a line's references, from left to right.
 pub fn mentions(line: [u8]) -> List<Mention> {
+  if remarks.is_remark(line) { return remarks.read(line).mentions }
+
   var found = List<Mention>()
   for each_field in fields_of(line) {
     if read_field(line, each_field) is some(mention) { found.push(mention) }

@@ -17,8 +17,10 @@ pub fn renumber(input: [u8]) -> Renumbered {
   file = structure.read(input)
   var numbers = NewNumbers(), unchanged = List<Text>(), warnings = List<Text>()
   var rows: List<List<Text>> = [["chain", "residue", "old", "new", "note"]]
-  for id, chain in file.chains {
-    planned = plan.plan_chain(id, chain, file.parents) catch Problem(problem) {
+  var stale_lines = List<Int>()
+  for chain in file.chains.entry_list().sorted_by(chain => chain.key) {
+    id = chain.key
+    planned = plan.plan_chain(id, chain.value, file.parents) catch Problem(problem) {
       unchanged.push("chain {chain_name(id)} is left unchanged: {problem}")
       continue
     }
@@ -27,6 +29,16 @@ pub fn renumber(input: [u8]) -> Renumbered {
     for reference, number in chain_plan.numbers { numbers[reference] = number }
     rows.append(table_rows(id, chain_plan))
     warnings.append(warnings_of(chain_plan))
+    if chain_plan.changes_anything() {
+      stale_lines.append(chain_plan.stale_lines + file.selection_lines)
+    }
+  }
+
+  if not stale_lines.is_empty() {
+    lines = Set.of(stale_lines).keys().sorted().map(line => "{line}")
+    warnings.push(
+      "remarks may still have old numbers, on {if lines.size == 1 { "line" } else { "lines" }} {lines.join(", ")}"
+    )
   }
 
   output = rewrite.rewrite(input, numbers) catch _ {
@@ -43,7 +55,7 @@ pub fn renumber(input: [u8]) -> Renumbered {
 
 fn table_rows(id: u8, chain_plan: Plan) -> List<List<Text>> {
   var rows = List<List<Text>>()
-  for entry in chain_plan.entries {
+  for entry in chain_plan.in_order() {
     number = entry.number else continue
     rows.push([chain_name(id), entry.names[0], "{entry.label}", "{number}", entry.kind.note])
   }

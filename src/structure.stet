@@ -1,6 +1,7 @@
 // Reads a file's chains: what each declares, what was seen of it, and what refers to it.
 import ./labels { Label }
 import ./records { Reference, byte_at, text_at }
+import ./remarks
 
 pub data Point { x: F64, y: F64, z: F64 }
 
@@ -37,11 +38,17 @@ pub data Chain {
   declared_size: Int? = none,
   models: List<Model> = [],
   references: Map<Reference, Int> = Map(),  // Each has the number of the first line that makes it.
+  missing: Set<Reference> = Set(),  // REMARK 465 lists the links that weren't seen, in order.
+  remarked: List<Remarked> = [],
 }
+
+// What another remark mentions. Free text can look like a reference without being one.
+pub data Remarked { reference: Reference, line: Int, has_columns: Bool }
 
 pub data Structure {
   chains: Map<u8, Chain> = Map(),
   parents: Map<Text, Text> = Map(),  // The standard residue that each modified one comes from.
+  selection_lines: List<Int> = [],
 }
 
 pub type Unreadable =
@@ -86,6 +93,11 @@ pub fn read(input: [u8]) -> Structure {
 fn Structure.chain(edit self, id: u8) -> edit Chain { @chains.get_or_insert(id, Chain {}) }
 
 fn Reader.read_line(edit self, line: [u8], line_number: Int) {
+  if remarks.is_remark(line) {
+    @structure.add_remark(line, line_number)
+    return
+  }
+
   mentions = records.mentions(line) catch e { fail Unreadable.bad_number(line_number, e.column) }
   for mention in mentions {
     edit chain = @structure.chain(mention.reference.chain)
@@ -104,6 +116,26 @@ fn Reader.read_line(edit self, line: [u8], line_number: Int) {
     "MODEL" | "ENDMDL" => @end_model()
     "TER" => @terminate_chain()
     else => {}
+  }
+}
+
+fn Structure.add_remark(edit self, line: [u8], line_number: Int) {
+  remark = remarks.read(line)
+  if remark.has_selection { @selection_lines.push(line_number) }
+  for reference in remark.in_prose {
+    @chain(reference.chain).remarked
+      .push(Remarked { reference, line: line_number, has_columns: false })
+  }
+
+  for mention in remark.mentions {
+    reference = mention.reference
+    edit chain = @chain(reference.chain)
+    if line.starts_with("REMARK 465") {
+      _ = chain.references.get_or_insert(reference, line_number)
+      chain.missing.add(reference)
+    } else {
+      chain.remarked.push(Remarked { reference, line: line_number, has_columns: true })
+    }
   }
 }
 

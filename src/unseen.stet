@@ -1,23 +1,45 @@
 // Works out what the author called the links that have no coordinates, since records such as DBREF
 // and SEQADV refer to them too.
-import ./entries { Entries, Entry }
+import ./entries { Entries, Entry, Kind }
 import ./labels { Label, NewNumber, Number }
+import ./records { Reference }
 
 // Places that weren't seen, from `start` up to `end`, and the labels of the links beside them.
 data Gap { start: Size, end: Size, before: Label?, after: Label? }
 
-// Leaves out the links whose old labels can't be known.
-pub fn find(sequence: [Text], seen: [Entry]) -> Entries {
+// Leaves out the links whose old labels can't be known. `missing` is REMARK 465's list.
+pub fn find(sequence: [Text], seen: Entries, missing: [Reference]) -> Entries {
+  all_gaps = gaps(sequence.size, seen.all)
+
+  // With several models, the list has links that only some of them lack.
+  never_seen = missing.filter(reference => seen.matching(reference).is_empty())
+  listed(sequence, all_gaps, never_seen) else counted(sequence, all_gaps)
+}
+
+// The list is used only if it names exactly the links that weren't seen.
+fn listed(sequence: [Text], all_gaps: [Gap], missing: [Reference]) -> Entries? {
   var found = Entries()
-  for gap in gaps(sequence.size, seen) {
+  for gap in all_gaps {
+    for place in gap.start..gap.end {
+      reference = try missing.get(found.all.size)
+      if reference.target != :named(sequence[place]) { return none }
+      found.add(entry_at(:listed, sequence, place, reference.label))
+    }
+  }
+
+  if found.all.size == missing.size { found } else { none }
+}
+
+fn entry_at(kind: Kind, sequence: [Text], place: Size, label: Label) -> Entry {
+  Entry { kind, names: [sequence[place]], label, number: NewNumber(place + 1) }
+}
+
+fn counted(sequence: [Text], all_gaps: [Gap]) -> Entries {
+  var found = Entries()
+  for gap in all_gaps {
     for place in gap.start..gap.end {
       number = counted_number(gap, place) else continue
-      found.add(Entry {
-        kind: :counted,
-        names: [sequence[place]],
-        label: Label { number },
-        number: NewNumber(place + 1),
-      })
+      found.add(entry_at(:counted, sequence, place, Label { number }))
     }
   }
 

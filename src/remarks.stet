@@ -1,0 +1,113 @@
+// Finds the residues that a REMARK mentions. Each kind of remark has its own columns, and they vary
+// between programs, but all write a name, a blank, the chain and a right-aligned number.
+import ./labels { number_width }
+import ./records { Mention, Reference, Target }
+
+const text_start = 11  // This is past "REMARK 500 ".
+const widest_field = 8
+const blank = ascii_set(" ")
+const digits = ascii_set_where(c => c.is_digit())
+const word_bytes = ascii_set_where(c => c.is_digit() or c.is_letter())
+
+pub data Remark {
+  mentions: List<Mention> = [],
+  in_prose: List<Reference> = [],  // These have no columns in which a new number could be written.
+  has_selection: Bool = false,     // It picks residues in some refinement program's own language.
+}
+
+// A reference whose number ends just before `end`.
+data Found { reference: Reference, end: Size, has_columns: Bool }
+
+pub fn is_remark(line: [u8]) -> Bool { line.starts_with("REMARK") }
+
+pub fn read(line: [u8]) -> Remark {
+  is_refinement = line.starts_with("REMARK   3")
+  is_range = is_refinement and line.contains("RESIDUE RANGE")
+  var remark = Remark {}, at = text_start
+  while at < line.size {
+    found = (if is_range { unnamed_at(line, at) } else { named_at(line, at) }) else {
+      at += 1
+      continue
+    }
+
+    if found.has_columns {
+      remark.mentions.push(Mention { at: found.end - number_width, reference: found.reference })
+    } else {
+      remark.in_prose.push(found.reference)
+    }
+
+    at = found.end + 1
+  }
+
+  remark.has_selection = if is_range {
+    remark.mentions.size != 2
+  } else {
+    is_refinement and selects(line)
+  }
+
+  remark
+}
+
+// Phenix writes "resid 1:50", Buster writes "A|1 - A|50", and Refmac has a table of NCS groups.
+fn selects(line: [u8]) -> Bool {
+  upper = line.upper_ascii()
+  ["RESID ", "RESSEQ ", "RESI ", "SSSEQI   CODE"].any(word => upper.contains(word))
+    or (line.cut('|').1 is some(rest) and rest.find_in(digits) is not none)
+}
+
+// As in "HIS A  94".
+fn named_at(line: [u8], at: Size) -> Found? {
+  found = try name_and_number_at(line, at)
+
+  // Some names are all digits, so in "O    017 A 301", 017 isn't a number in a blank chain.
+  last_word = (line[..found.end].find_last(' ') else return found) + 1
+  if found.reference.chain == ' '
+      and name_and_number_at(line, last_word) is some(next)
+      and next.reference.chain != ' ' {
+    return none
+  }
+
+  found
+}
+
+fn name_and_number_at(line: [u8], at: Size) -> Found? {
+  if at == 0 or line[at - 1] != ' ' { return none }
+  end = line.skip(at, word_bytes)
+  if not (1 <= end - at <= 3) or line.get(end) != ' ' { return none }
+  chain_and_number_at(line, end + 1, :named(line[at..end].utf8_lossy()))
+}
+
+// As in the "A    94" of a TLS group's range.
+fn unnamed_at(line: [u8], at: Size) -> Found? {
+  if line[at - 1] != ' ' or not word_bytes.has(line[at]) { return none }
+  chain_and_number_at(line, at, :anything)
+}
+
+fn chain_and_number_at(line: [u8], at: Size, take target: Target) -> Found? {
+  chain = try line.get(at)
+  start = line.skip(at + 1, blank)
+  first_digit = if line.get(start) == '-' { start + 1 } else { start }
+  end = line.skip(first_digit, digits)
+  width = end - (at + 1)
+  if end == first_digit or end - start > number_width or width > widest_field { return none }
+
+  // Only a number that fills its columns touches the chain, unless this is prose, as in "HIS A57".
+  if start == at + 1 and width < number_width and not chain.is_letter() { return none }
+
+  label = labels.Label {
+    number: try labels.Number.of(try line[start..end].to_int()),
+    letter: labels.letter_at(line, end),
+  }
+
+  rest = line[if label.letter is none { end } else { end + 1 }..]
+  if rest.first() is some(next) and word_bytes.has(next) { return none }
+  if goes_on_with(rest, '.') { return none }
+
+  has_columns = width >= number_width and not goes_on_with(rest, '-')
+  Found { reference: Reference { chain, target, label }, end, has_columns }
+}
+
+// Tests for a decimal fraction, or the other end of a range.
+fn goes_on_with(rest: [u8], mark: u8) -> Bool {
+  rest.size >= 2 and rest[0] == mark and rest[1].is_digit()
+}

@@ -1,0 +1,35 @@
+// Those in prose are in parentheses.
+fn listed(text: Str) -> Text {
+  remark = read("REMARK {text}")
+  in_prose = remark.in_prose.map(reference => "({reference})")
+  (remark.mentions.map(mention => "{mention.reference}") + in_prose).join(", ")
+}
+
+test listed {
+  "465     MET A    -1"                             => "MET A -1"
+  "465   2 GLY     100B"                            => "GLY _ 100B"
+  "465   M RES C SSSEQI"                            => ""
+  "470     ARG A1412    CG   CD"                    => "ARG A 1412"
+  "480     LYS 1   12A  CG"                         => "LYS 1 12A"
+  "500   O    HOH A   345     O    HOH B   456     2555     2.10" => "HOH A 345, HOH B 456"
+  "500   O    017 A   301     OD1  ASP A    25"     => "017 A 301, ASP A 25"
+  "500    ASP A  12     -120.12     55.00"          => "ASP A 12"
+  "620 1 017 A 301   O1"                            => "017 A 301"
+  "620 2 HIS A  96   NE2 104.5"                     => "HIS A 96"
+  "800 SITE_DESCRIPTION: BINDING SITE FOR RESIDUE K A 301, AND" => "K A 301"
+  "800 NEAR HIS A 57, SER A95 AND ALA A 110-120"    => "(HIS A 57), (SER A 95), (ALA A 110)"
+  "  3    RESIDUE RANGE :   A    -2        B   100" => "residue A -2, residue B 100"
+  "500    ALA A 123456"                             => ""
+  "500      A 12345"                                => "A 1 2345"
+}
+
+fn has_selection(text: Str) -> Bool { read("REMARK   3    {text}").has_selection }
+
+test has_selection {
+  "SELECTION: chain 'A' and (resid 1 through 50 )" => true
+  `SET : { A|1 - A|50 }`                           => true
+  "RESIDUE RANGE :         2            100"       => true
+  "RESIDUE RANGE :   A     2        A   100"       => false
+  `SET : { A|* }`                                  => false
+  "SELECTION: ALL"                                 => false
+}
