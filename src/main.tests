@@ -86,3 +86,25 @@ test "remarks are updated where they have columns, and get a warning elsewhere" 
     expect run_command("out").stderr == ""
   })
 }
+
+const example: [u8] = embed "../examples/small.pdb"
+
+test "the README's example" with scenarios {
+  with_input("", () => {
+    write_file("in", example)
+    ran = run_command("in -o out")
+    expect ran.exit_code == 1 and ran.stderr.contains("PRO B 11 as number 2 or 4")
+    expect ran.stdout == """
+      chain  residue  old  new  note
+      A      MET       -1    1  not seen
+      A      CYS       51    2
+      A      ALA       52    3
+      A      SER      52A    4
+      A      GLY       53    5  not seen
+      A      GLY       54    6
+      A      CYS       55    7
+      A      HOH        1    8  not in the sequence
+
+      """
+  })
+}
