@@ -1,0 +1,44 @@
+#!/usr/bin/env python3
+"""Runs the built program on the largest chains that the format's columns allow."""
+import os
+import random
+import string
+import subprocess
+
+NAMES = "ALA ARG ASN ASP CYS GLN GLU GLY HIS ILE LEU LYS MET PHE PRO SER THR TRP TYR VAL".split()
+LONGEST = 9999
+
+
+def chain_text(chain, sequence, places, number_of):
+    lines = [
+        f"SEQRES {at // 13 + 1:3} {chain} {len(sequence):4}  {' '.join(sequence[at:at + 13])}\n"
+        for at in range(0, len(sequence), 13)
+    ]
+    for place in places:
+        residue = f"{sequence[place]} {chain}{number_of(place):4}"
+        lines.append(f"ATOM      1  CA  {residue}    {place * 3.8:8.1f}   0.000   0.000\n")
+    return "".join(lines)
+
+
+def check(chains, places):
+    rng = random.Random(1)
+    before, after = [], []
+    for chain in chains:
+        sequence = rng.choices(NAMES, k=LONGEST)
+        before.append(chain_text(chain, sequence, places, lambda place: 9000 - place))
+        after.append(chain_text(chain, sequence, places, lambda place: place + 1))
+    with open("in.pdb", "w") as file:
+        file.write("".join(before))
+
+    command = [os.environ["PROGRAM"], "in.pdb", "--out", "out.pdb"]
+    table = subprocess.run(command, check=True, stdout=subprocess.PIPE, text=True).stdout
+    assert len(table.splitlines()) == 1 + len(chains) * len(places)
+    with open("out.pdb") as file:
+        assert file.read() == "".join(after)
+
+
+# Every chain identifier, with every residue seen.
+check(string.ascii_letters + string.digits, range(LONGEST))
+
+# Alignment has the most to choose from when half of the residues are seen.
+check("AB", [place for place in range(LONGEST) if place % 100 < 50])
