@@ -27,9 +27,45 @@ pub fn letter_at(line: [u8], at: Int) -> u8? {
   if byte.is_letter() { byte } else { none }
 }
 
+// A new label at `at` may put `byte` at `i`. Past the number, it may only blank an insertion
+// letter.
+pub spec fn may_write(line: [u8], at: Int, i: Int, byte: u8) -> Bool {
+  at <= i < at + 4 or (i == at + 4 and 0 <= i < line.size and is_letter(line[i]) and byte == ' ')
+}
+
+// The four columns at `at` hold exactly this number, right-aligned, and no letter follows them.
+pub spec fn shows(line: [u8], at: Int, number: Int) -> Bool {
+  0 <= at
+    and at + 4 <= line.size
+    and is_column(line[at], number, 1000)
+    and is_column(line[at + 1], number, 100)
+    and is_column(line[at + 2], number, 10)
+    and is_column(line[at + 3], number, 1)
+    and 1000 * worth(line[at])
+        + 100 * worth(line[at + 1])
+        + 10 * worth(line[at + 2])
+        + worth(line[at + 3])
+      == number
+    and (at + 4 == line.size or not is_letter(line[at + 4]))
+}
+
+spec fn is_column(byte: u8, number: Int, place: Int) -> Bool {
+  if number < place { byte == ' ' } else { '0' <= byte <= '9' }
+}
+
+spec fn worth(byte: u8) -> Int {
+  if byte == ' ' { 0 } else { Int(byte) - 48 }
+}
+
+spec fn is_letter(byte: u8) -> Bool { 'A' <= byte <= 'Z' or 'a' <= byte <= 'z' }
+
 // Replaces the label at `at` with a number that has no insertion letter.
 pub fn write(edit line: [u8], at: Size, number: NewNumber) {
   require at + number_width <= line.size
+  claim shows(line, at, number)
+  claim every i in 0..line.size {
+    line[i] == (old line)[i] or may_write(old line, at, i, line[i])
+  }
 
   line[at] = digit(number, 1000)
   line[at + 1] = digit(number, 100)

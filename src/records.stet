@@ -20,6 +20,13 @@ pub Reference is Shown {
 // A reference in a line. Its number starts at the index `at`.
 pub data Mention { at: Size, reference: Reference }
 
+// Each number lies within the line, and no two labels share a column.
+pub spec fn are_apart(found: [Mention], line_size: Int) -> Bool {
+  every j in 0..found.size {
+    found[j].at + 4 <= line_size and every i in 0..j { found[i].at + 5 <= found[j].at }
+  }
+}
+
 pub type BadNumber { pub column: Int }
 
 type Column = Int where 1 <= it <= 80
@@ -36,6 +43,10 @@ pub fn is_atom(line: [u8]) -> Bool { line.starts_with("ATOM") or line.starts_wit
 pub fn record_name(line: [u8]) -> Text { text_at(line, 1, 6) }
 
 fn fields_of(line: [u8]) -> List<Field> {
+  claim every j in 0..result.size {
+    every i in 0..j { result[i].number + 5 <= result[j].number }
+  }
+
   if is_atom(line) { return [field(18, 22, 23)] }
   match record_name(line) {
     "ANISOU" | "SIGATM" | "SIGUIJ" | "TER" => [field(18, 22, 23)]
@@ -62,10 +73,23 @@ fn fields_of(line: [u8]) -> List<Field> {
 
 // Returns a line's references, from left to right.
 pub fn mentions(line: [u8]) -> List<Mention> {
+  claim if succeeds { are_apart(result, line.size) }
+  claim if succeeds and is_atom(line) { result.size == 1 and result[0].at == 22 }
+
   if remarks.is_remark(line) { return remarks.read(line).mentions }
 
   var found = List<Mention>()
-  for each_field in fields_of(line) {
+  fields = fields_of(line)
+  for i, each_field in fields {
+    invariant are_apart(found, line.size)
+    invariant every mention in found {
+      every j in i..fields.size { mention.at + 5 < fields[j].number }
+    }
+
+    invariant if is_atom(line) {
+      found.size == i and every mention in found { mention.at == 22 }
+    }
+
     if read_field(line, each_field) is some(mention) { found.push(mention) }
   }
 

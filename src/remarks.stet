@@ -18,13 +18,22 @@ pub data Remark {
 // A reference whose number ends just before `end`.
 data Found { reference: Reference, end: Size, has_columns: Bool }
 
+spec fn Found.lies_after(self, at: Int, line_size: Int) -> Bool {
+  at < @end <= line_size and if @has_columns { at + 4 <= @end }
+}
+
 pub fn is_remark(line: [u8]) -> Bool { line.starts_with("REMARK") }
 
 pub fn read(line: [u8]) -> Remark {
+  claim records.are_apart(result.mentions, line.size)
+
   is_refinement = line.starts_with("REMARK   3")
   is_range = is_refinement and line.contains("RESIDUE RANGE")
   var remark = Remark {}, at = text_start
   while at < line.size {
+    invariant records.are_apart(remark.mentions, line.size)
+    invariant every mention in remark.mentions { mention.at + 5 <= at }
+
     found = (if is_range { unnamed_at(line, at) } else { named_at(line, at) }) else {
       at += 1
       continue
@@ -57,6 +66,8 @@ fn selects(line: [u8]) -> Bool {
 
 // As in "HIS A  94".
 fn named_at(line: [u8], at: Size) -> Found? {
+  claim if result is some(found) { found.lies_after(at, line.size) }
+
   found = try name_and_number_at(line, at)
 
   // Some names are all digits, so in "O    017 A 301", 017 isn't a number in a blank chain.
@@ -71,6 +82,8 @@ fn named_at(line: [u8], at: Size) -> Found? {
 }
 
 fn name_and_number_at(line: [u8], at: Size) -> Found? {
+  claim if result is some(found) { found.lies_after(at, line.size) }
+
   if at == 0 or line[at - 1] != ' ' { return none }
   end = line.skip(at, word_bytes)
   if not (1 <= end - at <= 3) or line.get(end) != ' ' { return none }
@@ -79,11 +92,15 @@ fn name_and_number_at(line: [u8], at: Size) -> Found? {
 
 // As in the "A    94" of a TLS group's range.
 fn unnamed_at(line: [u8], at: Size) -> Found? {
+  claim if result is some(found) { found.lies_after(at, line.size) }
+
   if line[at - 1] != ' ' or not word_bytes.has(line[at]) { return none }
   chain_and_number_at(line, at, :anything)
 }
 
 fn chain_and_number_at(line: [u8], at: Size, take target: Target) -> Found? {
+  claim if result is some(found) { found.lies_after(at, line.size) }
+
   chain = try line.get(at)
   start = line.skip(at + 1, blank)
   first_digit = if line.get(start) == '-' { start + 1 } else { start }

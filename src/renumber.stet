@@ -41,12 +41,8 @@ pub fn renumber(input: [u8]) -> Renumbered {
     )
   }
 
-  output = rewrite.rewrite(input, numbers) catch _ {
-    panic("every line has been read once already")
-  }
-
   Renumbered {
-    output,
+    output: rewrite.rewrite(input, numbers),
     table_text: unicode.format_table(rows, [:left, :left, :right, :right]),
     unchanged,
     warnings,
