@@ -9,6 +9,8 @@
 // it could be matched with the same name further on, and scatter the residues that follow it.
 import ./labels { highest_number }
 
+part proofs/align
+
 const contradiction_cost = 2
 const wrong_name_cost = 3
 
@@ -25,9 +27,45 @@ pub type NoAlignment =
 // Costs fit in 16 bits, which keeps the longest chain's 25 million of them small.
 type Row = List<u16>
 
+// Each link has a place in the sequence, after that of the link before it.
+pub spec fn is_placement(sequence: [Text], links: [Link], places: [Size]) -> Bool {
+  places.size == links.size
+    and (every i in 0..places.size { i <= places[i] <= sequence.size - links.size + i })
+    and every i in 1..places.size { places[i - 1] < places[i] }
+}
+
+// What a placement pays for its first `count` links.
+pub spec fn price(sequence: [Text], links: [Link], places: [Size], count: Int) -> Int {
+  decreases count
+
+  if not (0 < count <= min(links.size, places.size)) or places[count - 1] >= sequence.size {
+    return 0
+  }
+
+  i = count - 1
+  is_named_wrongly = not links[i].names.has(sequence[places[i]])
+  contradicts = i > 0 and links[i].follows_break != (places[i] > places[i - 1] + 1)
+  price(sequence, links, places, i)
+    + (if is_named_wrongly { 3 } else { 0 })
+    + (if contradicts { 2 } else { 0 })
+}
+
 // Returns each link's place in the sequence.
 pub fn align(sequence: [Text], links: [Link]) -> List<Size> {
   require sequence.size <= highest_number
+  claim if succeeds { is_placement(sequence, links, result) }
+  claim if succeeds {
+    every i, link in links { link.names.has(sequence[result[i]]) }
+  }
+
+  // A chain that aligns equally well in two ways never gets an answer.
+  claim if succeeds {
+    every other: [Size] {
+      if is_placement(sequence, links, other) and other != result {
+        price(sequence, links, other, links.size) > price(sequence, links, result, links.size)
+      }
+    }
+  }
 
   if links.size > sequence.size { fail NoAlignment.too_many_links }
   rows = cost_rows(sequence, links)
@@ -35,6 +73,19 @@ pub fn align(sequence: [Text], links: [Link]) -> List<Size> {
   var places = List<Size>.filled(links.size, 0)
   var later_skips: Size? = none, tie: NoAlignment? = none
   for link, row in reverse rows {
+    invariant places.size == links.size
+    invariant every i in link..links.size { i <= places[i] <= sequence.size - links.size + i }
+    invariant every i in link + 1..links.size { places[i - 1] < places[i] }
+    invariant if link < links.size {
+      later_skips is some(later) and later == places[link] - link
+    } else {
+      later_skips is none
+    }
+
+    invariant if tie is none {
+      every i in link..links.size { is_chosen(rows, links, places, i) }
+    }
+
     follows_break = link + 1 < links.size and links[link + 1].follows_break
     (skips, rival) = cheapest(row, later_skips, follows_break)
     if rival is some(other) { tie = :tie(link, link + skips, link + other) }
@@ -43,10 +94,20 @@ pub fn align(sequence: [Text], links: [Link]) -> List<Size> {
   }
 
   for link, place in places {
+    invariant every i in 0..link { links[i].names.has(sequence[places[i]]) }
+
     if not links[link].names.has(sequence[place]) { fail NoAlignment.wrong_name(link, place) }
   }
 
   if tie is some(reason) { fail reason }
+  prove every other: [Size] {
+    if is_placement(sequence, links, other) and other != places {
+      price(sequence, links, other, links.size) > price(sequence, links, places, links.size)
+    }
+  } by {
+    is_cheapest(sequence, links, rows, places, other)
+  }
+
   places
 }
 
@@ -59,9 +120,14 @@ fn name_cost(link: Link, name: Str) -> Int {
 }
 
 fn cost_rows(sequence: [Text], links: [Link]) -> List<Row> {
+  require links.size <= sequence.size
+  claim result.size == links.size and are_costs(sequence, links, result)
+
   width = sequence.size - links.size + 1
   var rows = List<Row>()
   for index, link in links {
+    invariant rows.size == index and are_costs(sequence, links, rows)
+
     names = sequence[index..index + width]
     rows.push(
       if index == 0 { first_row(link, names) } else { next_row(rows[index - 1], link, names) }
@@ -74,8 +140,20 @@ fn cost_rows(sequence: [Text], links: [Link]) -> List<Row> {
 fn first_row(link: Link, names: [Text]) -> Row { names.map(name => u16(name_cost(link, name))) }
 
 fn next_row(previous: [u16], link: Link, names: [Text]) -> Row {
+  require previous.size == names.size
+  claim result.size == names.size
+  claim every skips in 0..names.size {
+    result[skips]
+      == least_before(previous, skips, link.follows_break) + name_cost(link, names[skips])
+  }
+
   var row = List<u16>(), cheapest_earlier = previous[0]
   for skips, name in names {
+    invariant row.size == skips and cheapest_earlier == least(previous, max(skips, 1))
+    invariant every i in 0..skips {
+      row[i] == least_before(previous, i, link.follows_break) + name_cost(link, names[i])
+    }
+
     var cost = Int(previous[skips]) + join_cost(false, link.follows_break)
     if skips > 0 {
       cost = min(cost, Int(cheapest_earlier) + join_cost(true, link.follows_break))
@@ -91,8 +169,23 @@ fn next_row(previous: [u16], link: Link, names: [Text]) -> Row {
 // Chooses how many places are skipped before a link, given the choice for the link after it, if
 // there is one. Also returns another choice that's just as cheap, if there is one.
 fn cheapest(row: [u16], later_skips: Size?, follows_break: Bool) -> (Size, Size?) {
+  require (later_skips else 0) < row.size
+  claim result.0 <= (later_skips else row.size - 1)
+  claim if result.1 is none {
+    is_only_best(row, later_skips, follows_break, result.0, (later_skips else row.size - 1) + 1)
+  }
+
   var best: Size = 0, best_cost = Int.max_value(), rival: Size? = none
-  for skips in 0..=(later_skips else row.size - 1) {
+  for skips in 0..(later_skips else row.size - 1) + 1 {
+    invariant if skips == 0 {
+      best_cost == Int.max_value()
+    } else {
+      best < skips and best_cost == total(row, later_skips, follows_break, best)
+    }
+
+    invariant every i in 0..skips { total(row, later_skips, follows_break, i) >= best_cost }
+    invariant if rival is none { is_only_best(row, later_skips, follows_break, best, skips) }
+
     join = if later_skips is some(later) { join_cost(skips < later, follows_break) } else { 0 }
     cost = Int(row[skips]) + join
     if cost < best_cost {
