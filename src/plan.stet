@@ -1,6 +1,7 @@
 // Decides a chain's new numbers. Either every record that refers to the chain is accounted for, or
 // none of it changes.
 import ./entries { Entries, Entry }
+import ./labels { Label }
 import ./ligands
 import ./links
 import ./polymer
@@ -21,6 +22,8 @@ data Residues { seen: Entries, unseen: Entries }
 
 // Returns none for a chain that has only ligands and waters, which needs no new numbers.
 pub fn plan_chain(id: u8, chain: Chain, parents: Map<Text, Text>) -> Plan? {
+  claim if succeeds and result is some(made) { stay_apart(chain.references.keys(), made.numbers) }
+
   (models, others) = links_and_ligands(chain, parents)
   if chain.sequence.is_empty() and models.all(model => model.is_empty()) { return none }
 
@@ -35,7 +38,39 @@ pub fn plan_chain(id: u8, chain: Chain, parents: Map<Text, Text>) -> Plan? {
   }
 
   for remarked in chain.remarked { plan.add_remarked(remarked, residues) }
+  if not keeps_apart(chain.references.keys(), plan.numbers) { panic("two residues got one number") }
   plan
+}
+
+fn label_after(reference: Reference, numbers: NewNumbers) -> Label {
+  if numbers.get(reference) is some(number) { Label { number } } else { reference.label }
+}
+
+// References that had different labels still do.
+spec fn stay_apart(references: [Reference], numbers: NewNumbers) -> Bool {
+  every a in references {
+    every b in references {
+      if a.label != b.label { label_after(a, numbers) != label_after(b, numbers) }
+    }
+  }
+}
+
+// Links, unseen links and ligands get their numbers separately, so this checks them together.
+fn keeps_apart(references: [Reference], numbers: NewNumbers) -> Bool {
+  claim if result { stay_apart(references, numbers) }
+
+  var old_labels = Map<Label, Label>()
+  for done, reference in references {
+    invariant every earlier in references[..done] {
+      old_labels.get(label_after(earlier, numbers)) == earlier.label
+    }
+
+    label = label_after(reference, numbers)
+    if old_labels.get(label) is some(other) and other != reference.label { return false }
+    old_labels[label] = reference.label
+  }
+
+  true
 }
 
 // Returns the links of each model, and the ligands of them all.

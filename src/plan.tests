@@ -1,3 +1,4 @@
+import ./labels { NewNumber }
 import ./samples { amino, chain_of, seqres, water }
 
 // Chain A's entries, as in "GLY 52A>3".
@@ -124,4 +125,11 @@ test "a link that only one model lacks may be listed as missing" {
   listed = missing(["MET A    -5", "ALA A    10", "LYS A    90"])
   rest = "GLY 11, GLY 12, SER 13"
   expect planned(listed + models(rest, "ALA 10, {rest}")).starts_with("MET -5>1, ALA 10>2")
+}
+
+test "the last check notices a number that another residue keeps" {
+  references =
+    [1, 2].map(number => Reference { chain: 'A', target: :link, label: Label { number } })
+  expect keeps_apart(references, Map.of_pairs([(references[0], NewNumber(3))]))
+  expect not keeps_apart(references, Map.of_pairs([(references[0], NewNumber(2))]))
 }
