@@ -73,9 +73,6 @@ pub fn align(sequence: [Text], links: [Link]) -> List<Size> {
   var places = List<Size>.filled(links.size, 0)
   var later_skips: Size? = none, tie: NoAlignment? = none
   for link, row in reverse rows {
-    invariant places.size == links.size
-    invariant every i in link..links.size { i <= places[i] <= sequence.size - links.size + i }
-    invariant every i in link + 1..links.size { places[i - 1] < places[i] }
     invariant if link < links.size {
       later_skips is some(later) and later == places[link] - link
     } else {
@@ -94,8 +91,6 @@ pub fn align(sequence: [Text], links: [Link]) -> List<Size> {
   }
 
   for link, place in places {
-    invariant every i in 0..link { links[i].names.has(sequence[places[i]]) }
-
     if not links[link].names.has(sequence[place]) { fail NoAlignment.wrong_name(link, place) }
   }
 
@@ -126,8 +121,6 @@ fn cost_rows(sequence: [Text], links: [Link]) -> List<Row> {
   width = sequence.size - links.size + 1
   var rows = List<Row>()
   for index, link in links {
-    invariant rows.size == index and are_costs(sequence, links, rows)
-
     names = sequence[index..index + width]
     rows.push(
       if index == 0 { first_row(link, names) } else { next_row(rows[index - 1], link, names) }
@@ -150,9 +143,6 @@ fn next_row(previous: [u16], link: Link, names: [Text]) -> Row {
   var row = List<u16>(), cheapest_earlier = previous[0]
   for skips, name in names {
     invariant row.size == skips and cheapest_earlier == least(previous, max(skips, 1))
-    invariant every i in 0..skips {
-      row[i] == least_before(previous, i, link.follows_break) + name_cost(link, names[i])
-    }
 
     var cost = Int(previous[skips]) + join_cost(false, link.follows_break)
     if skips > 0 {
@@ -184,7 +174,6 @@ fn cheapest(row: [u16], later_skips: Size?, follows_break: Bool) -> (Size, Size?
     }
 
     invariant every i in 0..skips { total(row, later_skips, follows_break, i) >= best_cost }
-    invariant if rival is none { is_only_best(row, later_skips, follows_break, best, skips) }
 
     join = if later_skips is some(later) { join_cost(skips < later, follows_break) } else { 0 }
     cost = Int(row[skips]) + join

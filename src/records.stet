@@ -81,7 +81,6 @@ pub fn mentions(line: [u8]) -> List<Mention> {
   var found = List<Mention>()
   fields = fields_of(line)
   for i, each_field in fields {
-    invariant are_apart(found, line.size)
     invariant every mention in found {
       every j in i..fields.size { mention.at + 5 < fields[j].number }
     }

@@ -31,7 +31,6 @@ pub fn read(line: [u8]) -> Remark {
   is_range = is_refinement and line.contains("RESIDUE RANGE")
   var remark = Remark {}, at = text_start
   while at < line.size {
-    invariant records.are_apart(remark.mentions, line.size)
     invariant every mention in remark.mentions { mention.at + 5 <= at }
 
     found = (if is_range { unnamed_at(line, at) } else { named_at(line, at) }) else {

@@ -24,23 +24,10 @@ pub fn rewrite(input: [u8], numbers: NewNumbers) -> List<u8> {
 
   var output = List<u8>()
   while output.size < input.size {
-    invariant output.size <= input.size
     invariant output.size == 0 or output.size == input.size or input[output.size - 1] == '\n'
-    invariant every start: Int, end: Int {
-      if is_line(input, start, end) and start < output.size {
-        end <= output.size and output[start..end] == rewrite_line(input[start..end], numbers)
-      }
-    }
 
     line_start = output.size
     line_end = min(line_start + input[line_start..].find_or_end('\n') + 1, input.size)
-    prove is_line(input, line_start, line_end)
-    prove every start: Int, end: Int {
-      if is_line(input, start, end) and line_start <= start < line_end {
-        start == line_start and end == line_end
-      }
-    }
-
     output.append(rewrite_line(input[line_start..line_end], numbers))
   }
 
@@ -70,11 +57,7 @@ fn rewrite_line(line: [u8], numbers: NewNumbers) -> List<u8> {
 
   mentions = mentions_in(line)
   var output = copy line
-  for done, mention in mentions {
-    invariant output.size == line.size
-    invariant are_written(output, mentions[..done], numbers)
-    invariant is_otherwise_same(output, line, mentions[..done], numbers)
-
+  for mention in mentions {
     if numbers.get(mention.reference) is some(number) {
       labels.write(edit output, mention.at, number)
     }

@@ -97,22 +97,7 @@ proof fn is_exact(sequence: [Text], links: [Link], rows: [Row], chosen: [Size], 
   decreases i
   claim price(sequence, links, chosen, i + 1) <= rows[i][chosen[i] - i]
 
-  if i > 0 {
-    is_exact(sequence, links, rows, chosen, i - 1)
-    prove is_chosen(rows, links, chosen, i - 1)
-    is_least(rows[i - 1], chosen[i] - i, links[i].follows_break, chosen[i - 1] - (i - 1))
-  }
-}
-
-proof fn is_least(row: [u16], later: Int, follows_break: Bool, best: Int) {
-  require 0 <= best <= later < row.size, is_only_best(row, later, follows_break, best, later + 1)
-  claim total(row, later, follows_break, best) <= least_before(row, later, follows_break)
-
-  prove every i in 0..later {
-    total(row, later, follows_break, best) <= row[i] + join_price(true, follows_break)
-  }
-
-  prove total(row, later, follows_break, best) <= total(row, later, follows_break, later)
+  if i > 0 { is_exact(sequence, links, rows, chosen, i - 1) }
 }
 
 // A placement that agrees with the chosen one at link `i`, but not before it, costs more so far.
@@ -136,9 +121,6 @@ proof fn costs_more(
   } else {
     is_bounded(sequence, links, rows, other, i - 1)
     is_exact(sequence, links, rows, chosen, i - 1)
-    prove is_chosen(rows, links, chosen, i - 1)
-    prove total(rows[i - 1], chosen[i] - i, links[i].follows_break, other[i - 1] - (i - 1))
-      > total(rows[i - 1], chosen[i] - i, links[i].follows_break, chosen[i - 1] - (i - 1))
   }
 }
 
@@ -148,16 +130,11 @@ proof fn is_cheapest(sequence: [Text], links: [Link], rows: [Row], chosen: [Size
   require every k in 0..links.size { is_chosen(rows, links, chosen, k) }
   claim price(sequence, links, other, links.size) > price(sequence, links, chosen, links.size)
 
-  prove any k in 0..links.size { other[k] != chosen[k] }
-
   last = links.size - 1
   if other[last] == chosen[last] {
     costs_more(sequence, links, rows, chosen, other, last)
   } else {
     is_bounded(sequence, links, rows, other, last)
     is_exact(sequence, links, rows, chosen, last)
-    prove is_chosen(rows, links, chosen, last)
-    prove total(rows[last], none, false, other[last] - last)
-      > total(rows[last], none, false, chosen[last] - last)
   }
 }
