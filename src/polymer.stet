@@ -1,5 +1,5 @@
 // Tells a chain's links from its ligands and waters, and finds where its backbone is broken.
-import ./structure { Point, Residue, Role }
+import ./structure { Residue, Role }
 
 const standard_names: Set<Text> = Set.of(
   `ALA ARG ASN ASP CYS GLN GLU GLY HIS ILE LEU LYS MET PHE PRO SER THR TRP TYR VAL UNK`.words()
@@ -99,11 +99,7 @@ fn reaches(probe: Probe, before: Residue, after: Residue) -> Bool {
   before.backbone.any(from => {
     from.role == probe.from
       and after.backbone.any(
-        to => to.role == probe.to and distance(from.point, to.point) <= probe.reach
+        to => to.role == probe.to and from.point.distance_to(to.point) <= probe.reach
       )
   })
-}
-
-fn distance(a: Point, b: Point) -> F64 {
-  ((a.x - b.x).powi(2) + (a.y - b.y).powi(2) + (a.z - b.z).powi(2)).sqrt()
 }

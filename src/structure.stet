@@ -5,6 +5,10 @@ import ./remarks
 
 pub data Point { x: F64, y: F64, z: F64 }
 
+pub fn Point.distance_to(self, other: Point) -> F64 {
+  ((@x - other.x).powi(2) + (@y - other.y).powi(2) + (@z - other.z).powi(2)).sqrt()
+}
+
 // The atoms that show whether two residues are bonded. Nucleic acids have the last two.
 pub table Role | atom_name: Str {
   nitrogen     | "N"
@@ -15,6 +19,15 @@ pub table Role | atom_name: Str {
 }
 
 pub data BackboneAtom { role: Role, alternative: u8, point: Point }
+
+// Tests whether two atoms must belong to different residues. Some programs leave the letter off an
+// atom's first position, so one with a letter and one without may be the same atom, if they're
+// close.
+fn BackboneAtom.is_double_of(self, other: BackboneAtom) -> Bool {
+  if @role != other.role { return false }
+  if @alternative == other.alternative { return true }
+  (@alternative == ' ' or other.alternative == ' ') and @point.distance_to(other.point) > 3.0
+}
 
 pub data Residue {
   label: Label,
@@ -163,10 +176,11 @@ fn Reader.add_atom(edit self, line: [u8], reference: Reference, point: Point) {
   edit residue = open.residues[index]
   if alternative != ' ' { residue.has_alternatives = true }
   role = role_of(line) else return
-  if residue.backbone.any(atom => atom.role == role and atom.alternative == alternative) {
+  atom = BackboneAtom { role, alternative, point }
+  if residue.backbone.any(other => atom.is_double_of(other)) {
     residue.is_repeated = true
   } else {
-    residue.backbone.push(BackboneAtom { role, alternative, point })
+    residue.backbone.push(atom)
   }
 }
 

@@ -29,6 +29,8 @@ test "two compounds are one residue only if they're alternatives" {
 
 test "a label that's used twice is noticed" {
   expect chain_a(amino(" GLY A   1", 0) + amino(" GLY A   1", 1)).models[0][0].is_repeated
+  expect chain_a(amino(" GLY A   1", 0) + amino("AGLY A   1", 1)).models[0][0].is_repeated
+  expect not chain_a(amino(" GLY A   1", 0) + amino("BGLY A   1", 0)).models[0][0].is_repeated
 }
 
 test "each model has its own residues" {
