@@ -53,6 +53,9 @@ test "nothing is saved when the input or the command line is wrong" with scenari
   with_input(two_chains, () => {
     write_file("empty", "")
     expect run_command("empty -o out") == refusal(2, "there are no ATOM or HETATM records")
+    write_file("cut", two_chains[..two_chains.size - 30])
+    expect run_command("cut -o out")
+      == refusal(2, "line 14: expected three coordinates in columns 31-54")
     expect run_command("x -o out") == refusal(2, `"x": no such file or folder`)
     expect run_command("in -o ./in") == refusal(2, "--out names the input file")
     expect run_command("in -o x/out") == refusal(3, `"x/out": no such file or folder`)

@@ -119,6 +119,9 @@ test "a list of missing links that doesn't match the gaps isn't trusted" {
   for rows in [["MET A     1", "TRP A    15"], ["MET A     1", "MET A     1"]] {
     expect problem(missing(rows) + seen) == "line 1 refers to MET A 1, which can't be found"
   }
+
+  expect problem(missing(["MET A     1", "LYS A    15", "LYS A    16"]) + seen)
+    == "line 1 refers to MET A 1, which can't be found"
 }
 
 test "a link that only one model lacks may be listed as missing" {

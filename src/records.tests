@@ -11,6 +11,7 @@ test "coordinate records" {
   expect listed("SIGATM  230  N   PRO B  15       0.040   0.030   0.030") == "PRO B 15"
   expect listed("SIGUIJ  107  N   GLY C  13       10     10     10") == "GLY C 13"
   expect listed("TER     605      LEU A  75") == "LEU A 75"
+  expect listed("TER     605          A  75") == "residue A 75"
   expect listed("TER") == ""
 }
 

@@ -60,7 +60,7 @@ pub fn read(line: [u8]) -> Remark {
 fn selects(line: [u8]) -> Bool {
   upper = line.upper_ascii()
   ["RESID ", "RESSEQ ", "RESI ", "SSSEQI   CODE"].any(word => upper.contains(word))
-    or (line.cut('|').1 is some(rest) and rest.find_in(digits) is not none)
+    or (line.cut('|').1 is some(rest) and rest.trim_start_chars("-").skip(0, digits) > 0)
 }
 
 // As in "HIS A  94".

@@ -19,6 +19,7 @@ test listed {
   "800 SITE_DESCRIPTION: BINDING SITE FOR RESIDUE K A 301, AND" => "K A 301"
   "800 NEAR HIS A 57, SER A95 AND ALA A 110-120"    => "(HIS A 57), (SER A 95), (ALA A 110)"
   "  3    RESIDUE RANGE :   A    -2        B   100" => "residue A -2, residue B 100"
+  "999 HIS A  12.5 AND HIS A  12TH"                 => ""
   "500    ALA A 123456"                             => ""
   "500      A 12345"                                => "A 1 2345"
 }
@@ -31,5 +32,6 @@ test has_selection {
   "RESIDUE RANGE :         2            100"       => true
   "RESIDUE RANGE :   A     2        A   100"       => false
   `SET : { A|* }`                                  => false
+  "CUTOFF (|F| / SIGMA) : 2"                       => false
   "SELECTION: ALL"                                 => false
 }

@@ -34,12 +34,7 @@ pub fn renumber(input: [u8]) -> Renumbered {
     }
   }
 
-  if not stale_lines.is_empty() {
-    lines = Set.of(stale_lines).keys().sorted().map(line => "{line}")
-    warnings.push(
-      "remarks may still have old numbers, on {if lines.size == 1 { "line" } else { "lines" }} {lines.join(", ")}"
-    )
-  }
+  if not stale_lines.is_empty() { warnings.push(remark_warning(stale_lines)) }
 
   Renumbered {
     output: rewrite.rewrite(input, numbers),
@@ -63,4 +58,10 @@ fn warnings_of(chain_plan: Plan) -> List<Text> {
   first = chain_plan.contradictions.first() else return []
   places = chain_plan.contradictions.size.with_noun("place", "places")
   ["the backbone's breaks and the sequence's gaps differ in {places}, first before {first}"]
+}
+
+fn remark_warning(stale_lines: [Int]) -> Text {
+  lines = Set.of(stale_lines).keys().sorted().map(line => "{line}")
+  noun = if lines.size == 1 { "line" } else { "lines" }
+  "remarks may still have old numbers, on {noun} {lines.join(", ")}"
 }

@@ -87,3 +87,12 @@ test "a file gets its right numbers, unless it could have others" (places: Place
     expect pieces.is_empty() or renumbered.unchanged[0].contains("equally well")
   }
 }
+
+test "a chain of waters is kept, and a range with an unknown end gets a warning" {
+  range = "REMARK   3    RESIDUE RANGE :   A     1        A  9999\n"
+  rest = seqres("A", "GLY") + water("W   1")
+  renumbered = renumber(range + rest + amino(" GLY A   5", 0))
+  expect renumbered.output.utf8_lossy() == range + rest + amino(" GLY A   1", 0)
+  expect renumbered.unchanged.is_empty()
+  expect renumbered.warnings == ["remarks may still have old numbers, on line 1"]
+}
