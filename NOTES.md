@@ -18,3 +18,31 @@
 4. A residue's new number is its place in the declared sequence.
 5. A chain that aligns equally well in two ways is reported and left unchanged.
 6. My input file is never changed, and I never get half an output file.
+
+## Other rules
+- An alignment pays 2 for a gap between bonded residues, 2 for a break with no gap, and 3 for a
+  wrong name. Unseen ends are free. If the winner pays for a gap or a break, there's a warning.
+- Residues are bonded if C to N, or O3' to P, is at most 2 Å. Without those atoms, CA to CA may be
+  4.3 Å and P to P 8 Å. With none of them, they count as bonded.
+- A residue also matches the parent that MODRES gives it, and MSE matches MET. Alternative compounds
+  at one position need only one of their names to match.
+- Nucleic acid chains are renumbered in the same way as proteins.
+- A standard or declared residue in ATOM records belongs to the sequence, even after a TER. So does
+  a declared modified residue before the chain's last TER, and whatever continues the backbone. A
+  free amino acid in HETATM records is a ligand.
+- A ligand or water whose number is from 1 to the sequence's length takes the lowest free number
+  after that. If none up to 9999 is free, the chain is left unchanged.
+- A chain with only ligands and waters, and no SEQRES, is kept without a report.
+- A chain is also left unchanged if its SEQRES is missing or doesn't have its declared count, if
+  none of its sequence was seen, if two of its links have the same name, number and letter, or if
+  its models disagree about a residue's place.
+- A reference must match its residue's name, if it gives one, as well as its number and letter.
+- REMARK 465 identifies the unseen links if it lists exactly those, in order. Otherwise their old
+  numbers are counted from the links beside the gap, which must agree and have no insertion letter.
+  At a chain's end, the count doesn't cross zero.
+- A row of REMARK 465 that can't be identified stops its chain. Other remarks never do.
+- The table is in order of chain and new number. It has the links that were seen, the unseen ones
+  that the file refers to, and the ligands that moved. A blank chain identifier is shown as `_`.
+- The whole file is refused if it has no atoms, starts with a byte-order mark, has an atom without
+  coordinates, or has a residue number that isn't a decimal within its columns.
+- `--out` may replace an existing file, but never the input.
