@@ -28,8 +28,8 @@
   at one position need only one of their names to match.
 - Nucleic acid chains are renumbered in the same way as proteins.
 - A standard or declared residue in ATOM records belongs to the sequence, even after a TER. So does
-  a declared modified residue before the chain's last TER, and whatever continues the backbone. A
-  free amino acid in HETATM records is a ligand.
+  a declared modified residue before the TER that ends the chain, and whatever continues the
+  backbone. A free amino acid in HETATM records is a ligand.
 - A ligand or water whose number is from 1 to the sequence's length takes the lowest free number
   after that. If none up to 9999 is free, the chain is left unchanged.
 - A chain with only ligands and waters, and no SEQRES, is kept without a report.

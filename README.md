@@ -43,8 +43,8 @@ Without `--out`, it only prints. The table goes to standard output, and messages
 
 ## How sure it is
 Proved, for every input:
-- The output has the same size as the input, with every line where it was. An ATOM or HETATM record
-  changes only in columns 23 to 27, so coordinates are copied character for character.
+- The output has the same size as the input. An ATOM or HETATM record changes only in columns 23 to
+  27, so coordinates are copied character for character.
 - In any line, only the numbers and insertion letters of the references that were found can change.
   Each new number is written exactly, within its four columns. That those are the format's columns,
   and that every reference is found, is only tested.
@@ -58,5 +58,5 @@ Only tested: reading the file, telling links from ligands, finding breaks, getti
 alignment to each reference's new number, leaving a reported chain untouched, the table, and saving
 all or nothing. The tests use made-up files, including generated ones, and none from the archive.
 
-A 34 MB file of 62 chains with 9,999 residues each takes about 2 seconds and 650 MB. With half of
+A 37 MB file of 62 chains with 9,999 residues each takes about 2 seconds and 650 MB. With half of
 each chain unseen, which is the slowest case, it takes about 16 seconds.
