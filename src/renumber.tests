@@ -2,64 +2,207 @@
 // first to be turned into the second.
 import ./samples { amino, seqres, water }
 
-table Name | code: Str {
-  alanine  | "ALA"
-  glycine  | "GLY"
-  serine   | "SER"
+table Name | code: Str | modified: Str {
+  alanine  | "ALA"     | "AIB"
+  glycine  | "GLY"     | "SAR"
+  serine   | "SER"     | "SEP"
 }
 
-type Seen = not_at_all | once | in_two_positions
+table Seen        | in_first: Bool | in_second: Bool {
+  always          | true           | true
+  not_at_all      | false          | false
+  in_first_model  | true           | false
+  in_second_model | false          | true
+}
+
+// SEQRES may give a modified residue's parent, or the residue itself.
+type Form = plain | two_positions | two_compounds | modified | declared_as_modified
 type Step = next | insertion | jump
-data Place { name: Name, seen: Seen, step: Step }
+data Place { name: Name, seen: Seen, form: Form, step: Step }
 type Places = List<Place> where 1 <= it.size <= 10
 type Start = Int where -20 <= it <= 20
+type WaterNumber = Int where 0 <= it <= 12
+type Waters = List<WaterNumber> where it.size <= 4
 
-// Each label is the five columns of a number and an insertion letter.
-fn authors_labels(places: [Place], start: Int) -> List<Text> {
-  var found = List<Text>(), number = start, letters = 0
-  for place in places {
-    letters = if place.step == :insertion { letters + 1 } else { 0 }
-    number += match place.step {
+data Draft {
+  places: Places,
+  start: Start,
+  waters: Waters,
+  is_consecutive: Bool,  // The author ignored the steps, and just counted.
+  lists_missing: Bool,   // Without REMARK 465, the links that weren't seen have to be counted.
+}
+
+type Drafts = List<Draft> where 1 <= it.size <= 3
+type ModelCount = Int where 1 <= it <= 2
+
+data Called { number: Int, letter: Char = ' ' }
+
+fn Called.columns(self) -> Text { "{"{@number}".pad_start(4)}{@letter}" }
+
+// A chain as a file gives it.
+data Written { id: Text, draft: Draft, model_count: Int, links: List<Called>, waters: List<Called> }
+
+fn as_authored(id: Str, draft: Draft, model_count: Int) -> Written {
+  var links = List<Called>(), number = Int(draft.start), letters = 0
+  for place in draft.places {
+    step = if draft.is_consecutive { Step.next } else { place.step }
+    letters = if step == :insertion { letters + 1 } else { 0 }
+    number += match step {
       :next => 1
       :insertion => 0
       :jump => 100
     }
 
-    found.push("{"{number}".pad_start(4)}{Char(" ABCDEFGHIJ"[letters])}")
+    links.push(Called { number, letter: Char(" ABCDEFGHIJ"[letters]) })
   }
 
-  found
+  waters = Set.of(draft.waters).keys().map(each_number => Called { number: each_number })
+  Written { id, draft, model_count, links, waters }
 }
 
-fn plain_label(number: Int) -> Text { "{"{number}".pad_start(4)} " }
+fn Written.renumbered(self) -> Written {
+  size = @links.size
+  var waters = copy @waters, free = size + 1
+  for edit called in waters {
+    if not (1 <= called.number <= size) { continue }
+    while @waters.has(Called { number: free }) { free += 1 }
+    called.number = free
+    free += 1
+  }
 
-fn file_of(places: [Place], called: [Text], water_label: Str) -> Text {
-  var head = seqres("A", places.map(place => place.name.code).join(" ")), atoms = ""
-  for i, place in places {
-    (name, label) = (place.name.code, called[i])
-    partner = (i * 3 + 1) % places.size
-    (other, other_label) = (places[partner].name.code, called[partner])
-    head.add("HELIX    1   1 {name} A {label} {other} A {other_label} 1\n")
-    head.add("SHEET    1   A 2 {name} A{label} {other} A{other_label}-1  N  {other} A{other_label}")
-    head.add("  O  {name} A{label}\n")
-    head.add("SSBOND   1 {name} A {label}   {other} A {other_label}\n")
-    head.add("LINK         O   {name} A{label}                O   HOH A{water_label}  1555\n")
-    match place.seen {
-      :not_at_all => head.add("REMARK 465     {name} A {label}\n")
-      :once => atoms.add(amino(" {name} A{label}", i))
-      :in_two_positions => atoms.add(amino("A{name} A{label}", i) + amino("B{name} A{label}", i))
+  Written { ..self, links: List.filled_by(size, i => Called { number: i + 1 }), waters }
+}
+
+fn Place.is_in(self, model: Int) -> Bool {
+  if model == 0 { @seen.in_first } else { @seen.in_second }
+}
+
+fn Written.is_seen(self, i: Int) -> Bool {
+  any model in 0..@model_count { @draft.places[i].is_in(model) }
+}
+
+fn Place.declared(self) -> Text {
+  if @form == :declared_as_modified { @name.modified } else { @name.code }
+}
+
+fn Place.is_modified(self) -> Bool { @form is :modified | :declared_as_modified }
+
+fn Written.name_of(self, i: Int) -> Text {
+  place = @draft.places[i]
+  if @is_seen(i) and place.is_modified() { place.name.modified } else { place.declared() }
+}
+
+// Tests whether plain counting leads to this link from the nearest seen link on each side.
+fn Written.can_be_counted(self, i: Int) -> Bool {
+  var first = i, last = i
+  while first > 0 and not @is_seen(first) { first -= 1 }
+  while last < @links.size - 1 and not @is_seen(last) { last += 1 }
+
+  run = @links[first..last + 1]
+  is_plain = run == List.filled_by(run.size, steps => Called { number: run[0].number + steps })
+  is_plain
+    and ((@is_seen(first) and @is_seen(last)) or run[0].number * run[run.size - 1].number >= 0)
+}
+
+// The links that other records refer to.
+fn Written.cited(self) -> List<Int> {
+  List
+    .filled_by(@links.size, i => i)
+    .filter(i => @is_seen(i) or @draft.lists_missing or @can_be_counted(i))
+}
+
+// A reference in its two layouts, and its label alone.
+data Citation { tight: Text, wide: Text, label: Text }
+
+fn Written.cite(self, i: Int) -> Citation {
+  (name, label) = (@name_of(i), @links[i].columns())
+  Citation { tight: "{name} {@id}{label}", wide: "{name} {@id} {label}", label }
+}
+
+fn joining(one: Citation, other: Citation) -> Text {
+  "HELIX    1   1 {one.wide} {other.wide} 1\n"
+    + "SHEET    1   A 2 {one.tight} {other.tight}-1  N  {other.tight}  O  {one.tight}\n"
+    + "SSBOND   1 {one.wide}   {other.wide}\n"
+    + "REMARK 500   O    {one.wide}    N    {other.wide}    2.10\n"
+}
+
+// `cited` comes from the author's labels, so that both files have the same records.
+fn Written.header(self, cited: [Int]) -> Text {
+  var text = seqres(@id, @draft.places.map(place => place.declared()).join(" "))
+  if cited.first() is some(first) and cited.last() is some(last) {
+    text.add("DBREF  1ABC {@id} {@cite(first).label} {@cite(last).label}\n")
+  }
+
+  for i, place in @draft.places {
+    if @draft.lists_missing and not every model in 0..@model_count { place.is_in(model) } {
+      text.add("REMARK 465     {@cite(i).wide}\n")
+    }
+
+    if @is_seen(i) and place.is_modified() {
+      text.add("MODRES 1ABC {@cite(i).wide} {place.name.code}\n")
     }
   }
 
-  "DBREF  1ABC A {called[0]} {called[places.size - 1]}\n{head}{atoms}TER\n{water("A{water_label}")}"
+  for k, i in cited {
+    text.add(joining(@cite(i), @cite(cited[(k * 3 + 1) % cited.size])))
+    for called in @waters {
+      text.add("LINK         O   {@cite(i).tight}                O   HOH {@id}{called.columns()}\n")
+    }
+  }
+
+  text
+}
+
+fn Written.atoms(self, model: Int) -> Text {
+  var text = ""
+  for i, place in @draft.places {
+    if not place.is_in(model) { continue }
+    residue = @cite(i).tight
+    text.add(match place.form {
+      :plain => amino(" {residue}", i)
+      :two_positions => amino("A{residue}", i) + amino("B{residue}", i)
+      :two_compounds => amino("A{residue}", i) + amino("BPRO{residue[3..]}", i)
+      :modified | :declared_as_modified => amino(" {residue}", i, "HETATM")
+    })
+  }
+
+  text + "TER\n"
+}
+
+fn file_of(chains: [Written], authored: [Written]) -> Text {
+  var text = "", firsts = List<Citation>()
+  for c, chain in chains {
+    cited = authored[c].cited()
+    text.add(chain.header(cited))
+    if cited.first() is some(i) { firsts.push(chain.cite(i)) }
+  }
+
+  for c, first in firsts { text.add(joining(first, firsts[(c + 1) % firsts.size])) }
+
+  model_count = chains[0].model_count
+  for model in 0..model_count {
+    if model_count > 1 { text.add("MODEL        {model + 1}\n") }
+    for chain in chains { text.add(chain.atoms(model)) }
+    for chain in chains {
+      for called in chain.waters { text.add(water(chain.id + called.columns())) }
+    }
+
+    if model_count > 1 { text.add("ENDMDL\n") }
+  }
+
+  text
+}
+
+fn Place.fits(self, declared: Str) -> Bool {
+  declared == @name.code or (@is_modified() and declared == @name.modified)
 }
 
 // Counts the ways to lay the unbroken pieces along the sequence, with a gap between each two.
-fn count_layouts(pieces: [Text], sequence: Str) -> Int {
+fn count_layouts(pieces: [[Place]], sequence: [Text]) -> Int {
   piece = pieces.first() else return 1
   var count = 0
-  for start in 0..sequence.size {
-    if sequence[start..].starts_with(piece) {
+  for start in 0..sequence.size - piece.size + 1 {
+    if every i in 0..piece.size { piece[i].fits(sequence[start + i]) } {
       count += count_layouts(pieces[1..], sequence[min(start + piece.size + 1, sequence.size)..])
     }
   }
@@ -67,25 +210,79 @@ fn count_layouts(pieces: [Text], sequence: Str) -> Int {
   count
 }
 
-test "a file gets its right numbers, unless it could have others" (places: Places, start: Start) {
-  letters = places.map(place => place.name.code[..1])
-  pieces = places
-    .split_where(place => place.seen == :not_at_all)
-    .filter(run => not run.is_empty())
-    .map(run => run.map(place => place.name.code[..1]).join(""))
-  input = file_of(places, authors_labels(places, start), plain_label(1))
-  renumbered = renumber(input)
+fn Written.has_one_layout(self, model: Int) -> Bool {
+  pieces = @draft.places.split_where(place => not place.is_in(model)).filter(run => run.size > 0)
+  count_layouts(pieces, @draft.places.map(place => place.declared())) == 1
+}
 
-  if not pieces.is_empty() and count_layouts(pieces, letters.join("")) == 1 {
-    right = List.filled_by(places.size, i => plain_label(i + 1))
-    expect renumbered.output.utf8_lossy() == file_of(places, right, plain_label(places.size + 1))
-    expect renumbered.unchanged.is_empty() and renumbered.warnings.is_empty()
-    expect renumber(renumbered.output).output == renumbered.output
-  } else {
-    expect renumbered.output == input.bytes
-    expect renumbered.unchanged.size == 1
-    expect pieces.is_empty() or renumbered.unchanged[0].contains("equally well")
+// The words that the chain's report must have, if it's to be left unchanged.
+fn Written.reason_to_refuse(self) -> Text? {
+  places = @draft.places
+  if not any i in 0..places.size { @is_seen(i) } { return "none of its sequence" }
+
+  // A model needs no layout of its own if the other has all of its links.
+  is_second_fuller = places.count(place => place.is_in(1)) > places.count(place => place.is_in(0))
+  (fuller, other) = if @model_count == 2 and is_second_fuller { (1, 0) } else { (0, 1) }
+  adds_links =
+    @model_count == 2 and places.any(place => place.is_in(other) and not place.is_in(fuller))
+  if @has_one_layout(fuller) and (not adds_links or @has_one_layout(other)) { return none }
+  "equally well"
+}
+
+// The table's rows, with single blanks between their words.
+fn Written.rows(self, after: Written) -> List<Text> {
+  var rows = List<Text>()
+  for i in @cited() {
+    unseen_note = if @draft.lists_missing { "" } else { ", counted from its neighbors" }
+    note = if @is_seen(i) { "" } else { " not seen{unseen_note}" }
+    rows.push("{@id} {@name_of(i)} {@links[i].columns().trim()} {i + 1}{note}")
   }
+
+  for i, called in @waters {
+    if after.waters[i] != called {
+      rows.push("{@id} HOH {called.number} {after.waters[i].number} not in the sequence")
+    }
+  }
+
+  rows
+}
+
+fn check_file(drafts: [Draft], model_count: Int, ending: Str) {
+  authored = List.filled_by(drafts.size, c => as_authored("BAC"[c..c + 1], drafts[c], model_count))
+  right =
+    authored.map(chain => if chain.reason_to_refuse() is none { chain.renumbered() } else { chain })
+  input = file_of(authored, authored).replace("\n", ending)
+  if not input.contains("ATOM") and not input.contains("HETATM") {
+    expect renumber(input) fails structure.Unreadable.no_atoms
+    return
+  }
+
+  renumbered = renumber(input)
+  expect renumbered.output.utf8_lossy() == file_of(right, authored).replace("\n", ending)
+  expect renumbered.warnings.is_empty()
+  expect renumber(renumbered.output).output == renumbered.output
+
+  var rows: List<Text> = ["chain residue old new note"], reports = 0
+  for chain in authored.sorted_by(chain => chain.id[..]) {
+    if chain.reason_to_refuse() is some(reason) {
+      report = "{renumbered.unchanged[reports]}"
+      expect report.starts_with("chain {chain.id} is left unchanged") and report.contains(reason)
+      reports += 1
+    } else {
+      rows.append(chain.rows(chain.renumbered()))
+    }
+  }
+
+  expect renumbered.unchanged.size == reports
+  expect renumbered.table_text.lines().map(row => row.words().list().join(" ")) == rows
+}
+
+test "a chain gets its right numbers, unless it could have others" (draft: Draft) {
+  check_file([draft], 1, "\n")
+}
+
+test "so does each of several chains, in each model" (drafts: Drafts, model_count: ModelCount) {
+  check_file(drafts, model_count, each("\n", "\r\n"))
 }
 
 test "a chain of waters is kept, and a range with an unknown end gets a warning" {
