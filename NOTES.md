@@ -40,6 +40,8 @@
 - REMARK 465 identifies the unseen links if it lists exactly those, in order. Otherwise their old
   numbers are counted from the links beside the gap, which must agree and have no insertion letter.
   At a chain's end, the count doesn't cross zero.
+- A label that was counted gives way to a seen link's, and to a ligand's if the reference names that
+  ligand. Any other reference that fits two residues with different new numbers can't be identified.
 - A row of REMARK 465 that can't be identified stops its chain. Other remarks never do.
 - The table is in order of chain and new number. It has the links that were seen, the unseen ones
   that the file refers to, and the ligands that moved. A blank chain identifier is shown as `_`.

@@ -1,5 +1,6 @@
 // A chain's residues with their old and new numbers, and the lookup of what a reference means.
 import ./labels { Label, NewNumber }
+import ./problems { Problem }
 import ./records { Reference }
 
 pub table Kind | note: Str {
@@ -31,4 +32,29 @@ pub fn Entries.matching(self, reference: Reference) -> List<Entry> {
     :link => entry.kind != :ligand
     :anything => true
   })
+}
+
+// Fails unless the reference can only mean residues that get one and the same number.
+pub fn Entries.meaning_of(self, reference: Reference, line: Int) -> Entry {
+  var meanings = @matching(reference)
+  if meanings.any(entry => entry.overrules_counting(reference)) {
+    meanings.retain(entry => entry.kind != :counted)
+  }
+
+  meaning = meanings.first() else fail Problem.unknown_reference(reference, line)
+  if meanings.any(other => other.number != meaning.number) {
+    fail Problem.ambiguous_reference(reference, line)
+  }
+
+  meaning
+}
+
+// A counted label is only a guess, so it gives way to one that the file has. But a ligand has to be
+// named, since a water's number says nothing against a link's.
+fn Entry.overrules_counting(self, reference: Reference) -> Bool {
+  match @kind {
+    :seen | :listed => true
+    :ligand => reference.target is :named(_)
+    :counted => false
+  }
 }

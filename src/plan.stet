@@ -18,8 +18,6 @@ pub data Plan {
   stale_lines: List<Int> = [],  // These remarks may still have old numbers afterward.
 }
 
-data Residues { seen: Entries, unseen: Entries }
-
 // Returns none for a chain that has only ligands and waters, which needs no new numbers.
 pub fn plan_chain(id: u8, chain: Chain, parents: Map<Text, Text>) -> Plan? {
   claim if succeeds and result is some(made) { stay_apart(chain.references.keys(), made.numbers) }
@@ -29,8 +27,9 @@ pub fn plan_chain(id: u8, chain: Chain, parents: Map<Text, Text>) -> Plan? {
 
   numbered = links.number(id, chain, models, parents)
   unseen_links = unseen.find(chain.sequence, numbered.entries, chain.missing.keys())
-  var residues = Residues { seen: take numbered.entries, unseen: unseen_links }
-  ligands.add(edit residues.seen, id, others, chain.sequence.size)
+  var residues = take numbered.entries
+  ligands.add(edit residues, id, others, chain.sequence.size)
+  for link in take unseen_links { residues.add(link) }
 
   var plan = Plan { contradictions: numbered.contradictions }
   for reference, line in chain.references {
@@ -104,7 +103,7 @@ fn Plan.add(edit self, reference: Reference, entry: Entry) {
 }
 
 // A remark never stops a chain, since what looks like a reference there may be something else.
-fn Plan.add_remarked(edit self, remarked: Remarked, residues: Residues) {
+fn Plan.add_remarked(edit self, remarked: Remarked, residues: Entries) {
   entry = residues.meaning_of(remarked.reference, remarked.line) catch problem {
     is_residue = if remarked.reference.target is :named(name) {
       polymer.is_standard(name)
@@ -121,16 +120,4 @@ fn Plan.add_remarked(edit self, remarked: Remarked, residues: Residues) {
   } else if entry.is_changed() {
     @stale_lines.push(remarked.line)
   }
-}
-
-fn Residues.meaning_of(self, reference: Reference, line: Int) -> Entry {
-  var meanings = @seen.matching(reference)
-  if meanings.is_empty() { meanings = @unseen.matching(reference) }
-
-  meaning = meanings.first() else fail Problem.unknown_reference(reference, line)
-  if meanings.any(other => other.number != meaning.number) {
-    fail Problem.ambiguous_reference(reference, line)
-  }
-
-  meaning
 }

@@ -130,6 +130,20 @@ test "a link that only one model lacks may be listed as missing" {
   expect planned(listed + models(rest, "ALA 10, {rest}")).starts_with("MET -5>1, ALA 10>2")
 }
 
+test "a missing link isn't mistaken for a ligand or a link with the same label" {
+  listed = missing(["MET A     1"]) + seqres("A", "MET ALA")
+  expect problem(listed + chain_of("ALA 11") + amino(" MET A   1", 20, "HETATM"))
+    == "line 1 refers to MET A 1, which could be either of two residues"
+  expect problem(range("1", "") + listed + chain_of("ALA 1"))
+    == "line 1 refers to residue A 1, which could be either of two residues"
+}
+
+test "a counted label gives way to a seen link, and to a ligand that's named" {
+  expect planned(declared + range("20", "") + chain_of("ALA 21, GLY 20")) == "ALA 21>2, GLY 20>3"
+  expect planned(declared + chain_of("ALA 2") + amino(" MET A   1", 20, "HETATM"))
+    == "ALA 2>2, MET 1>7"
+}
+
 test "the last check notices a number that another residue keeps" {
   references =
     [1, 2].map(number => Reference { chain: 'A', target: :link, label: Label { number } })

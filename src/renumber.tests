@@ -293,3 +293,13 @@ test "a chain of waters is kept, and a range with an unknown end gets a warning"
   expect renumbered.unchanged.is_empty()
   expect renumbered.warnings == ["remarks may still have old numbers, on line 1"]
 }
+
+test "a range that starts at an unseen link doesn't follow a water with that number" {
+  head = "REMARK   3    RESIDUE RANGE :   A     1        A     2\n"
+    + each("", "REMARK 465     MET A     1\n")
+    + seqres("A", "MET GLY")
+    + amino(" GLY A   2", 0)
+  renumbered = renumber(head + water("A   1"))
+  expect renumbered.output.utf8_lossy() == head + water("A   3")
+  expect renumbered.warnings == ["remarks may still have old numbers, on line 1"]
+}

@@ -8,7 +8,7 @@ import ./records { Reference }
 data Gap { start: Size, end: Size, before: Label?, after: Label? }
 
 // Leaves out the links whose old labels can't be known. `missing` is REMARK 465's list.
-pub fn find(sequence: [Text], seen: Entries, missing: [Reference]) -> Entries {
+pub fn find(sequence: [Text], seen: Entries, missing: [Reference]) -> List<Entry> {
   all_gaps = gaps(sequence.size, seen.all)
 
   // With several models, the list has links that only some of them lack.
@@ -17,29 +17,29 @@ pub fn find(sequence: [Text], seen: Entries, missing: [Reference]) -> Entries {
 }
 
 // The list is used only if it names exactly the links that weren't seen.
-fn listed(sequence: [Text], all_gaps: [Gap], missing: [Reference]) -> Entries? {
-  var found = Entries()
+fn listed(sequence: [Text], all_gaps: [Gap], missing: [Reference]) -> List<Entry>? {
+  var found = List<Entry>()
   for gap in all_gaps {
     for place in gap.start..gap.end {
-      reference = try missing.get(found.all.size)
+      reference = try missing.get(found.size)
       if reference.target != :named(sequence[place]) { return none }
-      found.add(entry_at(:listed, sequence, place, reference.label))
+      found.push(entry_at(:listed, sequence, place, reference.label))
     }
   }
 
-  if found.all.size == missing.size { found } else { none }
+  if found.size == missing.size { found } else { none }
 }
 
 fn entry_at(kind: Kind, sequence: [Text], place: Size, label: Label) -> Entry {
   Entry { kind, names: [sequence[place]], label, number: NewNumber(place + 1) }
 }
 
-fn counted(sequence: [Text], all_gaps: [Gap]) -> Entries {
-  var found = Entries()
+fn counted(sequence: [Text], all_gaps: [Gap]) -> List<Entry> {
+  var found = List<Entry>()
   for gap in all_gaps {
     for place in gap.start..gap.end {
       number = counted_number(gap, place) else continue
-      found.add(entry_at(:counted, sequence, place, Label { number }))
+      found.push(entry_at(:counted, sequence, place, Label { number }))
     }
   }
 
