@@ -2,6 +2,7 @@
 import ./labels { Label, NewNumber }
 import ./problems { Problem }
 import ./records { Reference }
+import ./structure { Residue }
 
 pub table Kind | note: Str {
   seen         | ""
@@ -14,6 +15,11 @@ pub table Kind | note: Str {
 pub data Entry { kind: Kind, names: List<Text>, label: Label, number: NewNumber? }
 
 pub fn Entry.is_changed(self) -> Bool { @number is some(number) and @label != Label { number } }
+
+// Tests whether whatever refers to this residue, by any of its names, could mean this entry.
+pub fn Entry.stands_for(self, residue: Residue) -> Bool {
+  @label == residue.label and residue.names.all(name => @names.has(name))
+}
 
 pub type Entries { pub readonly all: List<Entry> = [], by_label: Map<Label, List<Size>> = Map() }
 

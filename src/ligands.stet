@@ -11,7 +11,7 @@ pub fn add(edit entries: Entries, id: u8, ligands: [Residue], sequence_size: Siz
   var moved = Map<Label, NewNumber>(), next = sequence_size + 1
   for ligand in ligands {
     reference = ligand.reference(id)
-    if not entries.matching(reference).is_empty() { continue }  // An earlier model had it.
+    if entries.matching(reference).any(entry => is_same(entry, ligand)) { continue }
 
     if 1 <= ligand.label.number <= sequence_size and not moved.has(ligand.label) {
       while Number.of(next) is some(number) and in_use.has(number) { next += 1 }
@@ -26,4 +26,10 @@ pub fn add(edit entries: Entries, id: u8, ligands: [Residue], sequence_size: Siz
       number: moved.get(ligand.label),
     })
   }
+}
+
+// Tests whether another model had this ligand, perhaps as a link. A modified link answers to its
+// parent's name too, but a free amino acid of that name is another residue.
+fn is_same(entry: Entry, ligand: Residue) -> Bool {
+  entry.stands_for(ligand) and (entry.kind == :ligand or entry.names[0] == ligand.names[0])
 }

@@ -25,15 +25,15 @@ pub fn number(id: u8, chain: Chain, models: [List<Residue>], parents: Map<Text, 
       fail Problem.repeated(residue.reference(id))
     }
 
-    if model.all(residue => numbered.number_of(residue.reference(id)) is not none) { continue }
+    if model.all(residue => numbered.number_of(id, residue) is not none) { continue }
 
     links = links_of(model, parents)
     places = place(id, chain.sequence, model, links)
     for i, residue in model {
       reference = residue.reference(id)
       new_number = NewNumber(places[i] + 1)
-      if numbered.number_of(reference) == new_number { continue }
-      if numbered.number_of(reference) is not none or taken.has(places[i]) {
+      if numbered.number_of(id, residue) == new_number { continue }
+      if not numbered.entries.matching(reference).is_empty() or taken.has(places[i]) {
         fail Problem.models_disagree(reference)
       }
 
@@ -54,8 +54,9 @@ pub fn number(id: u8, chain: Chain, models: [List<Residue>], parents: Map<Text, 
   numbered
 }
 
-fn Numbered.number_of(self, reference: Reference) -> NewNumber? {
-  (try @entries.matching(reference).first()).number
+fn Numbered.number_of(self, id: u8, residue: Residue) -> NewNumber? {
+  (try @entries.matching(residue.reference(id))
+    .first_where(entry => entry.stands_for(residue))).number
 }
 
 fn links_of(model: [Residue], parents: Map<Text, Text>) -> List<Link> {

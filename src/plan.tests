@@ -38,6 +38,18 @@ test "models share one numbering" {
   expect problem(models("ALA 10", "ALA 20")) == "its models disagree about ALA A 20"
 }
 
+test "alternative compounds aren't split between two links of another model" {
+  first = chain_of("MET 7, ALA 7")
+  second = amino("AMET A   7", 0) + amino("BALA A   7", 0)
+  expect problem("{declared}MODEL\n{first}ENDMDL\nMODEL\n{second}ENDMDL\n")
+    == "it aligns equally well in two ways, with MET A 7 as number 1 or 2"
+}
+
+test "a free amino acid doesn't take the number of a modified link" {
+  expect problem(declared + chain_of("MSE 7, ALA 8") + amino(" MET A   7", 20, "HETATM"))
+    == "line 8 refers to MET A 7, which could be either of two residues"
+}
+
 test "a chain that can't be aligned says why" {
   expect problem(chain_of("ALA 1")) == "it has no SEQRES records"
   expect problem(declared.replace(" LYS", "") + chain_of("ALA 1"))

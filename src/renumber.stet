@@ -51,6 +51,7 @@ fn table_rows(id: u8, chain_plan: Plan) -> List<List<Text>> {
     rows.push([chain_name(id), entry.names[0], "{entry.label}", "{number}", entry.kind.note])
   }
 
+  rows.dedup()  // A ligand has a second entry if a later model gives it another name as well.
   rows
 }
 

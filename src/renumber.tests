@@ -1,6 +1,6 @@
 // Writes one structure twice, with an author's labels and with the right numbers, and expects the
 // first to be turned into the second.
-import ./samples { amino, seqres, water }
+import ./samples { amino, atom, seqres, water }
 
 table Name | code: Str | modified: Str {
   alanine  | "ALA"     | "AIB"
@@ -302,4 +302,15 @@ test "a range that starts at an unseen link doesn't follow a water with that num
   renumbered = renumber(head + water("A   1"))
   expect renumbered.output.utf8_lossy() == head + water("A   3")
   expect renumbered.warnings == ["remarks may still have old numbers, on line 1"]
+}
+
+fn with_second_compound(label: Str) -> Text {
+  "{seqres("A", "GLY")}MODEL\n{amino(" GLY A   1", 0)}{atom("S", "ASO4 A{label}", 30.0)}ENDMDL\n"
+    + "MODEL\n{atom("S", "ASO4 A{label}", 30.0)}{atom("P", "BPO4 A{label}", 30.0)}ENDMDL\n"
+}
+
+test "a ligand moves as one, even if only a later model has its second compound" {
+  renumbered = renumber(with_second_compound("   1"))
+  expect renumbered.output.utf8_lossy() == with_second_compound("   2")
+  expect renumbered.table_text.count("SO4") == 1
 }
