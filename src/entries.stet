@@ -21,14 +21,21 @@ pub fn Entry.stands_for(self, residue: Residue) -> Bool {
   @label == residue.label and residue.names.all(name => @names.has(name))
 }
 
-pub type Entries { pub readonly all: List<Entry> = [], by_label: Map<Label, List<Size>> = Map() }
+pub type Entries {
+  pub readonly all: List<Entry> = [],
+  by_label: Map<Label, List<Size>> = Map(),
+  names: Set<Text> = Set(),
+}
 
 pub fn Entries.new() -> Entries { Entries {} }
 
 pub fn Entries.add(edit self, take entry: Entry) {
   @by_label.get_or_insert(entry.label, []).push(@all.size)
+  @names.extend(entry.names)
   @all.push(entry)
 }
+
+pub fn Entries.has_name(self, name: Str) -> Bool { @names.has(name) }
 
 // Returns every residue that the reference could mean.
 pub fn Entries.matching(self, reference: Reference) -> List<Entry> {

@@ -104,14 +104,8 @@ fn Plan.add(edit self, reference: Reference, entry: Entry) {
 
 // A remark never stops a chain, since what looks like a reference there may be something else.
 fn Plan.add_remarked(edit self, remarked: Remarked, residues: Entries) {
-  entry = residues.meaning_of(remarked.reference, remarked.line) catch problem {
-    is_residue = if remarked.reference.target is :named(name) {
-      polymer.is_standard(name)
-    } else {
-      true
-    }
-
-    if is_residue or problem is :ambiguous_reference(..) { @stale_lines.push(remarked.line) }
+  entry = residues.meaning_of(remarked.reference, remarked.line) catch _ {
+    if could_be_residue(remarked.reference, residues) { @stale_lines.push(remarked.line) }
     return
   }
 
@@ -120,4 +114,10 @@ fn Plan.add_remarked(edit self, remarked: Remarked, residues: Entries) {
   } else if entry.is_changed() {
     @stale_lines.push(remarked.line)
   }
+}
+
+// A name that the chain has counts too, since such a residue may be about to get this number.
+fn could_be_residue(reference: Reference, residues: Entries) -> Bool {
+  :named(name) = reference.target else return true
+  polymer.is_standard(name) or residues.has_name(name)
 }

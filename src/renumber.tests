@@ -314,3 +314,12 @@ test "a ligand moves as one, even if only a later model has its second compound"
   expect renumbered.output.utf8_lossy() == with_second_compound("   2")
   expect renumbered.table_text.count("SO4") == 1
 }
+
+test "a remark gets a warning if a residue moves to the number that it gives" {
+  head = "REMARK 525    HOH A   2\nREMARK 999    FOR A   2\n"
+    + seqres("A", "GLY")
+    + amino(" GLY A   1", 0)
+  renumbered = renumber(head + water("A   1"))
+  expect renumbered.output.utf8_lossy() == head + water("A   2")
+  expect renumbered.warnings == ["remarks may still have old numbers, on line 1"]
+}
