@@ -29,7 +29,7 @@ fn run(file: Path, out: Path?) -> Exit {
     fail Failure { exit: :bad_input, message: "{reason}" }
   }
 
-  for message in renumbered.unchanged { say(message) }
+  for report in renumbered.unchanged { say("{report}") }
   for message in renumbered.warnings { say("warning: {message}") }
   deliver(renumbered, out) catch e { fail Failure { exit: :output_lost, message: "{e}" } }
   if renumbered.unchanged.is_empty() { :done } else { :chain_unchanged }

@@ -21,6 +21,9 @@ pub data Plan {
 // Returns none for a chain that has only ligands and waters, which needs no new numbers.
 pub fn plan_chain(id: u8, chain: Chain, parents: Map<Text, Text>) -> Plan? {
   claim if succeeds and result is some(made) { stay_apart(chain.references.keys(), made.numbers) }
+  claim if succeeds and result is some(made) {
+    every reference, _ in made.numbers { chain.mentions(reference) }
+  }
 
   (models, others) = links_and_ligands(chain, parents)
   if chain.sequence.is_empty() and models.all(model => model.is_empty()) { return none }

@@ -2,26 +2,51 @@
 import unicode
 import ./plan { Plan }
 import ./problems { Problem }
-import ./records { chain_name }
-import ./rewrite { NewNumbers }
+import ./records { Reference, chain_name }
+import ./rewrite { NewNumbers, carries, differs_only_in_labels }
 import ./structure
 
 pub data Renumbered {
   output: List<u8>,
   table_text: Text,
-  unchanged: List<Text>,  // Why each chain that was left unchanged was.
+  unchanged: List<Report>,
   warnings: List<Text>,
 }
 
+// Why a chain was left unchanged.
+pub data Report { chain: u8, problem: Problem }
+
+pub Report is Shown {
+  fn text(self) -> Text { "chain {chain_name(@chain)} is left unchanged: {@problem}" }
+}
+
+// Every record and remark that refers to the chain keeps its numbers and insertion letters.
+pub spec fn is_left_unchanged(output: [u8], input: [u8], id: u8) -> Bool {
+  every reference: Reference {
+    if reference.chain == id { carries(output, input, reference, none) }
+  }
+}
+
 pub fn renumber(input: [u8]) -> Renumbered {
+  claim if succeeds { differs_only_in_labels(result.output, input) }
+  claim if succeeds {
+    every report in result.unchanged { is_left_unchanged(result.output, input, report.chain) }
+  }
+
   file = structure.read(input)
-  var numbers = NewNumbers(), unchanged = List<Text>(), warnings = List<Text>()
+  var numbers = NewNumbers(), unchanged = List<Report>(), warnings = List<Text>()
   var rows: List<List<Text>> = [["chain", "residue", "old", "new", "note"]]
   var stale_lines = List<Int>()
-  for chain in file.chains.entry_list().sorted_by(chain => chain.key) {
-    id = chain.key
-    planned = plan.plan_chain(id, chain.value, file.parents) catch Problem(problem) {
-      unchanged.push("chain {chain_name(id)} is left unchanged: {problem}")
+  for code in 0..256 {
+    invariant every reference, _ in numbers { reference.chain < code }
+    invariant every report in unchanged {
+      report.chain < code and every reference, _ in numbers { reference.chain != report.chain }
+    }
+
+    id = u8(code)
+    chain = file.chains.get(id) else continue
+    planned = plan.plan_chain(id, chain, file.parents) catch Problem(problem) {
+      unchanged.push(Report { chain: id, problem })
       continue
     }
 

@@ -1,16 +1,46 @@
 // Writes new numbers into a copy of the file. Nothing else makes output, and it never moves a byte.
 import ./labels { NewNumber, may_write, shows }
+import ./lines { is_line, mentions_of }
 import ./records { Mention, Reference }
 
 // A reference that isn't here is left as it's written.
 pub type NewNumbers = Map<Reference, NewNumber>
 
-// The bytes from `start` to `end` are a whole line, with its line feed if it has one.
-pub spec fn is_line(input: [u8], start: Int, end: Int) -> Bool {
-  0 <= start < end <= input.size
-    and (start == 0 or input[start - 1] == '\n')
-    and (end == input.size or input[end - 1] == '\n')
-    and every i in start..end - 1 { input[i] != '\n' }
+// Wherever the input gives this reference, the output shows the number, or if that's none, the
+// label as it was.
+pub spec fn carries(output: [u8], input: [u8], reference: Reference, number: NewNumber?) -> Bool {
+  output.size == input.size and every start: Int, end: Int {
+    if is_line(input, start, end) {
+      every mention in mentions_of(input[start..end]) {
+        if mention.reference == reference {
+          is_labeled(output[start..end], input[start..end], mention.at, number)
+        }
+      }
+    }
+  }
+}
+
+spec fn is_labeled(output: [u8], line: [u8], at: Int, number: NewNumber?) -> Bool {
+  if number is some(given) { return shows(output, at, given) }
+  output.size == line.size and every i in 0..line.size {
+    if at <= i < at + 5 { output[i] == line[i] }
+  }
+}
+
+// Only the references' labels differ, and in an atom's record, only columns 23 to 27.
+pub spec fn differs_only_in_labels(output: [u8], input: [u8]) -> Bool {
+  output.size == input.size and every start: Int, end: Int {
+    if is_line(input, start, end) { is_same_but_labels(output[start..end], input[start..end]) }
+  }
+}
+
+spec fn is_same_but_labels(output: [u8], line: [u8]) -> Bool {
+  output.size == line.size and every i in 0..line.size {
+    if output[i] != line[i] {
+      (any mention in mentions_of(line) { may_write(line, mention.at, i, output[i]) })
+        and if line.starts_with("ATOM") or line.starts_with("HETATM") { 22 <= i < 27 }
+    }
+  }
 }
 
 // The input must be one that `structure.read` has accepted.
@@ -22,12 +52,15 @@ pub fn rewrite(input: [u8], numbers: NewNumbers) -> List<u8> {
     }
   }
 
+  claim differs_only_in_labels(result, input)
+  claim every reference: Reference { carries(result, input, reference, numbers.get(reference)) }
+
   var output = List<u8>()
   while output.size < input.size {
     invariant output.size == 0 or output.size == input.size or input[output.size - 1] == '\n'
 
     line_start = output.size
-    line_end = min(line_start + input[line_start..].find_or_end('\n') + 1, input.size)
+    line_end = lines.end_of_line(input, line_start)
     output.append(rewrite_line(input[line_start..line_end], numbers))
   }
 
@@ -35,6 +68,7 @@ pub fn rewrite(input: [u8], numbers: NewNumbers) -> List<u8> {
 }
 
 fn mentions_in(line: [u8]) -> List<Mention> {
+  claim result == mentions_of(line)
   claim records.are_apart(result, line.size)
   claim if records.is_atom(line) { result.size == 1 and result[0].at == 22 }
 
@@ -54,6 +88,10 @@ fn rewrite_line(line: [u8], numbers: NewNumbers) -> List<u8> {
   // Every reference that has a new number shows it, and nothing else changes.
   claim are_written(result, mentions_in(line), numbers)
   claim is_otherwise_same(result, line, mentions_in(line), numbers)
+  claim is_same_but_labels(result, line)
+  claim every mention in mentions_of(line) {
+    is_labeled(result, line, mention.at, numbers.get(mention.reference))
+  }
 
   mentions = mentions_in(line)
   var output = copy line

@@ -55,6 +55,12 @@ pub data Chain {
   remarked: List<Remarked> = [],
 }
 
+// A record or a remark gives this reference in columns.
+pub spec fn Chain.mentions(self, reference: Reference) -> Bool {
+  @references.has(reference)
+    or any remarked in @remarked { remarked.has_columns and remarked.reference == reference }
+}
+
 // What another remark mentions. Free text can look like a reference without being one.
 pub data Remarked { reference: Reference, line: Int, has_columns: Bool }
 
@@ -62,6 +68,14 @@ pub data Structure {
   chains: Map<u8, Chain> = Map(),
   parents: Map<Text, Text> = Map(),  // The standard residue that each modified one comes from.
   selection_lines: List<Int> = [],
+}
+
+// Each reference is kept with the chain that it names.
+pub spec fn Structure.is_filed(self) -> Bool {
+  every id, chain in @chains {
+    (every reference, _ in chain.references { reference.chain == id })
+      and every remarked in chain.remarked { remarked.reference.chain == id }
+  }
 }
 
 pub type Unreadable =
@@ -91,6 +105,8 @@ data OpenChain {
 data Reader { structure: Structure, open: Map<u8, OpenChain> = Map(), last_chain: u8? = none }
 
 pub fn read(input: [u8]) -> Structure {
+  claim if succeeds { result.is_filed() }
+
   if input.starts_with([0xEF, 0xBB, 0xBF]) { fail Unreadable.byte_order_mark }
 
   var reader = Reader { structure: Structure {} }
@@ -106,6 +122,8 @@ pub fn read(input: [u8]) -> Structure {
 fn Structure.chain(edit self, id: u8) -> edit Chain { @chains.get_or_insert(id, Chain {}) }
 
 fn Reader.read_line(edit self, line: [u8], line_number: Int) {
+  claim if (old @structure).is_filed() { @structure.is_filed() }
+
   if remarks.is_remark(line) {
     @structure.add_remark(line, line_number)
     return
@@ -133,6 +151,8 @@ fn Reader.read_line(edit self, line: [u8], line_number: Int) {
 }
 
 fn Structure.add_remark(edit self, line: [u8], line_number: Int) {
+  claim if (old self).is_filed() { @is_filed() }
+
   remark = remarks.read(line)
   if remark.has_selection { @selection_lines.push(line_number) }
   for reference in remark.in_prose {

@@ -1,0 +1,21 @@
+// Divides a file into lines, and says what each refers to.
+import ./records { Mention, Reference }
+
+// The bytes from `start` to `end` are a whole line, with its line feed if it has one.
+pub spec fn is_line(input: [u8], start: Int, end: Int) -> Bool {
+  0 <= start < end <= input.size
+    and (start == 0 or input[start - 1] == '\n')
+    and (end == input.size or input[end - 1] == '\n')
+    and every i in start..end - 1 { input[i] != '\n' }
+}
+
+pub fn end_of_line(input: [u8], start: Size) -> Size {
+  require start < input.size
+
+  min(start + input[start..].find_or_end('\n') + 1, input.size)
+}
+
+// The references that a line gives in columns. A damaged line has none.
+pub spec fn mentions_of(line: [u8]) -> [Mention] {
+  if records.mentions(records.without_ending(line)) returns found { found } else { [] }
+}
