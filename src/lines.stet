@@ -19,3 +19,27 @@ pub fn end_of_line(input: [u8], start: Size) -> Size {
 pub spec fn mentions_of(line: [u8]) -> [Mention] {
   if records.mentions(records.without_ending(line)) returns found { found } else { [] }
 }
+
+// Tests whether any line gives this reference in columns.
+pub spec fn is_mentioned(input: [u8], reference: Reference) -> Bool {
+  any start: Int, end: Int {
+    is_line(input, start, end) and gives(input[start..end], reference)
+  }
+}
+
+// The same, of the lines that aren't free text: the records, and the rows of REMARK 465.
+pub spec fn is_in_record(input: [u8], reference: Reference) -> Bool {
+  any start: Int, end: Int {
+    is_line(input, start, end)
+      and gives(input[start..end], reference)
+      and is_record(input[start..end])
+  }
+}
+
+pub spec fn is_record(line: [u8]) -> Bool {
+  not line.starts_with("REMARK") or line.starts_with("REMARK 465")
+}
+
+spec fn gives(line: [u8], reference: Reference) -> Bool {
+  any mention in mentions_of(line) { mention.reference == reference }
+}

@@ -1,7 +1,10 @@
 // Reads a file's chains: what each declares, what was seen of it, and what refers to it.
 import ./labels { Label }
-import ./records { Reference, byte_at, text_at }
+import ./lines { is_in_record, is_line, is_mentioned, is_record, mentions_of }
+import ./records { Mention, Reference, byte_at, text_at }
 import ./remarks
+
+part proofs/structure
 
 pub data Point { x: F64, y: F64, z: F64 }
 
@@ -78,6 +81,14 @@ pub spec fn Structure.is_filed(self) -> Bool {
   }
 }
 
+pub spec fn Structure.mentions(self, reference: Reference) -> Bool {
+  @chains.get(reference.chain) is some(chain) and chain.mentions(reference)
+}
+
+pub spec fn Structure.has_record_of(self, reference: Reference) -> Bool {
+  @chains.get(reference.chain) is some(chain) and chain.references.has(reference)
+}
+
 pub type Unreadable =
   | byte_order_mark
   | no_atoms
@@ -107,11 +118,30 @@ data Reader { structure: Structure, open: Map<u8, OpenChain> = Map(), last_chain
 pub fn read(input: [u8]) -> Structure {
   claim if succeeds { result.is_filed() }
 
+  // Nothing that `rewrite` will come across is overlooked.
+  claim if succeeds {
+    every reference: Reference {
+      (if is_mentioned(input, reference) { result.mentions(reference) })
+        and if is_in_record(input, reference) { result.has_record_of(reference) }
+    }
+  }
+
   if input.starts_with([0xEF, 0xBB, 0xBF]) { fail Unreadable.byte_order_mark }
 
-  var reader = Reader { structure: Structure {} }
-  for index, line in input.split_inclusive('\n') {
-    reader.read_line(records.without_ending(line), index + 1)
+  var reader = Reader { structure: Structure {} }, done: Size = 0, line_number = 0
+  while done < input.size {
+    invariant done == 0 or done == input.size or input[done - 1] == '\n'
+    invariant reader.structure.is_filed()
+    invariant every start: Int, end: Int {
+      if is_line(input, start, end) and start < done {
+        reader.structure.has_all(mentions_of(input[start..end]), is_record(input[start..end]))
+      }
+    }
+
+    line_end = lines.end_of_line(input, done)
+    line_number += 1
+    reader.read_line(input[done..line_end], line_number)
+    done = line_end
   }
 
   if reader.last_chain is none { fail Unreadable.no_atoms }
@@ -121,19 +151,20 @@ pub fn read(input: [u8]) -> Structure {
 
 fn Structure.chain(edit self, id: u8) -> edit Chain { @chains.get_or_insert(id, Chain {}) }
 
-fn Reader.read_line(edit self, line: [u8], line_number: Int) {
-  claim if (old @structure).is_filed() { @structure.is_filed() }
+fn Reader.read_line(edit self, whole_line: [u8], line_number: Int) {
+  claim @structure.builds_on(old @structure)
+  claim if succeeds {
+    @structure.has_all(mentions_of(whole_line), is_record(whole_line))
+  }
 
+  line = records.without_ending(whole_line)
+  mentions = records.mentions(line) catch e { fail Unreadable.bad_number(line_number, e.column) }
   if remarks.is_remark(line) {
-    @structure.add_remark(line, line_number)
+    @structure.add_remark(line, mentions, line_number)
     return
   }
 
-  mentions = records.mentions(line) catch e { fail Unreadable.bad_number(line_number, e.column) }
-  for mention in mentions {
-    edit chain = @structure.chain(mention.reference.chain)
-    _ = chain.references.get_or_insert(mention.reference, line_number)
-  }
+  @structure.add_record(mentions, line_number)
 
   if records.is_atom(line) {
     point = read_point(line) else fail Unreadable.bad_coordinates(line_number)
@@ -150,24 +181,46 @@ fn Reader.read_line(edit self, line: [u8], line_number: Int) {
   }
 }
 
-fn Structure.add_remark(edit self, line: [u8], line_number: Int) {
-  claim if (old self).is_filed() { @is_filed() }
+fn Structure.add_record(edit self, mentions: [Mention], line_number: Int) {
+  claim @builds_on(old self) and @has_all(mentions, true)
+
+  for done, mention in mentions {
+    invariant @builds_on(old self) and @has_all(mentions[..done], true)
+
+    _ = @chain(mention.reference.chain).references.get_or_insert(mention.reference, line_number)
+  }
+}
+
+fn Structure.add_remarked(edit self, take remarked: Remarked) {
+  claim @builds_on(old self)
+  claim if (old remarked).has_columns { @mentions((old remarked).reference) }
+
+  @chain(remarked.reference.chain).remarked.push(remarked)
+}
+
+fn Structure.add_remark(edit self, line: [u8], mentions: [Mention], line_number: Int) {
+  claim @builds_on(old self)
+  claim @has_all(mentions, line.starts_with("REMARK 465"))
 
   remark = remarks.read(line)
   if remark.has_selection { @selection_lines.push(line_number) }
   for reference in remark.in_prose {
-    @chain(reference.chain).remarked
-      .push(Remarked { reference, line: line_number, has_columns: false })
+    invariant @builds_on(old self)
+
+    @add_remarked(Remarked { reference, line: line_number, has_columns: false })
   }
 
-  for mention in remark.mentions {
+  is_missing = line.starts_with("REMARK 465")
+  if is_missing { @add_record(mentions, line_number) }
+  for done, mention in mentions {
+    invariant @builds_on(old self) and @has_all(mentions[..done], is_missing)
+    invariant if is_missing { @has_all(mentions, true) }
+
     reference = mention.reference
-    edit chain = @chain(reference.chain)
-    if line.starts_with("REMARK 465") {
-      _ = chain.references.get_or_insert(reference, line_number)
-      chain.missing.add(reference)
+    if is_missing {
+      @chain(reference.chain).missing.add(reference)
     } else {
-      chain.remarked.push(Remarked { reference, line: line_number, has_columns: true })
+      @add_remarked(Remarked { reference, line: line_number, has_columns: true })
     }
   }
 }
@@ -178,6 +231,8 @@ fn Chain.add_sequence(edit self, line: [u8]) {
 }
 
 fn Reader.end_model(edit self) {
+  claim @structure.builds_on(old @structure)
+
   for id, open in replace(edit @open, Map()) { @structure.chain(id).models.push(open.residues) }
 }
 
