@@ -18,7 +18,38 @@ pub fn Entry.is_changed(self) -> Bool { @number is some(number) and @label != La
 
 // Tests whether whatever refers to this residue, by any of its names, could mean this entry.
 pub fn Entry.stands_for(self, residue: Residue) -> Bool {
+  claim result == (@label == residue.label and every name in residue.names { @names.has(name) })
+
   @label == residue.label and residue.names.all(name => @names.has(name))
+}
+
+// All that the reference says about its residue is true of this one.
+pub spec fn Entry.fits(self, reference: Reference) -> Bool {
+  @label == reference.label
+    and (if reference.target is :named(name) { @names.has(name) })
+    and if reference.target is :link { @kind != :ligand }
+}
+
+// The entry fits the reference, and isn't a counted link that has to give way to another.
+pub spec fn could_mean(all: [Entry], reference: Reference, entry: Entry) -> Bool {
+  all.has(entry)
+    and entry.fits(reference)
+    and if entry.kind == :counted {
+      every other in all {
+        if other.fits(reference) {
+          other.kind == :counted or (other.kind == :ligand and reference.target is not :named(_))
+        }
+      }
+    }
+}
+
+// The reference means some residue, and there's no doubt about that residue's new number.
+pub spec fn is_identified(all: [Entry], reference: Reference) -> Bool {
+  any meaning in all {
+    could_mean(all, reference, meaning) and every other in all {
+      if could_mean(all, reference, other) { other.number == meaning.number }
+    }
+  }
 }
 
 pub type Entries {
@@ -26,10 +57,23 @@ pub type Entries {
   by_label: Map<Label, List<Size>> = Map(),
   names: Set<Text> = Set(),
 }
+  claim every label, indexes in @by_label {
+    every index in indexes { index < @all.size and @all[index].label == label }
+  }
+
+  claim every index, entry in @all {
+    @by_label.get(entry.label) is some(indexes) and indexes.has(index)
+  }
+
+  claim every entry in @all {
+    every name in entry.names { @names.has(name) }
+  }
 
 pub fn Entries.new() -> Entries { Entries {} }
 
 pub fn Entries.add(edit self, take entry: Entry) {
+  claim @all == old @all + [old entry]
+
   @by_label.get_or_insert(entry.label, []).push(@all.size)
   @names.extend(entry.names)
   @all.push(entry)
@@ -37,8 +81,13 @@ pub fn Entries.add(edit self, take entry: Entry) {
 
 pub fn Entries.has_name(self, name: Str) -> Bool { @names.has(name) }
 
-// Returns every residue that the reference could mean.
+// Returns every residue that fits the reference.
 pub fn Entries.matching(self, reference: Reference) -> List<Entry> {
+  claim every entry in result { @all.has(entry) and entry.fits(reference) }
+  claim every entry in @all {
+    if entry.fits(reference) { result.has(entry) }
+  }
+
   indexes = @by_label.get(reference.label) else return []
   indexes.map(index => @all[index]).filter(entry => match reference.target {
     :named(name) => entry.names.has(name)
@@ -49,9 +98,17 @@ pub fn Entries.matching(self, reference: Reference) -> List<Entry> {
 
 // Fails unless the reference can only mean residues that get one and the same number.
 pub fn Entries.meaning_of(self, reference: Reference, line: Int) -> Entry {
+  claim succeeds == is_identified(@all, reference)
+  claim if succeeds { could_mean(@all, reference, result) }
+
   var meanings = @matching(reference)
   if meanings.any(entry => entry.overrules_counting(reference)) {
     meanings.retain(entry => entry.kind != :counted)
+  }
+
+  prove every entry in meanings { could_mean(@all, reference, entry) }
+  prove every entry in @all {
+    if could_mean(@all, reference, entry) { meanings.has(entry) }
   }
 
   meaning = meanings.first() else fail Problem.unknown_reference(reference, line)

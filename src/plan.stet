@@ -1,46 +1,89 @@
 // Decides a chain's new numbers. Either every record that refers to the chain is accounted for, or
 // none of it changes.
-import ./entries { Entries, Entry }
+import ./entries { Entries, Entry, could_mean, is_identified }
 import ./labels { Label }
-import ./ligands
-import ./links
 import ./polymer
 import ./problems { Problem }
 import ./records { Reference }
+import ./residues { residues_of }
 import ./rewrite { NewNumbers }
-import ./structure { Chain, Remarked, Residue }
-import ./unseen
+import ./structure { Chain, Remarked }
 
 pub data Plan {
   entries: Set<Entry> = Set(),  // These get a new number, and the file refers to them.
   numbers: NewNumbers = Map(),
-  contradictions: List<Reference>,
+  contradictions: List<Reference> = [],
   stale_lines: List<Int> = [],  // These remarks may still have old numbers afterward.
+}
+
+// The reference has the number of whichever residue it could mean, or none if that's in doubt.
+pub spec fn is_resolved(numbers: NewNumbers, all: [Entry], reference: Reference) -> Bool {
+  if is_identified(all, reference) {
+    every entry in all {
+      if could_mean(all, reference, entry) { numbers.get(reference) == entry.number }
+    }
+  } else {
+    not numbers.has(reference)
+  }
+}
+
+// That holds of all the chain's references, and none in its records is in doubt.
+pub spec fn accounts_for(numbers: NewNumbers, chain: Chain, all: [Entry]) -> Bool {
+  (every reference, _ in chain.references { is_identified(all, reference) })
+    and every reference: Reference {
+      if chain.mentions(reference) { is_resolved(numbers, all, reference) }
+    }
 }
 
 // Returns none for a chain that has only ligands and waters, which needs no new numbers.
 pub fn plan_chain(id: u8, chain: Chain, parents: Map<Text, Text>) -> Plan? {
-  claim if succeeds and result is some(made) { stay_apart(chain.references.keys(), made.numbers) }
+  claim if succeeds and result is none { residues_of(id, chain, parents).is_empty() }
   claim if succeeds and result is some(made) {
-    every reference, _ in made.numbers { chain.mentions(reference) }
+    accounts_for(made.numbers, chain, residues_of(id, chain, parents))
+      and (every reference, _ in made.numbers { chain.mentions(reference) })
+      and stay_apart(chain.references.keys(), made.numbers)
   }
 
-  (models, others) = links_and_ligands(chain, parents)
-  if chain.sequence.is_empty() and models.all(model => model.is_empty()) { return none }
-
-  numbered = links.number(id, chain, models, parents)
-  unseen_links = unseen.find(chain.sequence, numbered.entries, chain.missing.keys())
-  var residues = take numbered.entries
-  ligands.add(edit residues, id, others, chain.sequence.size)
-  for link in take unseen_links { residues.add(link) }
-
-  var plan = Plan { contradictions: numbered.contradictions }
-  for reference, line in chain.references {
-    plan.add(reference, residues.meaning_of(reference, line))
-  }
-
-  for remarked in chain.remarked { plan.add_remarked(remarked, residues) }
+  numbered = try residues.number(id, chain, parents)
+  var plan = resolve(chain, numbered.entries)
+  plan.contradictions = copy numbered.contradictions
   if not keeps_apart(chain.references.keys(), plan.numbers) { panic("two residues got one number") }
+  plan
+}
+
+fn resolve(chain: Chain, known: Entries) -> Plan {
+  claim if succeeds { accounts_for(result.numbers, chain, known.all) }
+  claim if succeeds {
+    every reference, _ in result.numbers { chain.mentions(reference) }
+  }
+
+  var plan = Plan {}
+  for reference, line in chain.references {
+    invariant every other, _ in plan.numbers {
+      chain.mentions(other) and is_resolved(plan.numbers, known.all, other)
+    }
+
+    invariant every other, _ in chain.references {
+      _rest.has(other)
+        or (is_identified(known.all, other) and is_resolved(plan.numbers, known.all, other))
+    }
+
+    plan.add(reference, known.meaning_of(reference, line))
+  }
+
+  for done, remarked in chain.remarked {
+    invariant every other, _ in plan.numbers {
+      chain.mentions(other) and is_resolved(plan.numbers, known.all, other)
+    }
+
+    invariant every other, _ in chain.references { is_resolved(plan.numbers, known.all, other) }
+    invariant every earlier in chain.remarked[..done] {
+      if earlier.has_columns { is_resolved(plan.numbers, known.all, earlier.reference) }
+    }
+
+    plan.add_remarked(remarked, known)
+  }
+
   plan
 }
 
@@ -75,24 +118,6 @@ fn keeps_apart(references: [Reference], numbers: NewNumbers) -> Bool {
   true
 }
 
-// Returns the links of each model, and the ligands of them all.
-fn links_and_ligands(
-  chain: Chain,
-  parents: Map<Text, Text>,
-) -> (List<List<Residue>>, List<Residue>) {
-  var models = List<List<Residue>>(), others = List<Residue>()
-  for model in chain.models {
-    var model_links = List<Residue>()
-    for i, is_link in polymer.find_links(model, chain.sequence, parents) {
-      if is_link { model_links.push(model[i]) } else { others.push(model[i]) }
-    }
-
-    models.push(model_links)
-  }
-
-  (models, others)
-}
-
 pub fn Plan.in_order(self) -> List<Entry> {
   @entries.keys().sorted_by(entry => entry.number else 0)
 }
@@ -106,9 +131,9 @@ fn Plan.add(edit self, reference: Reference, entry: Entry) {
 }
 
 // A remark never stops a chain, since what looks like a reference there may be something else.
-fn Plan.add_remarked(edit self, remarked: Remarked, residues: Entries) {
-  entry = residues.meaning_of(remarked.reference, remarked.line) catch _ {
-    if could_be_residue(remarked.reference, residues) { @stale_lines.push(remarked.line) }
+fn Plan.add_remarked(edit self, remarked: Remarked, known: Entries) {
+  entry = known.meaning_of(remarked.reference, remarked.line) catch _ {
+    if could_be_residue(remarked.reference, known) { @stale_lines.push(remarked.line) }
     return
   }
 
@@ -120,7 +145,7 @@ fn Plan.add_remarked(edit self, remarked: Remarked, residues: Entries) {
 }
 
 // A name that the chain has counts too, since such a residue may be about to get this number.
-fn could_be_residue(reference: Reference, residues: Entries) -> Bool {
+fn could_be_residue(reference: Reference, known: Entries) -> Bool {
   :named(name) = reference.target else return true
-  polymer.is_standard(name) or residues.has_name(name)
+  polymer.is_standard(name) or known.has_name(name)
 }

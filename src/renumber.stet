@@ -1,10 +1,16 @@
 // Renumbers a whole file, and words what the curator is told about it.
 import unicode
+import ./entries { Entry, could_mean, is_identified }
+import ./labels { NewNumber }
+import ./lines { is_in_record }
 import ./plan { Plan }
 import ./problems { Problem }
 import ./records { Reference, chain_name }
+import ./residues { residues_of }
 import ./rewrite { NewNumbers, carries, differs_only_in_labels }
-import ./structure
+import ./structure { Chain, Structure }
+
+part proofs/renumber
 
 pub data Renumbered {
   output: List<u8>,
@@ -27,10 +33,34 @@ pub spec fn is_left_unchanged(output: [u8], input: [u8], id: u8) -> Bool {
   }
 }
 
+// Each reference to the chain shows the number of the residue that it meant. One that can't be
+// identified is left as it was, and that's only ever a remark's, unless there's nothing to number.
+pub spec fn follows_residues(output: [u8], input: [u8], id: u8, all: [Entry]) -> Bool {
+  every reference: Reference {
+    if reference.chain == id {
+      if is_identified(all, reference) {
+        every entry in all {
+          if could_mean(all, reference, entry) { carries(output, input, reference, entry.number) }
+        }
+      } else {
+        carries(output, input, reference, none)
+          and (all.is_empty() or not is_in_record(input, reference))
+      }
+    }
+  }
+}
+
 pub fn renumber(input: [u8]) -> Renumbered {
   claim if succeeds { differs_only_in_labels(result.output, input) }
   claim if succeeds {
     every report in result.unchanged { is_left_unchanged(result.output, input, report.chain) }
+  }
+
+  claim if succeeds {
+    structure.read(input) returns file and every id, chain in file.chains {
+      result.unchanged.any(report => report.chain == id)
+        or follows_residues(result.output, input, id, residues_of(id, chain, file.parents))
+    }
   }
 
   file = structure.read(input)
@@ -38,9 +68,21 @@ pub fn renumber(input: [u8]) -> Renumbered {
   var rows: List<List<Text>> = [["chain", "residue", "old", "new", "note"]]
   var stale_lines = List<Int>()
   for code in 0..256 {
-    invariant every reference, _ in numbers { reference.chain < code }
+    invariant every reference: Reference {
+      numbers.get(reference)
+        == if reference.chain < code { planned_number(file, reference) } else { none }
+    }
+
     invariant every report in unchanged {
-      report.chain < code and every reference, _ in numbers { reference.chain != report.chain }
+      every reference: Reference {
+        if reference.chain == report.chain { planned_number(file, reference) is none }
+      }
+    }
+
+    invariant every id, chain in file.chains {
+      id >= code
+        or unchanged.any(report => report.chain == id)
+        or plan.plan_chain(id, chain, file.parents) returns _
     }
 
     id = u8(code)
@@ -51,7 +93,7 @@ pub fn renumber(input: [u8]) -> Renumbered {
     }
 
     chain_plan = planned else continue
-    for reference, number in chain_plan.numbers { numbers[reference] = number }
+    add_all(edit numbers, chain_plan.numbers)
     rows.append(table_rows(id, chain_plan))
     warnings.append(warnings_of(chain_plan))
     if chain_plan.changes_anything() {
@@ -61,12 +103,29 @@ pub fn renumber(input: [u8]) -> Renumbered {
 
   if not stale_lines.is_empty() { warnings.push(remark_warning(stale_lines)) }
 
+  output = rewrite.rewrite(input, numbers)
+  prove every id, chain in file.chains {
+    if not unchanged.any(report => report.chain == id) {
+      follows_residues(output, input, id, residues_of(id, chain, file.parents))
+    }
+  } by {
+    plan_is_followed(output, input, file, id, chain)
+  }
+
   Renumbered {
-    output: rewrite.rewrite(input, numbers),
+    output,
     table_text: unicode.format_table(rows, [:left, :left, :right, :right]),
     unchanged,
     warnings,
   }
+}
+
+fn add_all(edit numbers: NewNumbers, more: NewNumbers) {
+  claim every reference: Reference {
+    numbers.get(reference) == (more.get(reference) else (old numbers).get(reference))
+  }
+
+  for reference, number in more { numbers[reference] = number }
 }
 
 fn table_rows(id: u8, chain_plan: Plan) -> List<List<Text>> {

@@ -89,6 +89,14 @@ pub spec fn Structure.has_record_of(self, reference: Reference) -> Bool {
   @chains.get(reference.chain) is some(chain) and chain.references.has(reference)
 }
 
+// It has every reference that `rewrite` will come across.
+pub spec fn Structure.overlooks_nothing(self, input: [u8]) -> Bool {
+  every reference: Reference {
+    (if is_mentioned(input, reference) { @mentions(reference) })
+      and if is_in_record(input, reference) { @has_record_of(reference) }
+  }
+}
+
 pub type Unreadable =
   | byte_order_mark
   | no_atoms
@@ -116,15 +124,7 @@ data OpenChain {
 data Reader { structure: Structure, open: Map<u8, OpenChain> = Map(), last_chain: u8? = none }
 
 pub fn read(input: [u8]) -> Structure {
-  claim if succeeds { result.is_filed() }
-
-  // Nothing that `rewrite` will come across is overlooked.
-  claim if succeeds {
-    every reference: Reference {
-      (if is_mentioned(input, reference) { result.mentions(reference) })
-        and if is_in_record(input, reference) { result.has_record_of(reference) }
-    }
-  }
+  claim if succeeds { result.is_filed() and result.overlooks_nothing(input) }
 
   if input.starts_with([0xEF, 0xBB, 0xBF]) { fail Unreadable.byte_order_mark }
 

@@ -1,0 +1,23 @@
+// Why the plans of single chains add up to the claims about the whole file.
+part of renumber
+
+// The number that its own chain's plan gives a reference.
+spec fn planned_number(file: Structure, reference: Reference) -> NewNumber? {
+  chain = file.chains.get(reference.chain) else return none
+  if plan.plan_chain(reference.chain, chain, file.parents) returns some(made) {
+    made.numbers.get(reference)
+  } else {
+    none
+  }
+}
+
+proof fn plan_is_followed(output: [u8], input: [u8], file: Structure, id: u8, chain: Chain) {
+  require file.chains.get(id) is some(filed) and identical(filed, chain)
+  require plan.plan_chain(id, chain, file.parents) returns _
+  require file.overlooks_nothing(input)
+  require every reference: Reference {
+    carries(output, input, reference, planned_number(file, reference))
+  }
+
+  claim follows_residues(output, input, id, residues_of(id, chain, file.parents))
+}
