@@ -79,6 +79,16 @@ pub fn Entries.add(edit self, take entry: Entry) {
   @all.push(entry)
 }
 
+pub fn Entries.add_all(edit self, take more: List<Entry>) {
+  claim @all == old @all + old more
+
+  for done, entry in take more {
+    invariant @all == old @all + (old more)[..done]
+
+    @add(entry)
+  }
+}
+
 pub fn Entries.has_name(self, name: Str) -> Bool { @names.has(name) }
 
 // Returns every residue that fits the reference.

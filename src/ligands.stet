@@ -7,6 +7,8 @@ import ./structure { Residue }
 // Those that move take the lowest free numbers past the sequence's end. The numbers of links that
 // weren't seen aren't free, since records can refer to those links too.
 pub fn add(edit entries: Entries, id: u8, ligands: [Residue], sequence_size: Size) {
+  claim (old entries.all).is_prefix_of(entries.all)
+
   in_use = Set.of(ligands.map(ligand => ligand.label.number))
   var moved = Map<Label, NewNumber>(), next = sequence_size + 1
   for ligand in ligands {

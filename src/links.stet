@@ -1,7 +1,7 @@
 // Numbers the links that were seen, by their places in the sequence.
 import ./align { Link }
 import ./entries { Entries, Entry }
-import ./labels { Label, NewNumber }
+import ./labels { Label, NewNumber, highest_number }
 import ./polymer
 import ./problems { Problem }
 import ./records { Reference }
@@ -12,41 +12,124 @@ pub data Numbered {
   contradictions: List<Reference> = [],  // Links whose bond to the one before defies the sequence.
 }
 
+// The places that `align` gives a model's links, counting from 0. It's empty if `align` refuses.
+pub spec fn alignment_of(sequence: [Text], model: [Residue], parents: Map<Text, Text>) -> [Size] {
+  if sequence.size > highest_number { return [] }
+  if align.align(sequence, links_of(model, parents)) returns places { places } else { [] }
+}
+
+pub spec fn is_fullest(model: [Residue], models: [List<Residue>]) -> Bool {
+  every other in models { other.size <= model.size }
+}
+
+// Some model's alignment puts a link with this label at this number.
+pub spec fn is_place_of(
+  label: Label,
+  number: Int,
+  sequence: [Text],
+  models: [List<Residue>],
+  parents: Map<Text, Text>,
+) -> Bool {
+  any model in models {
+    any i, at in alignment_of(sequence, model, parents) {
+      i < model.size and model[i].label == label and at + 1 == number
+    }
+  }
+}
+
+pub spec fn has_link(all: [Entry], link: Residue, number: Int) -> Bool {
+  any entry in all {
+    entry.kind == :seen and entry.stands_for(link) and entry.number is some(its) and its == number
+  }
+}
+
+pub spec fn has_alignment(
+  all: [Entry],
+  sequence: [Text],
+  model: [Residue],
+  parents: Map<Text, Text>,
+) -> Bool {
+  places = alignment_of(sequence, model, parents)
+  places.size == model.size and every i, link in model { has_link(all, link, places[i] + 1) }
+}
+
+// The fullest model's links have the places of its alignment. Any other link has a place that its
+// own model's alignment gives it, or another model's.
+pub spec fn has_alignments(
+  all: [Entry],
+  sequence: [Text],
+  models: [List<Residue>],
+  parents: Map<Text, Text>,
+) -> Bool {
+  (any model in models {
+    is_fullest(model, models) and has_alignment(all, sequence, model, parents)
+  })
+    and every model in models {
+      every link in model {
+        any number: NewNumber {
+          has_link(all, link, number) and is_place_of(link.label, number, sequence, models, parents)
+        }
+      }
+    }
+}
+
 // Each model comes as just its links.
 pub fn number(id: u8, chain: Chain, models: [List<Residue>], parents: Map<Text, Text>) -> Numbered {
+  claim if succeeds {
+    has_alignments(result.entries.all, chain.sequence, models, parents)
+  }
+
   if chain.sequence.is_empty() { fail Problem.no_sequence }
   if chain.declared_size != chain.sequence.size { fail Problem.wrong_size(chain.sequence.size) }
   if models.all(model => model.is_empty()) { fail Problem.nothing_seen }
 
   // The fullest model goes first, since one that adds no residue needs no alignment of its own.
   var numbered = Numbered { entries: Entries() }, taken = Set<Size>()
-  for model in models.sorted_by(model => -model.size) {
+  in_order = models.sorted_by(model => -model.size)
+  prove is_fullest(in_order[0], models) and in_order[0].size > 0
+  for done, model in in_order {
+    invariant if done == 0 {
+      numbered.entries.all.is_empty()
+    } else {
+      has_alignment(numbered.entries.all, chain.sequence, in_order[0], parents)
+    }
+
+    invariant every entry in numbered.entries.all {
+      entry.kind == :seen
+        and entry.number is some(its)
+        and is_place_of(entry.label, its, chain.sequence, models, parents)
+    }
+
+    invariant every k in 0..done {
+      every link in in_order[k] {
+        any entry in numbered.entries.all { entry.stands_for(link) }
+      }
+    }
+
     if model.first_where(residue => residue.is_repeated) is some(residue) {
       fail Problem.repeated(residue.reference(id))
     }
 
-    if model.all(residue => numbered.number_of(id, residue) is not none) { continue }
+    if numbered.has_all(id, model) { continue }
+    numbered.add_model(id, chain.sequence, model, parents, edit taken)
+  }
 
-    links = links_of(model, parents)
-    places = place(id, chain.sequence, model, links)
-    for i, residue in model {
-      reference = residue.reference(id)
-      new_number = NewNumber(places[i] + 1)
-      if numbered.number_of(id, residue) == new_number { continue }
-      if not numbered.entries.matching(reference).is_empty() or taken.has(places[i]) {
-        fail Problem.models_disagree(reference)
-      }
+  prove every model in models {
+    any k in 0..in_order.size { identical(in_order[k], model) }
+  }
 
-      taken.add(places[i])
-      numbered.entries.add(Entry {
-        kind: :seen,
-        names: links[i].names,
-        label: residue.label,
-        number: new_number,
-      })
+  prove every model in models {
+    every link in model {
+      any entry in numbered.entries.all { entry.stands_for(link) }
+    }
+  }
 
-      if i > 0 and links[i].follows_break != (places[i] > places[i - 1] + 1) {
-        numbered.contradictions.push(reference)
+  prove every link: Residue {
+    every entry in numbered.entries.all {
+      if entry.stands_for(link) {
+        entry.number is some(its)
+          and has_link(numbered.entries.all, link, its)
+          and is_place_of(link.label, its, chain.sequence, models, parents)
       }
     }
   }
@@ -54,12 +137,87 @@ pub fn number(id: u8, chain: Chain, models: [List<Residue>], parents: Map<Text, 
   numbered
 }
 
+fn Numbered.add_model(
+  edit self,
+  id: u8,
+  sequence: [Text],
+  model: [Residue],
+  parents: Map<Text, Text>,
+  edit taken: Set<Size>,
+) {
+  proved require every entry in @entries.all { entry.kind == :seen }
+  claim if succeeds { has_alignment(@entries.all, sequence, model, parents) }
+  claim every entry in old @entries.all { @entries.all.has(entry) }
+  claim every entry in @entries.all {
+    (old @entries.all).has(entry)
+      or (entry.kind == :seen and any i, at in alignment_of(sequence, model, parents) {
+        i < model.size
+          and model[i].label == entry.label
+          and entry.number is some(its)
+          and its == at + 1
+      })
+  }
+
+  links = links_of(model, parents)
+  places = place(id, sequence, model, links)
+  prove places == alignment_of(sequence, model, parents)
+  for i, residue in model {
+    invariant every k in 0..i { has_link(@entries.all, model[k], places[k] + 1) }
+
+    reference = residue.reference(id)
+    new_number = NewNumber(places[i] + 1)
+    if @number_of(id, residue) == new_number { continue }
+    if not @entries.matching(reference).is_empty() or taken.has(places[i]) {
+      fail Problem.models_disagree(reference)
+    }
+
+    taken.add(places[i])
+    @entries.add(Entry {
+      kind: :seen,
+      names: links[i].names,
+      label: residue.label,
+      number: new_number,
+    })
+
+    if i > 0 and links[i].follows_break != (places[i] > places[i - 1] + 1) {
+      @contradictions.push(reference)
+    }
+  }
+}
+
+fn Numbered.has_all(self, id: u8, model: [Residue]) -> Bool {
+  claim if result {
+    every link in model {
+      any entry in @entries.all { entry.stands_for(link) }
+    }
+  }
+
+  claim if result and model.size > 0 {
+    any entry in @entries.all { entry.stands_for(model[0]) }
+  }
+
+  for residue in model {
+    if @number_of(id, residue) is none { return false }
+  }
+
+  true
+}
+
 fn Numbered.number_of(self, id: u8, residue: Residue) -> NewNumber? {
+  claim if result is some(number) {
+    any entry in @entries.all { entry.stands_for(residue) and entry.number == number }
+  }
+
   (try @entries.matching(residue.reference(id))
     .first_where(entry => entry.stands_for(residue))).number
 }
 
 fn links_of(model: [Residue], parents: Map<Text, Text>) -> List<Link> {
+  claim result.size == model.size
+  claim every i, residue in model {
+    every name in residue.names { result[i].names.has(name) }
+  }
+
   List.filled_by(model.size, i => Link {
     names: polymer.known_names(model[i], parents),
     follows_break: i > 0 and polymer.is_break(model[i - 1], model[i]),

@@ -37,6 +37,7 @@ pub spec fn accounts_for(numbers: NewNumbers, chain: Chain, all: [Entry]) -> Boo
 
 // Returns none for a chain that has only ligands and waters, which needs no new numbers.
 pub fn plan_chain(id: u8, chain: Chain, parents: Map<Text, Text>) -> Plan? {
+  claim if succeeds { residues.number(id, chain, parents) returns _ }
   claim if succeeds and result is none { residues_of(id, chain, parents).is_empty() }
   claim if succeeds and result is some(made) {
     accounts_for(made.numbers, chain, residues_of(id, chain, parents))

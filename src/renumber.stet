@@ -3,12 +3,13 @@ import unicode
 import ./entries { Entry, could_mean, is_identified }
 import ./labels { NewNumber }
 import ./lines { is_in_record }
+import ./links { alignment_of, has_link, is_fullest, is_place_of }
 import ./plan { Plan }
 import ./problems { Problem }
 import ./records { Reference, chain_name }
-import ./residues { residues_of }
+import ./residues { links_by_model, residues_of }
 import ./rewrite { NewNumbers, carries, differs_only_in_labels }
-import ./structure { Chain, Structure }
+import ./structure { Chain, Residue, Structure }
 
 part proofs/renumber
 
@@ -50,6 +51,46 @@ pub spec fn follows_residues(output: [u8], input: [u8], id: u8, all: [Entry]) ->
   }
 }
 
+// Every record that refers to this link, by one of its names or by none, shows this number.
+pub spec fn is_numbered(output: [u8], input: [u8], id: u8, link: Residue, number: Int) -> Bool {
+  every reference: Reference {
+    if is_in_record(input, reference)
+        and reference.chain == id
+        and reference.label == link.label
+        and (if reference.target is :named(name) { link.names.has(name) }) {
+      carries(output, input, reference, number)
+    }
+  }
+}
+
+// A chain that has links is numbered by the one best alignment of its fullest model. A link of
+// another model has a place that its own model's alignment gives it, or another model's.
+pub spec fn follows_sequence(
+  output: [u8],
+  input: [u8],
+  id: u8,
+  chain: Chain,
+  parents: Map<Text, Text>,
+) -> Bool {
+  models = links_by_model(chain, parents)
+  if every model in models { model.is_empty() } { return true }
+
+  (any model in models {
+    places = alignment_of(chain.sequence, model, parents)
+    is_fullest(model, models)
+      and places.size == model.size
+      and every i, link in model { is_numbered(output, input, id, link, places[i] + 1) }
+  })
+    and every model in models {
+      every link in model {
+        any number: NewNumber {
+          is_numbered(output, input, id, link, number)
+            and is_place_of(link.label, number, chain.sequence, models, parents)
+        }
+      }
+    }
+}
+
 pub fn renumber(input: [u8]) -> Renumbered {
   claim if succeeds { differs_only_in_labels(result.output, input) }
   claim if succeeds {
@@ -59,7 +100,8 @@ pub fn renumber(input: [u8]) -> Renumbered {
   claim if succeeds {
     structure.read(input) returns file and every id, chain in file.chains {
       result.unchanged.any(report => report.chain == id)
-        or follows_residues(result.output, input, id, residues_of(id, chain, file.parents))
+        or (follows_sequence(result.output, input, id, chain, file.parents)
+          and follows_residues(result.output, input, id, residues_of(id, chain, file.parents)))
     }
   }
 
@@ -106,10 +148,12 @@ pub fn renumber(input: [u8]) -> Renumbered {
   output = rewrite.rewrite(input, numbers)
   prove every id, chain in file.chains {
     if not unchanged.any(report => report.chain == id) {
-      follows_residues(output, input, id, residues_of(id, chain, file.parents))
+      follows_sequence(output, input, id, chain, file.parents)
+        and follows_residues(output, input, id, residues_of(id, chain, file.parents))
     }
   } by {
     plan_is_followed(output, input, file, id, chain)
+    alignment_is_followed(output, input, id, chain, file.parents)
   }
 
   Renumbered {

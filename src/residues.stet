@@ -2,26 +2,40 @@
 // and the ligands.
 import ./entries { Entry }
 import ./ligands
-import ./links { Numbered }
+import ./links { Numbered, has_alignments }
 import ./polymer
 import ./structure { Chain, Residue }
 import ./unseen
 
 // Returns none for a chain that has only ligands and waters, which needs no new numbers.
 pub fn number(id: u8, chain: Chain, parents: Map<Text, Text>) -> Numbered? {
+  claim if succeeds and result is none {
+    every model in links_by_model(chain, parents) { model.is_empty() }
+  }
+
+  claim if succeeds and result is some(found) {
+    has_alignments(found.entries.all, chain.sequence, links_by_model(chain, parents), parents)
+  }
+
   (models, others) = links_and_ligands(chain, parents)
   if chain.sequence.is_empty() and models.all(model => model.is_empty()) { return none }
 
   var numbered = links.number(id, chain, models, parents)
+  spec seen = numbered.entries.all
   unseen_links = unseen.find(chain.sequence, numbered.entries, chain.missing.keys())
   ligands.add(edit numbered.entries, id, others, chain.sequence.size)
-  for link in take unseen_links { numbered.entries.add(link) }
+  numbered.entries.add_all(unseen_links)
+  prove every entry in seen { numbered.entries.all.has(entry) }
   numbered
 }
 
 // The residues that `number` finds, for claims to speak of.
 pub spec fn residues_of(id: u8, chain: Chain, parents: Map<Text, Text>) -> [Entry] {
   if number(id, chain, parents) returns some(numbered) { numbered.entries.all } else { [] }
+}
+
+pub spec fn links_by_model(chain: Chain, parents: Map<Text, Text>) -> [List<Residue>] {
+  links_and_ligands(chain, parents).0
 }
 
 // Returns the links of each model, and the ligands of them all.

@@ -8,7 +8,7 @@ pub type NewNumbers = Map<Reference, NewNumber>
 
 // Wherever the input gives this reference, the output shows the number, or if that's none, the
 // label as it was.
-pub spec fn carries(output: [u8], input: [u8], reference: Reference, number: NewNumber?) -> Bool {
+pub spec fn carries(output: [u8], input: [u8], reference: Reference, number: Int?) -> Bool {
   output.size == input.size and every start: Int, end: Int {
     if is_line(input, start, end) {
       every mention in mentions_of(input[start..end]) {
@@ -20,7 +20,7 @@ pub spec fn carries(output: [u8], input: [u8], reference: Reference, number: New
   }
 }
 
-spec fn is_labeled(output: [u8], line: [u8], at: Int, number: NewNumber?) -> Bool {
+spec fn is_labeled(output: [u8], line: [u8], at: Int, number: Int?) -> Bool {
   if number is some(given) { return shows(output, at, given) }
   output.size == line.size and every i in 0..line.size {
     if at <= i < at + 5 { output[i] == line[i] }

@@ -21,3 +21,21 @@ proof fn plan_is_followed(output: [u8], input: [u8], file: Structure, id: u8, ch
 
   claim follows_residues(output, input, id, residues_of(id, chain, file.parents))
 }
+
+proof fn alignment_is_followed(
+  output: [u8],
+  input: [u8],
+  id: u8,
+  chain: Chain,
+  parents: Map<Text, Text>,
+) {
+  require plan.plan_chain(id, chain, parents) returns _
+  require follows_residues(output, input, id, residues_of(id, chain, parents))
+  claim follows_sequence(output, input, id, chain, parents)
+
+  prove every link: Residue, number: Int {
+    if has_link(residues_of(id, chain, parents), link, number) {
+      is_numbered(output, input, id, link, number)
+    }
+  }
+}
