@@ -52,6 +52,36 @@ pub spec fn is_identified(all: [Entry], reference: Reference) -> Bool {
   }
 }
 
+pub spec fn Entry.label_after(self) -> Label {
+  if @number is some(number) { Label { number } } else { @label }
+}
+
+// A link's number is a place that has its name. A ligand ends up outside the sequence, and moves
+// only if it was inside.
+pub spec fn Entry.suits(self, sequence: [Text]) -> Bool {
+  if @kind == :ligand {
+    not (1 <= @label_after().number <= sequence.size)
+      and (@number is none or 1 <= @label.number <= sequence.size)
+  } else {
+    @number is some(number) and number <= sequence.size and @names.has(sequence[number - 1])
+  }
+}
+
+// Two residues end up with one label only if they're ligands that already shared one.
+pub spec fn stay_apart(all: [Entry]) -> Bool {
+  every one in all {
+    every other in all {
+      if one != other and one.label_after() == other.label_after() {
+        one.kind == :ligand and other.kind == :ligand and one.label == other.label
+      }
+    }
+  }
+}
+
+pub spec fn are_well_numbered(all: [Entry], sequence: [Text]) -> Bool {
+  (every entry in all { entry.suits(sequence) }) and stay_apart(all)
+}
+
 pub type Entries {
   pub readonly all: List<Entry> = [],
   by_label: Map<Label, List<Size>> = Map(),
@@ -89,7 +119,11 @@ pub fn Entries.add_all(edit self, take more: List<Entry>) {
   }
 }
 
-pub fn Entries.has_name(self, name: Str) -> Bool { @names.has(name) }
+pub fn Entries.has_name(self, name: Str) -> Bool {
+  claim if any entry in @all { entry.names.has(name) } { result }
+
+  @names.has(name)
+}
 
 // Returns every residue that fits the reference.
 pub fn Entries.matching(self, reference: Reference) -> List<Entry> {

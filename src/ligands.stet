@@ -1,21 +1,40 @@
 // Ligands and waters keep their numbers, unless the sequence needs them.
-import ./entries { Entries, Entry }
+import ./entries { Entries, Entry, are_well_numbered }
 import ./labels { Label, NewNumber, Number }
 import ./problems { Problem }
 import ./structure { Residue }
 
 // Those that move take the lowest free numbers past the sequence's end. The numbers of links that
 // weren't seen aren't free, since records can refer to those links too.
-pub fn add(edit entries: Entries, id: u8, ligands: [Residue], sequence_size: Size) {
+pub fn add(edit entries: Entries, id: u8, ligands: [Residue], sequence: [Text]) {
+  proved require are_well_numbered(entries.all, sequence),
+    every entry in entries.all { entry.kind != :ligand }
+  claim are_well_numbered(entries.all, sequence)
+  claim every entry in entries.all { entry.kind == :ligand or (old entries.all).has(entry) }
   claim (old entries.all).is_prefix_of(entries.all)
 
   in_use = Set.of(ligands.map(ligand => ligand.label.number))
-  var moved = Map<Label, NewNumber>(), next = sequence_size + 1
+  var moved = Map<Label, NewNumber>(), next = sequence.size + 1
   for ligand in ligands {
+    invariant next > sequence.size and (old entries.all).is_prefix_of(entries.all)
+    invariant every label, number in moved {
+      1 <= label.number <= sequence.size < number < next
+        and not in_use.has(number)
+        and every other, its in moved { other == label or its != number }
+    }
+
+    invariant every entry in entries.all {
+      (old entries.all).has(entry)
+        or (entry.kind == :ligand
+          and in_use.has(entry.label.number)
+          and entry.number == moved.get(entry.label)
+          and entry.suits(sequence))
+    }
+
     reference = ligand.reference(id)
     if entries.matching(reference).any(entry => is_same(entry, ligand)) { continue }
 
-    if 1 <= ligand.label.number <= sequence_size and not moved.has(ligand.label) {
+    if 1 <= ligand.label.number <= sequence.size and not moved.has(ligand.label) {
       while Number.of(next) is some(number) and in_use.has(number) { next += 1 }
       moved[ligand.label] = NewNumber.of(next) else fail Problem.no_free_number(reference)
       next += 1

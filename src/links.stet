@@ -1,6 +1,6 @@
 // Numbers the links that were seen, by their places in the sequence.
 import ./align { Link }
-import ./entries { Entries, Entry }
+import ./entries { Entries, Entry, are_well_numbered }
 import ./labels { Label, NewNumber, highest_number }
 import ./polymer
 import ./problems { Problem }
@@ -73,11 +73,23 @@ pub spec fn has_alignments(
     }
 }
 
+pub spec fn are_seen(all: [Entry], sequence: [Text]) -> Bool {
+  are_well_numbered(all, sequence) and every entry in all { entry.kind == :seen }
+}
+
+spec fn are_taken(all: [Entry], taken: Set<Size>) -> Bool {
+  every entry in all {
+    if entry.number is some(number) { taken.has(number - 1) }
+  }
+}
+
 // Each model comes as just its links.
 pub fn number(id: u8, chain: Chain, models: [List<Residue>], parents: Map<Text, Text>) -> Numbered {
   claim if succeeds {
     has_alignments(result.entries.all, chain.sequence, models, parents)
   }
+
+  claim if succeeds { are_seen(result.entries.all, chain.sequence) }
 
   if chain.sequence.is_empty() { fail Problem.no_sequence }
   if chain.declared_size != chain.sequence.size { fail Problem.wrong_size(chain.sequence.size) }
@@ -88,6 +100,8 @@ pub fn number(id: u8, chain: Chain, models: [List<Residue>], parents: Map<Text, 
   in_order = models.sorted_by(model => -model.size)
   prove is_fullest(in_order[0], models) and in_order[0].size > 0
   for done, model in in_order {
+    invariant are_seen(numbered.entries.all, chain.sequence)
+      and are_taken(numbered.entries.all, taken)
     invariant if done == 0 {
       numbered.entries.all.is_empty()
     } else {
@@ -145,7 +159,8 @@ fn Numbered.add_model(
   parents: Map<Text, Text>,
   edit taken: Set<Size>,
 ) {
-  proved require every entry in @entries.all { entry.kind == :seen }
+  proved require are_seen(@entries.all, sequence) and are_taken(@entries.all, taken)
+  claim are_seen(@entries.all, sequence) and are_taken(@entries.all, taken)
   claim if succeeds { has_alignment(@entries.all, sequence, model, parents) }
   claim every entry in old @entries.all { @entries.all.has(entry) }
   claim every entry in @entries.all {
@@ -162,6 +177,7 @@ fn Numbered.add_model(
   places = place(id, sequence, model, links)
   prove places == alignment_of(sequence, model, parents)
   for i, residue in model {
+    invariant are_seen(@entries.all, sequence) and are_taken(@entries.all, taken)
     invariant every k in 0..i { has_link(@entries.all, model[k], places[k] + 1) }
 
     reference = residue.reference(id)

@@ -1,7 +1,6 @@
 // Decides a chain's new numbers. Either every record that refers to the chain is accounted for, or
 // none of it changes.
 import ./entries { Entries, Entry, could_mean, is_identified }
-import ./labels { Label }
 import ./polymer
 import ./problems { Problem }
 import ./records { Reference }
@@ -42,20 +41,33 @@ pub fn plan_chain(id: u8, chain: Chain, parents: Map<Text, Text>) -> Plan? {
   claim if succeeds and result is some(made) {
     accounts_for(made.numbers, chain, residues_of(id, chain, parents))
       and (every reference, _ in made.numbers { chain.mentions(reference) })
-      and stay_apart(chain.references.keys(), made.numbers)
   }
 
   numbered = try residues.number(id, chain, parents)
   var plan = resolve(chain, numbered.entries)
   plan.contradictions = copy numbered.contradictions
-  if not keeps_apart(chain.references.keys(), plan.numbers) { panic("two residues got one number") }
   plan
+}
+
+// The reference can't be identified, and some residue could have its label, now or afterward.
+spec fn is_in_doubt(reference: Reference, all: [Entry]) -> Bool {
+  not is_identified(all, reference)
+    and if reference.target is :named(name) {
+      any entry in all { entry.names.has(name) }
+    }
 }
 
 fn resolve(chain: Chain, known: Entries) -> Plan {
   claim if succeeds { accounts_for(result.numbers, chain, known.all) }
   claim if succeeds {
     every reference, _ in result.numbers { chain.mentions(reference) }
+  }
+
+  // A remark that's left as it was is noted, if its name is that of any of the chain's residues.
+  claim if succeeds {
+    every remarked in chain.remarked {
+      if is_in_doubt(remarked.reference, known.all) { result.stale_lines.has(remarked.line) }
+    }
   }
 
   var plan = Plan {}
@@ -82,41 +94,14 @@ fn resolve(chain: Chain, known: Entries) -> Plan {
       if earlier.has_columns { is_resolved(plan.numbers, known.all, earlier.reference) }
     }
 
+    invariant every earlier in chain.remarked[..done] {
+      if is_in_doubt(earlier.reference, known.all) { plan.stale_lines.has(earlier.line) }
+    }
+
     plan.add_remarked(remarked, known)
   }
 
   plan
-}
-
-fn label_after(reference: Reference, numbers: NewNumbers) -> Label {
-  if numbers.get(reference) is some(number) { Label { number } } else { reference.label }
-}
-
-// References that had different labels still do.
-spec fn stay_apart(references: [Reference], numbers: NewNumbers) -> Bool {
-  every a in references {
-    every b in references {
-      if a.label != b.label { label_after(a, numbers) != label_after(b, numbers) }
-    }
-  }
-}
-
-// Links, unseen links and ligands get their numbers separately, so this checks them together.
-fn keeps_apart(references: [Reference], numbers: NewNumbers) -> Bool {
-  claim if result { stay_apart(references, numbers) }
-
-  var old_labels = Map<Label, Label>()
-  for done, reference in references {
-    invariant every earlier in references[..done] {
-      old_labels.get(label_after(earlier, numbers)) == earlier.label
-    }
-
-    label = label_after(reference, numbers)
-    if old_labels.get(label) is some(other) and other != reference.label { return false }
-    old_labels[label] = reference.label
-  }
-
-  true
 }
 
 pub fn Plan.in_order(self) -> List<Entry> {

@@ -1,4 +1,3 @@
-import ./labels { NewNumber }
 import ./samples { amino, chain_of, seqres, water }
 
 // Chain A's entries, as in "GLY 52A>3".
@@ -154,11 +153,4 @@ test "a counted label gives way to a seen link, and to a ligand that's named" {
   expect planned(declared + range("20", "") + chain_of("ALA 21, GLY 20")) == "ALA 21>2, GLY 20>3"
   expect planned(declared + chain_of("ALA 2") + amino(" MET A   1", 20, "HETATM"))
     == "ALA 2>2, MET 1>7"
-}
-
-test "the last check notices a number that another residue keeps" {
-  references =
-    [1, 2].map(number => Reference { chain: 'A', target: :link, label: Label { number } })
-  expect keeps_apart(references, Map.of_pairs([(references[0], NewNumber(3))]))
-  expect not keeps_apart(references, Map.of_pairs([(references[0], NewNumber(2))]))
 }

@@ -1,6 +1,6 @@
 // Renumbers a whole file, and words what the curator is told about it.
 import unicode
-import ./entries { Entry, could_mean, is_identified }
+import ./entries { Entry, are_well_numbered, could_mean, is_identified }
 import ./labels { NewNumber }
 import ./lines { is_in_record }
 import ./links { alignment_of, has_link, is_fullest, is_place_of }
@@ -102,6 +102,12 @@ pub fn renumber(input: [u8]) -> Renumbered {
       result.unchanged.any(report => report.chain == id)
         or (follows_sequence(result.output, input, id, chain, file.parents)
           and follows_residues(result.output, input, id, residues_of(id, chain, file.parents)))
+    }
+  }
+
+  claim if succeeds {
+    structure.read(input) returns file and every id, chain in file.chains {
+      are_well_numbered(residues_of(id, chain, file.parents), chain.sequence)
     }
   }
 

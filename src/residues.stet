@@ -1,6 +1,6 @@
 // Gives each of a chain's residues its new number: the links that were seen, those that weren't,
 // and the ligands.
-import ./entries { Entry }
+import ./entries { Entry, are_well_numbered }
 import ./ligands
 import ./links { Numbered, has_alignments }
 import ./polymer
@@ -9,6 +9,10 @@ import ./unseen
 
 // Returns none for a chain that has only ligands and waters, which needs no new numbers.
 pub fn number(id: u8, chain: Chain, parents: Map<Text, Text>) -> Numbered? {
+  claim if succeeds and result is some(found) {
+    are_well_numbered(found.entries.all, chain.sequence)
+  }
+
   claim if succeeds and result is none {
     every model in links_by_model(chain, parents) { model.is_empty() }
   }
@@ -23,7 +27,7 @@ pub fn number(id: u8, chain: Chain, parents: Map<Text, Text>) -> Numbered? {
   var numbered = links.number(id, chain, models, parents)
   spec seen = numbered.entries.all
   unseen_links = unseen.find(chain.sequence, numbered.entries, chain.missing.keys())
-  ligands.add(edit numbered.entries, id, others, chain.sequence.size)
+  ligands.add(edit numbered.entries, id, others, chain.sequence)
   numbered.entries.add_all(unseen_links)
   prove every entry in seen { numbered.entries.all.has(entry) }
   numbered
