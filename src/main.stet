@@ -22,7 +22,29 @@ table Exit        | code: u8 {
 
 type Failure { exit: Exit, message: Text }
 
+// Nothing changes a file but the call that saves all or nothing, and only `run` leads to that.
+claim never uses files except [files.read, io.save]
+claim never uses io.save except [run]
+
 fn run(file: Path, out: Path?) -> Exit {
+  // What's saved is what `renumber` made of the input, and it isn't saved over the input.
+  claim before io.save(path, saved, _) {
+    out is some(named)
+      and path == named
+      and io.is_same_file(file, path) returned false
+      and any io.read(from, _) returned input {
+        from == file
+          and any renumber.renumber(given) returned made { given == input and saved == made.output }
+      }
+  }
+
+  claim if succeeds and out is not none { io.save returned _ }
+  claim if succeeds {
+    any renumber.renumber(_) returned made {
+      result == if made.unchanged.is_empty() { :done } else { :chain_unchanged }
+    }
+  }
+
   input = io.read(file) catch e { fail Failure { exit: :bad_input, message: "{e}" } }
   if out is some(path) { refuse_overwrite(file, path) }
   renumbered = renumber.renumber(input) catch structure.Unreadable(reason) {
