@@ -285,6 +285,26 @@ test "so does each of several chains, in each model" (drafts: Drafts, model_coun
   check_file(drafts, model_count, each("\n", "\r\n"))
 }
 
+// Generated chains seldom have both one layout and a gap that can be counted, so this tries them
+// all.
+test "and so does a short chain, whichever of its links were seen" {
+  names = [Name.alanine, :glycine, :serine, :glycine]
+  forms = [Form.modified, :plain, :declared_as_modified, :two_compounds]
+  lists_missing = each(false, true)
+  start = each(-3, 4)
+  model_count = each(1, 2)
+  choices = 2 * model_count
+  for pattern in 0..choices.pow(names.size) {
+    places = List.filled_by(names.size, i => {
+      seen = Seen.all[pattern / choices.pow(i) % choices]
+      Place { name: names[i], seen, form: forms[i], step: :next }
+    })
+
+    draft = Draft { places, start, waters: [2, 5, 1], is_consecutive: true, lists_missing }
+    check_file([draft, Draft { ..draft, places: places.reversed() }], model_count, "\n")
+  }
+}
+
 test "a chain of waters is kept, and a range with an unknown end gets a warning" {
   range = "REMARK   3    RESIDUE RANGE :   A     1        A  9999\n"
   rest = seqres("A", "GLY") + water("W   1")
@@ -322,4 +342,10 @@ test "a remark gets a warning if a residue moves to the number that it gives" {
   renumbered = renumber(head + water("A   1"))
   expect renumbered.output.utf8_lossy() == head + water("A   2")
   expect renumbered.warnings == ["remarks may still have old numbers, on line 1"]
+}
+
+test "losing an insertion letter is a change that remarks are warned of, in order" {
+  head = "REMARK   3    SELECTION: RESID 1A\nREMARK 999 NEAR GLY A 1A\n" + seqres("A", "GLY")
+  expect renumber(head + amino(" GLY A   1A", 0)).warnings
+    == ["remarks may still have old numbers, on lines 1, 2"]
 }
