@@ -82,6 +82,17 @@ test "a ligand has the same number in every model" {
   expect planned(declared + model + model) == "ALA 1>2, HOH 2>7"
 }
 
+test "a residue that's bonded in only one model is a link in both" {
+  model = "MODEL\n" + chain_of("SER 1")
+  bonded = model + amino(" LYS A   2", 2, "HETATM")
+  expect planned(declared + bonded + model + amino(" LYS A   2", 9, "HETATM")) == "SER 1>5, LYS 2>6"
+}
+
+test "a count may reach zero, and start from it" {
+  expect planned(declared + range("0", "") + chain_of("ALA 1")) == "MET 0>1, ALA 1>2"
+  expect planned(declared + range("-1", "") + chain_of("ALA 0")) == "MET -1>1, ALA 0>2"
+}
+
 test "a database range means links, even where a water has the same number" {
   expect planned(declared + "DBREF  1ABC A    1     1\n" + chain_of("ALA 1") + water("A   1"))
     == "ALA 1>2, HOH 1>7"

@@ -58,3 +58,25 @@ test "the best atoms that there are say whether the backbone is broken" {
   expect not breaks(atom("P", "  DA A   1", 0.0) + atom("P", "  DT A   2", 7.0))
   expect breaks(atom("P", "  DA A   1", 0.0) + atom("P", "  DT A   2", 12.0))
 }
+
+// Tests whether two atoms that are this far apart along one axis are a break.
+fn breaks_at(from: Str, to: Str, distance: F64, axis: Int) -> Bool {
+  var place = ""
+  for i in 0..3 {
+    place.add((if i == axis { distance } else { 0.0 }).to_fixed(3).pad_start(8))
+  }
+
+  second = atom(to, " UNK A   2", 0.0)
+  breaks(atom(from, " UNK A   1", 0.0) + second[..30] + place + second[54..])
+}
+
+test "a bond reaches just as far as the notes say, along any axis" {
+  (from, to, reach) = each(("C", "N", 2.0), ("O3'", "P", 2.0), ("CA", "CA", 4.3), ("P", "P", 8.0))
+  axis = each(0..3)
+  expect not breaks_at(from, to, reach - 0.001, axis)
+  expect breaks_at(from, to, reach + 0.001, axis)
+}
+
+test "a residue that's bonded to the chain's start is a link too" {
+  expect links_in("GLU GLY", amino(" GLU A   0", -1, "HETATM") + glycine) == "GLU GLY"
+}

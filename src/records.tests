@@ -48,6 +48,7 @@ test "annotations" {
     == "residue A 1A, residue A 226"
   expect listed("DBREF1 2J83 A   61   322  UNIMES               UPI000148A153")
     == "residue A 61, residue A 322"
+  expect listed("DBREF2 2J83 A     MES00005880000                     61         322") == ""
 }
 
 test "a number that isn't within its columns is refused" {

@@ -28,6 +28,9 @@ fn has_selection(text: Str) -> Bool { read("REMARK   3    {text}").has_selection
 
 test has_selection {
   "SELECTION: chain 'A' and (resid 1 through 50 )" => true
+  "SELECTION: (CHAIN A AND RESSEQ 1:50)"           => true
+  "SELECTION: chain A and resi 1-50"               => true
+  "ATOMS  RES C SSSEQI   CODE"                     => true
   `SET : { A|1 - A|50 }`                           => true
   "RESIDUE RANGE :         2            100"       => true
   "RESIDUE RANGE :   A     2        A   100"       => false

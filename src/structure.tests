@@ -53,3 +53,24 @@ test "damaged files are refused" {
   expect read(good + good[..50]) fails Unreadable.bad_coordinates(2)
   expect read(good.replace(" -50.000", "********")) fails Unreadable.bad_coordinates(1)
 }
+
+test "either end of a model divides it from the next" {
+  glycine = amino(" GLY A   1", 0)
+  expect chain_a(glycine + each("MODEL        2\n", "ENDMDL\n") + glycine).models.size == 2
+}
+
+test "only the first residue after a TER follows it" {
+  chain = chain_a(amino(" GLY A   1", 0) + "TER\n" + water("A   2") + water("A   3"))
+  expect chain.models[0].map(residue => residue.follows_ter) == [false, true, false]
+}
+
+test "a position with no letter and one with a letter are one atom, if they're close" {
+  first = atom("CA", " GLY A   1", 0.0)
+  expect not chain_a(first + atom("CA", "BGLY A   1", 2.9)).models[0][0].is_repeated
+  expect chain_a(first + atom("CA", "BGLY A   1", 3.1)).models[0][0].is_repeated
+}
+
+test "an older file's entry code, after column 70, isn't part of the sequence" {
+  line = seqres("A", "GLY ALA").trim().pad_end(72) + "1ABC  51\n"
+  expect chain_a(line + water("A   1")).sequence == ["GLY", "ALA"]
+}
