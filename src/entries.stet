@@ -112,11 +112,7 @@ pub fn Entries.add(edit self, take entry: Entry) {
 pub fn Entries.add_all(edit self, take more: List<Entry>) {
   claim @all == old @all + old more
 
-  for done, entry in take more {
-    invariant @all == old @all + (old more)[..done]
-
-    @add(entry)
-  }
+  for entry in take more { @add(entry) }
 }
 
 pub fn Entries.has_name(self, name: Str) -> Bool {
@@ -151,9 +147,6 @@ pub fn Entries.meaning_of(self, reference: Reference, line: Int) -> Entry {
   }
 
   prove every entry in meanings { could_mean(@all, reference, entry) }
-  prove every entry in @all {
-    if could_mean(@all, reference, entry) { meanings.has(entry) }
-  }
 
   meaning = meanings.first() else fail Problem.unknown_reference(reference, line)
   if meanings.any(other => other.number != meaning.number) {

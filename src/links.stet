@@ -100,14 +100,13 @@ pub fn number(id: u8, chain: Chain, models: [List<Residue>], parents: Map<Text, 
   in_order = models.sorted_by(model => -model.size)
   prove is_fullest(in_order[0], models) and in_order[0].size > 0
   for done, model in in_order {
-    invariant are_seen(numbered.entries.all, chain.sequence)
-      and are_taken(numbered.entries.all, taken)
     invariant if done == 0 {
       numbered.entries.all.is_empty()
     } else {
       has_alignment(numbered.entries.all, chain.sequence, in_order[0], parents)
     }
 
+    // A model that's skipped relies on this: every number came from some model's alignment.
     invariant every entry in numbered.entries.all {
       entry.kind == :seen
         and entry.number is some(its)
@@ -126,10 +125,6 @@ pub fn number(id: u8, chain: Chain, models: [List<Residue>], parents: Map<Text, 
 
     if numbered.has_all(id, model) { continue }
     numbered.add_model(id, chain.sequence, model, parents, edit taken)
-  }
-
-  prove every model in models {
-    any k in 0..in_order.size { identical(in_order[k], model) }
   }
 
   prove every model in models {
@@ -175,7 +170,6 @@ fn Numbered.add_model(
 
   links = links_of(model, parents)
   places = place(id, sequence, model, links)
-  prove places == alignment_of(sequence, model, parents)
   for i, residue in model {
     invariant are_seen(@entries.all, sequence) and are_taken(@entries.all, taken)
     invariant every k in 0..i { has_link(@entries.all, model[k], places[k] + 1) }

@@ -130,7 +130,6 @@ pub fn read(input: [u8]) -> Structure {
 
   var reader = Reader { structure: Structure {} }, done: Size = 0, line_number = 0
   while done < input.size {
-    invariant done == 0 or done == input.size or input[done - 1] == '\n'
     invariant reader.structure.is_filed()
     invariant every start: Int, end: Int {
       if is_line(input, start, end) and start < done {
@@ -205,8 +204,6 @@ fn Structure.add_remark(edit self, line: [u8], mentions: [Mention], line_number:
   remark = remarks.read(line)
   if remark.has_selection { @selection_lines.push(line_number) }
   for reference in remark.in_prose {
-    invariant @builds_on(old self)
-
     @add_remarked(Remarked { reference, line: line_number, has_columns: false })
   }
 

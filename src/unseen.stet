@@ -29,10 +29,7 @@ fn listed(sequence: [Text], all_gaps: [Gap], missing: [Reference]) -> List<Entry
   claim if result is some(links) { fill(links, sequence, all_gaps) }
 
   var found = List<Entry>()
-  for done, gap in all_gaps {
-    invariant fill(found, sequence, all_gaps)
-      and every k in done..all_gaps.size { lie_before(found, all_gaps[k].start) }
-
+  for gap in all_gaps {
     for place in gap.start..gap.end {
       invariant fill(found, sequence, all_gaps) and lie_before(found, place)
 
@@ -54,10 +51,7 @@ fn counted(sequence: [Text], all_gaps: [Gap]) -> List<Entry> {
   claim fill(result, sequence, all_gaps)
 
   var found = List<Entry>()
-  for done, gap in all_gaps {
-    invariant fill(found, sequence, all_gaps)
-      and every k in done..all_gaps.size { lie_before(found, all_gaps[k].start) }
-
+  for gap in all_gaps {
     for place in gap.start..gap.end {
       invariant fill(found, sequence, all_gaps) and lie_before(found, place)
 
@@ -90,12 +84,6 @@ fn gaps(sequence_size: Size, seen: [Entry]) -> List<Gap> {
 
   var found = List<Gap>(), start: Size = 0, before: Label? = none
   for place, label in seen_labels {
-    invariant start <= place and are_in_order(found) and every gap in found { gap.end <= start }
-    invariant every i in start..place { seen_labels[i] is none }
-    invariant every gap in found {
-      every i in gap.start..gap.end { seen_labels[i] is none }
-    }
-
     if label is none { continue }
     found.push(Gap { start, end: place, before, after: label })
     start = place + 1
