@@ -41,7 +41,8 @@
   numbers are counted from the links beside the gap, which must agree and have no insertion letter.
   At a chain's end, the count doesn't cross zero.
 - A label that was counted gives way to a seen link's, and to a ligand's if the reference names that
-  ligand. Any other reference that fits two residues with different new numbers can't be identified.
+  ligand and isn't in SEQADV or REMARK 465. Any other reference that fits two residues with
+  different new numbers can't be identified.
 - A row of REMARK 465 that can't be identified stops its chain. Other remarks never do. They get a
   warning, unless the name is neither a standard residue's nor one that the chain has.
 - The table is in order of chain and new number. It has the links that were seen, the unseen ones

@@ -81,7 +81,12 @@ fn resolve(chain: Chain, known: Entries) -> Plan {
         or (is_identified(known.all, other) and is_resolved(plan.numbers, known.all, other))
     }
 
-    plan.add(reference, known.meaning_of(reference, line))
+    meaning = known.meaning_of(reference, line)
+    if meaning.kind == :ligand and is_link_too(reference, chain, known) {
+      fail Problem.ambiguous_reference(reference, line)
+    }
+
+    plan.add(reference, meaning)
   }
 
   for done, remarked in chain.remarked {
@@ -102,6 +107,13 @@ fn resolve(chain: Chain, known: Entries) -> Plan {
   }
 
   plan
+}
+
+// REMARK 465 and SEQADV are about links, so they bear out a counted label that a ligand has as
+// well.
+fn is_link_too(reference: Reference, chain: Chain, known: Entries) -> Bool {
+  (chain.missing.has(reference) or chain.differing.has(reference))
+    and known.matching(reference).any(entry => entry.kind == :counted)
 }
 
 pub fn Plan.in_order(self) -> List<Entry> {

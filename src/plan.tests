@@ -165,3 +165,9 @@ test "a counted label gives way to a seen link, and to a ligand that's named" {
   expect planned(declared + chain_of("ALA 2") + amino(" MET A   1", 20, "HETATM"))
     == "ALA 2>2, MET 1>7"
 }
+
+test "a record about a counted link doesn't follow a free amino acid with its label" {
+  record = each("SEQADV 1ABC MET A    1\n", missing(["MET A     1"]))
+  expect problem(record + declared + chain_of("ALA 2") + amino(" MET A   1", 20, "HETATM"))
+    == "line 1 refers to MET A 1, which could be either of two residues"
+}

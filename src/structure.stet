@@ -55,6 +55,7 @@ pub data Chain {
   models: List<Model> = [],
   references: Map<Reference, Int> = Map(),  // Each has the number of the first line that makes it.
   missing: Set<Reference> = Set(),  // REMARK 465 lists the links that weren't seen, in order.
+  differing: Set<Reference> = Set(),  // SEQADV lists the links that differ from a database's.
   remarked: List<Remarked> = [],
 }
 
@@ -174,6 +175,9 @@ fn Reader.read_line(edit self, whole_line: [u8], line_number: Int) {
   match records.record_name(line) {
     "SEQRES" => @structure.chain(byte_at(line, 12)).add_sequence(line)
     "MODRES" => @structure.parents[text_at(line, 13, 3)] = text_at(line, 25, 3)
+    "SEQADV" => if mentions.first() is some(mention) {
+      @structure.chain(mention.reference.chain).differing.add(mention.reference)
+    }
     "MODEL" | "ENDMDL" => @end_model()
     "TER" => @terminate_chain()
     else => {}
