@@ -36,6 +36,8 @@
 - A chain is also left unchanged if its SEQRES is missing or doesn't have its declared count, if
   none of its sequence was seen, if two of its links have the same name, number and letter, or if
   its models disagree about a residue's place or its alternative compounds.
+- The model with the most links is aligned first. Another is aligned only if it has a link that
+  isn't numbered yet, so otherwise the order of its links isn't looked at.
 - A reference must match its residue's name, if it gives one, as well as its number and letter.
 - REMARK 465 identifies the unseen links if it lists exactly those, in order. Otherwise their old
   numbers are counted from the links beside the gap, which must agree and have no insertion letter.

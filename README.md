@@ -42,21 +42,39 @@ Without `--out`, it only prints. The table goes to standard output, and messages
   such as `His94` in a title, isn't noticed.
 
 ## How sure it is
-Proved, for every input:
-- The output has the same size as the input. An ATOM or HETATM record changes only in columns 23 to
-  27, so coordinates are copied character for character.
-- In any line, only the numbers and insertion letters of the references that were found can change.
-  Each new number is written exactly, within its four columns. That those are the format's columns,
-  and that every reference is found, is only tested.
+**Proved,** for every input on which the command finishes. Most of these are claims about the
+output's bytes, on `renumber` in src/renumber.stet.
+- The output has the same size as the input, and only the references' numbers and insertion letters
+  change. An ATOM or HETATM record changes only in columns 23 to 27, so coordinates are copied
+  character for character. Each new number is written exactly, within its four columns.
+- A chain that's reported keeps its labels in every record and remark.
 - An alignment is accepted only if it keeps the residues in order, gives each a place that has its
-  name, and scores strictly better than every other. So a tie is never accepted. That chains aren't
-  refused needlessly is only tested, against brute force on small chains.
+  name, and scores strictly better than every other.
+- In a chain that isn't reported, every record that refers to a link of the fullest model shows that
+  link's place in the model's alignment. So if two alignments tie, the chain is reported. A link of
+  another model has a place from its own model's alignment, or from another's.
+- In a chain that's renumbered, every record's reference fits a residue, and shows that residue's
+  new number. So does a remark's, if it's in columns and can be identified. If it can't, it's left
+  as it was.
+- No two of a chain's residues end up with one number and letter, except ligands that already shared
+  them. That includes those that only a remark refers to. A link, seen or not, gets a place that has
+  its name, and a ligand ends up outside the sequence.
+- What's saved is that output, at the path that `--out` gives, and only after a test that it isn't
+  the input file. Nothing else writes a file.
 
-Checked on every run: residues that had different numbers in a chain's records still do.
+**Where the proofs stop.** They start from what was read, so these are only tested:
+- Finding the references in a line, and that those are the format's columns.
+- Reading the sequence and the residues, telling links from ligands, and finding breaks.
+- Working out what the author called the links that weren't seen, and which free number a ligand
+  takes.
+- That a chain isn't reported needlessly. Alignments are compared with brute force, on small chains.
+- The table, the messages and the exit codes. A remark that can't be identified, and has the name of
+  one of the chain's residues, is proved to be noted. That the warning is then printed is tested.
+- That a save is all or nothing, under simulated crashes and disk failures.
 
-Only tested: reading the file, telling links from ligands, finding breaks, getting from the
-alignment to each reference's new number, leaving a reported chain untouched, the table, and saving
-all or nothing. The tests use made-up files, including generated ones, and none from the archive.
+The tests use made-up files, and none from the archive. The generated ones have up to three chains
+and two models, with modified residues, alternative positions, waters, records that join two chains,
+and unseen links that are listed or counted. Their whole output and table are compared with a model's.
 
-A 37 MB file of 62 chains with 9,999 residues each takes about 2 seconds and 650 MB. With half of
-each chain unseen, which is the slowest case, it takes about 16 seconds.
+A 37 MB file of 62 chains with 9,999 residues each takes about 2 seconds and 500 MB. With half of
+each chain unseen, which is the slowest case, it takes about 13 seconds.
