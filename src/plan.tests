@@ -171,3 +171,10 @@ test "a record about a counted link doesn't follow a free amino acid with its la
   expect problem(record + declared + chain_of("ALA 2") + amino(" MET A   1", 20, "HETATM"))
     == "line 1 refers to MET A 1, which could be either of two residues"
 }
+
+test "a link that's listed after the chain doesn't take the place of one that wasn't seen" {
+  in_order = amino(" ALA A  11", 0) + amino(" GLY A  13", 2) + amino(" SER A  14", 3) + "TER\n"
+  expect problem(
+    seqres("A", "ALA MET GLY SER LYS MET") + in_order + amino(" MSE A  12", 1, "HETATM")
+  ) == "ALA A 11 is bonded to MSE A 12, which isn't the next link in the file"
+}
