@@ -14,6 +14,11 @@ pub fn amino(residue: Str, slot: Int, record: Str = "ATOM") -> Text {
     + atom("C", residue, x + 2.47, record)
 }
 
+pub fn nucleotide(residue: Str, slot: Int, record: Str = "ATOM") -> Text {
+  x = 6.0 * F64(slot)
+  atom("P", residue, x, record) + atom("O3'", residue, x + 4.4, record)
+}
+
 pub fn water(chain_and_label: Str) -> Text { atom("O", " HOH {chain_and_label}", -50.0, "HETATM") }
 
 pub fn seqres(chain: Str, sequence: Str) -> Text {

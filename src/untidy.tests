@@ -1,0 +1,60 @@
+// Writes every short chain in the untidy ways that real files have. Such a chain may be reported,
+// but it must never get a wrong number.
+import ./renumber { renumber }
+import ./samples { amino, nucleotide, seqres }
+
+table Polymer  | leader: Str | one: Str | other: Str {
+  protein      | "TRP"       | "ALA"    | "GLY"
+  nucleic_acid | "  C"       | "  A"    | "  G"
+}
+
+const size = 4
+
+// Each place has one of two names, and was seen or not. An unseen leader comes before them all,
+// since a chain's last link may rightly be bonded to its first.
+data Short { polymer: Polymer, names: Int, seen: Int }
+
+fn Short.name(self, i: Int) -> Text {
+  if ((@names >> i) & 1) == 0 { @polymer.one } else { @polymer.other }
+}
+
+fn Short.is_seen(self, i: Int) -> Bool { 0 <= i < size and ((@seen >> i) & 1) == 1 }
+
+fn Short.header(self) -> Text {
+  seqres("A", "{@polymer.leader} {List.filled_by(size, i => @name(i)).join(" ")}")
+}
+
+// The link's number is `offset` more than the right one.
+fn Short.link(self, i: Int, offset: Int) -> Text {
+  if not @is_seen(i) { return "" }
+  residue = " {@name(i)} A{"{i + 2 + offset}".pad_start(4)}"
+  if @polymer == :protein { amino(residue, i) } else { nucleotide(residue, i) }
+}
+
+// Every chain in which the link at `i` was seen.
+fn chains_with(i: Int, polymer: Polymer) -> List<Short> {
+  List
+    .filled_by(1 << (2 * size), n => Short { polymer, names: n >> size, seen: n % (1 << size) })
+    .filter(chain => chain.is_seen(i))
+}
+
+// `file_at` writes the file with numbers that are off by the given amount.
+fn expect_right_or_reported(file_at: fn(Int) -> Text) {
+  renumbered = renumber(file_at(50))
+  expect renumbered.output.utf8_lossy()
+    == file_at(if renumbered.unchanged.is_empty() { 0 } else { 50 })
+}
+
+test "a link that's bonded to another gets no wrong number, wherever it's listed" {
+  moved = each(0..size)
+  for chain in chains_with(moved, each(Polymer.all)) {
+    if not chain.is_seen(moved - 1) and not chain.is_seen(moved + 1) { continue }
+    for position in 0..size {
+      var order = List.filled_by(size, i => i).filter(i => i != moved)
+      order.insert(position, moved)
+      expect_right_or_reported(
+        offset => chain.header() + order.map(i => chain.link(i, offset)).join("")
+      )
+    }
+  }
+}
