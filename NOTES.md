@@ -36,6 +36,8 @@
 - A chain is also left unchanged if its SEQRES is missing or doesn't have its declared count, if
   none of its sequence was seen, if two of its links have the same name, number and letter, or if
   its models disagree about a residue's place or its alternative compounds.
+- So is one with a link whose C or O3' is bonded to any but the next link in the file, unless that
+  bond joins the sequence's last place to its first, as in a ring.
 - The model with the most links is aligned first. Another is aligned only if it has a link that
   isn't numbered yet, so otherwise the order of its links isn't looked at.
 - A reference must match its residue's name, if it gives one, as well as its number and letter.

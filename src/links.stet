@@ -170,6 +170,7 @@ fn Numbered.add_model(
 
   links = links_of(model, parents)
   places = place(id, sequence, model, links)
+  check_order(id, sequence, model, places)
   for i, residue in model {
     invariant are_seen(@entries.all, sequence) and are_taken(@entries.all, taken)
     invariant every k in 0..i { has_link(@entries.all, model[k], places[k] + 1) }
@@ -240,6 +241,16 @@ fn place(id: u8, sequence: [Text], model: [Residue], links: [Link]) -> List<Size
       :too_many_links => Problem.too_many_links(links.size, sequence.size)
       :wrong_name(link, at) => Problem.wrong_name(model[link].reference(id), at + 1, sequence[at])
       :tie(link, at, other) => Problem.tie(model[link].reference(id), at + 1, other + 1)
+    }
+  }
+}
+
+// An alignment takes the file's order to be the backbone's. Only a ring's closing bond may defy it.
+fn check_order(id: u8, sequence: [Text], model: [Residue], places: [Size]) {
+  for (from, to) in polymer.stray_bonds(model) {
+    closes_ring = places[from] == sequence.size - 1 and places[to] == 0
+    if not closes_ring {
+      fail Problem.out_of_order(model[from].reference(id), model[to].reference(id))
     }
   }
 }

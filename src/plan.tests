@@ -178,3 +178,11 @@ test "a link that's listed after the chain doesn't take the place of one that wa
     seqres("A", "ALA MET GLY SER LYS MET") + in_order + amino(" MSE A  12", 1, "HETATM")
   ) == "ALA A 11 is bonded to MSE A 12, which isn't the next link in the file"
 }
+
+test "the last link of a ring may be bonded to the first, even if some weren't seen" {
+  ring = amino(" MET A  11", 0) + amino(" ALA A  12", 1) + amino(" SER A  15", -2)
+  expect planned(declared + ring + amino(" LYS A  16", -1))
+    == "MET 11>1, ALA 12>2, SER 15>5, LYS 16>6"
+  expect problem(declared + chain_of("MET 11, ALA 12") + amino(" SER A  15", 0))
+    == "SER A 15 is bonded to MET A 11, which isn't the next link in the file"
+}

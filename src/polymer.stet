@@ -90,6 +90,35 @@ pub fn is_break(before: Residue, after: Residue) -> Bool {
   false
 }
 
+// The bonds that the order of the links doesn't show, each as the indexes of the link that comes
+// first in the backbone and of the one that comes next.
+pub fn stray_bonds(links: [Residue]) -> List<(Size, Size)> {
+  // Such a bond leaves a loose end where the links are listed, so only those need a search.
+  is_joined =
+    List.filled_by(links.size + 1, i => { 0 < i < links.size and has_bond(links[i - 1], links[i]) })
+
+  var found = List<(Size, Size)>()
+  for i, link in links {
+    if not is_joined[i + 1] and (has_atom(link, :carbon) or has_atom(link, :oxygen_3)) {
+      for j, other in links {
+        if j != i and has_bond(link, other) { found.push((i, j)) }
+      }
+    }
+
+    if not is_joined[i] and (has_atom(link, :nitrogen) or has_atom(link, :phosphorus)) {
+      for j, other in links {
+        if j != i and is_joined[j + 1] and has_bond(other, link) { found.push((j, i)) }
+      }
+    }
+  }
+
+  found
+}
+
+fn has_bond(before: Residue, after: Residue) -> Bool {
+  reaches(:peptide_bond, before, after) or reaches(:ester_bond, before, after)
+}
+
 fn has_peptide_bond(a: Residue, b: Residue) -> Bool {
   reaches(:peptide_bond, a, b) or reaches(:peptide_bond, b, a)
 }

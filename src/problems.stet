@@ -9,6 +9,7 @@ pub type Problem =
   | repeated(Reference)
   | wrong_name(Reference, place: Int, declared: Text)
   | tie(Reference, place: Int, other_place: Int)
+  | out_of_order(Reference, next: Reference)
   | models_disagree(Reference)
   | no_free_number(Reference)
   | unknown_reference(Reference, line: Int)
@@ -26,6 +27,8 @@ pub Problem is Shown {
         "{residue} aligns with number {place}, where the sequence has {declared}"
       :tie(residue, place, other_place) =>
         "it aligns equally well in two ways, with {residue} as number {place} or {other_place}"
+      :out_of_order(residue, next) =>
+        "{residue} is bonded to {next}, which isn't the next link in the file"
       :models_disagree(residue) => "its models disagree about {residue}"
       :no_free_number(residue) =>
         "{residue} has to move, and no number that fits its columns is free"
