@@ -1,4 +1,4 @@
-import ./samples { amino, chain_of, seqres, water }
+import ./samples { amino, atom, chain_of, seqres, water }
 
 // Chain A's entries, as in "GLY 52A>3".
 fn planned(input: Str) -> Text {
@@ -185,4 +185,11 @@ test "the last link of a ring may be bonded to the first, even if some weren't s
     == "MET 11>1, ALA 12>2, SER 15>5, LYS 16>6"
   expect problem(declared + chain_of("MET 11, ALA 12") + amino(" SER A  15", 0))
     == "SER A 15 is bonded to MET A 11, which isn't the next link in the file"
+}
+
+test "a link that lacks the atoms of a bond isn't taken to be bonded" {
+  before = amino(" MET A  11", 0) + atom("N", " ALA A  12", 3.8)
+  after = amino(" GLY A  15", 4) + amino(" SER A  16", 5)
+  expect problem(seqres("A", "MET ALA GLY SER GLY SER") + before + after)
+    == "it aligns equally well in two ways, with SER A 16 as number 4 or 6"
 }
