@@ -58,3 +58,22 @@ test "a link that's bonded to another gets no wrong number, wherever it's listed
     }
   }
 }
+
+test "a link gets no wrong number, whichever of its atoms are missing" {
+  partial = each(0..size)
+  kept = each(0..7)
+  for chain in chains_with(partial, each(Polymer.all)) {
+    expect_right_or_reported(offset => {
+      var text = chain.header()
+      for i in 0..size {
+        for k, line in chain.link(i, offset).lines() {
+          // An atom that's lost to the backbone stays as one of the side chain's.
+          is_lost = i == partial and ((kept >> k) & 1) == 0
+          text.add(if is_lost { "{line[..12]} CB {line[16..]}\n" } else { "{line}\n" })
+        }
+      }
+
+      text
+    })
+  }
+}
