@@ -14,8 +14,17 @@ part proofs/align
 const contradiction_cost = 2
 const wrong_name_cost = 3
 
+// What the coordinates say about a link and the one before it.
+pub type Join = bonded | broken | unknown
+
+pub table Join.contradicts(self, skips_places: Bool) -> Bool {
+  :bonded | true  => true
+  :broken | false => true
+  _       | _     => false
+}
+
 // A residue that was seen. It has several names if it's modified, or was modeled in several ways.
-pub data Link { names: List<Text>, follows_break: Bool = false }
+pub data Link { names: List<Text>, join: Join = :bonded }
 
 // Places count from 0.
 pub type NoAlignment =
@@ -44,7 +53,8 @@ pub spec fn price(sequence: [Text], links: [Link], places: [Size], count: Int) -
 
   i = count - 1
   is_named_wrongly = not links[i].names.has(sequence[places[i]])
-  contradicts = i > 0 and links[i].follows_break != (places[i] > places[i - 1] + 1)
+  contradicts = i > 0
+    and links[i].join == if places[i] > places[i - 1] + 1 { :bonded } else { :broken }
   price(sequence, links, places, i)
     + (if is_named_wrongly { 3 } else { 0 })
     + (if contradicts { 2 } else { 0 })
@@ -83,8 +93,8 @@ pub fn align(sequence: [Text], links: [Link]) -> List<Size> {
       every i in link..links.size { is_chosen(rows, links, places, i) }
     }
 
-    follows_break = link + 1 < links.size and links[link + 1].follows_break
-    (skips, rival) = cheapest(row, later_skips, follows_break)
+    join = if link + 1 < links.size { links[link + 1].join } else { Join.unknown }
+    (skips, rival) = cheapest(row, later_skips, join)
     if rival is some(other) { tie = :tie(link, link + skips, link + other) }
     places[link] = link + skips
     later_skips = skips
@@ -106,8 +116,8 @@ pub fn align(sequence: [Text], links: [Link]) -> List<Size> {
   places
 }
 
-fn join_cost(skips_places: Bool, follows_break: Bool) -> Int {
-  if skips_places == follows_break { 0 } else { contradiction_cost }
+fn join_cost(skips_places: Bool, join: Join) -> Int {
+  if join.contradicts(skips_places) { contradiction_cost } else { 0 }
 }
 
 fn name_cost(link: Link, name: Str) -> Int {
@@ -136,17 +146,16 @@ fn next_row(previous: [u16], link: Link, names: [Text]) -> Row {
   require previous.size == names.size
   claim result.size == names.size
   claim every skips in 0..names.size {
-    result[skips]
-      == least_before(previous, skips, link.follows_break) + name_cost(link, names[skips])
+    result[skips] == least_before(previous, skips, link.join) + name_cost(link, names[skips])
   }
 
   var row = List<u16>(), cheapest_earlier = previous[0]
   for skips, name in names {
     invariant row.size == skips and cheapest_earlier == least(previous, max(skips, 1))
 
-    var cost = Int(previous[skips]) + join_cost(false, link.follows_break)
+    var cost = Int(previous[skips]) + join_cost(false, link.join)
     if skips > 0 {
-      cost = min(cost, Int(cheapest_earlier) + join_cost(true, link.follows_break))
+      cost = min(cost, Int(cheapest_earlier) + join_cost(true, link.join))
     }
 
     row.push(u16(cost + name_cost(link, name)))
@@ -158,11 +167,11 @@ fn next_row(previous: [u16], link: Link, names: [Text]) -> Row {
 
 // Chooses how many places are skipped before a link, given the choice for the link after it, if
 // there is one. Also returns another choice that's just as cheap, if there is one.
-fn cheapest(row: [u16], later_skips: Size?, follows_break: Bool) -> (Size, Size?) {
+fn cheapest(row: [u16], later_skips: Size?, join: Join) -> (Size, Size?) {
   require (later_skips else 0) < row.size
   claim result.0 <= (later_skips else row.size - 1)
   claim if result.1 is none {
-    is_only_best(row, later_skips, follows_break, result.0, (later_skips else row.size - 1) + 1)
+    is_only_best(row, later_skips, join, result.0, (later_skips else row.size - 1) + 1)
   }
 
   var best: Size = 0, best_cost = Int.max_value(), rival: Size? = none
@@ -170,13 +179,13 @@ fn cheapest(row: [u16], later_skips: Size?, follows_break: Bool) -> (Size, Size?
     invariant if skips == 0 {
       best_cost == Int.max_value()
     } else {
-      best < skips and best_cost == total(row, later_skips, follows_break, best)
+      best < skips and best_cost == total(row, later_skips, join, best)
     }
 
-    invariant every i in 0..skips { total(row, later_skips, follows_break, i) >= best_cost }
+    invariant every i in 0..skips { total(row, later_skips, join, i) >= best_cost }
 
-    join = if later_skips is some(later) { join_cost(skips < later, follows_break) } else { 0 }
-    cost = Int(row[skips]) + join
+    penalty = if later_skips is some(later) { join_cost(skips < later, join) } else { 0 }
+    cost = Int(row[skips]) + penalty
     if cost < best_cost {
       best = skips
       best_cost = cost

@@ -1,9 +1,13 @@
-// Each letter is a residue, and a slash is a break in the backbone.
+// Each letter is a residue, a slash is a break in the backbone, and a question mark may be one.
 fn links_of(seen: Str) -> List<Link> {
-  var links = List<Link>(), follows_break = false
+  var links = List<Link>(), join = Join.bonded
   for letter in seen.chars {
-    if letter != '/' { links.push(Link { names: ["{letter}"], follows_break }) }
-    follows_break = letter == '/'
+    if letter is 'A'..='Z' { links.push(Link { names: ["{letter}"], join }) }
+    join = match letter {
+      '/' => :broken
+      '?' => :unknown
+      else => :bonded
+    }
   }
 
   links
@@ -64,7 +68,8 @@ fn best_by_brute_force(sequence: [Text], links: [Link]) -> List<List<Size>> {
     var cost = 0
     for i, link in links {
       if not link.names.has(sequence[places[i]]) { cost += 3 }
-      if i > 0 and link.follows_break == (places[i] == places[i - 1] + 1) { cost += 2 }
+      if i == 0 or link.join == :unknown { continue }
+      if (link.join == :broken) == (places[i] == places[i - 1] + 1) { cost += 2 }
     }
 
     if cost > lowest { continue }
@@ -90,15 +95,16 @@ fn texts_of(pieces: [Str], most: Int) -> List<Text> {
 test "agrees with brute force on every small chain" {
   set_time_limit(120s)
   for sequence in texts_of(["A", "G"], 6) {
-    for seen in texts_of(["A", "G", "/A", "/G"], 4) {
-      if seen.starts_with("/") { continue }
+    for seen in texts_of(["A", "G", "/A", "/G", "?A", "?G"], 4) {
+      if seen.starts_with("/") or seen.starts_with("?") { continue }
+      letters = seen.replace("/", "").replace("?", "")
       best = best_by_brute_force(names_of(sequence), links_of(seen))
       places = aligned(sequence, seen) catch e {
         match e {
           :too_many_links => expect best.is_empty()
           :wrong_name(link, place) => {
             expect best.any(way => way[link] == place)
-            expect sequence[place] != seen.replace("/", "")[link]
+            expect sequence[place] != letters[link]
           }
           :tie(link, place, other) => {
             expect place < other
@@ -110,7 +116,7 @@ test "agrees with brute force on every small chain" {
       }
 
       expect best == [places]
-      expect places.map(place => sequence[place]) == seen.replace("/", "").bytes
+      expect places.map(place => sequence[place]) == letters.bytes
     }
   }
 }

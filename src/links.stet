@@ -190,7 +190,7 @@ fn Numbered.add_model(
       number: new_number,
     })
 
-    if i > 0 and links[i].follows_break != (places[i] > places[i - 1] + 1) {
+    if i > 0 and links[i].join.contradicts(places[i] > places[i - 1] + 1) {
       @contradictions.push(reference)
     }
   }
@@ -231,7 +231,7 @@ fn links_of(model: [Residue], parents: Map<Text, Text>) -> List<Link> {
 
   List.filled_by(model.size, i => Link {
     names: polymer.known_names(model[i], parents),
-    follows_break: i > 0 and polymer.is_break(model[i - 1], model[i]),
+    join: if i == 0 { :unknown } else { polymer.join(model[i - 1], model[i]) },
   })
 }
 

@@ -1,4 +1,5 @@
 // Tells a chain's links from its ligands and waters, and finds where its backbone is broken.
+import ./align { Join }
 import ./structure { Residue, Role }
 
 const standard_names: Set<Text> = Set.of(
@@ -79,15 +80,14 @@ table Probe     | from: Role    | to: Role      | reach: F64 {
   phosphates    | :phosphorus   | :phosphorus   | 8.0
 }
 
-// Residues that lack the atoms to tell by are taken to be bonded.
-pub fn is_break(before: Residue, after: Residue) -> Bool {
+pub fn join(before: Residue, after: Residue) -> Join {
   for probe in Probe.all {
     if has_atom(before, probe.from) and has_atom(after, probe.to) {
-      return not reaches(probe, before, after)
+      return if reaches(probe, before, after) { :bonded } else { :broken }
     }
   }
 
-  false
+  :unknown
 }
 
 // The bonds that the order of the links doesn't show, each as the indexes of the link that comes

@@ -41,9 +41,14 @@ test "an undeclared residue in the chain isn't mistaken for a ligand" {
   expect links_in("GLY", glycine + "TER\n" + serine) == "GLY SER"
 }
 
-fn breaks(lines: Str) -> Bool {
+fn join_in(lines: Str) -> Join {
   model = structure.read(lines).chains.values()[0].models[0]
-  is_break(model[0], model[1])
+  join(model[0], model[1])
+}
+
+fn breaks(lines: Str) -> Bool {
+  expect join_in(lines) != :unknown
+  join_in(lines) == :broken
 }
 
 test "the best atoms that there are say whether the backbone is broken" {
@@ -52,7 +57,7 @@ test "the best atoms that there are say whether the backbone is broken" {
   expect not breaks(glycine + amino("AALA A   2", 2) + amino("BALA A   2", 1))
   expect not breaks(glycine + atom("CA", " ALA A   2", 5.0))
   expect breaks(glycine + atom("CA", " ALA A   2", 6.0))
-  expect not breaks(glycine + atom("CB", " ALA A   2", 60.0))
+  expect join_in(glycine + atom("CB", " ALA A   2", 60.0)) == :unknown
   expect not breaks(atom("O3'", "  DA A   1", 0.0) + atom("P", "  DT A   2", 1.6))
   expect breaks(atom("O3*", "  DA A   1", 0.0) + atom("P", "  DT A   2", 5.0))
   expect not breaks(atom("P", "  DA A   1", 0.0) + atom("P", "  DT A   2", 7.0))

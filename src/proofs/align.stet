@@ -16,18 +16,18 @@ spec fn least(row: [u16], count: Int) -> Int {
   if count == 1 { Int(row[0]) } else { min(least(row, count - 1), Int(row[count - 1])) }
 }
 
-spec fn join_price(skips_places: Bool, follows_break: Bool) -> Int {
-  if skips_places == follows_break { 0 } else { 2 }
+spec fn join_price(skips_places: Bool, join: Join) -> Int {
+  if (join == :bonded and skips_places) or (join == :broken and not skips_places) { 2 } else { 0 }
 }
 
 // The least that the links before one can cost, along with the join to it.
-spec fn least_before(previous: [u16], skips: Int, follows_break: Bool) -> Int {
+spec fn least_before(previous: [u16], skips: Int, join: Join) -> Int {
   if not (0 <= skips < previous.size) { return 0 }
-  adjacent = previous[skips] + join_price(false, follows_break)
+  adjacent = previous[skips] + join_price(false, join)
   if skips == 0 {
     adjacent
   } else {
-    min(adjacent, least(previous, skips) + join_price(true, follows_break))
+    min(adjacent, least(previous, skips) + join_price(true, join))
   }
 }
 
@@ -38,26 +38,19 @@ spec fn are_costs(sequence: [Text], links: [Link], rows: [Row]) -> Bool {
       every skips in 0..rows[i].size {
         rows[i][skips]
           == name_cost(links[i], sequence[i + skips])
-            + if i == 0 { 0 } else { least_before(rows[i - 1], skips, links[i].follows_break) }
+            + if i == 0 { 0 } else { least_before(rows[i - 1], skips, links[i].join) }
       }
     }
 }
 
-spec fn total(row: [u16], later_skips: Int?, follows_break: Bool, skips: Int) -> Int {
+spec fn total(row: [u16], later_skips: Int?, join: Join, skips: Int) -> Int {
   if not (0 <= skips < row.size) { return 0 }
-  row[skips] + if later_skips is some(later) { join_price(skips < later, follows_break) } else { 0 }
+  row[skips] + if later_skips is some(later) { join_price(skips < later, join) } else { 0 }
 }
 
-spec fn is_only_best(
-  row: [u16],
-  later_skips: Int?,
-  follows_break: Bool,
-  best: Int,
-  count: Int,
-) -> Bool {
+spec fn is_only_best(row: [u16], later_skips: Int?, join: Join, best: Int, count: Int) -> Bool {
   every i in 0..count {
-    i == best
-      or total(row, later_skips, follows_break, i) > total(row, later_skips, follows_break, best)
+    i == best or total(row, later_skips, join, i) > total(row, later_skips, join, best)
   }
 }
 
@@ -67,12 +60,12 @@ spec fn is_chosen(rows: [Row], links: [Link], places: [Size], i: Int) -> Bool {
     and rows.size == links.size
     and places.size == links.size
     and if i + 1 == links.size {
-      is_only_best(rows[i], none, false, places[i] - i, rows[i].size)
+      is_only_best(rows[i], none, :unknown, places[i] - i, rows[i].size)
     } else {
       is_only_best(
         rows[i],
         places[i + 1] - (i + 1),
-        links[i + 1].follows_break,
+        links[i + 1].join,
         places[i] - i,
         places[i + 1] - i,
       )
