@@ -1,4 +1,4 @@
-import ./samples { amino, atom, chain_of, seqres, water }
+import ./samples { amino, atom, chain_of, nucleotide, seqres, water }
 
 // Chain A's entries, as in "GLY 52A>3".
 fn planned(input: Str) -> Text {
@@ -192,4 +192,14 @@ test "a link that lacks the atoms of a bond isn't taken to be bonded" {
   after = amino(" GLY A  15", 4) + amino(" SER A  16", 5)
   expect problem(seqres("A", "MET ALA GLY SER GLY SER") + before + after)
     == "it aligns equally well in two ways, with SER A 16 as number 4 or 6"
+}
+
+test "a modified nucleotide that continues the backbone isn't moved out of the sequence" {
+  rest = nucleotide("   A A   1", 0)
+    + nucleotide("   C A   2", 1)
+    + "TER\n"
+    + nucleotide(" PSU A   3", 2, "HETATM")
+  expect planned(seqres("A", "A C PSU") + rest) == "A 1>1, C 2>2, PSU 3>3"
+  expect problem(seqres("A", "A C U") + rest)
+    == "PSU A 3 aligns with number 3, where the sequence has U"
 }
