@@ -1,4 +1,4 @@
-import ./samples { amino, atom, seqres, water }
+import ./samples { amino, atom, nucleotide, seqres, water }
 
 // The first names of the links, in a chain that declares `sequence`.
 fn links_in(sequence: Str, lines: Str) -> Text {
@@ -84,4 +84,22 @@ test "a bond reaches just as far as the notes say, along any axis" {
 
 test "a residue that's bonded to the chain's start is a link too" {
   expect links_in("GLU GLY", amino(" GLU A   0", -1, "HETATM") + glycine) == "GLU GLY"
+}
+
+test "a nucleic acid has the same links as a protein of the same shape" {
+  // The odd residue is a standard one, a declared modified one or an undeclared one.
+  (amino_name, base_name) = each(("GLY", "  G"), ("SEP", "PSU"), ("CSO", "5MC"))
+  record = each("ATOM", "HETATM")
+  slot = each(-1, 1, 3, 9)
+  position = each(0..3)
+  ter = each("", "TER\n")
+
+  var protein: List<Text> = [amino(" ALA A   1", 0), amino(" ALA A   2", 2)]
+  var nucleic: List<Text> = [nucleotide("   A A   1", 0), nucleotide("   A A   2", 2)]
+  protein.insert(position, ter + amino(" {amino_name} A   9", slot, record))
+  nucleic.insert(position, ter + nucleotide(" {base_name} A   9", slot, record))
+  expect links_in("A G PSU", nucleic.join(""))
+    == links_in("ALA GLY SEP", protein.join(""))
+      .replace("ALA", "A")
+      .replace(amino_name, base_name.trim())
 }
