@@ -2,13 +2,14 @@
 import ./align { Join }
 import ./structure { Residue, Role }
 
-const standard_names: Set<Text> = Set.of(
-  `ALA ARG ASN ASP CYS GLN GLU GLY HIS ILE LEU LYS MET PHE PRO SER THR TRP TYR VAL UNK`.words()
-      .map(name => "{name}")
-    + "A C G U I N DA DC DG DT DU DI DN".words().map(name => "{name}")
-)
+const amino_acids: Set<Text> =
+  set_of("ALA ARG ASN ASP CYS GLN GLU GLY HIS ILE LEU LYS MET PHE PRO SER THR TRP TYR VAL UNK")
 
-pub fn is_standard(name: Str) -> Bool { standard_names.has(name) }
+const nucleotides: Set<Text> = set_of("A C G U I N DA DC DG DT DU DI DN")
+
+fn set_of(names: Str) -> Set<Text> { Set.of(names.words().map(name => "{name}")) }
+
+pub fn is_standard(name: Str) -> Bool { amino_acids.has(name) or nucleotides.has(name) }
 
 // The names that a residue answers to: its own, and those that it's a modified form of.
 pub fn known_names(residue: Residue, parents: Map<Text, Text>) -> List<Text> {
@@ -30,6 +31,8 @@ pub fn find_links(model: [Residue], sequence: [Text], parents: Map<Text, Text>) 
     not model[i].is_hetero and (is_declared[i] or has_standard_name(model[i]))
   })
 
+  // Beside a protein, a sugar's atoms are a cofactor's, such as ATP.
+  is_nucleic = sequence.any(name => nucleotides.has(name))
   first = is_link.find(true) else model.size
   last = is_link.find_last_where(it_is => it_is) else 0
   for i, residue in model {
@@ -37,7 +40,8 @@ pub fn find_links(model: [Residue], sequence: [Text], parents: Map<Text, Text>) 
 
     // A standard amino acid in HETATM records is usually a free one, such as a substrate.
     is_modified = is_declared[i] and not has_standard_name(residue)
-    is_in_line = has_atom(residue, :alpha_carbon) and (not residue.is_hetero or first < i < last)
+    has_backbone = has_atom(residue, :alpha_carbon) or (is_nucleic and has_atom(residue, :oxygen_3))
+    is_in_line = has_backbone and (not residue.is_hetero or first < i < last)
     if is_modified or is_in_line { is_link[i] = true }
   }
 
@@ -51,14 +55,14 @@ fn add_bonded(model: [Residue], is_declared: [Bool], edit is_link: [Bool]) {
   for i, residue in model {
     if is_link[i] {
       to_visit.push(i)
-    } else if is_declared[i] or has_atom(residue, :alpha_carbon) {
+    } else if is_declared[i] or has_atom(residue, :alpha_carbon) or has_atom(residue, :oxygen_3) {
       candidates.push(i)
     }
   }
 
   while to_visit.pop() is some(link) {
     for i in candidates {
-      if not is_link[i] and has_peptide_bond(model[link], model[i]) {
+      if not is_link[i] and (has_bond(model[link], model[i]) or has_bond(model[i], model[link])) {
         is_link[i] = true
         to_visit.push(i)
       }
@@ -117,10 +121,6 @@ pub fn stray_bonds(links: [Residue]) -> List<(Size, Size)> {
 
 fn has_bond(before: Residue, after: Residue) -> Bool {
   reaches(:peptide_bond, before, after) or reaches(:ester_bond, before, after)
-}
-
-fn has_peptide_bond(a: Residue, b: Residue) -> Bool {
-  reaches(:peptide_bond, a, b) or reaches(:peptide_bond, b, a)
 }
 
 // Any pair of alternative positions will do.

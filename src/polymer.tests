@@ -103,3 +103,7 @@ test "a nucleic acid has the same links as a protein of the same shape" {
       .replace("ALA", "A")
       .replace(amino_name, base_name.trim())
 }
+
+test "a protein's cofactor isn't a link, though it has a nucleotide's atoms" {
+  expect links_in("GLY", glycine + nucleotide(" AMP A   2", 5)) == "GLY"
+}
