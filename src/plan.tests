@@ -203,3 +203,16 @@ test "a modified nucleotide that continues the backbone isn't moved out of the s
   expect problem(seqres("A", "A C U") + rest)
     == "PSU A 3 aligns with number 3, where the sequence has U"
 }
+
+test "a second compound shares its number, even if it's listed in a later block" {
+  first = amino(" MET A  11", 0) + amino("ASER A  12", 1) + amino("AGLY A  13", 2)
+  second = amino("BPRO A  12", 1) + amino("BGLY A  13", 2)
+  expect planned(seqres("A", "MET SER GLY LYS PRO") + first + second)
+    == "MET 11>1, SER 12>2, GLY 13>3"
+}
+
+test "a water with two positions isn't a second compound of the link with its label" {
+  serine = amino("ASER A   2", 0) + amino("BSER A   2", 0) + each("", "TER\n")
+  waters = atom("O", "AHOH A   2", 50.0, "HETATM") + atom("O", "BHOH A   2", 51.0, "HETATM")
+  expect planned(declared + serine + waters) == "SER 2>5, HOH 2>7"
+}
