@@ -30,6 +30,8 @@ data Draft {
   waters: Waters,
   is_consecutive: Bool,  // The author ignored the steps, and just counted.
   lists_missing: Bool,   // Without REMARK 465, the links that weren't seen have to be counted.
+  has_blocks: Bool,      // The second positions come after all of the first.
+  splits_waters: Bool,   // Each water has two positions.
 }
 
 type Drafts = List<Draft> where 1 <= it.size <= 3
@@ -154,19 +156,28 @@ fn Written.header(self, cited: [Int]) -> Text {
 }
 
 fn Written.atoms(self, model: Int) -> Text {
-  var text = ""
+  var text = "", second_positions = ""
   for i, place in @draft.places {
     if not place.is_in(model) { continue }
     residue = @cite(i).tight
     text.add(match place.form {
       :plain => amino(" {residue}", i)
-      :two_positions => amino("A{residue}", i) + amino("B{residue}", i)
-      :two_compounds => amino("A{residue}", i) + amino("BPRO{residue[3..]}", i)
+      :two_positions | :two_compounds => amino("A{residue}", i)
       :modified | :declared_as_modified => amino(" {residue}", i, "HETATM")
     })
+
+    if place.form == :two_positions { second_positions.add(amino("B{residue}", i)) }
+    if place.form == :two_compounds { second_positions.add(amino("BPRO{residue[3..]}", i)) }
+    if not @draft.has_blocks { text.add(replace(edit second_positions, "")) }
   }
 
-  text + "TER\n"
+  text + second_positions + "TER\n"
+}
+
+fn Written.water_atoms(self, called: Called) -> Text {
+  line = water(@id + called.columns())
+  if not @draft.splits_waters { return line }
+  line.replace(" HOH", "AHOH") + line.replace(" HOH", "BHOH")
 }
 
 fn file_of(chains: [Written], authored: [Written]) -> Text {
@@ -184,7 +195,7 @@ fn file_of(chains: [Written], authored: [Written]) -> Text {
     if model_count > 1 { text.add("MODEL        {model + 1}\n") }
     for chain in chains { text.add(chain.atoms(model)) }
     for chain in chains {
-      for called in chain.waters { text.add(water(chain.id + called.columns())) }
+      for called in chain.waters { text.add(chain.water_atoms(called)) }
     }
 
     if model_count > 1 { text.add("ENDMDL\n") }
@@ -293,6 +304,7 @@ test "and so does a short chain, whichever of its links were seen" {
   lists_missing = each(false, true)
   start = each(-3, 4)
   model_count = each(1, 2)
+  is_untidy = each(false, true)
   choices = 2 * model_count
   for pattern in 0..choices.pow(names.size) {
     places = List.filled_by(names.size, i => {
@@ -300,7 +312,16 @@ test "and so does a short chain, whichever of its links were seen" {
       Place { name: names[i], seen, form: forms[i], step: :next }
     })
 
-    draft = Draft { places, start, waters: [2, 5, 1], is_consecutive: true, lists_missing }
+    draft = Draft {
+      places,
+      start,
+      waters: [2, 5, 1],
+      is_consecutive: true,
+      lists_missing,
+      has_blocks: is_untidy,
+      splits_waters: is_untidy,
+    }
+
     check_file([draft, Draft { ..draft, places: places.reversed() }], model_count, "\n")
   }
 }
