@@ -26,6 +26,8 @@
   4.3 Å and P to P 8 Å. With none of them, a gap there is free, and so is no gap.
 - A residue also matches the parent that MODRES gives it, and MSE matches MET. Alternative compounds
   at one position need only one of their names to match.
+- Compounds with one label are alternatives if their positions have different letters, and no TER
+  lies between them.
 - Nucleic acid chains are renumbered in the same way as proteins.
 - A standard or declared residue in ATOM records belongs to the sequence, even after a TER. So does
   a declared modified residue before the TER that ends the chain, and whatever continues the

@@ -36,7 +36,7 @@ pub data Residue {
   label: Label,
   names: List<Text>,  // There are several if its alternative positions are different compounds.
   is_hetero: Bool,
-  has_alternatives: Bool = false,
+  alternatives: List<u8> = [],  // The letters of its alternative positions.
   backbone: List<BackboneAtom> = [],
   is_repeated: Bool = false,  // Two residues have this name and label, and can't be told apart.
   follows_ter: Bool = false,  // A TER record lies between this residue and the one before it.
@@ -119,6 +119,7 @@ pub Unreadable is Shown {
 data OpenChain {
   residues: Model = [],
   indexes: Map<(Text, Label), Size> = Map(),
+  since_ter: Map<Label, Size> = Map(),  // The latest residue with each label, since the last TER.
   is_terminated: Bool = false,
 }
 
@@ -240,17 +241,19 @@ fn Reader.end_model(edit self) {
 // A TER record is often blank, so it ends whichever chain came last.
 fn Reader.terminate_chain(edit self) {
   id = @last_chain else return
-  if edit @open.get(id) is some(open) { open.is_terminated = true }
+  edit open = @open.get(id) else return
+  open.is_terminated = true
+  open.since_ter.clear()
 }
 
 fn Reader.add_atom(edit self, line: [u8], reference: Reference, point: Point) {
   @last_chain = reference.chain
   edit open = @open.get_or_insert(reference.chain, OpenChain {})
   alternative = byte_at(line, 17)
-  index = open.find_or_add(line, reference.label, is_alternative: alternative != ' ')
+  index = open.find_or_add(line, reference.label, alternative)
 
   edit residue = open.residues[index]
-  if alternative != ' ' { residue.has_alternatives = true }
+  if alternative != ' ' { residue.alternatives.push_unique(alternative) }
   role = role_of(line) else return
   atom = BackboneAtom { role, alternative, point }
   if residue.backbone.any(other => atom.is_double_of(other)) {
@@ -261,23 +264,27 @@ fn Reader.add_atom(edit self, line: [u8], reference: Reference, point: Point) {
 }
 
 // A residue's atoms needn't be together: some programs list each alternative position in a block.
-fn OpenChain.find_or_add(edit self, line: [u8], label: Label, is_alternative: Bool) -> Size {
+fn OpenChain.find_or_add(edit self, line: [u8], label: Label, alternative: u8) -> Size {
   name = text_at(line, 18, 3)
   if @indexes.get((name, label)) is some(index) { return index }
 
-  if is_alternative
-      and @residues.last() is some(last)
-      and last.label == label
-      and last.has_alternatives {
-    @residues[@residues.size - 1].names.push(name)
-  } else {
-    is_hetero = line.starts_with("HETATM")
-    @residues.push(Residue { label, names: [name], is_hetero, follows_ter: @is_terminated })
-    @is_terminated = false
+  if @since_ter.get(label) is some(index) and @residues[index].has_room_for(alternative) {
+    @residues[index].names.push(name)
+    @indexes[(name, label)] = index
+    return index
   }
 
-  @indexes[(name, label)] = @residues.size - 1
+  @indexes[(name, label)] = @residues.size
+  @since_ter[label] = @residues.size
+  is_hetero = line.starts_with("HETATM")
+  @residues.push(Residue { label, names: [name], is_hetero, follows_ter: @is_terminated })
+  @is_terminated = false
   @residues.size - 1
+}
+
+// Tests whether another compound could be this residue's, in the position with this letter.
+fn Residue.has_room_for(self, alternative: u8) -> Bool {
+  alternative != ' ' and not @alternatives.is_empty() and not @alternatives.has(alternative)
 }
 
 fn role_of(line: [u8]) -> Role? {

@@ -74,3 +74,8 @@ test "an older file's entry code, after column 70, isn't part of the sequence" {
   line = seqres("A", "GLY ALA").trim().pad_end(72) + "1ABC  51\n"
   expect chain_a(line + water("A   1")).sequence == ["GLY", "ALA"]
 }
+
+test "a TER divides compounds that could otherwise be alternatives" {
+  chain = chain_a(amino("ASER A   1", 0) + "TER\n" + atom("O", "BHOH A   1", 50.0))
+  expect listed(chain.models[0]) == "SER 1, HOH 1"
+}
