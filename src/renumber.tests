@@ -370,3 +370,25 @@ test "losing an insertion letter is a change that remarks are warned of, in orde
   expect renumber(head + amino(" GLY A   1A", 0)).warnings
     == ["remarks may still have old numbers, on lines 1, 2"]
 }
+
+const three_links = seqres("A", "CYS M3L CYS")
+  + amino(" CYS A 111", 0)
+  + amino(" M3L A 112", 1, "HETATM")
+  + amino(" CYS A 113", 2)
+
+// A remark about those links as it comes out, with a note if it gets a warning.
+fn remark_after(remark: Str, rest: Str = "") -> Text {
+  renumbered = renumber("{remark}\n{three_links}{rest}")
+  line = renumbered.output.utf8_lossy().lines()[0]
+  if renumbered.warnings.is_empty() { line } else { "{line} (warned)" }
+}
+
+test remark_after {
+  "REMARK 620 1 M3L A 112   O"                       => "REMARK 620 1 M3L A   2   O"
+  "REMARK 999 CYS A 111-CYS A 113"                   => "REMARK 999 CYS A   1-CYS A   3"
+  "REMARK 999 THE THIOL (CYS A 113)"                 => "REMARK 999 THE THIOL (CYS A   3)"
+  "REMARK 999 CYS A 111 TO 113"                      => "REMARK 999 CYS A 111 TO 113 (warned)"
+  "CAVEAT     1ABC    CYS A 111 HAS WRONG CHIRALITY" => "CAVEAT     1ABC    CYS A   1 HAS WRONG CHIRALITY"
+  "FTNOTE   1 RESIDUE CYS A 113 IS DISORDERED"       => "FTNOTE   1 RESIDUE CYS A   3 IS DISORDERED"
+  "REMARK   3  GROUP  CHAIN1    RANGE     CHAIN2"    => "REMARK   3  GROUP  CHAIN1    RANGE     CHAIN2 (warned)"
+}
