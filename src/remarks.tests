@@ -38,3 +38,27 @@ test has_selection {
   "CUTOFF (|F| / SIGMA) : 2"                       => false
   "SELECTION: ALL"                                 => false
 }
+
+// Every name of up to three of these letters and digits.
+fn short_names() -> List<Text> {
+  one: List<Text> = ["A", "M", "1", "2"]
+  two = one.flat_map(first => one.map(second => first + second))
+  one + two + two.flat_map(first => one.map(second => first + second))
+}
+
+test "a residue in columns is found, whatever its name and whatever comes before it" {
+  before = each("", "1 ", "12 ", "O    ", "OD1  ", "BOUND TO ", "(", "ALA A 110-", "ALA A 110/")
+  chain = each("A", "1")
+  number = each(" 301", "  12", "1001", "   -5")
+  for name in short_names() {
+    for padded in [name, name.pad_start(3)] {
+      found = read("REMARK 500 {before}{padded} {chain}{number}   O").mentions
+      expect found.any(mention => "{mention.reference}" == "{name} {chain} {number.trim()}")
+    }
+  }
+}
+
+test "the first of several numbers isn't changed without the others" {
+  joiner = each("-", " - ", " TO ", " to ", " THROUGH ", " AND ", ", ", "/")
+  expect listed("999 ALA A 110{joiner}120").starts_with("(ALA A 110)")
+}
