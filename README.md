@@ -37,8 +37,9 @@ Without `--out`, it only prints. The table goes to standard output, and messages
 - **These records are updated:** ATOM, HETATM, ANISOU, SIGATM, SIGUIJ, TER, HELIX, SHEET, TURN,
   SSBOND, LINK, LINKR, CISPEP, HYDBND, SLTBRG, SITE, HET, MODRES, SEQADV, DBREF and DBREF1.
 - **Remarks are updated** where they give a residue in columns, as in `HIS A  94`. That covers the
-  tables of REMARK 465, 470, 500, 620 and the like, and Refmac's TLS ranges. Selections such as
-  `resid 1:50` and prose such as `HIS A 94` are left as they are, with a warning. Other free text,
+  tables of REMARK 465, 470, 500, 620 and the like, and Refmac's TLS ranges. CAVEAT and FTNOTE count
+  as remarks. Selections such as `resid 1:50`, and prose such as `HIS A 94` or `HIS A 194 TO 200`,
+  are left as they are, with a warning. Other free text,
   such as `His94` in a title, isn't noticed.
 
 ## How sure it is

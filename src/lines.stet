@@ -37,7 +37,8 @@ pub spec fn is_in_record(input: [u8], reference: Reference) -> Bool {
 }
 
 pub spec fn is_record(line: [u8]) -> Bool {
-  not line.starts_with("REMARK") or line.starts_with("REMARK 465")
+  line.starts_with("REMARK 465")
+    or not (line.starts_with("REMARK") or line.starts_with("CAVEAT") or line.starts_with("FTNOTE"))
 }
 
 spec fn gives(line: [u8], reference: Reference) -> Bool {

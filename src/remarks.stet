@@ -22,7 +22,10 @@ spec fn Found.lies_after(self, at: Int, line_size: Int) -> Bool {
   at < @end <= line_size and if @has_columns { at + 4 <= @end }
 }
 
-pub fn is_remark(line: [u8]) -> Bool { line.starts_with("REMARK") }
+// CAVEAT and FTNOTE are free text too, and name residues in the same way.
+pub fn is_remark(line: [u8]) -> Bool {
+  line.starts_with("REMARK") or line.starts_with("CAVEAT") or line.starts_with("FTNOTE")
+}
 
 pub fn read(line: [u8]) -> Remark {
   claim records.are_apart(result.mentions, line.size)
@@ -40,11 +43,12 @@ pub fn read(line: [u8]) -> Remark {
 
     if found.has_columns {
       remark.mentions.push(Mention { at: found.end - number_width, reference: found.reference })
+      at = found.end + 1
     } else {
+      // This may overlap a real reference, as "1 B12" does in "1 B12 A 301".
       remark.in_prose.push(found.reference)
+      at += 1
     }
-
-    at = found.end + 1
   }
 
   remark.has_selection = if is_range {
@@ -56,11 +60,12 @@ pub fn read(line: [u8]) -> Remark {
   remark
 }
 
-// Phenix writes "resid 1:50", Buster writes "A|1 - A|50", and Refmac has a table of NCS groups.
+// Phenix writes "resid 1:50", Buster writes "A|1 - A|50", and Refmac has tables of NCS groups.
 fn selects(line: [u8]) -> Bool {
   upper = line.upper_ascii()
-  ["RESID ", "RESSEQ ", "RESI ", "SSSEQI   CODE"].any(word => upper.contains(word))
-    or (line.cut('|').1 is some(rest) and rest.trim_start_chars("-").skip(0, digits) > 0)
+  ["RESID ", "RESSEQ ", "RESI ", "SSSEQI   CODE", "CHAIN1    RANGE"].any(
+    word => upper.contains(word)
+  ) or (line.cut('|').1 is some(rest) and rest.trim_start_chars("-").skip(0, digits) > 0)
 }
 
 // As in "HIS A  94".
@@ -83,7 +88,7 @@ fn named_at(line: [u8], at: Size) -> Found? {
 fn name_and_number_at(line: [u8], at: Size) -> Found? {
   claim if result is some(found) { found.lies_after(at, line.size) }
 
-  if at == 0 or line[at - 1] != ' ' { return none }
+  if at == 0 or word_bytes.has(line[at - 1]) { return none }
   end = line.skip(at, word_bytes)
   if not (1 <= end - at <= 3) or line.get(end) != ' ' { return none }
   chain_and_number_at(line, end + 1, :named(line[at..end].utf8_lossy()))
@@ -119,11 +124,21 @@ fn chain_and_number_at(line: [u8], at: Size, take target: Target) -> Found? {
   if rest.first() is some(next) and word_bytes.has(next) { return none }
   if goes_on_with(rest, '.') { return none }
 
-  has_columns = width >= number_width and not goes_on_with(rest, '-')
+  has_columns = width >= number_width and not goes_on_with(rest, '-') and not has_next_number(rest)
   Found { reference: Reference { chain, target, label }, end, has_columns }
 }
 
 // Tests for a decimal fraction, or the other end of a range.
 fn goes_on_with(rest: [u8], mark: u8) -> Bool {
   rest.size >= 2 and rest[0] == mark and rest[1].is_digit()
+}
+
+// As after "ALA A 110" in "ALA A 110 TO 120", where the second number has no name to go by.
+fn has_next_number(rest: [u8]) -> Bool {
+  [" - ", " TO ", " THROUGH ", " AND ", ", ", "/"].any(joiner => {
+    end = rest.skip(min(joiner.size, rest.size), digits)
+    rest.first_items(joiner.size).equals_no_case_ascii(joiner)
+      and end > joiner.size
+      and not (rest.get(end) is some(next) and word_bytes.has(next))
+  })
 }

@@ -19,6 +19,7 @@ test listed {
   "800 SITE_DESCRIPTION: BINDING SITE FOR RESIDUE K A 301, AND" => "K A 301"
   "800 NEAR HIS A 57, SER A95 AND ALA A 110-120"    => "(HIS A 57), (SER A 95), (ALA A 110)"
   "  3    RESIDUE RANGE :   A    -2        B   100" => "residue A -2, residue B 100"
+  "800 SO4 A 301 AND 1PE A 302"                     => "SO4 A 301, 1PE A 302"
   "999 HIS A  12.5 AND HIS A  12TH"                 => ""
   "500    ALA A 123456"                             => ""
   "500      A 12345"                                => "A 1 2345"
@@ -60,5 +61,7 @@ test "a residue in columns is found, whatever its name and whatever comes before
 
 test "the first of several numbers isn't changed without the others" {
   joiner = each("-", " - ", " TO ", " to ", " THROUGH ", " AND ", ", ", "/")
-  expect listed("999 ALA A 110{joiner}120").starts_with("(ALA A 110)")
+  remark = read("REMARK 999 ALA A 110{joiner}120")
+  expect remark.in_prose.any(reference => "{reference}" == "ALA A 110")
+  expect remark.mentions.all(mention => mention.reference.chain != 'A')
 }
