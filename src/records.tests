@@ -58,3 +58,7 @@ test "a number that isn't within its columns is refused" {
   expect listed("HELIX    1  HA GLY A   86  GLY B    94") fails BadNumber { column: 34 }
   expect listed("TER     605      LEU A 75") fails BadNumber { column: 23 }
 }
+
+test "a TER is known with a six-digit serial number, as an ATOM is" {
+  expect listed("TER  100000      LEU A  75") == "LEU A 75"
+}
