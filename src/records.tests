@@ -62,3 +62,12 @@ test "a number that isn't within its columns is refused" {
 test "a TER is known with a six-digit serial number, as an ATOM is" {
   expect listed("TER  100000      LEU A  75") == "LEU A 75"
 }
+
+test "no serial number changes what a coordinate record refers to" {
+  name = each("ATOM", "HETATM", "ANISOU", "SIGATM", "SIGUIJ", "TER")
+  filler = each("9", "*")
+  for width in 0..=11 - name.size {
+    line = name + filler.repeat(width).pad_start(11 - name.size) + "      LEU A  75"
+    expect listed(line) == "LEU A 75"
+  }
+}
