@@ -40,7 +40,11 @@ fn field(name: Column, chain: Column, number: Column) -> Field {
 // A coordinate record is known by its first four letters, as a long serial number may follow them.
 pub fn is_atom(line: [u8]) -> Bool { line.starts_with("ATOM") or line.starts_with("HETATM") }
 
-pub fn record_name(line: [u8]) -> Text { text_at(line, 1, 6) }
+// A long serial number may run into a TER's first six columns too.
+pub fn record_name(line: [u8]) -> Text {
+  if line.starts_with("TER") and not byte_at(line, 4).is_letter() { return "TER" }
+  text_at(line, 1, 6)
+}
 
 fn fields_of(line: [u8]) -> List<Field> {
   claim every j in 0..result.size {
