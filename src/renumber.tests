@@ -392,3 +392,11 @@ test remark_after {
   "FTNOTE   1 RESIDUE CYS A 113 IS DISORDERED"       => "FTNOTE   1 RESIDUE CYS A   3 IS DISORDERED"
   "REMARK   3  GROUP  CHAIN1    RANGE     CHAIN2"    => "REMARK   3  GROUP  CHAIN1    RANGE     CHAIN2 (warned)"
 }
+
+fn tls_range(first: Int, last: Int) -> Text {
+  "REMARK   3    RESIDUE RANGE :   A{"{first}".pad_start(6)}        A{"{last}".pad_start(6)}"
+}
+
+test "a range that starts before the chain doesn't follow a water with that number" {
+  expect remark_after(tls_range(1, 113), water("A   1")) == "{tls_range(1, 3)} (warned)"
+}
