@@ -400,3 +400,22 @@ fn tls_range(first: Int, last: Int) -> Text {
 test "a range that starts before the chain doesn't follow a water with that number" {
   expect remark_after(tls_range(1, 113), water("A   1")) == "{tls_range(1, 3)} (warned)"
 }
+
+test "a range covers the same links afterward, or gets a warning" {
+  ends = [1, 2, 100, 111, 112, 113, 200]
+  waters = water("A{"{each(ends)}".pad_start(4)}") + water("A{"{each(ends)}".pad_start(4)}")
+  for first in ends {
+    for last in ends.filter(end => end >= first) {
+      after = remark_after(tls_range(first, last), waters)
+      if after.ends_with("(warned)") { continue }
+      numbers = after.words().filter_map(word => word.to_int())
+      for link in 1..=3 {
+        expect (numbers[1] <= link <= numbers[2]) == (first <= link + 110 <= last)
+      }
+    }
+  }
+}
+
+test "a range of one ligand follows it" {
+  expect remark_after(tls_range(1, 1), water("A   1")) == tls_range(4, 4)
+}
