@@ -51,6 +51,8 @@
   different new numbers can't be identified.
 - A row of REMARK 465 that can't be identified stops its chain. Other remarks never do. They get a
   warning, unless the name is neither a standard residue's nor one that the chain has.
+- The ends of a TLS range mean links, unless it spans just one residue. An end that has a ligand's
+  label gets a warning.
 - The table is in order of chain and new number. It has the links that were seen, the unseen ones
   that the file refers to, and the ligands that moved. A blank chain identifier is shown as `_`.
 - The whole file is refused if it has no atoms, starts with a byte-order mark, has an atom without

@@ -140,6 +140,13 @@ fn Plan.add_remarked(edit self, remarked: Remarked, known: Entries) {
   } else if entry.is_changed() {
     @stale_lines.push(remarked.line)
   }
+
+  // A range's end follows a link, but may have meant a ligand with the same label.
+  if remarked.reference.target is :link
+      and known.matching(Reference { ..remarked.reference, target: :anything })
+        .any(other => other.kind == :ligand) {
+    @stale_lines.push(remarked.line)
+  }
 }
 
 // A name that the chain has counts too, since such a residue may be about to get this number.

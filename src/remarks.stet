@@ -32,11 +32,14 @@ pub fn read(line: [u8]) -> Remark {
 
   is_refinement = line.starts_with("REMARK   3")
   is_range = is_refinement and line.contains("RESIDUE RANGE")
+
+  // A range's ends mean links, since ligands don't keep their order among those.
+  end_target: Target = if is_range and spans_one(line) { :anything } else { :link }
   var remark = Remark {}, at = text_start
   while at < line.size {
     invariant every mention in remark.mentions { mention.at + 5 <= at }
 
-    found = (if is_range { unnamed_at(line, at) } else { named_at(line, at) }) else {
+    found = (if is_range { unnamed_at(line, at, end_target) } else { named_at(line, at) }) else {
       at += 1
       continue
     }
@@ -58,6 +61,12 @@ pub fn read(line: [u8]) -> Remark {
   }
 
   remark
+}
+
+// Tests whether a range's two ends are the same.
+fn spans_one(line: [u8]) -> Bool {
+  words = (line.cut(':').1 else return false).words().list()
+  words[..words.size / 2] == words[words.size / 2..]
 }
 
 // Phenix writes "resid 1:50", Buster writes "A|1 - A|50", and Refmac has tables of NCS groups.
@@ -95,11 +104,11 @@ fn name_and_number_at(line: [u8], at: Size) -> Found? {
 }
 
 // As in the "A    94" of a TLS group's range.
-fn unnamed_at(line: [u8], at: Size) -> Found? {
+fn unnamed_at(line: [u8], at: Size, target: Target) -> Found? {
   claim if result is some(found) { found.lies_after(at, line.size) }
 
   if line[at - 1] != ' ' or not word_bytes.has(line[at]) { return none }
-  chain_and_number_at(line, at, :anything)
+  chain_and_number_at(line, at, target)
 }
 
 fn chain_and_number_at(line: [u8], at: Size, take target: Target) -> Found? {
