@@ -216,3 +216,10 @@ test "a water with two positions isn't a second compound of the link with its la
   waters = atom("O", "AHOH A   2", 50.0, "HETATM") + atom("O", "BHOH A   2", 51.0, "HETATM")
   expect planned(declared + serine + waters) == "SER 2>5, HOH 2>7"
 }
+
+test "another chain's MODRES doesn't take away a residue's own parent" {
+  parents = "MODRES 1ABC PCA A   11  GLN\nMODRES 1ABC PCA B   11  GLU\n"
+  seen = amino(" PCA A  11", 0, "HETATM") + amino(" GLY A  12", 1)
+  expect planned(parents + seqres("A", "GLN GLY") + seen) == "PCA 11>1, GLY 12>2"
+  expect problem(parents + seqres("A", "GLN GLY GLU GLY") + seen).contains("equally well")
+}
