@@ -77,3 +77,23 @@ test "a link gets no wrong number, whichever of its atoms are missing" {
     })
   }
 }
+
+test "a modified link gets no wrong number, whatever other parent its compound has" {
+  modified = each(0..size)
+  is_own_first = each(false, true)
+  for chain in chains_with(modified, each(Polymer.all)) {
+    parent = chain.name(modified)
+    other = if parent == chain.polymer.one { chain.polymer.other } else { chain.polymer.one }
+    theirs = "MODRES 1ABC XYZ B    1  {other}\n"
+    expect_right_or_reported(offset => {
+      own = "MODRES 1ABC XYZ A {"{modified + 2 + offset}".pad_start(4)}  {parent}\n"
+      var text = chain.header() + if is_own_first { own + theirs } else { theirs + own }
+      for i in 0..size {
+        link = chain.link(i, offset)
+        text.add(if i == modified { link.replace("{parent} A", "XYZ A") } else { link })
+      }
+
+      text
+    })
+  }
+}
