@@ -24,8 +24,8 @@
   wrong name. Unseen ends are free. If the winner pays for a gap or a break, there's a warning.
 - Residues are bonded if C to N, or O3' to P, is at most 2 Å. Without those atoms, CA to CA may be
   4.3 Å and P to P 8 Å. With none of them, a gap there is free, and so is no gap.
-- A residue also matches the parent that MODRES gives it, and MSE matches MET. Alternative compounds
-  at one position need only one of their names to match.
+- A residue also matches each parent that any MODRES gives its compound, and MSE matches MET.
+  Alternative compounds at one position need only one of their names to match.
 - Compounds with one label are alternatives if their positions have different letters, and no TER
   lies between them.
 - Nucleic acid chains are renumbered in the same way as proteins.

@@ -5,7 +5,7 @@ import ./labels { Label, NewNumber, highest_number }
 import ./polymer
 import ./problems { Problem }
 import ./records { Reference }
-import ./structure { Chain, Residue }
+import ./structure { Chain, Parents, Residue }
 
 pub data Numbered {
   entries: Entries,
@@ -13,7 +13,7 @@ pub data Numbered {
 }
 
 // The places that `align` gives a model's links, counting from 0. It's empty if `align` refuses.
-pub spec fn alignment_of(sequence: [Text], model: [Residue], parents: Map<Text, Text>) -> [Size] {
+pub spec fn alignment_of(sequence: [Text], model: [Residue], parents: Parents) -> [Size] {
   if sequence.size > highest_number { return [] }
   if align.align(sequence, links_of(model, parents)) returns places { places } else { [] }
 }
@@ -28,7 +28,7 @@ pub spec fn is_place_of(
   number: Int,
   sequence: [Text],
   models: [List<Residue>],
-  parents: Map<Text, Text>,
+  parents: Parents,
 ) -> Bool {
   any model in models {
     any i, at in alignment_of(sequence, model, parents) {
@@ -47,7 +47,7 @@ pub spec fn has_alignment(
   all: [Entry],
   sequence: [Text],
   model: [Residue],
-  parents: Map<Text, Text>,
+  parents: Parents,
 ) -> Bool {
   places = alignment_of(sequence, model, parents)
   places.size == model.size and every i, link in model { has_link(all, link, places[i] + 1) }
@@ -59,7 +59,7 @@ pub spec fn has_alignments(
   all: [Entry],
   sequence: [Text],
   models: [List<Residue>],
-  parents: Map<Text, Text>,
+  parents: Parents,
 ) -> Bool {
   (any model in models {
     is_fullest(model, models) and has_alignment(all, sequence, model, parents)
@@ -84,7 +84,7 @@ spec fn are_taken(all: [Entry], taken: Set<Size>) -> Bool {
 }
 
 // Each model comes as just its links.
-pub fn number(id: u8, chain: Chain, models: [List<Residue>], parents: Map<Text, Text>) -> Numbered {
+pub fn number(id: u8, chain: Chain, models: [List<Residue>], parents: Parents) -> Numbered {
   claim if succeeds {
     has_alignments(result.entries.all, chain.sequence, models, parents)
   }
@@ -151,7 +151,7 @@ fn Numbered.add_model(
   id: u8,
   sequence: [Text],
   model: [Residue],
-  parents: Map<Text, Text>,
+  parents: Parents,
   edit taken: Set<Size>,
 ) {
   proved require are_seen(@entries.all, sequence) and are_taken(@entries.all, taken)
@@ -223,7 +223,7 @@ fn Numbered.number_of(self, id: u8, residue: Residue) -> NewNumber? {
     .first_where(entry => entry.stands_for(residue))).number
 }
 
-fn links_of(model: [Residue], parents: Map<Text, Text>) -> List<Link> {
+fn links_of(model: [Residue], parents: Parents) -> List<Link> {
   claim result.size == model.size
   claim every i, residue in model {
     every name in residue.names { result[i].names.has(name) }

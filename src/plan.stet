@@ -6,7 +6,7 @@ import ./problems { Problem }
 import ./records { Reference }
 import ./residues { residues_of }
 import ./rewrite { NewNumbers }
-import ./structure { Chain, Remarked }
+import ./structure { Chain, Parents, Remarked }
 
 pub data Plan {
   entries: Set<Entry> = Set(),  // These get a new number, and the file refers to them.
@@ -35,7 +35,7 @@ pub spec fn accounts_for(numbers: NewNumbers, chain: Chain, all: [Entry]) -> Boo
 }
 
 // Returns none for a chain that has only ligands and waters, which needs no new numbers.
-pub fn plan_chain(id: u8, chain: Chain, parents: Map<Text, Text>) -> Plan? {
+pub fn plan_chain(id: u8, chain: Chain, parents: Parents) -> Plan? {
   claim if succeeds { residues.number(id, chain, parents) returns _ }
   claim if succeeds and result is none { residues_of(id, chain, parents).is_empty() }
   claim if succeeds and result is some(made) {

@@ -1,6 +1,6 @@
 // Tells a chain's links from its ligands and waters, and finds where its backbone is broken.
 import ./align { Join }
-import ./structure { Residue, Role }
+import ./structure { Parents, Residue, Role }
 
 const amino_acids: Set<Text> =
   set_of("ALA ARG ASN ASP CYS GLN GLU GLY HIS ILE LEU LYS MET PHE PRO SER THR TRP TYR VAL UNK")
@@ -12,10 +12,10 @@ fn set_of(names: Str) -> Set<Text> { Set.of(names.words().map(name => "{name}"))
 pub fn is_standard(name: Str) -> Bool { amino_acids.has(name) or nucleotides.has(name) }
 
 // The names that a residue answers to: its own, and those that it's a modified form of.
-pub fn known_names(residue: Residue, parents: Map<Text, Text>) -> List<Text> {
+pub fn known_names(residue: Residue, parents: Parents) -> List<Text> {
   var names = copy residue.names
   for name in residue.names {
-    if parents.get(name) is some(parent) { names.push_unique(parent) }
+    for parent in (parents.get(name) else []) { names.push_unique(parent) }
     if name == "MSE" { names.push_unique("MET") }  // Selenomethionine often has no MODRES record.
   }
 
@@ -24,7 +24,7 @@ pub fn known_names(residue: Residue, parents: Map<Text, Text>) -> List<Text> {
 
 // Says which of a model's residues belong to the sequence. The kind of record isn't enough to go
 // by, since modified residues are HETATM records, and some programs write water as ATOM records.
-pub fn find_links(model: [Residue], sequence: [Text], parents: Map<Text, Text>) -> List<Bool> {
+pub fn find_links(model: [Residue], sequence: [Text], parents: Parents) -> List<Bool> {
   declared = Set.of(sequence)
   is_declared = model.map(residue => known_names(residue, parents).any(name => declared.has(name)))
   var is_link = List.filled_by(model.size, i => {

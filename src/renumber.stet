@@ -9,7 +9,7 @@ import ./problems { Problem }
 import ./records { Reference, chain_name }
 import ./residues { links_by_model, residues_of }
 import ./rewrite { NewNumbers, carries, differs_only_in_labels }
-import ./structure { Chain, Residue, Structure }
+import ./structure { Chain, Parents, Residue, Structure }
 
 part proofs/renumber
 
@@ -70,7 +70,7 @@ pub spec fn follows_sequence(
   input: [u8],
   id: u8,
   chain: Chain,
-  parents: Map<Text, Text>,
+  parents: Parents,
 ) -> Bool {
   models = links_by_model(chain, parents)
   if every model in models { model.is_empty() } { return true }

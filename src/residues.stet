@@ -4,11 +4,11 @@ import ./entries { Entry, are_well_numbered }
 import ./ligands
 import ./links { Numbered, has_alignments }
 import ./polymer
-import ./structure { Chain, Residue }
+import ./structure { Chain, Parents, Residue }
 import ./unseen
 
 // Returns none for a chain that has only ligands and waters, which needs no new numbers.
-pub fn number(id: u8, chain: Chain, parents: Map<Text, Text>) -> Numbered? {
+pub fn number(id: u8, chain: Chain, parents: Parents) -> Numbered? {
   claim if succeeds and result is some(found) {
     are_well_numbered(found.entries.all, chain.sequence)
   }
@@ -34,19 +34,16 @@ pub fn number(id: u8, chain: Chain, parents: Map<Text, Text>) -> Numbered? {
 }
 
 // The residues that `number` finds, for claims to speak of.
-pub spec fn residues_of(id: u8, chain: Chain, parents: Map<Text, Text>) -> [Entry] {
+pub spec fn residues_of(id: u8, chain: Chain, parents: Parents) -> [Entry] {
   if number(id, chain, parents) returns some(numbered) { numbered.entries.all } else { [] }
 }
 
-pub spec fn links_by_model(chain: Chain, parents: Map<Text, Text>) -> [List<Residue>] {
+pub spec fn links_by_model(chain: Chain, parents: Parents) -> [List<Residue>] {
   links_and_ligands(chain, parents).0
 }
 
 // Returns the links of each model, and the ligands of them all.
-fn links_and_ligands(
-  chain: Chain,
-  parents: Map<Text, Text>,
-) -> (List<List<Residue>>, List<Residue>) {
+fn links_and_ligands(chain: Chain, parents: Parents) -> (List<List<Residue>>, List<Residue>) {
   var models = List<List<Residue>>(), others = List<Residue>()
   for model in chain.models {
     var model_links = List<Residue>()

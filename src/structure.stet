@@ -68,9 +68,12 @@ pub spec fn Chain.mentions(self, reference: Reference) -> Bool {
 // What another remark mentions. Free text can look like a reference without being one.
 pub data Remarked { reference: Reference, line: Int, has_columns: Bool }
 
+// The standard residues that each modified one comes from. PCA may come from GLN or GLU.
+pub type Parents = Map<Text, List<Text>>
+
 pub data Structure {
   chains: Map<u8, Chain> = Map(),
-  parents: Map<Text, Text> = Map(),  // The standard residue that each modified one comes from.
+  parents: Parents = Map(),
   selection_lines: List<Int> = [],
 }
 
@@ -175,7 +178,8 @@ fn Reader.read_line(edit self, whole_line: [u8], line_number: Int) {
 
   match records.record_name(line) {
     "SEQRES" => @structure.chain(byte_at(line, 12)).add_sequence(line)
-    "MODRES" => @structure.parents[text_at(line, 13, 3)] = text_at(line, 25, 3)
+    "MODRES" =>
+      @structure.parents.get_or_insert(text_at(line, 13, 3), []).push_unique(text_at(line, 25, 3))
     "SEQADV" => if mentions.first() is some(mention) {
       @structure.chain(mention.reference.chain).differing.add(mention.reference)
     }

@@ -22,13 +22,7 @@ proof fn plan_is_followed(output: [u8], input: [u8], file: Structure, id: u8, ch
   claim follows_residues(output, input, id, residues_of(id, chain, file.parents))
 }
 
-proof fn alignment_is_followed(
-  output: [u8],
-  input: [u8],
-  id: u8,
-  chain: Chain,
-  parents: Map<Text, Text>,
-) {
+proof fn alignment_is_followed(output: [u8], input: [u8], id: u8, chain: Chain, parents: Parents) {
   require plan.plan_chain(id, chain, parents) returns _
   require follows_residues(output, input, id, residues_of(id, chain, parents))
   claim follows_sequence(output, input, id, chain, parents)
