@@ -8,6 +8,20 @@
   of the declared one. The chain is reported and left unchanged, since one of the two is wrong.
 - **What about a reference to a residue that can't be identified?** Left alone, it could come to
   point at another residue. So its chain is reported and left unchanged.
+- **Is a free amino acid in ATOM records, after the TER, a link?** Here it is, since some programs
+  put a TER at every break. So it silently takes the place of an unseen link with its name, if just
+  one fits. The alternative is to report the chain.
+- **Should a gap between bonded residues stop the chain?** Here it only gets a warning. So a mutated
+  residue at a chain's end can jump to an unseen link that has its name.
+- **Should links that are listed out of order be sorted by their bonds?** Here the chain is
+  reported. Bonds to alpha carbons alone don't show the order, and there a modified residue after
+  the TER is taken for a ligand.
+- **Should every model be aligned?** Here one that has no new labels isn't, so a model that uses the
+  same labels and names for other places goes unnoticed.
+- **Should a DBREF that names the entry itself have its database range changed too?** Here that
+  range keeps the old numbers, with no warning, as any database's does.
+- **Should a record about a chain with no atoms and no SEQRES get a warning?** Here it's kept
+  silently, even if it just lacks its chain's identifier.
 
 ## Rules that must always hold
 1. My coordinates come out character for character as they went in, and so does everything else

@@ -31,7 +31,8 @@ Without `--out`, it only prints. The table goes to standard output, and messages
 ## What it does
 - **Alignment** goes by residue names and by the coordinates, which show where the backbone is
   broken. The author's numbers play no part. A chain is left unchanged if two alignments tie, if a
-  residue isn't the one that's declared, or if a record refers to a residue that can't be identified.
+  residue isn't the one that's declared, if its links aren't listed in the order of their bonds, or
+  if a record refers to a residue that can't be identified.
 - **Insertion letters** disappear. **Alternative positions** share one number, and so do models.
 - **Ligands and waters** keep their numbers, unless the sequence needs them.
 - **These records are updated:** ATOM, HETATM, ANISOU, SIGATM, SIGUIJ, TER, HELIX, SHEET, TURN,
@@ -39,8 +40,9 @@ Without `--out`, it only prints. The table goes to standard output, and messages
 - **Remarks are updated** where they give a residue in columns, as in `HIS A  94`. That covers the
   tables of REMARK 465, 470, 500, 620 and the like, and Refmac's TLS ranges. CAVEAT and FTNOTE count
   as remarks. Selections such as `resid 1:50`, and prose such as `HIS A 94` or `HIS A 194 TO 200`,
-  are left as they are, with a warning. Other free text,
-  such as `His94` in a title, isn't noticed.
+  are left as they are, with a warning. Other free text, such as `His94` or `HIS 94`, isn't
+  noticed. In a chain with a blank identifier, nor is a compound such as `017` or `12P`, whose name
+  reads as a number.
 
 ## How sure it is
 **Proved,** for every input on which the command finishes. Most of these are claims about the
@@ -49,8 +51,8 @@ output's bytes, on `renumber` in src/renumber.stet.
   change. An ATOM or HETATM record changes only in columns 23 to 27, so coordinates are copied
   character for character. Each new number is written exactly, within its four columns.
 - A chain that's reported keeps its labels in every record and remark.
-- An alignment is accepted only if it keeps the residues in order, gives each a place that has its
-  name, and scores strictly better than every other.
+- An alignment is accepted only if it keeps the residues in the file's order, gives each a place
+  that has its name or its parent's, and scores strictly better than every other.
 - In a chain that isn't reported, every record that refers to a link of the fullest model shows that
   link's place in the model's alignment. So if two alignments tie, the chain is reported. A link of
   another model has a place from its own model's alignment, or from another's.
@@ -65,7 +67,8 @@ output's bytes, on `renumber` in src/renumber.stet.
 
 **Where the proofs stop.** They start from what was read, so these are only tested:
 - Finding the references in a line, and that those are the format's columns.
-- Reading the sequence and the residues, telling links from ligands, and finding breaks.
+- Reading the sequence and the residues, telling links from ligands, and finding breaks and links
+  that are listed out of order.
 - Working out what the author called the links that weren't seen, and which free number a ligand
   takes.
 - That a chain isn't reported needlessly. Alignments are compared with brute force, on small chains.
@@ -76,6 +79,8 @@ output's bytes, on `renumber` in src/renumber.stet.
 The tests use made-up files, and none from the archive. The generated ones have up to three chains
 and two models, with modified residues, alternative positions, waters, records that join two chains,
 and unseen links that are listed or counted. Their whole output and table are compared with a model's.
+Short chains are also tried with a link out of order, with backbone atoms missing, and with a
+compound that has two parents. Each has to get its right numbers or be reported.
 
 A 37 MB file of 62 chains with 9,999 residues each takes about 2 seconds and 500 MB. With half of
 each chain unseen, which is the slowest case, it takes about 13 seconds.
