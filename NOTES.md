@@ -14,8 +14,8 @@
 - **Should a gap between bonded residues stop the chain?** Here it only gets a warning. So a mutated
   residue at a chain's end can jump to an unseen link that has its name.
 - **Should links that are listed out of order be sorted by their bonds?** Here the chain is
-  reported. Bonds to alpha carbons alone don't show the order, and there a modified residue after
-  the TER is taken for a ligand.
+  reported. A model with only alpha carbons has no such bonds, so its order isn't checked, and a
+  modified residue after its TER is taken for a ligand.
 - **Should every model be aligned?** Here one that has no new labels isn't, so a model that uses the
   same labels and names for other places goes unnoticed.
 - **Should a DBREF that names the entry itself have its database range changed too?** Here that
