@@ -111,3 +111,74 @@ test "the README's example" with scenarios {
       """
   })
 }
+
+// Runs the command on a file, and expects this result and this saved file.
+fn expect_run(input: Str, ran: CommandResult, saved: Str) {
+  with_input(input, () => {
+    expect run_command("in --out out") == ran
+    expect read_file("out") == saved
+  })
+}
+
+const seven_declared = "SEQRES   1 A    7  MET LYS CYS ALA GLY GLU HIS\n"
+const b_declared = "SEQRES   1 B    3  GLY TRP PRO\n"
+
+const four_seen = """
+  ATOM      1  CA  MET A  21       0.000   0.000   0.000  1.00 20.00           C
+  ATOM      2  CA  LYS A  22       3.800   0.000   0.000  1.00 20.00           C
+  ATOM      3  CA  CYS A  23       7.600   0.000   0.000  1.00 20.00           C
+  ATOM      4  CA  ALA A  24      11.400   0.000   0.000  1.00 20.00           C
+
+  """
+
+const a_ter = "TER       5      ALA A  24\n"
+
+const b_seen = """
+  ATOM      7  CA  TRP B   8       0.000  30.000   0.000  1.00 20.00           C
+  ATOM      8  CA  PRO B   9       3.800  30.000   0.000  1.00 20.00           C
+  TER       9      PRO B   9
+  END
+
+  """
+
+const heading = "chain  residue  old  new  note\n"
+const b_rows = "B      TRP        8    2\nB      PRO        9    3\n"
+
+const four_rows = """
+  A      MET       21    1
+  A      LYS       22    2
+  A      CYS       23    3
+  A      ALA       24    4
+
+  """
+
+// Chain A's residues from 21 on become 1 and on.
+fn with_new_a(text: Str) -> Text { text.replace(" A  2", " A   ") }
+
+fn with_new_b(text: Str) -> Text { text.replace("B   8", "B   2").replace("B   9", "B   3") }
+
+test "a free amino acid in ATOM records after the TER stops its chain" with scenarios {
+  free = "ATOM      6  CA  GLU A 301       5.000  12.000   0.000  1.00 20.00           C\n"
+  input = seven_declared + b_declared + four_seen + a_ter + free + b_seen
+  stderr = "renumber: chain A is left unchanged: GLU A 301 comes after a TER, and isn't shown to "
+    + "be bonded to the link before it; a ligand belongs in HETATM records\n"
+  ran = CommandResult { exit_code: 1, stdout: heading + b_rows, stderr }
+  expect_run(input, ran, with_new_b(input))
+}
+
+const glutamate = "ATOM      6  CA  GLU A  26      18.000   0.000   0.000  1.00 20.00           C\n"
+const glutamate_row = "A      GLU       26    6\n"
+
+test "a bonded stretch after a TER is numbered" with scenarios {
+  histidine = "ATOM      7  CA  HIS A  27      21.800   0.000   0.000  1.00 20.00           C\n"
+  input =
+    seven_declared + four_seen + a_ter + glutamate + histidine + "TER       8      HIS A  27\nEND\n"
+  stdout = heading + four_rows + glutamate_row + "A      HIS       27    7\n"
+  expect_run(input, CommandResult { stdout }, with_new_a(input))
+}
+
+test "a lone link before the TER is numbered" with scenarios {
+  input = seven_declared + four_seen + glutamate + "TER       6      GLU A  26\nEND\n"
+  stdout = heading + four_rows + glutamate_row
+  expect_run(input, CommandResult { stdout }, with_new_a(input))
+}
