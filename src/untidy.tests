@@ -1,11 +1,15 @@
 // Writes every short chain in the untidy ways that real files have. Such a chain may be reported,
 // but it must never get a wrong number.
 import ./renumber { renumber }
-import ./samples { amino, nucleotide, seqres }
+import ./samples { amino, atom, nucleotide, seqres, water }
 
 table Polymer  | leader: Str | one: Str | other: Str {
   protein      | "TRP"       | "ALA"    | "GLY"
   nucleic_acid | "  C"       | "  A"    | "  G"
+}
+
+fn Polymer.backbone(self, residue: Str, slot: Int) -> Text {
+  if self == :protein { amino(residue, slot) } else { nucleotide(residue, slot) }
 }
 
 const size = 4
@@ -27,8 +31,11 @@ fn Short.header(self) -> Text {
 // The link's number is `offset` more than the right one.
 fn Short.link(self, i: Int, offset: Int) -> Text {
   if not @is_seen(i) { return "" }
-  residue = " {@name(i)} A{"{i + 2 + offset}".pad_start(4)}"
-  if @polymer == :protein { amino(residue, i) } else { nucleotide(residue, i) }
+  @polymer.backbone(" {@name(i)} A{"{i + 2 + offset}".pad_start(4)}", i)
+}
+
+fn Short.links(self, from: Int = 0, to: Int = size) -> Text {
+  List.filled_by(to - from, i => @link(from + i, 50)).join("")
 }
 
 // Every chain in which the link at `i` was seen.
@@ -95,5 +102,64 @@ test "a modified link gets no wrong number, whatever other parent its compound h
 
       text
     })
+  }
+}
+
+fn expect_told_of_ligand(input: Str, residue: Str) {
+  renumbered = renumber(input)
+  expect renumbered.output.utf8_lossy() == input and renumbered.unchanged.size == 1
+  report = "{renumbered.unchanged[0]}"
+  expect report.contains("{residue.words().list().join(" ")} comes after a TER")
+  expect report.contains("a ligand belongs in HETATM records")
+}
+
+test "a free residue after a TER is reported, whatever it is and whatever lies between" {
+  ion = atom("ZN", "  ZN B   1", 70.0, "HETATM")
+  between = each(
+    "TER\n",
+    "TER\n{water("A 201")}",
+    "{water("A 201")}TER\n",
+    "{ion}TER\n",
+    "TER\n{amino(" GLY A 202", 30)}",
+  )
+  has_backbone = each(true, false)
+  for chain in chains_with(1, each(Polymer.all)) {
+    for name in [chain.polymer.one, "UNK"] {
+      residue = " {name} A 301"
+      free = if has_backbone {
+        chain.polymer.backbone(residue, 20)
+      } else {
+        atom("CB", residue, 9.0)
+      }
+
+      expect_told_of_ligand(chain.header() + chain.links() + between + free, residue)
+    }
+  }
+}
+
+test "so is one that has a link's label, in a model that needs no alignment" {
+  for chain in chains_with(0, each(Polymer.all)) {
+    residue = "{chain.name(size - 1)} A  55"
+    second = chain.links(to: size - 1) + "TER\n" + chain.polymer.backbone(" {residue}", 20)
+    whole = Short { ..chain, seen: (1 << size) - 1 }
+    expect_told_of_ligand("{chain.header()}MODEL\n{whole.links()}MODEL\n{second}", residue)
+  }
+}
+
+test "a TER changes nothing, unless it's between links and the last of them is alone" {
+  last = each(0..size)
+  for chain in chains_with(last, each(Polymer.all)).filter(chain => chain.seen < (2 << last)) {
+    without = renumber(chain.header() + chain.links())
+    for cut in 0..=size {
+      (before, after) = (chain.links(to: cut), chain.links(from: cut))
+      input = "{chain.header()}{before}TER\n{after}"
+      if before != "" and after != "" and not chain.is_seen(last - 1) {
+        expect_told_of_ligand(input, "{chain.name(last)} A {last + 52}")
+      } else {
+        renumbered = renumber(input)
+        expect renumbered.table_text == without.table_text
+        expect renumbered.unchanged == without.unchanged
+      }
+    }
   }
 }
