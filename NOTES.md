@@ -8,9 +8,6 @@
   of the declared one. The chain is reported and left unchanged, since one of the two is wrong.
 - **What about a reference to a residue that can't be identified?** Left alone, it could come to
   point at another residue. So its chain is reported and left unchanged.
-- **Is a free amino acid in ATOM records, after the TER, a link?** Here it is, since some programs
-  put a TER at every break. So it silently takes the place of an unseen link with its name, if just
-  one fits. The alternative is to report the chain.
 - **Should a gap between bonded residues stop the chain?** Here it only gets a warning. So a mutated
   residue at a chain's end can jump to an unseen link that has its name.
 - **Should links that are listed out of order be sorted by their bonds?** Here the chain is
@@ -46,6 +43,10 @@
 - A standard or declared residue in ATOM records belongs to the sequence, even after a TER. So does
   a declared modified residue before the TER that ends the chain, and whatever continues the
   backbone. A free amino acid in HETATM records is a ligand.
+- A chain is left unchanged if, in any model, there's a TER of any chain between its first link and
+  its last, and the last isn't shown to be bonded to the link before it. The report names that
+  residue, and says that a ligand belongs in HETATM records. But if it continues the backbone from
+  another link, the report says that it's out of order.
 - A ligand or water whose number is from 1 to the sequence's length takes the lowest free number
   after that. If none up to 9999 is free, the chain is left unchanged.
 - A chain with only ligands and waters, and no SEQRES, is kept without a report.

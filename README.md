@@ -33,6 +33,10 @@ Without `--out`, it only prints. The table goes to standard output, and messages
   broken. The author's numbers play no part. A chain is left unchanged if two alignments tie, if a
   residue isn't the one that's declared, if its links aren't listed in the order of their bonds, or
   if a record refers to a residue that can't be identified.
+- **A lone residue after a TER** stops its chain, if it would be the last link and isn't shown to be
+  bonded to the one before. It may be a free amino acid, which belongs in HETATM records. A free
+  peptide in ATOM records can still pass for part of the chain, and so can a free amino acid that
+  isn't the last, or that comes before the TER.
 - **Insertion letters** disappear. **Alternative positions** share one number, and so do models.
 - **Ligands and waters** keep their numbers, unless the sequence needs them.
 - **These records are updated:** ATOM, HETATM, ANISOU, SIGATM, SIGUIJ, TER, HELIX, SHEET, TURN,

@@ -123,6 +123,7 @@ pub fn number(id: u8, chain: Chain, models: [List<Residue>], parents: Parents) -
       fail Problem.repeated(residue.reference(id))
     }
 
+    check_last_link(id, model)
     if numbered.has_all(id, model) { continue }
     numbered.add_model(id, chain.sequence, model, parents, edit taken)
   }
@@ -243,6 +244,20 @@ fn place(id: u8, sequence: [Text], model: [Residue], links: [Link]) -> List<Size
       :tie(link, at, other) => Problem.tie(model[link].reference(id), at + 1, other + 1)
     }
   }
+}
+
+fn check_last_link(id: u8, model: [Residue]) {
+  if not polymer.may_end_in_ligand(model) { return }
+
+  // One that continues the backbone elsewhere is no ligand, but a link in the wrong place.
+  last = model.size - 1
+  for (from, to) in polymer.stray_bonds(model) {
+    if to == last {
+      fail Problem.out_of_order(model[from].reference(id), model[last].reference(id))
+    }
+  }
+
+  fail Problem.may_be_ligand(model[last].reference(id))
 }
 
 // An alignment takes the file's order to be the backbone's. Only a ring's closing bond may defy it.

@@ -94,6 +94,12 @@ pub fn join(before: Residue, after: Residue) -> Join {
   :unknown
 }
 
+// Tests whether the last link could just as well be a free residue, such as a substrate.
+pub fn may_end_in_ligand(links: [Residue]) -> Bool {
+  [.., before, last] = links else return false
+  last.ters_before > links[0].ters_before and join(before, last) != :bonded
+}
+
 // The bonds that the order of the links doesn't show, each as the indexes of the link that comes
 // first in the backbone and of the one that comes next.
 pub fn stray_bonds(links: [Residue]) -> List<(Size, Size)> {

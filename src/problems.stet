@@ -7,6 +7,7 @@ pub type Problem =
   | nothing_seen
   | too_many_links(seen: Int, declared: Int)
   | repeated(Reference)
+  | may_be_ligand(Reference)
   | wrong_name(Reference, place: Int, declared: Text)
   | tie(Reference, place: Int, other_place: Int)
   | out_of_order(Reference, next: Reference)
@@ -23,6 +24,9 @@ pub Problem is Shown {
       :nothing_seen => "none of its sequence has coordinates"
       :too_many_links(seen, declared) => "it has {residues(seen)}, and its sequence only {declared}"
       :repeated(residue) => "two residues are both {residue}"
+      :may_be_ligand(residue) =>
+        "{residue} comes after a TER, and isn't shown to be bonded to the link before it; "
+          + "a ligand belongs in HETATM records"
       :wrong_name(residue, place, declared) =>
         "{residue} aligns with number {place}, where the sequence has {declared}"
       :tie(residue, place, other_place) =>

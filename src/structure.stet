@@ -40,6 +40,7 @@ pub data Residue {
   backbone: List<BackboneAtom> = [],
   is_repeated: Bool = false,  // Two residues have this name and label, and can't be told apart.
   follows_ter: Bool = false,  // A TER record lies between this residue and the one before it.
+  ters_before: Int = 0,  // How many TER records the file has before this residue, of any chain.
 }
 
 pub fn Residue.reference(self, chain: u8) -> Reference {
@@ -126,7 +127,12 @@ data OpenChain {
   is_terminated: Bool = false,
 }
 
-data Reader { structure: Structure, open: Map<u8, OpenChain> = Map(), last_chain: u8? = none }
+data Reader {
+  structure: Structure,
+  open: Map<u8, OpenChain> = Map(),
+  last_chain: u8? = none,
+  ter_count: Int = 0,
+}
 
 pub fn read(input: [u8]) -> Structure {
   claim if succeeds { result.is_filed() and result.overlooks_nothing(input) }
@@ -244,6 +250,7 @@ fn Reader.end_model(edit self) {
 
 // A TER record is often blank, so it ends whichever chain came last.
 fn Reader.terminate_chain(edit self) {
+  @ter_count += 1
   id = @last_chain else return
   edit open = @open.get(id) else return
   open.is_terminated = true
@@ -254,7 +261,7 @@ fn Reader.add_atom(edit self, line: [u8], reference: Reference, point: Point) {
   @last_chain = reference.chain
   edit open = @open.get_or_insert(reference.chain, OpenChain {})
   alternative = byte_at(line, 17)
-  index = open.find_or_add(line, reference.label, alternative)
+  index = open.find_or_add(line, reference.label, alternative, @ter_count)
 
   edit residue = open.residues[index]
   if alternative != ' ' { residue.alternatives.push_unique(alternative) }
@@ -268,7 +275,13 @@ fn Reader.add_atom(edit self, line: [u8], reference: Reference, point: Point) {
 }
 
 // A residue's atoms needn't be together: some programs list each alternative position in a block.
-fn OpenChain.find_or_add(edit self, line: [u8], label: Label, alternative: u8) -> Size {
+fn OpenChain.find_or_add(
+  edit self,
+  line: [u8],
+  label: Label,
+  alternative: u8,
+  ters_before: Int,
+) -> Size {
   name = text_at(line, 18, 3)
   if @indexes.get((name, label)) is some(index) { return index }
 
@@ -281,7 +294,14 @@ fn OpenChain.find_or_add(edit self, line: [u8], label: Label, alternative: u8) -
   @indexes[(name, label)] = @residues.size
   @since_ter[label] = @residues.size
   is_hetero = line.starts_with("HETATM")
-  @residues.push(Residue { label, names: [name], is_hetero, follows_ter: @is_terminated })
+  @residues.push(Residue {
+    label,
+    names: [name],
+    is_hetero,
+    follows_ter: @is_terminated,
+    ters_before,
+  })
+
   @is_terminated = false
   @residues.size - 1
 }
