@@ -182,3 +182,25 @@ test "a lone link before the TER is numbered" with scenarios {
   stdout = heading + four_rows + glutamate_row
   expect_run(input, CommandResult { stdout }, with_new_a(input))
 }
+
+test "a residue that would jump away from the one it's bonded to stops its chain" with scenarios {
+  input = "SEQRES   1 A    7  MET CYS SER LYS GLY ALA HIS\n"
+    + b_declared
+    + four_seen.replace("CYS", "SER").replace("LYS", "CYS")
+    + a_ter
+    + b_seen
+  stderr = "renumber: chain A is left unchanged: SER A 23 is bonded to ALA A 24, "
+    + "but they align with numbers 3 and 6\n"
+  ran = CommandResult { exit_code: 1, stdout: heading + b_rows, stderr }
+  expect_run(input, ran, with_new_b(input))
+}
+
+test "a break with no gap gets only a warning" with scenarios {
+  input = seven_declared
+    + four_seen.replace("7.600", "8.600").replace("11.400", "12.400")
+    + a_ter
+    + "END\n"
+  stderr = "renumber: warning: the backbone's breaks and the sequence's gaps differ "
+    + "in 1 place, first before CYS A 23\n"
+  expect_run(input, CommandResult { stdout: heading + four_rows, stderr }, with_new_a(input))
+}

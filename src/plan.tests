@@ -223,3 +223,10 @@ test "another chain's MODRES doesn't take away a residue's own parent" {
   expect planned(parents + seqres("A", "GLN GLY") + seen) == "PCA 11>1, GLY 12>2"
   expect problem(parents + seqres("A", "GLN GLY GLU GLY") + seen).contains("equally well")
 }
+
+test "links that are bonded in any one model aren't given a gap" {
+  expect problem(models("MET 9, ALA 10, /SER 13", "ALA 10, SER 13"))
+    == "ALA A 10 is bonded to SER A 13, but they align with numbers 2 and 5"
+  expect problem(models("MET 9, ALA 10", "ALA 10, MET 9"))
+    == "ALA A 10 is bonded to MET A 9, but they align with numbers 2 and 1"
+}
