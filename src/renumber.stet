@@ -5,6 +5,7 @@ import ./labels { NewNumber }
 import ./lines { is_in_record }
 import ./links { alignment_of, has_link, is_fullest, is_place_of }
 import ./plan { Plan }
+import ./polymer
 import ./problems { Problem }
 import ./records { Reference, chain_name }
 import ./residues { links_by_model, residues_of }
@@ -91,6 +92,25 @@ pub spec fn follows_sequence(
     }
 }
 
+// In every model, two links that follow each other and are bonded show consecutive numbers.
+pub spec fn keeps_bonded_together(
+  output: [u8],
+  input: [u8],
+  id: u8,
+  models: [List<Residue>],
+) -> Bool {
+  every model in models {
+    every i in 1..model.size {
+      if polymer.join(model[i - 1], model[i]) == :bonded {
+        any number: NewNumber {
+          is_numbered(output, input, id, model[i - 1], number)
+            and is_numbered(output, input, id, model[i], number + 1)
+        }
+      }
+    }
+  }
+}
+
 pub fn renumber(input: [u8]) -> Renumbered {
   claim if succeeds { differs_only_in_labels(result.output, input) }
   claim if succeeds {
@@ -102,6 +122,13 @@ pub fn renumber(input: [u8]) -> Renumbered {
       result.unchanged.any(report => report.chain == id)
         or (follows_sequence(result.output, input, id, chain, file.parents)
           and follows_residues(result.output, input, id, residues_of(id, chain, file.parents)))
+    }
+  }
+
+  claim if succeeds {
+    structure.read(input) returns file and every id, chain in file.chains {
+      result.unchanged.any(report => report.chain == id)
+        or keeps_bonded_together(result.output, input, id, links_by_model(chain, file.parents))
     }
   }
 
