@@ -8,8 +8,6 @@
   of the declared one. The chain is reported and left unchanged, since one of the two is wrong.
 - **What about a reference to a residue that can't be identified?** Left alone, it could come to
   point at another residue. So its chain is reported and left unchanged.
-- **Should a gap between bonded residues stop the chain?** Here it only gets a warning. So a mutated
-  residue at a chain's end can jump to an unseen link that has its name.
 - **Should links that are listed out of order be sorted by their bonds?** Here the chain is
   reported. A model with only alpha carbons has no such bonds, so its order isn't checked, and a
   modified residue after its TER is taken for a ligand.
@@ -29,10 +27,14 @@
 4. A residue's new number is its place in the declared sequence.
 5. A chain that aligns equally well in two ways is reported and left unchanged.
 6. My input file is never changed, and I never get half an output file.
+7. In a chain that's renumbered, two links that follow each other and are bonded get consecutive
+   numbers.
 
 ## Other rules
 - An alignment pays 2 for a gap between bonded residues, 2 for a break with no gap, and 3 for a
-  wrong name. Unseen ends are free. If the winner pays for a gap or a break, there's a warning.
+  wrong name. Unseen ends are free. If the winner pays for a break, there's a warning.
+- If two links are bonded neighbors in any model, even one that isn't aligned, and wouldn't get
+  consecutive numbers, the chain is left unchanged, and the report names both.
 - Residues are bonded if C to N, or O3' to P, is at most 2 Å. Without those atoms, CA to CA may be
   4.3 Å and P to P 8 Å. With none of them, a gap there is free, and so is no gap.
 - A residue also matches each parent that any MODRES gives its compound, and MSE matches MET.

@@ -31,8 +31,9 @@ Without `--out`, it only prints. The table goes to standard output, and messages
 ## What it does
 - **Alignment** goes by residue names and by the coordinates, which show where the backbone is
   broken. The author's numbers play no part. A chain is left unchanged if two alignments tie, if a
-  residue isn't the one that's declared, if its links aren't listed in the order of their bonds, or
-  if a record refers to a residue that can't be identified.
+  residue isn't the one that's declared, if its links aren't listed in the order of their bonds, if
+  the best alignment puts a gap between two bonded links, or if a record refers to a residue that
+  can't be identified. A break with no gap only gets a warning.
 - **A lone residue after a TER** stops its chain, if it would be the last link and isn't shown to be
   bonded to the one before. It may be a free amino acid, which belongs in HETATM records. A free
   peptide in ATOM records can still pass for part of the chain, and so can a free amino acid that
@@ -60,6 +61,8 @@ output's bytes, on `renumber` in src/renumber.stet.
 - In a chain that isn't reported, every record that refers to a link of the fullest model shows that
   link's place in the model's alignment. So if two alignments tie, the chain is reported. A link of
   another model has a place from its own model's alignment, or from another's.
+- In a chain that isn't reported, two links that follow each other in any model, and were found to
+  be bonded, show consecutive numbers in every record.
 - In a chain that's renumbered, every record's reference fits a residue, and shows that residue's
   new number. So does a remark's, if it's in columns and can be identified. If it can't, it's left
   as it was.

@@ -73,6 +73,17 @@ pub spec fn has_alignments(
     }
 }
 
+// Each link that's bonded to the one before it has the next number.
+pub spec fn has_bonds(all: [Entry], model: [Residue]) -> Bool {
+  every i in 1..model.size {
+    if polymer.join(model[i - 1], model[i]) == :bonded {
+      any number: NewNumber {
+        has_link(all, model[i - 1], number) and has_link(all, model[i], number + 1)
+      }
+    }
+  }
+}
+
 pub spec fn are_seen(all: [Entry], sequence: [Text]) -> Bool {
   are_well_numbered(all, sequence) and every entry in all { entry.kind == :seen }
 }
@@ -90,6 +101,9 @@ pub fn number(id: u8, chain: Chain, models: [List<Residue>], parents: Parents) -
   }
 
   claim if succeeds { are_seen(result.entries.all, chain.sequence) }
+  claim if succeeds {
+    every model in models { has_bonds(result.entries.all, model) }
+  }
 
   if chain.sequence.is_empty() { fail Problem.no_sequence }
   if chain.declared_size != chain.sequence.size { fail Problem.wrong_size(chain.sequence.size) }
@@ -127,6 +141,8 @@ pub fn number(id: u8, chain: Chain, models: [List<Residue>], parents: Parents) -
     if numbered.has_all(id, model) { continue }
     numbered.add_model(id, chain.sequence, model, parents, edit taken)
   }
+
+  for model in models { numbered.check_bonds(id, model) }
 
   prove every model in models {
     every link in model {
@@ -193,6 +209,20 @@ fn Numbered.add_model(
 
     if i > 0 and links[i].join.contradicts(places[i] > places[i - 1] + 1) {
       @contradictions.push(reference)
+    }
+  }
+}
+
+// This goes by the numbers and not by an alignment, since a model may have taken another's numbers.
+fn Numbered.check_bonds(self, id: u8, model: [Residue]) {
+  proved require every entry in @entries.all { entry.kind == :seen }
+  claim if succeeds { has_bonds(@entries.all, model) }
+
+  numbers = model.map(link => @number_of(id, link) else panic("every link has been numbered"))
+  for i in 1..model.size {
+    if numbers[i] != numbers[i - 1] + 1 and polymer.join(model[i - 1], model[i]) == :bonded {
+      (before, link) = (model[i - 1].reference(id), model[i].reference(id))
+      fail Problem.torn_apart(before, link, numbers[i - 1], numbers[i])
     }
   }
 }

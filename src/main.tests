@@ -35,13 +35,13 @@ test "a chain that aligns in two ways is reported and left unchanged" with scena
   })
 }
 
-test "a gap between bonded residues gets a warning" with scenarios {
+test "a gap between bonded residues stops the chain" with scenarios {
   with_input(seqres("A", "MET ALA GLY") + chain_of("MET 1, GLY 2"), () => {
     ran = run_command("in")
-    expect ran.exit_code == 0
+    expect ran.exit_code == 1
     expect ran.stderr
-      == "renumber: warning: the backbone's breaks and the sequence's gaps differ "
-        + "in 1 place, first before GLY A 2\n"
+      == "renumber: chain A is left unchanged: MET A 1 is bonded to GLY A 2, "
+        + "but they align with numbers 1 and 3\n"
   })
 }
 

@@ -11,6 +11,7 @@ pub type Problem =
   | wrong_name(Reference, place: Int, declared: Text)
   | tie(Reference, place: Int, other_place: Int)
   | out_of_order(Reference, next: Reference)
+  | torn_apart(Reference, next: Reference, place: Int, next_place: Int)
   | models_disagree(Reference)
   | no_free_number(Reference)
   | unknown_reference(Reference, line: Int)
@@ -33,6 +34,8 @@ pub Problem is Shown {
         "it aligns equally well in two ways, with {residue} as number {place} or {other_place}"
       :out_of_order(residue, next) =>
         "{residue} is bonded to {next}, which isn't the next link in the file"
+      :torn_apart(residue, next, place, next_place) =>
+        "{residue} is bonded to {next}, but they align with numbers {place} and {next_place}"
       :models_disagree(residue) => "its models disagree about {residue}"
       :no_free_number(residue) =>
         "{residue} has to move, and no number that fits its columns is free"

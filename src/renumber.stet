@@ -182,6 +182,7 @@ pub fn renumber(input: [u8]) -> Renumbered {
   prove every id, chain in file.chains {
     if not unchanged.any(report => report.chain == id) {
       follows_sequence(output, input, id, chain, file.parents)
+        and keeps_bonded_together(output, input, id, links_by_model(chain, file.parents))
         and follows_residues(output, input, id, residues_of(id, chain, file.parents))
     }
   } by {

@@ -2,7 +2,7 @@
 // and the ligands.
 import ./entries { Entry, are_well_numbered }
 import ./ligands
-import ./links { Numbered, has_alignments }
+import ./links { Numbered, has_alignments, has_bonds }
 import ./polymer
 import ./structure { Chain, Parents, Residue }
 import ./unseen
@@ -19,6 +19,10 @@ pub fn number(id: u8, chain: Chain, parents: Parents) -> Numbered? {
 
   claim if succeeds and result is some(found) {
     has_alignments(found.entries.all, chain.sequence, links_by_model(chain, parents), parents)
+  }
+
+  claim if succeeds and result is some(found) {
+    every model in links_by_model(chain, parents) { has_bonds(found.entries.all, model) }
   }
 
   (models, others) = links_and_ligands(chain, parents)

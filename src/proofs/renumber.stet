@@ -26,6 +26,7 @@ proof fn alignment_is_followed(output: [u8], input: [u8], id: u8, chain: Chain, 
   require plan.plan_chain(id, chain, parents) returns _
   require follows_residues(output, input, id, residues_of(id, chain, parents))
   claim follows_sequence(output, input, id, chain, parents)
+  claim keeps_bonded_together(output, input, id, links_by_model(chain, parents))
 
   prove every link: Residue, number: Int {
     if has_link(residues_of(id, chain, parents), link, number) {
