@@ -204,3 +204,19 @@ test "a break with no gap gets only a warning" with scenarios {
     + "in 1 place, first before CYS A 23\n"
   expect_run(input, CommandResult { stdout: heading + four_rows, stderr }, with_new_a(input))
 }
+
+test "a DBREF to the entry itself gets new numbers in both ranges" with scenarios {
+  before = """
+    DBREF  1ABC A   21    24  PDB    1ABC     1ABC            21     24
+    DBREF  1ABC B    8     9  PDB    2XYZ     2XYZ             8      9
+
+    """
+  after = """
+    DBREF  1ABC A    1     4  PDB    1ABC     1ABC             1      4
+    DBREF  1ABC B    2     3  PDB    2XYZ     2XYZ             8      9
+
+    """
+  rest = "SEQRES   1 A    4  MET LYS CYS ALA\n" + b_declared + four_seen + a_ter + b_seen
+  ran = CommandResult { stdout: heading + four_rows + b_rows }
+  expect_run(before + rest, ran, after + with_new_a(with_new_b(rest)))
+}
