@@ -1,6 +1,6 @@
 // Writes one structure twice, with an author's labels and with the right numbers, and expects the
 // first to be turned into the second.
-import ./samples { amino, atom, seqres, water }
+import ./samples { amino, atom, chain_of, seqres, water }
 
 table Name | code: Str | modified: Str {
   alanine  | "ALA"     | "AIB"
@@ -132,7 +132,9 @@ fn joining(one: Citation, other: Citation) -> Text {
 fn Written.header(self, cited: [Int]) -> Text {
   var text = seqres(@id, @draft.places.map(place => place.declared()).join(" "))
   if cited.first() is some(first) and cited.last() is some(last) {
-    text.add("DBREF  1ABC {@id} {@cite(first).label} {@cite(last).label}\n")
+    (from, to) = (@cite(first).label, @cite(last).label)
+    text.add("DBREF  1ABC {@id} {from} {to}\n")
+    text.add("DBREF  1ABC {@id} {from} {to} PDB    1ABC     1ABC          {from}  {to}\n")
   }
 
   for i, place in @draft.places {
@@ -418,4 +420,38 @@ test "a range covers the same links afterward, or gets a warning" {
 
 test "a range of one ligand follows it" {
   expect remark_after(tls_range(1, 1), water("A   1")) == tls_range(4, 4)
+}
+
+// A DBREF of entry 1ABC. Each of the database's ends has five columns and one for a letter.
+fn dbref(own: Str, database: Str, accession: Str, from: Str, to: Str) -> Text {
+  "DBREF  1ABC A {own} {database.pad_end(6)} {accession.pad_end(8)} 1ABC         {from} {to}\n"
+}
+
+test "a database range gets new numbers just if it was the chain's own range in this entry" {
+  (database, accession, is_own_entry) = each(
+    ("PDB", "1ABC", true),
+    ("PDB", "1abc", true),
+    ("PDB", "2XYZ", false),
+    ("PDB", "1ABCD", false),
+    ("PDB", "", false),
+    ("UNP", "1ABC", false),
+  )
+  same_starts: List<Text> = ["   21 ", "21    ", "  21  ", "00021 "]
+  same_ends: List<Text> = ["  -24A", "-24  A", "-0024A"]
+  own = "  21   -24A"
+  for from in same_starts + ["   22 ", "  -21 ", "10021 ", "   21A", "      ", "  N/A "] {
+    for to in same_ends + ["  -24 ", "  -24B", "  -24a", "   24A", ""] {
+      record = dbref(own, database, accession, from, to)
+      declared = seqres("A", "MET GLY")
+      is_own_range = is_own_entry and same_starts.has(from) and same_ends.has(to)
+      (new_from, new_to) = if is_own_range { ("    1 ", "    2 ") } else { (from, to) }
+      expect renumber(record + declared + chain_of("MET 21, GLY -24A")).output.utf8_lossy()
+        == dbref("   1     2 ", database, accession, new_from, new_to)
+          + declared
+          + chain_of("MET 1, GLY 2")
+
+      reported = record + declared + chain_of("MET 21, TRP -24A")
+      expect renumber(reported).output.utf8_lossy() == reported
+    }
+  }
 }
