@@ -13,8 +13,8 @@
   modified residue after its TER is taken for a ligand.
 - **Should every model be aligned?** Here one that has no new labels isn't, so a model that uses the
   same labels and names for other places goes unnoticed.
-- **Should a DBREF that names the entry itself have its database range changed too?** Here that
-  range keeps the old numbers, with no warning, as any database's does.
+- **Should DBREF2 and SEQADV follow too, where their database is this entry?** Here only DBREF does.
+  Their database numbers stay, with no warning, as any database's do.
 - **Should a record about a chain with no atoms and no SEQRES get a warning?** Here it's kept
   silently, even if it just lacks its chain's identifier.
 
@@ -29,6 +29,7 @@
 6. My input file is never changed, and I never get half an output file.
 7. In a chain that's renumbered, two links that follow each other and are bonded get consecutive
    numbers.
+8. A DBREF that mapped a chain to the same residues of this entry still does.
 
 ## Other rules
 - An alignment pays 2 for a gap between bonded residues, 2 for a break with no gap, and 3 for a
@@ -68,6 +69,9 @@
   different new numbers can't be identified.
 - A row of REMARK 465 that can't be identified stops its chain. Other remarks never do. They get a
   warning, unless the name is neither a standard residue's nor one that the chain has.
+- A DBREF's accession matches its ID code in either case, but not if both are blank. Its ranges are
+  compared as numbers, however they're padded. If they're equal and name this entry, the database's
+  numbers are residue numbers, so a line that ends within their columns is refused.
 - The ends of a TLS range mean links, unless it spans just one residue. An end that has a ligand's
   label gets a warning.
 - The table is in order of chain and new number. It has the links that were seen, the unseen ones

@@ -42,6 +42,8 @@ Without `--out`, it only prints. The table goes to standard output, and messages
 - **Ligands and waters** keep their numbers, unless the sequence needs them.
 - **These records are updated:** ATOM, HETATM, ANISOU, SIGATM, SIGUIJ, TER, HELIX, SHEET, TURN,
   SSBOND, LINK, LINKR, CISPEP, HYDBND, SLTBRG, SITE, HET, MODRES, SEQADV, DBREF and DBREF1.
+- **A DBREF's database range** gets the new numbers too, if the database is PDB, the accession is
+  the record's own ID code, and the two ranges were equal. Any other database range stays.
 - **Remarks are updated** where they give a residue in columns, as in `HIS A  94`. That covers the
   tables of REMARK 465, 470, 500, 620 and the like, and Refmac's TLS ranges. CAVEAT and FTNOTE count
   as remarks. Selections such as `resid 1:50`, and prose such as `HIS A 94` or `HIS A 194 TO 200`,
@@ -54,7 +56,7 @@ Without `--out`, it only prints. The table goes to standard output, and messages
 output's bytes, on `renumber` in src/renumber.stet.
 - The output has the same size as the input, and only the references' numbers and insertion letters
   change. An ATOM or HETATM record changes only in columns 23 to 27, so coordinates are copied
-  character for character. Each new number is written exactly, within its four columns.
+  character for character. Each new number is written exactly, within its columns.
 - A chain that's reported keeps its labels in every record and remark.
 - An alignment is accepted only if it keeps the residues in the file's order, gives each a place
   that has its name or its parent's, and scores strictly better than every other.

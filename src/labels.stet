@@ -7,6 +7,9 @@ pub const highest_number = 9999
 pub type Number = Int where -999 <= it <= highest_number
 pub type NewNumber = Int where 1 <= it <= highest_number
 
+// A database's range gives each number five columns.
+pub type Width = Int where number_width <= it <= 5
+
 pub data Label { number: Number, letter: u8? = none }
 
 pub Label is Shown {
@@ -15,11 +18,11 @@ pub Label is Shown {
   }
 }
 
-// Reads the label whose number starts at `at`. It's none unless all four columns are there.
-pub fn read(line: [u8], at: Size) -> Label? {
-  digits = try line.slice(at, at + number_width)
+// Reads the label whose number starts at `at`. It's none unless all its columns are there.
+pub fn read(line: [u8], at: Size, width: Width = number_width) -> Label? {
+  digits = try line.slice(at, at + width)
   number = try Number.of(try digits.trim().to_int())
-  Label { number, letter: letter_at(line, at + number_width) }
+  Label { number, letter: letter_at(line, at + width) }
 }
 
 pub fn letter_at(line: [u8], at: Int) -> u8? {
@@ -29,12 +32,17 @@ pub fn letter_at(line: [u8], at: Int) -> u8? {
 
 // A new label at `at` may put `byte` at `i`. Past the number, it may only blank an insertion
 // letter.
-pub spec fn may_write(line: [u8], at: Int, i: Int, byte: u8) -> Bool {
-  at <= i < at + 4 or (i == at + 4 and 0 <= i < line.size and is_letter(line[i]) and byte == ' ')
+pub spec fn may_write(line: [u8], at: Int, width: Int, i: Int, byte: u8) -> Bool {
+  at <= i < at + width
+    or (i == at + width and 0 <= i < line.size and is_letter(line[i]) and byte == ' ')
 }
 
-// The four columns at `at` hold exactly this number, right-aligned, and no letter follows them.
-pub spec fn shows(line: [u8], at: Int, number: Int) -> Bool {
+// The columns at `at` hold exactly this number, right-aligned, and no letter follows them.
+pub spec fn shows(line: [u8], at: Int, width: Width, number: Int) -> Bool {
+  0 <= at and shows_in_four(line, at + width - 4, number) and (width == 4 or line[at] == ' ')
+}
+
+spec fn shows_in_four(line: [u8], at: Int, number: Int) -> Bool {
   0 <= at
     and at + 4 <= line.size
     and is_column(line[at], number, 1000)
@@ -60,18 +68,20 @@ spec fn worth(byte: u8) -> Int {
 spec fn is_letter(byte: u8) -> Bool { 'A' <= byte <= 'Z' or 'a' <= byte <= 'z' }
 
 // Replaces the label at `at` with a number that has no insertion letter.
-pub fn write(edit line: [u8], at: Size, number: NewNumber) {
-  require at + number_width <= line.size
-  claim shows(line, at, number)
+pub fn write(edit line: [u8], at: Size, number: NewNumber, width: Width = number_width) {
+  require at + width <= line.size
+  claim shows(line, at, width, number)
   claim every i in 0..line.size {
-    line[i] == (old line)[i] or may_write(old line, at, i, line[i])
+    line[i] == (old line)[i] or may_write(old line, at, width, i, line[i])
   }
 
-  line[at] = digit(number, 1000)
-  line[at + 1] = digit(number, 100)
-  line[at + 2] = digit(number, 10)
-  line[at + 3] = digit(number, 1)
-  if letter_at(line, at + number_width) is not none { line[at + number_width] = ' ' }
+  end = at + width
+  if width > number_width { line[at] = ' ' }
+  line[end - 4] = digit(number, 1000)
+  line[end - 3] = digit(number, 100)
+  line[end - 2] = digit(number, 10)
+  line[end - 1] = digit(number, 1)
+  if letter_at(line, end) is not none { line[end] = ' ' }
 }
 
 // The digit in the given decimal place, or a blank in place of a leading zero.

@@ -1,5 +1,5 @@
 // Where each kind of record refers to residues. Columns count from 1, as in the PDB format's guide.
-import ./labels { Label, number_width }
+import ./labels { Label, Width, number_width }
 import ./remarks
 
 // What a record says about its residue, apart from the chain and the label.
@@ -18,12 +18,13 @@ pub Reference is Shown {
 }
 
 // A reference in a line. Its number starts at the index `at`.
-pub data Mention { at: Size, reference: Reference }
+pub data Mention { at: Size, width: Width = number_width, reference: Reference }
 
 // Each number lies within the line, and no two labels share a column.
 pub spec fn are_apart(found: [Mention], line_size: Int) -> Bool {
   every j in 0..found.size {
-    found[j].at + 4 <= line_size and every i in 0..j { found[i].at + 5 <= found[j].at }
+    found[j].at + found[j].width <= line_size
+      and every i in 0..j { found[i].at + found[i].width < found[j].at }
   }
 }
 
@@ -31,7 +32,7 @@ pub type BadNumber { pub column: Int }
 
 type Column = Int where 1 <= it <= 80
 type NameField = at(Column) | link | anything
-data Field { name: NameField, chain: Column, number: Column }
+data Field { name: NameField, chain: Column, number: Column, width: Width = number_width }
 
 fn field(name: Column, chain: Column, number: Column) -> Field {
   Field { name: :at(name), chain, number }
@@ -48,7 +49,7 @@ pub fn record_name(line: [u8]) -> Text {
 
 fn fields_of(line: [u8]) -> List<Field> {
   claim every j in 0..result.size {
-    every i in 0..j { result[i].number + 5 <= result[j].number }
+    every i in 0..j { result[i].number + result[i].width < result[j].number }
   }
 
   if is_atom(line) { return [field(18, 22, 23)] }
@@ -67,18 +68,42 @@ fn fields_of(line: [u8]) -> List<Field> {
     "SITE" => [field(19, 23, 24), field(30, 34, 35), field(41, 45, 46), field(52, 56, 57)]
     "MODRES" | "SEQADV" => [field(13, 17, 19)]
     "HET" => [field(8, 13, 14)]
-    "DBREF" | "DBREF1" => [
-      Field { name: :link, chain: 13, number: 15 },
-      Field { name: :link, chain: 13, number: 21 },
-    ]
+    "DBREF" if maps_to_itself(line) => [first_link, last_link, database_first, database_last]
+    "DBREF" | "DBREF1" => [first_link, last_link]
     else => []
   }
+}
+
+// The ends of a DBREF's two ranges.
+const first_link = Field { name: :link, chain: 13, number: 15 }
+const last_link = Field { name: :link, chain: 13, number: 21 }
+const database_first = Field { name: :link, chain: 13, number: 56, width: 5 }
+const database_last = Field { name: :link, chain: 13, number: 63, width: 5 }
+
+// Tests whether a DBREF's database range is the same residues of the same entry.
+fn maps_to_itself(line: [u8]) -> Bool {
+  id_code = text_at(line, 8, 4)
+  text_at(line, 27, 6) == "PDB"
+    and not id_code.is_empty()
+    and text_at(line, 34, 8).equals_no_case_ascii(id_code)
+    and have_same_label(line, first_link, database_first)
+    and have_same_label(line, last_link, database_last)
+}
+
+// The numbers may be padded in different ways, or both be blank.
+fn have_same_label(line: [u8], one: Field, other: Field) -> Bool {
+  digits = text_at(line, one.number, one.width)
+  other_digits = text_at(line, other.number, other.width)
+  (digits == other_digits or (digits.to_int() is some(number) and other_digits.to_int() == number))
+    and byte_at(line, one.number + one.width) == byte_at(line, other.number + other.width)
 }
 
 // Returns a line's references, from left to right.
 pub fn mentions(line: [u8]) -> List<Mention> {
   claim if succeeds { are_apart(result, line.size) }
-  claim if succeeds and is_atom(line) { result.size == 1 and result[0].at == 22 }
+  claim if succeeds and is_atom(line) {
+    result.size == 1 and result[0].at == 22 and result[0].width == 4
+  }
 
   if remarks.is_remark(line) { return remarks.read(line).mentions }
 
@@ -86,11 +111,11 @@ pub fn mentions(line: [u8]) -> List<Mention> {
   fields = fields_of(line)
   for i, each_field in fields {
     invariant every mention in found {
-      every j in i..fields.size { mention.at + 5 < fields[j].number }
+      every j in i..fields.size { mention.at + mention.width + 1 < fields[j].number }
     }
 
     invariant if is_atom(line) {
-      found.size == i and every mention in found { mention.at == 22 }
+      found.size == i and every mention in found { mention.at == 22 and mention.width == 4 }
     }
 
     if read_field(line, each_field) is some(mention) { found.push(mention) }
@@ -101,12 +126,12 @@ pub fn mentions(line: [u8]) -> List<Mention> {
 
 // Many fields are optional, such as a first strand's registration, so a blank one is no reference.
 fn read_field(line: [u8], place: Field) -> Mention? {
-  is_blank = columns(line, place.number, number_width + 1).trim().is_empty()
+  is_blank = columns(line, place.number, place.width + 1).trim().is_empty()
   if is_blank and not is_atom(line) { return none }
 
   at = place.number - 1
-  label = labels.read(line, at) else fail BadNumber { column: place.number }
-  is_spilled = label.letter is none and byte_at(line, place.number + number_width) != ' '
+  label = labels.read(line, at, place.width) else fail BadNumber { column: place.number }
+  is_spilled = label.letter is none and byte_at(line, place.number + place.width) != ' '
   if is_spilled { fail BadNumber { column: place.number } }
 
   target: Target = match place.name {
@@ -115,7 +140,8 @@ fn read_field(line: [u8], place: Field) -> Mention? {
     :anything => :anything
   }
 
-  Mention { at, reference: Reference { chain: byte_at(line, place.chain), target, label } }
+  reference = Reference { chain: byte_at(line, place.chain), target, label }
+  Mention { at, width: place.width, reference }
 }
 
 fn named_or_anything(take name: Text) -> Target {

@@ -71,3 +71,11 @@ test "no serial number changes what a coordinate record refers to" {
     expect listed(line) == "LEU A 75"
   }
 }
+
+test "a DBREF that maps its chain to itself gives each end twice" {
+  line = "DBREF  1ABC A   21    24  PDB    1ABC     1ABC            21     24"
+  expect listed(line) == "residue A 21, residue A 24, residue A 21, residue A 24"
+  expect listed(line.replace("24", "  ")) == "residue A 21, residue A 21"
+  expect listed(line.replace("1ABC", "    ")) == "residue A 21, residue A 24"
+  expect listed(line[..62] + "24") fails BadNumber { column: 63 }
+}

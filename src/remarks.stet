@@ -37,7 +37,7 @@ pub fn read(line: [u8]) -> Remark {
   end_target: Target = if is_range and spans_one(line) { :anything } else { :link }
   var remark = Remark {}, at = text_start
   while at < line.size {
-    invariant every mention in remark.mentions { mention.at + 5 <= at }
+    invariant every mention in remark.mentions { mention.at + mention.width < at }
 
     found = (if is_range { unnamed_at(line, at, end_target) } else { named_at(line, at) }) else {
       at += 1

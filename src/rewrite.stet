@@ -13,17 +13,17 @@ pub spec fn carries(output: [u8], input: [u8], reference: Reference, number: Int
     if is_line(input, start, end) {
       every mention in mentions_of(input[start..end]) {
         if mention.reference == reference {
-          is_labeled(output[start..end], input[start..end], mention.at, number)
+          is_labeled(output[start..end], input[start..end], mention, number)
         }
       }
     }
   }
 }
 
-spec fn is_labeled(output: [u8], line: [u8], at: Int, number: Int?) -> Bool {
-  if number is some(given) { return shows(output, at, given) }
+spec fn is_labeled(output: [u8], line: [u8], mention: Mention, number: Int?) -> Bool {
+  if number is some(given) { return shows(output, mention.at, mention.width, given) }
   output.size == line.size and every i in 0..line.size {
-    if at <= i < at + 5 { output[i] == line[i] }
+    if mention.at <= i <= mention.at + mention.width { output[i] == line[i] }
   }
 }
 
@@ -37,8 +37,9 @@ pub spec fn differs_only_in_labels(output: [u8], input: [u8]) -> Bool {
 spec fn is_same_but_labels(output: [u8], line: [u8]) -> Bool {
   output.size == line.size and every i in 0..line.size {
     if output[i] != line[i] {
-      (any mention in mentions_of(line) { may_write(line, mention.at, i, output[i]) })
-        and if line.starts_with("ATOM") or line.starts_with("HETATM") { 22 <= i < 27 }
+      (any mention in mentions_of(line) {
+        may_write(line, mention.at, mention.width, i, output[i])
+      }) and if line.starts_with("ATOM") or line.starts_with("HETATM") { 22 <= i < 27 }
     }
   }
 }
@@ -70,7 +71,9 @@ pub fn rewrite(input: [u8], numbers: NewNumbers) -> List<u8> {
 fn mentions_in(line: [u8]) -> List<Mention> {
   claim result == mentions_of(line)
   claim records.are_apart(result, line.size)
-  claim if records.is_atom(line) { result.size == 1 and result[0].at == 22 }
+  claim if records.is_atom(line) {
+    result.size == 1 and result[0].at == 22 and result[0].width == 4
+  }
 
   records.mentions(records.without_ending(line)) catch _ { panic("the line has been read before") }
 }
@@ -90,14 +93,14 @@ fn rewrite_line(line: [u8], numbers: NewNumbers) -> List<u8> {
   claim is_otherwise_same(result, line, mentions_in(line), numbers)
   claim is_same_but_labels(result, line)
   claim every mention in mentions_of(line) {
-    is_labeled(result, line, mention.at, numbers.get(mention.reference))
+    is_labeled(result, line, mention, numbers.get(mention.reference))
   }
 
   mentions = mentions_in(line)
   var output = copy line
   for mention in mentions {
     if numbers.get(mention.reference) is some(number) {
-      labels.write(edit output, mention.at, number)
+      labels.write(edit output, mention.at, number, mention.width)
     }
   }
 
@@ -106,7 +109,9 @@ fn rewrite_line(line: [u8], numbers: NewNumbers) -> List<u8> {
 
 spec fn are_written(output: [u8], mentions: [Mention], numbers: NewNumbers) -> Bool {
   every mention in mentions {
-    if numbers.get(mention.reference) is some(number) { shows(output, mention.at, number) }
+    if numbers.get(mention.reference) is some(number) {
+      shows(output, mention.at, mention.width, number)
+    }
   }
 }
 
@@ -118,7 +123,7 @@ spec fn is_otherwise_same(
 ) -> Bool {
   output.size == line.size and every i in 0..line.size {
     output[i] == line[i] or any mention in mentions {
-      numbers.has(mention.reference) and may_write(line, mention.at, i, output[i])
+      numbers.has(mention.reference) and may_write(line, mention.at, mention.width, i, output[i])
     }
   }
 }
