@@ -220,3 +220,12 @@ test "a DBREF to the entry itself gets new numbers in both ranges" with scenario
   ran = CommandResult { stdout: heading + four_rows + b_rows }
   expect_run(before + rest, ran, after + with_new_a(with_new_b(rest)))
 }
+
+test "a record that lacks its chain's identifier is kept, with a warning" with scenarios {
+  helix = "HELIX    1   1 MET     21  ALA     24  1                                   4\n"
+  seen = four_seen + a_ter + "END\n"
+  stderr =
+    "renumber: warning: records refer to a chain that has no atoms and no SEQRES, on line 2\n"
+  ran = CommandResult { stdout: heading + four_rows, stderr }
+  expect_run(seven_declared + helix + seen, ran, seven_declared + helix + with_new_a(seen))
+}
