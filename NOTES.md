@@ -15,8 +15,9 @@
   same labels and names for other places goes unnoticed.
 - **Should DBREF2 and SEQADV follow too, where their database is this entry?** Here only DBREF does.
   Their database numbers stay, with no warning, as any database's do.
-- **Should a record about a chain with no atoms and no SEQRES get a warning?** Here it's kept
-  silently, even if it just lacks its chain's identifier.
+- **Should a record about a residue that a chain of only ligands and waters lacks get a warning?**
+  Here it doesn't, since that chain has atoms. So a helix with no chain identifier still keeps its
+  old numbers silently, if the waters have none either.
 
 ## Rules that must always hold
 1. My coordinates come out character for character as they went in, and so does everything else
@@ -53,6 +54,9 @@
 - A ligand or water whose number is from 1 to the sequence's length takes the lowest free number
   after that. If none up to 9999 is free, the chain is left unchanged.
 - A chain with only ligands and waters, and no SEQRES, is kept without a report.
+- The warning about records whose chain has no atoms and no SEQRES comes even if nothing is
+  renumbered. It leaves out all remarks, including REMARK 465. A field with no number or insertion
+  letter refers to nothing.
 - A chain is also left unchanged if its SEQRES is missing or doesn't have its declared count, if
   none of its sequence was seen, if two of its links have the same name, number and letter, or if
   its models disagree about a residue's place or its alternative compounds.

@@ -44,6 +44,9 @@ Without `--out`, it only prints. The table goes to standard output, and messages
   SSBOND, LINK, LINKR, CISPEP, HYDBND, SLTBRG, SITE, HET, MODRES, SEQADV, DBREF and DBREF1.
 - **A DBREF's database range** gets the new numbers too, if the database is PDB, the accession is
   the record's own ID code, and the two ranges were equal. Any other database range stays.
+- **A reference to a chain with no atoms and no SEQRES** is kept, as in a HELIX that lacks its
+  chain's identifier. One warning gives the lines of such records. There's none if that chain has
+  any atoms, even just waters.
 - **Remarks are updated** where they give a residue in columns, as in `HIS A  94`. That covers the
   tables of REMARK 465, 470, 500, 620 and the like, and Refmac's TLS ranges. CAVEAT and FTNOTE count
   as remarks. Selections such as `resid 1:50`, and prose such as `HIS A 94` or `HIS A 194 TO 200`,

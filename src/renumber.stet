@@ -176,7 +176,8 @@ pub fn renumber(input: [u8]) -> Renumbered {
     }
   }
 
-  if not stale_lines.is_empty() { warnings.push(remark_warning(stale_lines)) }
+  warnings.append(line_warning("remarks may still have old numbers", stale_lines))
+  warnings.append(absent_chain_warning(file))
 
   output = rewrite.rewrite(input, numbers)
   prove every id, chain in file.chains {
@@ -223,8 +224,20 @@ fn warnings_of(chain_plan: Plan) -> List<Text> {
   ["the backbone's breaks and the sequence's gaps differ in {places}, first before {first}"]
 }
 
-fn remark_warning(stale_lines: [Int]) -> Text {
-  lines = Set.of(stale_lines).keys().sorted().map(line => "{line}")
+// Such a record may just lack its chain's identifier, but the chain isn't guessed.
+fn absent_chain_warning(file: Structure) -> List<Text> {
+  var lines = List<Int>()
+  for _, chain in file.chains {
+    if chain.models.is_empty() and chain.sequence.is_empty() { lines.extend(chain.record_lines) }
+  }
+
+  line_warning("records refer to a chain that has no atoms and no SEQRES", lines)
+}
+
+// Returns one warning that gives all the lines, if there are any.
+fn line_warning(message: Str, line_numbers: [Int]) -> List<Text> {
+  if line_numbers.is_empty() { return [] }
+  lines = Set.of(line_numbers).keys().sorted().map(line => "{line}")
   noun = if lines.size == 1 { "line" } else { "lines" }
-  "remarks may still have old numbers, on {noun} {lines.join(", ")}"
+  ["{message}, on {noun} {lines.join(", ")}"]
 }

@@ -58,6 +58,7 @@ pub data Chain {
   missing: Set<Reference> = Set(),  // REMARK 465 lists the links that weren't seen, in order.
   differing: Set<Reference> = Set(),  // SEQADV lists the links that differ from a database's.
   remarked: List<Remarked> = [],
+  record_lines: List<Int> = [],  // The lines that refer to it, apart from atoms and remarks.
 }
 
 // A record or a remark gives this reference in columns.
@@ -182,6 +183,7 @@ fn Reader.read_line(edit self, whole_line: [u8], line_number: Int) {
     return
   }
 
+  @structure.add_record_line(mentions, line_number)
   match records.record_name(line) {
     "SEQRES" => @structure.chain(byte_at(line, 12)).add_sequence(line)
     "MODRES" =>
@@ -202,6 +204,14 @@ fn Structure.add_record(edit self, mentions: [Mention], line_number: Int) {
     invariant @builds_on(old self) and @has_all(mentions[..done], true)
 
     _ = @chain(mention.reference.chain).references.get_or_insert(mention.reference, line_number)
+  }
+}
+
+fn Structure.add_record_line(edit self, mentions: [Mention], line_number: Int) {
+  claim @builds_on(old self)
+
+  for mention in mentions {
+    @chain(mention.reference.chain).record_lines.push(line_number)
   }
 }
 
