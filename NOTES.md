@@ -1,18 +1,6 @@
 # Notes
 
 ## Open questions about the spec
-- **What makes one alignment better than another?** The spec doesn't say. Here the coordinates
-  decide: gaps belong where the backbone is broken, and nowhere else. The author's numbers never
-  break a tie, since the spec says that they can be anything.
-- **May a residue differ from the declared sequence?** Here it may not, unless it's a modified form
-  of the declared one. The chain is reported and left unchanged, since one of the two is wrong.
-- **What about a reference to a residue that can't be identified?** Left alone, it could come to
-  point at another residue. So its chain is reported and left unchanged.
-- **Should links that are listed out of order be sorted by their bonds?** Here the chain is
-  reported. A model with only alpha carbons has no such bonds, so its order isn't checked, and a
-  modified residue after its TER is taken for a ligand.
-- **Should every model be aligned?** Here one that has no new labels isn't, so a model that uses the
-  same labels and names for other places goes unnoticed.
 - **Should DBREF2 and SEQADV follow too, where their database is this entry?** Here only DBREF does.
   Their database numbers stay, with no warning, as any database's do.
 - **Should a record about a residue that a chain of only ligands and waters lacks get a warning?**
@@ -31,14 +19,18 @@
 7. In a chain that's renumbered, two links that follow each other and are bonded get consecutive
    numbers.
 8. A DBREF that mapped a chain to the same residues of this entry still does.
+9. A chain that's reported is left unchanged in every record, and the others are still renumbered.
 
 ## Other rules
+- The coordinates decide an alignment, and the author's numbers never break a tie.
 - An alignment pays 2 for a gap between bonded residues, 2 for a break with no gap, and 3 for a
   wrong name. Unseen ends are free. If the winner pays for a break, there's a warning.
 - If two links are bonded neighbors in any model, even one that isn't aligned, and wouldn't get
   consecutive numbers, the chain is left unchanged, and the report names both.
 - Residues are bonded if C to N, or O3' to P, is at most 2 Å. Without those atoms, CA to CA may be
   4.3 Å and P to P 8 Å. With none of them, a gap there is free, and so is no gap.
+- A residue that differs from the sequence stops its chain, unless it's a modified form of the
+  declared one. So does a record's reference that can't be identified.
 - A residue also matches each parent that any MODRES gives its compound, and MSE matches MET.
   Alternative compounds at one position need only one of their names to match.
 - Compounds with one label are alternatives if their positions have different letters, and no TER
@@ -60,10 +52,12 @@
 - A chain is also left unchanged if its SEQRES is missing or doesn't have its declared count, if
   none of its sequence was seen, if two of its links have the same name, number and letter, or if
   its models disagree about a residue's place or its alternative compounds.
-- So is one with a link whose C or O3' is bonded to any but the next link in the file, unless that
-  bond joins the sequence's last place to its first, as in a ring.
+- Links that are listed out of order stop their chain. That's a link whose C or O3' is bonded to
+  any but the next link in the file, unless that bond joins the sequence's last place to its first,
+  as in a ring.
 - The model with the most links is aligned first. Another is aligned only if it has a link that
-  isn't numbered yet, so otherwise the order of its links isn't looked at.
+  isn't numbered yet. Otherwise it's only checked for repeated links, for a lone last link after a
+  TER, and for bonded neighbors whose numbers aren't consecutive.
 - A reference must match its residue's name, if it gives one, as well as its number and letter.
 - REMARK 465 identifies the unseen links if it lists exactly those, in order. Otherwise their old
   numbers are counted from the links beside the gap, which must agree and have no insertion letter.

@@ -35,9 +35,7 @@ Without `--out`, it only prints. The table goes to standard output, and messages
   the best alignment puts a gap between two bonded links, or if a record refers to a residue that
   can't be identified. A break with no gap only gets a warning.
 - **A lone residue after a TER** stops its chain, if it would be the last link and isn't shown to be
-  bonded to the one before. It may be a free amino acid, which belongs in HETATM records. A free
-  peptide in ATOM records can still pass for part of the chain, and so can a free amino acid that
-  isn't the last, or that comes before the TER.
+  bonded to the one before. It may be a free amino acid, which belongs in HETATM records.
 - **Insertion letters** disappear. **Alternative positions** share one number, and so do models.
 - **Ligands and waters** keep their numbers, unless the sequence needs them.
 - **These records are updated:** ATOM, HETATM, ANISOU, SIGATM, SIGUIJ, TER, HELIX, SHEET, TURN,
@@ -45,14 +43,23 @@ Without `--out`, it only prints. The table goes to standard output, and messages
 - **A DBREF's database range** gets the new numbers too, if the database is PDB, the accession is
   the record's own ID code, and the two ranges were equal. Any other database range stays.
 - **A reference to a chain with no atoms and no SEQRES** is kept, as in a HELIX that lacks its
-  chain's identifier. One warning gives the lines of such records. There's none if that chain has
-  any atoms, even just waters.
+  chain's identifier. One warning gives the lines of such records.
 - **Remarks are updated** where they give a residue in columns, as in `HIS A  94`. That covers the
   tables of REMARK 465, 470, 500, 620 and the like, and Refmac's TLS ranges. CAVEAT and FTNOTE count
   as remarks. Selections such as `resid 1:50`, and prose such as `HIS A 94` or `HIS A 194 TO 200`,
   are left as they are, with a warning. Other free text, such as `His94` or `HIS 94`, isn't
   noticed. In a chain with a blank identifier, nor is a compound such as `017` or `12P`, whose name
   reads as a number.
+
+## Limits
+- **A free peptide in ATOM records** can still pass for part of the chain. So can a free amino acid
+  in ATOM records that comes before the TER, or isn't the last link.
+- **A model with no new labels** isn't aligned, and takes the other models' numbers. If it uses the
+  same labels and names for other places, that goes unnoticed.
+- **In a model with only alpha carbons,** the order of the links isn't checked, and a modified
+  residue in HETATM records after the TER is taken for a ligand.
+- **A record that lacks its chain's identifier** gets no warning if any atoms lack one too, even
+  just waters.
 
 ## How sure it is
 **Proved,** for every input on which the command finishes. Most of these are claims about the
@@ -79,8 +86,9 @@ output's bytes, on `renumber` in src/renumber.stet.
 
 **Where the proofs stop.** They start from what was read, so these are only tested:
 - Finding the references in a line, and that those are the format's columns.
-- Reading the sequence and the residues, telling links from ligands, and finding breaks and links
-  that are listed out of order.
+- Reading the sequence and the residues, telling links from ligands, and finding bonds, breaks,
+  links that are listed out of order, and a lone link after a TER.
+- Telling whether a DBREF maps its chain to the same residues of this entry.
 - Working out what the author called the links that weren't seen, and which free number a ligand
   takes.
 - That a chain isn't reported needlessly. Alignments are compared with brute force, on small chains.
@@ -91,8 +99,9 @@ output's bytes, on `renumber` in src/renumber.stet.
 The tests use made-up files, and none from the archive. The generated ones have up to three chains
 and two models, with modified residues, alternative positions, waters, records that join two chains,
 and unseen links that are listed or counted. Their whole output and table are compared with a model's.
-Short chains are also tried with a link out of order, with backbone atoms missing, and with a
-compound that has two parents. Each has to get its right numbers or be reported.
+Short chains are also tried with a link out of order, with backbone atoms missing, with a compound
+that has two parents, with a TER at each place, and with a free residue after it. Each has to get
+its right numbers or be reported.
 
 A 37 MB file of 62 chains with 9,999 residues each takes about 2 seconds and 500 MB. With half of
 each chain unseen, which is the slowest case, it takes about 13 seconds.
