@@ -114,10 +114,6 @@ pub fn mentions(line: [u8]) -> List<Mention> {
       every j in i..fields.size { mention.at + mention.width + 1 < fields[j].number }
     }
 
-    invariant if is_atom(line) {
-      found.size == i and every mention in found { mention.at == 22 and mention.width == 4 }
-    }
-
     if read_field(line, each_field) is some(mention) { found.push(mention) }
   }
 

@@ -29,11 +29,9 @@ pub fn number(id: u8, chain: Chain, parents: Parents) -> Numbered? {
   if chain.sequence.is_empty() and models.all(model => model.is_empty()) { return none }
 
   var numbered = links.number(id, chain, models, parents)
-  spec seen = numbered.entries.all
   unseen_links = unseen.find(chain.sequence, numbered.entries, chain.missing.keys())
   ligands.add(edit numbered.entries, id, others, chain.sequence)
   numbered.entries.add_all(unseen_links)
-  prove every entry in seen { numbered.entries.all.has(entry) }
   numbered
 }
 

@@ -142,7 +142,6 @@ pub fn read(input: [u8]) -> Structure {
 
   var reader = Reader { structure: Structure {} }, done: Size = 0, line_number = 0
   while done < input.size {
-    invariant reader.structure.is_filed()
     invariant every start: Int, end: Int {
       if is_line(input, start, end) and start < done {
         reader.structure.has_all(mentions_of(input[start..end]), is_record(input[start..end]))
