@@ -1,11 +1,11 @@
 # Notes
 
 ## Open questions about the spec
-- **Should DBREF2 and SEQADV follow too, where their database is this entry?** Here only DBREF does.
-  Their database numbers stay, with no warning, as any database's do.
-- **Should a record about a residue that a chain of only ligands and waters lacks get a warning?**
-  Here it doesn't, since that chain has atoms. So a helix with no chain identifier still keeps its
-  old numbers silently, if the waters have none either.
+- **Should a line of `--place` be able to call a modified residue by its parent's name,** as in
+  `A MET 7 1` for MSE 7? Here it can't. It's taken for a residue without atoms, and since a record
+  with that name could mean either, the chain is reported.
+- **Should a placed residue settle a tie in a model that lacks it?** Here it doesn't, since each
+  model is aligned by itself. The curator has to place a residue that this model has.
 
 ## Rules that must always hold
 1. My coordinates come out character for character as they went in, and so does everything else
@@ -14,12 +14,17 @@
 3. Every reference points to the same residue afterward, and two residues that had different
    numbers never end up with the same one.
 4. A residue's new number is its place in the declared sequence.
-5. A chain that aligns equally well in two ways is reported and left unchanged.
-6. My input file is never changed, and I never get half an output file.
+5. A chain that aligns equally well in two ways is reported and left unchanged. Only alignments
+   that follow my decisions count.
+6. My input file and my decisions are never changed, and I never get half an output file.
 7. In a chain that's renumbered, two links that follow each other and are bonded get consecutive
    numbers.
 8. A DBREF that mapped a chain to the same residues of this entry still does.
 9. A chain that's reported is left unchanged in every record, and the others are still renumbered.
+10. No decision is silently ignored. Either its chain is reported and unchanged, or the residue has
+    what I gave it, in every record and model.
+11. Rules 3 and 7 hold whatever I decide.
+12. A chain that my decisions don't name is numbered as it is without them.
 
 ## Other rules
 - The coordinates decide an alignment, and the author's numbers never break a tie.
@@ -30,7 +35,8 @@
 - Residues are bonded if C to N, or O3' to P, is at most 2 Å. Without those atoms, CA to CA may be
   4.3 Å and P to P 8 Å. With none of them, a gap there is free, and so is no gap.
 - A residue that differs from the sequence stops its chain, unless it's a modified form of the
-  declared one. So does a record's reference that can't be identified.
+  declared one, or is placed. The report gives every such link in that alignment, with its place and
+  the sequence's name. A record's reference that can't be identified stops its chain too.
 - A residue also matches each parent that any MODRES gives its compound, and MSE matches MET.
   Alternative compounds at one position need only one of their names to match.
 - Compounds with one label are alternatives if their positions have different letters, and no TER
@@ -42,13 +48,14 @@
 - A chain is left unchanged if, in any model, there's a TER of any chain between its first link and
   its last, and the last isn't shown to be bonded to the link before it. The report names that
   residue, and says that a ligand belongs in HETATM records. But if it continues the backbone from
-  another link, the report says that it's out of order.
+  another link, the report says that it's out of order. Placing it lifts only the first report.
 - A ligand or water whose number is from 1 to the sequence's length takes the lowest free number
   after that. If none up to 9999 is free, the chain is left unchanged.
 - A chain with only ligands and waters, and no SEQRES, is kept without a report.
-- The warning about records whose chain has no atoms and no SEQRES comes even if nothing is
-  renumbered. It leaves out all remarks, including REMARK 465. A field with no number or insertion
-  letter refers to nothing.
+- One warning gives the records whose chain has no atoms and no SEQRES, and those whose residue is
+  missing from a chain of only ligands and waters with no SEQRES. A DBREF's ends mean links, so such
+  a chain always lacks them. The warning comes even if nothing is renumbered. It leaves out all
+  remarks, including REMARK 465. A field with no number or insertion letter refers to nothing.
 - A chain is also left unchanged if its SEQRES is missing or doesn't have its declared count, if
   none of its sequence was seen, if two of its links have the same name, number and letter, or if
   its models disagree about a residue's place or its alternative compounds.
@@ -57,14 +64,14 @@
   as in a ring.
 - The model with the most links is aligned first. Another is aligned only if it has a link that
   isn't numbered yet. Otherwise it's only checked for repeated links, for a lone last link after a
-  TER, and for bonded neighbors whose numbers aren't consecutive.
+  TER, for bonded neighbors whose numbers aren't consecutive, and against the decisions.
 - A reference must match its residue's name, if it gives one, as well as its number and letter.
 - REMARK 465 identifies the unseen links if it lists exactly those, in order. Otherwise their old
-  numbers are counted from the links beside the gap, which must agree and have no insertion letter.
-  At a chain's end, the count doesn't cross zero.
-- A label that was counted gives way to a seen link's, and to a ligand's if the reference names that
-  ligand and isn't in SEQADV or REMARK 465. Any other reference that fits two residues with
-  different new numbers can't be identified.
+  numbers are counted from the seen or placed links beside the gap, which must agree and have no
+  insertion letter. At a chain's end, the count doesn't cross zero.
+- A label that was counted gives way to a seen or placed link's, and to a ligand's if the reference
+  names that ligand and isn't in SEQADV or REMARK 465. Any other reference that fits two residues
+  with different new numbers can't be identified.
 - A row of REMARK 465 that can't be identified stops its chain. Other remarks never do. They get a
   warning, unless the name is neither a standard residue's nor one that the chain has.
 - A DBREF's accession matches its ID code in either case, but not if both are blank. Its ranges are
@@ -73,7 +80,21 @@
 - The ends of a TLS range mean links, unless it spans just one residue. An end that has a ligand's
   label gets a warning.
 - The table is in order of chain and new number. It has the links that were seen, the unseen ones
-  that the file refers to, and the ligands that moved. A blank chain identifier is shown as `_`.
+  that the file refers to, the ligands that moved, and whatever was placed. A blank chain identifier
+  is shown as `_`.
 - The whole file is refused if it has no atoms, starts with a byte-order mark, has an atom without
   coordinates, or has a residue number that isn't a decimal within its columns.
-- `--out` may replace an existing file, but never the input.
+- `--out` may replace an existing file, but never the input or the decisions.
+- In the decisions, tabs count as blanks, a line of only blanks is empty, and a comment's `#` must
+  be the line's first character. Names, insertion letters and `ligand` are case-sensitive. `_` always
+  means the blank chain. A fifth column, such as the table's note, makes a line malformed.
+- A decision may name any of a residue's alternative compounds, and covers them all, even in a model
+  that has only one. A line for another of them repeats the residue.
+- A decision about two residues that have the same name, number and letter stops their chain, even
+  if it's `ligand`.
+- A residue that's given a number draws others into the chain as any link does: those that continue
+  its backbone, and those with a backbone that lie between it and another link. But it doesn't move
+  the TER that ends the chain. A residue that's given `ligand` draws in nothing.
+- A record must still call a placed residue by the name that its atoms have, and not the sequence's.
+- A placed ligand that doesn't move shows its old label as its new one, with any insertion letter.
+  It has a row even in a chain of only ligands and waters.
