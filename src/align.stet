@@ -26,10 +26,12 @@ pub table Join.contradicts(self, skips_places: Bool) -> Bool {
 // A residue that was seen. It has several names if it's modified, or was modeled in several ways.
 pub data Link { names: List<Text>, join: Join = :bonded }
 
-// Places count from 0.
+// A link at a place that has another name. Places count from 0.
+pub data Misnamed { link: Size, place: Size }
+
 pub type NoAlignment =
   | too_many_links
-  | wrong_name(link: Size, place: Size)
+  | wrong_names(List<Misnamed>)
   | tie(link: Size, place: Size, other_place: Size)
 
 // The least cost of placing a link and those before it, for each count of places skipped so far.
@@ -100,10 +102,12 @@ pub fn align(sequence: [Text], links: [Link]) -> List<Size> {
     later_skips = skips
   }
 
+  var misnamed = List<Misnamed>()
   for link, place in places {
-    if not links[link].names.has(sequence[place]) { fail NoAlignment.wrong_name(link, place) }
+    if not links[link].names.has(sequence[place]) { misnamed.push(Misnamed { link, place }) }
   }
 
+  if not misnamed.is_empty() { fail NoAlignment.wrong_names(misnamed) }
   if tie is some(reason) { fail reason }
   prove every other: [Size] {
     if is_placement(sequence, links, other) and other != places {

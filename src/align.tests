@@ -41,13 +41,13 @@ test "two placements that are as good as each other are a tie" {
 }
 
 test "a residue with the wrong name is reported" {
-  expect aligned("MAGS", "MWGS") fails :wrong_name(1, 1)
-  expect aligned("MAGS", "MGA") fails :wrong_name(2, 3)
+  expect aligned("MAGS", "MWGS") fails :wrong_names([Misnamed { link: 1, place: 1 }])
+  expect aligned("MAGS", "MGA") fails :wrong_names([Misnamed { link: 2, place: 3 }])
   expect aligned("", "M") fails :too_many_links
 }
 
 test "a mutation doesn't scatter the residues after it" {
-  expect aligned("MKLGSTAEGESET", "MKAGST") fails :wrong_name(2, 2)
+  expect aligned("MKLGSTAEGESET", "MKAGST") fails :wrong_names([Misnamed { link: 2, place: 2 }])
 }
 
 test "any of a link's names will do" {
@@ -102,9 +102,14 @@ test "agrees with brute force on every small chain" {
       places = aligned(sequence, seen) catch e {
         match e {
           :too_many_links => expect best.is_empty()
-          :wrong_name(link, place) => {
-            expect best.any(way => way[link] == place)
-            expect sequence[place] != letters[link]
+          :wrong_names(misnamed) => {
+            expect not misnamed.is_empty()
+            expect best.any(way => {
+              misnamed
+                == List
+                  .filled_by(way.size, link => Misnamed { link, place: way[link] })
+                  .filter(it_is => sequence[it_is.place] != letters[it_is.link])
+            })
           }
           :tie(link, place, other) => {
             expect place < other

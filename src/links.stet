@@ -3,7 +3,7 @@ import ./align { Link }
 import ./entries { Entries, Entry, are_well_numbered }
 import ./labels { Label, NewNumber, highest_number }
 import ./polymer
-import ./problems { Problem }
+import ./problems { Problem, WrongName }
 import ./records { Reference }
 import ./structure { Chain, Parents, Residue }
 
@@ -270,7 +270,11 @@ fn place(id: u8, sequence: [Text], model: [Residue], links: [Link]) -> List<Size
   align.align(sequence, links) catch e {
     fail match e {
       :too_many_links => Problem.too_many_links(links.size, sequence.size)
-      :wrong_name(link, at) => Problem.wrong_name(model[link].reference(id), at + 1, sequence[at])
+      :wrong_names(misnamed) => Problem.wrong_names(misnamed.map(wrong => WrongName {
+        residue: model[wrong.link].reference(id),
+        place: wrong.place + 1,
+        declared: sequence[wrong.place],
+      }))
       :tie(link, at, other) => Problem.tie(model[link].reference(id), at + 1, other + 1)
     }
   }

@@ -229,3 +229,30 @@ test "a record that lacks its chain's identifier is kept, with a warning" with s
   ran = CommandResult { stdout: heading + four_rows, stderr }
   expect_run(seven_declared + helix + seen, ran, seven_declared + helix + with_new_a(seen))
 }
+
+// Alpha carbons 3.8 Å apart, for residues such as "MET A  21 ". An empty one leaves a gap.
+fn trace_of(residues: [Str], y: F64 = 0.0) -> Text {
+  var text = ""
+  for i, residue in residues {
+    if residue.is_empty() { continue }
+    place = [3.8 * F64(i), y, 0.0].map(along => along.to_fixed(3).pad_start(8)).join("")
+    text.add("ATOM      1  CA  {residue.pad_end(10)}   {place}  1.00 20.00           C\n")
+  }
+
+  text
+}
+
+fn with_two_alanines(labels: [Str]) -> Text {
+  names = ["MET", "CYS", "ALA", "SER", "TRP", "ALA", "HIS"]
+  residues = List.filled_by(names.size, i => "{names[i]} A  {labels[i]}")
+  "SEQRES   1 A    7  MET CYS LYS SER TRP ARG HIS\n{trace_of(residues)}TER\nEND\n"
+}
+
+const two_alanines = with_two_alanines(["21", "22", "23", "24", "25", "25A", "26"])
+
+test "a report gives every wrong name" with scenarios {
+  stderr = "renumber: chain A is left unchanged: "
+    + "ALA A 23 aligns with number 3, where the sequence has LYS; "
+    + "ALA A 25A aligns with number 6, where the sequence has ARG\n"
+  expect_run(two_alanines, CommandResult { exit_code: 1, stdout: heading, stderr }, two_alanines)
+}

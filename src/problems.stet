@@ -1,6 +1,14 @@
 // The reasons for which a chain is left unchanged. Places count from 1 here.
 import ./records { Reference }
 
+pub data WrongName { residue: Reference, place: Int, declared: Text }
+
+pub WrongName is Shown {
+  fn text(self) -> Text {
+    "{@residue} aligns with number {@place}, where the sequence has {@declared}"
+  }
+}
+
 pub type Problem =
   | no_sequence
   | wrong_size(listed: Int)
@@ -8,7 +16,7 @@ pub type Problem =
   | too_many_links(seen: Int, declared: Int)
   | repeated(Reference)
   | may_be_ligand(Reference)
-  | wrong_name(Reference, place: Int, declared: Text)
+  | wrong_names(List<WrongName>)
   | tie(Reference, place: Int, other_place: Int)
   | out_of_order(Reference, next: Reference)
   | torn_apart(Reference, next: Reference, place: Int, next_place: Int)
@@ -28,8 +36,7 @@ pub Problem is Shown {
       :may_be_ligand(residue) =>
         "{residue} comes after a TER, and isn't shown to be bonded to the link before it; "
           + "a ligand belongs in HETATM records"
-      :wrong_name(residue, place, declared) =>
-        "{residue} aligns with number {place}, where the sequence has {declared}"
+      :wrong_names(links) => links.map(link => "{link}").join("; ")
       :tie(residue, place, other_place) =>
         "it aligns equally well in two ways, with {residue} as number {place} or {other_place}"
       :out_of_order(residue, next) =>
