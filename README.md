@@ -43,7 +43,8 @@ Without `--out`, it only prints. The table goes to standard output, and messages
 - **A DBREF's database range** gets the new numbers too, if the database is PDB, the accession is
   the record's own ID code, and the two ranges were equal. Any other database range stays.
 - **A reference to a chain with no atoms and no SEQRES** is kept, as in a HELIX that lacks its
-  chain's identifier. One warning gives the lines of such records.
+  chain's identifier. So is one to a residue that's missing from a chain of only ligands and waters,
+  with no SEQRES. One warning gives the lines of such records.
 - **Remarks are updated** where they give a residue in columns, as in `HIS A  94`. That covers the
   tables of REMARK 465, 470, 500, 620 and the like, and Refmac's TLS ranges. CAVEAT and FTNOTE count
   as remarks. Selections such as `resid 1:50`, and prose such as `HIS A 94` or `HIS A 194 TO 200`,
@@ -58,8 +59,8 @@ Without `--out`, it only prints. The table goes to standard output, and messages
   same labels and names for other places, that goes unnoticed.
 - **In a model with only alpha carbons,** the order of the links isn't checked, and a modified
   residue in HETATM records after the TER is taken for a ligand.
-- **A record that lacks its chain's identifier** gets no warning if any atoms lack one too, even
-  just waters.
+- **DBREF2 and SEQADV keep their database numbers,** with no warning, even where the database is this
+  entry.
 
 ## How sure it is
 **Proved,** for every input on which the command finishes. Most of these are claims about the

@@ -256,3 +256,18 @@ test "a report gives every wrong name" with scenarios {
     + "ALA A 25A aligns with number 6, where the sequence has ARG\n"
   expect_run(two_alanines, CommandResult { exit_code: 1, stdout: heading, stderr }, two_alanines)
 }
+
+test "a record with no chain identifier gets a warning, though the waters have none"
+    with scenarios {
+  head = """
+    SEQRES   1 A    4  MET CYS SER ALA
+    HELIX    1   1 MET     21  ALA     24  1                                   4
+
+    """
+  seen = trace_of(["MET A  21", "CYS A  22", "SER A  23", "ALA A  24"])
+    + "TER\nHETATM    5  O   HOH   101       0.000  20.000   0.000  1.00 20.00           O\nEND\n"
+  stdout = heading + four_rows.replace("CYS", "SER").replace("LYS", "CYS")
+  stderr = "renumber: warning: records refer to a chain that has no atoms and no SEQRES, or to a "
+    + "residue that's missing from a chain of only ligands and waters, on line 2\n"
+  expect_run(head + seen, CommandResult { stdout, stderr }, head + with_new_a(seen))
+}

@@ -226,12 +226,19 @@ fn warnings_of(chain_plan: Plan) -> List<Text> {
 
 // Such a record may just lack its chain's identifier, but the chain isn't guessed.
 fn absent_chain_warning(file: Structure) -> List<Text> {
-  var lines = List<Int>()
-  for _, chain in file.chains {
-    if chain.models.is_empty() and chain.sequence.is_empty() { lines.extend(chain.record_lines) }
+  var lines = List<Int>(), or_residue = ""
+  for id, chain in file.chains {
+    known = residues.only_ligands(id, chain, file.parents) else continue
+    for (reference, line) in chain.record_lines {
+      if not known.matching(reference).is_empty() { continue }
+      lines.push(line)
+      if not chain.models.is_empty() {
+        or_residue = ", or to a residue that's missing from a chain of only ligands and waters"
+      }
+    }
   }
 
-  line_warning("records refer to a chain that has no atoms and no SEQRES", lines)
+  line_warning("records refer to a chain that has no atoms and no SEQRES{or_residue}", lines)
 }
 
 // Returns one warning that gives all the lines, if there are any.

@@ -456,6 +456,13 @@ test "a database range gets new numbers just if it was the chain's own range in 
   }
 }
 
+test "DBREF2 and SEQADV keep their database numbers, even in this entry" {
+  dbref2 = "DBREF2 1ABC A     1ABC                               21          21\n"
+  rest = "  PDB  1ABC      ALA    21 CONFLICT\n{seqres("A", "GLY")}"
+  expect renumber("{dbref2}SEQADV 1ABC GLY A   21{rest}{chain_of("GLY 21")}").output.utf8_lossy()
+    == "{dbref2}SEQADV 1ABC GLY A    1{rest}{chain_of("GLY 1")}"
+}
+
 // Each kind of record. The last residue in each is in chain ?, and has the number ####.
 const record_forms: List<Text> = [
   "ANISOU    1  N   GLY ?####",
@@ -506,8 +513,25 @@ test "one warning gives every line whose record refers to a chain that isn't the
   expect renumber(head + amino(" GLY A   7", 0)).warnings == [warning]
 }
 
-test "a chain that has atoms or a SEQRES gets no such warning" {
-  chain_z = each(seqres("Z", "GLY"), amino(" GLY Z   7", 9, "HETATM"))
+fn missing_residue_warning(lines: Str) -> Text {
+  "records refer to a chain that has no atoms and no SEQRES, or to a residue that's missing from "
+    + "a chain of only ligands and waters, on {lines}"
+}
+
+test "the same warning gives the records about a residue that a chain of ligands lacks" {
+  form = each(record_forms)
+  head = filled_in(form, "Z", "7") + filled_in(form, "Y", "7") + filled_in(form, "Z", "8")
+  rest = one_link + amino(" GLY Z   7", 9, "HETATM")
+
+  // A DBREF's end means a link, and a HYDBND's hydrogen has no name.
+  lines = if form.starts_with("DBREF") { "lines 1, 2, 3" } else { "lines 2, 3" }
+  expect renumber(head + rest).warnings == [missing_residue_warning(lines)]
+  expect renumber(head + one_link + water("Z   7")).warnings
+    == [missing_residue_warning(if form.starts_with("HYDBND") { lines } else { "lines 1, 2, 3" })]
+}
+
+test "a chain that has links or a SEQRES gets no such warning" {
+  chain_z = each(seqres("Z", "GLY"), seqres("Z", "GLY") + water("Z   1"), amino(" GLY Z   8", 9))
   expect renumber(filled_in(each(record_forms), "Z", "7") + one_link + chain_z).warnings.is_empty()
 }
 

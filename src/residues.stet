@@ -1,6 +1,6 @@
 // Gives each of a chain's residues its new number: the links that were seen, those that weren't,
 // and the ligands.
-import ./entries { Entry, are_well_numbered }
+import ./entries { Entries, Entry, are_well_numbered }
 import ./ligands
 import ./links { Numbered, has_alignments, has_bonds }
 import ./polymer
@@ -33,6 +33,17 @@ pub fn number(id: u8, chain: Chain, parents: Parents) -> Numbered? {
   ligands.add(edit numbered.entries, id, others, chain.sequence)
   numbered.entries.add_all(unseen_links)
   numbered
+}
+
+// The residues of a chain that has no links and no sequence. It's none for any other chain.
+pub fn only_ligands(id: u8, chain: Chain, parents: Parents) -> Entries? {
+  if not chain.sequence.is_empty() { return none }
+  (models, others) = links_and_ligands(chain, parents)
+  if models.any(model => not model.is_empty()) { return none }
+
+  var found = Entries()
+  ligands.add(edit found, id, others, chain.sequence) catch _ { panic("no ligand has to move") }
+  found
 }
 
 // The residues that `number` finds, for claims to speak of.

@@ -58,7 +58,7 @@ pub data Chain {
   missing: Set<Reference> = Set(),  // REMARK 465 lists the links that weren't seen, in order.
   differing: Set<Reference> = Set(),  // SEQADV lists the links that differ from a database's.
   remarked: List<Remarked> = [],
-  record_lines: List<Int> = [],  // The lines that refer to it, apart from atoms and remarks.
+  record_lines: List<(Reference, Int)> = [],  // Each line's references, but for atoms and remarks.
 }
 
 // A record or a remark gives this reference in columns.
@@ -210,7 +210,7 @@ fn Structure.add_record_line(edit self, mentions: [Mention], line_number: Int) {
   claim @builds_on(old self)
 
   for mention in mentions {
-    @chain(mention.reference.chain).record_lines.push(line_number)
+    @chain(mention.reference.chain).record_lines.push((mention.reference, line_number))
   }
 }
 
