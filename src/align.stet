@@ -7,12 +7,16 @@
 //
 // Wrong names are priced, and not just ruled out, so that a mutated residue is reported. Otherwise
 // it could be matched with the same name further on, and scatter the residues that follow it.
+//
+// If the curator has given a residue its place, only the placements that put it there count, and
+// its name needn't be right.
 import ./labels { highest_number }
 
 part proofs/align
 
 const contradiction_cost = 2
 const wrong_name_cost = 3
+const ruled_out = 65_535  // This stands for infinity. A real cost is at most 5 for each link.
 
 // What the coordinates say about a link and the one before it.
 pub type Join = bonded | broken | unknown
@@ -24,13 +28,14 @@ pub table Join.contradicts(self, skips_places: Bool) -> Bool {
 }
 
 // A residue that was seen. It has several names if it's modified, or was modeled in several ways.
-pub data Link { names: List<Text>, join: Join = :bonded }
+pub data Link { names: List<Text>, join: Join = :bonded, given_place: Size? = none }
 
 // A link at a place that has another name. Places count from 0.
 pub data Misnamed { link: Size, place: Size }
 
 pub type NoAlignment =
   | too_many_links
+  | no_room  // No placement has all the given places.
   | wrong_names(List<Misnamed>)
   | tie(link: Size, place: Size, other_place: Size)
 
@@ -38,11 +43,15 @@ pub type NoAlignment =
 // Costs fit in 16 bits, which keeps the longest chain's 25 million of them small.
 type Row = List<u16>
 
-// Each link has a place in the sequence, after that of the link before it.
+// Each link has a place in the sequence, after that of the link before it. Any that was given a
+// place has that one.
 pub spec fn is_placement(sequence: [Text], links: [Link], places: [Size]) -> Bool {
   places.size == links.size
     and (every i in 0..places.size { i <= places[i] <= sequence.size - links.size + i })
-    and every i in 1..places.size { places[i - 1] < places[i] }
+    and (every i in 1..places.size { places[i - 1] < places[i] })
+    and every i in 0..places.size {
+      if links[i].given_place is some(given) { places[i] == given }
+    }
 }
 
 // What a placement pays for its first `count` links.
@@ -67,7 +76,9 @@ pub fn align(sequence: [Text], links: [Link]) -> List<Size> {
   require sequence.size <= highest_number
   claim if succeeds { is_placement(sequence, links, result) }
   claim if succeeds {
-    every i, link in links { link.names.has(sequence[result[i]]) }
+    every i, link in links {
+      link.given_place is not none or link.names.has(sequence[result[i]])
+    }
   }
 
   // A chain that aligns equally well in two ways never gets an answer.
@@ -91,12 +102,14 @@ pub fn align(sequence: [Text], links: [Link]) -> List<Size> {
       later_skips is none
     }
 
+    invariant every i in link..links.size { rows[i][places[i] - i] < ruled_out }
     invariant if tie is none {
       every i in link..links.size { is_chosen(rows, links, places, i) }
     }
 
     join = if link + 1 < links.size { links[link + 1].join } else { Join.unknown }
     (skips, rival) = cheapest(row, later_skips, join)
+    if row[skips] == ruled_out { fail NoAlignment.no_room }
     if rival is some(other) { tie = :tie(link, link + skips, link + other) }
     places[link] = link + skips
     later_skips = skips
@@ -104,7 +117,9 @@ pub fn align(sequence: [Text], links: [Link]) -> List<Size> {
 
   var misnamed = List<Misnamed>()
   for link, place in places {
-    if not links[link].names.has(sequence[place]) { misnamed.push(Misnamed { link, place }) }
+    if links[link].given_place is none and not links[link].names.has(sequence[place]) {
+      misnamed.push(Misnamed { link, place })
+    }
   }
 
   if not misnamed.is_empty() { fail NoAlignment.wrong_names(misnamed) }
@@ -136,12 +151,27 @@ fn cost_rows(sequence: [Text], links: [Link]) -> List<Row> {
   var rows = List<Row>()
   for index, link in links {
     names = sequence[index..index + width]
-    rows.push(
-      if index == 0 { first_row(link, names) } else { next_row(rows[index - 1], link, names) }
-    )
+    var row = if index == 0 {
+      first_row(link, names)
+    } else {
+      next_row(rows[index - 1], link, names)
+    }
+
+    if link.given_place is some(place) { rule_out_others(edit row, place - index) }
+    rows.push(row)
   }
 
   rows
+}
+
+fn rule_out_others(edit row: [u16], given_skips: Int) {
+  claim every skips in 0..row.size {
+    row[skips] == if skips == given_skips { (old row)[skips] } else { ruled_out }
+  }
+
+  for skips in 0..row.size {
+    if skips != given_skips { row[skips] = ruled_out }
+  }
 }
 
 fn first_row(link: Link, names: [Text]) -> Row { names.map(name => u16(name_cost(link, name))) }
@@ -150,7 +180,8 @@ fn next_row(previous: [u16], link: Link, names: [Text]) -> Row {
   require previous.size == names.size
   claim result.size == names.size
   claim every skips in 0..names.size {
-    result[skips] == least_before(previous, skips, link.join) + name_cost(link, names[skips])
+    result[skips]
+      == min(least_before(previous, skips, link.join) + name_cost(link, names[skips]), ruled_out)
   }
 
   var row = List<u16>(), cheapest_earlier = previous[0]
@@ -162,7 +193,7 @@ fn next_row(previous: [u16], link: Link, names: [Text]) -> Row {
       cost = min(cost, Int(cheapest_earlier) + join_cost(true, link.join))
     }
 
-    row.push(u16(cost + name_cost(link, name)))
+    row.push(u16(min(cost + name_cost(link, name), ruled_out)))
     cheapest_earlier = min(cheapest_earlier, previous[skips])
   }
 

@@ -54,6 +54,24 @@ test "any of a link's names will do" {
   expect align(names_of("AMS"), [Link { names: ["X", "M"] }]) == [1]
 }
 
+fn aligned_with(sequence: Str, seen: Str, link: Size, place: Size) -> List<Size> {
+  var links = links_of(seen)
+  links[link].given_place = place
+  align(names_of(sequence), links)
+}
+
+test "only the placements that have a given place count" {
+  expect aligned_with("AGSAGS", "AGS", 1, 4) == [3, 4, 5]
+  expect aligned_with("MAGS", "MWGS", 1, 1) == [0, 1, 2, 3]
+  expect aligned_with("AKGGKS", "A/G/S", 0, 0) fails :tie(1, 2, 3)
+  expect aligned_with("MAGS", "AG", 1, 0) fails :no_room
+}
+
+test "the costliest placement of the longest chain isn't taken for one that's ruled out" {
+  links = List.filled_by(highest_number, i => Link { names: ["W"], join: :broken, given_place: i })
+  expect align(names_of("A".repeat(highest_number)), links).size == highest_number
+}
+
 // Tries every subset of the sequence's places, and returns those that cost least.
 fn best_by_brute_force(sequence: [Text], links: [Link]) -> List<List<Size>> {
   var best = List<List<Size>>(), lowest = Int.max_value()
@@ -64,6 +82,7 @@ fn best_by_brute_force(sequence: [Text], links: [Link]) -> List<List<Size>> {
     }
 
     if places.size != links.size { continue }
+    if any i in 0..links.size { (links[i].given_place else places[i]) != places[i] } { continue }
 
     var cost = 0
     for i, link in links {
@@ -92,36 +111,58 @@ fn texts_of(pieces: [Str], most: Int) -> List<Text> {
   texts
 }
 
+fn expect_best(sequence: [Text], links: [Link]) {
+  best = best_by_brute_force(sequence, links)
+  places = align(sequence, links) catch e {
+    match e {
+      :too_many_links => expect best.is_empty() and links.size > sequence.size
+      :no_room => expect best.is_empty() and links.any(link => link.given_place is not none)
+      :wrong_names(misnamed) => {
+        expect not misnamed.is_empty()
+        expect best.any(way => misnamed == misnamed_in(sequence, links, way))
+      }
+      :tie(link, place, other) => {
+        expect place < other
+        expect best.any(way => way[link] == place) and best.any(way => way[link] == other)
+      }
+    }
+
+    return
+  }
+
+  expect best == [places]
+  expect misnamed_in(sequence, links, places).is_empty()
+}
+
+fn misnamed_in(sequence: [Text], links: [Link], way: [Size]) -> List<Misnamed> {
+  List.filled_by(way.size, link => Misnamed { link, place: way[link] }).filter(found => {
+    links[found.link].given_place is none and links[found.link].names != [sequence[found.place]]
+  })
+}
+
+fn chains_of(most: Int) -> List<List<Link>> {
+  texts_of(["A", "G", "/A", "/G", "?A", "?G"], most)
+    .filter(seen => not seen.starts_with("/") and not seen.starts_with("?"))
+    .map(seen => links_of(seen))
+}
+
 test "agrees with brute force on every small chain" {
   set_time_limit(120s)
+  chains = chains_of(4)
   for sequence in texts_of(["A", "G"], 6) {
-    for seen in texts_of(["A", "G", "/A", "/G", "?A", "?G"], 4) {
-      if seen.starts_with("/") or seen.starts_with("?") { continue }
-      letters = seen.replace("/", "").replace("?", "")
-      best = best_by_brute_force(names_of(sequence), links_of(seen))
-      places = aligned(sequence, seen) catch e {
-        match e {
-          :too_many_links => expect best.is_empty()
-          :wrong_names(misnamed) => {
-            expect not misnamed.is_empty()
-            expect best.any(way => {
-              misnamed
-                == List
-                  .filled_by(way.size, link => Misnamed { link, place: way[link] })
-                  .filter(it_is => sequence[it_is.place] != letters[it_is.link])
-            })
-          }
-          :tie(link, place, other) => {
-            expect place < other
-            expect best.any(way => way[link] == place) and best.any(way => way[link] == other)
-          }
-        }
+    for links in chains { expect_best(names_of(sequence), links) }
+  }
+}
 
-        continue
-      }
-
-      expect best == [places]
-      expect places.map(place => sequence[place]) == letters.bytes
+test "and with any places given to any of its links" {
+  set_time_limit(120s)
+  sequence = names_of(each("AAAAA", "AGAGA", "GAAGG", "AGGAG", "GGA"))
+  choices = sequence.size + 2  // Each place, one past the end, and none.
+  for chain in chains_of(3) {
+    for pattern in 0..choices.pow(chain.size) {
+      expect_best(sequence, List.filled_by(chain.size, i => {
+        Link { ..chain[i], given_place: Size.of(pattern / choices.pow(i) % choices - 1) }
+      }))
     }
   }
 }

@@ -270,6 +270,7 @@ fn place(id: u8, sequence: [Text], model: [Residue], links: [Link]) -> List<Size
   align.align(sequence, links) catch e {
     fail match e {
       :too_many_links => Problem.too_many_links(links.size, sequence.size)
+      :no_room => panic("no link is given a place yet")
       :wrong_names(misnamed) => Problem.wrong_names(misnamed.map(wrong => WrongName {
         residue: model[wrong.link].reference(id),
         place: wrong.place + 1,

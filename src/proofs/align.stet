@@ -36,9 +36,13 @@ spec fn are_costs(sequence: [Text], links: [Link], rows: [Row]) -> Bool {
     and (every i in 0..rows.size { rows[i].size == sequence.size - links.size + 1 })
     and every i in 0..rows.size {
       every skips in 0..rows[i].size {
+        before = if i == 0 { 0 } else { least_before(rows[i - 1], skips, links[i].join) }
         rows[i][skips]
-          == name_cost(links[i], sequence[i + skips])
-            + if i == 0 { 0 } else { least_before(rows[i - 1], skips, links[i].join) }
+          == if links[i].given_place is some(given) and given != i + skips {
+            ruled_out
+          } else {
+            min(before + name_cost(links[i], sequence[i + skips]), ruled_out)
+          }
       }
     }
 }
@@ -54,11 +58,13 @@ spec fn is_only_best(row: [u16], later_skips: Int?, join: Join, best: Int, count
   }
 }
 
-// No other place for link `i` is as good, given the place of the link after it.
+// Link `i`'s place isn't ruled out, and no other is as good, given the place of the link after it.
 spec fn is_chosen(rows: [Row], links: [Link], places: [Size], i: Int) -> Bool {
   0 <= i < rows.size
     and rows.size == links.size
     and places.size == links.size
+    and 0 <= places[i] - i < rows[i].size
+    and rows[i][places[i] - i] < ruled_out
     and if i + 1 == links.size {
       is_only_best(rows[i], none, :unknown, places[i] - i, rows[i].size)
     } else {
