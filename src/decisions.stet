@@ -1,0 +1,89 @@
+// Reads the curator's decisions, which have a line such as "A GLY 52A 45" for each residue.
+import ./labels { Label, NewNumber, Number }
+import ./records { Reference, chain_name }
+import ./structure { Chain, Structure }
+
+pub type Place = link(NewNumber) | ligand
+pub data Decision { place: Place, line: Int, has_atoms: Bool }
+
+// One chain's decisions. A residue with alternative compounds is here under each of their names.
+pub type Decisions = Map<Reference, Decision>
+
+pub type BadLine =
+  | malformed(line: Int)
+  | repeated(line: Int, Reference, first_line: Int)
+  | no_atoms(line: Int, chain: u8)
+
+pub BadLine is Shown {
+  fn text(self) -> Text {
+    match self {
+      :malformed(line) => "line {line}: expected a chain, a residue's name, its old number, "
+        + "and then a number from 1 to 9999 or the word ligand"
+      :repeated(line, residue, first_line) =>
+        "line {line}: {residue} is already placed, on line {first_line}"
+      :no_atoms(line, chain) => "line {line}: chain {chain_name(chain)} has no atoms"
+    }
+  }
+}
+
+// Returns the decisions of each chain that the text names.
+pub fn read(text: [u8], file: Structure) -> Map<u8, Decisions> {
+  var found = Map<u8, Decisions>(), compounds = Map<u8, Compounds>()
+
+  // A lone CR ends a line too, or a comment could hide the decisions that follow it.
+  with_line_feeds = text.replace("\r\n", "\n").replace("\r", "\n")
+  for index, content in with_line_feeds.split('\n').list() {
+    line = index + 1
+    if content.starts_with("#") or content.trim().is_empty() { continue }
+
+    (residue, place) = parse(content) else fail BadLine.malformed(line)
+    id = residue.chain
+    chain = file.chains.get(id) else fail BadLine.no_atoms(line, id)
+    if chain.models.is_empty() { fail BadLine.no_atoms(line, id) }
+
+    names = compounds.get_or_insert_by(id, () => compounds_of(id, chain)).get(residue) else []
+    edit decisions = found.get_or_insert(id, Map())
+    decision = Decision { place, line, has_atoms: not names.is_empty() }
+    for compound in [residue] + names.map(name => Reference { ..residue, target: :named(name) }) {
+      first_line = decisions.get_or_insert(compound, decision).line
+      if first_line != line { fail BadLine.repeated(line, residue, first_line) }
+    }
+  }
+
+  found
+}
+
+fn parse(line: [u8]) -> (Reference, Place)? {
+  [[chain], name, label, place] = line.words().list() else return none
+  residue = Reference {
+    chain: if chain == '_' { ' ' } else { chain },
+    target: :named(name.utf8_lossy()),
+    label: try parse_label(label),
+  }
+
+  if place == "ligand" { return (residue, :ligand) }
+  (residue, :link(try NewNumber.of(try place.parse_digits(10))))
+}
+
+fn parse_label(word: [u8]) -> Label? {
+  letter = labels.letter_at(word, word.size - 1)
+  digits = if letter is none { word } else { word[..word.size - 1] }
+  Label { number: try Number.of(try digits.to_int()), letter }
+}
+
+// For each name and label that has atoms, all the names that its residue has in any model.
+type Compounds = Map<Reference, List<Text>>
+
+fn compounds_of(id: u8, chain: Chain) -> Compounds {
+  var found = Compounds()
+  for model in chain.models {
+    for residue in model {
+      for name in residue.names {
+        compound = Reference { chain: id, target: :named(name), label: residue.label }
+        for other in residue.names { found.get_or_insert(compound, []).push_unique(other) }
+      }
+    }
+  }
+
+  found
+}
