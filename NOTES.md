@@ -85,6 +85,7 @@
 - The whole file is refused if it has no atoms, starts with a byte-order mark, has an atom without
   coordinates, or has a residue number that isn't a decimal within its columns.
 - `--out` may replace an existing file, but never the input or the decisions.
+- With `--place`, no option may be given twice. Its lines end in LF, CR LF or CR.
 - In the decisions, tabs count as blanks, a line of only blanks is empty, and a comment's `#` must
   be the line's first character. Names, insertion letters and `ligand` are case-sensitive. `_` always
   means the blank chain. A fifth column, such as the table's note, makes a line malformed.

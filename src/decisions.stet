@@ -1,7 +1,8 @@
 // Reads the curator's decisions, which have a line such as "A GLY 52A 45" for each residue.
 import ./labels { Label, NewNumber, Number }
+import ./problems { Problem }
 import ./records { Reference, chain_name }
-import ./structure { Chain, Structure }
+import ./structure { Chain, Model, Structure }
 
 pub type Place = link(NewNumber) | ligand
 pub data Decision { place: Place, line: Int, has_atoms: Bool }
@@ -51,6 +52,40 @@ pub fn read(text: [u8], file: Structure) -> Map<u8, Decisions> {
   }
 
   found
+}
+
+// Gives each chain its decisions, and each residue with atoms its own.
+pub fn apply(edit file: Structure, decided: Map<u8, Decisions>) {
+  for id, decisions in decided {
+    edit chain = file.chains.get(id) else panic("a decision's chain has atoms")
+    chain.decisions = decisions
+    mark(edit chain.models, id, decisions)
+  }
+}
+
+fn mark(edit models: [Model], id: u8, decisions: Decisions) {
+  for edit model in models {
+    for edit residue in model {
+      for name in residue.names {
+        compound = Reference { chain: id, target: :named(name), label: residue.label }
+        if decisions.get(compound) is some(decision) { residue.given = decision.place }
+      }
+    }
+  }
+}
+
+// Fails if a chain's decisions can't be followed, however it aligns.
+pub fn check(chain: Chain) {
+  var taken = Map<NewNumber, (Reference, Int)>()
+  for residue, decision in chain.decisions {
+    :link(number) = decision.place else continue
+    if number > chain.sequence.size {
+      fail Problem.past_the_end(residue, number, chain.sequence.size)
+    }
+
+    (first, line) = taken.get_or_insert(number, (residue, decision.line))
+    if line != decision.line { fail Problem.same_place(first, residue, number) }
+  }
 }
 
 fn parse(line: [u8]) -> (Reference, Place)? {

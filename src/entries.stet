@@ -1,4 +1,5 @@
 // A chain's residues with their old and new numbers, and the lookup of what a reference means.
+import ./decisions { Place }
 import ./labels { Label, NewNumber }
 import ./problems { Problem }
 import ./records { Reference }
@@ -15,6 +16,13 @@ pub table Kind | note: Str {
 pub data Entry { kind: Kind, names: List<Text>, label: Label, number: NewNumber? }
 
 pub fn Entry.is_changed(self) -> Bool { @number is some(number) and @label != Label { number } }
+
+pub fn Entry.is_at(self, place: Place) -> Bool {
+  match place {
+    :link(number) => @kind is :seen | :listed and @number == number
+    :ligand => @kind == :ligand
+  }
+}
 
 // Tests whether whatever refers to this residue, by any of its names, could mean this entry.
 pub fn Entry.stands_for(self, residue: Residue) -> Bool {

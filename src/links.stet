@@ -138,6 +138,7 @@ pub fn number(id: u8, chain: Chain, models: [List<Residue>], parents: Parents) -
     }
 
     check_last_link(id, model)
+    check_room(id, chain.sequence, model)
     if numbered.has_all(id, model) { continue }
     numbered.add_model(id, chain.sequence, model, parents, edit taken)
   }
@@ -263,6 +264,7 @@ fn links_of(model: [Residue], parents: Parents) -> List<Link> {
   List.filled_by(model.size, i => Link {
     names: polymer.known_names(model[i], parents),
     join: if i == 0 { :unknown } else { polymer.join(model[i - 1], model[i]) },
+    given_place: model[i].given_number().map(number => Size(number - 1)),
   })
 }
 
@@ -270,7 +272,7 @@ fn place(id: u8, sequence: [Text], model: [Residue], links: [Link]) -> List<Size
   align.align(sequence, links) catch e {
     fail match e {
       :too_many_links => Problem.too_many_links(links.size, sequence.size)
-      :no_room => panic("no link is given a place yet")
+      :no_room => panic("the placed links have been checked for room")
       :wrong_names(misnamed) => Problem.wrong_names(misnamed.map(wrong => WrongName {
         residue: model[wrong.link].reference(id),
         place: wrong.place + 1,
@@ -292,7 +294,27 @@ fn check_last_link(id: u8, model: [Residue]) {
     }
   }
 
-  fail Problem.may_be_ligand(model[last].reference(id))
+  if model[last].given is none { fail Problem.may_be_ligand(model[last].reference(id)) }
+}
+
+// Fails unless some alignment gives every placed link its number.
+fn check_room(id: u8, sequence: [Text], model: [Residue]) {
+  var previous: (Size, NewNumber)? = none
+  for i, link in model {
+    number = link.given_number() else continue
+    if previous is some((k, its)) and number - its < i - k {
+      (earlier, later) = (model[k].reference(id), link.reference(id))
+      if number < its { fail Problem.placed_backward(earlier, later, its, number) }
+      fail Problem.no_room_between(earlier, later, its, number)
+    }
+
+    if number <= i { fail Problem.no_room_before(link.reference(id), number) }
+    previous = (i, number)
+  }
+
+  if previous is some((k, its)) and sequence.size - its < model.size - 1 - k {
+    fail Problem.no_room_after(model[k].reference(id), its)
+  }
 }
 
 // An alignment takes the file's order to be the backbone's. Only a ring's closing bond may defy it.

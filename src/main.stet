@@ -1,6 +1,7 @@
-// renumber FILE [--out FILE]
+// renumber FILE [--place FILE] [--out FILE]
 import cli
 import io
+import ./decisions
 import ./renumber
 import ./structure
 
@@ -8,10 +9,13 @@ import ./structure
 // numbers.
 data Options {
   file: cli.File,
-  out: cli.File?,  // save the renumbered file here; without this, nothing is saved
+  place: cli.File?,  // follow the decisions in this file, such as "A GLY 52A 45"
+  out: cli.File?,    // save the renumbered file here; without this, nothing is saved
 }
 
-Options is cli.Cli { file as "FILE", out as "-o --out FILE" }
+Options is cli.Cli {
+  file as "FILE", place as "--place FILE", out as "-o --out FILE"
+}
 
 table Exit        | code: u8 {
   done            | 0
@@ -26,29 +30,46 @@ type Failure { exit: Exit, message: Text }
 claim never uses files except [files.read, io.save]
 claim never uses io.save except [run]
 
-fn run(file: Path, out: Path?) -> Exit {
-  // What's saved is what `renumber` made of the input, and it isn't saved over the input.
+fn run(file: Path, place: Path?, out: Path?) -> Exit {
+  // What's saved is what `renumber` made of the input and the decisions, and isn't saved over
+  // either.
   claim before io.save(path, saved, _) {
     out is some(named)
       and path == named
       and io.is_same_file(file, path) returned false
-      and any io.read(from, _) returned input {
-        from == file
-          and any renumber.renumber(given) returned made { given == input and saved == made.output }
+      and (if place is some(decided) { io.is_same_file(decided, path) returned false })
+      and any renumber.renumber(input, placing) returned made {
+        saved == made.output
+          and (any io.read(from, _) returned bytes { from == file and bytes == input })
+          and if place is some(decided) {
+            any io.read(from, _) returned bytes { from == decided and bytes == placing }
+          } else {
+            placing.is_empty()
+          }
       }
   }
 
   claim if succeeds and out is not none { io.save returned _ }
   claim if succeeds {
-    any renumber.renumber(_) returned made {
+    any renumber.renumber(_, _) returned made {
       result == if made.unchanged.is_empty() { :done } else { :chain_unchanged }
     }
   }
 
-  input = io.read(file) catch e { fail Failure { exit: :bad_input, message: "{e}" } }
-  if out is some(path) { refuse_overwrite(file, path) }
-  renumbered = renumber.renumber(input) catch structure.Unreadable(reason) {
-    fail Failure { exit: :bad_input, message: "{reason}" }
+  input = read_input(file)
+  placing = if place is some(path) { read_input(path) } else { List<u8>() }
+  if out is some(path) {
+    refuse_overwrite(file, path, "the input file")
+    if place is some(decided) { refuse_overwrite(decided, path, "the file of decisions") }
+  }
+
+  renumbered = renumber.renumber(input, placing) catch e {
+    message = match e {
+      structure.Unreadable(reason) => "{reason}"
+      decisions.BadLine(reason) => "--place, {reason}"
+    }
+
+    fail Failure { exit: :bad_input, message }
   }
 
   for report in renumbered.unchanged { say("{report}") }
@@ -57,14 +78,18 @@ fn run(file: Path, out: Path?) -> Exit {
   if renumbered.unchanged.is_empty() { :done } else { :chain_unchanged }
 }
 
-// The input is the only lasting record of the author's numbers.
-fn refuse_overwrite(file: Path, out: Path) {
+fn read_input(file: Path) -> List<u8> {
+  io.read(file) catch e { fail Failure { exit: :bad_input, message: "{e}" } }
+}
+
+// The inputs are the only lasting record of the author's numbers and the curator's decisions.
+fn refuse_overwrite(file: Path, out: Path, called: Str) {
   is_same = io.is_same_file(file, out) catch e {
     fail Failure { exit: :output_lost, message: "{e}" }
   }
 
   if is_same {
-    fail Failure { exit: :bad_input, message: "--out names the input file" }
+    fail Failure { exit: :bad_input, message: "--out names {called}" }
   }
 }
 
@@ -76,9 +101,15 @@ fn deliver(renumbered: renumber.Renumbered, out: Path?) {
 
 fn say(message: Str) { io.print_error("renumber: {message}") }
 
+// A repeated option takes its last value, so a second --place would silently drop the first.
+fn read_options() -> Options {
+  options = cli.read<Options>("renumber")
+  if options.place is none { options } else { cli.read<Options>("renumber", reject_repeats: true) }
+}
+
 fn main() -> u8 {
-  options = cli.read<Options>("renumber") catch e { return cli.report(e) }
-  exit = run(options.file.path(), options.out?.path()) catch failure {
+  options = read_options() catch e { return cli.report(e) }
+  exit = run(options.file.path(), options.place?.path(), options.out?.path()) catch failure {
     say(failure.message)
     failure.exit
   }

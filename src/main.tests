@@ -271,3 +271,89 @@ test "a record with no chain identifier gets a warning, though the waters have n
     + "residue that's missing from a chain of only ligands and waters, on line 2\n"
   expect_run(head + seen, CommandResult { stdout, stderr }, head + with_new_a(seen))
 }
+
+// Runs the command with these decisions too. `saved` is none if nothing may be saved.
+fn expect_placed(input: Str, placing: Str, ran: CommandResult, saved: Text?) {
+  with_input(input, () => {
+    write_file("place", placing)
+    expect run_command("in --place place --out out") == ran
+    expect read_file("out") == saved
+  })
+}
+
+fn with_a_tie(glycine: Str, serine: Str, water: Str) -> Text {
+  "SEQRES   1 A    7  MET GLY SER GLY SER ALA LYS\n"
+    + "HELIX    1   1 GLY A   {glycine}  SER A   {serine}  1                                   2\n"
+    + trace_of(["GLY A  {glycine}", "SER A  {serine}"])
+    + "TER\n"
+    + "HETATM    3  O   HOH A   {water}       0.000  20.000   0.000  1.00 20.00           O\nEND\n"
+}
+
+test "a decision settles a tie" with scenarios {
+  stdout = heading + """
+    A      GLY       11    4  placed
+    A      SER       12    5
+    A      HOH        5    8  not in the sequence
+
+    """
+  placing = "# From the author\n\nA  GLY  11  4\n"
+  expect_placed(
+    with_a_tie("11", "12", "5"),
+    placing,
+    CommandResult { stdout },
+    with_a_tie(" 4", " 5", "8"),
+  )
+}
+
+test "a placed residue's name needn't match, and isn't rewritten" with scenarios {
+  stdout = heading + """
+    A      MET       21    1
+    A      CYS       22    2
+    A      ALA       23    3  placed, the sequence has LYS
+    A      SER       24    4
+    A      TRP       25    5
+    A      ALA      25A    6  placed, the sequence has ARG
+    A      HIS       26    7
+
+    """
+  saved = with_two_alanines([" 1", " 2", " 3", " 4", " 5", " 6", " 7"])
+  expect_placed(two_alanines, "A ALA 25A 6\nA ALA 23 3\n", CommandResult { stdout }, saved)
+}
+
+const three_bonded = "SEQRES   1 A    5  MET GLY SER GLY SER\nSEQRES   1 B    3  LYS TRP CYS\n"
+  + trace_of(["MET A  11", "GLY A  12", "SER A  13"])
+  + "TER\n"
+  + trace_of(["TRP B  32", "CYS B  33"], y: 40.0)
+  + "TER\nEND\n"
+
+test "a decision that would part bonded links stops just its own chain" with scenarios {
+  stdout = heading + "B      TRP       32    2\nB      CYS       33    3\n"
+  stderr = "renumber: chain A is left unchanged: MET A 11 is bonded to GLY A 12, "
+    + "but they align with numbers 1 and 4\n"
+  ran = CommandResult { exit_code: 1, stdout, stderr }
+  expect_placed(three_bonded, "A GLY 12 4\n", ran, three_bonded.replace(" B  3", " B   "))
+}
+
+test "nothing is saved if a line of the decisions is bad" with scenarios {
+  (line, message) = each(
+    ("A GLY 12 4", "GLY A 12 is already placed, on line 1"),
+    ("C GLY 12 4", "chain C has no atoms"),
+    (
+      "A GLY 13",
+      "expected a chain, a residue's name, its old number, and then a number from 1 to 9999 or the word ligand",
+    ),
+  )
+  placing = "A GLY 12 2\n# Checked again\n{line}\n"
+  expect_placed(three_bonded, placing, refusal(2, "--place, line 3: {message}"), none)
+}
+
+test "nor if they can't be read, or would be overwritten or ignored" with scenarios {
+  with_input(three_bonded, () => {
+    write_file("place", "A GLY 12 2\n")
+    expect run_command("in --place x -o out") == refusal(2, `"x": no such file or folder`)
+    expect run_command("in --place place -o ./place")
+      == refusal(2, "--out names the file of decisions")
+    expect run_command("in --place x --place place -o out").exit_code == 2
+    expect read_file("out") is none and read_file("place") == "A GLY 12 2\n"
+  })
+}

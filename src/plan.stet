@@ -1,5 +1,6 @@
 // Decides a chain's new numbers. Either every record that refers to the chain is accounted for, or
 // none of it changes.
+import ./decisions { Decisions }
 import ./entries { Entries, Entry, could_mean, is_identified }
 import ./polymer
 import ./problems { Problem }
@@ -9,7 +10,9 @@ import ./rewrite { NewNumbers }
 import ./structure { Chain, Parents, Remarked }
 
 pub data Plan {
-  entries: Set<Entry> = Set(),  // These get a new number, and the file refers to them.
+  // These were placed, or get a new number and the file refers to them.
+  entries: Set<Entry> = Set(),
+  placed: Set<Entry> = Set(),
   numbers: NewNumbers = Map(),
   contradictions: List<Reference> = [],
   stale_lines: List<Int> = [],  // These remarks may still have old numbers afterward.
@@ -46,7 +49,22 @@ pub fn plan_chain(id: u8, chain: Chain, parents: Parents) -> Plan? {
   numbered = try residues.number(id, chain, parents)
   var plan = resolve(chain, numbered.entries)
   plan.contradictions = copy numbered.contradictions
+  plan.add_placed(chain.decisions, numbered.entries)
   plan
+}
+
+// Fails unless each residue has what it was given. A model that isn't aligned takes another's
+// numbers, and only this compares those with the decisions.
+fn Plan.add_placed(edit self, decisions: Decisions, known: Entries) {
+  for residue, decision in decisions {
+    entry = known.meaning_of(residue, decision.line) catch _ {
+      fail Problem.ambiguous_decision(residue)
+    }
+
+    if not entry.is_at(decision.place) { fail Problem.models_disagree(residue) }
+    @entries.add(entry)
+    @placed.add(entry)
+  }
 }
 
 // The reference can't be identified, and some residue could have its label, now or afterward.

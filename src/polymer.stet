@@ -33,10 +33,17 @@ pub fn find_links(model: [Residue], sequence: [Text], parents: Parents) -> List<
 
   // Beside a protein, a sugar's atoms are a cofactor's, such as ATP.
   is_nucleic = sequence.any(name => nucleotides.has(name))
+
+  // A placed residue may lie among the ligands, so it doesn't move the TER that ends the chain.
+  last_in_atom_records = is_link.find_last_where(it_is => it_is) else 0
+  for i, residue in model {
+    if residue.given_number() is not none { is_link[i] = true }
+  }
+
   first = is_link.find(true) else model.size
   last = is_link.find_last_where(it_is => it_is) else 0
   for i, residue in model {
-    if i > last and residue.follows_ter { break }
+    if i > last_in_atom_records and residue.follows_ter { break }
 
     // A standard amino acid in HETATM records is usually a free one, such as a substrate.
     is_modified = is_declared[i] and not has_standard_name(residue)

@@ -24,6 +24,13 @@ pub type Problem =
   | no_free_number(Reference)
   | unknown_reference(Reference, line: Int)
   | ambiguous_reference(Reference, line: Int)
+  | ambiguous_decision(Reference)
+  | past_the_end(Reference, place: Int, declared: Int)
+  | same_place(Reference, other: Reference, place: Int)
+  | placed_backward(Reference, later: Reference, place: Int, later_place: Int)
+  | no_room_before(Reference, place: Int)
+  | no_room_between(Reference, later: Reference, place: Int, later_place: Int)
+  | no_room_after(Reference, place: Int)
 
 pub Problem is Shown {
   fn text(self) -> Text {
@@ -49,6 +56,21 @@ pub Problem is Shown {
       :unknown_reference(residue, line) => "line {line} refers to {residue}, which can't be found"
       :ambiguous_reference(residue, line) =>
         "line {line} refers to {residue}, which could be either of two residues"
+      :ambiguous_decision(residue) => "{residue} is placed, but could be either of two residues"
+      :past_the_end(residue, place, 0) =>
+        "{residue} is placed at {place}, but the chain has no SEQRES records"
+      :past_the_end(residue, place, declared) =>
+        "{residue} is placed at {place}, but the sequence has only {residues(declared)}"
+      :same_place(residue, other, place) => "{residue} and {other} would both be number {place}"
+      :placed_backward(residue, later, place, later_place) =>
+        "{residue} and {later} are placed at {place} and {later_place}, against the file's order"
+      :no_room_before(residue, place) =>
+        "{residue} is placed at {place}, which leaves no room for the links before it"
+      :no_room_between(residue, later, place, later_place) =>
+        "{residue} and {later} are placed at {place} and {later_place}, "
+          + "which leaves no room for the links between them"
+      :no_room_after(residue, place) =>
+        "{residue} is placed at {place}, which leaves no room for the links after it"
     }
   }
 }

@@ -1,5 +1,6 @@
 // Renumbers a whole file, and words what the curator is told about it.
 import unicode
+import ./decisions
 import ./entries { Entry, are_well_numbered, could_mean, is_identified }
 import ./labels { NewNumber }
 import ./lines { is_in_record }
@@ -111,14 +112,15 @@ pub spec fn keeps_bonded_together(
   }
 }
 
-pub fn renumber(input: [u8]) -> Renumbered {
+// `placing` is the text of the curator's decisions.
+pub fn renumber(input: [u8], placing: [u8] = []) -> Renumbered {
   claim if succeeds { differs_only_in_labels(result.output, input) }
   claim if succeeds {
     every report in result.unchanged { is_left_unchanged(result.output, input, report.chain) }
   }
 
   claim if succeeds {
-    structure.read(input) returns file and every id, chain in file.chains {
+    read(input, placing) returns file and every id, chain in file.chains {
       result.unchanged.any(report => report.chain == id)
         or (follows_sequence(result.output, input, id, chain, file.parents)
           and follows_residues(result.output, input, id, residues_of(id, chain, file.parents)))
@@ -126,19 +128,19 @@ pub fn renumber(input: [u8]) -> Renumbered {
   }
 
   claim if succeeds {
-    structure.read(input) returns file and every id, chain in file.chains {
+    read(input, placing) returns file and every id, chain in file.chains {
       result.unchanged.any(report => report.chain == id)
         or keeps_bonded_together(result.output, input, id, links_by_model(chain, file.parents))
     }
   }
 
   claim if succeeds {
-    structure.read(input) returns file and every id, chain in file.chains {
+    read(input, placing) returns file and every id, chain in file.chains {
       are_well_numbered(residues_of(id, chain, file.parents), chain.sequence)
     }
   }
 
-  file = structure.read(input)
+  file = read(input, placing)
   var numbers = NewNumbers(), unchanged = List<Report>(), warnings = List<Text>()
   var rows: List<List<Text>> = [["chain", "residue", "old", "new", "note"]]
   var stale_lines = List<Int>()
@@ -169,7 +171,7 @@ pub fn renumber(input: [u8]) -> Renumbered {
 
     chain_plan = planned else continue
     add_all(edit numbers, chain_plan.numbers)
-    rows.append(table_rows(id, chain_plan))
+    rows.append(table_rows(id, chain.sequence, chain_plan))
     warnings.append(warnings_of(chain_plan))
     if chain_plan.changes_anything() {
       stale_lines.append(chain_plan.stale_lines + file.selection_lines)
@@ -199,6 +201,13 @@ pub fn renumber(input: [u8]) -> Renumbered {
   }
 }
 
+fn read(input: [u8], placing: [u8]) -> Structure {
+  var file = structure.read(input)
+  decided = decisions.read(placing, file)
+  decisions.apply(edit file, decided)
+  file
+}
+
 fn add_all(edit numbers: NewNumbers, more: NewNumbers) {
   claim every reference: Reference {
     numbers.get(reference) == (more.get(reference) else (old numbers).get(reference))
@@ -207,15 +216,27 @@ fn add_all(edit numbers: NewNumbers, more: NewNumbers) {
   for reference, number in more { numbers[reference] = number }
 }
 
-fn table_rows(id: u8, chain_plan: Plan) -> List<List<Text>> {
+fn table_rows(id: u8, sequence: [Text], chain_plan: Plan) -> List<List<Text>> {
   var rows = List<List<Text>>()
   for entry in chain_plan.in_order() {
     number = entry.number else continue
-    rows.push([chain_name(id), entry.names[0], "{entry.label}", "{number}", entry.kind.note])
+    note: Text = if chain_plan.placed.has(entry) {
+      placed_note(entry, sequence)
+    } else {
+      entry.kind.note
+    }
+
+    rows.push([chain_name(id), entry.names[0], "{entry.label}", "{number}", note])
   }
 
   rows.dedup()  // A ligand has a second entry if a later model gives it another name as well.
   rows
+}
+
+fn placed_note(entry: Entry, sequence: [Text]) -> Text {
+  if entry.kind != :seen { return "placed, {entry.kind.note}" }
+  declared = sequence[(entry.number else panic("a link has a number")) - 1]
+  if entry.names.has(declared) { "placed" } else { "placed, the sequence has {declared}" }
 }
 
 fn warnings_of(chain_plan: Plan) -> List<Text> {

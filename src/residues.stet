@@ -1,5 +1,6 @@
 // Gives each of a chain's residues its new number: the links that were seen, those that weren't,
 // and the ligands.
+import ./decisions
 import ./entries { Entries, Entry, are_well_numbered }
 import ./ligands
 import ./links { Numbered, has_alignments, has_bonds }
@@ -25,6 +26,7 @@ pub fn number(id: u8, chain: Chain, parents: Parents) -> Numbered? {
     every model in links_by_model(chain, parents) { has_bonds(found.entries.all, model) }
   }
 
+  decisions.check(chain)
   (models, others) = links_and_ligands(chain, parents)
   if chain.sequence.is_empty() and models.all(model => model.is_empty()) { return none }
 

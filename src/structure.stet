@@ -1,5 +1,6 @@
 // Reads a file's chains: what each declares, what was seen of it, and what refers to it.
-import ./labels { Label }
+import ./decisions { Decisions, Place }
+import ./labels { Label, NewNumber }
 import ./lines { is_in_record, is_line, is_mentioned, is_record, mentions_of }
 import ./records { Mention, Reference, byte_at, text_at }
 import ./remarks
@@ -41,6 +42,11 @@ pub data Residue {
   is_repeated: Bool = false,  // Two residues have this name and label, and can't be told apart.
   follows_ter: Bool = false,  // A TER record lies between this residue and the one before it.
   ters_before: Int = 0,  // How many TER records the file has before this residue, of any chain.
+  given: Place? = none,  // What the curator decided about it.
+}
+
+pub fn Residue.given_number(self) -> NewNumber? {
+  if @given is some(:link(number)) { number } else { none }
 }
 
 pub fn Residue.reference(self, chain: u8) -> Reference {
@@ -59,6 +65,7 @@ pub data Chain {
   differing: Set<Reference> = Set(),  // SEQADV lists the links that differ from a database's.
   remarked: List<Remarked> = [],
   record_lines: List<(Reference, Int)> = [],  // Each line's references, but for atoms and remarks.
+  decisions: Decisions = Map(),
 }
 
 // A record or a remark gives this reference in columns.

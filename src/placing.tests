@@ -1,0 +1,104 @@
+// What each kind of decision does to chain A, and why some can't be followed.
+import ./renumber { renumber }
+import ./samples { amino, atom, chain_of, seqres, water }
+
+// The table's rows, as in "GLY 52A 3 placed", or the report of a chain that's left unchanged.
+fn outcome(input: Str, placing: Str) -> Text {
+  renumbered = renumber(input, placing)
+  if renumbered.unchanged.first() is some(report) {
+    expect renumbered.output.utf8_lossy() == input
+    return "{report.problem}"
+  }
+
+  renumbered.table_text.lines()[1..].map(row => row.words().list()[1..].join(" ")).join("; ")
+}
+
+const declared = seqres("A", "MET GLY SER GLY SER LYS")
+
+fn models(first: Str, second: Str) -> Text {
+  "{declared}MODEL\n{first}ENDMDL\nMODEL\n{second}ENDMDL\n"
+}
+
+test "among the alignments that follow the decisions, the best wins and a tie is reported" {
+  seen = declared + chain_of("MET 11, /GLY 12, SER 13")
+  expect outcome(seen, "A MET 11 1") == "MET 11 1 placed; GLY 12 4; SER 13 5"
+  expect outcome(seen, "A SER 13 3") == "MET 11 1; GLY 12 2; SER 13 3 placed"
+  expect outcome(declared + chain_of("GLY 11, /LYS 12"), "A LYS 12 6")
+    == "it aligns equally well in two ways, with GLY A 11 as number 2 or 4"
+}
+
+test "a wrong name is reported unless that very residue is placed" {
+  expect outcome(declared + chain_of("MET 11, ALA 12, ALA 13, GLY 14, ALA 15"), "A ALA 13 3")
+    == "ALA A 12 aligns with number 2, where the sequence has GLY; "
+      + "ALA A 15 aligns with number 5, where the sequence has SER"
+}
+
+test "the note gives the sequence's name only if no name or parent matches" {
+  expect outcome(declared + chain_of("MSE 11"), "A MSE 11 1") == "MSE 11 1 placed"
+  expect outcome(declared + amino("APRO A   9", 0) + amino("BSER A   9", 0), "A PRO 9 5")
+    == "PRO 9 5 placed"
+  expect outcome(declared + chain_of("MSE 11"), "A MSE 11 2")
+    == "MSE 11 2 placed, the sequence has GLY"
+}
+
+test "a record has to use a placed residue's own name" {
+  expect outcome("HET    LYS  A  11\n{declared}{chain_of("ALA 11")}", "A ALA 11 6")
+    == "line 1 refers to LYS A 11, which can't be found"
+}
+
+test "a placed residue is a link, though it's alone after a TER or would pass for a ligand" {
+  lone = amino(" LYS A 301", 9, each("ATOM", "HETATM"))
+  expect outcome("{declared}{chain_of("MET 11")}{each("", "TER\n")}{lone}", "A LYS 301 6")
+    == "MET 11 1; LYS 301 6 placed"
+}
+
+test "it draws in what continues its backbone, but not the ligands after a TER" {
+  start = declared + chain_of("MET 11")
+  free = amino(" GLY A 300", 20, "HETATM")
+  pair = amino(" SER A  15", 9, "HETATM") + amino(" LYS A  16", 10, "HETATM")
+  expect outcome("{start}TER\n{free}{pair}", "A SER 15 5") == "MET 11 1; SER 15 5 placed; LYS 16 6"
+  expect outcome(start + amino(" CSO A  13", 5, "HETATM") + pair, "A SER 15 5")
+    .starts_with("CSO A 13 aligns with number 3")
+}
+
+test "a placed link that's listed out of order is still reported" {
+  whole = chain_of("MET 11, /GLY 12, /LYS 16")
+  stray = amino(" MET A  11", 0) + amino(" GLY A  12", 5) + "TER\n" + amino(" LYS A  16", 1)
+  expect outcome(each(declared + stray, models(whole, stray)), "A GLY 12 4\nA LYS 16 6")
+    == "MET A 11 is bonded to LYS A 16, which isn't the next link in the file"
+}
+
+fn three_placed(placing: Str) -> Text {
+  outcome(declared + chain_of("GLY 11, /SER 12, /LYS 13"), placing)
+}
+
+test three_placed {
+  "A LYS 13 7"             => "LYS A 13 is placed at 7, but the sequence has only 6 residues"
+  "A GLY 11 2\nA LYS 13 2" => "GLY A 11 and LYS A 13 would both be number 2"
+  "A SER 12 3\nA GLY 11 4" => "GLY A 11 and SER A 12 are placed at 4 and 3, against the file's order"
+  "A LYS 13 2"             => "LYS A 13 is placed at 2, which leaves no room for the links before it"
+  "A GLY 11 5"             => "GLY A 11 is placed at 5, which leaves no room for the links after it"
+  "A GLY 11 4\nA LYS 13 5" => "GLY A 11 and LYS A 13 are placed at 4 and 5, which leaves no room for the links between them"
+  "A GLY 11 4\nA LYS 13 6" => "GLY 11 4 placed; SER 12 5; LYS 13 6 placed"
+}
+
+test "a decision doesn't lift the other reasons for a report" {
+  expect outcome(declared + chain_of("GLY 11, GLY 11"), "A GLY 11 2")
+    == "two residues are both GLY A 11"
+  expect outcome(water("A   1"), "A HOH 1 1")
+    == "HOH A 1 is placed at 1, but the chain has no SEQRES records"
+}
+
+test "a decision holds in every model, even one that has just another compound" {
+  both = amino("APRO A   9", 0) + amino("BSER A   9", 0)
+  expect outcome(models(both, amino(" SER A   9", 0, "HETATM")), "A PRO 9 3") == "PRO 9 3 placed"
+  expect outcome(models(chain_of("GLY 11, SER 12"), chain_of("SER 12, GLY 13")), "A SER 12 3")
+    == "GLY 11 2; SER 12 3 placed; GLY 13 4"
+}
+
+test "a model that isn't aligned can't overrule a decision" {
+  expect outcome(models(chain_of("MSE 11, GLY 12"), chain_of("MET 11")), "A MET 11 3")
+    == "its models disagree about MET A 11"
+  swapped = models(chain_of("MET 11, /LYS 12"), chain_of("LYS 12, /MET 11"))
+  expect outcome(swapped, "A MET 11 1\nA LYS 12 6").ends_with("against the file's order")
+}
