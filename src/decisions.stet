@@ -75,16 +75,28 @@ fn mark(edit models: [Model], id: u8, decisions: Decisions) {
 }
 
 // Fails if a chain's decisions can't be followed, however it aligns.
-pub fn check(chain: Chain) {
+pub fn check(id: u8, chain: Chain) {
   var taken = Map<NewNumber, (Reference, Int)>()
   for residue, decision in chain.decisions {
-    :link(number) = decision.place else continue
+    :link(number) = decision.place else {
+      if not decision.has_atoms { fail Problem.unseen_ligand(residue) }
+      continue
+    }
+
     if number > chain.sequence.size {
       fail Problem.past_the_end(residue, number, chain.sequence.size)
     }
 
     (first, line) = taken.get_or_insert(number, (residue, decision.line))
     if line != decision.line { fail Problem.same_place(first, residue, number) }
+  }
+
+  // Such a decision may be meant for just one of the two, and would take the other with it.
+  for model in chain.models {
+    if model.first_where(residue => residue.is_repeated and residue.given is not none)
+        is some(residue) {
+      fail Problem.repeated(residue.reference(id))
+    }
   }
 }
 

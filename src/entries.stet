@@ -60,7 +60,7 @@ pub spec fn is_identified(all: [Entry], reference: Reference) -> Bool {
   }
 }
 
-pub spec fn Entry.label_after(self) -> Label {
+pub fn Entry.label_after(self) -> Label {
   if @number is some(number) { Label { number } } else { @label }
 }
 

@@ -357,3 +357,29 @@ test "nor if they can't be read, or would be overwritten or ignored" with scenar
     expect read_file("out") is none and read_file("place") == "A GLY 12 2\n"
   })
 }
+
+fn with_strays(a: [Str], b: [Str]) -> Text {
+  "SEQRES   1 A    5  MET CYS SER GLY GLU\nSEQRES   1 B    4  LYS TRP GLY CYS\n"
+    + trace_of(["MET A  {a[0]}", "CYS A  {a[1]}", "SER A  {a[2]}"])
+    + "TER\n"
+    + trace_of(["GLU A 301"], y: 15.0)
+    + trace_of(["LYS B  {b[0]}", "TRP B  {b[1]}"], y: 40.0)
+    + trace_of(["", "", "", "CSO B  {b[2]}"], y: 40.0).replace("ATOM  ", "HETATM")
+    + "TER\nEND\n"
+}
+
+test "a link can be made a ligand, and a ligand a link" with scenarios {
+  stdout = heading + """
+    A      MET       21    1
+    A      CYS       22    2
+    A      SER       23    3
+    A      GLU      301  301  placed, not in the sequence
+    B      LYS       31    1
+    B      TRP       32    2
+    B      CSO       34    4  placed, the sequence has CYS
+
+    """
+  input = with_strays(["21", "22", "23"], ["31", "32", "34"])
+  saved = with_strays([" 1", " 2", " 3"], [" 1", " 2", " 4"])
+  expect_placed(input, "A GLU 301 ligand\nB CSO 34 4\n", CommandResult { stdout }, saved)
+}

@@ -102,3 +102,48 @@ test "a model that isn't aligned can't overrule a decision" {
   swapped = models(chain_of("MET 11, /LYS 12"), chain_of("LYS 12, /MET 11"))
   expect outcome(swapped, "A MET 11 1\nA LYS 12 6").ends_with("against the file's order")
 }
+
+test "a residue that's given ligand is one, wherever it is and whatever it's bonded to" {
+  odd = amino(" {each("GLY", "MSE", "CSO")} A  12", 1, each("ATOM", "HETATM"))
+  name = odd[17..20]
+  model = amino(" MET A  11", 0) + odd + amino(" LYS A  13", 2)
+  expect outcome(each(declared + model, models(model, model)), "A {name} 12 ligand")
+    == "MET 11 1; LYS 13 6; {name} 12 12 placed, not in the sequence"
+}
+
+test "it keeps its label unless the sequence needs it, and has its row in order" {
+  input = declared + chain_of("MET 11, /GLY 7B, /GLY 7, /SER 3A, /SER -1") + water("A   3")
+  placing = "A GLY 7B ligand\nA GLY 7 ligand\nA SER 3A ligand\nA SER -1 ligand\n"
+  expect outcome(input, placing).replace("placed, not in the sequence", "*")
+    == "SER -1 -1 *; MET 11 1; GLY 7 7 *; GLY 7B 7B *; SER 3A 8 *; HOH 3 9 not in the sequence"
+  expect renumber(input, placing).output.utf8_lossy()
+    == declared + chain_of("MET 1, /GLY 7B, /GLY 7, /SER 8, /SER -1") + water("A   9")
+}
+
+test "it draws nothing into the chain" {
+  free = amino(" GLY A 300", 20, "HETATM") + amino(" LYS A 301", 21)
+  expect outcome(declared + chain_of("MET 11") + each("", "TER\n") + free, "A LYS 301 ligand")
+    == "MET 11 1; LYS 301 301 placed, not in the sequence"
+}
+
+test "it has one row, whichever compounds each model has" {
+  one = chain_of("MET 11") + amino("AGLY A   2", 9)
+  expect outcome(models(one, one + amino("BSER A   2", 9)), "A {each("GLY", "SER")} 2 ligand")
+    == "MET 11 1; GLY 2 7 placed, not in the sequence"
+}
+
+test "a chain of only ligands needs no SEQRES, and its decisions are checked all the same" {
+  input = "HET    GLY  A   2\n{chain_of("GLY 1")}"
+  expect outcome(input, "A GLY 1 ligand") == "GLY 1 1 placed, not in the sequence"
+  expect renumber(input, "A GLY 1 ligand").warnings[0].ends_with("ligands and waters, on line 1")
+  expect outcome(water("A   1"), "A HOH 2 ligand")
+    == "HOH A 2 is placed as a ligand, but has no atoms"
+}
+
+test "ligand is refused for a residue without atoms, or for one of two that are alike" {
+  seen = declared + chain_of("MET 11, GLY 12")
+  expect outcome(seen, "A SER 13 ligand") == "SER A 13 is placed as a ligand, but has no atoms"
+  expect outcome("{seen}TER\n{amino(" GLY A  12", 9)}", "A GLY 12 ligand")
+    == "two residues are both GLY A 12"
+  expect outcome(seen, "A MET 11 ligand\nA GLY 12 ligand") == "none of its sequence has coordinates"
+}

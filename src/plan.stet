@@ -37,19 +37,29 @@ pub spec fn accounts_for(numbers: NewNumbers, chain: Chain, all: [Entry]) -> Boo
     }
 }
 
-// Returns none for a chain that has only ligands and waters, which needs no new numbers.
-pub fn plan_chain(id: u8, chain: Chain, parents: Parents) -> Plan? {
+pub fn plan_chain(id: u8, chain: Chain, parents: Parents) -> Plan {
   claim if succeeds { residues.number(id, chain, parents) returns _ }
-  claim if succeeds and result is none { residues_of(id, chain, parents).is_empty() }
-  claim if succeeds and result is some(made) {
-    accounts_for(made.numbers, chain, residues_of(id, chain, parents))
-      and (every reference, _ in made.numbers { chain.mentions(reference) })
+  claim if succeeds {
+    if residues.number(id, chain, parents) returns none {
+      result.numbers.is_empty()
+    } else {
+      accounts_for(result.numbers, chain, residues_of(id, chain, parents))
+        and (every reference, _ in result.numbers { chain.mentions(reference) })
+    }
   }
 
-  numbered = try residues.number(id, chain, parents)
+  numbered = residues.number(id, chain, parents) else return plan_ligands(id, chain, parents)
   var plan = resolve(chain, numbered.entries)
   plan.contradictions = copy numbered.contradictions
   plan.add_placed(chain.decisions, numbered.entries)
+  plan
+}
+
+// A chain that has only ligands and waters needs no new numbers, but some may have been placed.
+fn plan_ligands(id: u8, chain: Chain, parents: Parents) -> Plan {
+  known = residues.only_ligands(id, chain, parents) else panic("the chain has only ligands")
+  var plan = Plan {}
+  plan.add_placed(chain.decisions, known)
   plan
 }
 
@@ -135,7 +145,10 @@ fn is_link_too(reference: Reference, chain: Chain, known: Entries) -> Bool {
 }
 
 pub fn Plan.in_order(self) -> List<Entry> {
-  @entries.keys().sorted_by(entry => entry.number else 0)
+  @entries.keys().sorted_by(entry => {
+    label = entry.label_after()
+    (label.number, label.letter else 0)
+  })
 }
 
 pub fn Plan.changes_anything(self) -> Bool { @entries.any(entry => entry.is_changed()) }

@@ -4,7 +4,8 @@ import ./samples { amino, atom, chain_of, nucleotide, seqres, water }
 fn planned(input: Str) -> Text {
   file = structure.read(input)
   chain = file.chains.get('A') else panic("there's no chain A")
-  plan = plan_chain('A', chain, file.parents) else return "nothing to do"
+  plan = plan_chain('A', chain, file.parents)
+  if plan.entries.is_empty() { return "nothing to do" }
   plan.in_order().map(entry => "{entry.names[0]} {entry.label}>{entry.number else 0}").join(", ")
 }
 

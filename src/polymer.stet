@@ -28,7 +28,9 @@ pub fn find_links(model: [Residue], sequence: [Text], parents: Parents) -> List<
   declared = Set.of(sequence)
   is_declared = model.map(residue => known_names(residue, parents).any(name => declared.has(name)))
   var is_link = List.filled_by(model.size, i => {
-    not model[i].is_hetero and (is_declared[i] or has_standard_name(model[i]))
+    not model[i].is_hetero
+      and not model[i].is_given_ligand()
+      and (is_declared[i] or has_standard_name(model[i]))
   })
 
   // Beside a protein, a sugar's atoms are a cofactor's, such as ATP.
@@ -44,6 +46,7 @@ pub fn find_links(model: [Residue], sequence: [Text], parents: Parents) -> List<
   last = is_link.find_last_where(it_is => it_is) else 0
   for i, residue in model {
     if i > last_in_atom_records and residue.follows_ter { break }
+    if residue.is_given_ligand() { continue }
 
     // A standard amino acid in HETATM records is usually a free one, such as a substrate.
     is_modified = is_declared[i] and not has_standard_name(residue)
@@ -60,6 +63,7 @@ pub fn find_links(model: [Residue], sequence: [Text], parents: Parents) -> List<
 fn add_bonded(model: [Residue], is_declared: [Bool], edit is_link: [Bool]) {
   var to_visit = List<Size>(), candidates = List<Size>()
   for i, residue in model {
+    if residue.is_given_ligand() { continue }
     if is_link[i] {
       to_visit.push(i)
     } else if is_declared[i] or has_atom(residue, :alpha_carbon) or has_atom(residue, :oxygen_3) {

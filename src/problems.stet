@@ -25,6 +25,7 @@ pub type Problem =
   | unknown_reference(Reference, line: Int)
   | ambiguous_reference(Reference, line: Int)
   | ambiguous_decision(Reference)
+  | unseen_ligand(Reference)
   | past_the_end(Reference, place: Int, declared: Int)
   | same_place(Reference, other: Reference, place: Int)
   | placed_backward(Reference, later: Reference, place: Int, later_place: Int)
@@ -57,6 +58,7 @@ pub Problem is Shown {
       :ambiguous_reference(residue, line) =>
         "line {line} refers to {residue}, which could be either of two residues"
       :ambiguous_decision(residue) => "{residue} is placed, but could be either of two residues"
+      :unseen_ligand(residue) => "{residue} is placed as a ligand, but has no atoms"
       :past_the_end(residue, place, 0) =>
         "{residue} is placed at {place}, but the chain has no SEQRES records"
       :past_the_end(residue, place, declared) =>

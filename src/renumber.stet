@@ -164,12 +164,11 @@ pub fn renumber(input: [u8], placing: [u8] = []) -> Renumbered {
 
     id = u8(code)
     chain = file.chains.get(id) else continue
-    planned = plan.plan_chain(id, chain, file.parents) catch Problem(problem) {
+    chain_plan = plan.plan_chain(id, chain, file.parents) catch Problem(problem) {
       unchanged.push(Report { chain: id, problem })
       continue
     }
 
-    chain_plan = planned else continue
     add_all(edit numbers, chain_plan.numbers)
     rows.append(table_rows(id, chain.sequence, chain_plan))
     warnings.append(warnings_of(chain_plan))
@@ -219,14 +218,13 @@ fn add_all(edit numbers: NewNumbers, more: NewNumbers) {
 fn table_rows(id: u8, sequence: [Text], chain_plan: Plan) -> List<List<Text>> {
   var rows = List<List<Text>>()
   for entry in chain_plan.in_order() {
-    number = entry.number else continue
     note: Text = if chain_plan.placed.has(entry) {
       placed_note(entry, sequence)
     } else {
       entry.kind.note
     }
 
-    rows.push([chain_name(id), entry.names[0], "{entry.label}", "{number}", note])
+    rows.push([chain_name(id), entry.names[0], "{entry.label}", "{entry.label_after()}", note])
   }
 
   rows.dedup()  // A ligand has a second entry if a later model gives it another name as well.

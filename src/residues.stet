@@ -26,7 +26,7 @@ pub fn number(id: u8, chain: Chain, parents: Parents) -> Numbered? {
     every model in links_by_model(chain, parents) { has_bonds(found.entries.all, model) }
   }
 
-  decisions.check(chain)
+  decisions.check(id, chain)
   (models, others) = links_and_ligands(chain, parents)
   if chain.sequence.is_empty() and models.all(model => model.is_empty()) { return none }
 

@@ -49,6 +49,8 @@ pub fn Residue.given_number(self) -> NewNumber? {
   if @given is some(:link(number)) { number } else { none }
 }
 
+pub fn Residue.is_given_ligand(self) -> Bool { @given is some(:ligand) }
+
 pub fn Residue.reference(self, chain: u8) -> Reference {
   Reference { chain, target: :named(@names[0]), label: @label }
 }

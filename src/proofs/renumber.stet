@@ -4,7 +4,7 @@ part of renumber
 // The number that its own chain's plan gives a reference.
 spec fn planned_number(file: Structure, reference: Reference) -> NewNumber? {
   chain = file.chains.get(reference.chain) else return none
-  if plan.plan_chain(reference.chain, chain, file.parents) returns some(made) {
+  if plan.plan_chain(reference.chain, chain, file.parents) returns made {
     made.numbers.get(reference)
   } else {
     none
