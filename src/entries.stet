@@ -5,6 +5,7 @@ import ./problems { Problem }
 import ./records { Reference }
 import ./structure { Residue }
 
+// An unseen link is `listed` if REMARK 465 or the curator gives its label.
 pub table Kind | note: Str {
   seen         | ""
   listed       | "not seen"

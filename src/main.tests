@@ -383,3 +383,31 @@ test "a link can be made a ligand, and a ligand a link" with scenarios {
   saved = with_strays([" 1", " 2", " 3"], [" 1", " 2", " 4"])
   expect_placed(input, "A GLU 301 ligand\nB CSO 34 4\n", CommandResult { stdout }, saved)
 }
+
+// The labels are those of the tag's three residues, and then of the three that were seen.
+fn with_a_tag(labels: [Str]) -> Text {
+  var text = ""
+  for i, name in ["MET", "GLY", "SER"] {
+    text.add("SEQADV 1ABC {name} A   {labels[i]}  UNP  P12345              EXPRESSION TAG\n")
+  }
+
+  text
+    + "SEQRES   1 A    6  MET GLY SER LYS CYS ALA\n"
+    + trace_of(["LYS A  {labels[3]}", "CYS A  {labels[4]}", "ALA A  {labels[5]}"])
+    + "TER\nEND\n"
+}
+
+test "one line settles a tag that's numbered through zero" with scenarios {
+  stdout = heading + """
+    A      MET       -2    1  placed, not seen
+    A      GLY       -1    2  not seen, counted from its neighbors
+    A      SER        0    3  not seen, counted from its neighbors
+    A      LYS        1    4
+    A      CYS        2    5
+    A      ALA        3    6
+
+    """
+  input = with_a_tag(["-2", "-1", " 0", " 1", " 2", " 3"])
+  saved = with_a_tag([" 1", " 2", " 3", " 4", " 5", " 6"])
+  expect_placed(input, "A MET -2 1\n", CommandResult { stdout }, saved)
+}

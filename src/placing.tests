@@ -147,3 +147,60 @@ test "ligand is refused for a residue without atoms, or for one of two that are 
     == "two residues are both GLY A 12"
   expect outcome(seen, "A MET 11 ligand\nA GLY 12 ligand") == "none of its sequence has coordinates"
 }
+
+fn unseen_placed(placing: Str) -> Text { outcome(declared + chain_of("SER 15, LYS 16"), placing) }
+
+test unseen_placed {
+  "A GLY 99X 2"            => "GLY 99X 2 placed, not seen; SER 15 5; LYS 16 6"
+  "A GLY 11 1"             => "GLY A 11 has no atoms, and is placed at 1, where the sequence has MET"
+  "A SER 13 5"             => "SER A 13 and SER A 15 would both be number 5"
+  "A GLY 12 2\nA GLY 14 2" => "GLY A 12 and GLY A 14 would both be number 2"
+  "A GLY 12 7"             => "GLY A 12 is placed at 7, but the sequence has only 6 residues"
+}
+
+test "an unseen link plays no part in the alignment, and its place is empty in every model" {
+  expect outcome(declared + chain_of("GLY 11, SER 12"), "A GLY 9 2").contains("equally well")
+  expect outcome(models(chain_of("SER 15, LYS 16"), chain_of("MET 11")), "A MET 1 1")
+    == "MET A 1 and MET A 11 would both be number 1"
+}
+
+fn seqadv(residues: [Str]) -> Text { residues.map(residue => "SEQADV 1ABC {residue}\n").join("") }
+
+test "the others are counted from it, and two neighbors have to agree" {
+  input = seqadv(["MET A   -3", "GLY A   -2"]) + declared + chain_of("GLY 1, SER 2, LYS 3")
+  counted = "not seen, counted from its neighbors"
+  expect outcome(input, "A SER -1 3")
+    == "MET -3 1 {counted}; GLY -2 2 {counted}; SER -1 3 placed, not seen; GLY 1 4; SER 2 5; LYS 3 6"
+  expect outcome(input, "A MET -3 1") == "line 2 refers to GLY A -2, which can't be found"
+}
+
+test "a counted label gives way to it" {
+  input = seqadv(["GLY A   14"]) + declared + chain_of("SER 15, LYS 16")
+  expect outcome(input, "A GLY 14 2\nA SER 13 3")
+    == "GLY 14 2 placed, not seen; SER 13 3 placed, not seen; SER 15 5; LYS 16 6"
+}
+
+fn missing(rows: [Str]) -> Text { rows.map(row => "REMARK 465     {row}\n").join("") }
+
+test "REMARK 465 has to agree, if it identifies the unseen links" {
+  seen = declared + chain_of("SER 13, GLY 14, SER 15, LYS 16")
+  whole = missing(["MET A    -5", "GLY A    70"]) + seen
+  expect outcome(whole, "A GLY 70 2").starts_with("MET -5 1 not seen; GLY 70 2 placed, not seen;")
+  expect outcome(whole, "A GLY 12 2") == "GLY A 12 is placed at 2, where REMARK 465 has GLY A 70"
+  expect outcome(missing(["GLY A    70"]) + seen, "A GLY 70 2")
+    .starts_with("GLY 70 2 placed, not seen;")
+}
+
+test "a parent's name doesn't place a modified link, nor make a second one" {
+  input = seqres("A", "MET MET GLY") + chain_of("MSE 7, GLY 8")
+  expect outcome(input, "A MET 7 2") == "MET A 7 and MSE A 7 would both be number 2"
+  expect outcome(input, "A MET 7 1") == "MET A 7 is placed, but could be either of two residues"
+}
+
+test "remarks follow an unseen link that's placed, or get a warning" {
+  head = "REMARK 999 NEAR MET A 40\nREMARK 500    MET A  40\n"
+  rest = declared + chain_of("SER 5, LYS 6")
+  renumbered = renumber(head + rest, "A MET 40 1")
+  expect renumbered.output.utf8_lossy() == head.replace("A  40", "A   1") + rest
+  expect renumbered.warnings == ["remarks may still have old numbers, on line 1"]
+}

@@ -26,6 +26,8 @@ pub type Problem =
   | ambiguous_reference(Reference, line: Int)
   | ambiguous_decision(Reference)
   | unseen_ligand(Reference)
+  | unseen_name(Reference, place: Int, declared: Text)
+  | listed_otherwise(Reference, listed: Reference, place: Int)
   | past_the_end(Reference, place: Int, declared: Int)
   | same_place(Reference, other: Reference, place: Int)
   | placed_backward(Reference, later: Reference, place: Int, later_place: Int)
@@ -59,6 +61,10 @@ pub Problem is Shown {
         "line {line} refers to {residue}, which could be either of two residues"
       :ambiguous_decision(residue) => "{residue} is placed, but could be either of two residues"
       :unseen_ligand(residue) => "{residue} is placed as a ligand, but has no atoms"
+      :unseen_name(residue, place, declared) =>
+        "{residue} has no atoms, and is placed at {place}, where the sequence has {declared}"
+      :listed_otherwise(residue, listed, place) =>
+        "{residue} is placed at {place}, where REMARK 465 has {listed}"
       :past_the_end(residue, place, 0) =>
         "{residue} is placed at {place}, but the chain has no SEQRES records"
       :past_the_end(residue, place, declared) =>

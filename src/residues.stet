@@ -31,7 +31,8 @@ pub fn number(id: u8, chain: Chain, parents: Parents) -> Numbered? {
   if chain.sequence.is_empty() and models.all(model => model.is_empty()) { return none }
 
   var numbered = links.number(id, chain, models, parents)
-  unseen_links = unseen.find(chain.sequence, numbered.entries, chain.missing.keys())
+  unseen_links =
+    unseen.find(id, chain.sequence, numbered.entries, chain.missing.keys(), chain.decisions)
   ligands.add(edit numbered.entries, id, others, chain.sequence)
   numbered.entries.add_all(unseen_links)
   numbered

@@ -1,7 +1,9 @@
 // Works out what the author called the links that have no coordinates, since records such as DBREF
 // and SEQADV refer to them too.
+import ./decisions { Decisions }
 import ./entries { Entries, Entry, Kind, are_well_numbered }
 import ./labels { Label, NewNumber, Number }
+import ./problems { Problem }
 import ./records { Reference }
 
 part proofs/unseen
@@ -9,18 +11,57 @@ part proofs/unseen
 // Places that weren't seen, from `start` up to `end`, and the labels of the links beside them.
 data Gap { start: Size, end: Size, before: Label?, after: Label? }
 
+// The old label of the link at each place, where that's known.
+type Known = List<Label?>
+
 // Leaves out the links whose old labels can't be known. `missing` is REMARK 465's list.
-pub fn find(sequence: [Text], seen: Entries, missing: [Reference]) -> List<Entry> {
-  claim are_well_numbered(result, sequence)
-  claim every link in result {
-    link.kind is :listed | :counted and every entry in seen.all { entry.number != link.number }
+pub fn find(
+  id: u8,
+  sequence: [Text],
+  seen: Entries,
+  missing: [Reference],
+  decisions: Decisions,
+) -> List<Entry> {
+  claim if succeeds { are_well_numbered(result, sequence) }
+  claim if succeeds {
+    every link in result {
+      link.kind is :listed | :counted and every entry in seen.all { entry.number != link.number }
+    }
   }
 
-  all_gaps = gaps(sequence.size, seen.all)
+  var known = labels_of(sequence.size, seen.all)
 
   // With several models, the list has links that only some of them lack.
   never_seen = missing.filter(reference => seen.matching(reference).is_empty())
-  listed(sequence, all_gaps, never_seen) else counted(sequence, all_gaps)
+  all_listed = listed(sequence, gaps(known), never_seen)
+
+  var placed = List<Entry>()
+  for residue, decision in decisions {
+    :link(number) = decision.place else continue
+    if decision.has_atoms { continue }
+
+    if known[number - 1] is not none {
+      fail Problem.same_place(residue, link_at(id, seen.all, number), number)
+    }
+
+    if residue.target != :named(sequence[number - 1]) {
+      fail Problem.unseen_name(residue, number, sequence[number - 1])
+    }
+
+    if all_listed is some(links) and link_at(id, links, number) != residue {
+      fail Problem.listed_otherwise(residue, link_at(id, links, number), number)
+    }
+
+    known[number - 1] = residue.label
+    placed.push(entry_at(:listed, sequence, number - 1, residue.label))
+  }
+
+  all_listed else (placed + counted(sequence, gaps(known)))
+}
+
+fn link_at(id: u8, links: [Entry], number: NewNumber) -> Reference {
+  link = links.first_where(entry => entry.number == number) else panic("a link has that place")
+  Reference { chain: id, target: :named(link.names[0]), label: link.label }
 }
 
 // The list is used only if it names exactly the links that weren't seen.
@@ -63,34 +104,41 @@ fn counted(sequence: [Text], all_gaps: [Gap]) -> List<Entry> {
   found
 }
 
-fn gaps(sequence_size: Size, seen: [Entry]) -> List<Gap> {
-  claim are_in_order(result)
-  claim every gap in result {
-    every entry in seen {
-      if entry.number is some(number) { not (gap.start < number <= gap.end) }
-    }
+fn labels_of(sequence_size: Size, seen: [Entry]) -> Known {
+  claim result.size == sequence_size
+  claim every entry in seen {
+    if entry.number is some(number) { number <= sequence_size and result[number - 1] is not none }
   }
 
-  var seen_labels = List<Label?>.filled(sequence_size, none)
+  var known = Known.filled(sequence_size, none)
   for done, entry in seen {
     invariant every earlier in seen[..done] {
       if earlier.number is some(number) {
-        number <= sequence_size and seen_labels[number - 1] is not none
+        number <= sequence_size and known[number - 1] is not none
       }
     }
 
-    if entry.number is some(number) { seen_labels[number - 1] = entry.label }
+    if entry.number is some(number) { known[number - 1] = entry.label }
+  }
+
+  known
+}
+
+fn gaps(known: Known) -> List<Gap> {
+  claim are_in_order(result)
+  claim every gap in result {
+    gap.end <= known.size and every place in gap.start..gap.end { known[place] is none }
   }
 
   var found = List<Gap>(), start: Size = 0, before: Label? = none
-  for place, label in seen_labels {
+  for place, label in known {
     if label is none { continue }
     found.push(Gap { start, end: place, before, after: label })
     start = place + 1
     before = label
   }
 
-  found + [Gap { start, end: sequence_size, before, after: none }]
+  found + [Gap { start, end: known.size, before, after: none }]
 }
 
 // Counts on from the gap's neighbors. If it has two, they must agree.
