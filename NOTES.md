@@ -6,6 +6,9 @@
   with that name could mean either, the chain is reported.
 - **Should a placed residue settle a tie in a model that lacks it?** Here it doesn't, since each
   model is aligned by itself. The curator has to place a residue that this model has.
+- **Should a DBREF that ends at a residue given `ligand` stop its chain?** Here, as with any ligand,
+  the end means a link. If counting gives an unseen link that label, the DBREF follows that link,
+  and the table has a row for each of the two. Otherwise the chain is reported.
 
 ## Rules that must always hold
 1. My coordinates come out character for character as they went in, and so does everything else

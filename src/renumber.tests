@@ -42,9 +42,16 @@ data Called { number: Int, letter: Char = ' ' }
 fn Called.columns(self) -> Text { "{"{@number}".pad_start(4)}{@letter}" }
 
 // A chain as a file gives it.
-data Written { id: Text, draft: Draft, model_count: Int, links: List<Called>, waters: List<Called> }
+data Written {
+  id: Text,
+  draft: Draft,
+  model_count: Int,
+  links: List<Called>,
+  waters: List<Called>,
+  placed: List<Int> = [],  // The curator gives these their right places. Waters follow the links.
+}
 
-fn as_authored(id: Str, draft: Draft, model_count: Int) -> Written {
+fn as_authored(id: Str, draft: Draft, model_count: Int, placed: [Int] = []) -> Written {
   var links = List<Called>(), number = Int(draft.start), letters = 0
   for place in draft.places {
     step = if draft.is_consecutive { Step.next } else { place.step }
@@ -59,7 +66,23 @@ fn as_authored(id: Str, draft: Draft, model_count: Int) -> Written {
   }
 
   waters = Set.of(draft.waters).keys().map(each_number => Called { number: each_number })
-  Written { id, draft, model_count, links, waters }
+  chain = Written { id, draft, model_count, links, waters }
+  if not chain.has_atoms() { return chain }
+  Written { ..chain, placed: Set.of(placed.map(i => i % (links.size + waters.size))).keys() }
+}
+
+fn Written.has_atoms(self) -> Bool {
+  not @waters.is_empty() or any i in 0..@links.size { @is_seen(i) }
+}
+
+// A link or a water, as the table and the decisions give it.
+fn Written.residue(self, i: Int) -> Text {
+  if i >= @links.size { return "{@id} HOH {@waters[i - @links.size].number}" }
+  "{@id} {@name_of(i)} {@links[i].columns().trim()}"
+}
+
+fn Written.placing(self) -> Text {
+  @placed.map(i => "{@residue(i)} {if i < @links.size { "{i + 1}" } else { "ligand" }}\n").join("")
 }
 
 fn Written.renumbered(self) -> Written {
@@ -94,23 +117,25 @@ fn Written.name_of(self, i: Int) -> Text {
   if @is_seen(i) and place.is_modified() { place.name.modified } else { place.declared() }
 }
 
-// Tests whether plain counting leads to this link from the nearest seen link on each side.
+fn Written.is_known(self, i: Int) -> Bool { @is_seen(i) or @placed.has(i) }
+
+// Tests whether plain counting leads to this link from the nearest known link on each side.
 fn Written.can_be_counted(self, i: Int) -> Bool {
   var first = i, last = i
-  while first > 0 and not @is_seen(first) { first -= 1 }
-  while last < @links.size - 1 and not @is_seen(last) { last += 1 }
+  while first > 0 and not @is_known(first) { first -= 1 }
+  while last < @links.size - 1 and not @is_known(last) { last += 1 }
 
   run = @links[first..last + 1]
   is_plain = run == List.filled_by(run.size, steps => Called { number: run[0].number + steps })
   is_plain
-    and ((@is_seen(first) and @is_seen(last)) or run[0].number * run[run.size - 1].number >= 0)
+    and ((@is_known(first) and @is_known(last)) or run[0].number * run[run.size - 1].number >= 0)
 }
 
 // The links that other records refer to.
 fn Written.cited(self) -> List<Int> {
   List
     .filled_by(@links.size, i => i)
-    .filter(i => @is_seen(i) or @draft.lists_missing or @can_be_counted(i))
+    .filter(i => @is_known(i) or @draft.lists_missing or @can_be_counted(i))
 }
 
 // A reference in its two layouts, and its label alone.
@@ -210,13 +235,16 @@ fn Place.fits(self, declared: Str) -> Bool {
   declared == @name.code or (@is_modified() and declared == @name.modified)
 }
 
-// Counts the ways to lay the unbroken pieces along the sequence, with a gap between each two.
-fn count_layouts(pieces: [[Place]], sequence: [Text]) -> Int {
+// Counts the ways to lay the unbroken pieces along the sequence, with a gap between each two. A
+// piece is the indexes of its links, and one that has a placed link can't move.
+fn Written.count_layouts(self, pieces: [[Int]], from: Int) -> Int {
   piece = pieces.first() else return 1
+  places = @draft.places
   var count = 0
-  for start in 0..sequence.size - piece.size + 1 {
-    if every i in 0..piece.size { piece[i].fits(sequence[start + i]) } {
-      count += count_layouts(pieces[1..], sequence[min(start + piece.size + 1, sequence.size)..])
+  for start in from..places.size - piece.size + 1 {
+    if start != piece[0] and piece.any(i => @placed.has(i)) { continue }
+    if every k in 0..piece.size { places[piece[k]].fits(places[start + k].declared()) } {
+      count += @count_layouts(pieces[1..], start + piece.size + 1)
     }
   }
 
@@ -224,8 +252,9 @@ fn count_layouts(pieces: [[Place]], sequence: [Text]) -> Int {
 }
 
 fn Written.has_one_layout(self, model: Int) -> Bool {
-  pieces = @draft.places.split_where(place => not place.is_in(model)).filter(run => run.size > 0)
-  count_layouts(pieces, @draft.places.map(place => place.declared())) == 1
+  indexes = List.filled_by(@links.size, i => i)
+  pieces = indexes.split_where(i => not @draft.places[i].is_in(model)).filter(run => run.size > 0)
+  @count_layouts(pieces, 0) == 1
 }
 
 // The words that the chain's report must have, if it's to be left unchanged.
@@ -244,24 +273,38 @@ fn Written.reason_to_refuse(self) -> Text? {
 
 // The table's rows, with single blanks between their words.
 fn Written.rows(self, after: Written) -> List<Text> {
-  var rows = List<Text>()
+  var rows = List<(Int, Text)>()
   for i in @cited() {
-    unseen_note = if @draft.lists_missing { "" } else { ", counted from its neighbors" }
-    note = if @is_seen(i) { "" } else { " not seen{unseen_note}" }
-    rows.push("{@id} {@name_of(i)} {@links[i].columns().trim()} {i + 1}{note}")
+    note = match (@is_seen(i), @placed.has(i)) {
+      (true, false) => ""
+      (true, true) => " placed"
+      (false, true) => " placed, not seen"
+      (false, false) if @draft.lists_missing => " not seen"
+      (false, false) => " not seen, counted from its neighbors"
+    }
+
+    rows.push((i + 1, "{@residue(i)} {i + 1}{note}"))
   }
 
-  for i, called in @waters {
-    if after.waters[i] != called {
-      rows.push("{@id} HOH {called.number} {after.waters[i].number} not in the sequence")
+  for k, called in after.waters {
+    i = @links.size + k
+    if @placed.has(i) or called != @waters[k] {
+      note = if @placed.has(i) { "placed, not in the sequence" } else { "not in the sequence" }
+      rows.push((called.number, "{@residue(i)} {called.number} {note}"))
     }
   }
 
-  rows
+  rows.sorted().map(row => row.1)
 }
 
-fn check_file(drafts: [Draft], model_count: Int, ending: Str) {
-  authored = List.filled_by(drafts.size, c => as_authored("BAC"[c..c + 1], drafts[c], model_count))
+fn placing_of(chains: [Written]) -> Text { chains.map(chain => chain.placing()).join("") }
+
+// The last chain of three has no decisions.
+fn check_file(drafts: [Draft], model_count: Int, ending: Str, placed: [Int] = []) {
+  authored = List.filled_by(drafts.size, c => {
+    as_authored("BAC"[c..c + 1], drafts[c], model_count, if c < 2 { placed } else { [] })
+  })
+
   right =
     authored.map(chain => if chain.reason_to_refuse() is none { chain.renumbered() } else { chain })
   input = file_of(authored, authored).replace("\n", ending)
@@ -270,10 +313,10 @@ fn check_file(drafts: [Draft], model_count: Int, ending: Str) {
     return
   }
 
-  renumbered = renumber(input)
+  renumbered = renumber(input, placing_of(authored).replace("\n", ending))
   expect renumbered.output.utf8_lossy() == file_of(right, authored).replace("\n", ending)
   expect renumbered.warnings.is_empty()
-  expect renumber(renumbered.output).output == renumbered.output
+  expect renumber(renumbered.output, placing_of(right)).output == renumbered.output
 
   var rows: List<Text> = ["chain residue old new note"], reports = 0
   for chain in authored.sorted_by(chain => chain.id[..]) {
@@ -296,6 +339,13 @@ test "a chain gets its right numbers, unless it could have others" (draft: Draft
 
 test "so does each of several chains, in each model" (drafts: Drafts, model_count: ModelCount) {
   check_file(drafts, model_count, each("\n", "\r\n"))
+}
+
+type Index = Int where 0 <= it <= 13
+type Indexes = List<Index> where 1 <= it.size <= 4
+
+test "and with any right decisions" (drafts: Drafts, model_count: ModelCount, placed: Indexes) {
+  check_file(drafts, model_count, "\n", placed.map(i => Int(i)))
 }
 
 // Generated chains seldom have both one layout and a gap that can be counted, so this tries them
@@ -325,6 +375,148 @@ test "and so does a short chain, whichever of its links were seen" {
     }
 
     check_file([draft, Draft { ..draft, places: places.reversed() }], model_count, "\n")
+  }
+}
+
+test "and a repeat, whichever of its links were seen and whichever are placed" {
+  steps = [Step.next, :next, each(Step.all), :next, :next]
+  lists_missing = each(false, true)
+  for pattern in 0..(1 << 10) {
+    places = List.filled_by(5, i => {
+      seen = Seen.all[(pattern >> i) & 1]
+      Place { name: Name.all[i % 2], seen, form: :plain, step: steps[i] }
+    })
+
+    draft = Draft {
+      places,
+      start: -3,
+      waters: [2],
+      is_consecutive: false,
+      lists_missing,
+      has_blocks: false,
+      splits_waters: false,
+    }
+
+    check_file([draft], 1, "\n", [0, 1, 2, 3, 4].filter(i => ((pattern >> (5 + i)) & 1) == 1))
+  }
+}
+
+// A decision that may well be wrong. A number of 0 stands for `ligand`.
+data Guess { residue: Index, number: Index }
+type Guesses = List<Guess> where 1 <= it.size <= 3
+
+// The chain with the new labels that a table gives it.
+fn Written.as_tabled(self, table_text: Str) -> Written {
+  var after = copy self
+  for row in table_text.lines() {
+    words = row.words().list()
+    for i in 0..@links.size + @waters.size {
+      // A link that wasn't seen may have the name and label of a residue that's made a ligand.
+      if i < @links.size and @is_seen(i) and row.contains("not seen") { continue }
+      if words[..3].join(" ") != @residue(i) or words[3] == words[2] { continue }
+      called = Called { number: words[3].to_int() else panic("a new label has no letter") }
+      if i < @links.size { after.links[i] = called } else { after.waters[i - @links.size] = called }
+    }
+  }
+
+  after
+}
+
+fn without_ranges(text: Str) -> List<Str> {
+  text.lines().filter(line => not line.starts_with("DBREF"))
+}
+
+fn check_guesses(draft: Draft, other: Draft, model_count: Int, guesses: [Guess]) {
+  chain = as_authored("B", draft, model_count)
+  if not chain.has_atoms() { return }
+
+  size = chain.links.size
+  given = Map.of(
+    guesses,
+    guess => (guess.residue % (size + chain.waters.size), guess.number % (size + 2)),
+  )
+  placing =
+    given.map((i, number) => "{chain.residue(i)} {if number == 0 { "ligand" } else { "{number}" }}")
+  authored = [chain, as_authored("A", other, model_count)]
+  input = file_of(authored, authored)
+  renumbered = renumber(input, placing.join("\n"))
+
+  // Every record follows the table, and the other chain is as it would be anyway. But a DBREF means
+  // whichever link has its label, so it's left out if a link and a ligand change roles.
+  after = chain.as_tabled(renumbered.table_text)
+  expected = file_of([after, authored[1].as_tabled(renumber(input).table_text)], authored)
+  output = renumbered.output.utf8_lossy()
+  expect without_ranges(output) == without_ranges(expected)
+  if given.all((i, number) => (i < size) == (number > 0)) { expect output == expected }
+
+  if renumbered.unchanged.any(report => report.chain == 'B') {
+    expect after == chain
+    return
+  }
+
+  labels_after = after.links + after.waters
+  for i, number in given {
+    called = labels_after[i]
+    expect if number == 0 { not (1 <= called.number <= size) } else { called == Called { number } }
+    expect renumbered.table_text.lines().any(row => {
+      row.words().list()[..3].join(" ") == chain.residue(i) and row.contains("placed")
+    })
+  }
+
+  labels_before = chain.links + chain.waters
+  mentioned = chain.cited() + List.filled_by(chain.waters.size, k => size + k)
+  for i in mentioned {
+    expect mentioned.all(
+      k => labels_after[k] != labels_after[i] or labels_before[k] == labels_before[i]
+    )
+  }
+
+  for i in 1..size {
+    is_bonded = any model in 0..model_count {
+      draft.places[i - 1].is_in(model) and draft.places[i].is_in(model)
+    }
+
+    are_links = [i - 1, i].all(k => 1 <= labels_after[k].number <= size)
+    if is_bonded and are_links {
+      expect labels_after[i].number == labels_after[i - 1].number + 1
+    }
+  }
+}
+
+test "any decision is followed or reported, and harms nothing" (
+  draft: Draft,
+  other: Draft,
+  model_count: ModelCount,
+  guesses: Guesses,
+) {
+  check_guesses(draft, other, model_count, guesses)
+}
+
+test "so is each decision about a short chain, whichever of its links were seen" {
+  forms = [Form.two_compounds, :plain, :modified, :plain]
+  lists_missing = each(false, true)
+  residue = each(0..5)
+  for pattern in 0..16 {
+    places = List.filled_by(4, i => {
+      Place {
+        name: Name.all[i % 2],
+        seen: Seen.all[(pattern >> i) & 1],
+        form: forms[i],
+        step: :next,
+      }
+    })
+
+    draft = Draft {
+      places,
+      start: 1,
+      waters: [2],
+      is_consecutive: true,
+      lists_missing,
+      has_blocks: false,
+      splits_waters: false,
+    }
+
+    for number in 0..6 { check_guesses(draft, draft, 2, [Guess { residue, number }]) }
   }
 }
 
