@@ -20,19 +20,26 @@ def chain_text(chain, sequence, places, number_of):
     return "".join(lines)
 
 
-def check(chains, places):
+def check(chains, places, placed=()):
     rng = random.Random(1)
-    before, after = [], []
+    before, after, decisions = [], [], []
     for chain in chains:
         sequence = rng.choices(NAMES, k=LONGEST)
         before.append(chain_text(chain, sequence, places, lambda place: 9000 - place))
         after.append(chain_text(chain, sequence, places, lambda place: place + 1))
+        decisions += [f"{chain} {sequence[place]} {9000 - place} {place + 1}\n" for place in placed]
     with open("in.pdb", "w") as file:
         file.write("".join(before))
 
     command = [os.environ["PROGRAM"], "in.pdb", "--out", "out.pdb"]
+    if decisions:
+        with open("place.txt", "w") as file:
+            file.write("".join(decisions))
+        command += ["--place", "place.txt"]
+
     table = subprocess.run(command, check=True, stdout=subprocess.PIPE, text=True).stdout
-    assert len(table.splitlines()) == 1 + len(chains) * len(places)
+    assert len(table.splitlines()) == 1 + len(chains) * len({*places, *placed})
+    assert table.count("placed") == len(decisions)
     with open("out.pdb") as file:
         assert file.read() == "".join(after)
 
@@ -41,4 +48,9 @@ def check(chains, places):
 check(string.ascii_letters + string.digits, range(LONGEST))
 
 # Alignment has the most to choose from when half of the residues are seen.
-check("AB", [place for place in range(LONGEST) if place % 100 < 50])
+HALF = [place for place in range(LONGEST) if place % 100 < 50]
+check("AB", HALF)
+
+# A decision for every residue, seen or not.
+check(string.ascii_letters + string.digits, range(LONGEST), placed=range(LONGEST))
+check("AB", HALF, placed=range(LONGEST))
