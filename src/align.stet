@@ -102,7 +102,11 @@ pub fn align(sequence: [Text], links: [Link]) -> List<Size> {
       later_skips is none
     }
 
-    invariant every i in link..links.size { rows[i][places[i] - i] < ruled_out }
+    invariant every i in link..links.size {
+      i <= places[i] <= sequence.size - links.size + i and rows[i][places[i] - i] < ruled_out
+    }
+
+    invariant every i in link + 1..links.size { places[i - 1] < places[i] }
     invariant if tie is none {
       every i in link..links.size { is_chosen(rows, links, places, i) }
     }
@@ -115,6 +119,7 @@ pub fn align(sequence: [Text], links: [Link]) -> List<Size> {
     later_skips = skips
   }
 
+  prove is_placement(sequence, links, places)
   var misnamed = List<Misnamed>()
   for link, place in places {
     if links[link].given_place is none and not links[link].names.has(sequence[place]) {

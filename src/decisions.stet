@@ -27,8 +27,16 @@ pub BadLine is Shown {
   }
 }
 
+pub spec fn are_filed(decisions: Decisions, id: u8) -> Bool {
+  every residue, _ in decisions { residue.chain == id }
+}
+
 // Returns the decisions of each chain that the text names.
 pub fn read(text: [u8], file: Structure) -> Map<u8, Decisions> {
+  claim if succeeds {
+    every id, decisions in result { are_filed(decisions, id) }
+  }
+
   var found = Map<u8, Decisions>(), compounds = Map<u8, Compounds>()
 
   // A lone CR ends a line too, or a comment could hide the decisions that follow it.
@@ -54,8 +62,23 @@ pub fn read(text: [u8], file: Structure) -> Map<u8, Decisions> {
   found
 }
 
+// Each chain has its decisions. Only those and its models change, and only if it's named.
+pub spec fn is_applied(file: Structure, plain: Structure, decided: Map<u8, Decisions>) -> Bool {
+  identical(file.parents, plain.parents) and every id: u8 {
+    if decided.get(id) is some(decisions) {
+      plain.chains.get(id) is some(before)
+        and file.chains.get(id) is some(chain)
+        and identical(chain, Chain { ..before, models: chain.models, decisions })
+    } else {
+      identical(file.chains.get(id), plain.chains.get(id))
+    }
+  }
+}
+
 // Gives each chain its decisions, and each residue with atoms its own.
 pub fn apply(edit file: Structure, decided: Map<u8, Decisions>) {
+  claim is_applied(file, old file, decided)
+
   for id, decisions in decided {
     edit chain = file.chains.get(id) else panic("a decision's chain has atoms")
     chain.decisions = decisions
@@ -76,6 +99,12 @@ fn mark(edit models: [Model], id: u8, decisions: Decisions) {
 
 // Fails if a chain's decisions can't be followed, however it aligns.
 pub fn check(id: u8, chain: Chain) {
+  claim if succeeds {
+    every _, decision in chain.decisions {
+      if decision.place is :link(number) { number <= chain.sequence.size }
+    }
+  }
+
   var taken = Map<NewNumber, (Reference, Int)>()
   for residue, decision in chain.decisions {
     :link(number) = decision.place else {

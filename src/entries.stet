@@ -18,6 +18,10 @@ pub data Entry { kind: Kind, names: List<Text>, label: Label, number: NewNumber?
 
 pub fn Entry.is_changed(self) -> Bool { @number is some(number) and @label != Label { number } }
 
+pub fn Entry.label_after(self) -> Label {
+  if @number is some(number) { Label { number } } else { @label }
+}
+
 pub fn Entry.is_at(self, place: Place) -> Bool {
   match place {
     :link(number) => @kind is :seen | :listed and @number == number
@@ -61,18 +65,17 @@ pub spec fn is_identified(all: [Entry], reference: Reference) -> Bool {
   }
 }
 
-pub fn Entry.label_after(self) -> Label {
-  if @number is some(number) { Label { number } } else { @label }
-}
-
-// A link's number is a place that has its name. A ligand ends up outside the sequence, and moves
+// A link's number is a place in the sequence, which has its name if it wasn't seen. The names of
+// the others are in `links.are_named_rightly`. A ligand ends up outside the sequence, and moves
 // only if it was inside.
 pub spec fn Entry.suits(self, sequence: [Text]) -> Bool {
   if @kind == :ligand {
     not (1 <= @label_after().number <= sequence.size)
       and (@number is none or 1 <= @label.number <= sequence.size)
   } else {
-    @number is some(number) and number <= sequence.size and @names.has(sequence[number - 1])
+    @number is some(number)
+      and number <= sequence.size
+      and (@kind == :seen or @names.has(sequence[number - 1]))
   }
 }
 

@@ -88,6 +88,25 @@ pub spec fn are_seen(all: [Entry], sequence: [Text]) -> Bool {
   are_well_numbered(all, sequence) and every entry in all { entry.kind == :seen }
 }
 
+// A link that was seen has a place with its name, unless the curator gave it that number.
+pub spec fn are_named_rightly(all: [Entry], sequence: [Text], models: [List<Residue>]) -> Bool {
+  every entry in all {
+    if entry.kind == :seen {
+      has_its_name(entry, sequence) or any model in models { is_given_in(entry, model) }
+    }
+  }
+}
+
+spec fn has_its_name(entry: Entry, sequence: [Text]) -> Bool {
+  entry.number is some(its) and its <= sequence.size and entry.names.has(sequence[its - 1])
+}
+
+spec fn is_given_in(entry: Entry, model: [Residue]) -> Bool {
+  any link in model {
+    entry.stands_for(link) and link.given_number() == entry.number
+  }
+}
+
 spec fn are_taken(all: [Entry], taken: Set<Size>) -> Bool {
   every entry in all {
     if entry.number is some(number) { taken.has(number - 1) }
@@ -101,6 +120,10 @@ pub fn number(id: u8, chain: Chain, models: [List<Residue>], parents: Parents) -
   }
 
   claim if succeeds { are_seen(result.entries.all, chain.sequence) }
+  claim if succeeds {
+    are_named_rightly(result.entries.all, chain.sequence, models)
+  }
+
   claim if succeeds {
     every model in models { has_bonds(result.entries.all, model) }
   }
@@ -127,6 +150,7 @@ pub fn number(id: u8, chain: Chain, models: [List<Residue>], parents: Parents) -
         and is_place_of(entry.label, its, chain.sequence, models, parents)
     }
 
+    invariant are_named_rightly(numbered.entries.all, chain.sequence, models)
     invariant every k in 0..done {
       every link in in_order[k] {
         any entry in numbered.entries.all { entry.stands_for(link) }
@@ -184,6 +208,10 @@ fn Numbered.add_model(
           and entry.number is some(its)
           and its == at + 1
       })
+  }
+
+  claim every entry in @entries.all {
+    (old @entries.all).has(entry) or has_its_name(entry, sequence) or is_given_in(entry, model)
   }
 
   links = links_of(model, parents)
@@ -259,6 +287,14 @@ fn links_of(model: [Residue], parents: Parents) -> List<Link> {
   claim result.size == model.size
   claim every i, residue in model {
     every name in residue.names { result[i].names.has(name) }
+  }
+
+  claim every i, residue in model {
+    if residue.given_number() is some(number) {
+      result[i].given_place is some(place) and place + 1 == number
+    } else {
+      result[i].given_place is none
+    }
   }
 
   List.filled_by(model.size, i => Link {

@@ -37,14 +37,26 @@ pub spec fn accounts_for(numbers: NewNumbers, chain: Chain, all: [Entry]) -> Boo
     }
 }
 
+// Each residue that the curator names can be identified, and has what it was given.
+pub spec fn are_followed(decisions: Decisions, all: [Entry]) -> Bool {
+  every residue, decision in decisions {
+    is_identified(all, residue) and any entry in all {
+      could_mean(all, residue, entry) and entry.is_at(decision.place)
+    }
+  }
+}
+
 pub fn plan_chain(id: u8, chain: Chain, parents: Parents) -> Plan {
   claim if succeeds { residues.number(id, chain, parents) returns _ }
   claim if succeeds {
     if residues.number(id, chain, parents) returns none {
       result.numbers.is_empty()
+        and chain.sequence.is_empty()
+        and every _, decision in chain.decisions { decision.place == :ligand }
     } else {
       accounts_for(result.numbers, chain, residues_of(id, chain, parents))
         and (every reference, _ in result.numbers { chain.mentions(reference) })
+        and are_followed(chain.decisions, residues_of(id, chain, parents))
     }
   }
 
@@ -66,6 +78,9 @@ fn plan_ligands(id: u8, chain: Chain, parents: Parents) -> Plan {
 // Fails unless each residue has what it was given. A model that isn't aligned takes another's
 // numbers, and only this compares those with the decisions.
 fn Plan.add_placed(edit self, decisions: Decisions, known: Entries) {
+  claim if succeeds { are_followed(decisions, known.all) }
+  claim identical(@numbers, old @numbers)
+
   for residue, decision in decisions {
     entry = known.meaning_of(residue, decision.line) catch _ {
       fail Problem.ambiguous_decision(residue)

@@ -1,10 +1,10 @@
 // Renumbers a whole file, and words what the curator is told about it.
 import unicode
-import ./decisions
+import ./decisions { Decisions, are_filed }
 import ./entries { Entry, are_well_numbered, could_mean, is_identified }
 import ./labels { NewNumber }
 import ./lines { is_in_record }
-import ./links { alignment_of, has_link, is_fullest, is_place_of }
+import ./links { alignment_of, are_named_rightly, has_link, is_fullest, is_place_of }
 import ./plan { Plan }
 import ./polymer
 import ./problems { Problem }
@@ -112,6 +112,28 @@ pub spec fn keeps_bonded_together(
   }
 }
 
+// A residue that's given a number shows it wherever it's named, and in every record that gives its
+// label without a name. One that's given `ligand` ends up outside the sequence, and moves only if
+// it was inside.
+pub spec fn follows_decisions(output: [u8], input: [u8], decided: Decisions, size: Int) -> Bool {
+  every residue, decision in decided {
+    if decision.place is :link(number) {
+      carries(output, input, residue, number) and every other: Reference {
+        if is_in_record(input, other)
+            and other.chain == residue.chain
+            and other.label == residue.label
+            and other.target is not :named(_) {
+          carries(output, input, other, number)
+        }
+      }
+    } else if 1 <= residue.label.number <= size {
+      any number: NewNumber { number > size and carries(output, input, residue, number) }
+    } else {
+      carries(output, input, residue, none)
+    }
+  }
+}
+
 // `placing` is the text of the curator's decisions.
 pub fn renumber(input: [u8], placing: [u8] = []) -> Renumbered {
   claim if succeeds { differs_only_in_labels(result.output, input) }
@@ -136,8 +158,31 @@ pub fn renumber(input: [u8], placing: [u8] = []) -> Renumbered {
 
   claim if succeeds {
     read(input, placing) returns file and every id, chain in file.chains {
-      are_well_numbered(residues_of(id, chain, file.parents), chain.sequence)
+      all = residues_of(id, chain, file.parents)
+      are_well_numbered(all, chain.sequence)
+        and are_named_rightly(all, chain.sequence, links_by_model(chain, file.parents))
     }
+  }
+
+  // No decision is silently ignored.
+  claim if succeeds {
+    structure.read(input) returns plain
+      and decisions.read(placing, plain) returns decided
+      and every id, its in decided {
+        result.unchanged.any(report => report.chain == id)
+          or (plain.chains.get(id) is some(chain)
+            and follows_decisions(result.output, input, its, chain.sequence.size))
+      }
+  }
+
+  // A chain that no decision names gets the numbers that the input alone gives it.
+  claim if succeeds {
+    structure.read(input) returns plain
+      and decisions.read(placing, plain) returns decided
+      and every reference: Reference {
+        decided.has(reference.chain)
+          or carries(result.output, input, reference, planned_number(plain, reference))
+      }
   }
 
   file = read(input, placing)
@@ -186,10 +231,14 @@ pub fn renumber(input: [u8], placing: [u8] = []) -> Renumbered {
       follows_sequence(output, input, id, chain, file.parents)
         and keeps_bonded_together(output, input, id, links_by_model(chain, file.parents))
         and follows_residues(output, input, id, residues_of(id, chain, file.parents))
+        and (if are_filed(chain.decisions, id) {
+          follows_decisions(output, input, chain.decisions, chain.sequence.size)
+        })
     }
   } by {
     plan_is_followed(output, input, file, id, chain)
     alignment_is_followed(output, input, id, chain, file.parents)
+    decisions_are_followed(output, input, id, chain, file.parents)
   }
 
   Renumbered {
@@ -201,6 +250,13 @@ pub fn renumber(input: [u8], placing: [u8] = []) -> Renumbered {
 }
 
 fn read(input: [u8], placing: [u8]) -> Structure {
+  claim if succeeds { result.is_filed() and result.overlooks_nothing(input) }
+  claim if succeeds {
+    structure.read(input) returns plain
+      and decisions.read(placing, plain) returns decided
+      and decisions.is_applied(result, plain, decided)
+  }
+
   var file = structure.read(input)
   decided = decisions.read(placing, file)
   decisions.apply(edit file, decided)

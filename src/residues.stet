@@ -3,7 +3,7 @@
 import ./decisions
 import ./entries { Entries, Entry, are_well_numbered }
 import ./ligands
-import ./links { Numbered, has_alignments, has_bonds }
+import ./links { Numbered, are_named_rightly, has_alignments, has_bonds }
 import ./polymer
 import ./structure { Chain, Parents, Residue }
 import ./unseen
@@ -12,10 +12,13 @@ import ./unseen
 pub fn number(id: u8, chain: Chain, parents: Parents) -> Numbered? {
   claim if succeeds and result is some(found) {
     are_well_numbered(found.entries.all, chain.sequence)
+      and are_named_rightly(found.entries.all, chain.sequence, links_by_model(chain, parents))
   }
 
   claim if succeeds and result is none {
-    every model in links_by_model(chain, parents) { model.is_empty() }
+    (every model in links_by_model(chain, parents) { model.is_empty() })
+      and chain.sequence.is_empty()
+      and every _, decision in chain.decisions { decision.place == :ligand }
   }
 
   claim if succeeds and result is some(found) {

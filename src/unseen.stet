@@ -37,6 +37,14 @@ pub fn find(
 
   var placed = List<Entry>()
   for residue, decision in decisions {
+    invariant known.size == sequence.size
+      and are_known(seen.all, known)
+      and are_known(placed, known)
+    invariant are_well_numbered(placed, sequence)
+    invariant every link in placed {
+      link.kind == :listed and every entry in seen.all { entry.number != link.number }
+    }
+
     :link(number) = decision.place else continue
     if decision.has_atoms { continue }
 
@@ -105,10 +113,7 @@ fn counted(sequence: [Text], all_gaps: [Gap]) -> List<Entry> {
 }
 
 fn labels_of(sequence_size: Size, seen: [Entry]) -> Known {
-  claim result.size == sequence_size
-  claim every entry in seen {
-    if entry.number is some(number) { number <= sequence_size and result[number - 1] is not none }
-  }
+  claim result.size == sequence_size and are_known(seen, result)
 
   var known = Known.filled(sequence_size, none)
   for done, entry in seen {

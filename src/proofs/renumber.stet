@@ -34,3 +34,11 @@ proof fn alignment_is_followed(output: [u8], input: [u8], id: u8, chain: Chain, 
     }
   }
 }
+
+proof fn decisions_are_followed(output: [u8], input: [u8], id: u8, chain: Chain, parents: Parents) {
+  require plan.plan_chain(id, chain, parents) returns _
+  require follows_residues(output, input, id, residues_of(id, chain, parents))
+  claim if are_filed(chain.decisions, id) {
+    follows_decisions(output, input, chain.decisions, chain.sequence.size)
+  }
+}

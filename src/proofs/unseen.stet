@@ -19,3 +19,9 @@ spec fn fill(links: [Entry], sequence: [Text], all_gaps: [Gap]) -> Bool {
 spec fn lie_before(links: [Entry], place: Int) -> Bool {
   every link in links { link.number is some(number) and number <= place }
 }
+
+spec fn are_known(links: [Entry], known: [Label?]) -> Bool {
+  every link in links {
+    if link.number is some(number) { number <= known.size and known[number - 1] is not none }
+  }
+}
