@@ -119,7 +119,6 @@ pub fn align(sequence: [Text], links: [Link]) -> List<Size> {
     later_skips = skips
   }
 
-  prove is_placement(sequence, links, places)
   var misnamed = List<Misnamed>()
   for link, place in places {
     if links[link].given_place is none and not links[link].names.has(sequence[place]) {

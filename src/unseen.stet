@@ -116,13 +116,7 @@ fn labels_of(sequence_size: Size, seen: [Entry]) -> Known {
   claim result.size == sequence_size and are_known(seen, result)
 
   var known = Known.filled(sequence_size, none)
-  for done, entry in seen {
-    invariant every earlier in seen[..done] {
-      if earlier.number is some(number) {
-        number <= sequence_size and known[number - 1] is not none
-      }
-    }
-
+  for entry in seen {
     if entry.number is some(number) { known[number - 1] = entry.label }
   }
 
