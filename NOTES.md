@@ -54,7 +54,8 @@
   another link, the report says that it's out of order. Placing it lifts only the first report.
 - A ligand or water whose number is from 1 to the sequence's length takes the lowest free number
   after that. If none up to 9999 is free, the chain is left unchanged.
-- A chain with only ligands and waters, and no SEQRES, is kept without a report.
+- A chain with only ligands and waters, and no SEQRES, is kept without a report, unless a decision
+  about it can't be followed.
 - One warning gives the records whose chain has no atoms and no SEQRES, and those whose residue is
   missing from a chain of only ligands and waters with no SEQRES. A DBREF's ends mean links, so such
   a chain always lacks them. The warning comes even if nothing is renumbered. It leaves out all
@@ -90,8 +91,8 @@
 - `--out` may replace an existing file, but never the input or the decisions.
 - With `--place`, no option may be given twice. Its lines end in LF, CR LF or CR.
 - In the decisions, tabs count as blanks, a line of only blanks is empty, and a comment's `#` must
-  be the line's first character. Names, insertion letters and `ligand` are case-sensitive. `_` always
-  means the blank chain. A fifth column, such as the table's note, makes a line malformed.
+  be the line's first character. Names, insertion letters and `ligand` are case-sensitive. `_`
+  always means the blank chain. A fifth column, such as the table's note, makes a line malformed.
 - A decision may name any of a residue's alternative compounds, and covers them all, even in a model
   that has only one. A line for another of them repeats the residue.
 - A decision about two residues that have the same name, number and letter stops their chain, even

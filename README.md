@@ -25,17 +25,51 @@ Without `--out`, it only prints. The table goes to standard output, and messages
 |-|-|
 | 0 | Every chain follows its sequence. There may be warnings. |
 | 1 | Some chain was reported and left unchanged. The others were renumbered. |
-| 2 | The command line is wrong, or the input can't be read or is damaged. Nothing was saved. |
+| 2 | The command line is wrong, or the input or the decisions can't be read or are damaged. Nothing was saved. |
 | 3 | The output couldn't be written. |
+
+## Settling a refused chain
+Chain B above is GLY PRO, and fits its sequence GLY PRO GLY PRO in two places. If you know which is
+right, say so in a file of decisions, as examples/small.place does:
+
+```
+# The author says that chain B was seen from its second repeat on.
+B GLY 10 3
+```
+
+    tmp/main examples/small.pdb --place examples/small.place --out tmp/small.pdb
+
+That exits with 0, and the table now ends with:
+
+```
+B      GLY       10    3  placed
+B      PRO       11    4
+```
+
+A line has the table's first four columns, separated by blanks, with `_` for a blank chain. The last
+is a number from 1 to 9999, or `ligand`. Empty lines, and those that begin with `#`, are skipped. A
+line means the residue with that name, number and letter, in every model, with all its alternatives.
+
+| The residue | Given | What happens | Its note |
+|-|-|-|-|
+| has atoms | a number | It's a link, and only alignments that give it that number count. Its name needn't match, and no name is rewritten. | `placed`, or `placed, the sequence has LYS` |
+| has atoms | `ligand` | It's a ligand, and keeps its number unless the sequence needs it. | `placed, not in the sequence` |
+| has no atoms | a number | It's an unseen link. Its place must have its name, and be empty in every model. If REMARK 465 identifies the unseen links, it must agree. Otherwise the others are counted from it, so one line can settle a tag. | `placed, not seen` |
+
+A chain whose lines can't all be followed is reported and left unchanged, and every other reason for
+a report still applies. A line that's malformed, repeats a residue or names a chain without atoms
+stops the whole command, with its line number and exit code 2. `--out` may not name the decisions.
 
 ## What it does
 - **Alignment** goes by residue names and by the coordinates, which show where the backbone is
   broken. The author's numbers play no part. A chain is left unchanged if two alignments tie, if a
   residue isn't the one that's declared, if its links aren't listed in the order of their bonds, if
   the best alignment puts a gap between two bonded links, or if a record refers to a residue that
-  can't be identified. A break with no gap only gets a warning.
+  can't be identified. A break with no gap only gets a warning. A report of a wrong name gives every
+  such link in the alignment.
 - **A lone residue after a TER** stops its chain, if it would be the last link and isn't shown to be
   bonded to the one before. It may be a free amino acid, which belongs in HETATM records.
+  Either a number or `ligand` settles it.
 - **Insertion letters** disappear. **Alternative positions** share one number, and so do models.
 - **Ligands and waters** keep their numbers, unless the sequence needs them.
 - **These records are updated:** ATOM, HETATM, ANISOU, SIGATM, SIGUIJ, TER, HELIX, SHEET, TURN,
@@ -63,14 +97,15 @@ Without `--out`, it only prints. The table goes to standard output, and messages
   entry.
 
 ## How sure it is
-**Proved,** for every input on which the command finishes. Most of these are claims about the
-output's bytes, on `renumber` in src/renumber.stet.
+**Proved,** for every input and any decisions on which the command finishes. Most of these are
+claims about the output's bytes, on `renumber` in src/renumber.stet.
 - The output has the same size as the input, and only the references' numbers and insertion letters
   change. An ATOM or HETATM record changes only in columns 23 to 27, so coordinates are copied
   character for character. Each new number is written exactly, within its columns.
 - A chain that's reported keeps its labels in every record and remark.
-- An alignment is accepted only if it keeps the residues in the file's order, gives each a place
-  that has its name or its parent's, and scores strictly better than every other.
+- An alignment is accepted only if it keeps the residues in the file's order, gives each placed one
+  its number and each of the others a place that has its name or its parent's, and scores strictly
+  better than every other that has the placed ones' numbers.
 - In a chain that isn't reported, every record that refers to a link of the fullest model shows that
   link's place in the model's alignment. So if two alignments tie, the chain is reported. A link of
   another model has a place from its own model's alignment, or from another's.
@@ -81,14 +116,21 @@ output's bytes, on `renumber` in src/renumber.stet.
   as it was.
 - No two of a chain's residues end up with one number and letter, except ligands that already shared
   them. That includes those that only a remark refers to. A link, seen or not, gets a place that has
-  its name, and a ligand ends up outside the sequence.
+  its name, unless it was seen and was given that number. A ligand ends up outside the sequence.
+- In a chain that isn't reported, a residue that's given a number shows it wherever a record or a
+  remark's columns name it, and in each record that gives its label without a name. Wherever one
+  that's given `ligand` is named, it's outside the sequence, and has moved only if it was inside.
+  This holds because each decision is checked against the result on every run.
+- A chain that no decision names gets its numbers from the input alone.
 - What's saved is that output, at the path that `--out` gives, and only after a test that it isn't
-  the input file. Nothing else writes a file.
+  the input file or the decisions. Nothing else writes a file.
 
 **Where the proofs stop.** They start from what was read, so these are only tested:
 - Finding the references in a line, and that those are the format's columns.
 - Reading the sequence and the residues, telling links from ligands, and finding bonds, breaks,
   links that are listed out of order, and a lone link after a TER.
+- Reading the decisions, and finding the residues and alternatives that each line means.
+- That a placed unseen link agrees with REMARK 465.
 - Telling whether a DBREF maps its chain to the same residues of this entry.
 - Working out what the author called the links that weren't seen, and which free number a ligand
   takes.
@@ -102,7 +144,9 @@ and two models, with modified residues, alternative positions, waters, records t
 and unseen links that are listed or counted. Their whole output and table are compared with a model's.
 Short chains are also tried with a link out of order, with backbone atoms missing, with a compound
 that has two parents, with a TER at each place, and with a free residue after it. Each has to get
-its right numbers or be reported.
+its right numbers or be reported. The generated files are also given right decisions, which have to
+give the model's output, and guesses, which have to be followed or reported.
 
-A 37 MB file of 62 chains with 9,999 residues each takes about 2 seconds and 500 MB. With half of
-each chain unseen, which is the slowest case, it takes about 13 seconds.
+A 37 MB file of 62 chains with 9,999 residues each takes about 2 seconds and 620 MB, or 3 seconds
+with a decision for every residue. With half of each chain unseen, which is the slowest case, it
+takes about 14 seconds.

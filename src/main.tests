@@ -91,6 +91,7 @@ test "remarks are updated where they have columns, and get a warning elsewhere" 
 }
 
 const example: [u8] = embed "../examples/small.pdb"
+const example_decisions: [u8] = embed "../examples/small.place"
 
 test "the README's example" with scenarios {
   with_input("", () => {
@@ -109,6 +110,10 @@ test "the README's example" with scenarios {
       A      HOH        1    8  not in the sequence
 
       """
+
+    write_file("place", example_decisions)
+    stdout = ran.stdout + "B      GLY       10    3  placed\nB      PRO       11    4\n"
+    expect run_command("in --place place -o out") == CommandResult { stdout }
   })
 }
 

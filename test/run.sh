@@ -31,6 +31,14 @@ ln -s in.pdb link.pdb
 expect_exit 2 "$PROGRAM" in.pdb --out link.pdb
 expect_text err 'names the input file'
 
+echo 'A GLY 52A 1' > place.txt
+expect_exit 0 "$PROGRAM" in.pdb --place place.txt
+expect_text out 'A      GLY      52A    1  placed, the sequence has MET'
+
+ln -s place.txt link.txt
+expect_exit 2 "$PROGRAM" in.pdb --place place.txt --out link.txt
+expect_text err 'names the file of decisions'
+
 expect_exit 2 "$PROGRAM" missing
 expect_text err 'no such file or folder'
 
