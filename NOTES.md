@@ -1,14 +1,12 @@
 # Notes
 
 ## Open questions about the spec
-- **Should a line of `--place` be able to call a modified residue by its parent's name,** as in
-  `A MET 7 1` for MSE 7? Here it can't. It's taken for a residue without atoms, and since a record
-  with that name could mean either, the chain is reported.
-- **Should a placed residue settle a tie in a model that lacks it?** Here it doesn't, since each
-  model is aligned by itself. The curator has to place a residue that this model has.
-- **Should a DBREF that ends at a residue given `ligand` stop its chain?** Here, as with any ligand,
-  the end means a link. If counting gives an unseen link that label, the DBREF follows that link,
-  and the table has a row for each of the two. Otherwise the chain is reported.
+- **What should a plain selection get if a new number has no room,** as when `RESID 1:5` should
+  become 10 to 14? Here the line stays, with the warning, since making room would move other text.
+  The last blank after `RESID` or `THROUGH` isn't room, since `RESID10` would no longer be a selection.
+- **Should a plain selection be warned of if an end has both a link's label and a ligand's?** The
+  ticket says that a renumbered line gets no warning, but also that its ends mean what Refmac's do.
+  Here it follows the link and gets the warning, as Refmac's does, since it may have meant the ligand.
 
 ## Rules that must always hold
 1. My coordinates come out character for character as they went in, and so does everything else
@@ -28,6 +26,8 @@
     what I gave it, in every record and model.
 11. Rules 3 and 7 hold whatever I decide.
 12. A chain that my decisions don't name is numbered as it is without them.
+13. A plain selection gets both its new numbers or neither.
+14. A selection that's left with outdated numbers is always warned of.
 
 ## Other rules
 - The coordinates decide an alignment, and the author's numbers never break a tie.
@@ -81,8 +81,15 @@
 - A DBREF's accession matches its ID code in either case, but not if both are blank. Its ranges are
   compared as numbers, however they're padded. If they're equal and name this entry, the database's
   numbers are residue numbers, so a line that ends within their columns is refused.
-- The ends of a TLS range mean links, unless it spans just one residue. An end that has a ligand's
-  label gets a warning.
+- The ends of a TLS range or a plain selection mean links, unless it spans just one residue. An end
+  that has a ligand's label gets a warning.
+- A plain selection is judged by its own line, even if the next goes on with it. `SELECTION:` must
+  be in capitals, and other words may come before it. The chain is one character and is
+  case-sensitive, and `' '` is the blank chain. There may be one pair of parentheses around `RESID`
+  and its numbers, one around the whole, or both. A tab isn't a blank.
+- A selection that stays is warned of if any chain's numbers change, even if its own chain's don't
+  or it has no atoms. The exception is a reported chain's plain selection. An unseen end of a
+  selection that stays gets no row in the table.
 - The table is in order of chain and new number. It has the links that were seen, the unseen ones
   that the file refers to, the ligands that moved, and whatever was placed. A blank chain identifier
   is shown as `_`.

@@ -95,6 +95,12 @@ stops the whole command, with its line number and exit code 2. `--out` may not n
   residue in HETATM records after the TER is taken for a ligand.
 - **DBREF2 and SEQADV keep their database numbers,** with no warning, even where the database is this
   entry.
+- **A decision uses the name that the atoms have.** `A MET 7 1` doesn't place MSE 7, and the chain
+  is reported.
+- **A decision doesn't settle a tie in a model that lacks its residue.** Place one that the model has.
+- **A DBREF's end means a link,** even where a residue with its label is given `ligand`. If counting
+  gives an unseen link that label, the DBREF follows that link, and the table has a row for each of
+  the two. Otherwise the chain is reported.
 
 ## How sure it is
 **Proved,** for every input and any decisions on which the command finishes. Most of these are
