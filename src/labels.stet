@@ -10,6 +10,9 @@ pub type NewNumber = Int where 1 <= it <= highest_number
 // A database's range gives each number five columns.
 pub type Width = Int where number_width <= it <= 5
 
+// A number in a selection may have fewer columns than a record's.
+pub type Room = Int where 1 <= it <= 5
+
 pub data Label { number: Number, letter: u8? = none }
 
 pub Label is Shown {
@@ -38,23 +41,21 @@ pub spec fn may_write(line: [u8], at: Int, width: Int, i: Int, byte: u8) -> Bool
 }
 
 // The columns at `at` hold exactly this number, right-aligned, and no letter follows them.
-pub spec fn shows(line: [u8], at: Int, width: Width, number: Int) -> Bool {
-  0 <= at and shows_in_four(line, at + width - 4, number) and (width == 4 or line[at] == ' ')
-}
+pub spec fn shows(line: [u8], at: Int, width: Room, number: Int) -> Bool {
+  end = at + width
+  if at < 0 or end > line.size { return false }
 
-spec fn shows_in_four(line: [u8], at: Int, number: Int) -> Bool {
-  0 <= at
-    and at + 4 <= line.size
-    and is_column(line[at], number, 1000)
-    and is_column(line[at + 1], number, 100)
-    and is_column(line[at + 2], number, 10)
-    and is_column(line[at + 3], number, 1)
-    and 1000 * worth(line[at])
-        + 100 * worth(line[at + 1])
-        + 10 * worth(line[at + 2])
-        + worth(line[at + 3])
-      == number
-    and (at + 4 == line.size or not is_letter(line[at + 4]))
+  thousands = if width >= 4 { line[end - 4] } else { ' ' }
+  hundreds = if width >= 3 { line[end - 3] } else { ' ' }
+  tens = if width >= 2 { line[end - 2] } else { ' ' }
+  ones = line[end - 1]
+  (width < 5 or line[at] == ' ')
+    and is_column(thousands, number, 1000)
+    and is_column(hundreds, number, 100)
+    and is_column(tens, number, 10)
+    and is_column(ones, number, 1)
+    and 1000 * worth(thousands) + 100 * worth(hundreds) + 10 * worth(tens) + worth(ones) == number
+    and (end == line.size or not is_letter(line[end]))
 }
 
 spec fn is_column(byte: u8, number: Int, place: Int) -> Bool {
@@ -67,19 +68,27 @@ spec fn worth(byte: u8) -> Int {
 
 spec fn is_letter(byte: u8) -> Bool { 'A' <= byte <= 'Z' or 'a' <= byte <= 'z' }
 
+pub table highest_in(width: Room) -> NewNumber {
+  1    => 9
+  2    => 99
+  3    => 999
+  else => highest_number
+}
+
 // Replaces the label at `at` with a number that has no insertion letter.
-pub fn write(edit line: [u8], at: Size, number: NewNumber, width: Width = number_width) {
+pub fn write(edit line: [u8], at: Size, number: NewNumber, width: Room = number_width) {
   require at + width <= line.size
+  proved require number <= highest_in(width)
   claim shows(line, at, width, number)
   claim every i in 0..line.size {
     line[i] == (old line)[i] or may_write(old line, at, width, i, line[i])
   }
 
   end = at + width
-  if width > number_width { line[at] = ' ' }
-  line[end - 4] = digit(number, 1000)
-  line[end - 3] = digit(number, 100)
-  line[end - 2] = digit(number, 10)
+  if width >= 5 { line[end - 5] = ' ' }
+  if width >= 4 { line[end - 4] = digit(number, 1000) }
+  if width >= 3 { line[end - 3] = digit(number, 100) }
+  if width >= 2 { line[end - 2] = digit(number, 10) }
   line[end - 1] = digit(number, 1)
   if letter_at(line, end) is not none { line[end] = ' ' }
 }

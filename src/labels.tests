@@ -26,3 +26,15 @@ test "every new number is right-aligned in its columns" {
     expect written("A-123Z|", number) == "A{"{number}".pad_start(4)} |"
   }
 }
+
+test "a number is written in as few columns as it needs, and no fewer" {
+  for number in 1..=highest_number {
+    for width in 1..=5 {
+      expect (number <= highest_in(width)) == ("{number}".size <= width)
+      if number > highest_in(width) { continue }
+      var line = concat([":", "7".repeat(width), "A)"])
+      write(edit line, 1, number, width)
+      expect line.utf8_lossy() == ":{"{number}".pad_start(width)} )"
+    }
+  }
+}
