@@ -73,7 +73,7 @@ test "whatever fails, the output is the old file or the whole new one" with scen
 
 test "remarks are updated where they have columns, and get a warning elsewhere" with scenarios {
   in_prose = """
-    REMARK   3    SELECTION: CHAIN A AND RESID 52:53
+    REMARK   3    SELECTION: CHAIN A AND RESSEQ 52:53
     REMARK 999 NEAR ALA A 52
     REMARK 999 NEAR GLY B 1 AND FOR A  100 DAYS
     REMARK 500    TRP A  77
@@ -415,4 +415,99 @@ test "one line settles a tag that's numbered through zero" with scenarios {
   input = with_a_tag(["-2", "-1", " 0", " 1", " 2", " 3"])
   saved = with_a_tag([" 1", " 2", " 3", " 4", " 5", " 6"])
   expect_placed(input, "A MET -2 1\n", CommandResult { stdout }, saved)
+}
+
+fn selecting(selections: [Str]) -> Text {
+  selections.map(selection => "REMARK   3    SELECTION: {selection}\n").join("")
+}
+
+fn stale_warning(lines: Str) -> Text {
+  "renumber: warning: remarks may still have old numbers, on {lines}\n"
+}
+
+const seven_names: List<Text> = ["MET", "LYS", "VAL", "PHE", "GLY", "ARG", "CYS"]
+
+// Chain A, numbered from `first`. That many links at its start weren't seen.
+fn seven_from(first: Int, unseen: Int = 0) -> Text {
+  residues = List.filled_by(7, i => "{seven_names[i]} A{"{first + i}".pad_start(4)}")
+  seqres("A", seven_names.join(" ")) + trace_of(residues[unseen..]) + "TER\n"
+}
+
+const seven_rows = """
+  A      MET       43    1
+  A      LYS       44    2
+  A      VAL       45    3
+  A      PHE       46    4
+  A      GLY       47    5
+  A      ARG       48    6
+  A      CYS       49    7
+
+  """
+
+const buster = `{ A|43 - A|49 }`
+
+test "plain selections get their new numbers, and no warning" with scenarios {
+  before = selecting(["CHAIN A AND RESID 43:45", "CHAIN 'A' AND (RESID 46 THROUGH 49 )", buster])
+  after = selecting(["CHAIN A AND RESID  1: 3", "CHAIN 'A' AND (RESID  4 THROUGH  7 )", buster])
+  ran = CommandResult { stdout: heading + seven_rows, stderr: stale_warning("line 3") }
+  expect_run(before + seven_from(43), ran, after + seven_from(1))
+}
+
+test "a selection's new number takes blanks before it, and its letter becomes one" with scenarios {
+  other = "chain 'A' and resid 6:7 and name CA"
+  declared = seqres("A", "MET GLY SER HIS HIS HIS HIS HIS HIS LYS VAL PHE")
+  input = selecting(["chain 'A' and (resid    6  through    7A)", other])
+    + declared
+    + trace_of(["LYS A   6", "VAL A   7", "PHE A   7A"])
+  saved = selecting(["chain 'A' and (resid   10  through   12 )", other])
+    + declared
+    + trace_of(["LYS A  10", "VAL A  11", "PHE A  12"])
+  stdout =
+    heading + "A      LYS        6   10\nA      VAL        7   11\nA      PHE       7A   12\n"
+  expect_run(input, CommandResult { stdout, stderr: stale_warning("line 2") }, saved)
+}
+
+test "a selection's unseen end gets its row" with scenarios {
+  stdout = heading + seven_rows.replace("43    1", "43    1  not seen, counted from its neighbors")
+  expect_run(
+    selecting(["(CHAIN A AND RESID 43:49)"]) + seven_from(43, unseen: 1),
+    CommandResult { stdout },
+    selecting(["(CHAIN A AND RESID  1: 7)"]) + seven_from(1, unseen: 1),
+  )
+}
+
+test "a selection with an unknown end or two ranges stays, with the warning" with scenarios {
+  (unknown, two) = ("CHAIN A AND RESID 46:999", "CHAIN A AND (RESID 43:44 OR RESID 48:49)")
+  expect_run(
+    selecting([unknown, "CHAIN A AND RESID 43:45", two]) + seven_from(43),
+    CommandResult { stdout: heading + seven_rows, stderr: stale_warning("lines 1, 3") },
+    selecting([unknown, "CHAIN A AND RESID  1: 3", two]) + seven_from(1),
+  )
+}
+
+fn tied_b(glycine: Str, proline: Str) -> Text {
+  seqres("B", "GLY PRO GLY PRO") + trace_of(["GLY B  {glycine}", "PRO B  {proline}"], y: 30.0)
+}
+
+test "a reported chain's plain selection stays, with no warning" with scenarios {
+  (of_b, b) = ("CHAIN B AND RESID 10:11", tied_b("10", "11"))
+  stderr = "renumber: chain B is left unchanged: it aligns equally well in two ways, "
+    + "with PRO B 11 as number 2 or 4\n"
+    + stale_warning("line 3")
+  expect_run(
+    selecting(["CHAIN A AND RESID 43:49", of_b, buster]) + seven_from(43) + b,
+    CommandResult { exit_code: 1, stdout: heading + seven_rows, stderr },
+    selecting(["CHAIN A AND RESID  1: 7", of_b, buster]) + seven_from(1) + b,
+  )
+}
+
+test "a plain selection follows a decision" with scenarios {
+  other = `{ B|10 - B|11 }`
+  stdout = heading + "B      GLY       10    3  placed\nB      PRO       11    4\n"
+  expect_placed(
+    selecting(["CHAIN B AND RESID 10:11", other]) + tied_b("10", "11"),
+    "B GLY 10 3\n",
+    CommandResult { stdout, stderr: stale_warning("line 2") },
+    selecting(["CHAIN B AND RESID  3: 4", other]) + tied_b(" 3", " 4"),
+  )
 }

@@ -7,6 +7,7 @@ import ./problems { Problem }
 import ./records { Reference }
 import ./residues { residues_of }
 import ./rewrite { NewNumbers }
+import ./selections { Selection }
 import ./structure { Chain, Parents, Remarked }
 
 pub data Plan {
@@ -15,7 +16,8 @@ pub data Plan {
   placed: Set<Entry> = Set(),
   numbers: NewNumbers = Map(),
   contradictions: List<Reference> = [],
-  stale_lines: List<Int> = [],  // These remarks may still have old numbers afterward.
+  stale_lines: List<Int> = [],      // These remarks may still have old numbers afterward.
+  selection_lines: List<Int> = [],  // These have plain selections that can't be renumbered.
 }
 
 // The reference has the number of whichever residue it could mean, or none if that's in doubt.
@@ -64,6 +66,7 @@ pub fn plan_chain(id: u8, chain: Chain, parents: Parents) -> Plan {
   var plan = resolve(chain, numbered.entries)
   plan.contradictions = copy numbered.contradictions
   plan.add_placed(chain.decisions, numbered.entries)
+  plan.add_selections(chain.selections, numbered.entries)
   plan
 }
 
@@ -72,6 +75,7 @@ fn plan_ligands(id: u8, chain: Chain, parents: Parents) -> Plan {
   known = residues.only_ligands(id, chain, parents) else panic("the chain has only ligands")
   var plan = Plan {}
   plan.add_placed(chain.decisions, known)
+  plan.add_selections(chain.selections, known)
   plan
 }
 
@@ -187,12 +191,38 @@ fn Plan.add_remarked(edit self, remarked: Remarked, known: Entries) {
     @stale_lines.push(remarked.line)
   }
 
-  // A range's end follows a link, but may have meant a ligand with the same label.
-  if remarked.reference.target is :link
-      and known.matching(Reference { ..remarked.reference, target: :anything })
-        .any(other => other.kind == :ligand) {
-    @stale_lines.push(remarked.line)
+  if may_mean_ligand(remarked.reference, known) { @stale_lines.push(remarked.line) }
+}
+
+fn Plan.add_selections(edit self, selections: [(Selection, Int)], known: Entries) {
+  for (selection, line) in selections { @add_selection(selection, line, known) }
+}
+
+// A plain selection gets both its new numbers or neither.
+fn Plan.add_selection(edit self, selection: Selection, line: Int, known: Entries) {
+  (from, to) = (selection.reference(selection.first), selection.reference(selection.last))
+  (first, last) = (known.meaning_of(from, line), known.meaning_of(to, line)) catch _ {
+    @selection_lines.push(line)
+    return
   }
+
+  // Only a ligand that stays where it is has no new number, and then it's both ends.
+  (some(first_number), some(last_number)) = (first.number, last.number) else return
+  if not selection.has_room_for(first_number, last_number) {
+    @selection_lines.push(line)
+    return
+  }
+
+  @add(from, first)
+  @add(to, last)
+  if may_mean_ligand(from, known) or may_mean_ligand(to, known) { @stale_lines.push(line) }
+}
+
+// A range's end follows a link, but may have meant a ligand with the same label.
+fn may_mean_ligand(reference: Reference, known: Entries) -> Bool {
+  reference.target is :link
+    and known.matching(Reference { ..reference, target: :anything })
+      .any(other => other.kind == :ligand)
 }
 
 // A name that the chain has counts too, since such a residue may be about to get this number.

@@ -2,6 +2,7 @@
 // between programs, but all write a name, a blank, the chain and a right-aligned number.
 import ./labels { number_width }
 import ./records { Mention, Reference, Target }
+import ./selections { Selection }
 
 const text_start = 11  // This is past "REMARK 500 ".
 const widest_field = 8
@@ -12,7 +13,8 @@ const word_bytes = ascii_set_where(c => c.is_digit() or c.is_letter())
 pub data Remark {
   mentions: List<Mention> = [],
   in_prose: List<Reference> = [],  // These have no columns in which a new number could be written.
-  has_selection: Bool = false,     // It picks residues in some refinement program's own language.
+  plain_selection: Selection? = none,
+  has_selection: Bool = false,  // It picks residues in some other way, which can't be renumbered.
 }
 
 // A reference whose number ends just before `end`.
@@ -28,6 +30,13 @@ pub fn is_remark(line: [u8]) -> Bool {
 }
 
 pub fn read(line: [u8]) -> Remark {
+  claim records.are_apart(result.mentions, line.size)
+
+  selection = selections.read(line) else return read_text(line)
+  Remark { ..read_text(line[..selection.start]), plain_selection: selection }
+}
+
+fn read_text(line: [u8]) -> Remark {
   claim records.are_apart(result.mentions, line.size)
 
   is_refinement = line.starts_with("REMARK   3")

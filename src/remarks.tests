@@ -28,7 +28,9 @@ test listed {
 fn has_selection(text: Str) -> Bool { read("REMARK   3    {text}").has_selection }
 
 test has_selection {
-  "SELECTION: chain 'A' and (resid 1 through 50 )" => true
+  "SELECTION: chain 'A' and (resid 1 through 50 )" => false
+  "SELECTION: chain 'A' and (resid 1 or resid 50)" => true
+  "RESID 7, SELECTION: CHAIN A AND RESID 1:50"     => true
   "SELECTION: (CHAIN A AND RESSEQ 1:50)"           => true
   "SELECTION: chain A and resi 1-50"               => true
   "ATOMS  RES C SSSEQI   CODE"                     => true

@@ -188,7 +188,7 @@ pub fn renumber(input: [u8], placing: [u8] = []) -> Renumbered {
   file = read(input, placing)
   var numbers = NewNumbers(), unchanged = List<Report>(), warnings = List<Text>()
   var rows: List<List<Text>> = [["chain", "residue", "old", "new", "note"]]
-  var stale_lines = List<Int>()
+  var stale_lines = List<Int>(), selection_lines = copy file.selection_lines, is_changed = false
   for code in 0..256 {
     invariant every reference: Reference {
       numbers.get(reference)
@@ -217,11 +217,14 @@ pub fn renumber(input: [u8], placing: [u8] = []) -> Renumbered {
     add_all(edit numbers, chain_plan.numbers)
     rows.append(table_rows(id, chain.sequence, chain_plan))
     warnings.append(warnings_of(chain_plan))
+    selection_lines.extend(chain_plan.selection_lines)
     if chain_plan.changes_anything() {
-      stale_lines.append(chain_plan.stale_lines + file.selection_lines)
+      stale_lines.extend(chain_plan.stale_lines)
+      is_changed = true
     }
   }
 
+  if is_changed { stale_lines.append(selection_lines) }
   warnings.append(line_warning("remarks may still have old numbers", stale_lines))
   warnings.append(absent_chain_warning(file))
 

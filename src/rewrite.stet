@@ -2,6 +2,7 @@
 import ./labels { NewNumber, may_write, shows }
 import ./lines { is_line, mentions_of }
 import ./records { Mention, Reference }
+import ./selections { Selection }
 
 // A reference that isn't here is left as it's written.
 pub type NewNumbers = Map<Reference, NewNumber>
@@ -104,7 +105,20 @@ fn rewrite_line(line: [u8], numbers: NewNumbers) -> List<u8> {
     }
   }
 
+  if selections.read(records.without_ending(line)) is some(selection)
+      and new_ends(selection, numbers) is some((first, last)) {
+    labels.write(edit output, selection.first.at, first, selection.first.width)
+    labels.write(edit output, selection.last.at, last, selection.last.width)
+  }
+
   output
+}
+
+// Another line may have given just one end a number, or have more room for it.
+fn new_ends(selection: Selection, numbers: NewNumbers) -> (NewNumber, NewNumber)? {
+  first = try numbers.get(selection.reference(selection.first))
+  last = try numbers.get(selection.reference(selection.last))
+  if selection.has_room_for(first, last) { (first, last) } else { none }
 }
 
 spec fn are_written(output: [u8], mentions: [Mention], numbers: NewNumbers) -> Bool {

@@ -1,6 +1,6 @@
 // Reads Phenix's plain TLS selections, such as "CHAIN A AND RESID 43:45". They have no columns, so
 // a new number has to fit in the old one's place and the blanks before it.
-import ./labels { Label, Room, number_width }
+import ./labels { Label, NewNumber, Room, number_width }
 import ./records { Reference }
 
 const heading = "SELECTION:"
@@ -22,6 +22,10 @@ pub fn Selection.reference(self, end: End) -> Reference {
     target: if is_one_residue { :anything } else { :link },
     label: end.label,
   }
+}
+
+pub fn Selection.has_room_for(self, first: NewNumber, last: NewNumber) -> Bool {
+  first <= labels.highest_in(@first.width) and last <= labels.highest_in(@last.width)
 }
 
 // Returns none unless the line has a plain selection.

@@ -4,6 +4,7 @@ import ./labels { Label, NewNumber }
 import ./lines { is_in_record, is_line, is_mentioned, is_record, mentions_of }
 import ./records { Mention, Reference, byte_at, text_at }
 import ./remarks
+import ./selections { Selection }
 
 part proofs/structure
 
@@ -66,6 +67,7 @@ pub data Chain {
   missing: Set<Reference> = Set(),  // REMARK 465 lists the links that weren't seen, in order.
   differing: Set<Reference> = Set(),  // SEQADV lists the links that differ from a database's.
   remarked: List<Remarked> = [],
+  selections: List<(Selection, Int)> = [],    // The plain ones, each with its line's number.
   record_lines: List<(Reference, Int)> = [],  // Each line's references, but for atoms and remarks.
   decisions: Decisions = Map(),
 }
@@ -85,7 +87,7 @@ pub type Parents = Map<Text, List<Text>>
 pub data Structure {
   chains: Map<u8, Chain> = Map(),
   parents: Parents = Map(),
-  selection_lines: List<Int> = [],
+  selection_lines: List<Int> = [],  // These have selections that aren't plain.
 }
 
 // Each reference is kept with the chain that it names.
@@ -236,6 +238,10 @@ fn Structure.add_remark(edit self, line: [u8], mentions: [Mention], line_number:
 
   remark = remarks.read(line)
   if remark.has_selection { @selection_lines.push(line_number) }
+  if remark.plain_selection is some(selection) {
+    @chain(selection.chain).selections.push((selection, line_number))
+  }
+
   for reference in remark.in_prose {
     @add_remarked(Remarked { reference, line: line_number, has_columns: false })
   }
