@@ -34,6 +34,12 @@ data Draft {
   splits_waters: Bool,   // Each water has two positions.
 }
 
+// An end with a water's label gets a warning, which has tests of its own.
+fn Draft.has_selections(self) -> Bool {
+  chain = as_authored("A", self, 1)
+  not chain.links.any(link => chain.waters.has(link))
+}
+
 type Drafts = List<Draft> where 1 <= it.size <= 3
 type ModelCount = Int where 1 <= it <= 2
 
@@ -153,6 +159,8 @@ fn joining(one: Citation, other: Citation) -> Text {
     + "REMARK 500   O    {one.wide}    N    {other.wide}    2.10\n"
 }
 
+const selecting = "REMARK   3    SELECTION: "
+
 // `cited` comes from the author's labels, so that both files have the same records.
 fn Written.header(self, cited: [Int]) -> Text {
   var text = seqres(@id, @draft.places.map(place => place.declared()).join(" "))
@@ -173,7 +181,13 @@ fn Written.header(self, cited: [Int]) -> Text {
   }
 
   for k, i in cited {
-    text.add(joining(@cite(i), @cite(cited[(k * 3 + 1) % cited.size])))
+    (one, other) = (@cite(i), @cite(cited[(k * 3 + 1) % cited.size]))
+    text.add(joining(one, other))
+    if @draft.has_selections() {
+      text.add("{selecting}CHAIN {@id} AND RESID {one.label}:{other.label}\n")
+      text.add("{selecting}(chain '{@id}' and (resid {other.label} through {one.label}))\n")
+    }
+
     for called in @waters {
       text.add("LINK         O   {@cite(i).tight}                O   HOH {@id}{called.columns()}\n")
     }
@@ -423,7 +437,7 @@ fn Written.as_tabled(self, table_text: Str) -> Written {
 }
 
 fn without_ranges(text: Str) -> List<Str> {
-  text.lines().filter(line => not line.starts_with("DBREF"))
+  text.lines().filter(line => not line.starts_with("DBREF") and not line.starts_with(selecting))
 }
 
 fn check_guesses(draft: Draft, other: Draft, model_count: Int, guesses: [Guess]) {
@@ -441,7 +455,7 @@ fn check_guesses(draft: Draft, other: Draft, model_count: Int, guesses: [Guess])
   input = file_of(authored, authored)
   renumbered = renumber(input, placing.join("\n"))
 
-  // Every record follows the table, and the other chain is as it would be anyway. But a DBREF means
+  // Every record follows the table, and the other chain is as it would be anyway. But a range means
   // whichever link has its label, so it's left out if a link and a ligand change roles.
   after = chain.as_tabled(renumbered.table_text)
   expected = file_of([after, authored[1].as_tabled(renumber(input).table_text)], authored)
@@ -612,6 +626,125 @@ test "a range covers the same links afterward, or gets a warning" {
 
 test "a range of one ligand follows it" {
   expect remark_after(tls_range(1, 1), water("A   1")) == tls_range(4, 4)
+}
+
+// A selection as it comes out, with a note if it gets a warning.
+fn selection_after(selection: Str, rest: Str = "") -> Text {
+  remark_after(selecting + selection, rest).trim_prefix(selecting)
+}
+
+test "a selection's ends mean links, unless they're one residue" {
+  waters = water("A   1") + water("A 113") + water("A 200") + water("W   1") + water("W   2")
+  (range, after) = each(
+    ("A AND RESID 112:112", "A AND RESID   2:  2"),
+    ("A AND RESID 1:1", "A AND RESID 4:4"),
+    ("A AND RESID 200:200", "A AND RESID 200:200"),
+    ("W AND RESID 1:1", "W AND RESID 1:1"),
+    ("A AND RESID 1:112", "A AND RESID 1:112 (warned)"),
+    ("A AND RESID 111:200", "A AND RESID 111:200 (warned)"),
+    ("W AND RESID 1:2", "W AND RESID 1:2 (warned)"),
+    ("A AND RESID 113:113", "A AND RESID 113:113 (warned)"),
+    ("A AND RESID 111:113", "A AND RESID   1:  3 (warned)"),
+    ("A AND RESID 113:111", "A AND RESID   3:  1 (warned)"),
+  )
+  expect selection_after("CHAIN {range}", waters) == "CHAIN {after}"
+}
+
+test "a selection that stays is warned of, even if only another chain changes" {
+  right_already = seqres("B", "GLY ALA") + chain_of("GLY 1, ALA 2", "B")
+  selection = "CHAIN {each("B", "Z", "a", "' '")} AND RESID 111:113"
+  expect selection_after(selection, right_already) == "{selection} (warned)"
+  expect renumber("{selecting}{selection}\n{right_already}").warnings.is_empty()
+}
+
+test "a reported chain's selection gets no warning, even if its ends are unknown" {
+  selection = "CHAIN B AND RESID 5:9"
+  expect selection_after(selection, seqres("B", "GLY ALA")) == selection
+}
+
+test "the blank chain is selected in quotes" {
+  blank_chain = seqres(" ", "GLY ALA") + chain_of("GLY -1, ALA 0", " ")
+  expect selection_after("CHAIN ' ' AND RESID -1:0", blank_chain) == "CHAIN ' ' AND RESID  1:2"
+}
+
+test "what comes before a plain selection is read as any remark is" {
+  expect remark_after("REMARK   3   CYS A 111 SELECTION: CHAIN A AND RESID 112:113")
+    == "REMARK   3   CYS A   1 SELECTION: CHAIN A AND RESID   2:  3"
+}
+
+test "an unseen end of a selection that stays gets no row" {
+  rest = seqres("A", "MET GLY") + chain_of("GLY 5")
+  expect renumber("{selecting}CHAIN A AND RESID 4:9\n{rest}").table_text
+    == renumber(rest).table_text
+}
+
+// Every layout of a range from `first` to `last`, with the text that it should become. That's none
+// if a new number would run into what comes before it.
+fn layouts(first: Str, last: Str, new_first: Int, new_last: Int) -> List<(Text, Text?)> {
+  var found = List<(Text, Text?)>()
+  for joiner in [":", " : ", " THROUGH "] {
+    for padding in 0..16 {
+      (from, to) = (" ".repeat(padding / 4) + first, " ".repeat(padding % 4) + last)
+      var after: Text? = none
+      if in_place_of(from, new_first) is some(new_from) {
+        if joiner != " : " {
+          after = in_place_of(to, new_last).map(new_to => "{new_from}{joiner}{new_to}")
+        } else {
+          after = in_place_of(" {to}", new_last).map(new_to => "{new_from} :{new_to}")
+        }
+      }
+
+      found.push(("{from}{joiner}{to}", after))
+    }
+  }
+
+  found
+}
+
+fn in_place_of(label: Str, number: Int) -> Text? {
+  digits = if label.ends_with("A") { "{number} " } else { "{number}" }
+  if digits.size <= label.size { digits.pad_start(label.size) } else { none }
+}
+
+test "a selection gets both its numbers if both have room, and otherwise the warning" {
+  new_first = each(8, 9, 10, 99, 100, 999, 1000)
+  (first, last) = each(("1", "2"), ("9", "10"), ("-1", "0"), ("7A", "8A"), ("99", "100"))
+  rest = seqres("A", "GLY ".repeat(new_first - 1) + "TRP CYS") + chain_of("TRP {first}, CYS {last}")
+
+  // The lines are in one file, so that one without room has the same ends as one with room.
+  var input = "", expected = "", warned = List<Text>()
+  for i, (before, after) in layouts(first, last, new_first, new_first + 1) {
+    input.add("{selecting}CHAIN A AND RESID {before}\n")
+    expected.add("{selecting}CHAIN A AND RESID {after else before}\n")
+    if after is none { warned.push("{i + 1}") }
+  }
+
+  renumbered = renumber(input + rest)
+  expect renumbered.output[..input.size].utf8_lossy() == expected
+  expect renumbered.warnings.join("")
+    == if warned.is_empty() {
+      ""
+    } else {
+      "remarks may still have old numbers, on lines {warned.join(", ")}"
+    }
+
+  expect renumber(renumbered.output).output == renumbered.output
+}
+
+test "a selection covers the same links afterward, or gets a warning" {
+  ends = [1, 2, 100, 111, 112, 113, 200]
+  waters = water("A{"{each(ends)}".pad_start(4)}") + water("A{"{each(ends)}".pad_start(4)}")
+  for first in ends {
+    for last in ends.filter(end => end >= first) {
+      after = selection_after("CHAIN A AND RESID {first} THROUGH {last}", waters)
+      numbers = after.words().filter_map(word => word.to_int())
+      expect (numbers[0] == first) == (numbers[1] == last)
+      if after.ends_with("(warned)") { continue }
+      for link in 1..=3 {
+        expect (numbers[0] <= link <= numbers[1]) == (first <= link + 110 <= last)
+      }
+    }
+  }
 }
 
 // A DBREF of entry 1ABC. Each of the database's ends has five columns and one for a letter.
