@@ -81,9 +81,16 @@ fn spans_one(line: [u8]) -> Bool {
 // Phenix writes "resid 1:50", Buster writes "A|1 - A|50", and Refmac has tables of NCS groups.
 fn selects(line: [u8]) -> Bool {
   upper = line.upper_ascii()
-  ["RESID ", "RESSEQ ", "RESI ", "SSSEQI   CODE", "CHAIN1    RANGE"].any(
-    word => upper.contains(word)
-  ) or (line.cut('|').1 is some(rest) and rest.trim_start_chars("-").skip(0, digits) > 0)
+  ["RESID", "RESSEQ", "RESI"].any(word => ends_word(upper, word))
+    or ["SSSEQI   CODE", "CHAIN1    RANGE"].any(heading => upper.contains(heading))
+    or line.split('|').list()[1..].any(rest => rest.trim_start_chars("-").skip(0, digits) > 0)
+}
+
+// Tests whether the text has this with no letter after it. Its numbers may be on the next line.
+fn ends_word(text: [u8], ending: Str) -> Bool {
+  any at in 0..text.size {
+    text[at..].starts_with(ending) and labels.letter_at(text, at + ending.size) is none
+  }
 }
 
 // As in "HIS A  94".

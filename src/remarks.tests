@@ -33,6 +33,12 @@ test has_selection {
   "RESID 7, SELECTION: CHAIN A AND RESID 1:50"     => true
   "SELECTION: (CHAIN A AND RESSEQ 1:50)"           => true
   "SELECTION: chain A and resi 1-50"               => true
+  "SELECTION: CHAIN A AND RESID-2:50"              => true
+  "SELECTION: CHAIN A AND RESID\t1:50"             => true
+  "SELECTION: CHAIN A AND RESID(1:50)"             => true
+  "SELECTION: CHAIN A AND (RESSEQ"                 => true
+  `SELECTION: { A|* B|1 - B|50 }`                  => true
+  "NUMBER OF RESIDUES : 50"                        => false
   "ATOMS  RES C SSSEQI   CODE"                     => true
   `SET : { A|1 - A|50 }`                           => true
   "RESIDUE RANGE :         2            100"       => true

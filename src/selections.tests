@@ -1,3 +1,5 @@
+import ./remarks
+
 // The chain and the labels, and then the range with # in each column that a new number may take.
 fn described(text: Str) -> Text {
   var line = concat(["REMARK   3    SELECTION:", text])
@@ -19,11 +21,12 @@ test described {
   " CHAIN ' ' AND RESID 007:8"                 => "_ 7 8 | ###:#|"
 }
 
-test "no other selection is plain" {
+test "a selection with no numbers isn't plain" {
+  expect described(each("", " ALL", " CHAIN A")) == "not plain"
+}
+
+test "nor is any of these, which are left for the warning" {
   text = each(
-    "",
-    "ALL",
-    "CHAIN A",
     "RESID 1:5",
     "RESID 1:5 AND CHAIN A",
     "CHAIN A OR RESID 1:5",
@@ -60,6 +63,7 @@ test "no other selection is plain" {
     "(CHAIN A) AND RESID 1:5",
   )
   expect described(" {text}") == "not plain"
+  expect remarks.read("REMARK   3    SELECTION: {text}").has_selection
 }
 
 test "it has to follow SELECTION: in REMARK 3" {
