@@ -1,5 +1,6 @@
 // Divides a file into lines, and says what each refers to.
 import ./records { Mention, Reference }
+import ./selections { Selection }
 
 // The bytes from `start` to `end` are a whole line, with its line feed if it has one.
 pub spec fn is_line(input: [u8], start: Int, end: Int) -> Bool {
@@ -43,4 +44,13 @@ pub spec fn is_record(line: [u8]) -> Bool {
 
 spec fn gives(line: [u8], reference: Reference) -> Bool {
   any mention in mentions_of(line) { mention.reference == reference }
+}
+
+pub spec fn selection_of(line: [u8]) -> Selection? { selections.read(records.without_ending(line)) }
+
+// Tests whether any line has this plain selection.
+pub spec fn is_selected(input: [u8], selection: Selection) -> Bool {
+  any start: Int, end: Int {
+    is_line(input, start, end) and selection_of(input[start..end]) == selection
+  }
 }

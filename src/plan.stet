@@ -31,12 +31,41 @@ pub spec fn is_resolved(numbers: NewNumbers, all: [Entry], reference: Reference)
   }
 }
 
+pub spec fn are_resolved(numbers: NewNumbers, all: [Entry]) -> Bool {
+  every reference, _ in numbers { is_resolved(numbers, all, reference) }
+}
+
 // That holds of all the chain's references, and none in its records is in doubt.
 pub spec fn accounts_for(numbers: NewNumbers, chain: Chain, all: [Entry]) -> Bool {
   (every reference, _ in chain.references { is_identified(all, reference) })
     and every reference: Reference {
       if chain.mentions(reference) { is_resolved(numbers, all, reference) }
     }
+}
+
+// Both its ends can be identified, and it has room for the new numbers that they have.
+pub spec fn can_renumber(selection: Selection, all: [Entry]) -> Bool {
+  (from, to) = (selection.reference(selection.first), selection.reference(selection.last))
+  is_identified(all, from) and is_identified(all, to) and every first in all {
+    every last in all {
+      if could_mean(all, from, first)
+          and could_mean(all, to, last)
+          and first.number is some(first_number)
+          and last.number is some(last_number) {
+        selection.has_room_for(first_number, last_number)
+      }
+    }
+  }
+}
+
+// Both ends of the selection have their residues' numbers, or if they can't, its line is noted.
+pub spec fn Plan.settles(self, selection: Selection, line: Int, all: [Entry]) -> Bool {
+  if can_renumber(selection, all) {
+    is_resolved(@numbers, all, selection.reference(selection.first))
+      and is_resolved(@numbers, all, selection.reference(selection.last))
+  } else {
+    @selection_lines.has(line)
+  }
 }
 
 // Each residue that the curator names can be identified, and has what it was given.
@@ -57,7 +86,14 @@ pub fn plan_chain(id: u8, chain: Chain, parents: Parents) -> Plan {
         and every _, decision in chain.decisions { decision.place == :ligand }
     } else {
       accounts_for(result.numbers, chain, residues_of(id, chain, parents))
-        and (every reference, _ in result.numbers { chain.mentions(reference) })
+        and are_resolved(result.numbers, residues_of(id, chain, parents))
+        and (every reference, _ in result.numbers {
+          chain.mentions(reference)
+            or any filed in chain.selections { filed.0.chain == reference.chain }
+        })
+        and (every filed in chain.selections {
+          result.settles(filed.0, filed.1, residues_of(id, chain, parents))
+        })
         and are_followed(chain.decisions, residues_of(id, chain, parents))
     }
   }
@@ -105,7 +141,10 @@ spec fn is_in_doubt(reference: Reference, all: [Entry]) -> Bool {
 }
 
 fn resolve(chain: Chain, known: Entries) -> Plan {
-  claim if succeeds { accounts_for(result.numbers, chain, known.all) }
+  claim if succeeds {
+    accounts_for(result.numbers, chain, known.all) and are_resolved(result.numbers, known.all)
+  }
+
   claim if succeeds {
     every reference, _ in result.numbers { chain.mentions(reference) }
   }
@@ -194,12 +233,32 @@ fn Plan.add_remarked(edit self, remarked: Remarked, known: Entries) {
   if may_mean_ligand(remarked.reference, known) { @stale_lines.push(remarked.line) }
 }
 
+spec fn keeps(numbers: NewNumbers, earlier: NewNumbers) -> Bool {
+  every reference, number in earlier { numbers.get(reference) == number }
+}
+
 fn Plan.add_selections(edit self, selections: [(Selection, Int)], known: Entries) {
+  proved require are_resolved(@numbers, known.all)
+  claim are_resolved(@numbers, known.all) and keeps(@numbers, old @numbers)
+  claim every filed in selections { @settles(filed.0, filed.1, known.all) }
+  claim every reference, _ in @numbers {
+    (old @numbers).has(reference) or any filed in selections { filed.0.chain == reference.chain }
+  }
+
   for (selection, line) in selections { @add_selection(selection, line, known) }
 }
 
 // A plain selection gets both its new numbers or neither.
 fn Plan.add_selection(edit self, selection: Selection, line: Int, known: Entries) {
+  proved require are_resolved(@numbers, known.all)
+  claim are_resolved(@numbers, known.all) and keeps(@numbers, old @numbers)
+  claim (old @selection_lines).is_prefix_of(@selection_lines)
+  claim every reference, _ in @numbers {
+    (old @numbers).has(reference) or reference.chain == selection.chain
+  }
+
+  claim @settles(selection, line, known.all)
+
   (from, to) = (selection.reference(selection.first), selection.reference(selection.last))
   (first, last) = (known.meaning_of(from, line), known.meaning_of(to, line)) catch _ {
     @selection_lines.push(line)
@@ -207,8 +266,9 @@ fn Plan.add_selection(edit self, selection: Selection, line: Int, known: Entries
   }
 
   // Only a ligand that stays where it is has no new number, and then it's both ends.
-  (some(first_number), some(last_number)) = (first.number, last.number) else return
-  if not selection.has_room_for(first_number, last_number) {
+  if first.number is some(first_number)
+      and last.number is some(last_number)
+      and not selection.has_room_for(first_number, last_number) {
     @selection_lines.push(line)
     return
   }

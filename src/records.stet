@@ -1,6 +1,7 @@
 // Where each kind of record refers to residues. Columns count from 1, as in the PDB format's guide.
 import ./labels { Label, Width, number_width }
 import ./remarks
+import ./selections { Selection }
 
 // What a record says about its residue, apart from the chain and the label.
 pub type Target =
@@ -25,6 +26,13 @@ pub spec fn are_apart(found: [Mention], line_size: Int) -> Bool {
   every j in 0..found.size {
     found[j].at + found[j].width <= line_size
       and every i in 0..j { found[i].at + found[i].width < found[j].at }
+  }
+}
+
+// Nor does one share a column with the line's plain selection, if it has one.
+pub spec fn precede(found: [Mention], plain: Selection?) -> Bool {
+  if plain is some(selection) {
+    every mention in found { mention.at + mention.width < selection.first.at }
   }
 }
 
@@ -100,7 +108,10 @@ fn have_same_label(line: [u8], one: Field, other: Field) -> Bool {
 
 // Returns a line's references, from left to right.
 pub fn mentions(line: [u8]) -> List<Mention> {
-  claim if succeeds { are_apart(result, line.size) }
+  claim if succeeds {
+    are_apart(result, line.size) and precede(result, selections.read(line))
+  }
+
   claim if succeeds and is_atom(line) {
     result.size == 1 and result[0].at == 22 and result[0].width == 4
   }

@@ -31,13 +31,15 @@ pub fn is_remark(line: [u8]) -> Bool {
 
 pub fn read(line: [u8]) -> Remark {
   claim records.are_apart(result.mentions, line.size)
+  claim result.plain_selection == selections.read(line)
+  claim records.precede(result.mentions, result.plain_selection)
 
   selection = selections.read(line) else return read_text(line)
   Remark { ..read_text(line[..selection.start]), plain_selection: selection }
 }
 
 fn read_text(line: [u8]) -> Remark {
-  claim records.are_apart(result.mentions, line.size)
+  claim records.are_apart(result.mentions, line.size) and result.plain_selection is none
 
   is_refinement = line.starts_with("REMARK   3")
   is_range = is_refinement and line.contains("RESIDUE RANGE")

@@ -5,12 +5,15 @@ import ./entries { Entry, are_well_numbered, could_mean, is_identified }
 import ./labels { NewNumber }
 import ./lines { is_in_record }
 import ./links { alignment_of, are_named_rightly, has_link, is_fullest, is_place_of }
-import ./plan { Plan }
+import ./plan { Plan, can_renumber }
 import ./polymer
 import ./problems { Problem }
 import ./records { Reference, chain_name }
 import ./residues { links_by_model, residues_of }
-import ./rewrite { NewNumbers, carries, differs_only_in_labels }
+import ./rewrite {
+  NewNumbers, carries, carries_both_or_neither, carries_ends, differs_only_in_labels,
+}
+import ./selections { Selection }
 import ./structure { Chain, Parents, Residue, Structure }
 
 part proofs/renumber
@@ -31,9 +34,12 @@ pub Report is Shown {
 
 // Every record and remark that refers to the chain keeps its numbers and insertion letters.
 pub spec fn is_left_unchanged(output: [u8], input: [u8], id: u8) -> Bool {
-  every reference: Reference {
+  (every reference: Reference {
     if reference.chain == id { carries(output, input, reference, none) }
-  }
+  })
+    and every selection: Selection {
+      if selection.chain == id { carries_ends(output, input, selection, none, none) }
+    }
 }
 
 // Each reference to the chain shows the number of the residue that it meant. One that can't be
@@ -48,6 +54,28 @@ pub spec fn follows_residues(output: [u8], input: [u8], id: u8, all: [Entry]) ->
       } else {
         carries(output, input, reference, none)
           and (all.is_empty() or not is_in_record(input, reference))
+      }
+    }
+  }
+}
+
+// A plain selection of the chain shows the numbers of both the residues that it meant. If either
+// can't be identified or has no room, both ends are left as they were.
+pub spec fn follows_selections(output: [u8], input: [u8], id: u8, all: [Entry]) -> Bool {
+  every selection: Selection {
+    if selection.chain == id {
+      if can_renumber(selection, all) {
+        every first in all {
+          every last in all {
+            if could_mean(all, selection.reference(selection.first), first)
+                and could_mean(all, selection.reference(selection.last), last) {
+              carries_ends(output, input, selection, first.number, last.number)
+                and (first.number is none) == (last.number is none)
+            }
+          }
+        }
+      } else {
+        carries_ends(output, input, selection, none, none)
       }
     }
   }
@@ -164,6 +192,13 @@ pub fn renumber(input: [u8], placing: [u8] = []) -> Renumbered {
     }
   }
 
+  claim if succeeds {
+    read(input, placing) returns file and every id, chain in file.chains {
+      result.unchanged.any(report => report.chain == id)
+        or follows_selections(result.output, input, id, residues_of(id, chain, file.parents))
+    }
+  }
+
   // No decision is silently ignored.
   claim if succeeds {
     structure.read(input) returns plain
@@ -182,6 +217,14 @@ pub fn renumber(input: [u8], placing: [u8] = []) -> Renumbered {
       and every reference: Reference {
         decided.has(reference.chain)
           or carries(result.output, input, reference, planned_number(plain, reference))
+      }
+  }
+
+  claim if succeeds {
+    structure.read(input) returns plain
+      and decisions.read(placing, plain) returns decided
+      and every selection: Selection {
+        decided.has(selection.chain) or carries_planned(result.output, input, selection, plain)
       }
   }
 
@@ -205,6 +248,13 @@ pub fn renumber(input: [u8], placing: [u8] = []) -> Renumbered {
       id >= code
         or unchanged.any(report => report.chain == id)
         or plan.plan_chain(id, chain, file.parents) returns _
+    }
+
+    invariant every id, chain in file.chains {
+      all = residues_of(id, chain, file.parents)
+      id >= code
+        or (are_well_numbered(all, chain.sequence)
+          and are_named_rightly(all, chain.sequence, links_by_model(chain, file.parents)))
     }
 
     id = u8(code)
@@ -242,6 +292,14 @@ pub fn renumber(input: [u8], placing: [u8] = []) -> Renumbered {
     plan_is_followed(output, input, file, id, chain)
     alignment_is_followed(output, input, id, chain, file.parents)
     decisions_are_followed(output, input, id, chain, file.parents)
+  }
+
+  prove every id, chain in file.chains {
+    if not unchanged.any(report => report.chain == id) {
+      follows_selections(output, input, id, residues_of(id, chain, file.parents))
+    }
+  } by {
+    selections_are_followed(output, input, file, id, chain)
   }
 
   Renumbered {

@@ -43,6 +43,10 @@ pub fn number(id: u8, chain: Chain, parents: Parents) -> Numbered? {
 
 // The residues of a chain that has no links and no sequence. It's none for any other chain.
 pub fn only_ligands(id: u8, chain: Chain, parents: Parents) -> Entries? {
+  claim if result is some(found) {
+    every entry in found.all { entry.number is none }
+  }
+
   if not chain.sequence.is_empty() { return none }
   (models, others) = links_and_ligands(chain, parents)
   if models.any(model => not model.is_empty()) { return none }

@@ -28,8 +28,17 @@ pub fn Selection.has_room_for(self, first: NewNumber, last: NewNumber) -> Bool {
   first <= labels.highest_in(@first.width) and last <= labels.highest_in(@last.width)
 }
 
+// Both numbers lie within the line, and their labels share no column.
+pub spec fn Selection.lies_within(self, line_size: Int) -> Bool {
+  @start < @first.at and @first.at + @first.width < @last.at and @last.at + @last.width <= line_size
+}
+
 // Returns none unless the line has a plain selection.
 pub fn read(line: [u8]) -> Selection? {
+  claim if result is some(found) {
+    line.starts_with("REMARK   3") and found.lies_within(line.size)
+  }
+
   if not line.starts_with("REMARK   3") { return none }
   start = try line.find_bytes(heading) + heading.size
   var cursor = Cursor { line, at: start }

@@ -1,7 +1,9 @@
 // Reads a file's chains: what each declares, what was seen of it, and what refers to it.
 import ./decisions { Decisions, Place }
 import ./labels { Label, NewNumber }
-import ./lines { is_in_record, is_line, is_mentioned, is_record, mentions_of }
+import ./lines {
+  is_in_record, is_line, is_mentioned, is_record, is_selected, mentions_of, selection_of,
+}
 import ./records { Mention, Reference, byte_at, text_at }
 import ./remarks
 import ./selections { Selection }
@@ -78,6 +80,10 @@ pub spec fn Chain.mentions(self, reference: Reference) -> Bool {
     or any remarked in @remarked { remarked.has_columns and remarked.reference == reference }
 }
 
+pub spec fn Chain.selects(self, selection: Selection) -> Bool {
+  any filed in @selections { filed.0 == selection }
+}
+
 // What another remark mentions. Free text can look like a reference without being one.
 pub data Remarked { reference: Reference, line: Int, has_columns: Bool }
 
@@ -94,7 +100,8 @@ pub data Structure {
 pub spec fn Structure.is_filed(self) -> Bool {
   every id, chain in @chains {
     (every reference, _ in chain.references { reference.chain == id })
-      and every remarked in chain.remarked { remarked.reference.chain == id }
+      and (every remarked in chain.remarked { remarked.reference.chain == id })
+      and every filed in chain.selections { filed.0.chain == id }
   }
 }
 
@@ -106,12 +113,19 @@ pub spec fn Structure.has_record_of(self, reference: Reference) -> Bool {
   @chains.get(reference.chain) is some(chain) and chain.references.has(reference)
 }
 
-// It has every reference that `rewrite` will come across.
+pub spec fn Structure.selects(self, selection: Selection) -> Bool {
+  @chains.get(selection.chain) is some(chain) and chain.selects(selection)
+}
+
+// It has every reference and plain selection that `rewrite` will come across.
 pub spec fn Structure.overlooks_nothing(self, input: [u8]) -> Bool {
-  every reference: Reference {
-    (if is_mentioned(input, reference) { @mentions(reference) })
-      and if is_in_record(input, reference) { @has_record_of(reference) }
-  }
+  (every selection: Selection {
+    if is_selected(input, selection) { @selects(selection) }
+  })
+    and every reference: Reference {
+      (if is_mentioned(input, reference) { @mentions(reference) })
+        and if is_in_record(input, reference) { @has_record_of(reference) }
+    }
 }
 
 pub type Unreadable =
@@ -156,6 +170,9 @@ pub fn read(input: [u8]) -> Structure {
     invariant every start: Int, end: Int {
       if is_line(input, start, end) and start < done {
         reader.structure.has_all(mentions_of(input[start..end]), is_record(input[start..end]))
+          and if selection_of(input[start..end]) is some(selection) {
+            reader.structure.selects(selection)
+          }
       }
     }
 
@@ -176,6 +193,7 @@ fn Reader.read_line(edit self, whole_line: [u8], line_number: Int) {
   claim @structure.builds_on(old @structure)
   claim if succeeds {
     @structure.has_all(mentions_of(whole_line), is_record(whole_line))
+      and if selection_of(whole_line) is some(selection) { @structure.selects(selection) }
   }
 
   line = records.without_ending(whole_line)
@@ -232,16 +250,19 @@ fn Structure.add_remarked(edit self, take remarked: Remarked) {
   @chain(remarked.reference.chain).remarked.push(remarked)
 }
 
+fn Structure.add_selection(edit self, selection: Selection, line_number: Int) {
+  claim @builds_on(old self) and @selects(selection)
+
+  @chain(selection.chain).selections.push((selection, line_number))
+}
+
 fn Structure.add_remark(edit self, line: [u8], mentions: [Mention], line_number: Int) {
   claim @builds_on(old self)
   claim @has_all(mentions, line.starts_with("REMARK 465"))
+  claim if selections.read(line) is some(selection) { @selects(selection) }
 
   remark = remarks.read(line)
   if remark.has_selection { @selection_lines.push(line_number) }
-  if remark.plain_selection is some(selection) {
-    @chain(selection.chain).selections.push((selection, line_number))
-  }
-
   for reference in remark.in_prose {
     @add_remarked(Remarked { reference, line: line_number, has_columns: false })
   }
@@ -259,6 +280,8 @@ fn Structure.add_remark(edit self, line: [u8], mentions: [Mention], line_number:
       @add_remarked(Remarked { reference, line: line_number, has_columns: true })
     }
   }
+
+  if remark.plain_selection is some(selection) { @add_selection(selection, line_number) }
 }
 
 fn Chain.add_sequence(edit self, line: [u8]) {

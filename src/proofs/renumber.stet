@@ -11,6 +11,12 @@ spec fn planned_number(file: Structure, reference: Reference) -> NewNumber? {
   }
 }
 
+spec fn carries_planned(output: [u8], input: [u8], selection: Selection, file: Structure) -> Bool {
+  first = planned_number(file, selection.reference(selection.first))
+  last = planned_number(file, selection.reference(selection.last))
+  carries_both_or_neither(output, input, selection, first, last)
+}
+
 proof fn plan_is_followed(output: [u8], input: [u8], file: Structure, id: u8, chain: Chain) {
   require file.chains.get(id) is some(filed) and identical(filed, chain)
   require plan.plan_chain(id, chain, file.parents) returns _
@@ -41,4 +47,12 @@ proof fn decisions_are_followed(output: [u8], input: [u8], id: u8, chain: Chain,
   claim if are_filed(chain.decisions, id) {
     follows_decisions(output, input, chain.decisions, chain.sequence.size)
   }
+}
+
+proof fn selections_are_followed(output: [u8], input: [u8], file: Structure, id: u8, chain: Chain) {
+  require file.chains.get(id) is some(filed) and identical(filed, chain)
+  require plan.plan_chain(id, chain, file.parents) returns _
+  require file.overlooks_nothing(input)
+  require every selection: Selection { carries_planned(output, input, selection, file) }
+  claim follows_selections(output, input, id, residues_of(id, chain, file.parents))
 }

@@ -7,10 +7,14 @@ spec fn Structure.has_all(self, mentions: [Mention], are_in_record: Bool) -> Boo
   }
 }
 
-// No reference is forgotten, or filed with another chain.
+// No reference or selection is forgotten, or filed with another chain.
 spec fn Structure.builds_on(self, earlier: Structure) -> Bool {
-  (if earlier.is_filed() { @is_filed() }) and every reference: Reference {
-    (if earlier.mentions(reference) { @mentions(reference) })
-      and if earlier.has_record_of(reference) { @has_record_of(reference) }
-  }
+  (if earlier.is_filed() { @is_filed() })
+    and (every selection: Selection {
+      if earlier.selects(selection) { @selects(selection) }
+    })
+    and every reference: Reference {
+      (if earlier.mentions(reference) { @mentions(reference) })
+        and if earlier.has_record_of(reference) { @has_record_of(reference) }
+    }
 }
