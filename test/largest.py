@@ -9,8 +9,12 @@ NAMES = "ALA ARG ASN ASP CYS GLN GLU GLY HIS ILE LEU LYS MET PHE PRO SER THR TRP
 LONGEST = 9999
 
 
-def chain_text(chain, sequence, places, number_of):
+def chain_text(chain, sequence, places, number_of, selected):
     lines = [
+        f"REMARK   3    SELECTION: CHAIN {chain} AND RESID {number_of(0):4}:{number_of(place):4}\n"
+        for place in selected
+    ]
+    lines += [
         f"SEQRES {at // 13 + 1:3} {chain} {len(sequence):4}  {' '.join(sequence[at:at + 13])}\n"
         for at in range(0, len(sequence), 13)
     ]
@@ -20,13 +24,13 @@ def chain_text(chain, sequence, places, number_of):
     return "".join(lines)
 
 
-def check(chains, places, placed=()):
+def check(chains, places, placed=(), selected=()):
     rng = random.Random(1)
     before, after, decisions = [], [], []
     for chain in chains:
         sequence = rng.choices(NAMES, k=LONGEST)
-        before.append(chain_text(chain, sequence, places, lambda place: 9000 - place))
-        after.append(chain_text(chain, sequence, places, lambda place: place + 1))
+        before.append(chain_text(chain, sequence, places, lambda place: 9000 - place, selected))
+        after.append(chain_text(chain, sequence, places, lambda place: place + 1, selected))
         decisions += [f"{chain} {sequence[place]} {9000 - place} {place + 1}\n" for place in placed]
     with open("in.pdb", "w") as file:
         file.write("".join(before))
@@ -54,3 +58,6 @@ check("AB", HALF)
 # A decision for every residue, seen or not.
 check(string.ascii_letters + string.digits, range(LONGEST), placed=range(LONGEST))
 check("AB", HALF, placed=range(LONGEST))
+
+# A plain selection that ends at every residue.
+check(string.ascii_letters + string.digits, range(LONGEST), selected=range(LONGEST))
