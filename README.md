@@ -81,10 +81,20 @@ stops the whole command, with its line number and exit code 2. `--out` may not n
   with no SEQRES. One warning gives the lines of such records.
 - **Remarks are updated** where they give a residue in columns, as in `HIS A  94`. That covers the
   tables of REMARK 465, 470, 500, 620 and the like, and Refmac's TLS ranges. CAVEAT and FTNOTE count
-  as remarks. Selections such as `resid 1:50`, and prose such as `HIS A 94` or `HIS A 194 TO 200`,
+  as remarks. Selections that aren't plain, and prose such as `HIS A 94` or `HIS A 194 TO 200`,
   are left as they are, with a warning. Other free text, such as `His94` or `HIS 94`, isn't
   noticed. In a chain with a blank identifier, nor is a compound such as `017` or `12P`, whose name
   reads as a number.
+- **Phenix's plain selections are updated.** One is all that follows `SELECTION:` on a REMARK 3
+  line, and has one chain and one range. The words may be in either case, and the quotes and
+  parentheses are optional. Each new number ends where the old one did:
+
+      CHAIN A AND RESID 43:45                      CHAIN A AND RESID  1: 3
+      chain 'A' and (resid    6  through    7A)    chain 'A' and (resid   10  through   12 )
+
+  The ends mean what a Refmac range's do, so one that has both a link's label and a ligand's follows
+  the link, with a warning. If either end can't be identified, or has no room for its new number,
+  the line stays, with the warning. A reported chain's plain selections stay, with none.
 
 ## Limits
 - **A free peptide in ATOM records** can still pass for part of the chain. So can a free amino acid
@@ -95,6 +105,10 @@ stops the whole command, with its line number and exit code 2. `--out` may not n
   residue in HETATM records after the TER is taken for a ligand.
 - **DBREF2 and SEQADV keep their database numbers,** with no warning, even where the database is this
   entry.
+- **A selection's line is never lengthened.** `RESID 1:5` can't become 10 to 14, and has to be
+  retyped. Given more blanks, as in `RESID    1:   5`, it's renumbered.
+- **A selection that isn't plain is known by its words:** `RESID`, `RESSEQ` or `RESI`, a `|` before
+  a number, or the heading of a table of NCS groups. One in another language gets no warning.
 - **A decision uses the name that the atoms have.** `A MET 7 1` doesn't place MSE 7, and the chain
   is reported.
 - **A decision doesn't settle a tie in a model that lacks its residue.** Place one that the model has.
@@ -105,9 +119,10 @@ stops the whole command, with its line number and exit code 2. `--out` may not n
 ## How sure it is
 **Proved,** for every input and any decisions on which the command finishes. Most of these are
 claims about the output's bytes, on `renumber` in src/renumber.stet.
-- The output has the same size as the input, and only the references' numbers and insertion letters
-  change. An ATOM or HETATM record changes only in columns 23 to 27, so coordinates are copied
-  character for character. Each new number is written exactly, within its columns.
+- The output has the same size as the input, and only the numbers and insertion letters of
+  references and plain selections change. An ATOM or HETATM record changes only in columns 23 to 27,
+  so coordinates are copied character for character. Each new number is written exactly, within its
+  columns.
 - A chain that's reported keeps its labels in every record and remark.
 - An alignment is accepted only if it keeps the residues in the file's order, gives each placed one
   its number and each of the others a place that has its name or its parent's, and scores strictly
@@ -120,6 +135,8 @@ claims about the output's bytes, on `renumber` in src/renumber.stet.
 - In a chain that's renumbered, every record's reference fits a residue, and shows that residue's
   new number. So does a remark's, if it's in columns and can be identified. If it can't, it's left
   as it was.
+- In a chain that isn't reported, a plain selection shows the new numbers of both its ends, if both
+  can be identified and have room. Otherwise both are left as they were.
 - No two of a chain's residues end up with one number and letter, except ligands that already shared
   them. That includes those that only a remark refers to. A link, seen or not, gets a place that has
   its name, unless it was seen and was given that number. A ligand ends up outside the sequence.
@@ -133,6 +150,7 @@ claims about the output's bytes, on `renumber` in src/renumber.stet.
 
 **Where the proofs stop.** They start from what was read, so these are only tested:
 - Finding the references in a line, and that those are the format's columns.
+- Telling whether a selection is plain, reading its ends, and measuring their room.
 - Reading the sequence and the residues, telling links from ligands, and finding bonds, breaks,
   links that are listed out of order, and a lone link after a TER.
 - Reading the decisions, and finding the residues and alternatives that each line means.
@@ -142,17 +160,19 @@ claims about the output's bytes, on `renumber` in src/renumber.stet.
   takes.
 - That a chain isn't reported needlessly. Alignments are compared with brute force, on small chains.
 - The table, the messages and the exit codes. A remark that can't be identified, and has the name of
-  one of the chain's residues, is proved to be noted. That the warning is then printed is tested.
+  one of the chain's residues, is proved to be noted. So is a plain selection that can't be
+  renumbered, in a chain that has links. That the warning is then printed is tested.
 - That a save is all or nothing, under simulated crashes and disk failures.
 
 The tests use made-up files, and none from the archive. The generated ones have up to three chains
 and two models, with modified residues, alternative positions, waters, records that join two chains,
-and unseen links that are listed or counted. Their whole output and table are compared with a model's.
+plain selections, and unseen links that are listed or counted. Their whole output and table are
+compared with a model's.
 Short chains are also tried with a link out of order, with backbone atoms missing, with a compound
 that has two parents, with a TER at each place, and with a free residue after it. Each has to get
 its right numbers or be reported. The generated files are also given right decisions, which have to
 give the model's output, and guesses, which have to be followed or reported.
 
 A 37 MB file of 62 chains with 9,999 residues each takes about 2 seconds and 620 MB, or 3 seconds
-with a decision for every residue. With half of each chain unseen, which is the slowest case, it
-takes about 14 seconds.
+with a decision for every residue, or 4 with a plain selection for each. With half of each chain
+unseen, which is the slowest case, it takes about 14 seconds.
