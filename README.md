@@ -117,51 +117,53 @@ stops the whole command, with its line number and exit code 2. `--out` may not n
   the two. Otherwise the chain is reported.
 
 ## How sure it is
-**Proved,** for every input and any decisions on which the command finishes. Most of these are
-claims about the output's bytes, on `renumber` in src/renumber.stet.
-- The output has the same size as the input, and only the numbers and insertion letters of
-  references and plain selections change. An ATOM or HETATM record changes only in columns 23 to 27,
-  so coordinates are copied character for character. Each new number is written exactly, within its
-  columns.
-- A chain that's reported keeps its labels in every record and remark.
-- An alignment is accepted only if it keeps the residues in the file's order, gives each placed one
-  its number and each of the others a place that has its name or its parent's, and scores strictly
-  better than every other that has the placed ones' numbers.
-- In a chain that isn't reported, every record that refers to a link of the fullest model shows that
-  link's place in the model's alignment. So if two alignments tie, the chain is reported. A link of
-  another model has a place from its own model's alignment, or from another's.
-- In a chain that isn't reported, two links that follow each other in any model, and were found to
-  be bonded, show consecutive numbers in every record.
-- In a chain that's renumbered, every record's reference fits a residue, and shows that residue's
-  new number. So does a remark's, if it's in columns and can be identified. If it can't, it's left
-  as it was.
-- In a chain that isn't reported, a plain selection shows the new numbers of both its ends, if both
-  can be identified and have room. Otherwise both are left as they were.
-- No two of a chain's residues end up with one number and letter, except ligands that already shared
-  them. That includes those that only a remark refers to. A link, seen or not, gets a place that has
-  its name, unless it was seen and was given that number. A ligand ends up outside the sequence.
-- In a chain that isn't reported, a residue that's given a number shows it wherever a record or a
-  remark's columns name it, and in each record that gives its label without a name. Wherever one
-  that's given `ligand` is named, it's outside the sequence, and has moved only if it was inside.
-  This holds because each decision is checked against the result on every run.
-- A chain that no decision names gets its numbers from the input alone.
-- What's saved is that output, at the path that `--out` gives, and only after a test that it isn't
-  the input file or the decisions. Nothing else writes a file.
+**Proved,** for any input and decisions on which the command finishes. A *link* is a residue of the
+chain itself, and not a ligand or a water. A *label* is a residue's number and insertion letter. A
+*reference* gives a label in columns, in a record or a remark, so prose has none. Most of the claims
+are on `renumber`, in src/renumber.stet.
 
-**Where the proofs stop.** They start from what was read, so these are only tested:
-- Finding the references in a line, and that those are the format's columns.
+In every file:
+- The output is the size of the input, and only the labels in references and plain selections change.
+  An ATOM or HETATM record changes only in columns 23 to 27, so coordinates are copied character for
+  character. Each new number is written exactly, within its columns.
+- A chain that's reported keeps its labels in every record and remark.
+- A chain that no decision names gets its numbers from the input alone.
+- Only that output is saved, at the path that `--out` gives, and only after a check that this isn't
+  the input file or the decisions.
+
+In a chain that's renumbered:
+- The model with the most links is numbered by its one best alignment, so a tie is never accepted.
+  Only alignments that keep the file's order and give placed links their numbers count. A link of
+  another model gets its place from its own model's alignment, or from another's.
+- A link's place in the sequence has its name or its parent's, as MET is for MSE, unless the link
+  has atoms and you gave it that number.
+- Two bonded links that follow each other in any model get consecutive numbers.
+- Ligands end up outside the sequence. No two residues end up with one label, except ligands that
+  already shared it.
+- Every reference in a record means a residue, and shows that residue's new number. So does one in
+  a remark, if its residue can be identified. Otherwise it keeps its old label, which may now be
+  another residue's.
+- A plain selection gets the new numbers of both its ends, if both can be identified and have room.
+  Otherwise both stay. That's about the ends alone: if the author's numbers didn't rise along the
+  chain, other numbers may lie between them afterward.
+- A residue that you give a number shows it in every reference that names it, and in every record
+  that gives its label without a name. One that you give `ligand` ends up outside the sequence, and
+  moves only if it was inside. Each decision is checked against the result on every run.
+
+**Where the proofs stop.** They start from what was read. A link that's taken for a ligand, or a
+reference that isn't noticed, would break none of them. These are only tested:
+- Finding the references in a line, and that those are the format's columns. That includes telling
+  whether a DBREF maps its chain to the same residues of this entry.
 - Telling whether a selection is plain, reading its ends, and measuring their room.
-- Reading the sequence and the residues, telling links from ligands, and finding bonds, breaks,
-  links that are listed out of order, and a lone link after a TER.
-- Reading the decisions, and finding the residues and alternatives that each line means.
-- That a placed unseen link agrees with REMARK 465.
-- Telling whether a DBREF maps its chain to the same residues of this entry.
+- Reading the sequence, the residues and their parents, and telling links from ligands.
+- Finding bonds, breaks, links that are listed out of order, and a lone link after a TER.
+- Reading the decisions, finding the residues and alternatives that each line means, and checking a
+  placed unseen link against REMARK 465.
 - Working out what the author called the links that weren't seen, and which free number a ligand
   takes.
 - That a chain isn't reported needlessly. Alignments are compared with brute force, on small chains.
-- The table, the messages and the exit codes. A remark that can't be identified, and has the name of
-  one of the chain's residues, is proved to be noted. So is a plain selection that can't be
-  renumbered, in a chain that has links. That the warning is then printed is tested.
+- The table, the exit codes and every message. So it isn't proved that a remark or a selection with
+  outdated numbers gets its warning.
 - That a save is all or nothing, under simulated crashes and disk failures.
 
 The tests use made-up files, and none from the archive. The generated ones have up to three chains
