@@ -84,3 +84,98 @@ warning unless one is mentioned.
   have GLY 1, SER 2 and LYS 3, and the second has a break before LYS, it still gets 3, 4, 5.
 - **SEQADV keeps its database number** when the database is this entry, although the DBREF's range
   changes. It then gives 145 of a range that's 1 to 7.
+
+## 2027-01-08, at 31d4eb1
+A second look at the same code, where the review above didn't go. Its bugs aren't repeated here.
+
+**Tried,** on the built program, with made-up files:
+- 6,000 random files of protein, RNA and DNA, against a known answer for the whole output. They had
+  up to three chains and models, chains named by a digit, a small letter or a blank, negative and
+  four-digit numbers, ligands such as `1PE` and `B12`, ten kinds of record besides the atoms, and the
+  tables of eight remarks. 5,634 matched byte for byte, with no warning. The rest were reported as
+  ties, which I didn't check.
+- Caps, chains that are all HETATM records, alternative compounds in each order, strained bonds, odd
+  residue numbers, odd Refmac ranges, and remarks that wrap.
+- A run that's killed, two runs with one `--out`, an input that's replaced during a run, and `--out`
+  as a pipe or a folder. No file was ever half written or mixed.
+- 300 models that each need an alignment, 200 with 1,000 free amino acids each, a 157 MB file, 99,000
+  placed unseen links, and a 5 MB remark. Each took under 3 s.
+
+### Bugs, worst first
+All three exit with 0, and print no warning.
+
+**1. A bonded stretch of declared links is taken for ligands, if it's all HETATM records and follows
+a TER at a break.** A D-peptide is written that way by a program that puts a TER at each break.
+```
+SEQRES   1 A    5  DAL DLY DVA DSN DLE
+HETATM    1  C   DAL A   1       0.000   0.000   0.000
+HETATM    2  N   DLY A   2       1.330   0.000   0.000
+HETATM    3  C   DLY A   2       3.800   0.000   0.000
+TER
+HETATM    4  N   DSN A   4       9.000   0.000   0.000
+HETATM    5  C   DSN A   4      11.470   0.000   0.000
+HETATM    6  N   DLE A   5      12.800   0.000   0.000
+TER
+```
+- Right: 1, 2, 4, 5, as it is without the first TER, or in ATOM records. A report would do too. DSN
+  and DLE are declared, bonded to each other, and before the TER that ends the chain, so by NOTES.md
+  they belong to the sequence. An earlier ticket (1ec3790) says that a bonded stretch after a TER is
+  numbered.
+- Did: saved 1, 2, 6, 7, with both "not in the sequence". It's the same if REMARK 465 lists just DVA
+  as missing. In a chain of ATOM records that ends in a TER, MSE 44, MSE 45 and a TER, those two keep
+  their old numbers while the others change, and have no rows.
+
+**2. An undeclared residue in the backbone is taken for a ligand, if it has no atom called CA.**
+Unlike bug 1 above, it's listed in its place, and its bonds are from atoms called C to atoms called
+N. Here SEQRES has the three residues that GFP's chromophore is made from.
+```
+SEQRES   1 A    5  PHE SER TYR GLY VAL
+ATOM      1  C   PHE A   1       0.000   0.000   0.000
+HETATM    2  N   CRO A   3       1.330   0.000   0.000
+HETATM    3  CA1 CRO A   3       2.500   0.000   0.000
+HETATM    4  C   CRO A   3       6.670   0.000   0.000
+ATOM      5  N   VAL A   5       8.000   0.000   0.000
+TER
+```
+- Right: the chain is reported and left unchanged, as it is when CA1 is called CA. NOTES.md says that
+  whatever continues the backbone belongs to the sequence, and that a residue that differs from the
+  sequence stops its chain.
+- Did: saved 1, 6, 5, with `A CRO 3 6 not in the sequence`. It's the same for a cap that SEQRES leaves
+  out: ACE 1, LYS 2, VAL 3, NH2 4, all bonded, are saved as 3, 1, 2, 4.
+
+**3. Two alternative compounds get different numbers, if they share a backbone with no letter and the
+other compound's side chain is listed first.**
+```
+SEQRES   1 A    3  MET CYS LYS
+ATOM      1  CA  MET A   1       0.000   0.000   0.000
+ATOM      2  CA  CYS A   2       3.800   0.000   0.000
+HETATM    3  SG ACSO A   2       3.800   2.800   0.000
+ATOM      4  SG BCYS A   2       3.800  -2.800   0.000
+ATOM      5  CA  LYS A   3       7.600   0.000   0.000
+```
+- Right: nothing changes, as when atoms 3 and 4 swap lines. NOTES.md says that compounds with one
+  label are alternatives if their positions have different letters and no TER lies between them, and
+  README.md says that alternative positions share one number.
+- Did: `A CSO 2 4 not in the sequence`, so position A leaves its residue. If the chain was 43 to 45,
+  position B becomes 2 and position A stays 44, with no row. With a MODRES for CSO, or SER in its
+  place, the chain is reported as having 4 residues. The decision `A CSO 2 2` is refused too.
+
+### For the owner to decide
+Each of these follows README.md or NOTES.md, but can hurt. All exit with 0, and have no warning.
+- **A strained bond can move a link.** In MET LYS GLY SER GLY, with the first three seen and numbered
+  1, 2, 3, GLY stays 3 if its N is 1.9 Å from the lysine's C, and becomes 5 at 2.1 Å. Should a gap
+  between residues that are so close get a warning?
+- **A reference that wraps keeps its old number.** That's a line of CAVEAT or REMARK 800 that ends in
+  `CYS A` or `HIS`, with the rest on the next line. The references beside it are renumbered, so one
+  sentence has both numberings. `RESIDUE A 144` and `His A 144` aren't noticed either.
+- **A remark about another entry is renumbered,** as in `REMARK 900 ... MUTANT OF HIS A 144`, if this
+  entry has that residue too.
+- **A ligand can drop out of a TLS group.** With links 43 and 60 and a zinc numbered 50,
+  `RESID 43:60` becomes `RESID  1: 2`, and the zinc stays 50.
+- **A free amino acid in HETATM records can become a link, even with a TER.** A GLY 301 that's listed
+  within a gap of the chain gets the number of the gap's glycine, though it's 40 Å away. An MSE 301
+  that's listed before the chain, with a TER of its own, gets that of the unseen first methionine.
+- **A water can become part of a link.** With no TER, a HOH 44 in position C is taken for another
+  compound of a SER 44 that has positions A and B, and gets its number, though it's 40 Å away.
+- **REMARK 465 may list a residue that has atoms in every model.** Its row is renumbered like any
+  other, although it may be a sign that the author meant another link.
