@@ -511,3 +511,53 @@ test "a plain selection follows a decision" with scenarios {
     selecting(["CHAIN B AND RESID  3: 4", other]) + tied_b(" 3", " 4"),
   )
 }
+
+// The labels are those of chain A's seven links, and then of chain B's two.
+fn with_a_fusion(labels: [Int]) -> Text {
+  at = labels.map(label => "{label}".pad_start(4))
+  fusion = List.filled_by(7, i => "{seven_names[i]} A{at[i]}")
+  seqres("A", seven_names.join(" "))
+    + seqres("B", "MET LYS")
+    + trace_of(fusion)
+    + "TER\n"
+    + trace_of(["MET B{at[7]}", "LYS B{at[8]}"], y: 30.0)
+    + "TER\nHETATM   10 ZN    ZN B  50       9.000   0.000  30.000\nEND\n"
+}
+
+test "a range that comes to pick other residues is renumbered, with a warning" with scenarios {
+  before = """
+    REMARK   3    SELECTION: CHAIN A AND RESID 43 THROUGH 46
+    REMARK   3    SELECTION: CHAIN A AND RESID 43:46
+    REMARK   3    SELECTION: CHAIN A AND RESID 1001:1003
+    REMARK   3    RESIDUE RANGE :   A    43        A    46
+    REMARK   3    SELECTION: CHAIN B AND RESID 43:60
+
+    """
+  after = """
+    REMARK   3    SELECTION: CHAIN A AND RESID  1 THROUGH  7
+    REMARK   3    SELECTION: CHAIN A AND RESID  1: 7
+    REMARK   3    SELECTION: CHAIN A AND RESID    3:   5
+    REMARK   3    RESIDUE RANGE :   A     1        A     7
+    REMARK   3    SELECTION: CHAIN B AND RESID  1: 2
+
+    """
+  stdout = """
+    chain  residue   old  new  note
+    A      MET        43    1
+    A      LYS        44    2
+    A      VAL      1001    3
+    A      PHE      1002    4
+    A      GLY      1003    5
+    A      ARG        45    6
+    A      CYS        46    7
+    B      MET        43    1
+    B      LYS        60    2
+
+    """
+  stderr = "renumber: warning: ranges now pick other residues, on lines 2, 4, 5\n"
+  expect_run(
+    before + with_a_fusion([43, 44, 1001, 1002, 1003, 45, 46, 43, 60]),
+    CommandResult { stdout, stderr },
+    after + with_a_fusion([1, 2, 3, 4, 5, 6, 7, 1, 2]),
+  )
+}
