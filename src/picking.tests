@@ -1,0 +1,92 @@
+// Reads off what each range picks from the input and from the output, and compares the two.
+import ./renumber { renumber }
+import ./samples { amino, seqres, water }
+import ./records
+
+// There are few labels, so that links, waters and their new numbers often meet.
+type SmallNumber = Int where -1 <= it <= 9
+data Called { number: SmallNumber, has_letter: Bool }
+data Link { called: Called, is_seen: Bool }
+type Links = List<Link> where 1 <= it.size <= 6
+type Waters = List<Called> where it.size <= 3
+
+fn Called.columns(self) -> Text {
+  "{@number}".pad_start(4) + if @has_letter { "A" } else { " " }
+}
+
+const names: List<Text> = ["MET", "LYS", "VAL", "PHE", "GLY", "ARG"]
+
+fn chain_text(links: [Link], waters: [Called]) -> Text {
+  var text = seqres("A", names[..links.size].join(" "))
+  for i, link in links {
+    residue = "{names[i]} A{link.called.columns()}"
+    text.add(
+      if link.is_seen {
+        amino(" {residue}", i)
+      } else {
+        "REMARK 465     {names[i]} A {link.called.columns()}\n"
+      }
+    )
+  }
+
+  text + "TER\n" + waters.map(called => water("A{called.columns()}")).join("")
+}
+
+// A kind of range, by the text before each of its two labels.
+table Form | before: Str                                   | between: Str | goes_by_number: Bool {
+  refmac   | "REMARK   3    RESIDUE RANGE :   A  "         | "       A  " | true
+  colon    | "REMARK   3    SELECTION: CHAIN A AND RESID " | ":"          | true
+  through  | "REMARK   3    SELECTION: CHAIN A AND RESID " | " THROUGH "  | false
+}
+
+fn label_at(line: Str, at: Int) -> (Int, u8) {
+  (line[at..at + 4].trim().to_int() else panic("a label has a number"), line[at + 4])
+}
+
+// Says of each atom whether the range on this line picks it.
+fn Form.picked(self, line: Str, atoms: [Str]) -> List<Bool> {
+  (first, last) = (label_at(line, @before.size), label_at(line, line.size - 5))
+  atoms.map(atom => first <= label_at(atom, 22) and label_at(atom, 22) <= last)
+}
+
+fn atoms_of(text: Str) -> List<Str> { text.lines().filter(line => records.is_atom(line)) }
+
+fn warned_lines(warnings: [Text], message: Str) -> List<Int> {
+  warning = warnings.first_where(text => text.starts_with(message)) else return []
+  warning.replace(",", "").words().filter_map(word => word.to_int())
+}
+
+fn check_ranges(form: Form, links: [Link], waters: [Called]) {
+  ends = links.map(link => link.called) + waters
+  ranges = ends.flat_map(first => ends.map(last => (first, last)))
+  input = ranges
+      .map(((first, last)) => "{form.before}{first.columns()}{form.between}{last.columns()}\n")
+      .join("")
+    + chain_text(links, waters)
+    + water("W   1")
+  renumbered = renumber(input)
+  output = renumbered.output.utf8_lossy()
+  (before, after) = (input.lines(), output.lines())
+  (atoms_before, atoms_after) = (
+    atoms_of(input).filter(atom => atom[21] == 'A'),
+    atoms_of(output).filter(atom => atom[21] == 'A'),
+  )
+  stale = warned_lines(renumbered.warnings, "remarks may still have old numbers")
+  shifted = warned_lines(renumbered.warnings, "ranges now pick other residues")
+  for i, (first, last) in ranges {
+    differs = form.goes_by_number
+      and form.picked(before[i], atoms_before) != form.picked(after[i], atoms_after)
+    if differs { expect shifted.has(i + 1) or stale.has(i + 1) }
+
+    // Both ends get their numbers if each is just one link's.
+    if first != last and [first, last].all(end => links.count(link => link.called == end) == 1) {
+      expect shifted.has(i + 1) == differs
+    } else if shifted.has(i + 1) {
+      expect differs
+    }
+  }
+}
+
+test "a range picks the same residues afterward, or is warned of" (links: Links, waters: Waters) {
+  check_ranges(each(Form.all), links, Set.of(waters).keys())
+}
