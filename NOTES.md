@@ -1,12 +1,8 @@
 # Notes
 
 ## Open questions about the spec
-- **What should a plain selection get if a new number has no room,** as when `RESID 1:5` should
-  become 10 to 14? Here the line stays, with the warning, since making room would move other text.
-  The last blank after `RESID` or `THROUGH` isn't room, since `RESID10` would no longer be a selection.
-- **Should a plain selection be warned of if an end has both a link's label and a ligand's?** The
-  ticket says that a renumbered line gets no warning, but also that its ends mean what Refmac's do.
-  Here it follows the link and gets the warning, as Refmac's does, since it may have meant the ligand.
+- **What does a Refmac range pick if its ends are in two chains?** Here it's the first chain from its
+  end on, and the second up to its end. It's warned of if either part picks other residues.
 
 ## Rules that must always hold
 1. My coordinates come out character for character as they went in, and so does everything else
@@ -28,6 +24,7 @@
 12. A chain that my decisions don't name is numbered as it is without them.
 13. A plain selection gets both its new numbers or neither.
 14. A selection that's left with outdated numbers is always warned of.
+15. A renumbered range picks the same residues as before, or is warned of.
 
 ## Other rules
 - The coordinates decide an alignment, and the author's numbers never break a tie.
@@ -83,6 +80,10 @@
   numbers are residue numbers, so a line that ends within their columns is refused.
 - The ends of a TLS range or a plain selection mean links, unless it spans just one residue. An end
   that has a ligand's label gets a warning.
+- A range whose first end is above its last picks nothing. An end with no letter comes before the
+  same number with one, so `43:52` doesn't pick 52A. A line may get both the warning about other
+  residues and the one about old numbers.
+- The last blank after `RESID` or `THROUGH` isn't room for a new number.
 - A plain selection is judged by its own line, even if the next goes on with it. `SELECTION:` must
   be in capitals, and other words may come before it. The chain is one character and is
   case-sensitive, and `' '` is the blank chain. There may be one pair of parentheses around `RESID`

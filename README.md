@@ -95,6 +95,10 @@ stops the whole command, with its line number and exit code 2. `--out` may not n
   The ends mean what a Refmac range's do, so one that has both a link's label and a ligand's follows
   the link, with a warning. If either end can't be identified, or has no room for its new number,
   the line stays, with the warning. A reported chain's plain selections stay, with none.
+- **A range that comes to pick other residues** is renumbered all the same, with
+  `warning: ranges now pick other residues, on lines 2, 4`. A Refmac range, or a plain selection with
+  `:`, picks its chain's residues with atoms that lie between its ends, by number and then letter.
+  That includes ligands and waters. `THROUGH` goes by the file's order, and never gets this warning.
 
 ## Limits
 - **A free peptide in ATOM records** can still pass for part of the chain. So can a free amino acid
@@ -105,6 +109,9 @@ stops the whole command, with its line number and exit code 2. `--out` may not n
   residue in HETATM records after the TER is taken for a ligand.
 - **DBREF2 and SEQADV keep their database numbers,** with no warning, even where the database is this
   entry.
+- **A range that picks other residues isn't mended,** and has to be retyped. Only Refmac's ranges
+  and plain selections with `:` are compared, each by its own line. One with an end that can't be
+  identified gets only the warning about old numbers.
 - **A selection's line is never lengthened.** `RESID 1:5` can't become 10 to 14, and has to be
   retyped. Given more blanks, as in `RESID    1:   5`, it's renumbered.
 - **A selection that isn't plain is known by its words:** `RESID`, `RESSEQ` or `RESI`, a `|` before

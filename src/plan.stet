@@ -4,6 +4,7 @@ import ./decisions { Decisions }
 import ./entries { Entries, Entry, could_mean, is_identified }
 import ./polymer
 import ./problems { Problem }
+import ./ranges { picks_others }
 import ./records { Reference }
 import ./residues { residues_of }
 import ./rewrite { NewNumbers }
@@ -18,6 +19,7 @@ pub data Plan {
   contradictions: List<Reference> = [],
   stale_lines: List<Int> = [],      // These remarks may still have old numbers afterward.
   selection_lines: List<Int> = [],  // These have plain selections that can't be renumbered.
+  shifted_lines: List<Int> = [],    // These have renumbered ranges that pick other residues.
 }
 
 // The reference has the number of whichever residue it could mean, or none if that's in doubt.
@@ -98,11 +100,23 @@ pub fn plan_chain(id: u8, chain: Chain, parents: Parents) -> Plan {
     }
   }
 
+  // A range that would pick other residues is noted, unless it's a selection that stays.
+  claim if succeeds {
+    every range in chain.ranges {
+      if picks_others(range, residues_of(id, chain, parents)) {
+        result.shifted_lines.has(range.line) or result.selection_lines.has(range.line)
+      }
+    }
+  }
+
   numbered = residues.number(id, chain, parents) else return plan_ligands(id, chain, parents)
   var plan = resolve(chain, numbered.entries)
   plan.contradictions = copy numbered.contradictions
   plan.add_placed(chain.decisions, numbered.entries)
   plan.add_selections(chain.selections, numbered.entries)
+  staying = Set.of(plan.selection_lines)
+  plan.shifted_lines =
+    ranges.shifted_lines(chain.ranges, numbered.entries).filter(line => not staying.has(line))
   plan
 }
 

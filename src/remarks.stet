@@ -13,6 +13,7 @@ const word_bytes = ascii_set_where(c => c.is_digit() or c.is_letter())
 pub data Remark {
   mentions: List<Mention> = [],
   in_prose: List<Reference> = [],  // These have no columns in which a new number could be written.
+  is_range: Bool = false,          // Its two mentions are the ends of one of Refmac's ranges.
   plain_selection: Selection? = none,
   has_selection: Bool = false,  // It picks residues in some other way, which can't be renumbered.
 }
@@ -65,8 +66,9 @@ fn read_text(line: [u8]) -> Remark {
     }
   }
 
+  remark.is_range = is_range and remark.mentions.size == 2
   remark.has_selection = if is_range {
-    remark.mentions.size != 2
+    not remark.is_range
   } else {
     is_refinement and selects(line)
   }

@@ -232,6 +232,7 @@ pub fn renumber(input: [u8], placing: [u8] = []) -> Renumbered {
   var numbers = NewNumbers(), unchanged = List<Report>(), warnings = List<Text>()
   var rows: List<List<Text>> = [["chain", "residue", "old", "new", "note"]]
   var stale_lines = List<Int>(), selection_lines = copy file.selection_lines, is_changed = false
+  var shifted_lines = List<Int>()
   for code in 0..256 {
     invariant every reference: Reference {
       numbers.get(reference)
@@ -268,6 +269,7 @@ pub fn renumber(input: [u8], placing: [u8] = []) -> Renumbered {
     rows.append(table_rows(id, chain.sequence, chain_plan))
     warnings.append(warnings_of(chain_plan))
     selection_lines.extend(chain_plan.selection_lines)
+    shifted_lines.extend(chain_plan.shifted_lines)
     if chain_plan.changes_anything() {
       stale_lines.extend(chain_plan.stale_lines)
       is_changed = true
@@ -276,6 +278,7 @@ pub fn renumber(input: [u8], placing: [u8] = []) -> Renumbered {
 
   if is_changed { stale_lines.append(selection_lines) }
   warnings.append(line_warning("remarks may still have old numbers", stale_lines))
+  warnings.append(line_warning("ranges now pick other residues", shifted_lines))
   warnings.append(absent_chain_warning(file))
 
   output = rewrite.rewrite(input, numbers)

@@ -161,6 +161,10 @@ fn joining(one: Citation, other: Citation) -> Text {
 
 const selecting = "REMARK   3    SELECTION: "
 
+fn by_number(id: Str, one: Citation, other: Citation) -> Text {
+  "{selecting}CHAIN {id} AND RESID {one.label}:{other.label}"
+}
+
 // `cited` comes from the author's labels, so that both files have the same records.
 fn Written.header(self, cited: [Int]) -> Text {
   var text = seqres(@id, @draft.places.map(place => place.declared()).join(" "))
@@ -184,7 +188,7 @@ fn Written.header(self, cited: [Int]) -> Text {
     (one, other) = (@cite(i), @cite(cited[(k * 3 + 1) % cited.size]))
     text.add(joining(one, other))
     if @draft.has_selections() {
-      text.add("{selecting}CHAIN {@id} AND RESID {one.label}:{other.label}\n")
+      text.add("{by_number(@id, one, other)}\n")
       text.add("{selecting}(chain '{@id}' and (resid {other.label} through {one.label}))\n")
     }
 
@@ -313,6 +317,36 @@ fn Written.rows(self, after: Written) -> List<Text> {
 
 fn placing_of(chains: [Written]) -> Text { chains.map(chain => chain.placing()).join("") }
 
+// Says of each link that was seen, and each water, whether it lies between these two links.
+fn Written.picked(self, first: Int, last: Int) -> List<Bool> {
+  (from, to) = (@links[first], @links[last])
+  seen = List.filled_by(@links.size, i => i).filter(i => @is_seen(i)).map(i => @links[i])
+  (seen + @waters).map(called => {
+    (from.number, from.letter) <= (called.number, called.letter)
+      and (called.number, called.letter) <= (to.number, to.letter)
+  })
+}
+
+fn range_warnings(input: Str, authored: [Written], right: [Written]) -> List<Text> {
+  var shifted = List<Text>(), lines = List<Int>()
+  for c, chain in authored {
+    cited = chain.cited()
+    for first in cited {
+      for last in cited {
+        if chain.picked(first, last) != right[c].picked(first, last) {
+          shifted.push(by_number(chain.id, chain.cite(first), chain.cite(last)))
+        }
+      }
+    }
+  }
+
+  for index, line in input.lines() {
+    if shifted.has(line) { lines.push(index + 1) }
+  }
+
+  line_warning("ranges now pick other residues", lines)
+}
+
 // The last chain of three has no decisions.
 fn check_file(drafts: [Draft], model_count: Int, ending: Str, placed: [Int] = []) {
   authored = List.filled_by(drafts.size, c => {
@@ -329,7 +363,7 @@ fn check_file(drafts: [Draft], model_count: Int, ending: Str, placed: [Int] = []
 
   renumbered = renumber(input, placing_of(authored).replace("\n", ending))
   expect renumbered.output.utf8_lossy() == file_of(right, authored).replace("\n", ending)
-  expect renumbered.warnings.is_empty()
+  expect renumbered.warnings == range_warnings(input, authored, right)
   expect renumber(renumbered.output, placing_of(right)).output == renumbered.output
 
   var rows: List<Text> = ["chain residue old new note"], reports = 0
@@ -550,7 +584,10 @@ test "a range that starts at an unseen link doesn't follow a water with that num
     + amino(" GLY A   2", 0)
   renumbered = renumber(head + water("A   1"))
   expect renumbered.output.utf8_lossy() == head + water("A   3")
-  expect renumbered.warnings == ["remarks may still have old numbers, on line 1"]
+  expect renumbered.warnings == [
+    "remarks may still have old numbers, on line 1",
+    "ranges now pick other residues, on line 1",
+  ]
 }
 
 fn with_second_compound(label: Str) -> Text {

@@ -12,7 +12,7 @@ const word_bytes = ascii_set_where(c => c.is_digit() or c.is_letter())
 pub data End { at: Size, width: Room, label: Label }
 
 // It takes up the rest of its line, from the index `start`.
-pub data Selection { start: Size, chain: u8, first: End, last: End }
+pub data Selection { start: Size, chain: u8, first: End, last: End, has_colon: Bool }
 
 // As in Refmac's ranges, the ends mean links, unless they're one and the same residue.
 pub fn Selection.reference(self, end: End) -> Reference {
@@ -58,7 +58,7 @@ pub fn read(line: [u8]) -> Selection? {
   if encloses_range and not cursor.eat(')') { return none }
   if encloses_whole and not cursor.eat(')') { return none }
   if cursor.next_part() < line.size { return none }
-  Selection { start, chain, first, last }
+  Selection { start, chain, first, last, has_colon }
 }
 
 // Each `eat` skips blanks, and moves past what it looks for if that comes next.

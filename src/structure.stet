@@ -4,6 +4,7 @@ import ./labels { Label, NewNumber }
 import ./lines {
   is_in_record, is_line, is_mentioned, is_record, is_selected, mentions_of, selection_of,
 }
+import ./ranges { Range }
 import ./records { Mention, Reference, byte_at, text_at }
 import ./remarks
 import ./selections { Selection }
@@ -69,7 +70,8 @@ pub data Chain {
   missing: Set<Reference> = Set(),  // REMARK 465 lists the links that weren't seen, in order.
   differing: Set<Reference> = Set(),  // SEQADV lists the links that differ from a database's.
   remarked: List<Remarked> = [],
-  selections: List<(Selection, Int)> = [],    // The plain ones, each with its line's number.
+  selections: List<(Selection, Int)> = [],  // The plain ones, each with its line's number.
+  ranges: List<Range> = [],  // Refmac's, and the plain selections that go by number.
   record_lines: List<(Reference, Int)> = [],  // Each line's references, but for atoms and remarks.
   decisions: Decisions = Map(),
 }
@@ -254,6 +256,24 @@ fn Structure.add_selection(edit self, selection: Selection, line_number: Int) {
   claim @builds_on(old self) and @selects(selection)
 
   @chain(selection.chain).selections.push((selection, line_number))
+  if selection.has_colon {
+    @add_range(
+      selection.reference(selection.first),
+      selection.reference(selection.last),
+      line_number,
+    )
+  }
+}
+
+fn Structure.add_range(edit self, first: Reference, last: Reference, line: Int) {
+  claim @builds_on(old self)
+
+  if first.chain == last.chain {
+    @chain(first.chain).ranges.push(Range { first, last, line })
+  } else {
+    @chain(first.chain).ranges.push(Range { first, last: none, line })
+    @chain(last.chain).ranges.push(Range { first: none, last, line })
+  }
 }
 
 fn Structure.add_remark(edit self, line: [u8], mentions: [Mention], line_number: Int) {
@@ -265,6 +285,10 @@ fn Structure.add_remark(edit self, line: [u8], mentions: [Mention], line_number:
   if remark.has_selection { @selection_lines.push(line_number) }
   for reference in remark.in_prose {
     @add_remarked(Remarked { reference, line: line_number, has_columns: false })
+  }
+
+  if remark.is_range {
+    @add_range(mentions[0].reference, mentions[1].reference, line_number)
   }
 
   is_missing = line.starts_with("REMARK 465")

@@ -24,14 +24,14 @@ def chain_text(chain, sequence, places, number_of, selected):
     return "".join(lines)
 
 
-def check(chains, places, placed=(), selected=()):
+def check(chains, places, placed=(), selected=(), old=lambda place: 9000 - place):
     rng = random.Random(1)
     before, after, decisions = [], [], []
     for chain in chains:
         sequence = rng.choices(NAMES, k=LONGEST)
-        before.append(chain_text(chain, sequence, places, lambda place: 9000 - place, selected))
+        before.append(chain_text(chain, sequence, places, old, selected))
         after.append(chain_text(chain, sequence, places, lambda place: place + 1, selected))
-        decisions += [f"{chain} {sequence[place]} {9000 - place} {place + 1}\n" for place in placed]
+        decisions += [f"{chain} {sequence[place]} {old(place)} {place + 1}\n" for place in placed]
     with open("in.pdb", "w") as file:
         file.write("".join(before))
 
@@ -41,11 +41,13 @@ def check(chains, places, placed=(), selected=()):
             file.write("".join(decisions))
         command += ["--place", "place.txt"]
 
-    table = subprocess.run(command, check=True, stdout=subprocess.PIPE, text=True).stdout
+    ran = subprocess.run(command, check=True, capture_output=True, text=True)
+    table = ran.stdout
     assert len(table.splitlines()) == 1 + len(chains) * len({*places, *placed})
     assert table.count("placed") == len(decisions)
     with open("out.pdb") as file:
         assert file.read() == "".join(after)
+    return ran.stderr
 
 
 # Every chain identifier, with every residue seen.
@@ -59,5 +61,11 @@ check("AB", HALF)
 check(string.ascii_letters + string.digits, range(LONGEST), placed=range(LONGEST))
 check("AB", HALF, placed=range(LONGEST))
 
-# A plain selection that ends at every residue.
-check(string.ascii_letters + string.digits, range(LONGEST), selected=range(LONGEST))
+# A plain selection that ends at every residue. As the old numbers fall, all but each chain's first
+# picked nothing, and now pick something.
+messages = check(string.ascii_letters + string.digits, range(LONGEST), selected=range(LONGEST))
+lines = messages.removeprefix("renumber: warning: ranges now pick other residues, on lines ")
+assert len([int(line) for line in lines.split(", ")]) == 62 * (LONGEST - 1)
+
+# If they rise, each range has to be compared to its end.
+assert "" == check("ABCDEFGH", range(LONGEST), selected=range(LONGEST), old=lambda place: place - 900)

@@ -1,6 +1,6 @@
 // Reads off what each range picks from the input and from the output, and compares the two.
 import ./renumber { renumber }
-import ./samples { amino, seqres, water }
+import ./samples { amino, chain_of, seqres, water }
 import ./records
 
 // There are few labels, so that links, waters and their new numbers often meet.
@@ -89,4 +89,33 @@ fn check_ranges(form: Form, links: [Link], waters: [Called]) {
 
 test "a range picks the same residues afterward, or is warned of" (links: Links, waters: Waters) {
   check_ranges(each(Form.all), links, Set.of(waters).keys())
+}
+
+fn warnings_for(line: Str, rest: Str) -> Text { renumber("{line}\n{rest}").warnings.join("; ") }
+
+const shifted_warning = "ranges now pick other residues, on line 1"
+
+test "a selection that has no room stays, and so picks no other residues by new numbers" {
+  rest = seqres("A", "GLY ".repeat(9) + "MET LYS VAL") + chain_of("MET 1, LYS 50, VAL 2")
+  expect warnings_for("{Form.colon.before}1:2", rest)
+    == "remarks may still have old numbers, on line 1"
+  expect warnings_for("{Form.colon.before} 1: 2", rest) == shifted_warning
+}
+
+test "a range over two chains picks the end of one and the start of the other" {
+  range = "{Form.refmac.before}  44        B    44"
+  rest = seqres("A", "MET LYS")
+    + seqres("B", "MET LYS")
+    + chain_of("MET 43, LYS 44")
+    + chain_of("MET 43, LYS 44", "B")
+  expect warnings_for(range, rest + water("A 301") + water("B 301")) == ""
+  expect warnings_for(range, rest + water(each("A  10", "B  10"))) == shifted_warning
+}
+
+test "one stray residue is noticed, wherever it is in a long chain" {
+  stray = each(1, 99, 100, 101, 199, 200, 248)
+  links = List.filled_by(250, i => "GLY {if i == stray { 2000 } else { i + 1001 }}")
+  rest = seqres("A", "GLY ".repeat(250)) + chain_of(links.join(", "))
+  expect warnings_for("{Form.colon.before}1001:1250", rest) == shifted_warning
+  expect warnings_for("{Form.colon.before}1001:{1000 + stray}", rest) == ""
 }

@@ -1,0 +1,106 @@
+// Finds the ranges that pick other residues once their ends are renumbered. A range picks the
+// residues with atoms whose labels lie between its ends, by number and then letter.
+import ./entries { Entries, Entry, could_mean, is_identified }
+import ./labels { Label }
+import ./records { Reference }
+
+// What a range has of one chain. An end that's in another chain is none, and sets no limit here.
+pub data Range { first: Reference?, last: Reference?, line: Int }
+
+spec fn is_in_order(one: Label, other: Label) -> Bool {
+  one.number < other.number
+    or (one.number == other.number and (one.letter else 0) <= (other.letter else 0))
+}
+
+spec fn lies_between(label: Label, first: Label, last: Label) -> Bool {
+  is_in_order(first, label) and is_in_order(label, last)
+}
+
+// Both ends can be identified, and some residue with atoms lies between them only before the
+// renumbering, or only after it.
+pub spec fn picks_others(range: Range, all: [Entry]) -> Bool {
+  (some(from), some(to)) = (range.first, range.last) else return false
+  is_identified(all, from) and is_identified(all, to) and any first in all {
+    any last in all {
+      could_mean(all, from, first) and could_mean(all, to, last) and any entry in all {
+        entry.kind is :seen | :ligand
+          and lies_between(entry.label, first.label, last.label)
+            != lies_between(entry.label_after(), first.label_after(), last.label_after())
+      }
+    }
+  }
+}
+
+// Where a label stands among all labels, before and after the renumbering.
+data Move { before: Int, after: Int }
+
+const lowest = Move { before: Int.min_value(), after: Int.min_value() }
+const highest = Move { before: Int.max_value(), after: Int.max_value() }
+
+fn rank(label: Label) -> Int { label.number * 256 + Int(label.letter else 0) }
+
+fn move_of(entry: Entry) -> Move {
+  Move { before: rank(entry.label), after: rank(entry.label_after()) }
+}
+
+data Span { first: Move, last: Move }
+
+fn Span.parts_with(self, move: Move) -> Bool {
+  (@first.before <= move.before <= @last.before) != (@first.after <= move.after <= @last.after)
+}
+
+// Tests whether all that the other span picks is picked by this one both times, or neither time.
+fn Span.holds_or_misses(self, other: Span) -> Bool {
+  (@first.before <= other.first.before
+      and other.last.before <= @last.before
+      and @first.after <= other.first.after
+      and other.last.after <= @last.after)
+    or ((other.last.before < @first.before or @last.before < other.first.before)
+      and (other.last.after < @first.after or @last.after < other.first.after))
+}
+
+// A chain may have a range for each of its residues, so most are passed over a block at a time.
+data Block { moves: List<Move>, bounds: Span }
+
+const block_size = 100
+
+fn block_of(moves: [Move]) -> Block {
+  var first = highest, last = lowest
+  for move in moves {
+    first = Move { before: min(first.before, move.before), after: min(first.after, move.after) }
+    last = Move { before: max(last.before, move.before), after: max(last.after, move.after) }
+  }
+
+  Block { moves, bounds: Span { first, last } }
+}
+
+fn Span.picks_others(self, blocks: [Block]) -> Bool {
+  blocks.any(block => {
+    not @holds_or_misses(block.bounds) and block.moves.any(move => @parts_with(move))
+  })
+}
+
+// Returns the lines of the ranges that pick other residues afterward.
+pub fn shifted_lines(ranges: [Range], known: Entries) -> List<Int> {
+  claim every range in ranges {
+    if picks_others(range, known.all) { result.has(range.line) }
+  }
+
+  if ranges.is_empty() { return [] }
+  moves = known.all.filter(entry => entry.kind is :seen | :ligand).map(entry => move_of(entry))
+  blocks = moves.chunks(block_size).map(chunk => block_of(chunk))
+  var found = List<Int>()
+  for range in ranges {
+    first = end_of(range.first, lowest, known, range.line) else continue
+    last = end_of(range.last, highest, known, range.line) else continue
+    if (Span { first, last }).picks_others(blocks) { found.push(range.line) }
+  }
+
+  found
+}
+
+// Returns none if the end can't be identified.
+fn end_of(end: Reference?, unlimited: Move, known: Entries, line: Int) -> Move? {
+  reference = end else return unlimited
+  move_of(known.meaning_of(reference, line) catch _ { return none })
+}
