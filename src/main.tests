@@ -1,6 +1,6 @@
 // These tests run the real main on a simulated machine.
 import server/scenarios { CommandResult, check_all_or_nothing, read_file, run_command, write_file }
-import ./samples { chain_of, seqres }
+import ./samples { amino, chain_of, chromophore, seqres }
 
 const header = seqres("A", "MET ALA GLY SER") + seqres("B", "GLY GLY")
 const two_chains = header + chain_of("ALA 52, GLY 52A") + chain_of("GLY 8, GLY 9", "B")
@@ -560,4 +560,49 @@ test "a range that comes to pick other residues is renumbered, with a warning" w
     CommandResult { stdout, stderr },
     after + with_a_fusion([1, 2, 3, 4, 5, 6, 7, 1, 2]),
   )
+}
+
+// Runs the command on a file, and expects each of these chains to be reported.
+fn expect_reported(input: Str, chains: [Str], rows: Str, saved: Str) {
+  with_input(input, () => {
+    ran = run_command("in --out out")
+    expect ran.exit_code == 1 and ran.stdout == heading + rows
+    expect ran.stderr.lines().map(line => copy line.cut_text(" is left unchanged: ").0)
+      == chains.map(chain => "renumber: chain {chain}")
+    expect read_file("out") == saved
+  })
+}
+
+test "a declared chromophore that's listed after the TER stops its chain" with scenarios {
+  input = seqres("A", "PHE CRO VAL")
+    + amino(" PHE A   1", 0)
+    + amino(" VAL A   3", 2)
+    + "TER\n{chromophore(" CRO A   2", 1)}END\n"
+  expect_reported(input, ["A"], "", input)
+}
+
+test "a D-peptide with a TER at its break keeps its numbers, and a spare MSE is a ligand"
+    with scenarios {
+  input = seqres("A", "DAL DLY DVA DSN DLE")
+    + seqres("B", "MSE LYS")
+    + amino(" DAL A   1", 0, "HETATM")
+    + amino(" DLY A   2", 1, "HETATM")
+    + "TER\n"
+    + amino(" DSN A   4", 3, "HETATM")
+    + amino(" DLE A   5", 4, "HETATM")
+    + "TER\n"
+    + amino(" MSE B  43", 0, "HETATM")
+    + amino(" LYS B  44", 1)
+    + "TER\n{amino(" MSE B 301", 10, "HETATM")}END\n"
+  stdout = heading + """
+    A      DAL        1    1
+    A      DLY        2    2
+    A      DSN        4    4
+    A      DLE        5    5
+    B      MSE       43    1
+    B      LYS       44    2
+
+    """
+  saved = input.replace("B  43", "B   1").replace("B  44", "B   2")
+  expect_run(input, CommandResult { stdout }, saved)
 }

@@ -14,6 +14,14 @@ pub fn amino(residue: Str, slot: Int, record: Str = "ATOM") -> Text {
     + atom("C", residue, x + 2.47, record)
 }
 
+// GFP's chromophore, in one slot of a backbone. The names are those of its N and its C.
+pub fn chromophore(residue: Str, slot: Int, first: Str = "N1", last: Str = "C3") -> Text {
+  x = 3.8 * F64(slot)
+  atom(first, residue, x, "HETATM")
+    + atom("CA1", residue, x + 1.2, "HETATM")
+    + atom(last, residue, x + 2.47, "HETATM")
+}
+
 pub fn nucleotide(residue: Str, slot: Int, record: Str = "ATOM") -> Text {
   x = 6.0 * F64(slot)
   atom("P", residue, x, record) + atom("O3'", residue, x + 4.4, record)
