@@ -25,6 +25,7 @@
 13. A plain selection gets both its new numbers or neither.
 14. A selection that's left with outdated numbers is always warned of.
 15. A renumbered range picks the same residues as before, or is warned of.
+16. A nonstandard residue that fits an empty place becomes a ligand only by my decision.
 
 ## Other rules
 - The coordinates decide an alignment, and the author's numbers never break a tie.
@@ -45,10 +46,15 @@
 - A standard or declared residue in ATOM records belongs to the sequence, even after a TER. So does
   a declared modified residue before the TER that ends the chain, and whatever continues the
   backbone. A free amino acid in HETATM records is a ligand.
+- A place is empty if no model has a link there, even if REMARK 465 lists it or an unseen link is
+  placed there. Nonstandard residues fill the empty places that fit them in the file's order, and
+  the rest are ligands. If it takes the alignment to show that a place is empty, because a link with
+  several names could have filled it, the chain is reported.
 - A chain is left unchanged if, in any model, there's a TER of any chain between its first link and
   its last, and the last isn't shown to be bonded to the link before it. The report names that
-  residue, and says that a ligand belongs in HETATM records. But if it continues the backbone from
-  another link, the report says that it's out of order. Placing it lifts only the first report.
+  residue, and says that a ligand belongs in HETATM records, and that one that's there already needs
+  a decision. But if it continues the backbone from another link, the report says that it's out of
+  order. Placing it lifts only the first report.
 - A ligand or water whose number is from 1 to the sequence's length takes the lowest free number
   after that. If none up to 9999 is free, the chain is left unchanged.
 - A chain with only ligands and waters, and no SEQRES, is kept without a report, unless a decision

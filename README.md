@@ -67,6 +67,9 @@ stops the whole command, with its line number and exit code 2. `--out` may not n
   the best alignment puts a gap between two bonded links, or if a record refers to a residue that
   can't be identified. A break with no gap only gets a warning. A report of a wrong name gives every
   such link in the alignment.
+- **A nonstandard residue is no ligand** while the sequence has an empty place with its name or its
+  parent's, even after a TER. It gets its place by the usual rules, or its chain is reported. The
+  decision `ligand` still makes it one.
 - **A lone residue after a TER** stops its chain, if it would be the last link and isn't shown to be
   bonded to the one before. It may be a free amino acid, which belongs in HETATM records.
   Either a number or `ligand` settles it.
@@ -105,8 +108,13 @@ stops the whole command, with its line number and exit code 2. `--out` may not n
   in ATOM records that comes before the TER, or isn't the last link.
 - **A model with no new labels** isn't aligned, and takes the other models' numbers. If it uses the
   same labels and names for other places, that goes unnoticed.
-- **In a model with only alpha carbons,** the order of the links isn't checked, and a modified
-  residue in HETATM records after the TER is taken for a ligand.
+- **In a model with only alpha carbons,** the order of the links isn't checked. Nor is that of a
+  link whose backbone atoms aren't called N and C.
+- **A free nonstandard residue that fits an empty place** stops its chain if it's alone after the
+  TER, as a free MSE does where a methionine wasn't seen. Listed before another link, or before the
+  TER, it can pass for a link.
+- **A standard residue in HETATM records after the TER** is a ligand, whatever places are empty,
+  unless it's bonded to a link.
 - **DBREF2 and SEQADV keep their database numbers,** with no warning, even where the database is this
   entry.
 - **A range that picks other residues isn't mended,** and has to be retyped. Only Refmac's ranges

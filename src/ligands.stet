@@ -1,8 +1,58 @@
 // Ligands and waters keep their numbers, unless the sequence needs them.
 import ./entries { Entries, Entry, are_well_numbered }
 import ./labels { Label, NewNumber, Number }
+import ./links { are_seen }
+import ./polymer
 import ./problems { Problem }
-import ./structure { Residue }
+import ./structure { Parents, Residue }
+
+// Unless the curator made it a ligand, or another model has it as a link, every place with a
+// nonstandard residue's name or its parent's belongs to a link that was seen.
+pub spec fn has_no_place(
+  ligand: Residue,
+  all: [Entry],
+  sequence: [Text],
+  parents: Parents,
+) -> Bool {
+  ligand.is_given_ligand()
+    or (any entry in all { entry.kind == :seen and is_same(entry, ligand) })
+    or every place, name in sequence {
+      if polymer.modified_names(ligand, parents).has(name) {
+        any entry in all {
+          entry.kind == :seen and entry.number is some(its) and its == place + 1
+        }
+      }
+    }
+}
+
+// Fails if a ligand could be a link that's missing. The links were chosen before the alignment, and
+// one with several names may have left another place empty than was counted on.
+pub fn check(id: u8, seen: Entries, ligands: [Residue], sequence: [Text], parents: Parents) {
+  proved require are_seen(seen.all, sequence)
+  claim if succeeds {
+    every ligand in ligands { has_no_place(ligand, seen.all, sequence, parents) }
+  }
+
+  var is_taken = List.filled(sequence.size, false), empty = Map<Text, Int>()
+  for entry in seen.all {
+    if entry.number is some(number) { is_taken[number - 1] = true }
+  }
+
+  for place, name in sequence {
+    if not is_taken[place] { _ = empty.get_or_insert(name, place + 1) }
+  }
+
+  for ligand in ligands {
+    if ligand.is_given_ligand() { continue }
+    for name in polymer.modified_names(ligand, parents) {
+      place = empty.get(name) else continue
+      reference = ligand.reference(id)
+      if not seen.matching(reference).any(entry => is_same(entry, ligand)) {
+        fail Problem.fits_empty_place(reference, place)
+      }
+    }
+  }
+}
 
 // Those that move take the lowest free numbers past the sequence's end. The numbers of links that
 // weren't seen aren't free, since records can refer to those links too.

@@ -330,7 +330,9 @@ fn check_last_link(id: u8, model: [Residue]) {
     }
   }
 
-  if model[last].given is none { fail Problem.may_be_ligand(model[last].reference(id)) }
+  if model[last].given is none {
+    fail Problem.may_be_ligand(model[last].reference(id), model[last].is_hetero)
+  }
 }
 
 // Fails unless some alignment gives every placed link its number.

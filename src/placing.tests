@@ -204,3 +204,11 @@ test "remarks follow an unseen link that's placed, or get a warning" {
   expect renumbered.output.utf8_lossy() == head.replace("A  40", "A   1") + rest
   expect renumbered.warnings == ["remarks may still have old numbers, on line 1"]
 }
+
+test "a placed link fills its place, whatever its name, but an unseen one leaves it empty" {
+  free = "TER\n" + amino(" MSE A 301", 20, "HETATM")
+  expect outcome(declared + chain_of("ALA 11, GLY 12") + free, "A ALA 11 1")
+    == "ALA 11 1 placed, the sequence has MET; GLY 12 2"
+  seen = declared + chain_of("SER 15, LYS 16") + free
+  expect outcome(seen, "A MET 11 1").starts_with("MSE A 301 comes after a TER")
+}

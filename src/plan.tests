@@ -231,3 +231,37 @@ test "links that are bonded in any one model aren't given a gap" {
   expect problem(models("MET 9, ALA 10", "ALA 10, MET 9"))
     == "ALA A 10 is bonded to MET A 9, but they align with numbers 2 and 1"
 }
+
+const free_mse = "TER\n" + amino(" MSE A 301", 20, "HETATM")
+
+const needs_decision =
+  "MSE A 301 comes after a TER, and isn't shown to be bonded to the link before "
+    + "it; a ligand belongs in HETATM records, but even there this one may be a link, so it needs a "
+    + "decision"
+
+test "a place is empty if no model has a link there, even if REMARK 465 lists it" {
+  expect problem(each("", missing(["MET A     9"])) + declared + chain_of("ALA 10") + free_mse)
+    == needs_decision
+  (whole, short) = (chain_of("MET 9, ALA 10") + free_mse, chain_of("ALA 10") + free_mse)
+  expect planned("{declared}MODEL\n{whole}MODEL\n{short}") == "MET 9>1, ALA 10>2"
+  expect problem("{seqres("A", "MET ALA MET")}MODEL\n{whole}MODEL\n{whole}") == needs_decision
+}
+
+test "a modified residue after the TER is a link, in a model with only alpha carbons" {
+  trace = atom("CA", " ALA A  10", 0.0) + "TER\n" + atom("CA", " MSE A  11", 3.8, "HETATM")
+  expect planned(seqres("A", "ALA MET") + trace) == "ALA 10>1, MSE 11>2"
+}
+
+test "once a stretch after a TER has filled a place, the next such residue is a ligand" {
+  stretch = amino(" MSE A  12", 5, "HETATM") + amino(" DLY A  13", 6, "HETATM")
+  expect planned(seqres("A", "ALA GLY MET DLY") + chain_of("ALA 10") + "TER\n" + stretch + free_mse)
+    == "ALA 10>1, MSE 12>3, DLY 13>4"
+}
+
+test "a link with two compounds fills just one place" {
+  both = amino("AMET A  11", 1) + amino("BSER A  11", 1)
+  sequence = seqres("A", "MET ALA SER")
+  expect problem(sequence + amino(" ALA A  10", 0) + both + free_mse)
+    == "MSE A 301 isn't among the links, but fits number 1, which is empty"
+  expect planned(sequence + both + amino(" ALA A  12", 2) + free_mse) == "MET 11>1, ALA 12>2"
+}

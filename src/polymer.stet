@@ -1,6 +1,8 @@
 // Tells a chain's links from its ligands and waters, and finds where its backbone is broken.
 import ./align { Join }
-import ./structure { Parents, Residue, Role }
+import ./labels { Label }
+import ./structure { Model, Parents, Residue, Role }
+import ./vacancies { Vacancies }
 
 const amino_acids: Set<Text> =
   set_of("ALA ARG ASN ASP CYS GLN GLU GLY HIS ILE LEU LYS MET PHE PRO SER THR TRP TYR VAL UNK")
@@ -13,8 +15,18 @@ pub fn is_standard(name: Str) -> Bool { amino_acids.has(name) or nucleotides.has
 
 // The names that a residue answers to: its own, and those that it's a modified form of.
 pub fn known_names(residue: Residue, parents: Parents) -> List<Text> {
-  var names = copy residue.names
-  for name in residue.names {
+  with_parents(residue.names, parents)
+}
+
+// The same, of just its nonstandard compounds. It's no ligand while an empty place has one of
+// these.
+pub fn modified_names(residue: Residue, parents: Parents) -> List<Text> {
+  with_parents(residue.names.filter(name => not is_standard(name)), parents)
+}
+
+fn with_parents(own: [Text], parents: Parents) -> List<Text> {
+  var names = copy own
+  for name in own {
     for parent in (parents.get(name) else []) { names.push_unique(parent) }
     if name == "MSE" { names.push_unique("MET") }  // Selenomethionine often has no MODRES record.
   }
@@ -22,11 +34,86 @@ pub fn known_names(residue: Residue, parents: Parents) -> List<Text> {
   names
 }
 
-// Says which of a model's residues belong to the sequence. The kind of record isn't enough to go
-// by, since modified residues are HETATM records, and some programs write water as ATOM records.
-pub fn find_links(model: [Residue], sequence: [Text], parents: Parents) -> List<Bool> {
+// Says which of each model's residues belong to the sequence.
+pub fn find_links(models: [Model], sequence: [Text], parents: Parents) -> List<List<Bool>> {
   declared = Set.of(sequence)
-  is_declared = model.map(residue => known_names(residue, parents).any(name => declared.has(name)))
+  is_declared = models.map(model => {
+    model.map(residue => known_names(residue, parents).any(name => declared.has(name)))
+  })
+
+  var is_link = List.filled_by(models.size, m => plain_links(models[m], is_declared[m], sequence))
+  waiting = List.filled_by(models.size, m => {
+    indexes_where(models[m].size, i => is_declared[m][i] and may_join(models[m][i], is_link[m][i]))
+  })
+
+  if waiting.all(indexes => indexes.is_empty()) { return is_link }
+
+  // The models share their places, so each is given the same vacancies to fill.
+  vacancies = vacancies_of(models, is_link, sequence, parents)
+  for m, model in models {
+    added = fill(vacancies, model, waiting[m], parents)
+    add_links(model, is_declared[m], added, edit is_link[m])
+  }
+
+  is_link
+}
+
+fn indexes_where(size: Size, test: fn(Size) -> Bool) -> List<Size> {
+  var found = List<Size>()
+  for i in 0..size {
+    if test(i) { found.push(i) }
+  }
+
+  found
+}
+
+fn may_join(residue: Residue, is_link: Bool) -> Bool {
+  not is_link and not residue.is_given_ligand()
+}
+
+// A place is empty if no model's link has it.
+fn vacancies_of(
+  models: [Model],
+  is_link: [List<Bool>],
+  sequence: [Text],
+  parents: Parents,
+) -> Vacancies {
+  var vacancies = Vacancies(sequence), counted = Set<(Label, List<Text>)>()
+  for m, model in models {
+    for i, link in model {
+      if not is_link[m][i] or not counted.add((link.label, link.names)) { continue }
+      if link.given_number() is some(number) and sequence.get(number - 1) is some(name) {
+        vacancies.add_link([name])
+      } else {
+        vacancies.add_link(known_names(link, parents))
+      }
+    }
+  }
+
+  vacancies
+}
+
+// Returns those that get an empty place. They take them in the file's order.
+fn fill(
+  take vacancies: Vacancies,
+  model: [Residue],
+  waiting: [Size],
+  parents: Parents,
+) -> List<Size> {
+  var added = List<Size>()
+  for i in waiting {
+    if vacancies.has_room_for(modified_names(model[i], parents)) {
+      vacancies.add_link(known_names(model[i], parents))
+      added.push(i)
+    }
+  }
+
+  added
+}
+
+// The links that a model shows by itself. The kind of record isn't enough to go by, since modified
+// residues are HETATM records, and some programs write water as ATOM records.
+fn plain_links(model: [Residue], is_declared: [Bool], sequence: [Text]) -> List<Bool> {
   var is_link = List.filled_by(model.size, i => {
     not model[i].is_hetero
       and not model[i].is_given_ligand()
@@ -55,21 +142,22 @@ pub fn find_links(model: [Residue], sequence: [Text], parents: Parents) -> List<
     if is_modified or is_in_line { is_link[i] = true }
   }
 
-  add_bonded(model, is_declared, edit is_link)
+  add_links(model, is_declared, indexes_where(model.size, i => is_link[i]), edit is_link)
   is_link
 }
 
-// Whatever continues the backbone is a link too, wherever the file lists it.
-fn add_bonded(model: [Residue], is_declared: [Bool], edit is_link: [Bool]) {
-  var to_visit = List<Size>(), candidates = List<Size>()
-  for i, residue in model {
-    if residue.is_given_ligand() { continue }
-    if is_link[i] {
-      to_visit.push(i)
-    } else if is_declared[i] or has_atom(residue, :alpha_carbon) or has_atom(residue, :oxygen_3) {
-      candidates.push(i)
-    }
-  }
+// Makes these links, and whatever continues their backbone too, wherever the file lists it.
+fn add_links(
+  model: [Residue],
+  is_declared: [Bool],
+  take to_visit: List<Size>,
+  edit is_link: [Bool],
+) {
+  for i in to_visit { is_link[i] = true }
+  candidates = indexes_where(model.size, i => {
+    may_join(model[i], is_link[i])
+      and (is_declared[i] or has_atom(model[i], :alpha_carbon) or has_atom(model[i], :oxygen_3))
+  })
 
   while to_visit.pop() is some(link) {
     for i in candidates {

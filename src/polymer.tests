@@ -5,7 +5,7 @@ fn links_in(sequence: Str, lines: Str) -> Text {
   file = structure.read(seqres("A", sequence) + lines)
   chain = file.chains.values()[0]
   var names = List<Text>()
-  for i, is_link in find_links(chain.models[0], chain.sequence, file.parents) {
+  for i, is_link in find_links(chain.models, chain.sequence, file.parents)[0] {
     if is_link { names.push(chain.models[0][i].names[0]) }
   }
 
@@ -19,10 +19,13 @@ test "water and ions are never links" {
   expect links_in("GLY", glycine + ions) == "GLY"
 }
 
-test "a modified residue is a link, up to the chain's TER" {
+test "a modified residue is a link, up to the chain's TER or while it has an empty place" {
   far = amino(" SEP A   9", 5, "HETATM")
   expect links_in("GLY ALA SEP", glycine + far) == "GLY SEP"
-  expect links_in("GLY ALA SEP", glycine + "TER\n" + far) == "GLY"
+  expect links_in("GLY ALA SEP", glycine + "TER\n" + far) == "GLY SEP"
+  filled = glycine + amino(" SEP A   2", 1, "HETATM")
+  expect links_in("GLY SEP ALA", filled + far) == "GLY SEP SEP"
+  expect links_in("GLY SEP ALA", filled + "TER\n" + far) == "GLY SEP"
   expect links_in("GLY ALA SER", "MODRES 1ABC SEP A    9  SER\n" + glycine + far) == "GLY SEP"
   expect links_in("GLY ALA MET", glycine + amino(" MSE A   9", 5, "HETATM")) == "GLY MSE"
 }

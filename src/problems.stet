@@ -15,7 +15,8 @@ pub type Problem =
   | nothing_seen
   | too_many_links(seen: Int, declared: Int)
   | repeated(Reference)
-  | may_be_ligand(Reference)
+  | may_be_ligand(Reference, is_hetero: Bool)
+  | fits_empty_place(Reference, place: Int)
   | wrong_names(List<WrongName>)
   | tie(Reference, place: Int, other_place: Int)
   | out_of_order(Reference, next: Reference)
@@ -43,9 +44,17 @@ pub Problem is Shown {
       :nothing_seen => "none of its sequence has coordinates"
       :too_many_links(seen, declared) => "it has {residues(seen)}, and its sequence only {declared}"
       :repeated(residue) => "two residues are both {residue}"
-      :may_be_ligand(residue) =>
-        "{residue} comes after a TER, and isn't shown to be bonded to the link before it; "
-          + "a ligand belongs in HETATM records"
+      :may_be_ligand(
+        residue, is_hetero,
+      ) => "{residue} comes after a TER, and isn't shown to be bonded to the link before it; "
+        + "a ligand belongs in HETATM records"
+        + if is_hetero {
+          ", but even there this one may be a link, so it needs a decision"
+        } else {
+          ""
+        }
+      :fits_empty_place(residue, place) =>
+        "{residue} isn't among the links, but fits number {place}, which is empty"
       :wrong_names(links) => links.map(link => "{link}").join("; ")
       :tie(residue, place, other_place) =>
         "it aligns equally well in two ways, with {residue} as number {place} or {other_place}"

@@ -2,7 +2,7 @@
 // and the ligands.
 import ./decisions
 import ./entries { Entries, Entry, are_well_numbered }
-import ./ligands
+import ./ligands { has_no_place }
 import ./links { Numbered, are_named_rightly, has_alignments, has_bonds }
 import ./polymer
 import ./structure { Chain, Parents, Residue }
@@ -29,11 +29,18 @@ pub fn number(id: u8, chain: Chain, parents: Parents) -> Numbered? {
     every model in links_by_model(chain, parents) { has_bonds(found.entries.all, model) }
   }
 
+  claim if succeeds and result is some(found) {
+    every ligand in links_and_ligands(chain, parents).1 {
+      has_no_place(ligand, found.entries.all, chain.sequence, parents)
+    }
+  }
+
   decisions.check(id, chain)
   (models, others) = links_and_ligands(chain, parents)
   if chain.sequence.is_empty() and models.all(model => model.is_empty()) { return none }
 
   var numbered = links.number(id, chain, models, parents)
+  ligands.check(id, numbered.entries, others, chain.sequence, parents)
   unseen_links =
     unseen.find(id, chain.sequence, numbered.entries, chain.missing.keys(), chain.decisions)
   ligands.add(edit numbered.entries, id, others, chain.sequence)
@@ -68,10 +75,11 @@ pub spec fn links_by_model(chain: Chain, parents: Parents) -> [List<Residue>] {
 // Returns the links of each model, and the ligands of them all.
 fn links_and_ligands(chain: Chain, parents: Parents) -> (List<List<Residue>>, List<Residue>) {
   var models = List<List<Residue>>(), others = List<Residue>()
-  for model in chain.models {
+  is_link = polymer.find_links(chain.models, chain.sequence, parents)
+  for m, model in chain.models {
     var model_links = List<Residue>()
-    for i, is_link in polymer.find_links(model, chain.sequence, parents) {
-      if is_link { model_links.push(model[i]) } else { others.push(model[i]) }
+    for i, residue in model {
+      if is_link[m][i] { model_links.push(residue) } else { others.push(residue) }
     }
 
     models.push(model_links)
