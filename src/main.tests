@@ -1,6 +1,6 @@
 // These tests run the real main on a simulated machine.
 import server/scenarios { CommandResult, check_all_or_nothing, read_file, run_command, write_file }
-import ./samples { amino, chain_of, chromophore, seqres }
+import ./samples { amino, atom, chain_of, chromophore, seqres }
 
 const header = seqres("A", "MET ALA GLY SER") + seqres("B", "GLY GLY")
 const two_chains = header + chain_of("ALA 52, GLY 52A") + chain_of("GLY 8, GLY 9", "B")
@@ -605,4 +605,61 @@ test "a D-peptide with a TER at its break keeps its numbers, and a spare MSE is 
     """
   saved = input.replace("B  43", "B   1").replace("B  44", "B   2")
   expect_run(input, CommandResult { stdout }, saved)
+}
+
+fn with_caps(labels: [Int], chain: Str) -> Text {
+  atom("C", " ACE {chain}   {labels[0]}", -1.33, "HETATM")
+    + amino(" LYS {chain}   {labels[1]}", 0)
+    + amino(" VAL {chain}   {labels[2]}", 1)
+    + atom("N", " NH2 {chain}   {labels[3]}", 7.6, "HETATM")
+    + "TER\n"
+}
+
+test "an undeclared part of the backbone stops its chain, and a bound ion doesn't" with scenarios {
+  input = seqres("A", "PHE SER TYR GLY VAL")
+    + seqres("B", "PHE SER TYR GLY VAL")
+    + seqres("C", "LYS VAL")
+    + seqres("D", "ASP ALA")
+    + amino(" PHE A   1", 0)
+    + chromophore(" CRO A   3", 1, first: "N", last: "C")
+    + "{amino(" VAL A   5", 2)}TER\n"
+    + amino(" PHE B   1", 0)
+    + chromophore(" CRO B   3", 1)
+    + "{amino(" VAL B   5", 2)}TER\n"
+    + with_caps([1, 2, 3, 4], "C")
+    + amino(" ASP D  43", 0)
+    + amino(" ALA D  44", 1)
+    + "TER\n{atom("CU", "  CU D 301", -1.9, "HETATM")}END\n"
+  rows = "D      ASP       43    1\nD      ALA       44    2\n"
+  saved = input.replace("D  43", "D   1").replace("D  44", "D   2")
+  expect_reported(input, ["A", "B", "C"], rows, saved)
+}
+
+test "caps can be made ligands, with no report or warning" with scenarios {
+  stdout = heading + """
+    A      LYS        2    1
+    A      VAL        3    2
+    A      ACE        1    3  placed, not in the sequence
+    A      NH2        4    4  placed, not in the sequence
+
+    """
+  declared = seqres("A", "LYS VAL")
+  expect_placed(
+    declared + with_caps([1, 2, 3, 4], "A"),
+    "A ACE 1 ligand\nA NH2 4 ligand\n",
+    CommandResult { stdout },
+    declared + with_caps([3, 1, 2, 4], "A"),
+  )
+}
+
+test "a ligand that could end the chain after a gap is warned of" with scenarios {
+  input = seqres("A", "MET LYS VAL CYS")
+    + amino(" MET A  43", 0)
+    + amino(" LYS A  44", 1)
+    + "{amino(" CSO A  46", 3, "HETATM")}TER\nEND\n"
+  stdout = heading + "A      MET       43    1\nA      LYS       44    2\n"
+  stderr = "renumber: warning: CSO A 46 is taken for a ligand, but has N, CA and C, and no TER "
+    + "separates it from its chain's links\n"
+  saved = input.replace("A  43", "A   1").replace("A  44", "A   2")
+  expect_run(input, CommandResult { stdout, stderr }, saved)
 }
