@@ -82,3 +82,73 @@ test "a free modified residue is a ligand just if no empty place fits it, or by 
   decided = renumber(chain + free, "A {name.modified} 301 ligand")
   expect decided.output == concat([alone.output, free]) and decided.warnings == alone.warnings
 }
+
+// A residue that SEQRES doesn't declare. Each of its backbone's atoms may have another name.
+data Stranger { has_n: Bool, has_ca: Bool, has_c: Bool, is_hetero: Bool, is_listed_last: Bool }
+
+fn Stranger.text(self, slot: Int) -> Text {
+  (x, record) = (3.8 * F64(slot), if @is_hetero { "HETATM" } else { "ATOM" })
+  atom(if @has_n { "N" } else { "N1" }, " XYZ A 301", x, record)
+    + atom(if @has_ca { "CA" } else { "CA1" }, " XYZ A 301", x + 1.2, record)
+    + atom(if @has_c { "C" } else { "C3" }, " XYZ A 301", x + 2.47, record)
+}
+
+fn has_backbone(places: [Place], i: Int) -> Bool {
+  places.get(i) is some(place)
+    and place.atoms != :unseen
+    and (place.form == :standard or place.atoms == :whole)
+}
+
+// The stranger lies where a link wasn't seen, or just past an end of the sequence.
+fn check_stranger(places: [Place], stranger: Stranger, slot: Int) {
+  var input = header_of(places), stretch = 0, its_stretch = -1, stretches = List<Int>()
+  for i in -1..=places.size {
+    if places.get(i) is some(place) {
+      if place.follows_ter {
+        input.add("TER\n")
+        stretch += 1
+      }
+
+      if place.atoms != :unseen { stretches.push(stretch) }
+      input.add(place.text(i, i + 51))
+    }
+
+    if i == slot and not stranger.is_listed_last {
+      input.add(stranger.text(slot))
+      its_stretch = stretch
+    }
+  }
+
+  input.add("TER\n")
+  if stranger.is_listed_last { input.add(stranger.text(slot)) }
+
+  (alone, renumbered) = (renumber(file_of(places, 50)), renumber(input))
+  (follows, precedes) = (has_backbone(places, slot - 1), has_backbone(places, slot + 1))
+  is_bonded =
+    (follows and stranger.has_n) or (precedes and stranger.has_c) or (follows and precedes)
+  if is_bonded {
+    expect renumbered.unchanged.size == 1 and renumbered.output.utf8_lossy() == input
+  } else if renumbered.unchanged.is_empty() {
+    is_in_doubt =
+      stranger.has_n and stranger.has_ca and stranger.has_c and stretches.has(its_stretch)
+    expect renumbered.warnings.count(text => text.contains("XYZ A 301"))
+      == if is_in_doubt { 1 } else { 0 }
+    expect renumbered.table_text == alone.table_text
+  } else {
+    // Only a CA makes a link of a residue that isn't bonded.
+    expect stranger.has_ca or renumbered.unchanged == alone.unchanged
+  }
+
+  decided = renumber(input, "A XYZ 301 ligand")
+  expect decided.unchanged == alone.unchanged and decided.warnings == alone.warnings
+}
+
+test "an undeclared residue in the backbone is never silently a ligand" (
+  places: Places,
+  stranger: Stranger,
+) {
+  for slot in -1..=places.size {
+    if places.get(slot) is some(place) and place.atoms != :unseen { continue }
+    check_stranger(places, stranger, slot)
+  }
+}
