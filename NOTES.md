@@ -25,7 +25,8 @@
 13. A plain selection gets both its new numbers or neither.
 14. A selection that's left with outdated numbers is always warned of.
 15. A renumbered range picks the same residues as before, or is warned of.
-16. A nonstandard residue that fits an empty place becomes a ligand only by my decision.
+16. A nonstandard residue that fits an empty place, and a residue that continues the backbone or
+    bridges a break in it, becomes a ligand only by my decision.
 
 ## Other rules
 - The coordinates decide an alignment, and the author's numbers never break a tie.
@@ -46,6 +47,11 @@
 - A standard or declared residue in ATOM records belongs to the sequence, even after a TER. So does
   a declared modified residue before the TER that ends the chain, and whatever continues the
   backbone. A free amino acid in HETATM records is a ligand.
+- A bridge's break lies between two links that follow each other in the file. The bridge may be
+  listed anywhere in its chain, and may be one atom, even a water or an ion.
+- Each ligand with N, CA and C that no TER separates from a link of its model has one warning, by its
+  old label. A TER of any chain separates. The warning comes even if nothing is renumbered or the
+  chain is reported, but not if another model has that residue as a link.
 - A place is empty if no model has a link there, even if REMARK 465 lists it or an unseen link is
   placed there. Nonstandard residues fill the empty places that fit them in the file's order, and
   the rest are ligands. If it takes the alignment to show that a place is empty, because a link with

@@ -70,6 +70,12 @@ stops the whole command, with its line number and exit code 2. `--out` may not n
 - **A nonstandard residue is no ligand** while the sequence has an empty place with its name or its
   parent's, even after a TER. It gets its place by the usual rules, or its chain is reported. The
   decision `ligand` still makes it one.
+- **Whatever is part of the backbone is a link,** so it stops its chain if SEQRES doesn't declare it.
+  That's a residue whose C is bonded to a link's N, or its N to a link's C, such as a cap. It's also
+  one that bridges a break, with atoms of any name within 2 Å of the C before and the N after, such as
+  a chromophore. The decision `ligand` still makes it one.
+- **A ligand with N, CA and C** gets a warning that names it, if no TER separates it from its chain's
+  links. It may be a modified link that ends the chain after a gap. A decision settles it.
 - **A lone residue after a TER** stops its chain, if it would be the last link and isn't shown to be
   bonded to the one before. It may be a free amino acid, which belongs in HETATM records.
   Either a number or `ligand` settles it.
@@ -106,6 +112,11 @@ stops the whole command, with its line number and exit code 2. `--out` may not n
 ## Limits
 - **A free peptide in ATOM records** can still pass for part of the chain. So can a free amino acid
   in ATOM records that comes before the TER, or isn't the last link.
+- **An undeclared part of the backbone is still taken for a ligand,** with no warning, if it has a
+  link on just one side and its atom in that bond isn't called N or C. The same goes for two such
+  residues that bridge a break together, for a chain of only alpha carbons or of nucleotides, where
+  no bridge is looked for, and for a cap with another chain identifier. An undeclared residue past a
+  gap gets no warning if it lacks N, CA or C, or a TER separates it from the links.
 - **A model with no new labels** isn't aligned, and takes the other models' numbers. If it uses the
   same labels and names for other places, that goes unnoticed.
 - **In a model with only alpha carbons,** the order of the links isn't checked. Nor is that of a

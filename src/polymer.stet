@@ -1,7 +1,9 @@
 // Tells a chain's links from its ligands and waters, and finds where its backbone is broken.
 import ./align { Join }
 import ./labels { Label }
-import ./structure { Model, Parents, Residue, Role }
+import ./nearby { Nearby }
+import ./records { Reference }
+import ./structure { Chain, Model, Parents, Residue, Role }
 import ./vacancies { Vacancies }
 
 const amino_acids: Set<Text> =
@@ -41,7 +43,7 @@ pub fn find_links(models: [Model], sequence: [Text], parents: Parents) -> List<L
     model.map(residue => known_names(residue, parents).any(name => declared.has(name)))
   })
 
-  var is_link = List.filled_by(models.size, m => plain_links(models[m], is_declared[m], sequence))
+  var is_link = List.filled_by(models.size, m => evident_links(models[m], is_declared[m], sequence))
   waiting = List.filled_by(models.size, m => {
     indexes_where(models[m].size, i => is_declared[m][i] and may_join(models[m][i], is_link[m][i]))
   })
@@ -113,7 +115,7 @@ fn fill(
 
 // The links that a model shows by itself. The kind of record isn't enough to go by, since modified
 // residues are HETATM records, and some programs write water as ATOM records.
-fn plain_links(model: [Residue], is_declared: [Bool], sequence: [Text]) -> List<Bool> {
+fn evident_links(model: [Residue], is_declared: [Bool], sequence: [Text]) -> List<Bool> {
   var is_link = List.filled_by(model.size, i => {
     not model[i].is_hetero
       and not model[i].is_given_ligand()
@@ -154,19 +156,96 @@ fn add_links(
   edit is_link: [Bool],
 ) {
   for i in to_visit { is_link[i] = true }
-  candidates = indexes_where(model.size, i => {
-    may_join(model[i], is_link[i])
-      and (is_declared[i] or has_atom(model[i], :alpha_carbon) or has_atom(model[i], :oxygen_3))
-  })
+  others = Nearby(model, indexes_where(model.size, i => may_join(model[i], is_link[i])))
+  while not to_visit.is_empty() {
+    while to_visit.pop() is some(link) {
+      for i in touching(others, model[link], Role.all) {
+        if not is_link[i] and continues(model[i], is_declared[i], model[link]) {
+          is_link[i] = true
+          to_visit.push(i)
+        }
+      }
+    }
 
-  while to_visit.pop() is some(link) {
-    for i in candidates {
-      if not is_link[i] and (has_bond(model[link], model[i]) or has_bond(model[i], model[link])) {
-        is_link[i] = true
-        to_visit.push(i)
+    to_visit = bridges(model, others, is_link)
+    for i in to_visit { is_link[i] = true }
+  }
+}
+
+fn continues(residue: Residue, is_declared: Bool, link: Residue) -> Bool {
+  // An ester bond isn't enough by itself, since a bare phosphate may end a strand.
+  are_bonded(:peptide_bond, residue, link)
+    or ((is_declared or has_atom(residue, :alpha_carbon) or has_atom(residue, :oxygen_3))
+      and are_bonded(:ester_bond, residue, link))
+}
+
+fn are_bonded(probe: Probe, one: Residue, other: Residue) -> Bool {
+  reaches(probe, one, other) or reaches(probe, other, one)
+}
+
+// The residues that aren't links yet, and touch both the C before a break and the N after it.
+fn bridges(model: [Residue], others: Nearby, is_link: [Bool]) -> List<Size> {
+  links = indexes_where(model.size, i => is_link[i])
+  var found = List<Size>()
+  for k in 1..links.size {
+    (before, after) = (model[links[k - 1]], model[links[k]])
+    if reaches(:peptide_bond, before, after) { continue }
+    at_nitrogen = touching(others, after, [:nitrogen])
+    found.append(
+      touching(others, before, [:carbon]).filter(i => not is_link[i] and at_nitrogen.has(i))
+    )
+  }
+
+  found
+}
+
+// Those with an atom of any name that's close enough to be bonded to one of these of the link's.
+fn touching(others: Nearby, link: Residue, roles: [Role]) -> List<Size> {
+  var found = List<Size>()
+  for atom in link.backbone {
+    if roles.has(atom.role) { found.append(others.within(bond_reach, atom.point)) }
+  }
+
+  found
+}
+
+// The ligands that may be links which lie past a gap. Each has a whole backbone, and no TER
+// separates it from its model's links.
+pub fn doubtful_ligands(id: u8, chain: Chain, parents: Parents) -> List<Reference> {
+  if not chain.models.any(model => model.any(residue => may_be_doubtful(residue))) { return [] }
+
+  is_link = find_links(chain.models, chain.sequence, parents)
+  var found = Set<Reference>()
+  for m, model in chain.models {
+    stretches = Set.of(indexes_where(model.size, i => is_link[m][i]).map(i => model[i].ters_before))
+    for i, residue in model {
+      if not is_link[m][i] and may_be_doubtful(residue) and stretches.has(residue.ters_before) {
+        found.add(residue.reference(id))
       }
     }
   }
+
+  if found.is_empty() { return [] }
+
+  // What's a link in one model is numbered as one in all.
+  for m, model in chain.models {
+    for i in indexes_where(model.size, k => is_link[m][k]) {
+      found.swap_remove(model[i].reference(id))
+    }
+  }
+
+  found.keys()
+}
+
+fn may_be_doubtful(residue: Residue) -> Bool {
+  [Role.nitrogen, :alpha_carbon, :carbon].all(role => has_atom(residue, role))
+    and residue.given is none
+    and not is_plain_link(residue)
+}
+
+// A standard residue in ATOM records is a link, unless the curator says otherwise.
+pub fn is_plain_link(residue: Residue) -> Bool {
+  not residue.is_hetero and has_standard_name(residue)
 }
 
 fn has_standard_name(residue: Residue) -> Bool { residue.names.any(name => is_standard(name)) }
@@ -175,10 +254,12 @@ fn has_atom(residue: Residue, role: Role) -> Bool {
   residue.backbone.any(atom => atom.role == role)
 }
 
+const bond_reach = 2.0
+
 // Ways to test whether one residue is bonded to the next, best first. The reach is in angstroms.
 table Probe     | from: Role    | to: Role      | reach: F64 {
-  peptide_bond  | :carbon       | :nitrogen     | 2.0
-  ester_bond    | :oxygen_3     | :phosphorus   | 2.0
+  peptide_bond  | :carbon       | :nitrogen     | bond_reach
+  ester_bond    | :oxygen_3     | :phosphorus   | bond_reach
   alpha_carbons | :alpha_carbon | :alpha_carbon | 4.3
   phosphates    | :phosphorus   | :phosphorus   | 8.0
 }

@@ -1,4 +1,4 @@
-import ./samples { amino, atom, nucleotide, seqres, water }
+import ./samples { amino, atom, chromophore, nucleotide, seqres, water }
 
 // The first names of the links, in a chain that declares `sequence`.
 fn links_in(sequence: Str, lines: Str) -> Text {
@@ -109,4 +109,54 @@ test "a nucleic acid has the same links as a protein of the same shape" {
 
 test "a protein's cofactor isn't a link, though it has a nucleotide's atoms" {
   expect links_in("GLY", glycine + nucleotide(" AMP A   2", 5)) == "GLY"
+}
+
+test "a bridge has to be within 2 Å of both ends of one break" {
+  (to_carbon, to_nitrogen) = (each(1.999, 2.001), each(1.999, 2.001))
+  bridge = atom("S1", " XYZ A   9", 2.47 + to_carbon, "HETATM")
+    + atom("S2", " XYZ A   9", 11.4 - to_nitrogen, "HETATM")
+  expect links_in("GLY ALA SER", glycine + amino(" SER A   3", 3) + each("", "TER\n") + bridge)
+    == if max(to_carbon, to_nitrogen) < 2.0 { "GLY SER XYZ" } else { "GLY SER" }
+}
+
+test "what touches a whole bond, or both ends of the chain, bridges no break" {
+  bonded = glycine + amino(" SER A   2", 1)
+  expect links_in("GLY SER", bonded + atom("ZN", "  ZN A   9", 3.0, "HETATM")) == "GLY SER"
+  around = atom("S1", " XYZ A   9", -1.5, "HETATM") + atom("S2", " XYZ A   9", 7.8, "HETATM")
+  expect links_in("GLY SER", bonded + around) == "GLY SER"
+}
+
+test "a bridge's break may lie beside a link that was drawn in" {
+  drawn = amino(" GLU A   2", 1, "HETATM") + amino(" SER A   4", 3)
+  expect links_in("GLY GLU ALA SER", glycine + drawn + "TER\n" + chromophore(" CRO A   3", 2))
+    == "GLY GLU SER CRO"
+  waiting = "TER\n" + amino(" DAL A   3", 2, "HETATM") + chromophore(" CRO A   2", 1)
+  expect links_in("GLY ALA DAL", glycine + waiting) == "GLY DAL CRO"
+}
+
+test "a bare phosphate at the end of a strand is a ligand" {
+  expect links_in("A G", nucleotide("   A A   1", 0) + atom("P", " PO4 A   2", 6.0, "HETATM"))
+    == "A"
+}
+
+fn doubtful_in(lines: Str) -> Text {
+  file = structure.read(seqres("A", "GLY GLU") + lines)
+  chain = file.chains.get('A') else panic("there's no chain A")
+  doubtful_ligands('A', chain, file.parents).map(ligand => "{ligand}").join(", ")
+}
+
+const free = amino(" GLU A 301", 9, "HETATM")
+
+test "a ligand with a backbone is in doubt on either side of the links, up to any TER" {
+  expect doubtful_in(each(glycine + free, free + glycine)) == "GLU A 301"
+  expect doubtful_in(glycine + free + "TER\n" + amino(" GLU A 302", 19, "HETATM")) == "GLU A 301"
+  expect doubtful_in(
+    each(free, free + "TER\n" + glycine, glycine + water("B   1") + "TER\n" + free)
+  ) == ""
+}
+
+test "it's named once for all models, and not if one has it as a link" {
+  expect doubtful_in("MODEL\n{glycine}{free}".repeat(2)) == "GLU A 301"
+  bonded = amino(" GLU A 301", 1, "HETATM")
+  expect doubtful_in("MODEL\n{glycine}{free}MODEL\n{glycine}{bonded}") == ""
 }

@@ -280,6 +280,7 @@ pub fn renumber(input: [u8], placing: [u8] = []) -> Renumbered {
   warnings.append(line_warning("remarks may still have old numbers", stale_lines))
   warnings.append(line_warning("ranges now pick other residues", shifted_lines))
   warnings.append(absent_chain_warning(file))
+  warnings.append(ligand_warnings(file))
 
   output = rewrite.rewrite(input, numbers)
   prove every id, chain in file.chains {
@@ -361,6 +362,21 @@ fn warnings_of(chain_plan: Plan) -> List<Text> {
   first = chain_plan.contradictions.first() else return []
   places = chain_plan.contradictions.size.with_noun("place", "places")
   ["the backbone's breaks and the sequence's gaps differ in {places}, first before {first}"]
+}
+
+// The file can't settle whether these are links, so only the curator can.
+fn ligand_warnings(file: Structure) -> List<Text> {
+  var warnings = List<Text>()
+  for id, chain in file.chains {
+    for ligand in polymer.doubtful_ligands(id, chain, file.parents) {
+      warnings.push(
+        "{ligand} is taken for a ligand, but has N, CA and C, and no TER separates it from its "
+          + "chain's links"
+      )
+    }
+  }
+
+  warnings
 }
 
 // Such a record may just lack its chain's identifier, but the chain isn't guessed.

@@ -4,6 +4,7 @@ import ./labels { Label, NewNumber }
 import ./lines {
   is_in_record, is_line, is_mentioned, is_record, is_selected, mentions_of, selection_of,
 }
+import ./polymer
 import ./ranges { Range }
 import ./records { Mention, Reference, byte_at, text_at }
 import ./remarks
@@ -43,6 +44,7 @@ pub data Residue {
   is_hetero: Bool,
   alternatives: List<u8> = [],  // The letters of its alternative positions.
   backbone: List<BackboneAtom> = [],
+  points: List<Point> = [],  // Where all its atoms are, unless its records plainly make it a link.
   is_repeated: Bool = false,  // Two residues have this name and label, and can't be told apart.
   follows_ter: Bool = false,  // A TER record lies between this residue and the one before it.
   ters_before: Int = 0,  // How many TER records the file has before this residue, of any chain.
@@ -336,6 +338,7 @@ fn Reader.add_atom(edit self, line: [u8], reference: Reference, point: Point) {
 
   edit residue = open.residues[index]
   if alternative != ' ' { residue.alternatives.push_unique(alternative) }
+  if not polymer.is_plain_link(residue) { residue.points.push(point) }
   role = role_of(line) else return
   atom = BackboneAtom { role, alternative, point }
   if residue.backbone.any(other => atom.is_double_of(other)) {
