@@ -663,3 +663,20 @@ test "a ligand that could end the chain after a gap is warned of" with scenarios
   saved = input.replace("A  43", "A   1").replace("A  44", "A   2")
   expect_run(input, CommandResult { stdout, stderr }, saved)
 }
+
+test "a residue's alternatives share its number, though its backbone has no letter" with scenarios {
+  (oxidized, plain) = (atom("SG", "ACSO A   3", 3.0, "HETATM"), atom("SG", "BCYS A   3", 4.6))
+  input = seqres("A", "MET CYS LYS")
+    + atom("CA", " MET A   2", 0.0)
+    + atom("CA", " CYS A   3", 3.8)
+    + each(oxidized + plain, plain + oxidized)
+    + "{atom("CA", " LYS A   4", 7.6)}TER\nEND\n"
+  stdout = heading + """
+    A      MET        2    1
+    A      CYS        3    2
+    A      LYS        4    3
+
+    """
+  saved = input.replace("A   2", "A   1").replace("A   3", "A   2").replace("A   4", "A   3")
+  expect_run(input, CommandResult { stdout }, saved)
+}
