@@ -42,7 +42,9 @@
 - A residue also matches each parent that any MODRES gives its compound, and MSE matches MET.
   Alternative compounds at one position need only one of their names to match.
 - Compounds with one label are alternatives if their positions have different letters, and no TER
-  lies between them.
+  lies between them. Atoms with no letter, and the order of the atoms, make no difference. The
+  residue counts as in ATOM records if any of its compounds is, and the table names the first. Two
+  that share a letter are alternatives only if the second's first atom has one that's new so far.
 - Nucleic acid chains are renumbered in the same way as proteins.
 - A standard or declared residue in ATOM records belongs to the sequence, even after a TER. So does
   a declared modified residue before the TER that ends the chain, and whatever continues the

@@ -117,6 +117,9 @@ stops the whole command, with its line number and exit code 2. `--out` may not n
   residues that bridge a break together, for a chain of only alpha carbons or of nucleotides, where
   no bridge is looked for, and for a cap with another chain identifier. An undeclared residue past a
   gap gets no warning if it lacks N, CA or C, or a TER separates it from the links.
+- **Compounds are alternatives only if each has a letter of its own,** and no TER lies between them.
+  If no atom of CYS 3 has a letter, CSO 3 in position A is another residue, and may be moved as a
+  ligand.
 - **A model with no new labels** isn't aligned, and takes the other models' numbers. If it uses the
   same labels and names for other places, that goes unnoticed.
 - **In a model with only alpha carbons,** the order of the links isn't checked. Nor is that of a

@@ -41,7 +41,7 @@ fn BackboneAtom.is_double_of(self, other: BackboneAtom) -> Bool {
 pub data Residue {
   label: Label,
   names: List<Text>,  // There are several if its alternative positions are different compounds.
-  is_hetero: Bool,
+  is_hetero: Bool,  // All its compounds are in HETATM records.
   alternatives: List<u8> = [],  // The letters of its alternative positions.
   backbone: List<BackboneAtom> = [],
   points: List<Point> = [],  // Where all its atoms are, unless its records plainly make it a link.
@@ -318,7 +318,52 @@ fn Chain.add_sequence(edit self, line: [u8]) {
 fn Reader.end_model(edit self) {
   claim @structure.builds_on(old @structure)
 
-  for id, open in replace(edit @open, Map()) { @structure.chain(id).models.push(open.residues) }
+  for id, open in replace(edit @open, Map()) {
+    @structure.chain(id).models.push(with_alternatives_joined(open.residues))
+  }
+}
+
+// A compound's first atoms may have no letter, so only the whole model shows all the alternatives.
+fn with_alternatives_joined(take residues: Model) -> Model {
+  var model = Model(), since_ter = Map<Label, List<Size>>()
+  for residue in take residues {
+    if residue.follows_ter { since_ter.clear() }
+    if not residue.alternatives.is_empty() {
+      edit earlier = since_ter.get_or_insert(residue.label, [])
+      if earlier.first_where(i => residue.alternatives.all(letter => model[i].has_room_for(letter)))
+          is some(index) {
+        model[index].join(residue)
+        continue
+      }
+
+      earlier.push(model.size)
+    }
+
+    model.push(residue)
+  }
+
+  model
+}
+
+fn Residue.join(edit self, other: Residue) {
+  for name in other.names { @add_compound(name, other.is_hetero) }
+  for atom in other.backbone { @add_backbone_atom(atom) }
+  @alternatives.extend(other.alternatives)
+  @points.extend(other.points)
+  if other.is_repeated { @is_repeated = true }
+}
+
+fn Residue.add_compound(edit self, take name: Text, is_hetero: Bool) {
+  @names.push(name)
+  if not is_hetero { @is_hetero = false }
+}
+
+fn Residue.add_backbone_atom(edit self, atom: BackboneAtom) {
+  if @backbone.any(other => atom.is_double_of(other)) {
+    @is_repeated = true
+  } else {
+    @backbone.push(atom)
+  }
 }
 
 // A TER record is often blank, so it ends whichever chain came last.
@@ -340,12 +385,7 @@ fn Reader.add_atom(edit self, line: [u8], reference: Reference, point: Point) {
   if alternative != ' ' { residue.alternatives.push_unique(alternative) }
   if not polymer.is_plain_link(residue) { residue.points.push(point) }
   role = role_of(line) else return
-  atom = BackboneAtom { role, alternative, point }
-  if residue.backbone.any(other => atom.is_double_of(other)) {
-    residue.is_repeated = true
-  } else {
-    residue.backbone.push(atom)
-  }
+  residue.add_backbone_atom(BackboneAtom { role, alternative, point })
 }
 
 // A residue's atoms needn't be together: some programs list each alternative position in a block.
@@ -359,15 +399,15 @@ fn OpenChain.find_or_add(
   name = text_at(line, 18, 3)
   if @indexes.get((name, label)) is some(index) { return index }
 
+  is_hetero = line.starts_with("HETATM")
   if @since_ter.get(label) is some(index) and @residues[index].has_room_for(alternative) {
-    @residues[index].names.push(name)
+    @residues[index].add_compound(name, is_hetero)
     @indexes[(name, label)] = index
     return index
   }
 
   @indexes[(name, label)] = @residues.size
   @since_ter[label] = @residues.size
-  is_hetero = line.starts_with("HETATM")
   @residues.push(Residue {
     label,
     names: [name],

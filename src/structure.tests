@@ -79,3 +79,12 @@ test "a TER divides compounds that could otherwise be alternatives" {
   chain = chain_a(amino("ASER A   1", 0) + "TER\n" + atom("O", "BHOH A   1", 50.0))
   expect listed(chain.models[0]) == "SER 1, HOH 1"
 }
+
+test "a compound with no letter at first is an alternative only by all its letters" {
+  (backbone, side_chain) = (amino(" CYS A   1", 0), atom("SG", "BCYS A   1", 1.0))
+  (other, rest) = (atom("SG", "ACSO A   1", 1.0, "HETATM"), amino(" GLY A   2", 1))
+  expect listed(chain_a(backbone + rest + other + side_chain).models[0]) == "CYS/CSO 1, GLY 2"
+  apart =
+    each(other, "TER\n" + other + side_chain, other + other.replace("ACSO", "BCSO") + side_chain)
+  expect listed(chain_a(backbone + apart).models[0]) == "CYS 1, CSO 1"
+}
