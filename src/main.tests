@@ -680,3 +680,15 @@ test "a residue's alternatives share its number, though its backbone has no lett
   saved = input.replace("A   2", "A   1").replace("A   3", "A   2").replace("A   4", "A   3")
   expect_run(input, CommandResult { stdout }, saved)
 }
+
+test "a selection with numbers is warned of, whatever its words" with scenarios {
+  head = selecting(["ALL", "CHAIN A AND RESIDUES 43:44", "A43-A44"])
+    + `REMARK   3    SET : { A| 43 - A| 44 }`
+    + "\n{seqres("A", "MET LYS")}"
+  stdout = heading + "A      MET       43    1\nA      LYS       44    2\n"
+  expect_run(
+    head + chain_of("MET 43, LYS 44"),
+    CommandResult { stdout, stderr: stale_warning("lines 2, 3, 4") },
+    head + chain_of("MET 1, LYS 2"),
+  )
+}
