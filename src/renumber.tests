@@ -901,3 +901,28 @@ test "nor does a remark" {
   start = each("REMARK 465    ", "REMARK 500    ", "CAVEAT     1ABC", "FTNOTE   1    ")
   expect renumber("{start} GLY {each("Z", " ")}   7\n{one_link}").warnings.is_empty()
 }
+
+const selection_parts: List<Text> = [
+  " ", "CHAIN A", " AND ", "RESID ", "RESIDUES ", "RESIDUE RANGE : ", "A", "(", ")", "-", ":", "|",
+  " THROUGH ", "SELECTION:",
+]
+
+type Part = Int where 0 <= it < 14
+type Parts = List<Part> where it.size <= 5
+
+fn text_of(parts: Parts) -> Text { parts.map(i => selection_parts[i]).join("") }
+
+test "an old number after SELECTION: or a bar is renumbered or warned of, whatever lies around it" (
+  before: Parts,
+  between: Parts,
+  after: Parts,
+) {
+  start = each(
+    selecting + text_of(before),
+    "REMARK   3    {text_of(before)}|",
+    "REMARK   3    {text_of(before)}|  ",
+  )
+  middle = each(text_of(between), "  A   111  A   113 ")
+  line = remark_after("{start}111{middle}113{text_of(after)}")
+  expect line.ends_with("(warned)") or not (line.contains("111") or line.contains("113"))
+}
