@@ -136,8 +136,10 @@ stops the whole command, with its line number and exit code 2. `--out` may not n
   identified gets only the warning about old numbers.
 - **A selection's line is never lengthened.** `RESID 1:5` can't become 10 to 14, and has to be
   retyped. Given more blanks, as in `RESID    1:   5`, it's renumbered.
-- **A selection that isn't plain is known by its words:** `RESID`, `RESSEQ` or `RESI`, a `|` before
-  a number, or the heading of a table of NCS groups. One in another language gets no warning.
+- **A selection that isn't plain is known by its own line,** in REMARK 3. That has a digit after
+  `SELECTION:`, a `|` before a number (even with blanks between), `RESID`, `RESSEQ` or `RESI`, or the
+  heading of a table of NCS groups. A line with none of these gets no warning, even if it goes on
+  with the selection above it. One whose digits aren't residues', as in `SELECTION: CHAIN 1`, gets it.
 - **A decision uses the name that the atoms have.** `A MET 7 1` doesn't place MSE 7, and the chain
   is reported.
 - **A decision doesn't settle a tie in a model that lacks its residue.** Place one that the model has.

@@ -67,12 +67,9 @@ fn read_text(line: [u8]) -> Remark {
   }
 
   remark.is_range = is_range and remark.mentions.size == 2
-  remark.has_selection = if is_range {
-    not remark.is_range
-  } else {
-    is_refinement and selects(line)
-  }
-
+  remark.has_selection = is_refinement
+    and (selects_by_number(line)
+      or if is_range { not remark.is_range } else { has_selecting_words(line) })
   remark
 }
 
@@ -82,12 +79,19 @@ fn spans_one(line: [u8]) -> Bool {
   words[..words.size / 2] == words[words.size / 2..]
 }
 
-// Phenix writes "resid 1:50", Buster writes "A|1 - A|50", and Refmac has tables of NCS groups.
-fn selects(line: [u8]) -> Bool {
+// Any number after the heading may be a residue's, whatever the words. Buster writes "A|1 - A|50".
+fn selects_by_number(line: [u8]) -> Bool {
+  (line.cut_bytes(selections.heading).1 is some(rest) and rest.find_in(digits) is not none)
+    or line.split('|')
+      .list()[1..]
+      .any(rest => rest.trim_start().trim_start_chars("-").skip(0, digits) > 0)
+}
+
+// Phenix writes "resid 1:50", even on a line with no heading, and Refmac has tables of NCS groups.
+fn has_selecting_words(line: [u8]) -> Bool {
   upper = line.upper_ascii()
   ["RESID", "RESSEQ", "RESI"].any(word => ends_word(upper, word))
     or ["SSSEQI   CODE", "CHAIN1    RANGE"].any(heading => upper.contains(heading))
-    or line.split('|').list()[1..].any(rest => rest.trim_start_chars("-").skip(0, digits) > 0)
 }
 
 // Tests whether the text has this with no letter after it. Its numbers may be on the next line.

@@ -45,6 +45,9 @@ test has_selection {
   "RESIDUE RANGE :   A     2        A   100"       => false
   `SET : { A|* }`                                  => false
   "CUTOFF (|F| / SIGMA) : 2"                       => false
+  `SET : { A| -5 - A|  -1 }`                       => true
+  "SELECTION: CHAIN 1"                             => true
+  "GROUP 1 SELECTION: CHAIN A"                     => false
   "SELECTION: ALL"                                 => false
 }
 

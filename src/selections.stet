@@ -3,7 +3,7 @@
 import ./labels { Label, NewNumber, Room, number_width }
 import ./records { Reference }
 
-const heading = "SELECTION:"
+pub const heading = "SELECTION:"
 const blank = ascii_set(" ")
 const digits = ascii_set_where(c => c.is_digit())
 const word_bytes = ascii_set_where(c => c.is_digit() or c.is_letter())
