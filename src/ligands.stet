@@ -17,12 +17,14 @@ pub spec fn has_no_place(
   ligand.is_given_ligand()
     or (any entry in all { entry.kind == :seen and is_same(entry, ligand) })
     or every place, name in sequence {
-      if polymer.modified_names(ligand, parents).has(name) {
-        any entry in all {
-          entry.kind == :seen and entry.number is some(its) and its == place + 1
-        }
-      }
+      if polymer.modified_names(ligand, parents).has(name) { is_filled(place, all) }
     }
+}
+
+spec fn is_filled(place: Int, all: [Entry]) -> Bool {
+  any entry in all {
+    entry.kind == :seen and entry.number is some(its) and its == place + 1
+  }
 }
 
 // Fails if a ligand could be a link that's missing. The links were chosen before the alignment, and
@@ -33,8 +35,31 @@ pub fn check(id: u8, seen: Entries, ligands: [Residue], sequence: [Text], parent
     every ligand in ligands { has_no_place(ligand, seen.all, sequence, parents) }
   }
 
+  empty = empty_places(seen.all, sequence)
+  for done, ligand in ligands {
+    invariant every other in ligands[..done] { has_no_place(other, seen.all, sequence, parents) }
+
+    if ligand.is_given_ligand() { continue }
+    names = polymer.modified_names(ligand, parents)
+    place = names.filter_map(name => empty.get(name)).first() else continue
+    reference = ligand.reference(id)
+    if not seen.matching(reference).any(entry => is_same(entry, ligand)) {
+      fail Problem.fits_empty_place(reference, place)
+    }
+  }
+}
+
+// The number of the first empty place with each name.
+fn empty_places(seen: [Entry], sequence: [Text]) -> Map<Text, Int> {
+  proved require are_seen(seen, sequence)
+  claim every place, name in sequence { result.has(name) or is_filled(place, seen) }
+
   var is_taken = List.filled(sequence.size, false), empty = Map<Text, Int>()
-  for entry in seen.all {
+  for entry in seen {
+    invariant every place, it_is in is_taken {
+      if it_is { is_filled(place, seen) }
+    }
+
     if entry.number is some(number) { is_taken[number - 1] = true }
   }
 
@@ -42,16 +67,7 @@ pub fn check(id: u8, seen: Entries, ligands: [Residue], sequence: [Text], parent
     if not is_taken[place] { _ = empty.get_or_insert(name, place + 1) }
   }
 
-  for ligand in ligands {
-    if ligand.is_given_ligand() { continue }
-    for name in polymer.modified_names(ligand, parents) {
-      place = empty.get(name) else continue
-      reference = ligand.reference(id)
-      if not seen.matching(reference).any(entry => is_same(entry, ligand)) {
-        fail Problem.fits_empty_place(reference, place)
-      }
-    }
-  }
+  empty
 }
 
 // Those that move take the lowest free numbers past the sequence's end. The numbers of links that

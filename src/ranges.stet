@@ -64,7 +64,13 @@ data Block { moves: List<Move>, bounds: Span }
 
 const block_size = 100
 
+spec fn Span.holds(self, move: Move) -> Bool {
+  @first.before <= move.before <= @last.before and @first.after <= move.after <= @last.after
+}
+
 fn block_of(moves: [Move]) -> Block {
+  claim result.moves == moves and every move in moves { result.bounds.holds(move) }
+
   var first = highest, last = lowest
   for move in moves {
     first = Move { before: min(first.before, move.before), after: min(first.after, move.after) }
@@ -74,10 +80,33 @@ fn block_of(moves: [Move]) -> Block {
   Block { moves, bounds: Span { first, last } }
 }
 
-fn Span.picks_others(self, blocks: [Block]) -> Bool {
-  blocks.any(block => {
-    not @holds_or_misses(block.bounds) and block.moves.any(move => @parts_with(move))
-  })
+// Each residue with atoms is within the bounds of a block that has it.
+spec fn cover(blocks: [Block], all: [Entry]) -> Bool {
+  every entry in all {
+    if entry.kind is :seen | :ligand {
+      any block in blocks {
+        block.moves.has(move_of(entry)) and block.bounds.holds(move_of(entry))
+      }
+    }
+  }
+}
+
+fn blocks_of(all: [Entry]) -> List<Block> {
+  claim cover(result, all)
+
+  moves = all.filter(entry => entry.kind is :seen | :ligand).map(entry => move_of(entry))
+  var blocks = List<Block>(), done = 0
+  while done < moves.size {
+    invariant every move in moves[..done] {
+      any block in blocks { block.moves.has(move) and block.bounds.holds(move) }
+    }
+
+    end = min(done + block_size, moves.size)
+    blocks.push(block_of(moves[done..end]))
+    done = end
+  }
+
+  blocks
 }
 
 // Returns the lines of the ranges that pick other residues afterward.
@@ -87,20 +116,29 @@ pub fn shifted_lines(ranges: [Range], known: Entries) -> List<Int> {
   }
 
   if ranges.is_empty() { return [] }
-  moves = known.all.filter(entry => entry.kind is :seen | :ligand).map(entry => move_of(entry))
-  blocks = moves.chunks(block_size).map(chunk => block_of(chunk))
-  var found = List<Int>()
-  for range in ranges {
-    first = end_of(range.first, lowest, known, range.line) else continue
-    last = end_of(range.last, highest, known, range.line) else continue
-    if (Span { first, last }).picks_others(blocks) { found.push(range.line) }
-  }
+  blocks = blocks_of(known.all)
+  ranges.filter(range => range.is_shifted(known, blocks)).map(range => range.line)
+}
 
-  found
+fn Range.is_shifted(self, known: Entries, blocks: [Block]) -> Bool {
+  claim if cover(blocks, known.all) and picks_others(self, known.all) { result }
+
+  first = end_of(@first, lowest, known, @line) else return false
+  last = end_of(@last, highest, known, @line) else return false
+  span = Span { first, last }
+  blocks.any(block => {
+    not span.holds_or_misses(block.bounds) and block.moves.any(move => span.parts_with(move))
+  })
 }
 
 // Returns none if the end can't be identified.
 fn end_of(end: Reference?, unlimited: Move, known: Entries, line: Int) -> Move? {
+  claim if end is some(reference) and is_identified(known.all, reference) {
+    every entry in known.all {
+      if could_mean(known.all, reference, entry) { result == move_of(entry) }
+    }
+  }
+
   reference = end else return unlimited
   move_of(known.meaning_of(reference, line) catch _ { return none })
 }
