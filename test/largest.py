@@ -69,3 +69,28 @@ assert len([int(line) for line in lines.split(", ")]) == 62 * (LONGEST - 1)
 
 # If they rise, each range has to be compared to its end.
 assert "" == check("ABCDEFGH", range(LONGEST), selected=range(LONGEST), old=lambda place: place - 900)
+
+
+def atom(name, residue, x, y=0):
+    return f"HETATM    1  {name:3} {residue}    {x:8.1f}{y:8.1f}   0.000\n"
+
+
+def peptide_text(chain, sequence, offset):
+    """Every link is nonstandard, all but ten follow a TER, and each has an acetate beside it."""
+    text = [chain_text(chain, sequence, (), None, ())]
+    for place, name in enumerate(sequence):
+        residue, x = f"{name} {chain}{place + 1 + offset:4}", place * 3.8
+        backbone = atom("N", residue, x) + atom("CA", residue, x + 1.2) + atom("C", residue, x + 2.5)
+        text.append("TER\n" if place == 10 else backbone)
+    text += [atom("C", f"ACT {chain}{5000 + at}", at * 3.8, y=3) for at in range(len(sequence))]
+    return "".join(text)
+
+
+# Each residue has to be told from a ligand, by the empty places and by its bonds.
+sequence = random.Random(1).choices(["DAL", "DLY", "DVA", "DSN"], k=4999)
+with open("in.pdb", "w") as file:
+    file.write("".join(peptide_text(chain, sequence, -900) for chain in string.digits))
+ran = subprocess.run([os.environ["PROGRAM"], "in.pdb", "--out", "out.pdb"], capture_output=True)
+assert (ran.returncode, ran.stderr) == (0, b"")
+with open("out.pdb") as file:
+    assert file.read() == "".join(peptide_text(chain, sequence, 0) for chain in string.digits)
