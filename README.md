@@ -73,7 +73,7 @@ stops the whole command, with its line number and exit code 2. `--out` may not n
 - **Whatever is part of the backbone is a link,** so it stops its chain if SEQRES doesn't declare it.
   That's a residue whose C is bonded to a link's N, or its N to a link's C, such as a cap. It's also
   one that bridges a break, with atoms of any name within 2 Å of the C before and the N after, such as
-  a chromophore. The decision `ligand` still makes it one.
+  a chromophore. The decision `ligand` still makes it a ligand.
 - **A ligand with N, CA and C** gets a warning that names it, if no TER separates it from its chain's
   links. It may be a modified link that ends the chain after a gap. A decision settles it.
 - **A lone residue after a TER** stops its chain, if it would be the last link and isn't shown to be
@@ -143,6 +143,8 @@ stops the whole command, with its line number and exit code 2. `--out` may not n
 - **A decision uses the name that the atoms have.** `A MET 7 1` doesn't place MSE 7, and the chain
   is reported.
 - **A decision doesn't settle a tie in a model that lacks its residue.** Place one that the model has.
+- **A break with no gap gets its warning only** where the link after it is first numbered, so one in
+  a later model can go unmentioned.
 - **A DBREF's end means a link,** even where a residue with its label is given `ligand`. If counting
   gives an unseen link that label, the DBREF follows that link, and the table has a row for each of
   the two. Otherwise the chain is reported.
@@ -175,26 +177,32 @@ In a chain that's renumbered:
   a remark, if its residue can be identified. Otherwise it keeps its old label, which may now be
   another residue's.
 - A plain selection gets the new numbers of both its ends, if both can be identified and have room.
-  Otherwise both stay. That's about the ends alone: if the author's numbers didn't rise along the
-  chain, other numbers may lie between them afterward.
+  Otherwise both stay.
+- If a range lies within the chain, has two ends that can be identified, and would pick other
+  residues by their new numbers, its line is noted for a warning. Finding the ranges, and printing
+  the warning, are only tested.
+- No empty place has a nonstandard ligand's name or its parent's, unless you gave it `ligand`. That's
+  checked against the alignment on every run.
 - A residue that you give a number shows it in every reference that names it, and in every record
   that gives its label without a name. One that you give `ligand` ends up outside the sequence, and
   moves only if it was inside. Each decision is checked against the result on every run.
 
-**Where the proofs stop.** They start from what was read. A link that's taken for a ligand, or a
-reference that isn't noticed, would break none of them. These are only tested:
+**Where the proofs stop.** They start from what was read. A reference that isn't noticed would break
+none of them, and nor would a standard or undeclared link that's taken for a ligand. These are only tested:
 - Finding the references in a line, and that those are the format's columns. That includes telling
   whether a DBREF maps its chain to the same residues of this entry.
 - Telling whether a selection is plain, reading its ends, and measuring their room.
-- Reading the sequence, the residues and their parents, and telling links from ligands.
-- Finding bonds, breaks, links that are listed out of order, and a lone link after a TER.
+- That a range isn't warned of needlessly, and all about a range over two chains.
+- Reading the sequence, the residues, their alternatives and their parents, telling which are
+  standard, and telling links from ligands.
+- Finding bonds, breaks, bridges, links that are listed out of order, and a lone link after a TER.
 - Reading the decisions, finding the residues and alternatives that each line means, and checking a
   placed unseen link against REMARK 465.
 - Working out what the author called the links that weren't seen, and which free number a ligand
   takes.
 - That a chain isn't reported needlessly. Alignments are compared with brute force, on small chains.
 - The table, the exit codes and every message. So it isn't proved that a remark or a selection with
-  outdated numbers gets its warning.
+  outdated numbers gets its warning, or a ligand that may be a link.
 - That a save is all or nothing, under simulated crashes and disk failures.
 
 The tests use made-up files, and none from the archive. The generated ones have up to three chains
@@ -205,7 +213,10 @@ Short chains are also tried with a link out of order, with backbone atoms missin
 that has two parents, with a TER at each place, and with a free residue after it. Each has to get
 its right numbers or be reported. The generated files are also given right decisions, which have to
 give the model's output, and guesses, which have to be followed or reported.
+Other generated chains have their labels in any order, with every range over them, or modified and
+undeclared residues with odd atom names and TERs anywhere. The atoms of alternative compounds are
+shuffled, and selections are given random words.
 
 A 37 MB file of 62 chains with 9,999 residues each takes about 2 seconds and 620 MB, or 3 seconds
-with a decision for every residue, or 4 with a plain selection for each. With half of each chain
+with a decision for every residue, or 4 with a plain selection for each, in 800 MB. With half of each chain
 unseen, which is the slowest case, it takes about 14 seconds.
