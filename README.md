@@ -188,7 +188,8 @@ In a chain that's renumbered:
   moves only if it was inside. Each decision is checked against the result on every run.
 
 **Where the proofs stop.** They start from what was read. A reference that isn't noticed would break
-none of them, and nor would a standard or undeclared link that's taken for a ligand. These are only tested:
+none of them, and nor would a standard or undeclared link that's taken for a ligand. These are
+only tested:
 - Finding the references in a line, and that those are the format's columns. That includes telling
   whether a DBREF maps its chain to the same residues of this entry.
 - Telling whether a selection is plain, reading its ends, and measuring their room.
@@ -218,5 +219,5 @@ undeclared residues with odd atom names and TERs anywhere. The atoms of alternat
 shuffled, and selections are given random words.
 
 A 37 MB file of 62 chains with 9,999 residues each takes about 2 seconds and 620 MB, or 3 seconds
-with a decision for every residue, or 4 with a plain selection for each, in 800 MB. With half of each chain
-unseen, which is the slowest case, it takes about 14 seconds.
+with a decision for every residue, or 4 with a plain selection for each, in 800 MB. With half
+of each chain unseen, which is the slowest case, it takes about 14 seconds.
