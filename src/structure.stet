@@ -325,6 +325,8 @@ fn Reader.end_model(edit self) {
 
 // A compound's first atoms may have no letter, so only the whole model shows all the alternatives.
 fn with_alternatives_joined(take residues: Model) -> Model {
+  if residues.all(residue => residue.alternatives.is_empty()) { return residues }
+
   var model = Model(), since_ter = Map<Label, List<Size>>()
   for residue in take residues {
     if residue.follows_ter { since_ter.clear() }
