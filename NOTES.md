@@ -1,9 +1,5 @@
 # Notes
 
-## Open questions about the spec
-- **What does a Refmac range pick if its ends are in two chains?** Here it's the first chain from its
-  end on, and the second up to its end. It's warned of if either part picks other residues.
-
 ## Rules that must always hold
 1. My coordinates come out character for character as they went in, and so does everything else
    that isn't a residue's number or insertion letter.
@@ -31,7 +27,8 @@
 ## Other rules
 - The coordinates decide an alignment, and the author's numbers never break a tie.
 - An alignment pays 2 for a gap between bonded residues, 2 for a break with no gap, and 3 for a
-  wrong name. Unseen ends are free. If the winner pays for a break, there's a warning.
+  wrong name. Unseen ends are free. If the winner pays for a break, there's a warning, unless a
+  model that was aligned earlier has already numbered the link after it.
 - If two links are bonded neighbors in any model, even one that isn't aligned, and wouldn't get
   consecutive numbers, the chain is left unchanged, and the report names both.
 - Residues are bonded if C to N, or O3' to P, is at most 2 Å. Without those atoms, CA to CA may be
@@ -94,6 +91,8 @@
   numbers are residue numbers, so a line that ends within their columns is refused.
 - The ends of a TLS range or a plain selection mean links, unless it spans just one residue. An end
   that has a ligand's label gets a warning.
+- A Refmac range over two chains picks the first from its end on, and the second up to its end. It's
+  warned of if either part picks other residues.
 - A range whose first end is above its last picks nothing. An end with no letter comes before the
   same number with one, so `43:52` doesn't pick 52A. A line may get both the warning about other
   residues and the one about old numbers.
