@@ -1,6 +1,6 @@
 // These tests run the real main on a simulated machine.
 import server/scenarios { CommandResult, check_all_or_nothing, read_file, run_command, write_file }
-import ./samples { amino, atom, chain_of, chromophore, seqres }
+import ./samples { amino, atom, backbone, chain_of, chromophore, padded, selecting, seqres }
 
 const header = seqres("A", "MET ALA GLY SER") + seqres("B", "GLY GLY")
 const two_chains = header + chain_of("ALA 52, GLY 52A") + chain_of("GLY 8, GLY 9", "B")
@@ -117,10 +117,13 @@ test "the README's example" with scenarios {
   })
 }
 
-// Runs the command on a file, and expects this result and this saved file.
-fn expect_run(input: Str, ran: CommandResult, saved: Str) {
+// Runs the command on a file, with any decisions, and expects this result and this saved file.
+// `saved` is none if nothing may be saved.
+fn expect_run(input: Str, ran: CommandResult, saved: Text?, placing: Str = "") {
   with_input(input, () => {
-    expect run_command("in --out out") == ran
+    if placing != "" { write_file("place", placing) }
+    command: Str = if placing == "" { "in --out out" } else { "in --place place --out out" }
+    expect run_command(command) == ran
     expect read_file("out") == saved
   })
 }
@@ -277,15 +280,6 @@ test "a record with no chain identifier gets a warning, though the waters have n
   expect_run(head + seen, CommandResult { stdout, stderr }, head + with_new_a(seen))
 }
 
-// Runs the command with these decisions too. `saved` is none if nothing may be saved.
-fn expect_placed(input: Str, placing: Str, ran: CommandResult, saved: Text?) {
-  with_input(input, () => {
-    write_file("place", placing)
-    expect run_command("in --place place --out out") == ran
-    expect read_file("out") == saved
-  })
-}
-
 fn with_a_tie(glycine: Str, serine: Str, water: Str) -> Text {
   "SEQRES   1 A    7  MET GLY SER GLY SER ALA LYS\n"
     + "HELIX    1   1 GLY A   {glycine}  SER A   {serine}  1                                   2\n"
@@ -302,11 +296,11 @@ test "a decision settles a tie" with scenarios {
 
     """
   placing = "# From the author\n\nA  GLY  11  4\n"
-  expect_placed(
+  expect_run(
     with_a_tie("11", "12", "5"),
-    placing,
     CommandResult { stdout },
     with_a_tie(" 4", " 5", "8"),
+    placing,
   )
 }
 
@@ -322,7 +316,7 @@ test "a placed residue's name needn't match, and isn't rewritten" with scenarios
 
     """
   saved = with_two_alanines([" 1", " 2", " 3", " 4", " 5", " 6", " 7"])
-  expect_placed(two_alanines, "A ALA 25A 6\nA ALA 23 3\n", CommandResult { stdout }, saved)
+  expect_run(two_alanines, CommandResult { stdout }, saved, placing: "A ALA 25A 6\nA ALA 23 3\n")
 }
 
 const three_bonded = "SEQRES   1 A    5  MET GLY SER GLY SER\nSEQRES   1 B    3  LYS TRP CYS\n"
@@ -336,7 +330,7 @@ test "a decision that would part bonded links stops just its own chain" with sce
   stderr = "renumber: chain A is left unchanged: MET A 11 is bonded to GLY A 12, "
     + "but they align with numbers 1 and 4\n"
   ran = CommandResult { exit_code: 1, stdout, stderr }
-  expect_placed(three_bonded, "A GLY 12 4\n", ran, three_bonded.replace(" B  3", " B   "))
+  expect_run(three_bonded, ran, three_bonded.replace(" B  3", " B   "), placing: "A GLY 12 4\n")
 }
 
 test "nothing is saved if a line of the decisions is bad" with scenarios {
@@ -349,7 +343,7 @@ test "nothing is saved if a line of the decisions is bad" with scenarios {
     ),
   )
   placing = "A GLY 12 2\n# Checked again\n{line}\n"
-  expect_placed(three_bonded, placing, refusal(2, "--place, line 3: {message}"), none)
+  expect_run(three_bonded, refusal(2, "--place, line 3: {message}"), none, placing)
 }
 
 test "nor if they can't be read, or would be overwritten or ignored" with scenarios {
@@ -386,7 +380,7 @@ test "a link can be made a ligand, and a ligand a link" with scenarios {
     """
   input = with_strays(["21", "22", "23"], ["31", "32", "34"])
   saved = with_strays([" 1", " 2", " 3"], [" 1", " 2", " 4"])
-  expect_placed(input, "A GLU 301 ligand\nB CSO 34 4\n", CommandResult { stdout }, saved)
+  expect_run(input, CommandResult { stdout }, saved, placing: "A GLU 301 ligand\nB CSO 34 4\n")
 }
 
 // The labels are those of the tag's three residues, and then of the three that were seen.
@@ -414,11 +408,11 @@ test "one line settles a tag that's numbered through zero" with scenarios {
     """
   input = with_a_tag(["-2", "-1", " 0", " 1", " 2", " 3"])
   saved = with_a_tag([" 1", " 2", " 3", " 4", " 5", " 6"])
-  expect_placed(input, "A MET -2 1\n", CommandResult { stdout }, saved)
+  expect_run(input, CommandResult { stdout }, saved, placing: "A MET -2 1\n")
 }
 
-fn selecting(selections: [Str]) -> Text {
-  selections.map(selection => "REMARK   3    SELECTION: {selection}\n").join("")
+fn selection_lines(selections: [Str]) -> Text {
+  selections.map(selection => "{selecting}{selection}\n").join("")
 }
 
 fn stale_warning(lines: Str) -> Text {
@@ -429,7 +423,7 @@ const seven_names: List<Text> = ["MET", "LYS", "VAL", "PHE", "GLY", "ARG", "CYS"
 
 // Chain A, numbered from `first`. That many links at its start weren't seen.
 fn seven_from(first: Int, unseen: Int = 0) -> Text {
-  residues = List.filled_by(7, i => "{seven_names[i]} A{"{first + i}".pad_start(4)}")
+  residues = List.filled_by(7, i => "{seven_names[i]} A{padded(first + i)}")
   seqres("A", seven_names.join(" ")) + trace_of(residues[unseen..]) + "TER\n"
 }
 
@@ -447,8 +441,10 @@ const seven_rows = """
 const buster = `{ A|43 - A|49 }`
 
 test "plain selections get their new numbers, and no warning" with scenarios {
-  before = selecting(["CHAIN A AND RESID 43:45", "CHAIN 'A' AND (RESID 46 THROUGH 49 )", buster])
-  after = selecting(["CHAIN A AND RESID  1: 3", "CHAIN 'A' AND (RESID  4 THROUGH  7 )", buster])
+  before =
+    selection_lines(["CHAIN A AND RESID 43:45", "CHAIN 'A' AND (RESID 46 THROUGH 49 )", buster])
+  after =
+    selection_lines(["CHAIN A AND RESID  1: 3", "CHAIN 'A' AND (RESID  4 THROUGH  7 )", buster])
   ran = CommandResult { stdout: heading + seven_rows, stderr: stale_warning("line 3") }
   expect_run(before + seven_from(43), ran, after + seven_from(1))
 }
@@ -456,10 +452,10 @@ test "plain selections get their new numbers, and no warning" with scenarios {
 test "a selection's new number takes blanks before it, and its letter becomes one" with scenarios {
   other = "chain 'A' and resid 6:7 and name CA"
   declared = seqres("A", "MET GLY SER HIS HIS HIS HIS HIS HIS LYS VAL PHE")
-  input = selecting(["chain 'A' and (resid    6  through    7A)", other])
+  input = selection_lines(["chain 'A' and (resid    6  through    7A)", other])
     + declared
     + trace_of(["LYS A   6", "VAL A   7", "PHE A   7A"])
-  saved = selecting(["chain 'A' and (resid   10  through   12 )", other])
+  saved = selection_lines(["chain 'A' and (resid   10  through   12 )", other])
     + declared
     + trace_of(["LYS A  10", "VAL A  11", "PHE A  12"])
   stdout =
@@ -470,18 +466,18 @@ test "a selection's new number takes blanks before it, and its letter becomes on
 test "a selection's unseen end gets its row" with scenarios {
   stdout = heading + seven_rows.replace("43    1", "43    1  not seen, counted from its neighbors")
   expect_run(
-    selecting(["(CHAIN A AND RESID 43:49)"]) + seven_from(43, unseen: 1),
+    selection_lines(["(CHAIN A AND RESID 43:49)"]) + seven_from(43, unseen: 1),
     CommandResult { stdout },
-    selecting(["(CHAIN A AND RESID  1: 7)"]) + seven_from(1, unseen: 1),
+    selection_lines(["(CHAIN A AND RESID  1: 7)"]) + seven_from(1, unseen: 1),
   )
 }
 
 test "a selection with an unknown end or two ranges stays, with the warning" with scenarios {
   (unknown, two) = ("CHAIN A AND RESID 46:999", "CHAIN A AND (RESID 43:44 OR RESID 48:49)")
   expect_run(
-    selecting([unknown, "CHAIN A AND RESID 43:45", two]) + seven_from(43),
+    selection_lines([unknown, "CHAIN A AND RESID 43:45", two]) + seven_from(43),
     CommandResult { stdout: heading + seven_rows, stderr: stale_warning("lines 1, 3") },
-    selecting([unknown, "CHAIN A AND RESID  1: 3", two]) + seven_from(1),
+    selection_lines([unknown, "CHAIN A AND RESID  1: 3", two]) + seven_from(1),
   )
 }
 
@@ -495,26 +491,26 @@ test "a reported chain's plain selection stays, with no warning" with scenarios 
     + "with PRO B 11 as number 2 or 4\n"
     + stale_warning("line 3")
   expect_run(
-    selecting(["CHAIN A AND RESID 43:49", of_b, buster]) + seven_from(43) + b,
+    selection_lines(["CHAIN A AND RESID 43:49", of_b, buster]) + seven_from(43) + b,
     CommandResult { exit_code: 1, stdout: heading + seven_rows, stderr },
-    selecting(["CHAIN A AND RESID  1: 7", of_b, buster]) + seven_from(1) + b,
+    selection_lines(["CHAIN A AND RESID  1: 7", of_b, buster]) + seven_from(1) + b,
   )
 }
 
 test "a plain selection follows a decision" with scenarios {
   other = `{ B|10 - B|11 }`
   stdout = heading + "B      GLY       10    3  placed\nB      PRO       11    4\n"
-  expect_placed(
-    selecting(["CHAIN B AND RESID 10:11", other]) + tied_b("10", "11"),
-    "B GLY 10 3\n",
+  expect_run(
+    selection_lines(["CHAIN B AND RESID 10:11", other]) + tied_b("10", "11"),
     CommandResult { stdout, stderr: stale_warning("line 2") },
-    selecting(["CHAIN B AND RESID  3: 4", other]) + tied_b(" 3", " 4"),
+    selection_lines(["CHAIN B AND RESID  3: 4", other]) + tied_b(" 3", " 4"),
+    placing: "B GLY 10 3\n",
   )
 }
 
 // The labels are those of chain A's seven links, and then of chain B's two.
 fn with_a_fusion(labels: [Int]) -> Text {
-  at = labels.map(label => "{label}".pad_start(4))
+  at = labels.map(label => padded(label))
   fusion = List.filled_by(7, i => "{seven_names[i]} A{at[i]}")
   seqres("A", seven_names.join(" "))
     + seqres("B", "MET LYS")
@@ -562,23 +558,15 @@ test "a range that comes to pick other residues is renumbered, with a warning" w
   )
 }
 
-// Runs the command on a file, and expects each of these chains to be reported.
-fn expect_reported(input: Str, chains: [Str], rows: Str, saved: Str) {
-  with_input(input, () => {
-    ran = run_command("in --out out")
-    expect ran.exit_code == 1 and ran.stdout == heading + rows
-    expect ran.stderr.lines().map(line => copy line.cut_text(" is left unchanged: ").0)
-      == chains.map(chain => "renumber: chain {chain}")
-    expect read_file("out") == saved
-  })
-}
-
 test "a declared chromophore that's listed after the TER stops its chain" with scenarios {
   input = seqres("A", "PHE CRO VAL")
     + amino(" PHE A   1", 0)
     + amino(" VAL A   3", 2)
     + "TER\n{chromophore(" CRO A   2", 1)}END\n"
-  expect_reported(input, ["A"], "", input)
+  stderr = "renumber: chain A is left unchanged: CRO A 2 comes after a TER, and isn't shown to be "
+    + "bonded to the link before it; a ligand belongs in HETATM records, but even there this one "
+    + "may be a link, so it needs a decision\n"
+  expect_run(input, CommandResult { exit_code: 1, stdout: heading, stderr }, input)
 }
 
 test "a D-peptide with a TER at its break keeps its numbers, and a spare MSE is a ligand"
@@ -621,7 +609,7 @@ test "an undeclared part of the backbone stops its chain, and a bound ion doesn'
     + seqres("C", "LYS VAL")
     + seqres("D", "ASP ALA")
     + amino(" PHE A   1", 0)
-    + chromophore(" CRO A   3", 1, first: "N", last: "C")
+    + backbone(["N", "CA1", "C"], " CRO A   3", 1, "HETATM")
     + "{amino(" VAL A   5", 2)}TER\n"
     + amino(" PHE B   1", 0)
     + chromophore(" CRO B   3", 1)
@@ -632,7 +620,13 @@ test "an undeclared part of the backbone stops its chain, and a bound ion doesn'
     + "TER\n{atom("CU", "  CU D 301", -1.9, "HETATM")}END\n"
   rows = "D      ASP       43    1\nD      ALA       44    2\n"
   saved = input.replace("D  43", "D   1").replace("D  44", "D   2")
-  expect_reported(input, ["A", "B", "C"], rows, saved)
+  stderr = """
+    renumber: chain A is left unchanged: CRO A 3 aligns with number 2, where the sequence has SER
+    renumber: chain B is left unchanged: CRO B 3 aligns with number 2, where the sequence has SER
+    renumber: chain C is left unchanged: it has 4 residues, and its sequence only 2
+
+    """
+  expect_run(input, CommandResult { exit_code: 1, stdout: heading + rows, stderr }, saved)
 }
 
 test "caps can be made ligands, with no report or warning" with scenarios {
@@ -644,11 +638,11 @@ test "caps can be made ligands, with no report or warning" with scenarios {
 
     """
   declared = seqres("A", "LYS VAL")
-  expect_placed(
+  expect_run(
     declared + with_caps([1, 2, 3, 4], "A"),
-    "A ACE 1 ligand\nA NH2 4 ligand\n",
     CommandResult { stdout },
     declared + with_caps([3, 1, 2, 4], "A"),
+    placing: "A ACE 1 ligand\nA NH2 4 ligand\n",
   )
 }
 
@@ -682,7 +676,7 @@ test "a residue's alternatives share its number, though its backbone has no lett
 }
 
 test "a selection with numbers is warned of, whatever its words" with scenarios {
-  head = selecting(["ALL", "CHAIN A AND RESIDUES 43:44", "A43-A44"])
+  head = selection_lines(["ALL", "CHAIN A AND RESIDUES 43:44", "A43-A44"])
     + `REMARK   3    SET : { A| 43 - A| 44 }`
     + "\n{seqres("A", "MET LYS")}"
   stdout = heading + "A      MET       43    1\nA      LYS       44    2\n"

@@ -1,6 +1,6 @@
 // What each kind of decision does to chain A, and why some can't be followed.
 import ./renumber { renumber }
-import ./samples { amino, atom, chain_of, seqres, water }
+import ./samples { amino, atom, chain_of, missing, models, seqres, water }
 
 // The table's rows, as in "GLY 52A 3 placed", or the report of a chain that's left unchanged.
 fn outcome(input: Str, placing: Str) -> Text {
@@ -14,10 +14,6 @@ fn outcome(input: Str, placing: Str) -> Text {
 }
 
 const declared = seqres("A", "MET GLY SER GLY SER LYS")
-
-fn models(first: Str, second: Str) -> Text {
-  "{declared}MODEL\n{first}ENDMDL\nMODEL\n{second}ENDMDL\n"
-}
 
 test "among the alignments that follow the decisions, the best wins and a tie is reported" {
   seen = declared + chain_of("MET 11, /GLY 12, SER 13")
@@ -64,7 +60,7 @@ test "it draws in what continues its backbone, but not the ligands after a TER" 
 test "a placed link that's listed out of order is still reported" {
   whole = chain_of("MET 11, /GLY 12, /LYS 16")
   stray = amino(" MET A  11", 0) + amino(" GLY A  12", 5) + "TER\n" + amino(" LYS A  16", 1)
-  expect outcome(each(declared + stray, models(whole, stray)), "A GLY 12 4\nA LYS 16 6")
+  expect outcome(declared + each(stray, models(whole, stray)), "A GLY 12 4\nA LYS 16 6")
     == "MET A 11 is bonded to LYS A 16, which isn't the next link in the file"
 }
 
@@ -91,15 +87,18 @@ test "a decision doesn't lift the other reasons for a report" {
 
 test "a decision holds in every model, even one that has just another compound" {
   both = amino("APRO A   9", 0) + amino("BSER A   9", 0)
-  expect outcome(models(both, amino(" SER A   9", 0, "HETATM")), "A PRO 9 3") == "PRO 9 3 placed"
-  expect outcome(models(chain_of("GLY 11, SER 12"), chain_of("SER 12, GLY 13")), "A SER 12 3")
-    == "GLY 11 2; SER 12 3 placed; GLY 13 4"
+  expect outcome(declared + models(both, amino(" SER A   9", 0, "HETATM")), "A PRO 9 3")
+    == "PRO 9 3 placed"
+  expect outcome(
+    declared + models(chain_of("GLY 11, SER 12"), chain_of("SER 12, GLY 13")),
+    "A SER 12 3",
+  ) == "GLY 11 2; SER 12 3 placed; GLY 13 4"
 }
 
 test "a model that isn't aligned can't overrule a decision" {
-  expect outcome(models(chain_of("MSE 11, GLY 12"), chain_of("MET 11")), "A MET 11 3")
+  expect outcome(declared + models(chain_of("MSE 11, GLY 12"), chain_of("MET 11")), "A MET 11 3")
     == "its models disagree about MET A 11"
-  swapped = models(chain_of("MET 11, /LYS 12"), chain_of("LYS 12, /MET 11"))
+  swapped = declared + models(chain_of("MET 11, /LYS 12"), chain_of("LYS 12, /MET 11"))
   expect outcome(swapped, "A MET 11 1\nA LYS 12 6").ends_with("against the file's order")
 }
 
@@ -107,7 +106,7 @@ test "a residue that's given ligand is one, wherever it is and whatever it's bon
   odd = amino(" {each("GLY", "MSE", "CSO")} A  12", 1, each("ATOM", "HETATM"))
   name = odd[17..20]
   model = amino(" MET A  11", 0) + odd + amino(" LYS A  13", 2)
-  expect outcome(each(declared + model, models(model, model)), "A {name} 12 ligand")
+  expect outcome(declared + each(model, models(model, model)), "A {name} 12 ligand")
     == "MET 11 1; LYS 13 6; {name} 12 12 placed, not in the sequence"
 }
 
@@ -128,8 +127,10 @@ test "it draws nothing into the chain" {
 
 test "it has one row, whichever compounds each model has" {
   one = chain_of("MET 11") + amino("AGLY A   2", 9)
-  expect outcome(models(one, one + amino("BSER A   2", 9)), "A {each("GLY", "SER")} 2 ligand")
-    == "MET 11 1; GLY 2 7 placed, not in the sequence"
+  expect outcome(
+    declared + models(one, one + amino("BSER A   2", 9)),
+    "A {each("GLY", "SER")} 2 ligand",
+  ) == "MET 11 1; GLY 2 7 placed, not in the sequence"
 }
 
 test "a chain of only ligands needs no SEQRES, and its decisions are checked all the same" {
@@ -160,7 +161,7 @@ test unseen_placed {
 
 test "an unseen link plays no part in the alignment, and its place is empty in every model" {
   expect outcome(declared + chain_of("GLY 11, SER 12"), "A GLY 9 2").contains("equally well")
-  expect outcome(models(chain_of("SER 15, LYS 16"), chain_of("MET 11")), "A MET 1 1")
+  expect outcome(declared + models(chain_of("SER 15, LYS 16"), chain_of("MET 11")), "A MET 1 1")
     == "MET A 1 and MET A 11 would both be number 1"
 }
 
@@ -179,8 +180,6 @@ test "a counted label gives way to it" {
   expect outcome(input, "A GLY 14 2\nA SER 13 3")
     == "GLY 14 2 placed, not seen; SER 13 3 placed, not seen; SER 15 5; LYS 16 6"
 }
-
-fn missing(rows: [Str]) -> Text { rows.map(row => "REMARK 465     {row}\n").join("") }
 
 test "REMARK 465 has to agree, if it identifies the unseen links" {
   seen = declared + chain_of("SER 13, GLY 14, SER 15, LYS 16")

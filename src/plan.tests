@@ -1,4 +1,4 @@
-import ./samples { amino, atom, chain_of, nucleotide, seqres, water }
+import ./samples { amino, atom, chain_of, missing, models, nucleotide, padded, seqres, water }
 
 // Chain A's entries, as in "GLY 52A>3".
 fn planned(input: Str) -> Text {
@@ -27,21 +27,21 @@ test "alternative compounds share a number, whichever of them is declared" {
   expect planned(declared + amino("APRO A   9", 0) + amino("BSER A   9", 0)) == "PRO 9>5"
 }
 
-fn models(first: Str, second: Str) -> Text {
-  "{declared}MODEL\n{chain_of(first)}ENDMDL\nMODEL\n{chain_of(second)}ENDMDL\n"
-}
-
 test "models share one numbering" {
-  expect planned(models("GLY 11", "ALA 10, GLY 11")) == "ALA 10>2, GLY 11>3"
-  expect planned(models("MET 9, ALA 10", "ALA 10, GLY 11")) == "MET 9>1, ALA 10>2, GLY 11>3"
-  expect problem(models("ALA 10, GLY 11", "GLY 11, SER 12")) == "its models disagree about GLY A 11"
-  expect problem(models("ALA 10", "ALA 20")) == "its models disagree about ALA A 20"
+  expect planned(declared + models(chain_of("GLY 11"), chain_of("ALA 10, GLY 11")))
+    == "ALA 10>2, GLY 11>3"
+  expect planned(declared + models(chain_of("MET 9, ALA 10"), chain_of("ALA 10, GLY 11")))
+    == "MET 9>1, ALA 10>2, GLY 11>3"
+  expect problem(declared + models(chain_of("ALA 10, GLY 11"), chain_of("GLY 11, SER 12")))
+    == "its models disagree about GLY A 11"
+  expect problem(declared + models(chain_of("ALA 10"), chain_of("ALA 20")))
+    == "its models disagree about ALA A 20"
 }
 
 test "alternative compounds aren't split between two links of another model" {
   first = chain_of("MET 7, ALA 7")
   second = amino("AMET A   7", 0) + amino("BALA A   7", 0)
-  expect problem("{declared}MODEL\n{first}ENDMDL\nMODEL\n{second}ENDMDL\n")
+  expect problem(declared + models(first, second))
     == "it aligns equally well in two ways, with MET A 7 as number 1 or 2"
 }
 
@@ -101,7 +101,7 @@ test "a database range means links, even where a water has the same number" {
 
 test "a ligand never gets a fifth digit" {
   var input = declared + chain_of("ALA 1") + water("A   2")
-  for number in 7..9999 { input.add(water("A{"{number}".pad_start(4)}")) }
+  for number in 7..9999 { input.add(water("A{padded(number)}")) }
   expect planned(input) == "ALA 1>2, HOH 2>9999"
   expect problem(input + water("A9999"))
     == "HOH A 2 has to move, and no number that fits its columns is free"
@@ -128,8 +128,6 @@ test "a count that's in doubt isn't used" {
     == "line 2 refers to HIS A 20, which can't be found"
 }
 
-fn missing(rows: [Str]) -> Text { rows.map(row => "REMARK 465     {row}\n").join("") }
-
 test "REMARK 465 says what the links that weren't seen are called" {
   listed = missing(["MET A    -7", "GLY A    52A", "LYS A   900"])
   expect planned(listed + declared + chain_of("ALA 1, GLY 52, /SER 53"))
@@ -150,7 +148,8 @@ test "a list of missing links that doesn't match the gaps isn't trusted" {
 test "a link that only one model lacks may be listed as missing" {
   listed = missing(["MET A    -5", "ALA A    10", "LYS A    90"])
   rest = "GLY 11, GLY 12, SER 13"
-  expect planned(listed + models(rest, "ALA 10, {rest}")).starts_with("MET -5>1, ALA 10>2")
+  expect planned(listed + declared + models(chain_of(rest), chain_of("ALA 10, {rest}")))
+    .starts_with("MET -5>1, ALA 10>2")
 }
 
 test "a missing link isn't mistaken for a ligand or a link with the same label" {
@@ -226,9 +225,9 @@ test "another chain's MODRES doesn't take away a residue's own parent" {
 }
 
 test "links that are bonded in any one model aren't given a gap" {
-  expect problem(models("MET 9, ALA 10, /SER 13", "ALA 10, SER 13"))
+  expect problem(declared + models(chain_of("MET 9, ALA 10, /SER 13"), chain_of("ALA 10, SER 13")))
     == "ALA A 10 is bonded to SER A 13, but they align with numbers 2 and 5"
-  expect problem(models("MET 9, ALA 10", "ALA 10, MET 9"))
+  expect problem(declared + models(chain_of("MET 9, ALA 10"), chain_of("ALA 10, MET 9")))
     == "ALA A 10 is bonded to MET A 9, but they align with numbers 2 and 1"
 }
 

@@ -1,6 +1,6 @@
 // Reads off what each range picks from the input and from the output, and compares the two.
 import ./renumber { renumber }
-import ./samples { amino, chain_of, seqres, water }
+import ./samples { amino, chain_of, padded, seqres, water }
 import ./records
 
 // There are few labels, so that links, waters and their new numbers often meet.
@@ -11,7 +11,7 @@ type Links = List<Link> where 1 <= it.size <= 6
 type Waters = List<Called> where it.size <= 3
 
 fn Called.columns(self) -> Text {
-  "{@number}".pad_start(4) + if @has_letter { "A" } else { " " }
+  padded(@number) + if @has_letter { "A" } else { " " }
 }
 
 const names: List<Text> = ["MET", "LYS", "VAL", "PHE", "GLY", "ARG"]

@@ -1,6 +1,6 @@
 // Writes one structure twice, with an author's labels and with the right numbers, and expects the
 // first to be turned into the second.
-import ./samples { amino, atom, chain_of, seqres, water }
+import ./samples { amino, atom, chain_of, padded, selecting, seqres, water }
 
 table Name | code: Str | modified: Str {
   alanine  | "ALA"     | "AIB"
@@ -45,7 +45,7 @@ type ModelCount = Int where 1 <= it <= 2
 
 data Called { number: Int, letter: Char = ' ' }
 
-fn Called.columns(self) -> Text { "{"{@number}".pad_start(4)}{@letter}" }
+fn Called.columns(self) -> Text { "{padded(@number)}{@letter}" }
 
 // A chain as a file gives it.
 data Written {
@@ -158,8 +158,6 @@ fn joining(one: Citation, other: Citation) -> Text {
     + "SSBOND   1 {one.wide}   {other.wide}\n"
     + "REMARK 500   O    {one.wide}    N    {other.wide}    2.10\n"
 }
-
-const selecting = "REMARK   3    SELECTION: "
 
 fn by_number(id: Str, one: Citation, other: Citation) -> Text {
   "{selecting}CHAIN {id} AND RESID {one.label}:{other.label}"
@@ -639,7 +637,7 @@ test remark_after {
 }
 
 fn tls_range(first: Int, last: Int) -> Text {
-  "REMARK   3    RESIDUE RANGE :   A{"{first}".pad_start(6)}        A{"{last}".pad_start(6)}"
+  "REMARK   3    RESIDUE RANGE :   A  {padded(first)}        A  {padded(last)}"
 }
 
 test "a range that starts before the chain doesn't follow a water with that number" {
@@ -648,7 +646,7 @@ test "a range that starts before the chain doesn't follow a water with that numb
 
 test "a range covers the same links afterward, or gets a warning" {
   ends = [1, 2, 100, 111, 112, 113, 200]
-  waters = water("A{"{each(ends)}".pad_start(4)}") + water("A{"{each(ends)}".pad_start(4)}")
+  waters = water("A{padded(each(ends))}") + water("A{padded(each(ends))}")
   for first in ends {
     for last in ends.filter(end => end >= first) {
       after = remark_after(tls_range(first, last), waters)
@@ -770,7 +768,7 @@ test "a selection gets both its numbers if both have room, and otherwise the war
 
 test "a selection covers the same links afterward, or gets a warning" {
   ends = [1, 2, 100, 111, 112, 113, 200]
-  waters = water("A{"{each(ends)}".pad_start(4)}") + water("A{"{each(ends)}".pad_start(4)}")
+  waters = water("A{padded(each(ends))}") + water("A{padded(each(ends))}")
   for first in ends {
     for last in ends.filter(end => end >= first) {
       after = selection_after("CHAIN A AND RESID {first} THROUGH {last}", waters)

@@ -6,20 +6,24 @@ pub fn atom(name: Str, residue: Str, x: F64, record: Str = "ATOM") -> Text {
   "{record.pad_end(6)}    1  {name.pad_end(3)}{residue.pad_end(11)}   {place}  1.00 20.00\n"
 }
 
-// A residue's backbone. Those in consecutive slots are bonded.
-pub fn amino(residue: Str, slot: Int, record: Str = "ATOM") -> Text {
+// A residue's number in its four columns.
+pub fn padded(number: Int) -> Text { "{number}".pad_start(4) }
+
+// Three atoms with these names, where N, CA and C belong. Those in consecutive slots are bonded.
+pub fn backbone(names: [Str], residue: Str, slot: Int, record: Str) -> Text {
   x = 3.8 * F64(slot)
-  atom("N", residue, x, record)
-    + atom("CA", residue, x + 1.2, record)
-    + atom("C", residue, x + 2.47, record)
+  atom(names[0], residue, x, record)
+    + atom(names[1], residue, x + 1.2, record)
+    + atom(names[2], residue, x + 2.47, record)
 }
 
-// GFP's chromophore, in one slot of a backbone. The names are those of its N and its C.
-pub fn chromophore(residue: Str, slot: Int, first: Str = "N1", last: Str = "C3") -> Text {
-  x = 3.8 * F64(slot)
-  atom(first, residue, x, "HETATM")
-    + atom("CA1", residue, x + 1.2, "HETATM")
-    + atom(last, residue, x + 2.47, "HETATM")
+pub fn amino(residue: Str, slot: Int, record: Str = "ATOM") -> Text {
+  backbone(["N", "CA", "C"], residue, slot, record)
+}
+
+// GFP's chromophore, which has other names for its backbone's atoms.
+pub fn chromophore(residue: Str, slot: Int) -> Text {
+  backbone(["N1", "CA1", "C3"], residue, slot, "HETATM")
 }
 
 pub fn nucleotide(residue: Str, slot: Int, record: Str = "ATOM") -> Text {
@@ -34,9 +38,7 @@ pub fn seqres(chain: Str, sequence: Str) -> Text {
   var text = "", serial = 0
   for row in names.chunks(13) {
     serial += 1
-    text.add(
-      "SEQRES {"{serial}".pad_start(3)} {chain} {"{names.size}".pad_start(4)}  {row.join(" ")}\n"
-    )
+    text.add("SEQRES{padded(serial)} {chain} {padded(names.size)}  {row.join(" ")}\n")
   }
 
   text
@@ -54,3 +56,11 @@ pub fn chain_of(residues: Str, chain: Str = "A") -> Text {
 
   text
 }
+
+pub fn models(first: Str, second: Str) -> Text { "MODEL\n{first}ENDMDL\nMODEL\n{second}ENDMDL\n" }
+
+// REMARK 465, for rows such as "MET A    -1".
+pub fn missing(rows: [Str]) -> Text { rows.map(row => "REMARK 465     {row}\n").join("") }
+
+// What comes before a selection on its line.
+pub const selecting = "REMARK   3    SELECTION: "

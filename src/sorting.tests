@@ -1,7 +1,7 @@
 // Draws chains whose links are easy to mistake for ligands. Each chain has to get its right numbers
 // or be reported.
 import ./renumber { renumber }
-import ./samples { amino, atom, chromophore, seqres }
+import ./samples { amino, atom, backbone, chromophore, padded, seqres }
 
 table Name | parent: Str | modified: Str {
   alanine  | "ALA"       | "AIB"
@@ -25,7 +25,7 @@ fn Place.declared(self) -> Text {
 }
 
 fn Place.text(self, slot: Int, number: Int) -> Text {
-  residue = " {@own_name()} A{"{number}".pad_start(4)}"
+  residue = " {@own_name()} A{padded(number)}"
   if @atoms == :unseen { return "" }
   if @form == :standard { return amino(residue, slot) }
   if @atoms == :whole { amino(residue, slot, "HETATM") } else { chromophore(residue, slot) }
@@ -87,10 +87,12 @@ test "a free modified residue is a ligand just if no empty place fits it, or by 
 data Stranger { has_n: Bool, has_ca: Bool, has_c: Bool, is_hetero: Bool, is_listed_last: Bool }
 
 fn Stranger.text(self, slot: Int) -> Text {
-  (x, record) = (3.8 * F64(slot), if @is_hetero { "HETATM" } else { "ATOM" })
-  atom(if @has_n { "N" } else { "N1" }, " XYZ A 301", x, record)
-    + atom(if @has_ca { "CA" } else { "CA1" }, " XYZ A 301", x + 1.2, record)
-    + atom(if @has_c { "C" } else { "C3" }, " XYZ A 301", x + 2.47, record)
+  names: List<Str> = [
+    if @has_n { "N" } else { "N1" },
+    if @has_ca { "CA" } else { "CA1" },
+    if @has_c { "C" } else { "C3" },
+  ]
+  backbone(names, " XYZ A 301", slot, if @is_hetero { "HETATM" } else { "ATOM" })
 }
 
 fn has_backbone(places: [Place], i: Int) -> Bool {

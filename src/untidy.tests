@@ -1,7 +1,7 @@
 // Writes every short chain in the untidy ways that real files have. Such a chain may be reported,
 // but it must never get a wrong number.
 import ./renumber { renumber }
-import ./samples { amino, atom, nucleotide, seqres, water }
+import ./samples { amino, atom, nucleotide, padded, seqres, water }
 
 table Polymer  | leader: Str | one: Str | other: Str {
   protein      | "TRP"       | "ALA"    | "GLY"
@@ -31,7 +31,7 @@ fn Short.header(self) -> Text {
 // The link's number is `offset` more than the right one.
 fn Short.link(self, i: Int, offset: Int) -> Text {
   if not @is_seen(i) { return "" }
-  @polymer.backbone(" {@name(i)} A{"{i + 2 + offset}".pad_start(4)}", i)
+  @polymer.backbone(" {@name(i)} A{padded(i + 2 + offset)}", i)
 }
 
 fn Short.links(self, from: Int = 0, to: Int = size) -> Text {
@@ -93,7 +93,7 @@ test "a modified link gets no wrong number, whatever other parent its compound h
     other = if parent == chain.polymer.one { chain.polymer.other } else { chain.polymer.one }
     theirs = "MODRES 1ABC XYZ B    1  {other}\n"
     expect_right_or_reported(offset => {
-      own = "MODRES 1ABC XYZ A {"{modified + 2 + offset}".pad_start(4)}  {parent}\n"
+      own = "MODRES 1ABC XYZ A {padded(modified + 2 + offset)}  {parent}\n"
       var text = chain.header() + if is_own_first { own + theirs } else { theirs + own }
       for i in 0..size {
         link = chain.link(i, offset)
@@ -171,7 +171,7 @@ test "alternative compounds share a number, in whatever order their atoms come" 
   (other, record) = each(("CSO", "HETATM"), ("SER", "ATOM"), ("MSE", "HETATM"))
   is_last = each(false, true)
   expect_numbered(offset => {
-    label = "A{"{3 + offset}".pad_start(4)}"
+    label = "A{padded(3 + offset)}"
     atoms = [
       atom("CA", " CYS {label}", 9.0),
       atom("SG", "BCYS {label}", 9.5),
@@ -182,9 +182,9 @@ test "alternative compounds share a number, in whatever order their atoms come" 
     ]
     order = [0, 1, 2, 3, 4, 5].sorted_by(i => shuffle[i])
     seqres("A", "MET GLY CYS LYS")
-      + atom("CA", " MET A{"{1 + offset}".pad_start(4)}", 0.0)
+      + atom("CA", " MET A{padded(1 + offset)}", 0.0)
       + order.map(i => atoms[i]).join("")
-      + if is_last { "" } else { atom("CA", " LYS A{"{4 + offset}".pad_start(4)}", 12.8) }
+      + if is_last { "" } else { atom("CA", " LYS A{padded(4 + offset)}", 12.8) }
   })
 }
 

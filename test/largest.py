@@ -24,14 +24,8 @@ def chain_text(chain, sequence, places, number_of, selected):
     return "".join(lines)
 
 
-def check(chains, places, placed=(), selected=(), old=lambda place: 9000 - place):
-    rng = random.Random(1)
-    before, after, decisions = [], [], []
-    for chain in chains:
-        sequence = rng.choices(NAMES, k=LONGEST)
-        before.append(chain_text(chain, sequence, places, old, selected))
-        after.append(chain_text(chain, sequence, places, lambda place: place + 1, selected))
-        decisions += [f"{chain} {sequence[place]} {old(place)} {place + 1}\n" for place in placed]
+def run(before, after, decisions=()):
+    """Expects the program to turn one text into the other. Returns its table and its messages."""
     with open("in.pdb", "w") as file:
         file.write("".join(before))
 
@@ -42,12 +36,24 @@ def check(chains, places, placed=(), selected=(), old=lambda place: 9000 - place
         command += ["--place", "place.txt"]
 
     ran = subprocess.run(command, check=True, capture_output=True, text=True)
-    table = ran.stdout
-    assert len(table.splitlines()) == 1 + len(chains) * len({*places, *placed})
-    assert table.count("placed") == len(decisions)
     with open("out.pdb") as file:
         assert file.read() == "".join(after)
-    return ran.stderr
+    return ran.stdout, ran.stderr
+
+
+def check(chains, places, placed=(), selected=(), old=lambda place: 9000 - place):
+    rng = random.Random(1)
+    before, after, decisions = [], [], []
+    for chain in chains:
+        sequence = rng.choices(NAMES, k=LONGEST)
+        before.append(chain_text(chain, sequence, places, old, selected))
+        after.append(chain_text(chain, sequence, places, lambda place: place + 1, selected))
+        decisions += [f"{chain} {sequence[place]} {old(place)} {place + 1}\n" for place in placed]
+
+    table, messages = run(before, after, decisions)
+    assert len(table.splitlines()) == 1 + len(chains) * len({*places, *placed})
+    assert table.count("placed") == len(decisions)
+    return messages
 
 
 # Every chain identifier, with every residue seen.
@@ -88,9 +94,8 @@ def peptide_text(chain, sequence, offset):
 
 # Each residue has to be told from a ligand, by the empty places and by its bonds.
 sequence = random.Random(1).choices(["DAL", "DLY", "DVA", "DSN"], k=4999)
-with open("in.pdb", "w") as file:
-    file.write("".join(peptide_text(chain, sequence, -900) for chain in string.digits))
-ran = subprocess.run([os.environ["PROGRAM"], "in.pdb", "--out", "out.pdb"], capture_output=True)
-assert (ran.returncode, ran.stderr) == (0, b"")
-with open("out.pdb") as file:
-    assert file.read() == "".join(peptide_text(chain, sequence, 0) for chain in string.digits)
+_, messages = run(
+    [peptide_text(chain, sequence, -900) for chain in string.digits],
+    [peptide_text(chain, sequence, 0) for chain in string.digits],
+)
+assert messages == ""
