@@ -1,7 +1,8 @@
-// Reads off what each range picks from the input and from the output, and compares the two.
-import ./renumber { renumber }
-import ./samples { amino, chain_of, padded, seqres, water }
+// What a range's ends mean, and what it picks. That's read off from the input and from the output,
+// and the two are compared.
 import ./records
+import ./renumber { renumber }
+import ./samples { amino, chain_of, padded, remark_after, seqres, water }
 
 // There are few labels, so that links, waters and their new numbers often meet.
 type SmallNumber = Int where -1 <= it <= 9
@@ -118,4 +119,53 @@ test "one stray residue is noticed, wherever it is in a long chain" {
   rest = seqres("A", "GLY ".repeat(250)) + chain_of(links.join(", "))
   expect warnings_for("{Form.colon.before}1001:1250", rest) == shifted_warning
   expect warnings_for("{Form.colon.before}1001:{1000 + stray}", rest) == ""
+}
+
+test "a chain of waters is kept, and a range with an unknown end gets a warning" {
+  range = "REMARK   3    RESIDUE RANGE :   A     1        A  9999\n"
+  rest = seqres("A", "GLY") + water("W   1")
+  renumbered = renumber(range + rest + amino(" GLY A   5", 0))
+  expect renumbered.output.utf8_lossy() == range + rest + amino(" GLY A   1", 0)
+  expect renumbered.unchanged.is_empty()
+  expect renumbered.warnings == ["remarks may still have old numbers, on line 1"]
+}
+
+test "a range that starts at an unseen link doesn't follow a water with that number" {
+  head = "REMARK   3    RESIDUE RANGE :   A     1        A     2\n"
+    + each("", "REMARK 465     MET A     1\n")
+    + seqres("A", "MET GLY")
+    + amino(" GLY A   2", 0)
+  renumbered = renumber(head + water("A   1"))
+  expect renumbered.output.utf8_lossy() == head + water("A   3")
+  expect renumbered.warnings == [
+    "remarks may still have old numbers, on line 1",
+    "ranges now pick other residues, on line 1",
+  ]
+}
+
+fn tls_range(first: Int, last: Int) -> Text {
+  "REMARK   3    RESIDUE RANGE :   A  {padded(first)}        A  {padded(last)}"
+}
+
+test "a range that starts before the chain doesn't follow a water with that number" {
+  expect remark_after(tls_range(1, 113), water("A   1")) == "{tls_range(1, 3)} (warned)"
+}
+
+test "a range covers the same links afterward, or gets a warning" {
+  ends = [1, 2, 100, 111, 112, 113, 200]
+  waters = water("A{padded(each(ends))}") + water("A{padded(each(ends))}")
+  for first in ends {
+    for last in ends.filter(end => end >= first) {
+      after = remark_after(tls_range(first, last), waters)
+      if after.ends_with("(warned)") { continue }
+      numbers = after.words().filter_map(word => word.to_int())
+      for link in 1..=3 {
+        expect (numbers[1] <= link <= numbers[2]) == (first <= link + 110 <= last)
+      }
+    }
+  }
+}
+
+test "a range of one ligand follows it" {
+  expect remark_after(tls_range(1, 1), water("A   1")) == tls_range(4, 4)
 }

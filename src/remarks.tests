@@ -1,3 +1,6 @@
+import ./renumber { renumber }
+import ./samples { amino, remark_after, seqres, water }
+
 // Those in prose are in parentheses.
 fn listed(text: Str) -> Text {
   remark = read("REMARK {text}")
@@ -75,4 +78,29 @@ test "the first of several numbers isn't changed without the others" {
   remark = read("REMARK 999 ALA A 110{joiner}120")
   expect remark.in_prose.any(reference => "{reference}" == "ALA A 110")
   expect remark.mentions.all(mention => mention.reference.chain != 'A')
+}
+
+test "a remark gets a warning if a residue moves to the number that it gives" {
+  head = "REMARK 525    HOH A   2\nREMARK 999    FOR A   2\n"
+    + seqres("A", "GLY")
+    + amino(" GLY A   1", 0)
+  renumbered = renumber(head + water("A   1"))
+  expect renumbered.output.utf8_lossy() == head + water("A   2")
+  expect renumbered.warnings == ["remarks may still have old numbers, on line 1"]
+}
+
+test "losing an insertion letter is a change that remarks are warned of, in order" {
+  head = "REMARK   3    SELECTION: RESID 1A\nREMARK 999 NEAR GLY A 1A\n" + seqres("A", "GLY")
+  expect renumber(head + amino(" GLY A   1A", 0)).warnings
+    == ["remarks may still have old numbers, on lines 1, 2"]
+}
+
+test remark_after {
+  "REMARK 620 1 M3L A 112   O"                       => "REMARK 620 1 M3L A   2   O"
+  "REMARK 999 CYS A 111-CYS A 113"                   => "REMARK 999 CYS A   1-CYS A   3"
+  "REMARK 999 THE THIOL (CYS A 113)"                 => "REMARK 999 THE THIOL (CYS A   3)"
+  "REMARK 999 CYS A 111 TO 113"                      => "REMARK 999 CYS A 111 TO 113 (warned)"
+  "CAVEAT     1ABC    CYS A 111 HAS WRONG CHIRALITY" => "CAVEAT     1ABC    CYS A   1 HAS WRONG CHIRALITY"
+  "FTNOTE   1 RESIDUE CYS A 113 IS DISORDERED"       => "FTNOTE   1 RESIDUE CYS A   3 IS DISORDERED"
+  "REMARK   3  GROUP  CHAIN1    RANGE     CHAIN2"    => "REMARK   3  GROUP  CHAIN1    RANGE     CHAIN2 (warned)"
 }

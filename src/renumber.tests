@@ -1,6 +1,6 @@
 // Writes one structure twice, with an author's labels and with the right numbers, and expects the
 // first to be turned into the second.
-import ./samples { amino, atom, chain_of, padded, selecting, seqres, water }
+import ./samples { amino, padded, selecting, seqres, water }
 
 table Name | code: Str | modified: Str {
   alanine  | "ALA"     | "AIB"
@@ -564,363 +564,4 @@ test "so is each decision about a short chain, whichever of its links were seen"
 
     for number in 0..6 { check_guesses(draft, draft, 2, [Guess { residue, number }]) }
   }
-}
-
-test "a chain of waters is kept, and a range with an unknown end gets a warning" {
-  range = "REMARK   3    RESIDUE RANGE :   A     1        A  9999\n"
-  rest = seqres("A", "GLY") + water("W   1")
-  renumbered = renumber(range + rest + amino(" GLY A   5", 0))
-  expect renumbered.output.utf8_lossy() == range + rest + amino(" GLY A   1", 0)
-  expect renumbered.unchanged.is_empty()
-  expect renumbered.warnings == ["remarks may still have old numbers, on line 1"]
-}
-
-test "a range that starts at an unseen link doesn't follow a water with that number" {
-  head = "REMARK   3    RESIDUE RANGE :   A     1        A     2\n"
-    + each("", "REMARK 465     MET A     1\n")
-    + seqres("A", "MET GLY")
-    + amino(" GLY A   2", 0)
-  renumbered = renumber(head + water("A   1"))
-  expect renumbered.output.utf8_lossy() == head + water("A   3")
-  expect renumbered.warnings == [
-    "remarks may still have old numbers, on line 1",
-    "ranges now pick other residues, on line 1",
-  ]
-}
-
-fn with_second_compound(label: Str) -> Text {
-  "{seqres("A", "GLY")}MODEL\n{amino(" GLY A   1", 0)}{atom("S", "ASO4 A{label}", 30.0)}ENDMDL\n"
-    + "MODEL\n{atom("S", "ASO4 A{label}", 30.0)}{atom("P", "BPO4 A{label}", 30.0)}ENDMDL\n"
-}
-
-test "a ligand moves as one, even if only a later model has its second compound" {
-  renumbered = renumber(with_second_compound("   1"))
-  expect renumbered.output.utf8_lossy() == with_second_compound("   2")
-  expect renumbered.table_text.count("SO4") == 1
-}
-
-test "a remark gets a warning if a residue moves to the number that it gives" {
-  head = "REMARK 525    HOH A   2\nREMARK 999    FOR A   2\n"
-    + seqres("A", "GLY")
-    + amino(" GLY A   1", 0)
-  renumbered = renumber(head + water("A   1"))
-  expect renumbered.output.utf8_lossy() == head + water("A   2")
-  expect renumbered.warnings == ["remarks may still have old numbers, on line 1"]
-}
-
-test "losing an insertion letter is a change that remarks are warned of, in order" {
-  head = "REMARK   3    SELECTION: RESID 1A\nREMARK 999 NEAR GLY A 1A\n" + seqres("A", "GLY")
-  expect renumber(head + amino(" GLY A   1A", 0)).warnings
-    == ["remarks may still have old numbers, on lines 1, 2"]
-}
-
-const three_links = seqres("A", "CYS M3L CYS")
-  + amino(" CYS A 111", 0)
-  + amino(" M3L A 112", 1, "HETATM")
-  + amino(" CYS A 113", 2)
-
-// A remark about those links as it comes out, with a note if it gets a warning.
-fn remark_after(remark: Str, rest: Str = "") -> Text {
-  renumbered = renumber("{remark}\n{three_links}{rest}")
-  line = renumbered.output.utf8_lossy().lines()[0]
-  if renumbered.warnings.is_empty() { line } else { "{line} (warned)" }
-}
-
-test remark_after {
-  "REMARK 620 1 M3L A 112   O"                       => "REMARK 620 1 M3L A   2   O"
-  "REMARK 999 CYS A 111-CYS A 113"                   => "REMARK 999 CYS A   1-CYS A   3"
-  "REMARK 999 THE THIOL (CYS A 113)"                 => "REMARK 999 THE THIOL (CYS A   3)"
-  "REMARK 999 CYS A 111 TO 113"                      => "REMARK 999 CYS A 111 TO 113 (warned)"
-  "CAVEAT     1ABC    CYS A 111 HAS WRONG CHIRALITY" => "CAVEAT     1ABC    CYS A   1 HAS WRONG CHIRALITY"
-  "FTNOTE   1 RESIDUE CYS A 113 IS DISORDERED"       => "FTNOTE   1 RESIDUE CYS A   3 IS DISORDERED"
-  "REMARK   3  GROUP  CHAIN1    RANGE     CHAIN2"    => "REMARK   3  GROUP  CHAIN1    RANGE     CHAIN2 (warned)"
-}
-
-fn tls_range(first: Int, last: Int) -> Text {
-  "REMARK   3    RESIDUE RANGE :   A  {padded(first)}        A  {padded(last)}"
-}
-
-test "a range that starts before the chain doesn't follow a water with that number" {
-  expect remark_after(tls_range(1, 113), water("A   1")) == "{tls_range(1, 3)} (warned)"
-}
-
-test "a range covers the same links afterward, or gets a warning" {
-  ends = [1, 2, 100, 111, 112, 113, 200]
-  waters = water("A{padded(each(ends))}") + water("A{padded(each(ends))}")
-  for first in ends {
-    for last in ends.filter(end => end >= first) {
-      after = remark_after(tls_range(first, last), waters)
-      if after.ends_with("(warned)") { continue }
-      numbers = after.words().filter_map(word => word.to_int())
-      for link in 1..=3 {
-        expect (numbers[1] <= link <= numbers[2]) == (first <= link + 110 <= last)
-      }
-    }
-  }
-}
-
-test "a range of one ligand follows it" {
-  expect remark_after(tls_range(1, 1), water("A   1")) == tls_range(4, 4)
-}
-
-// A selection as it comes out, with a note if it gets a warning.
-fn selection_after(selection: Str, rest: Str = "") -> Text {
-  remark_after(selecting + selection, rest).trim_prefix(selecting)
-}
-
-test "a selection's ends mean links, unless they're one residue" {
-  waters = water("A   1") + water("A 113") + water("A 200") + water("W   1") + water("W   2")
-  (range, after) = each(
-    ("A AND RESID 112:112", "A AND RESID   2:  2"),
-    ("A AND RESID 1:1", "A AND RESID 4:4"),
-    ("A AND RESID 200:200", "A AND RESID 200:200"),
-    ("W AND RESID 1:1", "W AND RESID 1:1"),
-    ("A AND RESID 1:112", "A AND RESID 1:112 (warned)"),
-    ("A AND RESID 111:200", "A AND RESID 111:200 (warned)"),
-    ("W AND RESID 1:2", "W AND RESID 1:2 (warned)"),
-    ("A AND RESID 113:113", "A AND RESID 113:113 (warned)"),
-    ("A AND RESID 111:113", "A AND RESID   1:  3 (warned)"),
-    ("A AND RESID 113:111", "A AND RESID   3:  1 (warned)"),
-  )
-  expect selection_after("CHAIN {range}", waters) == "CHAIN {after}"
-}
-
-test "a selection that stays is warned of, even if only another chain changes" {
-  right_already = seqres("B", "GLY ALA") + chain_of("GLY 1, ALA 2", "B")
-  selection = "CHAIN {each("B", "Z", "a", "' '")} AND RESID 111:113"
-  expect selection_after(selection, right_already) == "{selection} (warned)"
-  expect renumber("{selecting}{selection}\n{right_already}").warnings.is_empty()
-}
-
-test "a reported chain's selection gets no warning, even if its ends are unknown" {
-  selection = "CHAIN B AND RESID 5:9"
-  expect selection_after(selection, seqres("B", "GLY ALA")) == selection
-}
-
-test "the blank chain is selected in quotes" {
-  blank_chain = seqres(" ", "GLY ALA") + chain_of("GLY -1, ALA 0", " ")
-  expect selection_after("CHAIN ' ' AND RESID -1:0", blank_chain) == "CHAIN ' ' AND RESID  1:2"
-}
-
-test "what comes before a plain selection is read as any remark is" {
-  expect remark_after("REMARK   3   CYS A 111 SELECTION: CHAIN A AND RESID 112:113")
-    == "REMARK   3   CYS A   1 SELECTION: CHAIN A AND RESID   2:  3"
-}
-
-test "an unseen end of a selection that stays gets no row" {
-  rest = seqres("A", "MET GLY") + chain_of("GLY 5")
-  expect renumber("{selecting}CHAIN A AND RESID 4:9\n{rest}").table_text
-    == renumber(rest).table_text
-}
-
-// Every layout of a range from `first` to `last`, with the text that it should become. That's none
-// if a new number would run into what comes before it.
-fn layouts(first: Str, last: Str, new_first: Int, new_last: Int) -> List<(Text, Text?)> {
-  var found = List<(Text, Text?)>()
-  for joiner in [":", " : ", " THROUGH "] {
-    for padding in 0..16 {
-      (from, to) = (" ".repeat(padding / 4) + first, " ".repeat(padding % 4) + last)
-      var after: Text? = none
-      if in_place_of(from, new_first) is some(new_from) {
-        if joiner != " : " {
-          after = in_place_of(to, new_last).map(new_to => "{new_from}{joiner}{new_to}")
-        } else {
-          after = in_place_of(" {to}", new_last).map(new_to => "{new_from} :{new_to}")
-        }
-      }
-
-      found.push(("{from}{joiner}{to}", after))
-    }
-  }
-
-  found
-}
-
-fn in_place_of(label: Str, number: Int) -> Text? {
-  digits = if label.ends_with("A") { "{number} " } else { "{number}" }
-  if digits.size <= label.size { digits.pad_start(label.size) } else { none }
-}
-
-test "a selection gets both its numbers if both have room, and otherwise the warning" {
-  new_first = each(8, 9, 10, 99, 100, 999, 1000)
-  (first, last) = each(("1", "2"), ("9", "10"), ("-1", "0"), ("7A", "8A"), ("99", "100"))
-  rest = seqres("A", "GLY ".repeat(new_first - 1) + "TRP CYS") + chain_of("TRP {first}, CYS {last}")
-
-  // The lines are in one file, so that one without room has the same ends as one with room.
-  var input = "", expected = "", warned = List<Text>()
-  for i, (before, after) in layouts(first, last, new_first, new_first + 1) {
-    input.add("{selecting}CHAIN A AND RESID {before}\n")
-    expected.add("{selecting}CHAIN A AND RESID {after else before}\n")
-    if after is none { warned.push("{i + 1}") }
-  }
-
-  renumbered = renumber(input + rest)
-  expect renumbered.output[..input.size].utf8_lossy() == expected
-  expect renumbered.warnings.join("")
-    == if warned.is_empty() {
-      ""
-    } else {
-      "remarks may still have old numbers, on lines {warned.join(", ")}"
-    }
-
-  expect renumber(renumbered.output).output == renumbered.output
-}
-
-test "a selection covers the same links afterward, or gets a warning" {
-  ends = [1, 2, 100, 111, 112, 113, 200]
-  waters = water("A{padded(each(ends))}") + water("A{padded(each(ends))}")
-  for first in ends {
-    for last in ends.filter(end => end >= first) {
-      after = selection_after("CHAIN A AND RESID {first} THROUGH {last}", waters)
-      numbers = after.words().filter_map(word => word.to_int())
-      expect (numbers[0] == first) == (numbers[1] == last)
-      if after.ends_with("(warned)") { continue }
-      for link in 1..=3 {
-        expect (numbers[0] <= link <= numbers[1]) == (first <= link + 110 <= last)
-      }
-    }
-  }
-}
-
-// A DBREF of entry 1ABC. Each of the database's ends has five columns and one for a letter.
-fn dbref(own: Str, database: Str, accession: Str, from: Str, to: Str) -> Text {
-  "DBREF  1ABC A {own} {database.pad_end(6)} {accession.pad_end(8)} 1ABC         {from} {to}\n"
-}
-
-test "a database range gets new numbers just if it was the chain's own range in this entry" {
-  (database, accession, is_own_entry) = each(
-    ("PDB", "1ABC", true),
-    ("PDB", "1abc", true),
-    ("PDB", "2XYZ", false),
-    ("PDB", "1ABCD", false),
-    ("PDB", "", false),
-    ("UNP", "1ABC", false),
-  )
-  same_starts: List<Text> = ["   21 ", "21    ", "  21  ", "00021 "]
-  same_ends: List<Text> = ["  -24A", "-24  A", "-0024A"]
-  own = "  21   -24A"
-  for from in same_starts + ["   22 ", "  -21 ", "10021 ", "   21A", "      ", "  N/A "] {
-    for to in same_ends + ["  -24 ", "  -24B", "  -24a", "   24A", ""] {
-      record = dbref(own, database, accession, from, to)
-      declared = seqres("A", "MET GLY")
-      is_own_range = is_own_entry and same_starts.has(from) and same_ends.has(to)
-      (new_from, new_to) = if is_own_range { ("    1 ", "    2 ") } else { (from, to) }
-      expect renumber(record + declared + chain_of("MET 21, GLY -24A")).output.utf8_lossy()
-        == dbref("   1     2 ", database, accession, new_from, new_to)
-          + declared
-          + chain_of("MET 1, GLY 2")
-
-      reported = record + declared + chain_of("MET 21, TRP -24A")
-      expect renumber(reported).output.utf8_lossy() == reported
-    }
-  }
-}
-
-test "DBREF2 and SEQADV keep their database numbers, even in this entry" {
-  dbref2 = "DBREF2 1ABC A     1ABC                               21          21\n"
-  rest = "  PDB  1ABC      ALA    21 CONFLICT\n{seqres("A", "GLY")}"
-  expect renumber("{dbref2}SEQADV 1ABC GLY A   21{rest}{chain_of("GLY 21")}").output.utf8_lossy()
-    == "{dbref2}SEQADV 1ABC GLY A    1{rest}{chain_of("GLY 1")}"
-}
-
-// Each kind of record. The last residue in each is in chain ?, and has the number ####.
-const record_forms: List<Text> = [
-  "ANISOU    1  N   GLY ?####",
-  "SIGATM    1  N   GLY ?####",
-  "SIGUIJ    1  N   GLY ?####",
-  "TER       1      GLY ?####",
-  "HELIX    1   1 GLY A    7  GLY ? ####",
-  "SHEET    2   A 2 GLY A   7  GLY A   7 -1  N  GLY A   7   O  GLY ?####",
-  "TURN     1 S1A GLY A   7  GLY ?####",
-  "SSBOND   1 GLY A    7    GLY ? ####",
-  "CISPEP   1 GLY A    7    GLY ? ####",
-  "LINK         O   GLY A   7                 N   GLY ?####",
-  "LINKR        O   GLY A   7                 N   GLY ?####",
-  "SLTBRG       O   GLY A   7                 N   GLY ?####",
-  "HYDBND       N   GLY A    7    H   ? ####",
-  "SITE     1 AC1  2 GLY A   7  GLY ?####",
-  "MODRES 1ABC GLY ? ####  GLY",
-  "SEQADV 1ABC GLY ? ####",
-  "HET    GLY  ?####",
-  "DBREF  1ABC ? ####",
-  "DBREF1 1ABC ? ####",
-]
-
-fn filled_in(form: Str, chain: Str, number: Str) -> Text {
-  "{form.replace("?", chain).replace("####", number.pad_start(4))}\n"
-}
-
-const one_link = seqres("A", "GLY") + amino(" GLY A   7", 0)
-
-test "one warning gives every line whose record refers to a chain that isn't there" {
-  form = each(record_forms)
-  var head = ""
-  for chain in ["Z", "A", " ", "Z"] { head.add(filled_in(form, chain, "7")) }
-  head.add(filled_in(form, " ", ""))
-
-  input = head + one_link
-  renumbered = renumber(input)
-  expect renumbered.output.utf8_lossy()
-    == input.replace("A   7", "A   1").replace("A    7", "A    1")
-  expect renumbered.unchanged.is_empty()
-  expect renumbered.table_text == renumber(one_link).table_text
-
-  warning = "records refer to a chain that has no atoms and no SEQRES, on lines 1, 3, 4"
-  expect renumbered.warnings == [warning]
-
-  // It doesn't matter whether anything else is renumbered.
-  expect renumber(renumbered.output).warnings == [warning]
-  expect renumber(head + amino(" GLY A   7", 0)).warnings == [warning]
-}
-
-fn missing_residue_warning(lines: Str) -> Text {
-  "records refer to a chain that has no atoms and no SEQRES, or to a residue that's missing from "
-    + "a chain of only ligands and waters, on {lines}"
-}
-
-test "the same warning gives the records about a residue that a chain of ligands lacks" {
-  form = each(record_forms)
-  head = filled_in(form, "Z", "7") + filled_in(form, "Y", "7") + filled_in(form, "Z", "8")
-  rest = one_link + amino(" GLY Z   7", 9, "HETATM")
-
-  // A DBREF's end means a link, and a HYDBND's hydrogen has no name.
-  lines = if form.starts_with("DBREF") { "lines 1, 2, 3" } else { "lines 2, 3" }
-  expect renumber(head + rest).warnings == [missing_residue_warning(lines)]
-  expect renumber(head + one_link + water("Z   7")).warnings
-    == [missing_residue_warning(if form.starts_with("HYDBND") { lines } else { "lines 1, 2, 3" })]
-}
-
-test "a chain that has links or a SEQRES gets no such warning" {
-  chain_z = each(seqres("Z", "GLY"), seqres("Z", "GLY") + water("Z   1"), amino(" GLY Z   8", 9))
-  expect renumber(filled_in(each(record_forms), "Z", "7") + one_link + chain_z).warnings.is_empty()
-}
-
-test "nor does a remark" {
-  start = each("REMARK 465    ", "REMARK 500    ", "CAVEAT     1ABC", "FTNOTE   1    ")
-  expect renumber("{start} GLY {each("Z", " ")}   7\n{one_link}").warnings.is_empty()
-}
-
-const selection_parts: List<Text> = [
-  " ", "CHAIN A", " AND ", "RESID ", "RESIDUES ", "RESIDUE RANGE : ", "A", "(", ")", "-", ":", "|",
-  " THROUGH ", "SELECTION:",
-]
-
-type Part = Int where 0 <= it < 14
-type Parts = List<Part> where it.size <= 5
-
-fn text_of(parts: Parts) -> Text { parts.map(i => selection_parts[i]).join("") }
-
-test "an old number after SELECTION: or a bar is renumbered or warned of, whatever lies around it" (
-  before: Parts,
-  between: Parts,
-  after: Parts,
-) {
-  start = each(
-    selecting + text_of(before),
-    "REMARK   3    {text_of(before)}|",
-    "REMARK   3    {text_of(before)}|  ",
-  )
-  middle = each(text_of(between), "  A   111  A   113 ")
-  line = remark_after("{start}111{middle}113{text_of(after)}")
-  expect line.ends_with("(warned)") or not (line.contains("111") or line.contains("113"))
 }

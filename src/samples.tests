@@ -1,4 +1,5 @@
-// Builds small PDB files for the tests.
+// Builds small PDB files for the tests, and tries a remark in one.
+import ./renumber { renumber }
 
 // One atom on the x axis. `residue` is columns 17 to 27, as in "AGLY A  12B".
 pub fn atom(name: Str, residue: Str, x: F64, record: Str = "ATOM") -> Text {
@@ -64,3 +65,15 @@ pub fn missing(rows: [Str]) -> Text { rows.map(row => "REMARK 465     {row}\n").
 
 // What comes before a selection on its line.
 pub const selecting = "REMARK   3    SELECTION: "
+
+const three_links = seqres("A", "CYS M3L CYS")
+  + amino(" CYS A 111", 0)
+  + amino(" M3L A 112", 1, "HETATM")
+  + amino(" CYS A 113", 2)
+
+// A remark about those links as it comes out, with a note if it gets a warning.
+pub fn remark_after(remark: Str, rest: Str = "") -> Text {
+  renumbered = renumber("{remark}\n{three_links}{rest}")
+  line = renumbered.output.utf8_lossy().lines()[0]
+  if renumbered.warnings.is_empty() { line } else { "{line} (warned)" }
+}
