@@ -157,6 +157,19 @@ test "whatever fails, the output is the old file or the whole new one" with scen
   })
 }
 
+test "a residue number with five digits refuses the whole file" with scenarios {
+  input = """
+    SEQRES   1 A    2  MET LYS
+    ATOM      1  CA  MET A9999       0.000   0.000   0.000
+    ATOM      2  CA  LYS A10000      3.800   0.000   0.000
+    TER
+    END
+
+    """
+  message = "line 3: expected a residue number in columns 23-26, and then a blank or a letter"
+  expect_run(input, refusal(2, message), none)
+}
+
 // --- Alignment ---
 
 test "a chain that aligns in two ways is reported and left unchanged" with scenarios {
@@ -207,6 +220,89 @@ test "a report gives every wrong name" with scenarios {
   expect_run(two_alanines, CommandResult { exit_code: 1, stdout: heading, stderr }, two_alanines)
 }
 
+test "two models get one numbering, and a second run changes nothing" with scenarios {
+  input = """
+    REMARK 465     MET A    -1
+    REMARK 465     GLY A    90
+    SEQRES   1 A    6  MET CYS SER LYS CYS GLY
+    MODRES 1ABC SEP A   12  SER
+    SSBOND   1 CYS A   11    CYS A   14
+    MODEL        1
+    ATOM      1  CA  CYS A  11       3.800   0.000   0.000
+    HETATM    2  CA  SEP A  12       7.600   0.000   0.000
+    ATOM      3  CA  LYS A  13      11.400   0.000   0.000
+    TER
+    HETATM    4  O   HOH A   3       0.000  20.000   0.000
+    ENDMDL
+    MODEL        2
+    HETATM    5  CA  SEP A  12       7.600   0.000   0.000
+    ATOM      6  CA  LYS A  13      11.400   0.000   0.000
+    ATOM      7  CA  CYS A  14      15.200   0.000   0.000
+    TER
+    HETATM    8  O   HOH A   3       0.000  20.000   0.000
+    ENDMDL
+    END
+
+    """
+  stdout = heading + """
+    A      MET       -1    1  not seen
+    A      CYS       11    2
+    A      SEP       12    3
+    A      LYS       13    4
+    A      CYS       14    5
+    A      GLY       90    6  not seen
+    A      HOH        3    7  not in the sequence
+
+    """
+  saved = input
+    .replace("HOH A   3", "HOH A   7")
+    .replace("A    -1", "A     1")
+    .replace("A    90", "A     6")
+    .replace("A   11", "A    2")
+    .replace("A   12", "A    3")
+    .replace("A   14", "A    5")
+    .replace("A  11", "A   2")
+    .replace("A  12", "A   3")
+    .replace("A  13", "A   4")
+    .replace("A  14", "A   5")
+  expect_run(input, CommandResult { stdout }, saved)
+
+  second_table = heading + """
+    A      MET        1    1  not seen
+    A      CYS        2    2
+    A      SEP        3    3
+    A      LYS        4    4
+    A      CYS        5    5
+    A      GLY        6    6  not seen
+
+    """
+  expect_run(saved, CommandResult { stdout: second_table }, saved)
+}
+
+test "a strand of DNA in the blank chain is renumbered, and keeps its CR LF" with scenarios {
+  lines = """
+    SEQRES   1      5   DG  DA  DT  DT  DC
+    ATOM      1  P    DA    -1       0.000   0.000   0.000
+    ATOM      2  P    DT     0       6.500   0.000   0.000
+    ATOM      3  P    DC     2      19.500   0.000   0.000
+    TER
+    END
+
+    """
+  input = lines.replace("\n", "\r\n")
+  stdout = heading + """
+    _      DA        -1    2
+    _      DT         0    3
+    _      DC         2    5
+
+    """
+  saved = input
+    .replace("DA    -1", "DA     2")
+    .replace("DT     0", "DT     3")
+    .replace("DC     2", "DC     5")
+  expect_run(input, CommandResult { stdout }, saved)
+}
+
 // --- Alternative positions ---
 
 test "a residue's alternatives share its number, though its backbone has no letter" with scenarios {
@@ -226,6 +322,34 @@ test "a residue's alternatives share its number, though its backbone has no lett
   expect_run(input, CommandResult { stdout }, saved)
 }
 
+test "alternatives may come in blocks, and a water after the TER isn't one" with scenarios {
+  input = """
+    SEQRES   1 A    3  MET SER GLY
+    ATOM      1  CA  MET A   2       0.000   0.000   0.000
+    ATOM      2  CA ASER A   3       3.800   0.000   0.000
+    ATOM      3  CA AGLY A   4       7.600   0.000   0.000
+    ATOM      4  CA BPRO A   3       3.800   0.300   0.000
+    ATOM      5  CA BGLY A   4       7.600   0.300   0.000
+    TER
+    HETATM    6  O  CHOH A   3       0.000  20.000   0.000
+    END
+
+    """
+  stdout = heading + """
+    A      MET        2    1
+    A      SER        3    2
+    A      GLY        4    3
+    A      HOH        3    4  not in the sequence
+
+    """
+  saved = input
+    .replace("A   2", "A   1")
+    .replace("A   3", "A   2")
+    .replace("A   4", "A   3")
+    .replace("HOH A   2", "HOH A   4")
+  expect_run(input, CommandResult { stdout }, saved)
+}
+
 // --- Links and ligands ---
 
 test "a free amino acid in ATOM records after the TER stops its chain" with scenarios {
@@ -235,6 +359,30 @@ test "a free amino acid in ATOM records after the TER stops its chain" with scen
     + "be bonded to the link before it; a ligand belongs in HETATM records\n"
   ran = CommandResult { exit_code: 1, stdout: heading + b_rows, stderr }
   expect_run(input, ran, with_new_b(input))
+}
+
+test "so does a lone link after another chain's TER" with scenarios {
+  input = """
+    SEQRES   1 A    4  MET LYS VAL PHE
+    SEQRES   1 B    2  GLY ALA
+    ATOM      1  CA  MET A  11       0.000   0.000   0.000
+    ATOM      2  CA  LYS A  12       3.800   0.000   0.000
+    ATOM      3  CA  GLY B   8       0.000   0.000  30.000
+    ATOM      4  CA  ALA B   9       3.800   0.000  30.000
+    TER
+    ATOM      5  CA  PHE A  14      11.400   0.000   0.000
+    END
+
+    """
+  stdout = heading + """
+    B      GLY        8    1
+    B      ALA        9    2
+
+    """
+  stderr = "renumber: chain A is left unchanged: PHE A 14 comes after a TER, and isn't shown to "
+    + "be bonded to the link before it; a ligand belongs in HETATM records\n"
+  saved = input.replace("B   8", "B   1").replace("B   9", "B   2")
+  expect_run(input, CommandResult { exit_code: 1, stdout, stderr }, saved)
 }
 
 const glutamate = "ATOM      6  CA  GLU A  26      18.000   0.000   0.000  1.00 20.00           C\n"
@@ -549,6 +697,68 @@ test "a range that comes to pick other residues is renumbered, with a warning" w
     CommandResult { stdout, stderr },
     after + with_a_fusion([1, 2, 3, 4, 5, 6, 7, 1, 2]),
   )
+}
+
+test "a range over two chains is compared in just those two, up to its ends" with scenarios {
+  input = """
+    REMARK   3    RESIDUE RANGE :   A    44        C    43
+    REMARK   3    RESIDUE RANGE :   A    44        B    44
+    SEQRES   1 A    2  MET LYS
+    SEQRES   1 B    2  MET LYS
+    SEQRES   1 C    2  MET LYS
+    ATOM      1  CA  MET A  43       0.000   0.000   0.000
+    ATOM      2  CA  LYS A  44       3.800   0.000   0.000
+    TER
+    ATOM      3  CA  MET B  43       0.000   0.000  30.000
+    ATOM      4  CA  LYS B  44       3.800   0.000  30.000
+    TER
+    ATOM      5  CA  MET C  43       0.000   0.000  60.000
+    ATOM      6  CA  LYS C  44       3.800   0.000  60.000
+    TER
+    HETATM    7  O   HOH B  10       0.000  20.000  30.000
+    END
+
+    """
+  stdout = heading + """
+    A      MET       43    1
+    A      LYS       44    2
+    B      MET       43    1
+    B      LYS       44    2
+    C      MET       43    1
+    C      LYS       44    2
+
+    """
+  stderr = "renumber: warning: ranges now pick other residues, on line 2\n"
+  saved = input.replace(" 43", "  1").replace(" 44", "  2")
+  expect_run(input, CommandResult { stdout, stderr }, saved)
+}
+
+test "in a chain that doesn't change, a selection is warned of and a reference isn't"
+    with scenarios {
+  input = """
+    REMARK 500    TRP B  77
+    REMARK   3    SELECTION: CHAIN B AND RESID 1:99
+    REMARK 999 NEAR LYS A 44
+    SEQRES   1 A    2  MET LYS
+    SEQRES   1 B    2  GLY ALA
+    ATOM      1  CA  MET A  43       0.000   0.000   0.000
+    ATOM      2  CA  LYS A  44       3.800   0.000   0.000
+    TER
+    ATOM      3  CA  GLY B   1       0.000   0.000  30.000
+    ATOM      4  CA  ALA B   2       3.800   0.000  30.000
+    TER
+    END
+
+    """
+  stdout = heading + """
+    A      MET       43    1
+    A      LYS       44    2
+    B      GLY        1    1
+    B      ALA        2    2
+
+    """
+  saved = input.replace("A  43", "A   1").replace("A  44", "A   2")
+  expect_run(input, CommandResult { stdout, stderr: stale_warning("lines 2, 3") }, saved)
 }
 
 // --- Decisions ---

@@ -103,6 +103,15 @@ test "a selection that has no room stays, and so picks no other residues by new 
   expect warnings_for("{Form.colon.before} 1: 2", rest) == shifted_warning
 }
 
+test "a range isn't compared if a selection of its chain stays on the same line" {
+  rest = seqres("A", "MET LYS VAL") + chain_of("MET 1, LYS 50, VAL 2")
+  both = "{Form.refmac.before}   1        A     2 SELECTION: CHAIN"
+  stale = "remarks may still have old numbers, on line 1"
+  expect warnings_for("{both} A AND RESID 1:99", rest) == stale
+  expect warnings_for("{both} B AND RESID 1:99", rest) == "{stale}; {shifted_warning}"
+  expect warnings_for("{both} A AND RESID 1:1", rest) == shifted_warning
+}
+
 test "a range over two chains picks the end of one and the start of the other" {
   range = "{Form.refmac.before}  44        B    44"
   rest = seqres("A", "MET LYS")

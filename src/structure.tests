@@ -88,3 +88,26 @@ test "a compound with no letter at first is an alternative only by all its lette
     each(other, "TER\n" + other + side_chain, other + other.replace("ACSO", "BCSO") + side_chain)
   expect listed(chain_a(backbone + apart).models[0]) == "CYS 1, CSO 1"
 }
+
+test "another chain's TER doesn't divide them" {
+  between = water("B   1") + "TER\n"
+  expect listed(chain_a(amino("ASER A   1", 0) + between + amino("BPRO A   1", 0)).models[0])
+    == "SER/PRO 1"
+}
+
+test "compounds that share a letter are alternatives if the second begins with a new one" {
+  (serine, proline) = (atom("OG", "ASER A   1", 0.0), atom("CG", "BPRO A   1", 0.0))
+  shared = atom("CD", "APRO A   1", 0.0)
+  expect listed(chain_a(serine + proline + shared).models[0]) == "SER/PRO 1"
+  expect listed(chain_a(serine + proline + serine.replace("ASER", "BSER")).models[0]) == "SER/PRO 1"
+  expect listed(chain_a(serine + shared + proline).models[0]) == "SER 1, PRO 1"
+  expect listed(chain_a(serine + water("A   1") + proline + shared).models[0])
+    == "SER 1, HOH 1, PRO 1"
+}
+
+test "of two atoms that are doubles, the backbone keeps the one that's listed first" {
+  letters = atom("OG", "ASER A   1", 0.0) + atom("CG", "BPRO A   1", 0.0)
+  doubles = atom("CA", " PRO A   1", 9.0) + atom("CA", " SER A   1", 0.0)
+  residue = chain_a(letters + doubles).models[0][0]
+  expect residue.is_repeated and residue.backbone.map(kept => kept.point.x) == [9.0]
+}
