@@ -7,13 +7,14 @@ pub const highest_number = 9999
 pub type Number = Int where -999 <= it <= highest_number
 pub type NewNumber = Int where 1 <= it <= highest_number
 
-// A database's range gives each number five columns.
-pub type Width = Int where number_width <= it <= 5
-
-// A number in a selection may have fewer columns than a record's.
-pub type Room = Int where 1 <= it <= 5
+// How many columns a number has. A database's range gives it five, and a selection may give it
+// fewer than a record does.
+pub type Width = Int where 1 <= it <= 5
 
 pub data Label { number: Number, letter: u8? = none }
+
+// Puts labels in order, by number and then letter. One with no letter comes first.
+pub fn Label.rank(self) -> Int { @number * 256 + Int(@letter else 0) }
 
 pub Label is Shown {
   fn text(self) -> Text {
@@ -41,7 +42,7 @@ pub spec fn may_write(line: [u8], at: Int, width: Int, i: Int, byte: u8) -> Bool
 }
 
 // The columns at `at` hold exactly this number, right-aligned, and no letter follows them.
-pub spec fn shows(line: [u8], at: Int, width: Room, number: Int) -> Bool {
+pub spec fn shows(line: [u8], at: Int, width: Width, number: Int) -> Bool {
   end = at + width
   if at < 0 or end > line.size { return false }
 
@@ -68,7 +69,7 @@ spec fn worth(byte: u8) -> Int {
 
 spec fn is_letter(byte: u8) -> Bool { 'A' <= byte <= 'Z' or 'a' <= byte <= 'z' }
 
-pub table highest_in(width: Room) -> NewNumber {
+pub table highest_in(width: Width) -> NewNumber {
   1    => 9
   2    => 99
   3    => 999
@@ -76,7 +77,7 @@ pub table highest_in(width: Room) -> NewNumber {
 }
 
 // Replaces the label at `at` with a number that has no insertion letter.
-pub fn write(edit line: [u8], at: Size, number: NewNumber, width: Room = number_width) {
+pub fn write(edit line: [u8], at: Size, number: NewNumber, width: Width = number_width) {
   require at + width <= line.size
   proved require number <= highest_in(width)
   claim shows(line, at, width, number)

@@ -217,10 +217,7 @@ fn is_link_too(reference: Reference, chain: Chain, known: Entries) -> Bool {
 }
 
 pub fn Plan.in_order(self) -> List<Entry> {
-  @entries.keys().sorted_by(entry => {
-    label = entry.label_after()
-    (label.number, label.letter else 0)
-  })
+  @entries.keys().sorted_by(entry => entry.label_after().rank())
 }
 
 pub fn Plan.changes_anything(self) -> Bool { @entries.any(entry => entry.is_changed()) }

@@ -37,10 +37,8 @@ data Move { before: Int, after: Int }
 const lowest = Move { before: Int.min_value(), after: Int.min_value() }
 const highest = Move { before: Int.max_value(), after: Int.max_value() }
 
-fn rank(label: Label) -> Int { label.number * 256 + Int(label.letter else 0) }
-
 fn move_of(entry: Entry) -> Move {
-  Move { before: rank(entry.label), after: rank(entry.label_after()) }
+  Move { before: entry.label.rank(), after: entry.label_after().rank() }
 }
 
 data Span { first: Move, last: Move }

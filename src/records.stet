@@ -20,6 +20,7 @@ pub Reference is Shown {
 
 // A reference in a line. Its number starts at the index `at`.
 pub data Mention { at: Size, width: Width = number_width, reference: Reference }
+  where width >= number_width
 
 // Each number lies within the line, and no two labels share a column.
 pub spec fn are_apart(found: [Mention], line_size: Int) -> Bool {

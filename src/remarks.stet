@@ -1,14 +1,12 @@
 // Finds the residues that a REMARK mentions. Each kind of remark has its own columns, and they vary
 // between programs, but all write a name, a blank, the chain and a right-aligned number.
+import ./characters { blank, digits, word_bytes }
 import ./labels { number_width }
 import ./records { Mention, Reference, Target }
 import ./selections { Selection }
 
 const text_start = 11  // This is past "REMARK 500 ".
 const widest_field = 8
-const blank = ascii_set(" ")
-const digits = ascii_set_where(c => c.is_digit())
-const word_bytes = ascii_set_where(c => c.is_digit() or c.is_letter())
 
 pub data Remark {
   mentions: List<Mention> = [],

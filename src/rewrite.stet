@@ -1,5 +1,5 @@
 // Writes new numbers into a copy of the file. Nothing else makes output, and it never moves a byte.
-import ./labels { NewNumber, Room, may_write, shows }
+import ./labels { NewNumber, Width, may_write, shows }
 import ./lines { is_line, mentions_of, selection_of }
 import ./records { Mention, Reference }
 import ./selections { Selection }
@@ -41,7 +41,7 @@ spec fn has_ends(output: [u8], line: [u8], selection: Selection, first: Int?, la
     and is_labeled(output, line, selection.last.at, selection.last.width, last)
 }
 
-spec fn is_labeled(output: [u8], line: [u8], at: Int, width: Room, number: Int?) -> Bool {
+spec fn is_labeled(output: [u8], line: [u8], at: Int, width: Width, number: Int?) -> Bool {
   if number is some(given) { return shows(output, at, width, given) }
   output.size == line.size and every i in 0..line.size {
     if at <= i <= at + width { output[i] == line[i] }

@@ -1,15 +1,13 @@
 // Reads Phenix's plain TLS selections, such as "CHAIN A AND RESID 43:45". They have no columns, so
 // a new number has to fit in the old one's place and the blanks before it.
-import ./labels { Label, NewNumber, Room, number_width }
+import ./characters { blank, digits, word_bytes }
+import ./labels { Label, NewNumber, Width, number_width }
 import ./records { Reference }
 
 pub const heading = "SELECTION:"
-const blank = ascii_set(" ")
-const digits = ascii_set_where(c => c.is_digit())
-const word_bytes = ascii_set_where(c => c.is_digit() or c.is_letter())
 
 // A new number may take `width` columns from the index `at`. They end where the old number ends.
-pub data End { at: Size, width: Room, label: Label }
+pub data End { at: Size, width: Width, label: Label }
 
 // It takes up the rest of its line, from the index `start`.
 pub data Selection { start: Size, chain: u8, first: End, last: End, has_colon: Bool }

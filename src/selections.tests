@@ -156,8 +156,8 @@ fn layouts(first: Str, last: Str, new_first: Int, new_last: Int) -> List<(Text, 
 }
 
 fn in_place_of(label: Str, number: Int) -> Text? {
-  digits = if label.ends_with("A") { "{number} " } else { "{number}" }
-  if digits.size <= label.size { digits.pad_start(label.size) } else { none }
+  written = if label.ends_with("A") { "{number} " } else { "{number}" }
+  if written.size <= label.size { written.pad_start(label.size) } else { none }
 }
 
 test "a selection gets both its numbers if both have room, and otherwise the warning" {
