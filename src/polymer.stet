@@ -134,7 +134,7 @@ fn evident_links(model: [Residue], is_declared: [Bool], sequence: [Text]) -> Lis
   first = is_link.find(true) else model.size
   last = is_link.find_last_where(it_is => it_is) else 0
   for i, residue in model {
-    if i > last_in_atom_records and residue.follows_ter { break }
+    if residue.stretch.of_chain > model[last_in_atom_records].stretch.of_chain { break }
     if residue.is_given_ligand() { continue }
 
     // A standard amino acid in HETATM records is usually a free one, such as a substrate.
@@ -217,9 +217,10 @@ pub fn doubtful_ligands(id: u8, chain: Chain, parents: Parents) -> List<Referenc
   is_link = find_links(chain.models, chain.sequence, parents)
   var found = Set<Reference>()
   for m, model in chain.models {
-    stretches = Set.of(indexes_where(model.size, i => is_link[m][i]).map(i => model[i].ters_before))
+    stretches =
+      Set.of(indexes_where(model.size, i => is_link[m][i]).map(i => model[i].stretch.of_file))
     for i, residue in model {
-      if not is_link[m][i] and may_be_doubtful(residue) and stretches.has(residue.ters_before) {
+      if not is_link[m][i] and may_be_doubtful(residue) and stretches.has(residue.stretch.of_file) {
         found.add(residue.reference(id))
       }
     }
@@ -277,7 +278,7 @@ pub fn join(before: Residue, after: Residue) -> Join {
 // Tests whether the last link could just as well be a free residue, such as a substrate.
 pub fn may_end_in_ligand(links: [Residue]) -> Bool {
   [.., before, last] = links else return false
-  last.ters_before > links[0].ters_before and join(before, last) != :bonded
+  last.stretch.of_file > links[0].stretch.of_file and join(before, last) != :bonded
 }
 
 // The bonds that the order of the links doesn't show, each as the indexes of the link that comes

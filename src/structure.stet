@@ -38,6 +38,13 @@ fn BackboneAtom.is_double_of(self, other: BackboneAtom) -> Bool {
   (@alternative == ' ' or other.alternative == ' ') and @point.distance_to(other.point) > 3.0
 }
 
+// TER records divide a model into stretches. Two residues of a model have the same count just if no
+// TER of that kind lies between them.
+pub data Stretch {
+  of_file: Int = 0,   // This counts every TER.
+  of_chain: Int = 0,  // This counts those that come right after one of the chain's own atoms.
+}
+
 pub data Residue {
   label: Label,
   names: List<Text>,  // There are several if its alternative positions are different compounds.
@@ -46,8 +53,7 @@ pub data Residue {
   backbone: List<BackboneAtom> = [],
   points: List<Point> = [],  // Where all its atoms are, unless its records plainly make it a link.
   is_repeated: Bool = false,  // Two residues have this name and label, and can't be told apart.
-  follows_ter: Bool = false,  // A TER record lies between this residue and the one before it.
-  ters_before: Int = 0,  // How many TER records the file has before this residue, of any chain.
+  stretch: Stretch = Stretch {},  // Where its first atom lies among the TER records.
   given: Place? = none,  // What the curator decided about it.
 }
 
@@ -154,7 +160,7 @@ data OpenChain {
   residues: Model = [],
   indexes: Map<(Text, Label), Size> = Map(),
   since_ter: Map<Label, Size> = Map(),  // The latest residue with each label, since the last TER.
-  is_terminated: Bool = false,
+  ter_count: Int = 0,
 }
 
 data Reader {
@@ -327,11 +333,10 @@ fn Reader.end_model(edit self) {
 fn with_alternatives_joined(take residues: Model) -> Model {
   if residues.all(residue => residue.alternatives.is_empty()) { return residues }
 
-  var model = Model(), since_ter = Map<Label, List<Size>>()
+  var model = Model(), since_ter = Map<(Label, Int), List<Size>>()
   for residue in take residues {
-    if residue.follows_ter { since_ter.clear() }
     if not residue.alternatives.is_empty() {
-      edit earlier = since_ter.get_or_insert(residue.label, [])
+      edit earlier = since_ter.get_or_insert((residue.label, residue.stretch.of_chain), [])
       if earlier.first_where(i => residue.alternatives.all(letter => model[i].has_room_for(letter)))
           is some(index) {
         model[index].join(residue)
@@ -373,7 +378,7 @@ fn Reader.terminate_chain(edit self) {
   @ter_count += 1
   id = @last_chain else return
   edit open = @open.get(id) else return
-  open.is_terminated = true
+  open.ter_count += 1
   open.since_ter.clear()
 }
 
@@ -414,11 +419,9 @@ fn OpenChain.find_or_add(
     label,
     names: [name],
     is_hetero,
-    follows_ter: @is_terminated,
-    ters_before,
+    stretch: Stretch { of_file: ters_before, of_chain: @ter_count },
   })
 
-  @is_terminated = false
   @residues.size - 1
 }
 

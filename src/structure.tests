@@ -37,7 +37,7 @@ test "each model has its own residues" {
   model = "MODEL\n" + amino(" GLY A   1", 0) + "TER\n" + water("A   2") + "ENDMDL\n"
   chain = chain_a(model + model)
   expect chain.models.map(residues => listed(residues)) == ["GLY 1, HOH 2", "GLY 1, HOH 2"]
-  expect chain.models[1].map(residue => residue.follows_ter) == [false, true]
+  expect chain.models[1].map(residue => residue.stretch.of_chain) == [0, 1]
   expect chain.references.values() == [2, 6]
 }
 
@@ -59,9 +59,9 @@ test "either end of a model divides it from the next" {
   expect chain_a(glycine + each("MODEL        2\n", "ENDMDL\n") + glycine).models.size == 2
 }
 
-test "only the first residue after a TER follows it" {
+test "the residues after a TER are all in one new stretch" {
   chain = chain_a(amino(" GLY A   1", 0) + "TER\n" + water("A   2") + water("A   3"))
-  expect chain.models[0].map(residue => residue.follows_ter) == [false, true, false]
+  expect chain.models[0].map(residue => residue.stretch.of_chain) == [0, 1, 1]
 }
 
 test "a position with no letter and one with a letter are one atom, if they're close" {
