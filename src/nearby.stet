@@ -10,11 +10,11 @@ pub type Nearby { atoms: List<Atom> }
 pub fn Nearby.new(model: [Residue], indexes: [Size]) -> Nearby {
   var atoms = List<Atom>()
   for residue in indexes {
-    for point in model[residue].points {
-      if not point.x.is_nan() { atoms.push(Atom { point, residue }) }
-    }
+    for atom in model[residue].backbone { atoms.push(Atom { point: atom.point, residue }) }
+    for point in model[residue].other_points { atoms.push(Atom { point, residue }) }
   }
 
+  atoms.retain(atom => not atom.point.x.is_nan())
   atoms.sort_by(atom => atom.point.x)
   Nearby { atoms }
 }

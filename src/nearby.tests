@@ -11,7 +11,7 @@ test "it finds just what trying every atom does" (spots: List<Spot>, center: Spo
     label: Label { number: 1 },
     names: ["HOH"],
     is_hetero: true,
-    points: [spot.point(), stray],
+    other_points: [spot.point(), stray],
   })
 
   all = List<Size>.filled_by(model.size, i => i)

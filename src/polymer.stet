@@ -245,9 +245,7 @@ fn may_be_doubtful(residue: Residue) -> Bool {
 }
 
 // A standard residue in ATOM records is a link, unless the curator says otherwise.
-pub fn is_plain_link(residue: Residue) -> Bool {
-  not residue.is_hetero and has_standard_name(residue)
-}
+fn is_plain_link(residue: Residue) -> Bool { not residue.is_hetero and has_standard_name(residue) }
 
 fn has_standard_name(residue: Residue) -> Bool { residue.names.any(name => is_standard(name)) }
 

@@ -1,10 +1,10 @@
 // Reads a file's chains: what each declares, what was seen of it, and what refers to it.
+import ./alternatives { Atom, Compound }
 import ./decisions { Decisions, Place }
 import ./labels { Label, NewNumber }
 import ./lines {
   is_in_record, is_line, is_mentioned, is_record, is_selected, mentions_of, selection_of,
 }
-import ./polymer
 import ./ranges { Range }
 import ./records { Mention, Reference, byte_at, text_at }
 import ./remarks
@@ -48,13 +48,21 @@ pub data Stretch {
 pub data Residue {
   label: Label,
   names: List<Text>,  // There are several if its alternative positions are different compounds.
-  is_hetero: Bool,  // All its compounds are in HETATM records.
-  alternatives: List<u8> = [],  // The letters of its alternative positions.
+  is_hetero: Bool,    // All its compounds are in HETATM records.
   backbone: List<BackboneAtom> = [],
-  points: List<Point> = [],  // Where all its atoms are, unless its records plainly make it a link.
+  other_points: List<Point> = [],  // Where the rest of its atoms are.
   is_repeated: Bool = false,  // Two residues have this name and label, and can't be told apart.
   stretch: Stretch = Stretch {},  // Where its first atom lies among the TER records.
   given: Place? = none,  // What the curator decided about it.
+}
+
+pub fn Residue.add_backbone_atom(edit self, atom: BackboneAtom) {
+  if @backbone.any(other => atom.is_double_of(other)) {
+    @is_repeated = true
+    @other_points.push(atom.point)
+  } else {
+    @backbone.push(atom)
+  }
 }
 
 pub fn Residue.given_number(self) -> NewNumber? {
@@ -157,9 +165,8 @@ pub Unreadable is Shown {
 
 // What's been read of a chain in the current model.
 data OpenChain {
-  residues: Model = [],
+  compounds: List<Compound> = [],
   indexes: Map<(Text, Label), Size> = Map(),
-  since_ter: Map<Label, Size> = Map(),  // The latest residue with each label, since the last TER.
   ter_count: Int = 0,
 }
 
@@ -217,7 +224,7 @@ fn Reader.read_line(edit self, whole_line: [u8], line_number: Int) {
 
   if records.is_atom(line) {
     point = read_point(line) else fail Unreadable.bad_coordinates(line_number)
-    @add_atom(line, mentions[0].reference, point)
+    @add_atom(line, mentions[0].reference, point, line_number)
     return
   }
 
@@ -325,51 +332,7 @@ fn Reader.end_model(edit self) {
   claim @structure.builds_on(old @structure)
 
   for id, open in replace(edit @open, Map()) {
-    @structure.chain(id).models.push(with_alternatives_joined(open.residues))
-  }
-}
-
-// A compound's first atoms may have no letter, so only the whole model shows all the alternatives.
-fn with_alternatives_joined(take residues: Model) -> Model {
-  if residues.all(residue => residue.alternatives.is_empty()) { return residues }
-
-  var model = Model(), since_ter = Map<(Label, Int), List<Size>>()
-  for residue in take residues {
-    if not residue.alternatives.is_empty() {
-      edit earlier = since_ter.get_or_insert((residue.label, residue.stretch.of_chain), [])
-      if earlier.first_where(i => residue.alternatives.all(letter => model[i].has_room_for(letter)))
-          is some(index) {
-        model[index].join(residue)
-        continue
-      }
-
-      earlier.push(model.size)
-    }
-
-    model.push(residue)
-  }
-
-  model
-}
-
-fn Residue.join(edit self, other: Residue) {
-  for name in other.names { @add_compound(name, other.is_hetero) }
-  for atom in other.backbone { @add_backbone_atom(atom) }
-  @alternatives.extend(other.alternatives)
-  @points.extend(other.points)
-  if other.is_repeated { @is_repeated = true }
-}
-
-fn Residue.add_compound(edit self, take name: Text, is_hetero: Bool) {
-  @names.push(name)
-  if not is_hetero { @is_hetero = false }
-}
-
-fn Residue.add_backbone_atom(edit self, atom: BackboneAtom) {
-  if @backbone.any(other => atom.is_double_of(other)) {
-    @is_repeated = true
-  } else {
-    @backbone.push(atom)
+    @structure.chain(id).models.push(alternatives.join(open.compounds))
   }
 }
 
@@ -379,61 +342,33 @@ fn Reader.terminate_chain(edit self) {
   id = @last_chain else return
   edit open = @open.get(id) else return
   open.ter_count += 1
-  open.since_ter.clear()
 }
 
-fn Reader.add_atom(edit self, line: [u8], reference: Reference, point: Point) {
+// A compound's atoms needn't be together: some programs list each alternative position in a block.
+fn Reader.add_atom(edit self, line: [u8], reference: Reference, point: Point, line_number: Int) {
   @last_chain = reference.chain
   edit open = @open.get_or_insert(reference.chain, OpenChain {})
-  alternative = byte_at(line, 17)
-  index = open.find_or_add(line, reference.label, alternative, @ter_count)
-
-  edit residue = open.residues[index]
-  if alternative != ' ' { residue.alternatives.push_unique(alternative) }
-  if not polymer.is_plain_link(residue) { residue.points.push(point) }
-  role = role_of(line) else return
-  residue.add_backbone_atom(BackboneAtom { role, alternative, point })
-}
-
-// A residue's atoms needn't be together: some programs list each alternative position in a block.
-fn OpenChain.find_or_add(
-  edit self,
-  line: [u8],
-  label: Label,
-  alternative: u8,
-  ters_before: Int,
-) -> Size {
   name = text_at(line, 18, 3)
-  if @indexes.get((name, label)) is some(index) { return index }
-
-  is_hetero = line.starts_with("HETATM")
-  if @since_ter.get(label) is some(index) and @residues[index].has_room_for(alternative) {
-    @residues[index].add_compound(name, is_hetero)
-    @indexes[(name, label)] = index
-    return index
+  atom = Atom { line: line_number, letter: byte_at(line, 17), role: role_of(line, name), point }
+  index = open.indexes.get_or_insert((name, reference.label), open.compounds.size)
+  if index < open.compounds.size {
+    open.compounds[index].atoms.push(atom)
+    return
   }
 
-  @indexes[(name, label)] = @residues.size
-  @since_ter[label] = @residues.size
-  @residues.push(Residue {
-    label,
-    names: [name],
-    is_hetero,
-    stretch: Stretch { of_file: ters_before, of_chain: @ter_count },
+  open.compounds.push(Compound {
+    name,
+    label: reference.label,
+    is_hetero: line.starts_with("HETATM"),
+    stretch: Stretch { of_file: @ter_count, of_chain: open.ter_count },
+    atoms: [atom],
   })
-
-  @residues.size - 1
 }
 
-// Tests whether another compound could be this residue's, in the position with this letter.
-fn Residue.has_room_for(self, alternative: u8) -> Bool {
-  alternative != ' ' and not @alternatives.is_empty() and not @alternatives.has(alternative)
-}
-
-fn role_of(line: [u8]) -> Role? {
+fn role_of(line: [u8], compound_name: Str) -> Role? {
   name = text_at(line, 13, 4)
-  if name == text_at(line, 18, 3) { return none }  // This is an ion, such as calcium.
-  if name == "O3*" { return :oxygen_3 }            // This is its name in older files.
+  if name == compound_name { return none }  // This is an ion, such as calcium.
+  if name == "O3*" { return :oxygen_3 }     // This is its name in older files.
   try Role.all.first_where(role => role.atom_name == name)
 }
 
