@@ -1,4 +1,5 @@
 import ./samples { amino, chain_of, seqres, water }
+import ./reader
 
 const sample = seqres("S", "GLY")
   + chain_of("GLY 52A, ALA -3")
@@ -8,7 +9,7 @@ const sample = seqres("S", "GLY")
 
 // Each decision, as in "GLY A 52A>45", or why the text is refused.
 fn decided(text: Str) -> Text {
-  file = structure.read(sample)
+  file = reader.read(sample)
   chains = read(text, file) catch e { return "{e}" }
   var found = List<Text>()
   for _, decisions in chains {
@@ -77,6 +78,6 @@ test "a line's chain has to have atoms" {
 }
 
 test "any bytes are read or refused" (text: List<u8>) {
-  file = structure.read(sample)
+  file = reader.read(sample)
   _ = read(text, file) catch _ { return }
 }

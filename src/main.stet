@@ -2,8 +2,8 @@
 import cli
 import io
 import ./decisions
+import ./reader
 import ./renumber
-import ./structure
 
 // Renumbers the residues of a PDB file to follow its SEQRES sequence, and prints the old and new
 // numbers.
@@ -65,7 +65,7 @@ fn run(file: Path, place: Path?, out: Path?) -> Exit {
 
   renumbered = renumber.renumber(input, placing) catch e {
     message = match e {
-      structure.Unreadable(reason) => "{reason}"
+      reader.Unreadable(reason) => "{reason}"
       decisions.BadLine(reason) => "--place, {reason}"
     }
 

@@ -1,8 +1,9 @@
 import ./samples { amino, atom, chain_of, missing, models, nucleotide, padded, seqres, water }
+import ./reader
 
 // Chain A's entries, as in "GLY 52A>3".
 fn planned(input: Str) -> Text {
-  file = structure.read(input)
+  file = reader.read(input)
   chain = file.chains.get('A') else panic("there's no chain A")
   plan = plan_chain('A', chain, file.parents)
   if plan.entries.is_empty() { return "nothing to do" }

@@ -1,8 +1,9 @@
 import ./samples { amino, atom, chromophore, nucleotide, seqres, water }
+import ./reader
 
 // The first names of the links, in a chain that declares `sequence`.
 fn links_in(sequence: Str, lines: Str) -> Text {
-  file = structure.read(seqres("A", sequence) + lines)
+  file = reader.read(seqres("A", sequence) + lines)
   chain = file.chains.values()[0]
   var names = List<Text>()
   for i, is_link in find_links(chain.models, chain.sequence, file.parents)[0] {
@@ -45,7 +46,7 @@ test "an undeclared residue in the chain isn't mistaken for a ligand" {
 }
 
 fn join_in(lines: Str) -> Join {
-  model = structure.read(lines).chains.values()[0].models[0]
+  model = reader.read(lines).chains.values()[0].models[0]
   join(model[0], model[1])
 }
 
@@ -140,7 +141,7 @@ test "a bare phosphate at the end of a strand is a ligand" {
 }
 
 fn doubtful_in(lines: Str) -> Text {
-  file = structure.read(seqres("A", "GLY GLU") + lines)
+  file = reader.read(seqres("A", "GLY GLU") + lines)
   chain = file.chains.get('A') else panic("there's no chain A")
   doubtful_ligands('A', chain, file.parents).map(ligand => "{ligand}").join(", ")
 }

@@ -8,6 +8,7 @@ import ./links { alignment_of, are_named_rightly, has_link, is_fullest, is_place
 import ./plan { Plan, can_renumber }
 import ./polymer
 import ./problems { Problem }
+import ./reader
 import ./records { Reference, chain_name }
 import ./residues { links_by_model, residues_of }
 import ./rewrite {
@@ -201,7 +202,7 @@ pub fn renumber(input: [u8], placing: [u8] = []) -> Renumbered {
 
   // No decision is silently ignored.
   claim if succeeds {
-    structure.read(input) returns plain
+    reader.read(input) returns plain
       and decisions.read(placing, plain) returns decided
       and every id, its in decided {
         result.unchanged.any(report => report.chain == id)
@@ -212,7 +213,7 @@ pub fn renumber(input: [u8], placing: [u8] = []) -> Renumbered {
 
   // A chain that no decision names gets the numbers that the input alone gives it.
   claim if succeeds {
-    structure.read(input) returns plain
+    reader.read(input) returns plain
       and decisions.read(placing, plain) returns decided
       and every reference: Reference {
         decided.has(reference.chain)
@@ -221,7 +222,7 @@ pub fn renumber(input: [u8], placing: [u8] = []) -> Renumbered {
   }
 
   claim if succeeds {
-    structure.read(input) returns plain
+    reader.read(input) returns plain
       and decisions.read(placing, plain) returns decided
       and every selection: Selection {
         decided.has(selection.chain) or carries_planned(result.output, input, selection, plain)
@@ -317,12 +318,12 @@ pub fn renumber(input: [u8], placing: [u8] = []) -> Renumbered {
 fn read(input: [u8], placing: [u8]) -> Structure {
   claim if succeeds { result.is_filed() and result.overlooks_nothing(input) }
   claim if succeeds {
-    structure.read(input) returns plain
+    reader.read(input) returns plain
       and decisions.read(placing, plain) returns decided
       and decisions.is_applied(result, plain, decided)
   }
 
-  var file = structure.read(input)
+  var file = reader.read(input)
   decided = decisions.read(placing, file)
   decisions.apply(edit file, decided)
   file

@@ -41,7 +41,7 @@ fn check_file(chains: [Draft], model_count: Int, ending: Str, placed: [Int] = []
     authored.map(chain => if chain.reason_to_refuse() is none { chain.renumbered() } else { chain })
   input = file_of(authored, authored).replace("\n", ending)
   if not input.contains("ATOM") and not input.contains("HETATM") {
-    expect renumber(input) fails structure.Unreadable.no_atoms
+    expect renumber(input) fails reader.Unreadable.no_atoms
     return
   }
 

@@ -89,7 +89,7 @@ spec fn may_write_end(line: [u8], i: Int, byte: u8) -> Bool {
     or may_write(line, selection.last.at, selection.last.width, i, byte)
 }
 
-// The input must be one that `structure.read` has accepted.
+// The input must be one that `reader.read` has accepted.
 pub fn rewrite(input: [u8], numbers: NewNumbers) -> List<u8> {
   claim result.size == input.size
   claim every start: Int, end: Int {

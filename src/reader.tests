@@ -1,4 +1,5 @@
 import ./samples { amino, atom, seqres, water }
+import ./structure { Model }
 
 fn chain_a(input: Str) -> Chain { read(input).chains.get('A') else panic("there's no chain A") }
 
