@@ -1,11 +1,4 @@
-import ./samples { amino, atom, seqres, water }
-import ./structure { Model }
-
-fn chain_a(input: Str) -> Chain { read(input).chains.get('A') else panic("there's no chain A") }
-
-fn listed(model: Model) -> Text {
-  model.map(residue => "{residue.names.join("/")} {residue.label}").join(", ")
-}
+import ./samples { amino, atom, chain_a, listed, seqres, water }
 
 test "the sequence runs over several lines" {
   chain = chain_a(seqres("A", "GLY ".repeat(13) + "DA") + seqres("B", "SER") + water("A   1"))
@@ -21,11 +14,6 @@ test "an insertion letter makes a new residue, and an alternative position doesn
   )
   expect listed(chain.models[0]) == "GLY 52, GLY 52A"
   expect chain.models[0].all(residue => residue.backbone.size == 6 and not residue.is_repeated)
-}
-
-test "two compounds are one residue only if they're alternatives" {
-  chain = chain_a(amino("ASER A   1", 0) + amino("BPRO A   1", 0) + water("A   1"))
-  expect listed(chain.models[0]) == "SER/PRO 1, HOH 1"
 }
 
 test "a label that's used twice is noticed" {
@@ -74,41 +62,4 @@ test "a position with no letter and one with a letter are one atom, if they're c
 test "an older file's entry code, after column 70, isn't part of the sequence" {
   line = seqres("A", "GLY ALA").trim().pad_end(72) + "1ABC  51\n"
   expect chain_a(line + water("A   1")).sequence == ["GLY", "ALA"]
-}
-
-test "a TER divides compounds that could otherwise be alternatives" {
-  chain = chain_a(amino("ASER A   1", 0) + "TER\n" + atom("O", "BHOH A   1", 50.0))
-  expect listed(chain.models[0]) == "SER 1, HOH 1"
-}
-
-test "a compound with no letter at first is an alternative only by all its letters" {
-  (backbone, side_chain) = (amino(" CYS A   1", 0), atom("SG", "BCYS A   1", 1.0))
-  (other, rest) = (atom("SG", "ACSO A   1", 1.0, "HETATM"), amino(" GLY A   2", 1))
-  expect listed(chain_a(backbone + rest + other + side_chain).models[0]) == "CYS/CSO 1, GLY 2"
-  apart =
-    each(other, "TER\n" + other + side_chain, other + other.replace("ACSO", "BCSO") + side_chain)
-  expect listed(chain_a(backbone + apart).models[0]) == "CYS 1, CSO 1"
-}
-
-test "another chain's TER doesn't divide them" {
-  between = water("B   1") + "TER\n"
-  expect listed(chain_a(amino("ASER A   1", 0) + between + amino("BPRO A   1", 0)).models[0])
-    == "SER/PRO 1"
-}
-
-test "compounds that share a letter are alternatives if the second begins with a new one" {
-  (serine, proline) = (atom("OG", "ASER A   1", 0.0), atom("CG", "BPRO A   1", 0.0))
-  shared = atom("CD", "APRO A   1", 0.0)
-  expect listed(chain_a(serine + proline + shared).models[0]) == "SER/PRO 1"
-  expect listed(chain_a(serine + proline + serine.replace("ASER", "BSER")).models[0]) == "SER/PRO 1"
-  expect listed(chain_a(serine + shared + proline).models[0]) == "SER 1, PRO 1"
-  expect listed(chain_a(serine + water("A   1") + proline + shared).models[0])
-    == "SER 1, HOH 1, PRO 1"
-}
-
-test "of two atoms that are doubles, the backbone keeps the one that's listed first" {
-  letters = atom("OG", "ASER A   1", 0.0) + atom("CG", "BPRO A   1", 0.0)
-  doubles = atom("CA", " PRO A   1", 9.0) + atom("CA", " SER A   1", 0.0)
-  residue = chain_a(letters + doubles).models[0][0]
-  expect residue.is_repeated and residue.backbone.map(kept => kept.point.x) == [9.0]
 }

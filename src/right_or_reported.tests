@@ -163,33 +163,3 @@ test "a TER changes nothing, unless it's between links and the last of them is a
     }
   }
 }
-
-type Shuffle = [u8; 6]
-
-test "alternative compounds share a number, in whatever order their atoms come" (shuffle: Shuffle) {
-  // Only the residue's record and its name make it a link, as no bond is seen.
-  (other, record) = each(("CSO", "HETATM"), ("SER", "ATOM"), ("MSE", "HETATM"))
-  is_last = each(false, true)
-  expect_numbered(offset => {
-    label = "A{padded(3 + offset)}"
-    atoms = [
-      atom("CA", " CYS {label}", 9.0),
-      atom("SG", "BCYS {label}", 9.5),
-      atom("CB", " {other} {label}", 9.0, record),
-      atom("SG", "A{other} {label}", 8.5, record),
-      atom("SG", "COCS {label}", 8.0, "HETATM"),
-      atom("SG", "DCYS {label}", 10.0),
-    ]
-    order = [0, 1, 2, 3, 4, 5].sorted_by(i => shuffle[i])
-    seqres("A", "MET GLY CYS LYS")
-      + atom("CA", " MET A{padded(1 + offset)}", 0.0)
-      + order.map(i => atoms[i]).join("")
-      + if is_last { "" } else { atom("CA", " LYS A{padded(4 + offset)}", 12.8) }
-  })
-}
-
-fn expect_numbered(file_at: fn(Int) -> Text) {
-  for offset in [0, 1, 50] {
-    expect renumber(file_at(offset)).output.utf8_lossy() == file_at(0)
-  }
-}

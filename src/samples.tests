@@ -1,5 +1,7 @@
-// Builds small PDB files for the tests, and tries a remark in one.
+// Builds small PDB files for the tests, and shows what the program makes of them.
+import ./reader
 import ./renumber { renumber }
+import ./structure { Chain, Model }
 
 // One atom on the x axis. `residue` is columns 17 to 27, as in "AGLY A  12B".
 pub fn atom(name: Str, residue: Str, x: F64, record: Str = "ATOM") -> Text {
@@ -76,4 +78,13 @@ pub fn remark_after(remark: Str, rest: Str = "") -> Text {
   renumbered = renumber("{remark}\n{three_links}{rest}")
   line = renumbered.output.utf8_lossy().lines()[0]
   if renumbered.warnings.is_empty() { line } else { "{line} (warned)" }
+}
+
+pub fn chain_a(input: Str) -> Chain {
+  reader.read(input).chains.get('A') else panic("there's no chain A")
+}
+
+// As in "SER/PRO 1, HOH 1".
+pub fn listed(model: Model) -> Text {
+  model.map(residue => "{residue.names.join("/")} {residue.label}").join(", ")
 }
