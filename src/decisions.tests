@@ -1,5 +1,5 @@
-import ./samples { amino, chain_of, seqres, water }
 import ./reader
+import ./samples { amino, chain_of, seqres, water }
 
 const sample = seqres("S", "GLY")
   + chain_of("GLY 52A, ALA -3")

@@ -2,7 +2,7 @@
 import ./entries { Entries, Entry, are_well_numbered }
 import ./labels { Label, NewNumber, Number }
 import ./links { are_seen }
-import ./polymer
+import ./naming
 import ./problems { Problem }
 import ./structure { Parents, Residue }
 
@@ -17,7 +17,7 @@ pub spec fn has_no_place(
   ligand.is_given_ligand()
     or (any entry in all { entry.kind == :seen and is_same(entry, ligand) })
     or every place, name in sequence {
-      if polymer.modified_names(ligand, parents).has(name) { is_filled(place, all) }
+      if naming.modified_names(ligand, parents).has(name) { is_filled(place, all) }
     }
 }
 
@@ -40,7 +40,7 @@ pub fn check(id: u8, seen: Entries, ligands: [Residue], sequence: [Text], parent
     invariant every other in ligands[..done] { has_no_place(other, seen.all, sequence, parents) }
 
     if ligand.is_given_ligand() { continue }
-    names = polymer.modified_names(ligand, parents)
+    names = naming.modified_names(ligand, parents)
     place = names.filter_map(name => empty.get(name)).first() else continue
     reference = ligand.reference(id)
     if not seen.matching(reference).any(entry => is_same(entry, ligand)) {

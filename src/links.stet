@@ -1,7 +1,9 @@
 // Numbers the links that were seen, by their places in the sequence.
 import ./align { Link }
+import ./bonds
 import ./entries { Entries, Entry, are_well_numbered }
 import ./labels { Label, NewNumber, highest_number }
+import ./naming
 import ./polymer
 import ./problems { Problem, WrongName }
 import ./records { Reference }
@@ -76,7 +78,7 @@ pub spec fn has_alignments(
 // Each link that's bonded to the one before it has the next number.
 pub spec fn has_bonds(all: [Entry], model: [Residue]) -> Bool {
   every i in 1..model.size {
-    if polymer.join(model[i - 1], model[i]) == :bonded {
+    if bonds.join(model[i - 1], model[i]) == :bonded {
       any number: NewNumber {
         has_link(all, model[i - 1], number) and has_link(all, model[i], number + 1)
       }
@@ -249,7 +251,7 @@ fn Numbered.check_bonds(self, id: u8, model: [Residue]) {
 
   numbers = model.map(link => @number_of(id, link) else panic("every link has been numbered"))
   for i in 1..model.size {
-    if numbers[i] != numbers[i - 1] + 1 and polymer.join(model[i - 1], model[i]) == :bonded {
+    if numbers[i] != numbers[i - 1] + 1 and bonds.join(model[i - 1], model[i]) == :bonded {
       (before, link) = (model[i - 1].reference(id), model[i].reference(id))
       fail Problem.torn_apart(before, link, numbers[i - 1], numbers[i])
     }
@@ -298,8 +300,8 @@ fn links_of(model: [Residue], parents: Parents) -> List<Link> {
   }
 
   List.filled_by(model.size, i => Link {
-    names: polymer.known_names(model[i], parents),
-    join: if i == 0 { :unknown } else { polymer.join(model[i - 1], model[i]) },
+    names: naming.known_names(model[i], parents),
+    join: if i == 0 { :unknown } else { bonds.join(model[i - 1], model[i]) },
     given_place: model[i].given_number().map(number => Size(number - 1)),
   })
 }
@@ -324,7 +326,7 @@ fn check_last_link(id: u8, model: [Residue]) {
 
   // One that continues the backbone elsewhere is no ligand, but a link in the wrong place.
   last = model.size - 1
-  for (from, to) in polymer.stray_bonds(model) {
+  for (from, to) in bonds.stray_bonds(model) {
     if to == last {
       fail Problem.out_of_order(model[from].reference(id), model[last].reference(id))
     }
@@ -357,7 +359,7 @@ fn check_room(id: u8, sequence: [Text], model: [Residue]) {
 
 // An alignment takes the file's order to be the backbone's. Only a ring's closing bond may defy it.
 fn check_order(id: u8, sequence: [Text], model: [Residue], places: [Size]) {
-  for (from, to) in polymer.stray_bonds(model) {
+  for (from, to) in bonds.stray_bonds(model) {
     closes_ring = places[from] == sequence.size - 1 and places[to] == 0
     if not closes_ring {
       fail Problem.out_of_order(model[from].reference(id), model[to].reference(id))

@@ -2,7 +2,7 @@
 // none of it changes.
 import ./decisions { Decisions }
 import ./entries { Entries, Entry, could_mean, is_identified }
-import ./polymer
+import ./naming
 import ./problems { Problem }
 import ./ranges { picks_others }
 import ./records { Reference }
@@ -299,5 +299,5 @@ fn may_mean_ligand(reference: Reference, known: Entries) -> Bool {
 // A name that the chain has counts too, since such a residue may be about to get this number.
 fn could_be_residue(reference: Reference, known: Entries) -> Bool {
   :named(name) = reference.target else return true
-  polymer.is_standard(name) or known.has_name(name)
+  naming.is_standard(name) or known.has_name(name)
 }

@@ -1,5 +1,5 @@
-import ./samples { amino, atom, chain_of, missing, models, nucleotide, padded, seqres, water }
 import ./reader
+import ./samples { amino, atom, chain_of, missing, models, nucleotide, padded, seqres, water }
 
 // Chain A's entries, as in "GLY 52A>3".
 fn planned(input: Str) -> Text {

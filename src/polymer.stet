@@ -1,46 +1,17 @@
-// Tells a chain's links from its ligands and waters, and finds where its backbone is broken.
-import ./align { Join }
+// Tells a chain's links from its ligands and waters.
+import ./bonds { are_bonded, reaches, touching }
 import ./labels { Label }
+import ./naming
 import ./nearby { Nearby }
 import ./records { Reference }
 import ./structure { Chain, Model, Parents, Residue, Role }
 import ./vacancies { Vacancies }
 
-const amino_acids: Set<Text> =
-  set_of("ALA ARG ASN ASP CYS GLN GLU GLY HIS ILE LEU LYS MET PHE PRO SER THR TRP TYR VAL UNK")
-
-const nucleotides: Set<Text> = set_of("A C G U I N DA DC DG DT DU DI DN")
-
-fn set_of(names: Str) -> Set<Text> { Set.of(names.words().map(name => "{name}")) }
-
-pub fn is_standard(name: Str) -> Bool { amino_acids.has(name) or nucleotides.has(name) }
-
-// The names that a residue answers to: its own, and those that it's a modified form of.
-pub fn known_names(residue: Residue, parents: Parents) -> List<Text> {
-  with_parents(residue.names, parents)
-}
-
-// The same, of just its nonstandard compounds. It's no ligand while an empty place has one of
-// these.
-pub fn modified_names(residue: Residue, parents: Parents) -> List<Text> {
-  with_parents(residue.names.filter(name => not is_standard(name)), parents)
-}
-
-fn with_parents(own: [Text], parents: Parents) -> List<Text> {
-  var names = copy own
-  for name in own {
-    for parent in (parents.get(name) else []) { names.push_unique(parent) }
-    if name == "MSE" { names.push_unique("MET") }  // Selenomethionine often has no MODRES record.
-  }
-
-  names
-}
-
 // Says which of each model's residues belong to the sequence.
 pub fn find_links(models: [Model], sequence: [Text], parents: Parents) -> List<List<Bool>> {
   declared = Set.of(sequence)
   is_declared = models.map(model => {
-    model.map(residue => known_names(residue, parents).any(name => declared.has(name)))
+    model.map(residue => naming.known_names(residue, parents).any(name => declared.has(name)))
   })
 
   var is_link = List.filled_by(models.size, m => evident_links(models[m], is_declared[m], sequence))
@@ -87,7 +58,7 @@ fn vacancies_of(
       if link.given_number() is some(number) and sequence.get(number - 1) is some(name) {
         vacancies.add_link([name])
       } else {
-        vacancies.add_link(known_names(link, parents))
+        vacancies.add_link(naming.known_names(link, parents))
       }
     }
   }
@@ -104,8 +75,8 @@ fn fill(
 ) -> List<Size> {
   var added = List<Size>()
   for i in waiting {
-    if vacancies.has_room_for(modified_names(model[i], parents)) {
-      vacancies.add_link(known_names(model[i], parents))
+    if vacancies.has_room_for(naming.modified_names(model[i], parents)) {
+      vacancies.add_link(naming.known_names(model[i], parents))
       added.push(i)
     }
   }
@@ -119,11 +90,11 @@ fn evident_links(model: [Residue], is_declared: [Bool], sequence: [Text]) -> Lis
   var is_link = List.filled_by(model.size, i => {
     not model[i].is_hetero
       and not model[i].is_given_ligand()
-      and (is_declared[i] or has_standard_name(model[i]))
+      and (is_declared[i] or naming.has_standard_name(model[i]))
   })
 
   // Beside a protein, a sugar's atoms are a cofactor's, such as ATP.
-  is_nucleic = sequence.any(name => nucleotides.has(name))
+  is_nucleic = sequence.any(name => naming.is_nucleotide(name))
 
   // A placed residue may lie among the ligands, so it doesn't move the TER that ends the chain.
   last_in_atom_records = is_link.find_last_where(it_is => it_is) else 0
@@ -138,8 +109,8 @@ fn evident_links(model: [Residue], is_declared: [Bool], sequence: [Text]) -> Lis
     if residue.is_given_ligand() { continue }
 
     // A standard amino acid in HETATM records is usually a free one, such as a substrate.
-    is_modified = is_declared[i] and not has_standard_name(residue)
-    has_backbone = has_atom(residue, :alpha_carbon) or (is_nucleic and has_atom(residue, :oxygen_3))
+    is_modified = is_declared[i] and not naming.has_standard_name(residue)
+    has_backbone = residue.has_atom(:alpha_carbon) or (is_nucleic and residue.has_atom(:oxygen_3))
     is_in_line = has_backbone and (not residue.is_hetero or first < i < last)
     if is_modified or is_in_line { is_link[i] = true }
   }
@@ -175,12 +146,8 @@ fn add_links(
 fn continues(residue: Residue, is_declared: Bool, link: Residue) -> Bool {
   // An ester bond isn't enough by itself, since a bare phosphate may end a strand.
   are_bonded(:peptide_bond, residue, link)
-    or ((is_declared or has_atom(residue, :alpha_carbon) or has_atom(residue, :oxygen_3))
+    or ((is_declared or residue.has_atom(:alpha_carbon) or residue.has_atom(:oxygen_3))
       and are_bonded(:ester_bond, residue, link))
-}
-
-fn are_bonded(probe: Probe, one: Residue, other: Residue) -> Bool {
-  reaches(probe, one, other) or reaches(probe, other, one)
 }
 
 // The residues that aren't links yet, and touch both the C before a break and the N after it.
@@ -194,16 +161,6 @@ fn bridges(model: [Residue], others: Nearby, is_link: [Bool]) -> List<Size> {
     found.append(
       touching(others, before, [:carbon]).filter(i => not is_link[i] and at_nitrogen.has(i))
     )
-  }
-
-  found
-}
-
-// Those with an atom of any name that's close enough to be bonded to one of these of the link's.
-fn touching(others: Nearby, link: Residue, roles: [Role]) -> List<Size> {
-  var found = List<Size>()
-  for atom in link.backbone {
-    if roles.has(atom.role) { found.append(others.within(bond_reach, atom.point)) }
   }
 
   found
@@ -239,81 +196,18 @@ pub fn doubtful_ligands(id: u8, chain: Chain, parents: Parents) -> List<Referenc
 }
 
 fn may_be_doubtful(residue: Residue) -> Bool {
-  [Role.nitrogen, :alpha_carbon, :carbon].all(role => has_atom(residue, role))
+  [Role.nitrogen, :alpha_carbon, :carbon].all(role => residue.has_atom(role))
     and residue.given is none
     and not is_plain_link(residue)
 }
 
 // A standard residue in ATOM records is a link, unless the curator says otherwise.
-fn is_plain_link(residue: Residue) -> Bool { not residue.is_hetero and has_standard_name(residue) }
-
-fn has_standard_name(residue: Residue) -> Bool { residue.names.any(name => is_standard(name)) }
-
-fn has_atom(residue: Residue, role: Role) -> Bool {
-  residue.backbone.any(atom => atom.role == role)
-}
-
-const bond_reach = 2.0
-
-// Ways to test whether one residue is bonded to the next, best first. The reach is in angstroms.
-table Probe     | from: Role    | to: Role      | reach: F64 {
-  peptide_bond  | :carbon       | :nitrogen     | bond_reach
-  ester_bond    | :oxygen_3     | :phosphorus   | bond_reach
-  alpha_carbons | :alpha_carbon | :alpha_carbon | 4.3
-  phosphates    | :phosphorus   | :phosphorus   | 8.0
-}
-
-pub fn join(before: Residue, after: Residue) -> Join {
-  for probe in Probe.all {
-    if has_atom(before, probe.from) and has_atom(after, probe.to) {
-      return if reaches(probe, before, after) { :bonded } else { :broken }
-    }
-  }
-
-  :unknown
+fn is_plain_link(residue: Residue) -> Bool {
+  not residue.is_hetero and naming.has_standard_name(residue)
 }
 
 // Tests whether the last link could just as well be a free residue, such as a substrate.
 pub fn may_end_in_ligand(links: [Residue]) -> Bool {
   [.., before, last] = links else return false
-  last.stretch.of_file > links[0].stretch.of_file and join(before, last) != :bonded
-}
-
-// The bonds that the order of the links doesn't show, each as the indexes of the link that comes
-// first in the backbone and of the one that comes next.
-pub fn stray_bonds(links: [Residue]) -> List<(Size, Size)> {
-  // Such a bond leaves a loose end where the links are listed, so only those need a search.
-  is_joined =
-    List.filled_by(links.size + 1, i => { 0 < i < links.size and has_bond(links[i - 1], links[i]) })
-
-  var found = List<(Size, Size)>()
-  for i, link in links {
-    if not is_joined[i + 1] and (has_atom(link, :carbon) or has_atom(link, :oxygen_3)) {
-      for j, other in links {
-        if j != i and has_bond(link, other) { found.push((i, j)) }
-      }
-    }
-
-    if not is_joined[i] and (has_atom(link, :nitrogen) or has_atom(link, :phosphorus)) {
-      for j, other in links {
-        if j != i and is_joined[j + 1] and has_bond(other, link) { found.push((j, i)) }
-      }
-    }
-  }
-
-  found
-}
-
-fn has_bond(before: Residue, after: Residue) -> Bool {
-  reaches(:peptide_bond, before, after) or reaches(:ester_bond, before, after)
-}
-
-// Any pair of alternative positions will do.
-fn reaches(probe: Probe, before: Residue, after: Residue) -> Bool {
-  before.backbone.any(from => {
-    from.role == probe.from
-      and after.backbone.any(
-        to => to.role == probe.to and from.point.distance_to(to.point) <= probe.reach
-      )
-  })
+  last.stretch.of_file > links[0].stretch.of_file and bonds.join(before, last) != :bonded
 }

@@ -1,5 +1,5 @@
-import ./samples { amino, atom, chromophore, nucleotide, seqres, water }
 import ./reader
+import ./samples { amino, atom, chromophore, nucleotide, seqres, water }
 
 // The first names of the links, in a chain that declares `sequence`.
 fn links_in(sequence: Str, lines: Str) -> Text {
@@ -43,47 +43,6 @@ test "an undeclared residue in the chain isn't mistaken for a ligand" {
   expect links_in("GLY SER", glycine + amino(" CSO A   2", 5, "HETATM") + serine) == "GLY CSO SER"
   expect links_in("GLY SER", glycine + serine + amino(" HIE A   4", 15)) == "GLY SER HIE"
   expect links_in("GLY", glycine + "TER\n" + serine) == "GLY SER"
-}
-
-fn join_in(lines: Str) -> Join {
-  model = reader.read(lines).chains.values()[0].models[0]
-  join(model[0], model[1])
-}
-
-fn breaks(lines: Str) -> Bool {
-  expect join_in(lines) != :unknown
-  join_in(lines) == :broken
-}
-
-test "the best atoms that there are say whether the backbone is broken" {
-  expect not breaks(glycine + amino(" ALA A   2", 1))
-  expect breaks(glycine + amino(" ALA A   2", 2))
-  expect not breaks(glycine + amino("AALA A   2", 2) + amino("BALA A   2", 1))
-  expect not breaks(glycine + atom("CA", " ALA A   2", 5.0))
-  expect breaks(glycine + atom("CA", " ALA A   2", 6.0))
-  expect join_in(glycine + atom("CB", " ALA A   2", 60.0)) == :unknown
-  expect not breaks(atom("O3'", "  DA A   1", 0.0) + atom("P", "  DT A   2", 1.6))
-  expect breaks(atom("O3*", "  DA A   1", 0.0) + atom("P", "  DT A   2", 5.0))
-  expect not breaks(atom("P", "  DA A   1", 0.0) + atom("P", "  DT A   2", 7.0))
-  expect breaks(atom("P", "  DA A   1", 0.0) + atom("P", "  DT A   2", 12.0))
-}
-
-// Tests whether two atoms that are this far apart along one axis are a break.
-fn breaks_at(from: Str, to: Str, distance: F64, axis: Int) -> Bool {
-  var place = ""
-  for i in 0..3 {
-    place.add((if i == axis { distance } else { 0.0 }).to_fixed(3).pad_start(8))
-  }
-
-  second = atom(to, " UNK A   2", 0.0)
-  breaks(atom(from, " UNK A   1", 0.0) + second[..30] + place + second[54..])
-}
-
-test "a bond reaches just as far as the notes say, along any axis" {
-  (from, to, reach) = each(("C", "N", 2.0), ("O3'", "P", 2.0), ("CA", "CA", 4.3), ("P", "P", 8.0))
-  axis = each(0..3)
-  expect not breaks_at(from, to, reach - 0.001, axis)
-  expect breaks_at(from, to, reach + 0.001, axis)
 }
 
 test "a residue that's bonded to the chain's start is a link too" {

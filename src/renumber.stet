@@ -1,5 +1,6 @@
 // Renumbers a whole file, and words what the curator is told about it.
 import unicode
+import ./bonds
 import ./decisions { Decisions, are_filed }
 import ./entries { Entry, are_well_numbered, could_mean, is_identified }
 import ./labels { NewNumber }
@@ -131,7 +132,7 @@ pub spec fn keeps_bonded_together(
 ) -> Bool {
   every model in models {
     every i in 1..model.size {
-      if polymer.join(model[i - 1], model[i]) == :bonded {
+      if bonds.join(model[i - 1], model[i]) == :bonded {
         any number: NewNumber {
           is_numbered(output, input, id, model[i - 1], number)
             and is_numbered(output, input, id, model[i], number + 1)

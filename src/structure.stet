@@ -59,6 +59,8 @@ pub fn Residue.add_backbone_atom(edit self, atom: BackboneAtom) {
   }
 }
 
+pub fn Residue.has_atom(self, role: Role) -> Bool { @backbone.any(atom => atom.role == role) }
+
 pub fn Residue.given_number(self) -> NewNumber? {
   if @given is some(:link(number)) { number } else { none }
 }
