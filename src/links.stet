@@ -1,10 +1,10 @@
 // Numbers the links that were seen, by their places in the sequence.
 import ./align { Link }
 import ./bonds
+import ./doubts
 import ./entries { Entries, Entry, are_well_numbered }
 import ./labels { Label, NewNumber, highest_number }
 import ./naming
-import ./polymer
 import ./problems { Problem, WrongName }
 import ./records { Reference }
 import ./structure { Chain, Parents, Residue }
@@ -322,7 +322,7 @@ fn place(id: u8, sequence: [Text], model: [Residue], links: [Link]) -> List<Size
 }
 
 fn check_last_link(id: u8, model: [Residue]) {
-  if not polymer.may_end_in_ligand(model) { return }
+  if not doubts.may_end_in_ligand(model) { return }
 
   // One that continues the backbone elsewhere is no ligand, but a link in the wrong place.
   last = model.size - 1

@@ -5,12 +5,7 @@ import ./samples { amino, atom, chromophore, nucleotide, seqres, water }
 fn links_in(sequence: Str, lines: Str) -> Text {
   file = reader.read(seqres("A", sequence) + lines)
   chain = file.chains.values()[0]
-  var names = List<Text>()
-  for i, is_link in find_links(chain.models, chain.sequence, file.parents)[0] {
-    if is_link { names.push(chain.models[0][i].names[0]) }
-  }
-
-  names.join(" ")
+  divide(chain, file.parents).links[0].map(link => link.names[0]).join(" ")
 }
 
 const glycine = amino(" GLY A   1", 0)
@@ -97,26 +92,4 @@ test "a bridge's break may lie beside a link that was drawn in" {
 test "a bare phosphate at the end of a strand is a ligand" {
   expect links_in("A G", nucleotide("   A A   1", 0) + atom("P", " PO4 A   2", 6.0, "HETATM"))
     == "A"
-}
-
-fn doubtful_in(lines: Str) -> Text {
-  file = reader.read(seqres("A", "GLY GLU") + lines)
-  chain = file.chains.get('A') else panic("there's no chain A")
-  doubtful_ligands('A', chain, file.parents).map(ligand => "{ligand}").join(", ")
-}
-
-const free = amino(" GLU A 301", 9, "HETATM")
-
-test "a ligand with a backbone is in doubt on either side of the links, up to any TER" {
-  expect doubtful_in(each(glycine + free, free + glycine)) == "GLU A 301"
-  expect doubtful_in(glycine + free + "TER\n" + amino(" GLU A 302", 19, "HETATM")) == "GLU A 301"
-  expect doubtful_in(
-    each(free, free + "TER\n" + glycine, glycine + water("B   1") + "TER\n" + free)
-  ) == ""
-}
-
-test "it's named once for all models, and not if one has it as a link" {
-  expect doubtful_in("MODEL\n{glycine}{free}".repeat(2)) == "GLU A 301"
-  bonded = amino(" GLU A 301", 1, "HETATM")
-  expect doubtful_in("MODEL\n{glycine}{free}MODEL\n{glycine}{bonded}") == ""
 }

@@ -31,14 +31,14 @@ pub Unreadable is Shown {
 data OpenChain {
   compounds: List<Compound> = [],
   indexes: Map<(Text, Label), Size> = Map(),
-  ter_count: Int = 0,
+  stretch: Int = 0,
 }
 
 data Reader {
   structure: Structure,
   open: Map<u8, OpenChain> = Map(),
   last_chain: u8? = none,
-  ter_count: Int = 0,
+  stretch: Int = 0,
 }
 
 pub fn read(input: [u8]) -> Structure {
@@ -199,14 +199,16 @@ fn Reader.end_model(edit self) {
   for id, open in replace(edit @open, Map()) {
     @chain(id).models.push(alternatives.join(open.compounds))
   }
+
+  @stretch += 1
 }
 
 // A TER record is often blank, so it ends whichever chain came last.
 fn Reader.terminate_chain(edit self) {
-  @ter_count += 1
+  @stretch += 1
   id = @last_chain else return
   edit open = @open.get(id) else return
-  open.ter_count += 1
+  open.stretch += 1
 }
 
 // A compound's atoms needn't be together: some programs list each alternative position in a block.
@@ -225,7 +227,7 @@ fn Reader.add_atom(edit self, line: [u8], reference: Reference, point: Point, li
     name,
     label: reference.label,
     is_hetero: line.starts_with("HETATM"),
-    stretch: Stretch { of_file: @ter_count, of_chain: open.ter_count },
+    stretch: Stretch { of_file: @stretch, of_chain: open.stretch },
     atoms: [atom],
   })
 }

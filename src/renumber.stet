@@ -2,6 +2,7 @@
 import unicode
 import ./bonds
 import ./decisions { Decisions, are_filed }
+import ./doubts
 import ./entries { Entry, are_well_numbered, could_mean, is_identified }
 import ./labels { NewNumber }
 import ./lines { is_in_record }
@@ -370,7 +371,7 @@ fn warnings_of(chain_plan: Plan) -> List<Text> {
 fn ligand_warnings(file: Structure) -> List<Text> {
   var warnings = List<Text>()
   for id, chain in file.chains {
-    for ligand in polymer.doubtful_ligands(id, chain, file.parents) {
+    for ligand in doubts.doubtful_ligands(id, polymer.divide(chain, file.parents)) {
       warnings.push(
         "{ligand} is taken for a ligand, but has N, CA and C, and no TER separates it from its "
           + "chain's links"

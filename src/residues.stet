@@ -4,7 +4,7 @@ import ./decisions
 import ./entries { Entries, Entry, are_well_numbered }
 import ./ligands { has_no_place }
 import ./links { Numbered, are_named_rightly, has_alignments, has_bonds }
-import ./polymer
+import ./polymer { Division }
 import ./structure { Chain, Parents, Residue }
 import ./unseen
 
@@ -30,13 +30,13 @@ pub fn number(id: u8, chain: Chain, parents: Parents) -> Numbered? {
   }
 
   claim if succeeds and result is some(found) {
-    every ligand in links_and_ligands(chain, parents).1 {
+    every ligand in polymer.divide(chain, parents).ligands {
       has_no_place(ligand, found.entries.all, chain.sequence, parents)
     }
   }
 
   decisions.check(id, chain)
-  (models, others) = links_and_ligands(chain, parents)
+  Division { links: models, ligands: others } = polymer.divide(chain, parents)
   if chain.sequence.is_empty() and models.all(model => model.is_empty()) { return none }
 
   var numbered = links.number(id, chain, models, parents)
@@ -55,7 +55,7 @@ pub fn only_ligands(id: u8, chain: Chain, parents: Parents) -> Entries? {
   }
 
   if not chain.sequence.is_empty() { return none }
-  (models, others) = links_and_ligands(chain, parents)
+  Division { links: models, ligands: others } = polymer.divide(chain, parents)
   if models.any(model => not model.is_empty()) { return none }
 
   var found = Entries()
@@ -69,21 +69,5 @@ pub spec fn residues_of(id: u8, chain: Chain, parents: Parents) -> [Entry] {
 }
 
 pub spec fn links_by_model(chain: Chain, parents: Parents) -> [List<Residue>] {
-  links_and_ligands(chain, parents).0
-}
-
-// Returns the links of each model, and the ligands of them all.
-fn links_and_ligands(chain: Chain, parents: Parents) -> (List<List<Residue>>, List<Residue>) {
-  var models = List<List<Residue>>(), others = List<Residue>()
-  is_link = polymer.find_links(chain.models, chain.sequence, parents)
-  for m, model in chain.models {
-    var model_links = List<Residue>()
-    for i, residue in model {
-      if is_link[m][i] { model_links.push(residue) } else { others.push(residue) }
-    }
-
-    models.push(model_links)
-  }
-
-  (models, others)
+  polymer.divide(chain, parents).links
 }

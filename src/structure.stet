@@ -32,11 +32,11 @@ fn BackboneAtom.is_double_of(self, other: BackboneAtom) -> Bool {
   (@alternative == ' ' or other.alternative == ' ') and @point.distance_to(other.point) > 3.0
 }
 
-// TER records divide a model into stretches. Two residues of a model have the same count just if no
-// TER of that kind lies between them.
+// TER records divide a file into stretches, which are counted in two ways. Two residues have the
+// same count just if nothing that it counts lies between them.
 pub data Stretch {
-  of_file: Int = 0,   // This counts every TER.
-  of_chain: Int = 0,  // This counts those that come right after one of the chain's own atoms.
+  of_file: Int = 0,   // This counts every TER, and the ends of models.
+  of_chain: Int = 0,  // This counts the TERs in one model that follow the chain's own atoms.
 }
 
 pub data Residue {
