@@ -9,6 +9,12 @@ pub type Target =
   | link      // It gives no name, but means a residue of the sequence.
   | anything  // It gives no name, and may mean a ligand too.
 
+// A range's ends mean links, since ligands don't keep their order among those. But a range of just
+// one residue may be a ligand.
+pub fn target_of_ends(spans_one: Bool) -> Target {
+  if spans_one { :anything } else { :link }
+}
+
 pub data Reference { chain: u8, target: Target, label: Label }
 
 pub Reference is Shown {

@@ -13,7 +13,7 @@ pub data Remark {
   in_prose: List<Reference> = [],  // These have no columns in which a new number could be written.
   is_range: Bool = false,          // Its two mentions are the ends of one of Refmac's ranges.
   plain_selection: Selection? = none,
-  has_selection: Bool = false,  // It picks residues in some other way, which can't be renumbered.
+  has_other_selection: Bool = false,  // It picks residues in a way that can't be renumbered.
 }
 
 // A reference whose number ends just before `end`.
@@ -42,9 +42,7 @@ fn read_text(line: [u8]) -> Remark {
 
   is_refinement = line.starts_with("REMARK   3")
   is_range = is_refinement and line.contains("RESIDUE RANGE")
-
-  // A range's ends mean links, since ligands don't keep their order among those.
-  end_target: Target = if is_range and spans_one(line) { :anything } else { :link }
+  end_target = records.target_of_ends(spans_one: is_range and spans_one(line))
   var remark = Remark {}, at = text_start
   while at < line.size {
     invariant every mention in remark.mentions { mention.at + mention.width < at }
@@ -65,7 +63,7 @@ fn read_text(line: [u8]) -> Remark {
   }
 
   remark.is_range = is_range and remark.mentions.size == 2
-  remark.has_selection = is_refinement
+  remark.has_other_selection = is_refinement
     and (selects_by_number(line)
       or if is_range { not remark.is_range } else { has_selecting_words(line) })
   remark

@@ -28,9 +28,9 @@ test listed {
   "500      A 12345"                                => "A 1 2345"
 }
 
-fn has_selection(text: Str) -> Bool { read("REMARK   3    {text}").has_selection }
+fn has_other_selection(text: Str) -> Bool { read("REMARK   3    {text}").has_other_selection }
 
-test has_selection {
+test has_other_selection {
   "SELECTION: chain 'A' and (resid 1 through 50 )" => false
   "SELECTION: chain 'A' and (resid 1 or resid 50)" => true
   "RESID 7, SELECTION: CHAIN A AND RESID 1:50"     => true

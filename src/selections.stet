@@ -12,14 +12,9 @@ pub data End { at: Size, width: Width, label: Label }
 // It takes up the rest of its line, from the index `start`.
 pub data Selection { start: Size, chain: u8, first: End, last: End, has_colon: Bool }
 
-// As in Refmac's ranges, the ends mean links, unless they're one and the same residue.
 pub fn Selection.reference(self, end: End) -> Reference {
-  is_one_residue = @first.label == @last.label
-  Reference {
-    chain: @chain,
-    target: if is_one_residue { :anything } else { :link },
-    label: end.label,
-  }
+  target = records.target_of_ends(spans_one: @first.label == @last.label)
+  Reference { chain: @chain, target, label: end.label }
 }
 
 pub fn Selection.has_room_for(self, first: NewNumber, last: NewNumber) -> Bool {

@@ -65,7 +65,7 @@ test "nor is any of these, which are left for the warning" {
     "(CHAIN A) AND RESID 1:5",
   )
   expect described(" {text}") == "not plain"
-  expect remarks.read("REMARK   3    SELECTION: {text}").has_selection
+  expect remarks.read("REMARK   3    SELECTION: {text}").has_other_selection
 }
 
 test "it has to follow SELECTION: in REMARK 3" {
