@@ -4,7 +4,7 @@ import ./decisions { Decisions }
 import ./entries { Entries, Entry, could_mean, is_identified }
 import ./naming
 import ./problems { Problem }
-import ./ranges { picks_others }
+import ./ranges { Block, RangeLine, cover }
 import ./records { Reference }
 import ./residues { residues_of }
 import ./rewrite { NewNumbers }
@@ -60,14 +60,25 @@ pub spec fn can_renumber(selection: Selection, all: [Entry]) -> Bool {
   }
 }
 
-// Both ends of the selection have their residues' numbers, or if they can't, its line is noted.
-pub spec fn Plan.settles(self, selection: Selection, line: Int, all: [Entry]) -> Bool {
+// Both ends of a line's selection have their residues' numbers, or if they can't, the line is
+// noted.
+pub spec fn Plan.settles(self, filed: RangeLine, all: [Entry]) -> Bool {
+  selection = filed.selection else return true
   if can_renumber(selection, all) {
     is_resolved(@numbers, all, selection.reference(selection.first))
       and is_resolved(@numbers, all, selection.reference(selection.last))
   } else {
-    @selection_lines.has(line)
+    @selection_lines.has(filed.line)
   }
+}
+
+// The line is noted for picking other residues, or else for a selection that stays.
+pub spec fn Plan.notes(self, line: Int) -> Bool {
+  @shifted_lines.has(line) or @selection_lines.has(line)
+}
+
+spec fn have_selection_in(range_lines: [RangeLine], id: u8) -> Bool {
+  any filed in range_lines { filed.selection is some(selection) and selection.chain == id }
 }
 
 // Each residue that the curator names can be identified, and has what it was given.
@@ -90,22 +101,19 @@ pub fn plan_chain(id: u8, chain: Chain, parents: Parents) -> Plan {
       accounts_for(result.numbers, chain, residues_of(id, chain, parents))
         and are_resolved(result.numbers, residues_of(id, chain, parents))
         and (every reference, _ in result.numbers {
-          chain.mentions(reference)
-            or any filed in chain.selections { filed.0.chain == reference.chain }
+          chain.mentions(reference) or have_selection_in(chain.range_lines, reference.chain)
         })
-        and (every filed in chain.selections {
-          result.settles(filed.0, filed.1, residues_of(id, chain, parents))
+        and (every filed in chain.range_lines {
+          result.settles(filed, residues_of(id, chain, parents))
         })
         and are_followed(chain.decisions, residues_of(id, chain, parents))
     }
   }
 
-  // A range that would pick other residues is noted, unless it's a selection that stays.
+  // A range that would pick other residues is noted.
   claim if succeeds {
-    every range in chain.ranges {
-      if picks_others(range, residues_of(id, chain, parents)) {
-        result.shifted_lines.has(range.line) or result.selection_lines.has(range.line)
-      }
+    every filed in chain.range_lines {
+      if filed.picks_others(residues_of(id, chain, parents)) { result.notes(filed.line) }
     }
   }
 
@@ -113,10 +121,7 @@ pub fn plan_chain(id: u8, chain: Chain, parents: Parents) -> Plan {
   var plan = resolve(chain, numbered.entries)
   plan.contradictions = copy numbered.contradictions
   plan.add_placed(chain.decisions, numbered.entries)
-  plan.add_selections(chain.selections, numbered.entries)
-  staying = Set.of(plan.selection_lines)
-  plan.shifted_lines =
-    ranges.shifted_lines(chain.ranges, numbered.entries).filter(line => not staying.has(line))
+  plan.add_ranges(chain.range_lines, numbered.entries, ranges.blocks_of(numbered.entries.all))
   plan
 }
 
@@ -125,7 +130,7 @@ fn plan_ligands(id: u8, chain: Chain, parents: Parents) -> Plan {
   known = residues.only_ligands(id, chain, parents) else panic("the chain has only ligands")
   var plan = Plan {}
   plan.add_placed(chain.decisions, known)
-  plan.add_selections(chain.selections, known)
+  plan.add_ranges(chain.range_lines, known, blocks: [])  // No residue moves, so none is compared.
   plan
 }
 
@@ -248,45 +253,59 @@ spec fn keeps(numbers: NewNumbers, earlier: NewNumbers) -> Bool {
   every reference, number in earlier { numbers.get(reference) == number }
 }
 
-fn Plan.add_selections(edit self, selections: [(Selection, Int)], known: Entries) {
+// A Refmac range's ends have columns, so they already have their numbers, as any remark's do.
+fn Plan.add_ranges(edit self, range_lines: [RangeLine], known: Entries, blocks: [Block]) {
   proved require are_resolved(@numbers, known.all)
   claim are_resolved(@numbers, known.all) and keeps(@numbers, old @numbers)
-  claim every filed in selections { @settles(filed.0, filed.1, known.all) }
+  claim every filed in range_lines { @settles(filed, known.all) }
   claim every reference, _ in @numbers {
-    (old @numbers).has(reference) or any filed in selections { filed.0.chain == reference.chain }
+    (old @numbers).has(reference) or have_selection_in(range_lines, reference.chain)
   }
 
-  for (selection, line) in selections { @add_selection(selection, line, known) }
+  claim every filed in range_lines {
+    if cover(blocks, known.all) and filed.picks_others(known.all) { @notes(filed.line) }
+  }
+
+  for filed in range_lines {
+    if filed.selection is some(selection) and not @add_selection(selection, filed.line, known) {
+      @selection_lines.push(filed.line)
+    } else if filed.is_shifted(known, blocks) {
+      @shifted_lines.push(filed.line)
+    }
+  }
 }
 
-// A plain selection gets both its new numbers or neither.
-fn Plan.add_selection(edit self, selection: Selection, line: Int, known: Entries) {
+// A plain selection gets both its new numbers or neither. Returns false if it has to stay.
+fn Plan.add_selection(edit self, selection: Selection, line: Int, known: Entries) -> Bool {
   proved require are_resolved(@numbers, known.all)
   claim are_resolved(@numbers, known.all) and keeps(@numbers, old @numbers)
-  claim (old @selection_lines).is_prefix_of(@selection_lines)
+  claim @selection_lines == old @selection_lines and @shifted_lines == old @shifted_lines
   claim every reference, _ in @numbers {
     (old @numbers).has(reference) or reference.chain == selection.chain
   }
 
-  claim @settles(selection, line, known.all)
+  claim result == can_renumber(selection, known.all)
+  claim if result {
+    is_resolved(@numbers, known.all, selection.reference(selection.first))
+      and is_resolved(@numbers, known.all, selection.reference(selection.last))
+  }
 
   (from, to) = (selection.reference(selection.first), selection.reference(selection.last))
   (first, last) = (known.meaning_of(from, line), known.meaning_of(to, line)) catch _ {
-    @selection_lines.push(line)
-    return
+    return false
   }
 
   // Only a ligand that stays where it is has no new number, and then it's both ends.
   if first.number is some(first_number)
       and last.number is some(last_number)
       and not selection.has_room_for(first_number, last_number) {
-    @selection_lines.push(line)
-    return
+    return false
   }
 
   @add(from, first)
   @add(to, last)
   if may_mean_ligand(from, known) or may_mean_ligand(to, known) { @stale_lines.push(line) }
+  true
 }
 
 // A range's end follows a link, but may have meant a ligand with the same label.

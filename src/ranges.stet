@@ -3,9 +3,20 @@
 import ./entries { Entries, Entry, could_mean, is_identified }
 import ./labels { Label }
 import ./records { Reference }
+import ./selections { Selection }
 
 // What a range has of one chain. An end that's in another chain is none, and sets no limit here.
-pub data Range { first: Reference?, last: Reference?, line: Int }
+pub data Range { first: Reference?, last: Reference? }
+
+// What one line selects of one chain. That's usually one of Refmac's ranges or a plain selection,
+// but a line may have both.
+pub data RangeLine { line: Int, refmac: Range? = none, selection: Selection? = none }
+
+// A selection with THROUGH goes by the file's order, so new numbers can't change what it picks.
+fn range_of(selection: Selection) -> Range? {
+  if not selection.has_colon { return none }
+  Range { first: selection.reference(selection.first), last: selection.reference(selection.last) }
+}
 
 spec fn is_in_order(one: Label, other: Label) -> Bool {
   one.number < other.number
@@ -18,7 +29,7 @@ spec fn lies_between(label: Label, first: Label, last: Label) -> Bool {
 
 // Both ends can be identified, and some residue with atoms lies between them only before the
 // renumbering, or only after it.
-pub spec fn picks_others(range: Range, all: [Entry]) -> Bool {
+spec fn picks_others(range: Range, all: [Entry]) -> Bool {
   (some(from), some(to)) = (range.first, range.last) else return false
   is_identified(all, from) and is_identified(all, to) and any first in all {
     any last in all {
@@ -29,6 +40,13 @@ pub spec fn picks_others(range: Range, all: [Entry]) -> Bool {
       }
     }
   }
+}
+
+pub spec fn RangeLine.picks_others(self, all: [Entry]) -> Bool {
+  (@refmac is some(range) and picks_others(range, all))
+    or (@selection is some(selection)
+      and range_of(selection) is some(its)
+      and picks_others(its, all))
 }
 
 // Where a label stands among all labels, before and after the renumbering.
@@ -58,7 +76,7 @@ fn Span.holds_or_misses(self, other: Span) -> Bool {
 }
 
 // A chain may have a range for each of its residues, so most are passed over a block at a time.
-data Block { moves: List<Move>, bounds: Span }
+pub type Block { moves: List<Move>, bounds: Span }
 
 const block_size = 100
 
@@ -79,7 +97,7 @@ fn block_of(moves: [Move]) -> Block {
 }
 
 // Each residue with atoms is within the bounds of a block that has it.
-spec fn cover(blocks: [Block], all: [Entry]) -> Bool {
+pub spec fn cover(blocks: [Block], all: [Entry]) -> Bool {
   every entry in all {
     if entry.kind is :seen | :ligand {
       any block in blocks {
@@ -89,10 +107,10 @@ spec fn cover(blocks: [Block], all: [Entry]) -> Bool {
   }
 }
 
-fn blocks_of(all: [Entry]) -> List<Block> {
+pub fn blocks_of(all: [Entry]) -> List<Block> {
   claim cover(result, all)
 
-  moves = all.filter(entry => entry.kind is :seen | :ligand).map(entry => move_of(entry))
+  moves = all.filter_map(entry => if entry.kind is :seen | :ligand { move_of(entry) } else { none })
   var blocks = List<Block>(), done = 0
   while done < moves.size {
     invariant every move in moves[..done] {
@@ -107,22 +125,21 @@ fn blocks_of(all: [Entry]) -> List<Block> {
   blocks
 }
 
-// Returns the lines of the ranges that pick other residues afterward.
-pub fn shifted_lines(ranges: [Range], known: Entries) -> List<Int> {
-  claim every range in ranges {
-    if picks_others(range, known.all) { result.has(range.line) }
-  }
+// Tests whether a range on this line picks other residues afterward.
+pub fn RangeLine.is_shifted(self, known: Entries, blocks: [Block]) -> Bool {
+  claim if cover(blocks, known.all) and @picks_others(known.all) { result }
 
-  if ranges.is_empty() { return [] }
-  blocks = blocks_of(known.all)
-  ranges.filter(range => range.is_shifted(known, blocks)).map(range => range.line)
+  if @refmac is some(range) and range.is_shifted(@line, known, blocks) { return true }
+  @selection is some(selection)
+    and range_of(selection) is some(range)
+    and range.is_shifted(@line, known, blocks)
 }
 
-fn Range.is_shifted(self, known: Entries, blocks: [Block]) -> Bool {
+fn Range.is_shifted(self, line: Int, known: Entries, blocks: [Block]) -> Bool {
   claim if cover(blocks, known.all) and picks_others(self, known.all) { result }
 
-  first = end_of(@first, lowest, known, @line) else return false
-  last = end_of(@last, highest, known, @line) else return false
+  first = end_of(@first, lowest, known, line) else return false
+  last = end_of(@last, highest, known, line) else return false
   span = Span { first, last }
   blocks.any(block => {
     not span.holds_or_misses(block.bounds) and block.moves.any(move => span.parts_with(move))

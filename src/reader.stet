@@ -2,9 +2,9 @@
 import ./alternatives { Atom, Compound }
 import ./labels { Label }
 import ./lines { is_line, is_record, mentions_of, selection_of }
-import ./ranges { Range }
+import ./ranges { RangeLine }
 import ./records { Mention, Reference, byte_at, text_at }
-import ./remarks
+import ./remarks { Remark }
 import ./selections { Selection }
 import ./structure { Chain, Point, Remarked, Role, Stretch, Structure }
 
@@ -131,28 +131,22 @@ fn Reader.add_remarked(edit self, take remarked: Remarked) {
   @chain(remarked.reference.chain).remarked.push(remarked)
 }
 
-fn Reader.add_selection(edit self, selection: Selection, line_number: Int) {
-  claim builds_on(@structure, old @structure) and @structure.selects(selection)
-
-  @chain(selection.chain).selections.push((selection, line_number))
-  if selection.has_colon {
-    @add_range(
-      selection.reference(selection.first),
-      selection.reference(selection.last),
-      line_number,
-    )
-  }
-}
-
-fn Reader.add_range(edit self, first: Reference, last: Reference, line: Int) {
+// Each chain that the remark's ranges name gets one RangeLine for them.
+fn Reader.add_ranges(edit self, remark: Remark, line: Int) {
   claim builds_on(@structure, old @structure)
+  claim if remark.plain_selection is some(selection) { @structure.selects(selection) }
 
-  if first.chain == last.chain {
-    @chain(first.chain).ranges.push(Range { first, last, line })
-  } else {
-    @chain(first.chain).ranges.push(Range { first, last: none, line })
-    @chain(last.chain).ranges.push(Range { first: none, last, line })
+  selected = remark.plain_selection?.chain
+  for id in remark.refmac_chains() {
+    invariant builds_on(@structure, old @structure)
+
+    if id == selected { continue }
+    @chain(id).range_lines.push(RangeLine { line, refmac: remark.refmac_range_in(id) })
   }
+
+  selection = remark.plain_selection else return
+  refmac = remark.refmac_range_in(selection.chain)
+  @chain(selection.chain).range_lines.push(RangeLine { line, refmac, selection })
 }
 
 fn Reader.add_remark(edit self, line: [u8], mentions: [Mention], line_number: Int) {
@@ -164,10 +158,6 @@ fn Reader.add_remark(edit self, line: [u8], mentions: [Mention], line_number: In
   if remark.has_other_selection { @structure.selection_lines.push(line_number) }
   for reference in remark.in_prose {
     @add_remarked(Remarked { reference, line: line_number, has_columns: false })
-  }
-
-  if remark.is_range {
-    @add_range(mentions[0].reference, mentions[1].reference, line_number)
   }
 
   is_missing = line.starts_with("REMARK 465")
@@ -185,7 +175,7 @@ fn Reader.add_remark(edit self, line: [u8], mentions: [Mention], line_number: In
     }
   }
 
-  if remark.plain_selection is some(selection) { @add_selection(selection, line_number) }
+  @add_ranges(remark, line_number)
 }
 
 fn add_sequence(edit chain: Chain, line: [u8]) {

@@ -2,6 +2,7 @@
 // between programs, but all write a name, a blank, the chain and a right-aligned number.
 import ./characters { blank, digits, word_bytes }
 import ./labels { number_width }
+import ./ranges { Range }
 import ./records { Mention, Reference, Target }
 import ./selections { Selection }
 
@@ -14,6 +15,24 @@ pub data Remark {
   is_range: Bool = false,          // Its two mentions are the ends of one of Refmac's ranges.
   plain_selection: Selection? = none,
   has_other_selection: Bool = false,  // It picks residues in a way that can't be renumbered.
+}
+
+// The one or two chains that its Refmac range has ends in, if it has such a range.
+pub fn Remark.refmac_chains(self) -> List<u8> {
+  if not @is_range { return [] }
+  (first, last) = (@mentions[0].reference.chain, @mentions[1].reference.chain)
+  if first == last { [first] } else { [first, last] }
+}
+
+// What its Refmac range has of this chain, if anything.
+pub fn Remark.refmac_range_in(self, id: u8) -> Range? {
+  if not @is_range { return none }
+  (first, last) = (@mentions[0].reference, @mentions[1].reference)
+  if first.chain != id and last.chain != id { return none }
+  Range {
+    first: if first.chain == id { first } else { none },
+    last: if last.chain == id { last } else { none },
+  }
 }
 
 // A reference whose number ends just before `end`.

@@ -2,7 +2,7 @@
 import ./decisions { Decisions, Place }
 import ./labels { Label, NewNumber }
 import ./lines { is_in_record, is_mentioned, is_selected }
-import ./ranges { Range }
+import ./ranges { RangeLine }
 import ./records { Reference }
 import ./selections { Selection }
 
@@ -82,8 +82,7 @@ pub data Chain {
   missing: Set<Reference> = Set(),  // REMARK 465 lists the links that weren't seen, in order.
   differing: Set<Reference> = Set(),  // SEQADV lists the links that differ from a database's.
   remarked: List<Remarked> = [],
-  selections: List<(Selection, Int)> = [],  // The plain ones, each with its line's number.
-  ranges: List<Range> = [],  // Refmac's, and the plain selections that go by number.
+  range_lines: List<RangeLine> = [],
   record_lines: List<(Reference, Int)> = [],  // Each line's references, but for atoms and remarks.
   decisions: Decisions = Map(),
 }
@@ -95,7 +94,7 @@ pub spec fn Chain.mentions(self, reference: Reference) -> Bool {
 }
 
 pub spec fn Chain.selects(self, selection: Selection) -> Bool {
-  any filed in @selections { filed.0 == selection }
+  any filed in @range_lines { filed.selection == selection }
 }
 
 // What another remark mentions. Free text can look like a reference without being one.
@@ -115,7 +114,9 @@ pub spec fn Structure.is_filed(self) -> Bool {
   every id, chain in @chains {
     (every reference, _ in chain.references { reference.chain == id })
       and (every remarked in chain.remarked { remarked.reference.chain == id })
-      and every filed in chain.selections { filed.0.chain == id }
+      and every filed in chain.range_lines {
+        if filed.selection is some(selection) { selection.chain == id }
+      }
   }
 }
 
