@@ -9,6 +9,7 @@ import ./records { Reference }
 import ./residues { residues_of }
 import ./rewrite { NewNumbers }
 import ./selections { Selection }
+import ./stale { StaleLine }
 import ./structure { Chain, Parents, Remarked }
 
 pub data Plan {
@@ -17,9 +18,8 @@ pub data Plan {
   placed: Set<Entry> = Set(),
   numbers: NewNumbers = Map(),
   contradictions: List<Reference> = [],
-  stale_lines: List<Int> = [],      // These remarks may still have old numbers afterward.
-  selection_lines: List<Int> = [],  // These have plain selections that can't be renumbered.
-  shifted_lines: List<Int> = [],    // These have renumbered ranges that pick other residues.
+  stale_lines: List<StaleLine> = [],
+  shifted_lines: List<Int> = [],  // These have renumbered ranges that pick other residues.
 }
 
 // The reference has the number of whichever residue it could mean, or none if that's in doubt.
@@ -68,13 +68,13 @@ pub spec fn Plan.settles(self, filed: RangeLine, all: [Entry]) -> Bool {
     is_resolved(@numbers, all, selection.reference(selection.first))
       and is_resolved(@numbers, all, selection.reference(selection.last))
   } else {
-    @selection_lines.has(filed.line)
+    @stale_lines.has(:selection(filed.line))
   }
 }
 
 // The line is noted for picking other residues, or else for a selection that stays.
 pub spec fn Plan.notes(self, line: Int) -> Bool {
-  @shifted_lines.has(line) or @selection_lines.has(line)
+  @shifted_lines.has(line) or @stale_lines.has(:selection(line))
 }
 
 spec fn have_selection_in(range_lines: [RangeLine], id: u8) -> Bool {
@@ -171,7 +171,7 @@ fn resolve(chain: Chain, known: Entries) -> Plan {
   // A remark that's left as it was is noted, if its name is that of any of the chain's residues.
   claim if succeeds {
     every remarked in chain.remarked {
-      if is_in_doubt(remarked.reference, known.all) { result.stale_lines.has(remarked.line) }
+      if is_in_doubt(remarked.reference, known.all) { result.stale_lines.has(remarked.as_stale()) }
     }
   }
 
@@ -205,7 +205,7 @@ fn resolve(chain: Chain, known: Entries) -> Plan {
     }
 
     invariant every earlier in chain.remarked[..done] {
-      if is_in_doubt(earlier.reference, known.all) { plan.stale_lines.has(earlier.line) }
+      if is_in_doubt(earlier.reference, known.all) { plan.stale_lines.has(earlier.as_stale()) }
     }
 
     plan.add_remarked(remarked, known)
@@ -236,17 +236,17 @@ fn Plan.add(edit self, reference: Reference, entry: Entry) {
 // A remark never stops a chain, since what looks like a reference there may be something else.
 fn Plan.add_remarked(edit self, remarked: Remarked, known: Entries) {
   entry = known.meaning_of(remarked.reference, remarked.line) catch _ {
-    if could_be_residue(remarked.reference, known) { @stale_lines.push(remarked.line) }
+    if could_be_residue(remarked.reference, known) { @stale_lines.push(remarked.as_stale()) }
     return
   }
 
   if remarked.has_columns {
     @add(remarked.reference, entry)
   } else if entry.is_changed() {
-    @stale_lines.push(remarked.line)
+    @stale_lines.push(remarked.as_stale())
   }
 
-  if may_mean_ligand(remarked.reference, known) { @stale_lines.push(remarked.line) }
+  if may_mean_ligand(remarked.reference, known) { @stale_lines.push(remarked.as_stale()) }
 }
 
 spec fn keeps(numbers: NewNumbers, earlier: NewNumbers) -> Bool {
@@ -268,7 +268,7 @@ fn Plan.add_ranges(edit self, range_lines: [RangeLine], known: Entries, blocks: 
 
   for filed in range_lines {
     if filed.selection is some(selection) and not @add_selection(selection, filed.line, known) {
-      @selection_lines.push(filed.line)
+      @stale_lines.push(:selection(filed.line))
     } else if filed.is_shifted(known, blocks) {
       @shifted_lines.push(filed.line)
     }
@@ -279,7 +279,7 @@ fn Plan.add_ranges(edit self, range_lines: [RangeLine], known: Entries, blocks: 
 fn Plan.add_selection(edit self, selection: Selection, line: Int, known: Entries) -> Bool {
   proved require are_resolved(@numbers, known.all)
   claim are_resolved(@numbers, known.all) and keeps(@numbers, old @numbers)
-  claim @selection_lines == old @selection_lines and @shifted_lines == old @shifted_lines
+  claim (old @stale_lines).is_prefix_of(@stale_lines) and @shifted_lines == old @shifted_lines
   claim every reference, _ in @numbers {
     (old @numbers).has(reference) or reference.chain == selection.chain
   }
@@ -304,7 +304,10 @@ fn Plan.add_selection(edit self, selection: Selection, line: Int, known: Entries
 
   @add(from, first)
   @add(to, last)
-  if may_mean_ligand(from, known) or may_mean_ligand(to, known) { @stale_lines.push(line) }
+  if may_mean_ligand(from, known) or may_mean_ligand(to, known) {
+    @stale_lines.push(:reference(line, selection.chain))
+  }
+
   true
 }
 

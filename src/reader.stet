@@ -155,7 +155,7 @@ fn Reader.add_remark(edit self, line: [u8], mentions: [Mention], line_number: In
   claim if selections.read(line) is some(selection) { @structure.selects(selection) }
 
   remark = remarks.read(line)
-  if remark.has_other_selection { @structure.selection_lines.push(line_number) }
+  if remark.has_other_selection { @structure.stale_lines.push(:selection(line_number)) }
   for reference in remark.in_prose {
     @add_remarked(Remarked { reference, line: line_number, has_columns: false })
   }

@@ -1,14 +1,12 @@
-// Renumbers a whole file, and words what the curator is told about it.
-import unicode
+// Renumbers a whole file, a chain at a time.
 import ./bonds
 import ./decisions { Decisions, are_filed }
-import ./doubts
 import ./entries { Entry, are_well_numbered, could_mean, is_identified }
 import ./labels { NewNumber }
 import ./lines { is_in_record }
 import ./links { alignment_of, are_named_rightly, has_link, is_fullest, is_place_of }
-import ./plan { Plan, can_renumber }
-import ./polymer
+import ./listing { Listing }
+import ./plan { can_renumber }
 import ./problems { Problem }
 import ./reader
 import ./records { Reference, chain_name }
@@ -18,6 +16,7 @@ import ./rewrite {
 }
 import ./selections { Selection }
 import ./structure { Chain, Parents, Residue, Structure }
+import ./warnings { Findings }
 
 part proofs/renumber
 
@@ -232,10 +231,8 @@ pub fn renumber(input: [u8], placing: [u8] = []) -> Renumbered {
   }
 
   file = read(input, placing)
-  var numbers = NewNumbers(), unchanged = List<Report>(), warnings = List<Text>()
-  var rows: List<List<Text>> = [["chain", "residue", "old", "new", "note"]]
-  var stale_lines = List<Int>(), selection_lines = copy file.selection_lines, is_changed = false
-  var shifted_lines = List<Int>()
+  var numbers = NewNumbers(), unchanged = List<Report>()
+  var rows = Listing(), findings = Findings(file)
   for code in 0..256 {
     invariant every reference: Reference {
       numbers.get(reference)
@@ -263,27 +260,16 @@ pub fn renumber(input: [u8], placing: [u8] = []) -> Renumbered {
 
     id = u8(code)
     chain = file.chains.get(id) else continue
+    findings.add_chain(id, chain, file.parents)
     chain_plan = plan.plan_chain(id, chain, file.parents) catch Problem(problem) {
       unchanged.push(Report { chain: id, problem })
       continue
     }
 
     add_all(edit numbers, chain_plan.numbers)
-    rows.append(table_rows(id, chain.sequence, chain_plan))
-    warnings.append(warnings_of(chain_plan))
-    selection_lines.extend(chain_plan.selection_lines)
-    shifted_lines.extend(chain_plan.shifted_lines)
-    if chain_plan.changes_anything() {
-      stale_lines.extend(chain_plan.stale_lines)
-      is_changed = true
-    }
+    rows.add(id, chain.sequence, chain_plan)
+    findings.add_plan(id, chain_plan)
   }
-
-  if is_changed { stale_lines.append(selection_lines) }
-  warnings.append(line_warning("remarks may still have old numbers", stale_lines))
-  warnings.append(line_warning("ranges now pick other residues", shifted_lines))
-  warnings.append(absent_chain_warning(file))
-  warnings.append(ligand_warnings(file))
 
   output = rewrite.rewrite(input, numbers)
   prove every id, chain in file.chains {
@@ -309,12 +295,7 @@ pub fn renumber(input: [u8], placing: [u8] = []) -> Renumbered {
     selections_are_followed(output, input, file, id, chain)
   }
 
-  Renumbered {
-    output,
-    table_text: unicode.format_table(rows, [:left, :left, :right, :right]),
-    unchanged,
-    warnings,
-  }
+  Renumbered { output, table_text: rows.text(), unchanged, warnings: findings.warnings() }
 }
 
 fn read(input: [u8], placing: [u8]) -> Structure {
@@ -337,72 +318,4 @@ fn add_all(edit numbers: NewNumbers, more: NewNumbers) {
   }
 
   for reference, number in more { numbers[reference] = number }
-}
-
-fn table_rows(id: u8, sequence: [Text], chain_plan: Plan) -> List<List<Text>> {
-  var rows = List<List<Text>>()
-  for entry in chain_plan.in_order() {
-    note: Text = if chain_plan.placed.has(entry) {
-      placed_note(entry, sequence)
-    } else {
-      entry.kind.note
-    }
-
-    rows.push([chain_name(id), entry.names[0], "{entry.label}", "{entry.label_after()}", note])
-  }
-
-  rows.dedup()  // A ligand has a second entry if a later model gives it another name as well.
-  rows
-}
-
-fn placed_note(entry: Entry, sequence: [Text]) -> Text {
-  if entry.kind != :seen { return "placed, {entry.kind.note}" }
-  declared = sequence[(entry.number else panic("a link has a number")) - 1]
-  if entry.names.has(declared) { "placed" } else { "placed, the sequence has {declared}" }
-}
-
-fn warnings_of(chain_plan: Plan) -> List<Text> {
-  first = chain_plan.contradictions.first() else return []
-  places = chain_plan.contradictions.size.with_noun("place", "places")
-  ["the backbone's breaks and the sequence's gaps differ in {places}, first before {first}"]
-}
-
-// The file can't settle whether these are links, so only the curator can.
-fn ligand_warnings(file: Structure) -> List<Text> {
-  var warnings = List<Text>()
-  for id, chain in file.chains {
-    for ligand in doubts.doubtful_ligands(id, polymer.divide(chain, file.parents)) {
-      warnings.push(
-        "{ligand} is taken for a ligand, but has N, CA and C, and no TER separates it from its "
-          + "chain's links"
-      )
-    }
-  }
-
-  warnings
-}
-
-// Such a record may just lack its chain's identifier, but the chain isn't guessed.
-fn absent_chain_warning(file: Structure) -> List<Text> {
-  var lines = List<Int>(), or_residue = ""
-  for id, chain in file.chains {
-    known = residues.only_ligands(id, chain, file.parents) else continue
-    for (reference, line) in chain.record_lines {
-      if not known.matching(reference).is_empty() { continue }
-      lines.push(line)
-      if not chain.models.is_empty() {
-        or_residue = ", or to a residue that's missing from a chain of only ligands and waters"
-      }
-    }
-  }
-
-  line_warning("records refer to a chain that has no atoms and no SEQRES{or_residue}", lines)
-}
-
-// Returns one warning that gives all the lines, if there are any.
-fn line_warning(message: Str, line_numbers: [Int]) -> List<Text> {
-  if line_numbers.is_empty() { return [] }
-  lines = Set.of(line_numbers).keys().sorted().map(line => "{line}")
-  noun = if lines.size == 1 { "line" } else { "lines" }
-  ["{message}, on {noun} {lines.join(", ")}"]
 }

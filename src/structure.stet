@@ -5,6 +5,7 @@ import ./lines { is_in_record, is_mentioned, is_selected }
 import ./ranges { RangeLine }
 import ./records { Reference }
 import ./selections { Selection }
+import ./stale { StaleLine }
 
 pub data Point { x: F64, y: F64, z: F64 }
 
@@ -100,13 +101,15 @@ pub spec fn Chain.selects(self, selection: Selection) -> Bool {
 // What another remark mentions. Free text can look like a reference without being one.
 pub data Remarked { reference: Reference, line: Int, has_columns: Bool }
 
+pub fn Remarked.as_stale(self) -> StaleLine { :reference(@line, @reference.chain) }
+
 // The standard residues that each modified one comes from. PCA may come from GLN or GLU.
 pub type Parents = Map<Text, List<Text>>
 
 pub data Structure {
   chains: Map<u8, Chain> = Map(),
   parents: Parents = Map(),
-  selection_lines: List<Int> = [],  // These have selections that aren't plain.
+  stale_lines: List<StaleLine> = [],  // These have selections that aren't plain, and so no chain.
 }
 
 // Each reference is kept with the chain that it names.
