@@ -3,6 +3,7 @@
 import ./decisions { Decisions }
 import ./entries { Entries, Entry, could_mean, is_identified }
 import ./naming
+import ./polymer { Division }
 import ./problems { Problem }
 import ./ranges { Block, RangeLine, cover }
 import ./records { Reference }
@@ -90,10 +91,11 @@ pub spec fn are_followed(decisions: Decisions, all: [Entry]) -> Bool {
   }
 }
 
-pub fn plan_chain(id: u8, chain: Chain, parents: Parents) -> Plan {
-  claim if succeeds { residues.number(id, chain, parents) returns _ }
+pub fn plan_chain(id: u8, chain: Chain, division: Division, parents: Parents) -> Plan {
+  proved require identical(division, polymer.divide(chain, parents))
+  claim if succeeds { residues.number(id, chain, division, parents) returns _ }
   claim if succeeds {
-    if residues.number(id, chain, parents) returns none {
+    if residues.number(id, chain, division, parents) returns none {
       result.numbers.is_empty()
         and chain.sequence.is_empty()
         and every _, decision in chain.decisions { decision.place == :ligand }
@@ -117,7 +119,8 @@ pub fn plan_chain(id: u8, chain: Chain, parents: Parents) -> Plan {
     }
   }
 
-  numbered = residues.number(id, chain, parents) else return plan_ligands(id, chain, parents)
+  numbered =
+    residues.number(id, chain, division, parents) else return plan_ligands(id, chain, division)
   var plan = resolve(chain, numbered.entries)
   plan.contradictions = copy numbered.contradictions
   plan.add_placed(chain.decisions, numbered.entries)
@@ -126,8 +129,8 @@ pub fn plan_chain(id: u8, chain: Chain, parents: Parents) -> Plan {
 }
 
 // A chain that has only ligands and waters needs no new numbers, but some may have been placed.
-fn plan_ligands(id: u8, chain: Chain, parents: Parents) -> Plan {
-  known = residues.only_ligands(id, chain, parents) else panic("the chain has only ligands")
+fn plan_ligands(id: u8, chain: Chain, division: Division) -> Plan {
+  known = residues.only_ligands(id, chain, division) else panic("the chain has only ligands")
   var plan = Plan {}
   plan.add_placed(chain.decisions, known)
   plan.add_ranges(chain.range_lines, known, blocks: [])  // No residue moves, so none is compared.

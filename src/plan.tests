@@ -5,7 +5,7 @@ import ./samples { amino, atom, chain_of, missing, models, nucleotide, padded, s
 fn planned(input: Str) -> Text {
   file = reader.read(input)
   chain = file.chains.get('A') else panic("there's no chain A")
-  plan = plan_chain('A', chain, file.parents)
+  plan = plan_chain('A', chain, polymer.divide(chain, file.parents), file.parents)
   if plan.entries.is_empty() { return "nothing to do" }
   plan.in_order().map(entry => "{entry.names[0]} {entry.label}>{entry.number else 0}").join(", ")
 }

@@ -7,6 +7,7 @@ import ./lines { is_in_record }
 import ./links { alignment_of, are_named_rightly, has_link, is_fullest, is_place_of }
 import ./listing { Listing }
 import ./plan { can_renumber }
+import ./polymer
 import ./problems { Problem }
 import ./reader
 import ./records { Reference, chain_name }
@@ -246,9 +247,7 @@ pub fn renumber(input: [u8], placing: [u8] = []) -> Renumbered {
     }
 
     invariant every id, chain in file.chains {
-      id >= code
-        or unchanged.any(report => report.chain == id)
-        or plan.plan_chain(id, chain, file.parents) returns _
+      id >= code or unchanged.any(report => report.chain == id) or has_plan(id, chain, file.parents)
     }
 
     invariant every id, chain in file.chains {
@@ -260,8 +259,9 @@ pub fn renumber(input: [u8], placing: [u8] = []) -> Renumbered {
 
     id = u8(code)
     chain = file.chains.get(id) else continue
-    findings.add_chain(id, chain, file.parents)
-    chain_plan = plan.plan_chain(id, chain, file.parents) catch Problem(problem) {
+    division = polymer.divide(chain, file.parents)
+    findings.add_chain(id, chain, division)
+    chain_plan = plan.plan_chain(id, chain, division, file.parents) catch Problem(problem) {
       unchanged.push(Report { chain: id, problem })
       continue
     }

@@ -9,63 +9,72 @@ import ./structure { Chain, Parents, Residue }
 import ./unseen
 
 // Returns none for a chain that has only ligands and waters, which needs no new numbers.
-pub fn number(id: u8, chain: Chain, parents: Parents) -> Numbered? {
+pub fn number(id: u8, chain: Chain, division: Division, parents: Parents) -> Numbered? {
   claim if succeeds and result is some(found) {
     are_well_numbered(found.entries.all, chain.sequence)
-      and are_named_rightly(found.entries.all, chain.sequence, links_by_model(chain, parents))
+      and are_named_rightly(found.entries.all, chain.sequence, division.links)
   }
 
   claim if succeeds and result is none {
-    (every model in links_by_model(chain, parents) { model.is_empty() })
+    (every model in division.links { model.is_empty() })
       and chain.sequence.is_empty()
       and every _, decision in chain.decisions { decision.place == :ligand }
   }
 
   claim if succeeds and result is some(found) {
-    has_alignments(found.entries.all, chain.sequence, links_by_model(chain, parents), parents)
+    has_alignments(found.entries.all, chain.sequence, division.links, parents)
   }
 
   claim if succeeds and result is some(found) {
-    every model in links_by_model(chain, parents) { has_bonds(found.entries.all, model) }
+    every model in division.links { has_bonds(found.entries.all, model) }
   }
 
   claim if succeeds and result is some(found) {
-    every ligand in polymer.divide(chain, parents).ligands {
+    every ligand in division.ligands {
       has_no_place(ligand, found.entries.all, chain.sequence, parents)
     }
   }
 
   decisions.check(id, chain)
-  Division { links: models, ligands: others } = polymer.divide(chain, parents)
-  if chain.sequence.is_empty() and models.all(model => model.is_empty()) { return none }
+  if has_only_ligands(chain, division) { return none }
 
-  var numbered = links.number(id, chain, models, parents)
-  ligands.check(id, numbered.entries, others, chain.sequence, parents)
+  var numbered = links.number(id, chain, division.links, parents)
+  ligands.check(id, numbered.entries, division.ligands, chain.sequence, parents)
   unseen_links =
     unseen.find(id, chain.sequence, numbered.entries, chain.missing.keys(), chain.decisions)
-  ligands.add(edit numbered.entries, id, others, chain.sequence)
+  ligands.add(edit numbered.entries, id, division.ligands, chain.sequence)
   numbered.entries.add_all(unseen_links)
   numbered
 }
 
 // The residues of a chain that has no links and no sequence. It's none for any other chain.
-pub fn only_ligands(id: u8, chain: Chain, parents: Parents) -> Entries? {
+pub fn only_ligands(id: u8, chain: Chain, division: Division) -> Entries? {
   claim if result is some(found) {
     every entry in found.all { entry.number is none }
   }
 
-  if not chain.sequence.is_empty() { return none }
-  Division { links: models, ligands: others } = polymer.divide(chain, parents)
-  if models.any(model => not model.is_empty()) { return none }
+  if not has_only_ligands(chain, division) { return none }
 
   var found = Entries()
-  ligands.add(edit found, id, others, chain.sequence) catch _ { panic("no ligand has to move") }
+  ligands.add(edit found, id, division.ligands, chain.sequence) catch _ {
+    panic("no ligand has to move")
+  }
+
   found
+}
+
+fn has_only_ligands(chain: Chain, division: Division) -> Bool {
+  chain.sequence.is_empty() and division.links.all(model => model.is_empty())
 }
 
 // The residues that `number` finds, for claims to speak of.
 pub spec fn residues_of(id: u8, chain: Chain, parents: Parents) -> [Entry] {
-  if number(id, chain, parents) returns some(numbered) { numbered.entries.all } else { [] }
+  division = polymer.divide(chain, parents)
+  if number(id, chain, division, parents) returns some(numbered) {
+    numbered.entries.all
+  } else {
+    []
+  }
 }
 
 pub spec fn links_by_model(chain: Chain, parents: Parents) -> [List<Residue>] {

@@ -5,7 +5,7 @@ import ./polymer { Division }
 import ./records { Reference }
 import ./residues
 import ./stale { StaleLine }
-import ./structure { Chain, Parents, Structure }
+import ./structure { Chain, Structure }
 
 pub type Findings {
   breaks: List<Text> = [],
@@ -25,11 +25,11 @@ pub fn Findings.new(file: Structure) -> Findings {
 }
 
 // Adds what's warned of even if the chain is reported.
-pub fn Findings.add_chain(edit self, id: u8, chain: Chain, parents: Parents) {
-  @doubtful[id] = doubts.doubtful_ligands(id, polymer.divide(chain, parents))
+pub fn Findings.add_chain(edit self, id: u8, chain: Chain, division: Division) {
+  @doubtful[id] = doubts.doubtful_ligands(id, division)
 
   // Such a record may just lack its chain's identifier, but the chain isn't guessed.
-  known = residues.only_ligands(id, chain, parents) else return
+  known = residues.only_ligands(id, chain, division) else return
   for (reference, line) in chain.record_lines {
     if known.matching(reference).is_empty() {
       @absent_lines.push(line)

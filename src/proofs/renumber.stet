@@ -1,10 +1,15 @@
 // Why the plans of single chains add up to the claims about the whole file.
 part of renumber
 
+spec fn has_plan(id: u8, chain: Chain, parents: Parents) -> Bool {
+  plan.plan_chain(id, chain, polymer.divide(chain, parents), parents) returns _
+}
+
 // The number that its own chain's plan gives a reference.
 spec fn planned_number(file: Structure, reference: Reference) -> NewNumber? {
   chain = file.chains.get(reference.chain) else return none
-  if plan.plan_chain(reference.chain, chain, file.parents) returns made {
+  division = polymer.divide(chain, file.parents)
+  if plan.plan_chain(reference.chain, chain, division, file.parents) returns made {
     made.numbers.get(reference)
   } else {
     none
@@ -19,7 +24,7 @@ spec fn carries_planned(output: [u8], input: [u8], selection: Selection, file: S
 
 proof fn plan_is_followed(output: [u8], input: [u8], file: Structure, id: u8, chain: Chain) {
   require file.chains.get(id) is some(filed) and identical(filed, chain)
-  require plan.plan_chain(id, chain, file.parents) returns _
+  require has_plan(id, chain, file.parents)
   require file.overlooks_nothing(input)
   require every reference: Reference {
     carries(output, input, reference, planned_number(file, reference))
@@ -29,7 +34,7 @@ proof fn plan_is_followed(output: [u8], input: [u8], file: Structure, id: u8, ch
 }
 
 proof fn alignment_is_followed(output: [u8], input: [u8], id: u8, chain: Chain, parents: Parents) {
-  require plan.plan_chain(id, chain, parents) returns _
+  require has_plan(id, chain, parents)
   require follows_residues(output, input, id, residues_of(id, chain, parents))
   claim follows_sequence(output, input, id, chain, parents)
   claim keeps_bonded_together(output, input, id, links_by_model(chain, parents))
@@ -42,7 +47,7 @@ proof fn alignment_is_followed(output: [u8], input: [u8], id: u8, chain: Chain, 
 }
 
 proof fn decisions_are_followed(output: [u8], input: [u8], id: u8, chain: Chain, parents: Parents) {
-  require plan.plan_chain(id, chain, parents) returns _
+  require has_plan(id, chain, parents)
   require follows_residues(output, input, id, residues_of(id, chain, parents))
   claim if are_filed(chain.decisions, id) {
     follows_decisions(output, input, chain.decisions, chain.sequence.size)
@@ -51,7 +56,7 @@ proof fn decisions_are_followed(output: [u8], input: [u8], id: u8, chain: Chain,
 
 proof fn selections_are_followed(output: [u8], input: [u8], file: Structure, id: u8, chain: Chain) {
   require file.chains.get(id) is some(filed) and identical(filed, chain)
-  require plan.plan_chain(id, chain, file.parents) returns _
+  require has_plan(id, chain, file.parents)
   require file.overlooks_nothing(input)
   require every selection: Selection { carries_planned(output, input, selection, file) }
   claim follows_selections(output, input, id, residues_of(id, chain, file.parents))
