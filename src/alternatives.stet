@@ -85,15 +85,24 @@ fn residue_of(run: [Compound]) -> Residue {
     stretch: run[0].stretch,
   }
 
-  for atom in run.flat_map(compound => compound.atoms).sorted_by(atom => atom.line) {
+  // The first of two doubles is kept, so a run's atoms have to be added in the file's order.
+  if run is [only] {
+    add_atoms(edit residue, only.atoms)
+  } else {
+    add_atoms(edit residue, run.flat_map(compound => compound.atoms).sorted_by(atom => atom.line))
+  }
+
+  residue
+}
+
+fn add_atoms(edit residue: Residue, atoms: [Atom]) {
+  for atom in atoms {
     if atom.role is some(role) {
       residue.add_backbone_atom(BackboneAtom { role, alternative: atom.letter, point: atom.point })
     } else {
       residue.other_points.push(atom.point)
     }
   }
-
-  residue
 }
 
 fn Joined.add(edit self, other: Joined) {

@@ -136,7 +136,7 @@ pub fn number(id: u8, chain: Chain, models: [List<Residue>], parents: Parents) -
 
   // The fullest model goes first, since one that adds no residue needs no alignment of its own.
   var numbered = Numbered { entries: Entries() }, taken = Set<Size>()
-  in_order = models.sorted_by(model => -model.size)
+  in_order = models.map(model => model[..]).sorted_by(model => -model.size)
   prove is_fullest(in_order[0], models) and in_order[0].size > 0
   for done, model in in_order {
     invariant if done == 0 {

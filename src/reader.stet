@@ -223,10 +223,10 @@ fn Reader.add_atom(edit self, line: [u8], reference: Reference, point: Point, li
 }
 
 fn role_of(line: [u8], compound_name: Str) -> Role? {
-  name = text_at(line, 13, 4)
-  if name == compound_name { return none }  // This is an ion, such as calcium.
-  if name == "O3*" { return :oxygen_3 }     // This is its name in older files.
-  try Role.all.first_where(role => role.atom_name == name)
+  name = records.columns(line, 13, 4).trim()
+  if name == compound_name.bytes { return none }  // This is an ion, such as calcium.
+  if name == "O3*" { return :oxygen_3 }           // This is its name in older files.
+  try Role.all.first_where(role => role.atom_name.bytes == name)
 }
 
 fn read_point(line: [u8]) -> Point? {
