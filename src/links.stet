@@ -265,10 +265,6 @@ fn Numbered.has_all(self, id: u8, model: [Residue]) -> Bool {
     }
   }
 
-  claim if result and model.size > 0 {
-    any entry in @entries.all { entry.stands_for(model[0]) }
-  }
-
   for residue in model {
     if @number_of(id, residue) is none { return false }
   }

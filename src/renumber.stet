@@ -28,6 +28,8 @@ pub data Renumbered {
   warnings: List<Text>,
 }
 
+spec fn Renumbered.reports(self, id: u8) -> Bool { @unchanged.any(report => report.chain == id) }
+
 // Why a chain was left unchanged.
 pub data Report { chain: u8, problem: Problem }
 
@@ -167,68 +169,84 @@ pub spec fn follows_decisions(output: [u8], input: [u8], decided: Decisions, siz
 
 // `placing` is the text of the curator's decisions.
 pub fn renumber(input: [u8], placing: [u8] = []) -> Renumbered {
+  // The claims speak of the input as it's read, of the decisions, and of the two together.
+  spec plain = if reader.read(input) returns found { found } else { Structure {} }
+  spec decided = if decisions.read(placing, plain) returns found { found } else { Map() }
+  spec applied = if read(input, placing) returns found { found } else { Structure {} }
+
+  // None of those three falls back on its empty value, so the claims below are about the real ones.
+  claim if succeeds {
+    reader.read(input) returns _
+      and decisions.read(placing, plain) returns _
+      and read(input, placing) returns _
+  }
+
+  // Coordinates, and all else but labels, are copied character for character.
   claim if succeeds { differs_only_in_labels(result.output, input) }
+
+  // A chain that's reported is left unchanged in every record.
   claim if succeeds {
     every report in result.unchanged { is_left_unchanged(result.output, input, report.chain) }
   }
 
+  // A link's new number is its place in the sequence, and a tie is never accepted. Every reference
+  // points to the same residue afterward.
   claim if succeeds {
-    read(input, placing) returns file and every id, chain in file.chains {
-      result.unchanged.any(report => report.chain == id)
-        or (follows_sequence(result.output, input, id, chain, file.parents)
-          and follows_residues(result.output, input, id, residues_of(id, chain, file.parents)))
+    every id, chain in applied.chains {
+      result.reports(id)
+        or (follows_sequence(result.output, input, id, chain, applied.parents)
+          and follows_residues(result.output, input, id, residues_of(id, chain, applied.parents)))
     }
   }
 
+  // Two links that follow each other and are bonded get consecutive numbers.
   claim if succeeds {
-    read(input, placing) returns file and every id, chain in file.chains {
-      result.unchanged.any(report => report.chain == id)
-        or keeps_bonded_together(result.output, input, id, links_by_model(chain, file.parents))
+    every id, chain in applied.chains {
+      result.reports(id)
+        or keeps_bonded_together(result.output, input, id, links_by_model(chain, applied.parents))
     }
   }
 
+  // No two residues come to share a label. A link's place has its name, unless it was placed there,
+  // and a ligand ends up outside the sequence.
   claim if succeeds {
-    read(input, placing) returns file and every id, chain in file.chains {
-      all = residues_of(id, chain, file.parents)
+    every id, chain in applied.chains {
+      all = residues_of(id, chain, applied.parents)
       are_well_numbered(all, chain.sequence)
-        and are_named_rightly(all, chain.sequence, links_by_model(chain, file.parents))
+        and are_named_rightly(all, chain.sequence, links_by_model(chain, applied.parents))
     }
   }
 
+  // A plain selection gets both its new numbers or neither.
   claim if succeeds {
-    read(input, placing) returns file and every id, chain in file.chains {
-      result.unchanged.any(report => report.chain == id)
-        or follows_selections(result.output, input, id, residues_of(id, chain, file.parents))
+    every id, chain in applied.chains {
+      result.reports(id)
+        or follows_selections(result.output, input, id, residues_of(id, chain, applied.parents))
     }
   }
 
   // No decision is silently ignored.
   claim if succeeds {
-    reader.read(input) returns plain
-      and decisions.read(placing, plain) returns decided
-      and every id, its in decided {
-        result.unchanged.any(report => report.chain == id)
-          or (plain.chains.get(id) is some(chain)
-            and follows_decisions(result.output, input, its, chain.sequence.size))
-      }
+    every id, its in decided {
+      result.reports(id)
+        or (plain.chains.get(id) is some(chain)
+          and follows_decisions(result.output, input, its, chain.sequence.size))
+    }
   }
 
   // A chain that no decision names gets the numbers that the input alone gives it.
   claim if succeeds {
-    reader.read(input) returns plain
-      and decisions.read(placing, plain) returns decided
-      and every reference: Reference {
-        decided.has(reference.chain)
-          or carries(result.output, input, reference, planned_number(plain, reference))
-      }
+    every reference: Reference {
+      decided.has(reference.chain)
+        or carries(result.output, input, reference, planned_number(plain, reference))
+    }
   }
 
+  // So do its plain selections.
   claim if succeeds {
-    reader.read(input) returns plain
-      and decisions.read(placing, plain) returns decided
-      and every selection: Selection {
-        decided.has(selection.chain) or carries_planned(result.output, input, selection, plain)
-      }
+    every selection: Selection {
+      decided.has(selection.chain) or carries_planned(result.output, input, selection, plain)
+    }
   }
 
   file = read(input, placing)

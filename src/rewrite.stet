@@ -91,7 +91,6 @@ spec fn may_write_end(line: [u8], i: Int, byte: u8) -> Bool {
 
 // The input must be one that `reader.read` has accepted.
 pub fn rewrite(input: [u8], numbers: NewNumbers) -> List<u8> {
-  claim result.size == input.size
   claim every start: Int, end: Int {
     if is_line(input, start, end) {
       result[start..end] == rewrite_line(input[start..end], numbers)
@@ -134,14 +133,6 @@ fn mentions_in(line: [u8]) -> List<Mention> {
 
 fn rewrite_line(line: [u8], numbers: NewNumbers) -> List<u8> {
   claim result.size == line.size
-
-  // An atom's record is the same outside columns 23 to 27, so its coordinates are too.
-  claim if records.is_atom(line) {
-    every i in 0..line.size {
-      if i < 22 or i >= 27 { result[i] == line[i] }
-    }
-  }
-
   claim is_same_but_labels(result, line)
   claim every mention in mentions_of(line) {
     is_labeled(result, line, mention.at, mention.width, numbers.get(mention.reference))
