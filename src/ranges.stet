@@ -42,11 +42,12 @@ spec fn picks_others(range: Range, all: [Entry]) -> Bool {
   }
 }
 
+// The same, of the line's Refmac range, or of its selection if that goes by number.
 pub spec fn RangeLine.picks_others(self, all: [Entry]) -> Bool {
-  (@refmac is some(range) and picks_others(range, all))
-    or (@selection is some(selection)
-      and range_of(selection) is some(its)
-      and picks_others(its, all))
+  if @refmac is some(range) and picks_others(range, all) { return true }
+  selection = @selection else return false
+  (first, last) = (selection.reference(selection.first), selection.reference(selection.last))
+  selection.has_colon and picks_others(Range { first, last }, all)
 }
 
 // Where a label stands among all labels, before and after the renumbering.

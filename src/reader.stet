@@ -30,15 +30,15 @@ pub Unreadable is Shown {
 // What's been read of a chain in the current model.
 data OpenChain {
   compounds: List<Compound> = [],
-  indexes: Map<(Text, Label), Size> = Map(),
-  stretch: Int = 0,
+  indexes: Map<(Text, Label), Size> = Map(),  // Where each name and label is in `compounds`.
+  stretch: Int = 0,                           // The next compound's `Stretch.of_chain`.
 }
 
 data Reader {
   structure: Structure,
   open: Map<u8, OpenChain> = Map(),
   last_chain: u8? = none,
-  stretch: Int = 0,
+  stretch: Int = 0,  // The next compound's `Stretch.of_file`.
 }
 
 pub fn read(input: [u8]) -> Structure {

@@ -47,7 +47,9 @@ pub type BadNumber { pub column: Int }
 
 type Column = Int where 1 <= it <= 80
 type NameField = at(Column) | link | anything
+
 data Field { name: NameField, chain: Column, number: Column, width: Width = number_width }
+  where width >= number_width
 
 fn field(name: Column, chain: Column, number: Column) -> Field {
   Field { name: :at(name), chain, number }
